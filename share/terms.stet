@@ -1,0 +1,85 @@
+// What's on the table in one round, and what it's worth to us.
+import time
+import unicode
+
+pub type Money = Decimal(2)
+
+// These limits are far above any real deal, and keep every sum exact. A form shows the message that
+// follows each `where`.
+pub type Minutes = Int where 1 <= it <= 10_000_000_000, "Enter from 1 to 10 billion minutes."
+pub type Rate = Decimal(6) where 0 <= it <= 100, "Enter a rate from 0 to 100."
+
+pub const max_lines = 500
+
+pub type Destination = Text
+  where not it.is_blank() and it.char_count() <= 80, "Enter a destination of up to 80 characters."
+
+pub type Note = Text where it.char_count() <= 2_000, "Keep it to 2,000 characters."
+
+pub table Side | label: Str {
+  us           | "Us"
+  partner      | "The partner"
+}
+
+// Whoever sends the calls pays the other to deliver them.
+pub table Direction | label: Str {
+  inbound           | "They send"
+  outbound          | "We send"
+}
+
+// `id` only tells a form's rows apart. Rounds are compared by `route`.
+pub data Line {
+  key id: Int,
+  destination: Destination,
+  direction: Direction,
+  minutes: Minutes,
+  rate: Rate,
+}
+
+pub data Offer { made_by: Side, made_on: time.Date, note: Note, lines: List<Line> }
+  where 1 <= lines.size <= max_lines, "A round needs from 1 to 500 lines.",
+    are_distinct(lines), "List each destination only once in each direction."
+
+// Two lines are about the same traffic if they have the same route.
+pub type Route = (Text, Direction)
+
+// A partner's sheet may have "NIGERIA  mobile" where ours has "Nigeria Mobile".
+pub fn route(destination: Str, direction: Direction) -> Route {
+  (unicode.name_key(tidy(destination)), direction)
+}
+
+pub fn Line.route(self) -> Route { route(@destination, @direction) }
+
+// Leaves one plain space between words. Spreadsheets often have the kind that doesn't break.
+pub fn tidy(name: Str) -> Text { name.replace("\u{a0}", " ").words().list().join(" ") }
+
+fn are_distinct(lines: [Line]) -> Bool {
+  Set.of(lines.map(line => line.route())).size == lines.size
+    and Set.of(lines.map(line => line.id)).size == lines.size
+}
+
+// What the sender pays. It's rounded to the cent here and nowhere else, so that every total is an
+// exact sum of figures that a reader can see.
+pub fn charge(minutes: Minutes, rate: Rate) -> Money {
+  claim -5_000 < result.units * 10_000 - minutes * rate.units <= 5_000
+
+  Money.units((minutes * rate.units + 5_000) / 10_000)
+}
+
+pub fn Line.charge(self) -> Money { charge(@minutes, @rate) }
+
+// What a line is worth to us.
+pub fn Line.value(self) -> Money {
+  if @direction is :inbound { @charge() } else { -@charge() }
+}
+
+// What's paid for all the traffic in one direction.
+pub fn total(lines: [Line], direction: Direction) -> Money {
+  lines.sum(line => if line.direction == direction { line.charge() } else { 0 })
+}
+
+pub fn net_value(lines: [Line]) -> Money {
+  claim result == total(lines, :inbound) - total(lines, :outbound)
+
+  lines.sum(line => line.value())
+}

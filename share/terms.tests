@@ -1,0 +1,42 @@
+pub fn they_send(destination: Str, minutes: Minutes, rate: Rate) -> Line {
+  Line { id: 0, destination, direction: :inbound, minutes, rate }
+}
+
+pub fn we_send(destination: Str, minutes: Minutes, rate: Rate) -> Line {
+  Line { id: 0, destination, direction: :outbound, minutes, rate }
+}
+
+test "the net value is what they pay, less what we pay" {
+  lines = [
+    they_send("Poland Mobile", 2_000_000, 0.021),
+    we_send("Kenya Mobile", 500_000, 0.11),
+    they_send("Kenya Mobile", 1_000, 0.125),
+  ]
+  expect total(lines, :inbound) == 42_125 and total(lines, :outbound) == 55_000
+  expect net_value(lines) == -12_875
+  expect net_value([]) == 0
+}
+
+test "a line is rounded to the nearest cent, alike in both directions" {
+  expect charge(1, 0.004999) == 0 and charge(1, 0.005) == 0.01
+  expect net_value([they_send("Peru", 3, 0.005), we_send("Peru", 3, 0.005)]) == 0
+}
+
+test "the largest round is valued exactly" {
+  lines = List.filled(max_lines, we_send("Inmarsat", 10_000_000_000, 99.999999))
+  expect net_value(lines) == -499_999_995_000_000
+}
+
+test "a destination is the same whatever its capitals and spaces" {
+  spelling =
+    each("CÔTE D'IVOIRE", " côte   d'ivoire ", "Côte\u{a0}d'Ivoire", "Co\u{302}te d'Ivoire")
+  expect route(spelling, :inbound) == route("Côte d'Ivoire", :inbound)
+  expect route(spelling, :outbound) != route("Côte d'Ivoire", :inbound)
+}
+
+test "a round can't list a route twice, or give two lines one id" {
+  peru = they_send("Peru", 10, 0.1)
+  expect are_distinct([peru, Line { ..we_send("Peru", 10, 0.1), id: 1 }])
+  expect not are_distinct([peru, Line { ..they_send("PERU ", 20, 0.2), id: 1 }])
+  expect not are_distinct([peru, they_send("Chile", 10, 0.1)])
+}
