@@ -1,8 +1,8 @@
 // Who may do what. Queries and mutations get their rows from these functions, and don't test the
 // user themselves.
 import calls
-import server/backend { User }
-import ./negotiation { Deal }
+import server/backend { Tx, User }
+import ./negotiation { Deal, Round }
 import ./roles { Role }
 import ./state { State }
 
@@ -24,12 +24,33 @@ pub fn allowed(user: User) -> List<Action> {
   Action.all.filter(action => may(roles.with_rank(user.role), action))
 }
 
-pub fn permit(user: User, action: Action) {
-  if not may(roles.with_rank(user.role), action) { fail calls.forbidden(action.refusal) }
+pub fn permit(rank: Int, action: Action) {
+  if not may(roles.with_rank(rank), action) { fail calls.forbidden(action.refusal) }
 }
 
 // Every deal, with its id.
 pub fn deals(db: State, user: User) -> List<(Text, Deal)> {
-  permit(user, :read)
+  permit(user.role, :read)
   db.deals.all().to_list()
+}
+
+pub fn deal(db: State, user: User, id: Str) -> Deal {
+  permit(user.role, :read)
+  find_deal(db, id)
+}
+
+// All of a deal's rounds, from the first to the latest.
+pub fn rounds(db: State, user: User, id: Str) -> List<Round> {
+  latest = deal(db, user, id).latest else return []
+  db.earlier_rounds.all().under(id).values() + [latest]
+}
+
+// This goes by `tx`, since that's what the rules in state.stet know of the caller.
+pub fn deal_to_change(db: State, tx: Tx, id: Str, action: Action) -> Deal {
+  permit(tx.role, action)
+  find_deal(db, id)
+}
+
+fn find_deal(db: State, id: Str) -> Deal {
+  db.deals.get(id) else fail calls.not_found("There's no such deal.")
 }

@@ -2,7 +2,7 @@ import server/access_test { Customer }
 import server/scenarios { anonymous }
 import server/two_worlds
 import ./account { signed_in }
-import ./fixtures { details_for }
+import ./fixtures { deal_with, details_for, opening_offer }
 import ./main { play }
 import ./people { invited }
 import ./deals
@@ -37,9 +37,11 @@ test "a visitor can't tell that there's a deal" with scenarios {
   })
 }
 
+const for_visitors = "/_calls/account/sign_in /_calls/reset/* /_calls/session /_calls/sign_out"
+
 // Each role is refused all but what's listed, so that a route that's added later is refused too.
 const for_everyone = """
-  /_calls/account/* /_calls/reset/* /_calls/session /_calls/sign_out /_calls/deals/list
+  {for_visitors} /_calls/account/* /_calls/deals/list /_calls/overview/*
   """
 
 // This is called twice, on one server.
@@ -50,12 +52,13 @@ fn set_up_users(name: Str) -> Customer {
   (viewer, _) = invited("viewer-{name}", :viewer)
   (leaver, leaver_id) = invited("left-{name}")
   admin.send(Server.people.set_disabled(leaver_id, true))
+  _ = deal_with(manager, [opening_offer()])
   Customer {
     people: [copy manager, copy director, copy viewer],
     staff: [admin],
     staff_only: ["/_calls/people/*"],
     refused: [
-      (leaver, "/_calls/deals/* /_calls/account/me"),
+      (leaver, "/_calls/* except {for_visitors}"),
       (viewer, "/_calls/* except {for_everyone}"),
       (director, "/_calls/* except {for_everyone}"),
       (manager, "/_calls/people/*"),

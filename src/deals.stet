@@ -18,8 +18,8 @@ export query list(user: User, db: State) -> List<ListedDeal> {
 }
 
 // Returns the new deal's id.
-export mutation open(user: User, edit db: State, edit tx: Tx, details: Details) -> Text {
-  access.permit(user, :negotiate)
+export mutation open(edit db: State, edit tx: Tx, details: Details) -> Text {
+  access.permit(tx.role, :negotiate)
   id = tx.new_id()
   db.deals.insert(id, Deal { details, manager_id: tx.user_id, updated: tx.now })
   id

@@ -4,8 +4,10 @@ import server/http
 import ./account
 import ./account_mail
 import ./deals
+import ./overview
 import ./people
 import ./reset
+import ./rounds
 import ./state { database }
 
 pub fn config() -> http.Config {
@@ -18,8 +20,10 @@ pub fn config() -> http.Config {
 pub fn add(edit router: backend.Router) {
   account.add_routes(edit router)
   deals.add_routes(edit router)
+  overview.add_routes(edit router)
   people.add_routes(edit router)
   reset.add_routes(edit router)
+  rounds.add_routes(edit router)
   backend.add_sign_out(edit router, database)
   router.background(() => account_mail.send_links(database))
 }

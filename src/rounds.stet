@@ -1,0 +1,28 @@
+// Recording a deal's rounds.
+import calls { Seen }
+import time
+import server/backend { Tx }
+import ../share/terms { Offer }
+import ./access
+import ./state { State }
+import ./versions { Version }
+
+// An offer answers the round before it, so it's refused if the person hasn't seen the latest.
+export mutation record(edit db: State, edit tx: Tx, seen: Seen<Version>, offer: Offer) {
+  id = seen.value.deal_id
+  var deal = access.deal_to_change(db, tx, id, :negotiate)
+  versions.check_current(seen, deal)
+  check_date(offer, tx.now)
+  if deal.record(offer, state.stamp(tx)) is some(replaced) {
+    db.earlier_rounds.insert((id, replaced.number), replaced)
+  }
+
+  db.save(edit tx, id, deal)
+}
+
+// The server doesn't know the person's time zone, and the furthest ahead is UTC+14.
+fn check_date(offer: Offer, now: Moment) {
+  if offer.made_on > time.date(now + 14h) {
+    fail calls.invalid("That day hasn't come yet.", field: "made_on")
+  }
+}
