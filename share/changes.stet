@@ -6,20 +6,6 @@ import ./terms { Line, Money, Route, Side }
 // What became of one route.
 pub type Change = added(Line) | dropped(Line) | kept(was: Line, now: Line)
 
-pub fn Change.was(self) -> Line? {
-  match self {
-    :dropped(line) | :kept(line, _) => line
-    :added(_) => none
-  }
-}
-
-pub fn Change.now(self) -> Line? {
-  match self {
-    :added(line) | :kept(_, line) => line
-    :dropped(_) => none
-  }
-}
-
 // The newest line that there is for the route.
 pub fn Change.line(self) -> Line {
   match self {
@@ -77,18 +63,61 @@ pub fn between(before: [Line], after: [Line]) -> List<Change> {
   changes
 }
 
+pub type Cause = rate | minutes | added | dropped
+
+// One thing that was changed on one line.
+pub data Move { change: Change, cause: Cause, effect: Money }
+
+// A line's rate and its minutes are separate moves, so a rate cut still shows when more minutes on
+// the same line cancel it.
+fn Change.moves(self) -> List<Move> {
+  claim result.sum(move => move.effect) == @effect()
+
+  match self {
+    :added(_) => [Move { change: self, cause: :added, effect: @effect() }]
+    :dropped(_) => [Move { change: self, cause: :dropped, effect: @effect() }]
+    :kept(was, now) => {
+      var found = List<Move>()
+      if now.rate != was.rate {
+        found.push(Move { change: self, cause: :rate, effect: @rate_effect() })
+      }
+
+      if now.minutes != was.minutes {
+        found.push(Move { change: self, cause: :minutes, effect: @minutes_effect() })
+      }
+
+      found
+    }
+  }
+}
+
+// All that changed between two rounds, as the page lists it. What the offer's maker gave comes
+// first, and then what they took, each with the largest first.
+pub fn moves(before: [Line], after: [Line], made_by: Side) -> List<Move> {
+  claim result.sum(move => move.effect) == terms.net_value(after) - terms.net_value(before)
+
+  changes = between(before, after)
+  var found = List<Move>()
+  for done, change in changes {
+    invariant found.sum(move => move.effect) == changes[..done].sum(it => it.effect())
+
+    found.append(change.moves())
+  }
+
+  found.sort_by(move => ((move.effect > 0) != (made_by is :partner), -move.effect.abs()))
+  found
+}
+
 // All that each side gave, before one is set against the other.
 pub data Ground { partner_gave: Money, we_gave: Money }
 
-// A line's rate and its minutes count separately, so a rate cut still shows when more minutes on
-// the same line cancel it.
-pub fn ground(changes: [Change]) -> Ground {
-  claim result.shift() == changes.sum(change => change.effect())
+pub fn ground(made: [Move]) -> Ground {
+  claim result.shift() == made.sum(move => move.effect)
   claim result.partner_gave >= 0 and result.we_gave >= 0
 
   Ground {
-    partner_gave: changes.sum(it => gain(it.rate_effect()) + gain(it.minutes_effect())),
-    we_gave: changes.sum(it => gain(-it.rate_effect()) + gain(-it.minutes_effect())),
+    partner_gave: made.sum(move => gain(move.effect)),
+    we_gave: made.sum(move => gain(-move.effect)),
   }
 }
 

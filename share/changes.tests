@@ -1,7 +1,7 @@
 import ./terms { Direction, Minutes, Rate, they_send, we_send }
 
-fn effects(changes: [Change]) -> List<(Text, Money, Money)> {
-  changes.map(it => (Text(it.line().destination), it.rate_effect(), it.minutes_effect()))
+fn effects(made: [Move]) -> List<(Text, Cause, Money)> {
+  made.map(move => (Text(move.change.line().destination), move.cause, move.effect))
 }
 
 test "kept, added and dropped routes each show their own effect" {
@@ -16,27 +16,29 @@ test "kept, added and dropped routes each show their own effect" {
     we_send("KENYA", 500_000, 0.10),
     we_send("Uganda", 10_000, 0.3),
   ]
-  changes = between(before, after)
-  expect effects(changes) == [
-    ("Poland", 4_000, -11_000),
-    ("KENYA", 5_000, 0),
-    ("Uganda", 0, -3_000),
-    ("Ghana", 0, 20_000),
-    ("Spain", 0, -1_000),
+  made = moves(before, after, :partner)
+  expect effects(made) == [
+    ("Ghana", :dropped, 20_000),
+    ("KENYA", :rate, 5_000),
+    ("Poland", :rate, 4_000),
+    ("Poland", :minutes, -11_000),
+    ("Uganda", :added, -3_000),
+    ("Spain", :dropped, -1_000),
   ]
-  expect ground(changes) == Ground { partner_gave: 29_000, we_gave: 15_000 }
+  expect ground(made) == Ground { partner_gave: 29_000, we_gave: 15_000 }
+  expect moves(before, after, :us).map(move => move.effect)
+    == [-11_000, -3_000, -1_000, 20_000, 5_000, 4_000]
 }
 
 test "a destination that changes direction is dropped and added" {
-  changes = between([we_send("Peru", 100, 0.5)], [they_send("Peru", 100, 0.5)])
-  expect changes is [:added(_), :dropped(_)]
-  expect ground(changes).shift() == 100
+  made = moves([we_send("Peru", 100, 0.5)], [they_send("Peru", 100, 0.5)], :partner)
+  expect effects(made) == [("Peru", :added, 50), ("Peru", :dropped, 50)]
 }
 
 test "a rate cut is canceled by more minutes on the same line" {
-  changes = between([we_send("Kenya", 500_000, 0.11)], [we_send("Kenya", 550_000, 0.10)])
-  expect ground(changes) == Ground { partner_gave: 5_000, we_gave: 5_000 }
-  expect ground(changes).verdict(:partner) is :canceled
+  made = moves([we_send("Kenya", 500_000, 0.11)], [we_send("Kenya", 550_000, 0.10)], :partner)
+  expect ground(made) == Ground { partner_gave: 5_000, we_gave: 5_000 }
+  expect ground(made).verdict(:partner) is :canceled
 }
 
 test "the verdict is about the side that made the offer" {
@@ -98,5 +100,5 @@ test "each route is shown once, with the change in its worth" (
 
 test "nobody gives ground by putting the lines in another order" (drawn: List<Drawn>) {
   lines = lines_of(drawn)
-  expect ground(between(lines, lines.reversed())) == Ground { partner_gave: 0, we_gave: 0 }
+  expect moves(lines, lines.reversed(), :us).is_empty()
 }

@@ -22,3 +22,51 @@
 .sign-in-again[open] { display: grid; gap: 1rem }
 .sign-in-again > .row { order: -1 }
 .sign-in-again::backdrop { background: var(--background) }
+
+/* Gains and losses, which are always from our side. Their signs say the same as their colors. */
+:root {
+  --gain: light-dark(#0b7564, #4fd1b8);
+  --loss: light-dark(#b8401a, #ff9a76);
+  --caution: light-dark(#96600a, #f0bb5a);
+}
+.gain { --tone: var(--gain) }
+.loss { --tone: var(--loss) }
+.misleading.gain { --tone: var(--caution) }
+.effect { color: var(--tone, inherit); font-variant-numeric: tabular-nums; white-space: nowrap }
+
+.verdict {
+  display: flex; gap: .875rem; padding: 1rem 1.125rem; border-radius: var(--radius);
+  background: color-mix(in srgb, var(--tone, var(--muted-foreground)) 10%, var(--background));
+  border: 1px solid color-mix(in srgb, var(--tone, var(--muted-foreground)) 30%, transparent);
+}
+.verdict svg { flex: none; width: 1.5rem; height: 1.5rem; color: var(--tone) }
+.verdict strong { font-size: 1.125rem; color: var(--tone) }
+
+/* A deal */
+.deal { display: grid; grid-template-columns: minmax(0, 1fr) 21rem; gap: 2rem; align-items: start }
+.deal > aside, .round { display: grid; grid-template-columns: minmax(0, 1fr); gap: 1rem }
+.deal > aside h2 { font-size: 1rem }
+.round > header { display: flex; flex-wrap: wrap; justify-content: space-between; align-items: center; gap: .75rem }
+.round > * { margin-block: 0 }
+.round > header h2 { font-size: 1.25rem }
+.round > section { margin-top: 1rem }
+.round h3 { font-size: 1rem; margin-bottom: .25rem }
+.round .stats dd { font-size: 1.3rem }
+.note { padding: .125rem .875rem; border-inline-start: 3px solid var(--border); white-space: pre-wrap; overflow-wrap: anywhere }
+.sum { display: flex; justify-content: space-between; gap: 1rem; max-width: none; padding-block: .6rem; font-weight: 600; font-variant-numeric: tabular-nums }
+
+.track { position: relative; height: 1.25rem; min-width: 11rem }
+.track > span { position: absolute }
+.track .zero { inset-block: -1rem; border-left: 1px dashed var(--muted-foreground); opacity: .6 }
+.track .bar { inset-block: 0; min-width: 2px; border-radius: 3px; background: var(--tone, var(--muted-foreground)); print-color-adjust: exact }
+
+.rounds { display: grid; margin-inline: -.5rem }
+.rounds > a { display: flex; align-items: center; gap: .625rem; padding: .5rem; border-radius: var(--radius); color: inherit; text-decoration: none; line-height: 1.3 }
+.rounds > a:hover, .rounds > a[aria-current] { background: var(--muted) }
+.rounds .amounts { display: grid; margin-inline-start: auto; text-align: end; font-variant-numeric: tabular-nums }
+.marker { flex: none; display: grid; place-items: center; width: 1.75rem; height: 1.75rem; border: 2px solid var(--primary); border-radius: 50%; font-size: .8rem; font-weight: 600 }
+.marker.us { background: var(--primary); color: var(--primary-foreground) }
+
+@media (max-width: 64rem) {
+  .deal { grid-template-columns: minmax(0, 1fr) }
+}

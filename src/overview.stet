@@ -53,7 +53,7 @@ export query of_deal(user: User, db: State, id: Text, number: Int?, since: Int?)
 
 pub fn summary(round: Round, previous: Round?) -> Summary {
   Offer { made_by, made_on, lines, .. } = round.offer
-  ground = previous.map(before => changes.ground(changes.between(before.offer.lines, lines)))
+  ground = previous.map(before => changes.ground(changes.moves(before.offer.lines, lines, made_by)))
   Summary { number: round.number, made_by, made_on, net: terms.net_value(lines), ground }
 }
 

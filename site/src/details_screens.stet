@@ -15,9 +15,9 @@ view NewDeal() at "/deals/new" in Shell {
     edits={edit @draft}
     key={1}
     on.submit={
-      _ = await Server.deals.open(form)
+      id = await Server.deals.open(form)
       form.reset()
-      router.replace("/")
+      router.replace("/deals/{id}")
     }
   >
     <DetailsFields details={edit @draft}/>

@@ -1,0 +1,33 @@
+// The figures and the verdict that both a saved round and one that's being typed show.
+import icons { Icon }
+import ../../share/changes { Ground }
+import ../../share/details { Currency }
+import ../../share/terms { Money, Side }
+import ./wording
+
+// A change in value, colored by whether it's good for us.
+pub view Effect(amount: Money, currency: Currency) {
+  <span class="effect" class.gain={amount > 0} class.loss={amount < 0}>
+    {wording.signed(amount, currency)}
+  </span>
+}
+
+pub view VerdictBanner(ground: Ground, made_by: Side, currency: Currency) {
+  live verdict = ground.verdict(made_by)
+  live is_misleading = made_by is :partner and @verdict is :canceled | :partly_canceled
+
+  <div
+    class="verdict"
+    class.gain={ground.shift() > 0}
+    class.loss={ground.shift() < 0}
+    class.misleading={@is_misleading}
+  >
+    <Icon name={if @is_misleading { icons.triangle_alert } else { icons.scale }}/>
+    <div>
+      <strong>{wording.headline(@verdict, made_by)}</strong>
+      <p>{wording.explanation(ground, made_by, currency)}</p>
+    </div>
+  </div>
+}
+
+pub view Figure(label: Str, children: view()) { <div><dt>{label}</dt><dd>children()</dd></div> }

@@ -1,0 +1,55 @@
+// One round: what it's worth, who gave ground in it, and its terms.
+import locale
+import ../../share/changes
+import ../../share/details { Currency }
+import ../../share/terms
+import ../../src/overview { Baseline, ShownRound }
+import ./figures { Effect, Figure, VerdictBanner }
+import ./moves_table { MovesTable }
+import ./terms_table { TermsTable }
+import ./wording { money }
+
+pub view RoundView(round: ShownRound, currency: Currency) {
+  live offer = round.offer
+
+  <article class="round">
+    <header>
+      <hgroup>
+        <h2>"Round {round.number}: {wording.whose_offer(@offer.made_by)}"</h2>
+        <p>"Made on {locale.date(@offer.made_on)}, and recorded by {round.recorded_by}"</p>
+      </hgroup>
+    </header>
+    if not @offer.note.is_blank() { <blockquote class="note">{@offer.note}</blockquote> }
+    if round.baseline is some(baseline) {
+      <Comparison round={round} baseline={baseline} currency={currency}/>
+    } else {
+      <dl class="stats">
+        <Figure label="Net value to us">{money(terms.net_value(@offer.lines), currency)}</Figure>
+        <Figure label="They pay us">{money(terms.total(@offer.lines, :inbound), currency)}</Figure>
+        <Figure label="We pay them">{money(terms.total(@offer.lines, :outbound), currency)}</Figure>
+      </dl>
+    }
+    <TermsTable lines={@offer.lines} currency={currency}/>
+  </article>
+}
+
+view Comparison(round: ShownRound, baseline: Baseline, currency: Currency) {
+  live moves = changes.moves(baseline.lines, round.offer.lines, round.offer.made_by)
+  live ground = changes.ground(@moves)
+  live net = terms.net_value(round.offer.lines)
+  live shift = @net - terms.net_value(baseline.lines)
+
+  <VerdictBanner ground={@ground} made_by={round.offer.made_by} currency={currency}/>
+  <dl class="stats">
+    <Figure label="Net value to us">{money(@net, currency)}</Figure>
+    <Figure label="Since round {baseline.number}">
+      <Effect amount={@shift} currency={currency}/>
+    </Figure>
+    <Figure label="They gave">{money(@ground.partner_gave, currency)}</Figure>
+    <Figure label="We gave">{money(@ground.we_gave, currency)}</Figure>
+  </dl>
+  <section>
+    <h3>"What changed since round {baseline.number}"</h3>
+    <MovesTable moves={@moves} currency={currency}/>
+  </section>
+}

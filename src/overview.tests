@@ -1,0 +1,80 @@
+// These read the deal's screen back, and compare it with the sums in fixtures.tests.
+import test_tabs { BrowserTab, css }
+import server/scenarios { becomes_true }
+import ./fixtures { counteroffer, deal_with, opening_offer, record, third_offer }
+import ./main { play }
+import ./people { invited }
+
+with scenarios, test_tabs
+
+pub fn figures(tab: BrowserTab) -> List<Text> { tab.texts(css(".stats dd")) }
+
+test "an opening offer shows its terms, what each side pays, and the net value" {
+  play(() => {
+    id = deal_with(invited("ann").0, [opening_offer()])
+    tab = invited("vi", :viewer).0.open_tab("/deals/{id}")
+    expect figures(tab) == ["$7,000.00", "$70,000.00", "$63,000.00"]
+    expect tab.texts(css(".inbound td")) == [
+      "Poland Mobile", "3,000,000", "0.0200", "$60,000.00",
+      "Spain Fixed", "1,000,000", "0.0100", "$10,000.00",
+    ]
+    expect tab.texts(css(".outbound td")) == [
+      "Kenya Mobile", "500,000", "0.1100", "$55,000.00",
+      "Ghana Mobile", "40,000", "0.2000", "$8,000.00",
+    ]
+    expect tab.texts(css(".terms .sum span"))
+      == ["They pay us", "$70,000.00", "We pay them", "$63,000.00"]
+    expect tab.count(css(".verdict")) == 0
+  })
+}
+
+test "a rate cut that's canceled by a dropped and an added destination is shown up" {
+  play(() => {
+    (ann, _) = invited("ann")
+    tab = ann.open_tab("/deals/{deal_with(ann, [opening_offer(), counteroffer()])}")
+    expect tab.is_visible("Their concession is canceled")
+    expect tab.is_visible(
+      "They gave $5,000.00 but took back $13,000.00, so we're $8,000.00 worse off."
+    )
+    expect figures(tab) == ["−$1,000.00", "−$8,000.00", "$5,000.00", "$13,000.00"]
+    expect tab.texts(css(".moves td:nth-child(2)"))
+      == ["Rate 0.1100 → 0.1000", "Dropped: 1,000,000 min at 0.0100", "Added: 10,000 min at 0.3000"]
+    expect tab.texts(css(".moves td .effect")) == ["+$5,000.00", "−$10,000.00", "−$3,000.00"]
+    expect tab.texts(css(".moves .sum .effect")) == ["−$8,000.00"]
+
+    // The running total goes from 0 to 5,000, -5,000 and -8,000, in a drawing that spans 13,000.
+    bars =
+      [1, 2, 3].map(row => tab.attribute(css(".moves tr:nth-child({row}) .bar"), "style") else "")
+    expect bars
+      == ["left: 61.5%; width: 38.5%;", "left: 23.1%; width: 76.9%;", "left: 0%; width: 23.1%;"]
+  })
+}
+
+test "a colleague's new round appears, and the earlier ones can still be read" {
+  play(() => {
+    (ann, _) = invited("ann")
+    id = deal_with(ann, [opening_offer(), counteroffer()])
+    tab = invited("di", :director).0.open_tab("/deals/{id}")
+    record(ann, id, third_offer())
+    expect becomes_true(15s, () => tab.is_visible("Round 3: Our offer"))
+    expect tab.is_visible(
+      "We gave $2,100.00 but took back $6,000.00, so we're $3,900.00 better off."
+    )
+    expect figures(tab) == ["$2,900.00", "+$3,900.00", "$6,000.00", "$2,100.00"]
+    expect tab.texts(css(".moves td .effect")) == ["−$2,100.00", "+$3,000.00", "+$3,000.00"]
+    expect tab.texts(css(".rounds .amounts"))
+      == ["$2,900.00 +$3,900.00", "−$1,000.00 −$8,000.00", "$7,000.00"]
+
+    tab.click("Round 2")
+    expect tab.is_visible("Round 2: Their offer") and figures(tab)[0] == "−$1,000.00"
+  })
+}
+
+test "a round that repeats the one before says that nothing changed" {
+  play(() => {
+    (ann, _) = invited("ann")
+    tab = ann.open_tab("/deals/{deal_with(ann, [opening_offer(), opening_offer()])}")
+    expect tab.is_visible("Nobody gave ground") and tab.is_visible("No line has changed.")
+    expect figures(tab) == ["$7,000.00", "$0.00", "$0.00", "$0.00"]
+  })
+}
