@@ -53,9 +53,18 @@ pub fn Line.route(self) -> Route { route(@destination, @direction) }
 // Leaves one plain space between words. Spreadsheets often have the kind that doesn't break.
 pub fn tidy(name: Str) -> Text { name.replace("\u{a0}", " ").words().list().join(" ") }
 
+// Returns the first line that has the same route as an earlier one.
+pub fn first_repeat(lines: [Line]) -> Line? {
+  var routes = Set<Route>()
+  for line in lines {
+    if not routes.add(line.route()) { return line }
+  }
+
+  none
+}
+
 fn are_distinct(lines: [Line]) -> Bool {
-  Set.of(lines.map(line => line.route())).size == lines.size
-    and Set.of(lines.map(line => line.id)).size == lines.size
+  first_repeat(lines) is none and Set.of(lines.map(line => line.id)).size == lines.size
 }
 
 // What the sender pays. It's rounded to the cent here and nowhere else, so that every total is an

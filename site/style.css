@@ -67,6 +67,34 @@
 .marker { flex: none; display: grid; place-items: center; width: 1.75rem; height: 1.75rem; border: 2px solid var(--primary); border-radius: 50%; font-size: .8rem; font-weight: 600 }
 .marker.us { background: var(--primary); color: var(--primary-foreground) }
 
+/* The editor of a round */
+form.editor { display: grid; grid-template-columns: minmax(0, 1fr) 19rem; gap: 1.5rem 2rem; align-items: start; max-width: none }
+.editor > aside { position: sticky; top: 4.5rem }
+.editor > aside h2 { font-size: 1rem }
+.editor .field-row { max-width: 26rem }
+.editor .verdict { padding: .75rem; font-size: .9rem }
+.editor .verdict svg { display: none }
+.editor .verdict strong { font-size: 1rem }
+.lines { display: grid; gap: .375rem }
+.line { display: grid; grid-template-columns: minmax(0, 1fr) 8rem 7.5rem 6.5rem 8rem 2.25rem; gap: .375rem; align-items: start }
+.line input, .line select { width: 100%; min-width: 0 }
+.line input[inputmode], .line.headings > :nth-child(n + 3) { text-align: end; font-variant-numeric: tabular-nums }
+.line.headings { color: var(--muted-foreground); font-size: .85rem }
+.worth { display: grid; align-content: center; min-height: 2.25rem; text-align: end; line-height: 1.2; font-variant-numeric: tabular-nums }
+.tally { display: grid; grid-template-columns: minmax(0, 1fr) auto; gap: .375rem 1rem; align-items: baseline }
+.tally dd { margin: 0; text-align: end; font-variant-numeric: tabular-nums }
+.tally .net { color: var(--foreground); font-weight: 600; font-size: 1.05rem }
+.tally.dropped { max-height: 10rem; overflow-y: auto; font-size: .875rem }
+
 @media (max-width: 64rem) {
-  .deal { grid-template-columns: minmax(0, 1fr) }
+  .deal, form.editor { grid-template-columns: minmax(0, 1fr) }
+}
+
+@media (max-width: 44rem) {
+  .line { grid-template-columns: 8rem 1fr 1fr 2.25rem; padding-block: .5rem; border-top: 1px solid var(--border) }
+  .line.headings { display: none }
+  .line > :first-child { grid-column: 1 / 4 }
+  .line > button { grid-area: 1 / 4 }
+  .line > :nth-child(4) { grid-column: 3 / 5 }
+  .worth { grid-column: 1 / -1; display: flex; justify-content: end; align-items: baseline; gap: .5rem; min-height: 0 }
 }

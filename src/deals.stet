@@ -1,6 +1,7 @@
 // The book of deals.
 import server/backend { Tx, User }
 import ../share/details { Details }
+import ../share/terms
 import ./access
 import ./account
 import ./negotiation { Deal }
@@ -15,6 +16,17 @@ export query list(user: User, db: State) -> List<ListedDeal> {
     manager: account.name_of(db, deal.manager_id),
     updated: deal.updated,
   })
+}
+
+// The destinations in each deal's latest round, to suggest as someone types.
+export query destinations(user: User, db: State) -> List<Text> {
+  var names = Set<Text>()
+  for (_, deal) in access.deals(db, user) {
+    round = deal.latest else continue
+    for line in round.offer.lines { names.add(terms.tidy(line.destination)) }
+  }
+
+  names.keys().sorted()
 }
 
 // Returns the new deal's id.

@@ -8,6 +8,7 @@ import ./deal_screen
 import ./details_screens
 import ./people_screen
 import ./reset_screens
+import ./round_screens
 import ./sign_in { Welcome }
 
 const config = site.Config {}

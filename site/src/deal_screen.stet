@@ -1,6 +1,8 @@
 // One deal, at its latest round or at an earlier one.
+import icons { Icon }
 import locale
 import ../../share/details { Currency }
+import ../../src/account
 import ../../src/overview { Overview, Summary }
 import ./figures { Effect }
 import ./layout { Shell }
@@ -9,6 +11,7 @@ import ./wording
 
 view DealScreen(id: Text, round: Int? = none) at "/deals/{id}" in Shell {
   live deal = await Server.overview.of_deal(id, round, none)
+  live me = await Server.account.me()
   live details = @deal.details
 
   <title>"{@details.partner}: {@details.title}"</title>
@@ -17,6 +20,12 @@ view DealScreen(id: Text, round: Int? = none) at "/deals/{id}" in Shell {
       <h1>{@details.partner}</h1>
       <p>"{@details.title} · {wording.period(@details)} · Looked after by {@deal.manager}"</p>
     </hgroup>
+    if @me.allowed.has(:negotiate) {
+      <a class="button primary" href="/deals/{id}/record">
+        <Icon name={icons.plus}/>
+        "Record round {@deal.rounds.size + 1}"
+      </a>
+    }
   </header>
   <div class="deal">
     if @deal.shown is some(shown) {

@@ -34,7 +34,9 @@ view OneWay(lines: List<Line>, direction: Direction, currency: Currency) {
     data_table.table(@rows, row => "{row.id}", @columns, @query, on.query: @query = value)
 
   <section class="terms {direction.name}">
-    <h3>if direction is :inbound { "Calls they send us" } else { "Calls we send them" }</h3>
+    <h3>
+      if direction is :inbound { "Calls they send us" } else { "Calls we send them" }
+    </h3>
     <data_table.Table table={@table} label={direction.label} empty="No traffic in this direction.">
       view cell(row, field) {
         match field {

@@ -1,0 +1,162 @@
+// The fields of an offer, with a row for each line.
+import editing { Draft }
+import icons { Icon }
+import text_search
+import widgets/combobox { Combobox }
+import ../../share/details { Currency }
+import ../../share/terms { Destination, Direction, Line, Money, Offer, Side }
+import ../../src/deals
+import ./figures { Effect }
+import ./layout { Field }
+import ./wording
+
+// `before` has the lines of the round that this one answers.
+pub view OfferFields(edit offer: Draft<Offer>, before: List<Line>?, currency: Currency) {
+  live known = Server.deals.destinations()
+  live old_values = before.map(lines => Map.of(lines, line => (line.route(), line.value())))
+
+  fn add_line() {
+    direction = @offer.lines.last()?.direction.value() else :inbound
+    id = new_id()
+    edit line = @offer.lines.add()
+    line.id.set(id)
+    line.direction.set(direction)
+    Window.focus("destination-{id}")
+  }
+
+  <div class="stack">
+    <div class="field-row">
+      <div>
+        <label>
+          "Made by"
+          <select value={edit @offer.made_by}>
+            for side in Side.all { <option value={side.name}>{side.label}</option> }
+          </select>
+        </label>
+      </div>
+      <Field label="Made on" type="date" value={edit @offer.made_on} required/>
+    </div>
+    <div class="lines">
+      <div class="line headings" aria-hidden="true">
+        for heading in ["Destination", "Direction", "Minutes", "Rate", "Value to us"] {
+          <span>{heading}</span>
+        }
+      </div>
+      for i, line in @offer.lines {
+        <LineFields
+          line={edit @offer.lines[i]}
+          number={i + 1}
+          known={@known else []}
+          old_values={@old_values}
+          currency={currency}
+          on.remove={_ = @offer.lines.remove(i)}
+        />
+      }
+      if @offer.lines.is_empty() {
+        <p class="empty">"Add a line for each destination, in each direction."</p>
+      }
+    </div>
+    <div class="row">
+      <button type="button" on.click={add_line()}><Icon name={icons.plus}/>"Add a line"</button>
+    </div>
+    <div>
+      <label>
+        "Note"
+        <textarea value={edit @offer.note} placeholder="What was said with the offer"></textarea>
+      </label>
+    </div>
+  </div>
+}
+
+fn new_id() -> Int { Random.below(1 << 50) }
+
+view LineFields(
+  edit line: Draft<Line>,
+  number: Int,
+  known: List<Text>,
+  old_values: Map<terms.Route, Money>?,
+  currency: Currency,
+  on.remove,
+) {
+  <div class="line">
+    <div>
+      <DestinationField
+        destination={edit @line.destination}
+        known={known}
+        id="destination-{@line.id.value() else 0}"
+        aria-label="Destination {number}"
+      />
+    </div>
+    <div>
+      <select aria-label="Direction {number}" value={edit @line.direction}>
+        for direction in Direction.all {
+          <option value={direction.name}>{direction.label}</option>
+        }
+      </select>
+    </div>
+    <div>
+      <input
+        aria-label="Minutes {number}"
+        placeholder="Minutes"
+        inputmode="numeric"
+        value={edit @line.minutes}
+        required
+      />
+    </div>
+    <div>
+      <input
+        aria-label="Rate {number}"
+        placeholder="Rate"
+        inputmode="decimal"
+        value={edit @line.rate}
+        required
+      />
+    </div>
+    <div class="worth">
+      if @line.value() is some(typed) {
+        <span>{wording.money(typed.value(), currency)}</span>
+        if old_values is some(values) {
+          <LineChange now={typed.value()} was={values.get(typed.route())} currency={currency}/>
+        }
+      }
+    </div>
+    <button
+      type="button"
+      class="ghost icon"
+      aria-label="Remove line {number}"
+      on.click={on.remove()}
+    >
+      <Icon name={icons.x}/>
+    </button>
+  </div>
+}
+
+view LineChange(now: Money, was: Money?, currency: Currency) {
+  match was {
+    none => <small class="muted">"New line"</small>
+    some(value) if value != now => <small><Effect amount={now - value} currency={currency}/></small>
+    else => {}
+  }
+}
+
+// Offers the spellings that are already in the book, since a new one would count as a new route.
+view DestinationField(edit destination: Draft<Destination>, known: List<Text>, ...Combobox) {
+  var options: List<Text> = []
+
+  <Combobox
+    text={@destination.text()}
+    options={@options}
+    no_options=""
+    placeholder="Destination"
+    form-part={edit @destination}
+    on.input={
+      editing.enter(edit @destination, value)
+      @options = known.filter(name => text_search.contains(name, value))
+      @options.truncate(8)
+    }
+    on.pick={editing.enter(edit @destination, value)}
+    ...
+  >
+    view row(name) { "{name}" }
+  </Combobox>
+}
