@@ -3,11 +3,12 @@ import time
 import unicode
 
 pub type Money = Decimal(2)
+pub type SixPlaces = Decimal(6)
 
 // These limits are far above any real deal, and keep every sum exact. A form shows the message that
 // follows each `where`.
 pub type Minutes = Int where 1 <= it <= 10_000_000_000, "Enter from 1 to 10 billion minutes."
-pub type Rate = Decimal(6) where 0 <= it <= 100, "Enter a rate from 0 to 100."
+pub type Rate = SixPlaces where 0 <= it <= 100, "Enter a rate from 0 to 100."
 
 pub const max_lines = 500
 

@@ -81,6 +81,8 @@ form.editor { display: grid; grid-template-columns: minmax(0, 1fr) 19rem; gap: 1
 .line input[inputmode], .line.headings > :nth-child(n + 3) { text-align: end; font-variant-numeric: tabular-nums }
 .line.headings { color: var(--muted-foreground); font-size: .85rem }
 .worth { display: grid; align-content: center; min-height: 2.25rem; text-align: end; line-height: 1.2; font-variant-numeric: tabular-nums }
+.paste { width: 38rem }
+.paste textarea { min-height: 10rem; max-height: 45vh; white-space: pre; font-family: ui-monospace, monospace }
 .tally { display: grid; grid-template-columns: minmax(0, 1fr) auto; gap: .375rem 1rem; align-items: baseline }
 .tally dd { margin: 0; text-align: end; font-variant-numeric: tabular-nums }
 .tally .net { color: var(--foreground); font-weight: 600; font-size: 1.05rem }

@@ -90,6 +90,23 @@ test "a destination that's in the book is suggested" {
   })
 }
 
+test "a pasted sheet replaces the lines, once all of it can be read" {
+  play(() => {
+    (_, _, tab) = answering()
+    tab.click("Paste from a spreadsheet")
+    tab.type("Rows", "POLAND MOBILE\tIn\t3,000,000\t0.025\nKenya Mobile\tUp\t500,000\t0.11")
+    tab.click("Use these rows")
+    expect tab.is_visible("Row 2: “Up” isn't a direction. Write In or Out.")
+    tab.type("Rows", "POLAND MOBILE\tIn\t3,000,000\t0.025\nKenya Mobile\tOut\t500,000\t0.11")
+    tab.click("Use these rows")
+    tab.click("Save the round")
+
+    // Poland gives 15,000 and dropping Ghana gives 8,000, while dropping Spain takes 10,000.
+    expect tab.is_visible("Their concession is partly canceled")
+    expect figures(tab) == ["$20,000.00", "+$13,000.00", "$23,000.00", "$10,000.00"]
+  })
+}
+
 test "a round is recorded once, whatever the network does" {
   play(() => {
     (ann, id, tab) = answering()

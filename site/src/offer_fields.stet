@@ -8,12 +8,14 @@ import ../../share/terms { Destination, Direction, Line, Money, Offer, Side }
 import ../../src/deals
 import ./figures { Effect }
 import ./layout { Field }
+import ./paste_dialog { PasteDialog }
 import ./wording
 
 // `before` has the lines of the round that this one answers.
 pub view OfferFields(edit offer: Draft<Offer>, before: List<Line>?, currency: Currency) {
   live known = Server.deals.destinations()
   live old_values = before.map(lines => Map.of(lines, line => (line.route(), line.value())))
+  var is_pasting = false
 
   fn add_line() {
     direction = @offer.lines.last()?.direction.value() else :inbound
@@ -58,6 +60,13 @@ pub view OfferFields(edit offer: Draft<Offer>, before: List<Line>?, currency: Cu
     </div>
     <div class="row">
       <button type="button" on.click={add_line()}><Icon name={icons.plus}/>"Add a line"</button>
+      <button type="button" class="ghost" on.click={@is_pasting = true}>
+        <Icon name={icons.clipboard_paste}/>
+        "Paste from a spreadsheet"
+      </button>
+      if @is_pasting {
+        <PasteDialog on.lines={@offer.lines.set(value)} on.close={@is_pasting = false}/>
+      }
     </div>
     <div>
       <label>
@@ -68,7 +77,8 @@ pub view OfferFields(edit offer: Draft<Offer>, before: List<Line>?, currency: Cu
   </div>
 }
 
-fn new_id() -> Int { Random.below(1 << 50) }
+// A row's id must never have been another's, even on a colleague's screen.
+pub fn new_id() -> Int { Random.below(1 << 50) }
 
 view LineFields(
   edit line: Draft<Line>,
