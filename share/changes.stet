@@ -13,6 +13,11 @@ pub fn Change.line(self) -> Line {
   }
 }
 
+// A line is only ever compared with one in the same direction.
+spec fn Change.keeps_direction(self) -> Bool {
+  if self is :kept(was, now) { was.direction == now.direction }
+}
+
 // How much more the route is worth to us than it was.
 pub fn Change.effect(self) -> Money {
   match self {
@@ -39,12 +44,15 @@ pub fn Change.minutes_effect(self) -> Money {
 // Pairs each line with the one that had its route before. The lines that were dropped come last.
 pub fn between(before: [Line], after: [Line]) -> List<Change> {
   claim result.sum(change => change.effect()) == terms.net_value(after) - terms.net_value(before)
+  claim every change in result { change.keeps_direction() }
 
   var unmatched: List<(Route, Line)> = before.map(line => (line.route(), line))
   var changes = List<Change>()
   for done, line in after {
     invariant changes.sum(change => change.effect()) - unmatched.sum(earlier => earlier.1.value())
       == after[..done].sum(it => it.value()) - terms.net_value(before)
+    invariant every change in changes { change.keeps_direction() }
+    invariant every earlier in unmatched { earlier.0.1 == earlier.1.direction }
 
     route = line.route()
     match unmatched.find_where(earlier => earlier.0 == route) {
@@ -56,6 +64,7 @@ pub fn between(before: [Line], after: [Line]) -> List<Change> {
   for done, earlier in unmatched {
     invariant changes.sum(change => change.effect()) - unmatched[done..].sum(it => it.1.value())
       == terms.net_value(after) - terms.net_value(before)
+    invariant every change in changes { change.keeps_direction() }
 
     changes.push(:dropped(earlier.1))
   }
@@ -71,6 +80,7 @@ pub data Move { change: Change, cause: Cause, effect: Money }
 // A line's rate and its minutes are separate moves, so a rate cut still shows when more minutes on
 // the same line cancel it.
 fn Change.moves(self) -> List<Move> {
+  proved require @keeps_direction()
   claim result.sum(move => move.effect) == @effect()
 
   match self {

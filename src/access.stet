@@ -1,14 +1,16 @@
 // Who may do what. Queries and mutations get their rows from these functions, and don't test the
 // user themselves.
-import calls
+import calls { Seen }
 import server/backend { Tx, User }
 import ./negotiation { Deal, Round }
 import ./roles { Role }
 import ./state { State }
+import ./versions { Version }
 
 pub table Action | refusal: Str {
   read           | "You can't read this book."
   negotiate      | "Only an account manager can do that."
+  review         | "Only a commercial director can do that."
   manage_people  | "Only an admin can do that."
 }
 
@@ -16,6 +18,7 @@ pub table Action | refusal: Str {
 pub table may(role: Role, action: Action) -> Bool {
   _                  | :read          => true
   :manager or :admin | :negotiate     => true
+  :director          | :review        => true
   :admin             | :manage_people => true
   _                  | _              => false
 }
@@ -49,6 +52,13 @@ pub fn rounds(db: State, user: User, id: Str) -> List<Round> {
 pub fn deal_to_change(db: State, tx: Tx, id: Str, action: Action) -> Deal {
   permit(tx.role, action)
   find_deal(db, id)
+}
+
+// The same, for a decision. It's refused if the deal has moved on since the person saw it.
+pub fn deal_as_seen(db: State, tx: Tx, seen: Seen<Version>, action: Action) -> Deal {
+  saved = deal_to_change(db, tx, seen.value.deal_id, action)
+  versions.check_current(seen, saved)
+  saved
 }
 
 fn find_deal(db: State, id: Str) -> Deal {

@@ -2,7 +2,7 @@ import server/access_test { Customer }
 import server/scenarios { anonymous }
 import server/two_worlds
 import ./account { signed_in }
-import ./fixtures { deal_with, details_for, opening_offer }
+import ./fixtures { approve, deal_with, details_for, opening_offer }
 import ./main { play }
 import ./people { invited }
 import ./deals
@@ -45,6 +45,8 @@ const for_everyone = """
   /_calls/overview/*
   """
 
+const for_directors = "/_calls/decisions/approve /_calls/decisions/send_back"
+
 // This is called twice, on one server.
 fn set_up_users(name: Str) -> Customer {
   admin = signed_in("admin")
@@ -54,15 +56,17 @@ fn set_up_users(name: Str) -> Customer {
   (leaver, leaver_id) = invited("left-{name}")
   admin.send(Server.people.set_disabled(leaver_id, true))
   _ = deal_with(manager, [opening_offer()])
+  approve(director, deal_with(manager, [opening_offer()]))
   Customer {
     people: [copy manager, copy director, copy viewer],
-    staff: [admin],
+    staff: [copy admin],
     staff_only: ["/_calls/people/*"],
     refused: [
       (leaver, "/_calls/* except {for_visitors}"),
       (viewer, "/_calls/* except {for_everyone}"),
-      (director, "/_calls/* except {for_everyone}"),
-      (manager, "/_calls/people/*"),
+      (director, "/_calls/* except {for_everyone} {for_directors}"),
+      (manager, "/_calls/people/* {for_directors}"),
+      (copy admin, for_directors),
     ],
   }
 }

@@ -8,6 +8,7 @@ import ./overview { Overview }
 import ./rounds
 import ./versions { Version }
 import ./deals
+import ./decisions
 
 pub fn day(text: Str) -> time.Date { time.Date.parse(text) else panic("that isn't a date") }
 
@@ -66,6 +67,14 @@ pub fn seen(person: TestClient, id: Str) -> Seen<Version> { Seen.of(look_at(pers
 
 pub fn record(manager: TestClient, id: Str, next: Offer) {
   manager.send(Server.rounds.record(seen(manager, id), next))
+}
+
+pub fn approve(director: TestClient, id: Str) {
+  director.send(Server.decisions.approve(seen(director, id), ""))
+}
+
+pub fn agree(manager: TestClient, id: Str) {
+  manager.send(Server.decisions.agree(seen(manager, id)))
 }
 
 // Returns the id of a new deal that has these rounds.

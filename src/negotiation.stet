@@ -1,11 +1,25 @@
 // A deal as it's saved, and the steps that it can take. access.stet says who may take each.
+import calls
 import ../share/details { Details }
-import ../share/terms { Offer }
+import ../share/terms { Note, Offer }
 
 // Who did something, by their account's id, and when.
 pub data Stamp { by: Text, at: Moment }
 
-pub data Round { number: Int, offer: Offer, recorded: Stamp }
+pub type Step = asked | approved | sent_back
+
+// The last word on whether a round may be agreed.
+pub data Review { step: Step, stamp: Stamp, note: Note }
+
+pub data Round {
+  number: Int,
+  offer: Offer,
+  recorded: Stamp,
+  authors: List<Text>,  // Whoever recorded or altered it, none of whom may approve it.
+  review: Review? = none,
+}
+
+pub type Status = open | agreed(Stamp)
 
 // A deal holds only its latest round, so no step here can reach an earlier one.
 pub data Deal {
@@ -14,12 +28,67 @@ pub data Deal {
   updated: Moment,
   revision: Int = 0,  // This goes up with each change, so an old screen can be told from a new one.
   latest: Round? = none,
+  status: Status = :open,
 }
 
 pub fn Deal.round_count(self) -> Int { @latest?.number else 0 }
 
+fn Deal.step(self) -> Step? { @latest?.review?.step }
+
+fn Deal.check_open(self) {
+  if @status is :agreed(_) {
+    fail calls.invalid("This deal has been agreed, so it can't change.")
+  }
+}
+
 // Returns the round that the new one replaces.
 pub fn Deal.record(edit self, take offer: Offer, stamp: Stamp) -> Round? {
-  round = Round { number: @round_count() + 1, offer, recorded: stamp }
+  @check_open()
+  round = Round { number: @round_count() + 1, offer, recorded: stamp, authors: [stamp.by] }
   replace(edit @latest, some(round))
+}
+
+pub fn Deal.ask_for_approval(edit self, stamp: Stamp, note: Note) {
+  if @step() is some(:asked) { fail calls.invalid("Approval has already been asked for.") }
+  if @step() is some(:approved) { fail calls.invalid("This round is already approved.") }
+  @set_review(Review { step: :asked, stamp, note })
+}
+
+pub fn Deal.approve(edit self, stamp: Stamp, note: Note) {
+  if @step() is some(:approved) { fail calls.invalid("This round is already approved.") }
+  if @latest is some(round) and round.authors.has(stamp.by) {
+    fail calls.forbidden(
+      "You recorded or altered this round, so another director has to approve it."
+    )
+  }
+
+  @set_review(Review { step: :approved, stamp, note })
+}
+
+// This also withdraws an approval.
+pub fn Deal.send_back(edit self, stamp: Stamp, note: Note) {
+  if note.is_blank() {
+    fail calls.invalid("Say why you're sending it back.", field: "note")
+  }
+
+  @set_review(Review { step: :sent_back, stamp, note })
+}
+
+fn Deal.set_review(edit self, take review: Review) {
+  @check_open()
+  round = @latest else fail calls.invalid("This deal has no round yet.")
+  @latest = Round { ..round, review }
+}
+
+pub fn Deal.agree(edit self, stamp: Stamp) {
+  // The rules would all hold if nothing could ever be agreed, so this says exactly when it can.
+  claim succeeds == (old @status is :open and old @latest?.review?.step == some(:approved))
+  claim if succeeds { self == Deal { ..old self, status: :agreed(stamp) } }
+
+  @check_open()
+  if @step() is not some(:approved) {
+    fail calls.invalid("A commercial director has to approve this round first.")
+  }
+
+  @status = :agreed(stamp)
 }

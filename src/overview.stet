@@ -9,9 +9,30 @@ import ../share/terms
 import ../share/terms { Line, Money, Offer, Side }
 import ./access
 import ./account
-import ./negotiation { Round }
+import ./negotiation { Deal, Round }
 import ./state { State }
 import ./versions { Version }
+
+// Where a deal stands, going by its latest round.
+pub table Stage     | label: Str {
+  no_rounds         | "No rounds yet"
+  negotiating       | "Negotiating"
+  awaiting_approval | "Awaiting approval"
+  sent_back         | "Sent back"
+  approved          | "Approved"
+  agreed            | "Agreed"
+}
+
+pub fn stage(deal: Deal) -> Stage {
+  if deal.status is :agreed(_) { return :agreed }
+  round = deal.latest else return :no_rounds
+  match round.review?.step {
+    none => :negotiating
+    some(:asked) => :awaiting_approval
+    some(:sent_back) => :sent_back
+    some(:approved) => :approved
+  }
+}
 
 // `ground` is since the round before, so the first has none.
 pub data Summary { key number: Int, made_by: Side, made_on: time.Date, net: Money, ground: Ground? }
@@ -27,6 +48,7 @@ pub data Overview {
   version: Version,
   details: Details,
   manager: Text,
+  stage: Stage,
   rounds: List<Summary>,
   shown: ShownRound?,
 }
@@ -36,11 +58,16 @@ pub data Overview {
 export query of_deal(user: User, db: State, id: Text, number: Int?, since: Int?) -> Overview {
   deal = access.deal(db, user, id)
   rounds = access.rounds(db, user, id)
-  shown = if number is some(wanted) { some(numbered(rounds, wanted)) } else { deal.latest }
+  shown = find(rounds, number else deal.round_count())
+  if shown is none and number is some(wanted) {
+    fail calls.not_found("This deal has no round {wanted}.")
+  }
+
   Overview {
     version: Version { deal_id: id, round: shown?.number else 0, revision: deal.revision },
     details: deal.details,
     manager: account.name_of(db, deal.manager_id),
+    stage: stage(deal),
     rounds: rounds.map(round => summary(round, find(rounds, round.number - 1))),
     shown: shown.map(round => ShownRound {
       number: round.number,
@@ -65,8 +92,4 @@ fn baseline(rounds: [Round], number: Int, since: Int?) -> Baseline? {
 
 fn find(rounds: [Round], number: Int) -> read Round? {
   rounds.first_where(round => round.number == number)
-}
-
-fn numbered(rounds: [Round], number: Int) -> Round {
-  find(rounds, number) else fail calls.not_found("This deal has no round {number}.")
 }

@@ -10,8 +10,7 @@ import ./versions { Version }
 // An offer answers the round before it, so it's refused if the person hasn't seen the latest.
 export mutation record(edit db: State, edit tx: Tx, seen: Seen<Version>, offer: Offer) {
   id = seen.value.deal_id
-  var deal = access.deal_to_change(db, tx, id, :negotiate)
-  versions.check_current(seen, deal)
+  var deal = access.deal_as_seen(db, tx, seen, :negotiate)
   check_date(offer, tx.now)
   if deal.record(offer, state.stamp(tx)) is some(replaced) {
     db.earlier_rounds.insert((id, replaced.number), replaced)

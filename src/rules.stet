@@ -1,13 +1,14 @@
-// What may happen to a deal in one change. state.stet holds every mutation to these. They share no
+// What may happen to a deal in one change, which state.stet holds every mutation to. These share no
 // code with the steps in negotiation.stet or the table in access.stet, so one slip can't alter
 // both.
-import ./negotiation { Deal, Round }
+import ./negotiation { Deal, Review, Round }
 import ./roles { Role }
 
-// `was` is none for a deal that's being opened.
-pub fn is_by_negotiator(was: Deal?, now: Deal, rank: Int) -> Bool {
-  if rank == Role.manager.rank or rank == Role.admin.rank { return true }
-  was is some(old_deal) and has_same_terms(old_deal, now) and old_deal.manager_id == now.manager_id
+pub fn is_negotiator(rank: Int) -> Bool { rank == Role.manager.rank or rank == Role.admin.rank }
+
+// Whether a change is one that a director may make.
+pub fn is_only_reviewed(was: Deal, now: Deal) -> Bool {
+  has_same_terms(was, now) and was.manager_id == now.manager_id and was.status == now.status
 }
 
 // `kept` is the round that's now filed under the number of the one that was latest.
@@ -16,6 +17,37 @@ pub fn keeps_rounds(was: Deal, now: Deal, kept: Round?) -> Bool {
   new_round = now.latest else return false
   new_round.number == old_round.number
     or (new_round.number - 1 == old_round.number and kept == old_round)
+}
+
+// A round lists whoever has touched its terms, and forgets none of them.
+pub fn names_authors(was: Deal, now: Deal, user_id: Str) -> Bool {
+  round = now.latest else return true
+  earlier = if was.latest is some(it) and it.number == round.number { it.authors } else { [] }
+  earlier.all(author => round.authors.has(author))
+    and (has_same_terms(was, now) or round.authors.has(user_id))
+}
+
+pub fn is_approved_by_director(was: Deal, now: Deal, user_id: Str, rank: Int) -> Bool {
+  given = approval(now) else return true
+  if approval(was) == given { return true }
+  rank == Role.director.rank
+    and given.stamp.by == user_id
+    and was.latest is some(round)
+    and not round.authors.has(user_id)
+}
+
+pub fn approval_is_unaltered(was: Deal, now: Deal) -> Bool {
+  approval(now) is none or has_same_terms(was, now)
+}
+
+pub fn is_agreed_as_approved(was: Deal, now: Deal) -> Bool {
+  if now.status is not :agreed(_) { return true }
+  approval(was) is not none and now.latest == was.latest and now.details == was.details
+}
+
+fn approval(deal: Deal) -> Review? {
+  review = try deal.latest?.review
+  if review.step is :approved { review } else { none }
 }
 
 fn has_same_terms(a: Deal, b: Deal) -> Bool {

@@ -50,27 +50,55 @@ pub State is saved_state.Stored {
       only_own_name or tx.role == Role.admin.rank,
     )
 
-    by_negotiator = deals.all_changes(before.deals, (_, was, now) => {
-      now is some(deal) and rules.is_by_negotiator(was, deal, tx.role)
+    starts_empty = deals.all_changes(before.deals, (_, was, now) => {
+      now is some(deal) and (was is not none or (deal.latest is none and deal.status is :open))
     })
 
-    kept_by_negotiator = tx.keeps_rule(
-      "only an account manager changes a deal's terms, and nobody removes a deal",
-      by_negotiator,
-    )
+    kept_starts_empty =
+      tx.keeps_rule("a deal starts open with no rounds, and is never removed", starts_empty)
+    proved require kept_starts_empty
+
+    by_negotiator = rules.is_negotiator(tx.role)
+      or deals.all_changes(before.deals, (_, was, now) => {
+        was is some(old_deal)
+          and now is some(new_deal)
+          and rules.is_only_reviewed(old_deal, new_deal)
+      })
+
+    kept_by_negotiator =
+      tx.keeps_rule("only an account manager does more than review", by_negotiator)
     proved require kept_by_negotiator
 
-    revision_goes_up = deals.all_changes(before.deals, (_, was, now) => {
-      (some(old_deal), some(new_deal)) = (was, now) else return true
-      new_deal.revision > old_deal.revision
+    revised = all_edits(before, after, (_, was, now) => now.revision > was.revision)
+    kept_revised = tx.keeps_rule("every change makes a new revision", revised)
+    proved require kept_revised
+
+    authors = all_edits(before, after, (_, was, now) => rules.names_authors(was, now, tx.user_id))
+    kept_authors = tx.keeps_rule("a round names its authors", authors)
+    proved require kept_authors
+
+    by_director = all_edits(before, after, (_, was, now) => {
+      rules.is_approved_by_director(was, now, tx.user_id, tx.role)
     })
 
-    kept_revision_goes_up = tx.keeps_rule("every change makes a new revision", revision_goes_up)
-    proved require kept_revision_goes_up
+    kept_by_director =
+      tx.keeps_rule("only a director approves, and not their own round", by_director)
+    proved require kept_by_director
 
-    rounds_stay = deals.all_changes(before.deals, (id, was, now) => {
-      (some(old_deal), some(new_deal)) = (was, now) else return true
-      rules.keeps_rounds(old_deal, new_deal, earlier_rounds.get((id, old_deal.round_count())))
+    unaltered = all_edits(before, after, (_, was, now) => rules.approval_is_unaltered(was, now))
+    kept_unaltered = tx.keeps_rule("an approval covers one unaltered round", unaltered)
+    proved require kept_unaltered
+
+    agreement = all_edits(before, after, (_, was, now) => rules.is_agreed_as_approved(was, now))
+    kept_agreement = tx.keeps_rule("only an approved round is agreed", agreement)
+    proved require kept_agreement
+
+    finality = deals.all_old_rows(before.deals, deal => deal.status is not :agreed(_))
+    kept_finality = tx.keeps_rule("an agreed deal never changes", finality)
+    proved require kept_finality
+
+    rounds_stay = all_edits(before, after, (id, was, now) => {
+      rules.keeps_rounds(was, now, earlier_rounds.get((id, was.latest?.number else 0)))
     })
 
     kept_rounds_stay = tx.keeps_rule("a round that's replaced is kept as it was", rounds_stay)
@@ -80,6 +108,14 @@ pub State is saved_state.Stored {
     kept_past_is_fixed = tx.keeps_rule("an earlier round never changes", past_is_fixed)
     proved require kept_past_is_fixed
   }
+}
+
+// Tests each deal that a change has edited, as it was and as it is now.
+fn all_edits(before: State, after: State, rule: fn(Text, Deal, Deal) -> Bool) -> Bool {
+  after.deals.all_changes(before.deals, (id, was, now) => {
+    (some(old_deal), some(new_deal)) = (was, now) else return true
+    rule(id, old_deal, new_deal)
+  })
 }
 
 pub fn stamp(tx: saved_state.Tx) -> Stamp { Stamp { by: tx.user_id, at: tx.now } }

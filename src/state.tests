@@ -1,5 +1,6 @@
 // These tests break each rule in `State.rules` on purpose. The mutations never do, so nothing else
 // would notice if a rule were weakened or removed.
+import ./negotiation { Review }
 import ./fixtures { counteroffer, details_for, opening_offer, third_offer }
 
 fn by(user_id: Str) -> Stamp { Stamp { by: user_id, at: Moment.epoch() } }
@@ -7,17 +8,31 @@ fn by(user_id: Str) -> Stamp { Stamp { by: user_id, at: Moment.epoch() } }
 // Ann has recorded two rounds of the deal "d".
 fn sample() -> State {
   var db = State {}
-  first = Round { number: 1, offer: opening_offer(), recorded: by("ann") }
+  first = Round { number: 1, offer: opening_offer(), recorded: by("ann"), authors: ["ann"] }
   db.earlier_rounds.insert(("d", 1), first)
   db.deals.insert("d", Deal {
     details: details_for("Savanna"),
     manager_id: "ann",
     updated: Moment.epoch(),
-    latest: Round { number: 2, offer: counteroffer(), recorded: by("ann") },
+    latest: Round { number: 2, offer: counteroffer(), recorded: by("ann"), authors: ["ann"] },
   })
 
   db
 }
+
+// The same, once Di has approved the second round.
+fn approved() -> State {
+  var db = sample()
+  force(edit db, "di", deal => force_approval(edit deal, "di"))
+  db
+}
+
+fn force_approval(edit deal: Deal, user_id: Str) {
+  review = Review { step: :approved, stamp: by(user_id), note: "" }
+  if edit deal.latest is some(round) { round.review = review }
+}
+
+fn force_agreement(edit deal: Deal) { deal.status = :agreed(by("ann")) }
 
 // Returns the name of a rule that the edit breaks, or "" if it's allowed.
 fn broken_by(user_id: Str, role: Role, before: State, make_edit: fn(edit State)) -> Text {
@@ -50,13 +65,64 @@ test "only an admin can set someone else's name" {
   expect broken_by("bo", :admin, sample(), db => db.names.put("ann", "Ann")) == ""
 }
 
-test "only an account manager changes a deal's terms, and nobody removes a deal" {
+test "a deal starts open with no rounds, and is never removed" {
+  ready = approved().deals.get("d") else panic("the sample has it")
+  expect broken_by("ann", :admin, sample(), db => db.deals.put("e", ready)).contains("starts open")
+  expect broken_by("ann", :admin, sample(), db => db.deals.remove("d")).contains("never removed")
+}
+
+test "only an account manager does more than review" {
   role = each(Role.viewer, Role.director)
   expect broken_by_edit("ann", :manager, sample(), alter_offer) == ""
   expect broken_by_edit("di", role, sample(), alter_offer).contains("only an account manager")
   expect broken_by_edit("di", role, sample(), deal => { deal.details.currency = :eur })
     .contains("only an account manager")
-  expect broken_by("ann", :admin, sample(), db => db.deals.remove("d")).contains("nobody removes")
+  expect broken_by_edit("di", role, approved(), force_agreement).contains("only an account manager")
+}
+
+test "a round names its authors" {
+  expect broken_by_edit("bo", :manager, sample(), alter_offer).contains("its authors")
+  expect broken_by_edit("bo", :manager, sample(), deal => {
+    if edit deal.latest is some(round) { round.authors = ["bo"] }
+  }).contains("its authors")
+}
+
+test "only a director approves, and not their own round" {
+  expect broken_by_edit("di", :director, sample(), deal => force_approval(edit deal, "di")) == ""
+  (user_id, role, named) = each(
+    ("bo", Role.manager, "bo"),
+    ("bo", Role.admin, "bo"),
+    ("bo", Role.viewer, "bo"),
+    ("ann", Role.director, "ann"),
+    ("di", Role.director, "ed"),
+  )
+  expect broken_by_edit(user_id, role, sample(), deal => force_approval(edit deal, named))
+    .contains("only a director")
+}
+
+test "an approval covers one unaltered round" {
+  expect broken_by_edit("ann", :manager, approved(), alter_offer).contains("unaltered")
+  expect broken_by_edit("ann", :manager, approved(), deal => { deal.details.currency = :eur })
+    .contains("unaltered")
+  expect broken_by_edit("ann", :manager, approved(), deal => {
+    if edit deal.latest is some(round) { round.number = 3 }
+  }).contains("unaltered")
+}
+
+test "only an approved round is agreed" {
+  expect broken_by_edit("ann", :manager, approved(), force_agreement) == ""
+  expect broken_by_edit("ann", :manager, sample(), force_agreement).contains("only an approved")
+  expect broken_by_edit("ann", :manager, approved(), deal => {
+    _ = deal.record(third_offer(), by("ann"))
+    force_agreement(edit deal)
+  }).contains("only an approved")
+}
+
+test "an agreed deal never changes" {
+  var agreed = approved()
+  force(edit agreed, "ann", force_agreement)
+  expect broken_by_edit("ann", :admin, agreed, deal => { deal.status = :open })
+    .contains("never changes")
 }
 
 test "every change makes a new revision" {

@@ -7,10 +7,6 @@ import ./negotiation { Deal }
 pub data Version { deal_id: Text, round: Int, revision: Int }
 
 pub fn check_current(seen: Seen<Version>, deal: Deal) {
-  claim if succeeds {
-    seen.value.round == deal.round_count() and seen.value.revision == deal.revision
-  }
-
   latest = deal.round_count()
   message = if seen.value.round < latest {
     "Round {latest} has been recorded since, so nothing was saved. Look at it first."

@@ -45,14 +45,23 @@ pub view OfferFields(edit offer: Draft<Offer>, before: List<Line>?, currency: Cu
         }
       </div>
       for i, line in @offer.lines {
-        <LineFields
-          line={edit @offer.lines[i]}
-          number={i + 1}
-          known={@known else []}
-          old_values={@old_values}
-          currency={currency}
-          on.remove={_ = @offer.lines.remove(i)}
-        />
+        <div class="line">
+          <LineFields
+            line={edit @offer.lines[i]}
+            number="{i + 1}"
+            known={@known else []}
+            old_values={@old_values}
+            currency={currency}
+          />
+          <button
+            type="button"
+            class="ghost icon"
+            aria-label="Remove line {i + 1}"
+            on.click={_ = @offer.lines.remove(i)}
+          >
+            <Icon name={icons.x}/>
+          </button>
+        </div>
       }
       if @offer.lines.is_empty() {
         <p class="empty">"Add a line for each destination, in each direction."</p>
@@ -82,62 +91,51 @@ pub fn new_id() -> Int { Random.below(1 << 50) }
 
 view LineFields(
   edit line: Draft<Line>,
-  number: Int,
+  number: Str,
   known: List<Text>,
   old_values: Map<terms.Route, Money>?,
   currency: Currency,
-  on.remove,
 ) {
-  <div class="line">
-    <div>
-      <DestinationField
-        destination={edit @line.destination}
-        known={known}
-        id="destination-{@line.id.value() else 0}"
-        aria-label="Destination {number}"
-      />
-    </div>
-    <div>
-      <select aria-label="Direction {number}" value={edit @line.direction}>
-        for direction in Direction.all {
-          <option value={direction.name}>{direction.label}</option>
-        }
-      </select>
-    </div>
-    <div>
-      <input
-        aria-label="Minutes {number}"
-        placeholder="Minutes"
-        inputmode="numeric"
-        value={edit @line.minutes}
-        required
-      />
-    </div>
-    <div>
-      <input
-        aria-label="Rate {number}"
-        placeholder="Rate"
-        inputmode="decimal"
-        value={edit @line.rate}
-        required
-      />
-    </div>
-    <div class="worth">
-      if @line.value() is some(typed) {
-        <span>{wording.money(typed.value(), currency)}</span>
-        if old_values is some(values) {
-          <LineChange now={typed.value()} was={values.get(typed.route())} currency={currency}/>
-        }
+  <div>
+    <DestinationField
+      destination={edit @line.destination}
+      known={known}
+      id="destination-{@line.id.value() else 0}"
+      aria-label="Destination {number}"
+    />
+  </div>
+  <div>
+    <select aria-label="Direction {number}" value={edit @line.direction}>
+      for direction in Direction.all {
+        <option value={direction.name}>{direction.label}</option>
       }
-    </div>
-    <button
-      type="button"
-      class="ghost icon"
-      aria-label="Remove line {number}"
-      on.click={on.remove()}
-    >
-      <Icon name={icons.x}/>
-    </button>
+    </select>
+  </div>
+  <div>
+    <input
+      aria-label="Minutes {number}"
+      placeholder="Minutes"
+      inputmode="numeric"
+      value={edit @line.minutes}
+      required
+    />
+  </div>
+  <div>
+    <input
+      aria-label="Rate {number}"
+      placeholder="Rate"
+      inputmode="decimal"
+      value={edit @line.rate}
+      required
+    />
+  </div>
+  <div class="worth">
+    if @line.value() is some(typed) {
+      <span>{wording.money(typed.value(), currency)}</span>
+      if old_values is some(values) {
+        <LineChange now={typed.value()} was={values.get(typed.route())} currency={currency}/>
+      }
+    }
   </div>
 }
 
