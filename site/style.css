@@ -55,6 +55,10 @@
 .note { padding: .125rem .875rem; border-inline-start: 3px solid var(--border); white-space: pre-wrap; overflow-wrap: anywhere }
 .sum { display: flex; justify-content: space-between; gap: 1rem; max-width: none; padding-block: .6rem; font-weight: 600; font-variant-numeric: tabular-nums }
 
+.approval > header { display: flex; justify-content: space-between; align-items: center }
+.approval time { color: var(--muted-foreground) }
+.decision { width: 30rem }
+
 .track { position: relative; height: 1.25rem; min-width: 11rem }
 .track > span { position: absolute }
 .track .zero { inset-block: -1rem; border-left: 1px dashed var(--muted-foreground); opacity: .6 }

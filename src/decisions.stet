@@ -34,7 +34,7 @@ export mutation agree(edit db: State, edit tx: Tx, seen: Seen<Version>) {
   db.save(edit tx, seen.value.deal_id, deal)
 }
 
-// The round that the person saw is the latest, and nothing in the deal has changed since.
+// The round that the person saw is the latest, and the deal is at the revision that they saw.
 spec fn is_current(db: State, version: Version) -> Bool {
   db.deals.row(version.deal_id) is some(deal)
     and deal.latest is some(round)

@@ -100,6 +100,17 @@ test "a director can withdraw an approval, with a reason" {
   })
 }
 
+test "a director can't approve over another's objection without having seen it" {
+  play(() => {
+    (_, di, id) = two_rounds()
+    (ed, old_screen) = (invited("ed", :director).0, seen(di, id))
+    ed.send(Server.decisions.send_back(seen(ed, id), "Spain has to stay"))
+    expect di.send(Server.decisions.approve(old_screen, "")) fails e
+      and e.code == "changed_elsewhere"
+    approve(di, id)
+  })
+}
+
 test "a deal with no round can't be approved or agreed" {
   play(() => {
     (ann, di, _) = two_rounds()

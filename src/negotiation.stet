@@ -26,7 +26,10 @@ pub data Deal {
   details: Details,
   manager_id: Text,  // Who looks after it. Any account manager may work on it.
   updated: Moment,
-  revision: Int = 0,  // This goes up with each change, so an old screen can be told from a new one.
+
+  // This tells an old screen from a new one. It goes up whenever the terms change or a director
+  // objects. A request or an approval leaves it, so that whoever was waiting for one can go on.
+  revision: Int = 0,
   latest: Round? = none,
   status: Status = :open,
 }
@@ -44,6 +47,7 @@ fn Deal.check_open(self) {
 // Returns the round that the new one replaces.
 pub fn Deal.record(edit self, take offer: Offer, stamp: Stamp) -> Round? {
   @check_open()
+  @revision += 1
   round = Round { number: @round_count() + 1, offer, recorded: stamp, authors: [stamp.by] }
   replace(edit @latest, some(round))
 }
@@ -72,6 +76,7 @@ pub fn Deal.send_back(edit self, stamp: Stamp, note: Note) {
   }
 
   @set_review(Review { step: :sent_back, stamp, note })
+  @revision += 1
 }
 
 fn Deal.set_review(edit self, take review: Review) {

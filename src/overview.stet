@@ -9,7 +9,7 @@ import ../share/terms
 import ../share/terms { Line, Money, Offer, Side }
 import ./access
 import ./account
-import ./negotiation { Deal, Round }
+import ./negotiation { Deal, Round, Stamp, Step }
 import ./state { State }
 import ./versions { Version }
 
@@ -40,7 +40,17 @@ pub data Summary { key number: Int, made_by: Side, made_on: time.Date, net: Mone
 // The earlier round that another is compared with.
 pub data Baseline { number: Int, lines: List<Line> }
 
-pub data ShownRound { number: Int, offer: Offer, recorded_by: Text, baseline: Baseline? }
+pub data Signature { name: Text, at: Moment }
+pub data ShownReview { step: Step, by: Signature, note: Text }
+
+pub data ShownRound {
+  number: Int,
+  offer: Offer,
+  recorded_by: Text,
+  is_own: Bool,  // Whether the user has recorded or altered it.
+  review: ShownReview?,
+  baseline: Baseline?,
+}
 
 // One query gives both the figures and their version, so that nobody can decide on a version that's
 // newer than the figures in front of them.
@@ -49,6 +59,7 @@ pub data Overview {
   details: Details,
   manager: Text,
   stage: Stage,
+  agreed: Signature?,
   rounds: List<Summary>,
   shown: ShownRound?,
 }
@@ -68,14 +79,25 @@ export query of_deal(user: User, db: State, id: Text, number: Int?, since: Int?)
     details: deal.details,
     manager: account.name_of(db, deal.manager_id),
     stage: stage(deal),
+    agreed: if deal.status is :agreed(stamp) { signature(db, stamp) } else { none },
     rounds: rounds.map(round => summary(round, find(rounds, round.number - 1))),
     shown: shown.map(round => ShownRound {
       number: round.number,
       offer: round.offer,
       recorded_by: account.name_of(db, round.recorded.by),
+      is_own: round.authors.has(user.id),
+      review: round.review.map(it => ShownReview {
+        step: it.step,
+        by: signature(db, it.stamp),
+        note: it.note,
+      }),
       baseline: baseline(rounds, round.number, since),
     }),
   }
+}
+
+pub fn signature(db: State, stamp: Stamp) -> Signature {
+  Signature { name: account.name_of(db, stamp.by), at: stamp.at }
 }
 
 pub fn summary(round: Round, previous: Round?) -> Summary {

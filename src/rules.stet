@@ -11,6 +11,10 @@ pub fn is_only_reviewed(was: Deal, now: Deal) -> Bool {
   has_same_terms(was, now) and was.manager_id == now.manager_id and was.status == now.status
 }
 
+pub fn is_revised(was: Deal, now: Deal) -> Bool {
+  now.revision > was.revision or (now.revision == was.revision and has_same_terms(was, now))
+}
+
 // `kept` is the round that's now filed under the number of the one that was latest.
 pub fn keeps_rounds(was: Deal, now: Deal, kept: Round?) -> Bool {
   old_round = was.latest else return true

@@ -69,8 +69,8 @@ pub State is saved_state.Stored {
       tx.keeps_rule("only an account manager does more than review", by_negotiator)
     proved require kept_by_negotiator
 
-    revised = all_edits(before, after, (_, was, now) => now.revision > was.revision)
-    kept_revised = tx.keeps_rule("every change makes a new revision", revised)
+    revised = all_edits(before, after, (_, was, now) => rules.is_revised(was, now))
+    kept_revised = tx.keeps_rule("new terms make a new revision", revised)
     proved require kept_revised
 
     authors = all_edits(before, after, (_, was, now) => rules.names_authors(was, now, tx.user_id))
@@ -122,7 +122,6 @@ pub fn stamp(tx: saved_state.Tx) -> Stamp { Stamp { by: tx.user_id, at: tx.now }
 
 // Every change to a deal ends here.
 pub fn State.save(edit self, edit tx: saved_state.Tx, id: Str, take deal: Deal) {
-  deal.revision += 1
   deal.updated = tx.now
   @deals.put(id, deal)
 }

@@ -48,6 +48,7 @@ fn force(edit db: State, user_id: Str, make_edit: fn(edit Deal)) {
   var deal = db.deals.get("d") else panic("the sample has it")
   var tx = saved_state.fake_tx(user_id, Moment.epoch())
   make_edit(edit deal)
+  deal.revision += 1
   db.save(edit tx, "d", deal)
 }
 
@@ -125,7 +126,7 @@ test "an agreed deal never changes" {
     .contains("never changes")
 }
 
-test "every change makes a new revision" {
+test "new terms make a new revision" {
   broken = broken_by("ann", :manager, sample(), db => { _ = db.deals.update("d", alter_offer) })
   expect broken.contains("new revision")
 }

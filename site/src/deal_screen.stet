@@ -4,6 +4,7 @@ import locale
 import ../../share/details { Currency }
 import ../../src/account
 import ../../src/overview { Overview, Summary }
+import ./approval_panel { ApprovalPanel }
 import ./figures { Effect }
 import ./layout { Shell }
 import ./round_view { RoundView }
@@ -20,7 +21,7 @@ view DealScreen(id: Text, round: Int? = none) at "/deals/{id}" in Shell {
       <h1>{@details.partner}</h1>
       <p>"{@details.title} · {wording.period(@details)} · Looked after by {@deal.manager}"</p>
     </hgroup>
-    if @me.allowed.has(:negotiate) {
+    if @me.allowed.has(:negotiate) and @deal.stage is not :agreed {
       <a class="button primary" href="/deals/{id}/record">
         <Icon name={icons.plus}/>
         "Record round {@deal.rounds.size + 1}"
@@ -37,6 +38,9 @@ view DealScreen(id: Text, round: Int? = none) at "/deals/{id}" in Shell {
       </div>
     }
     <aside>
+      if @deal.shown is some(shown) {
+        <ApprovalPanel deal={@deal} round={shown} allowed={@me.allowed}/>
+      }
       if not @deal.rounds.is_empty() { <RoundList deal={@deal}/> }
     </aside>
   </div>

@@ -3,6 +3,7 @@ import icons { Icon }
 import ../../share/changes { Ground }
 import ../../share/details { Currency }
 import ../../share/terms { Money, Side }
+import ../../src/overview { Stage }
 import ./wording
 
 // A change in value, colored by whether it's good for us.
@@ -31,3 +32,13 @@ pub view VerdictBanner(ground: Ground, made_by: Side, currency: Currency) {
 }
 
 pub view Figure(label: Str, children: view()) { <div><dt>{label}</dt><dd>children()</dd></div> }
+
+table tone(stage: Stage) -> Literal {
+  :awaiting_approval => "warning"
+  :sent_back         => "danger"
+  :approved          => "primary"
+  :agreed            => "success"
+  else               => ""
+}
+
+pub view StageBadge(stage: Stage) { <span class="badge {tone(stage)}">{stage.label}</span> }

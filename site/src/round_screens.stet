@@ -40,16 +40,18 @@ view RecordRound(id: Text) at "/deals/{id}/record" in Shell {
     <aside class="card stack">
       <Preview offer={@draft} before={@previous?.lines} currency={@deal.details.currency}/>
       <drafts.Autosave name="new round"/>
-      <button class="primary">"Save the round"</button>
-      <button
-        type="button"
-        on.click={
-          form.reset()
-          router.push("/deals/{id}")
-        }
-      >
-        "Cancel"
-      </button>
+      <div class="row">
+        <button class="primary">"Save the round"</button>
+        <button
+          type="button"
+          on.click={
+            form.reset()
+            router.push("/deals/{id}")
+          }
+        >
+          "Cancel"
+        </button>
+      </div>
     </aside>
   </form>
 }

@@ -1,0 +1,130 @@
+// A round is approved and agreed through the page, by several people at once.
+import test_tabs { BrowserTab, css }
+import server/scenarios { becomes_true, wait }
+import ./account { signed_in }
+import ./decisions { two_rounds }
+import ./fixtures { approve, deal_with, look_at, opening_offer, record, third_offer }
+import ./main { play }
+import ./people { invited }
+
+with scenarios, test_tabs
+
+pub fn badge(tab: BrowserTab) -> Text { tab.texts(css(".approval .badge")).join(" ") }
+
+fn buttons(tab: BrowserTab) -> List<Text> { tab.texts(css(".approval button")) }
+
+test "a round is asked for, sent back, approved and agreed, and each screen follows" {
+  play(() => {
+    (ann, di, id) = two_rounds()
+    (anns, dis) = (ann.open_tab("/deals/{id}"), di.open_tab("/deals/{id}"))
+    expect buttons(anns) == ["Ask for approval"] and buttons(dis) == ["Approve", "Send back"]
+    dis.click("Send back")
+    dis.click("Send it back")
+    expect dis.is_visible("Say why you're sending it back.")
+    dis.type("What has to change?", "Why is Spain gone?")
+    dis.click("Send it back")
+
+    expect becomes_true(15s, () => badge(anns) == "Sent back")
+    expect anns.has_text(css(".approval"), "Why is Spain gone?")
+    anns.click("Ask for approval")
+    anns.click("Send the request")
+
+    // The objection came while her screen was open, so she's stopped once in case she missed it.
+    expect anns.has_text(css("body"), "has changed since")
+    anns.click("Send the request")
+
+    expect becomes_true(15s, () => badge(dis) == "Awaiting approval")
+    dis.click("Approve")
+    expect dis.is_visible("Round 2 with Savanna Telecom is worth −$1,000.00 to us.")
+    dis.click("Give my approval")
+    expect buttons(dis) == ["Withdraw approval"]
+
+    expect becomes_true(15s, () => buttons(anns) == ["Mark as agreed"])
+    anns.click("Mark as agreed")
+    anns.click("It's agreed")
+    expect badge(anns) == "Agreed" and buttons(anns).is_empty()
+    expect anns.has_text(css(".approval"), "Approved by di")
+    expect anns.has_text(css(".approval"), "Marked as agreed by ann")
+    expect not anns.is_visible("Record round 3")
+  })
+}
+
+test "a viewer is offered no decision, and nor is anyone on an earlier round" {
+  play(() => {
+    (ann, di, id) = two_rounds()
+    approve(di, id)
+    expect buttons(invited("vi", :viewer).0.open_tab("/deals/{id}")).is_empty()
+    record(ann, id, third_offer())
+    for person in [ann, di] {
+      tab = person.open_tab("/deals/{id}?round=2")
+      expect badge(tab) == "Replaced" and buttons(tab).is_empty()
+    }
+  })
+}
+
+test "a director isn't offered their own round to approve" {
+  play(() => {
+    (bo, bo_id) = invited("bo")
+    id = deal_with(bo, [opening_offer()])
+    signed_in("admin").send(Server.people.set_role(bo_id, :director))
+    expect buttons(bo.open_tab("/deals/{id}")) == ["Send back"]
+  })
+}
+
+test "a director who was reading one round doesn't approve the next unawares" {
+  play(() => {
+    (ann, di, id) = two_rounds()
+    tab = di.open_tab("/deals/{id}")
+    is_already_asked = each(false, true)
+    if is_already_asked { tab.click("Approve") }
+    record(ann, id, third_offer())
+    expect becomes_true(15s, () => tab.has_text(css("body"), "Round 3: Our offer"))
+    if not is_already_asked { tab.click("Approve") }
+    tab.click("Give my approval")
+    expect tab.has_text(css("body"), "has changed since")
+    expect look_at(ann, id).stage is :negotiating
+  })
+}
+
+test "a question about one round doesn't agree the next, even if that's approved too" {
+  play(() => {
+    (ann, di, id) = two_rounds()
+    approve(di, id)
+    tab = ann.open_tab("/deals/{id}")
+    tab.click("Mark as agreed")
+    record(invited("bo").0, id, third_offer())
+    approve(di, id)
+    wait(15s)
+    tab.click("It's agreed")
+    expect tab.has_text(css("body"), "has changed since") and look_at(ann, id).stage is :approved
+  })
+}
+
+test "an agreement that's overtaken by a new round is refused, and says why" {
+  play(() => {
+    (ann, di, id) = two_rounds()
+    approve(di, id)
+    (bo, tab) = (invited("bo").0, ann.open_tab("/deals/{id}"))
+    tab.click("Mark as agreed")
+    tab.set_network(:late_request(5s))
+    tab.click("It's agreed")
+    record(bo, id, third_offer())
+    approve(di, id)
+    expect becomes_true(20s, () => tab.has_text(css("body"), "Round 3 has been recorded since"))
+    wait(1m)
+    expect look_at(ann, id).stage is :approved
+  })
+}
+
+test "an agreement whose reply is lost still shows as made" {
+  play(() => {
+    (ann, di, id) = two_rounds()
+    approve(di, id)
+    tab = ann.open_tab("/deals/{id}")
+    tab.click("Mark as agreed")
+    tab.set_network(:lost_reply(1))
+    tab.click("It's agreed")
+    wait(45s)
+    expect badge(tab) == "Agreed" and tab.count(css("dialog")) == 0
+  })
+}
