@@ -1,11 +1,13 @@
+import calls { Edit }
 import server/access_test { Customer }
 import server/scenarios { anonymous }
 import server/two_worlds
 import ./account { signed_in }
-import ./fixtures { approve, deal_with, details_for, opening_offer }
+import ./fixtures { approve, counteroffer, deal_with, details_for, opening_offer }
 import ./main { play }
 import ./people { invited }
 import ./deals
+import ./rounds
 
 // Everyone works on the same book, so this tests the roles. It finds each export by itself.
 test "each role is refused what isn't meant for it" with scenarios {
@@ -25,6 +27,10 @@ test "only an admin can tell what someone's email address is" with scenarios {
       () => admin.post_call(Server.people.invite("Ann", "ann@example.com", :viewer)),
       () => admin.post_call(Server.people.invite("Ann", "amy@example.com", :viewer)),
     )
+
+    // The test can't make up a valid offer by itself.
+    id = deal_with(bo, [opening_offer()])
+    _ = bo.send(Server.rounds.correct(id, 1, Edit.of(opening_offer(), counteroffer())))
   })
 }
 
@@ -55,7 +61,8 @@ fn set_up_users(name: Str) -> Customer {
   (viewer, _) = invited("viewer-{name}", :viewer)
   (leaver, leaver_id) = invited("left-{name}")
   admin.send(Server.people.set_disabled(leaver_id, true))
-  _ = deal_with(manager, [opening_offer()])
+  slip = Edit.of(opening_offer(), counteroffer())
+  _ = manager.send(Server.rounds.correct(deal_with(manager, [opening_offer()]), 1, slip))
   approve(director, deal_with(manager, [opening_offer()]))
   Customer {
     people: [copy manager, copy director, copy viewer],

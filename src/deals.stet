@@ -1,4 +1,5 @@
 // The book of deals.
+import calls { Edit }
 import server/backend { Tx, User }
 import ../share/details { Details }
 import ../share/terms
@@ -35,4 +36,19 @@ export mutation open(edit db: State, edit tx: Tx, details: Details) -> Text {
   id = tx.new_id()
   db.deals.insert(id, Deal { details, manager_id: tx.user_id, updated: tx.now })
   id
+}
+
+// Returns the details as they're saved. Saving them as they were keeps an approval.
+export mutation set_details(
+  edit db: State,
+  edit tx: Tx,
+  id: Text,
+  change: Edit<Details>,
+) -> Details {
+  var deal = access.deal_to_change(db, tx, id, :negotiate)
+  details = change.over(deal.details)
+  if details == deal.details { return details }
+  deal.set_details(details, tx.user_id)
+  db.save(edit tx, id, deal)
+  details
 }

@@ -52,6 +52,35 @@ pub fn Deal.record(edit self, take offer: Offer, stamp: Stamp) -> Round? {
   replace(edit @latest, some(round))
 }
 
+// For a slip in recording the latest round, which as a new round would look like ground given.
+pub fn Deal.correct(edit self, take offer: Offer, user_id: Str) {
+  @check_open()
+  if edit @latest is some(round) { round.offer = offer }
+  @mark_altered(user_id)
+}
+
+pub fn Deal.set_details(edit self, take details: Details, user_id: Str) {
+  @check_open()
+  if details.currency != @details.currency and @round_count() > 1 {
+    fail calls.invalid(
+      "The earlier rounds are in {@details.currency.code}, so that can't change.",
+      field: "currency",
+    )
+  }
+
+  @details = details
+  @mark_altered(user_id)
+}
+
+// Whatever was said of the round was said of other terms, so its review starts over.
+fn Deal.mark_altered(edit self, user_id: Str) {
+  @revision += 1
+  if edit @latest is some(round) {
+    round.review = none
+    if not round.authors.has(user_id) { round.authors.push(user_id) }
+  }
+}
+
 pub fn Deal.ask_for_approval(edit self, stamp: Stamp, note: Note) {
   if @step() is some(:asked) { fail calls.invalid("Approval has already been asked for.") }
   if @step() is some(:approved) { fail calls.invalid("This round is already approved.") }

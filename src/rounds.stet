@@ -1,5 +1,5 @@
-// Recording a deal's rounds.
-import calls { Seen }
+// Recording and correcting a deal's rounds.
+import calls { Edit, Seen }
 import time
 import server/backend { Tx }
 import ../share/terms { Offer }
@@ -17,6 +17,30 @@ export mutation record(edit db: State, edit tx: Tx, seen: Seen<Version>, offer: 
   }
 
   db.save(edit tx, id, deal)
+}
+
+// Returns the offer as it's saved. Saving it as it was keeps its approval.
+export mutation correct(
+  edit db: State,
+  edit tx: Tx,
+  id: Text,
+  number: Int,
+  change: Edit<Offer>,
+) -> Offer {
+  var deal = access.deal_to_change(db, tx, id, :negotiate)
+  round = deal.latest else fail calls.not_found("This deal has no round yet.")
+  if round.number != number {
+    fail calls.invalid(
+      "Only the latest round can be corrected, and that's now round {round.number}."
+    )
+  }
+
+  offer = change.over(round.offer)
+  if offer == round.offer { return offer }
+  check_date(offer, tx.now)
+  deal.correct(offer, tx.user_id)
+  db.save(edit tx, id, deal)
+  offer
 }
 
 // The server doesn't know the person's time zone, and the furthest ahead is UTC+14.

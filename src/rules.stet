@@ -15,10 +15,12 @@ pub fn is_revised(was: Deal, now: Deal) -> Bool {
   now.revision > was.revision or (now.revision == was.revision and has_same_terms(was, now))
 }
 
-// `kept` is the round that's now filed under the number of the one that was latest.
+// `kept` is the round that's now filed under the number of the one that was latest. An earlier
+// round's rates are in the deal's currency, so to change that would be to change them.
 pub fn keeps_rounds(was: Deal, now: Deal, kept: Round?) -> Bool {
   old_round = was.latest else return true
   new_round = now.latest else return false
+  if old_round.number > 1 and now.details.currency != was.details.currency { return false }
   new_round.number == old_round.number
     or (new_round.number - 1 == old_round.number and kept == old_round)
 }

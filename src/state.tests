@@ -132,6 +132,8 @@ test "new terms make a new revision" {
 }
 
 test "a round that's replaced is kept as it was" {
+  expect broken_by_edit("ann", :manager, sample(), deal => { deal.details.currency = :eur })
+    .contains("is kept")
   expect broken_by_edit("ann", :manager, sample(), deal => { deal.latest = none })
     .contains("is kept")
   expect broken_by_edit("ann", :manager, sample(), deal => {

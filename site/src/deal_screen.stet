@@ -1,10 +1,10 @@
 // One deal, at its latest round or at an earlier one.
-import icons { Icon }
 import locale
 import ../../share/details { Currency }
 import ../../src/account
 import ../../src/overview { Overview, Summary }
 import ./approval_panel { ApprovalPanel }
+import ./deal_actions { DealActions }
 import ./figures { Effect }
 import ./layout { Shell }
 import ./round_view { RoundView }
@@ -21,12 +21,7 @@ view DealScreen(id: Text, round: Int? = none) at "/deals/{id}" in Shell {
       <h1>{@details.partner}</h1>
       <p>"{@details.title} · {wording.period(@details)} · Looked after by {@deal.manager}"</p>
     </hgroup>
-    if @me.allowed.has(:negotiate) and @deal.stage is not :agreed {
-      <a class="button primary" href="/deals/{id}/record">
-        <Icon name={icons.plus}/>
-        "Record round {@deal.rounds.size + 1}"
-      </a>
-    }
+    if @me.allowed.has(:negotiate) and @deal.stage is not :agreed { <DealActions deal={@deal}/> }
   </header>
   <div class="deal">
     if @deal.shown is some(shown) {

@@ -1,15 +1,18 @@
-// The form that opens a deal.
+// The forms that open a deal, and edit its details.
 import editing { Draft }
 import router
 import ../../share/details { Currency, Details }
 import ../../src/deals
+import ../../src/overview
 import ./layout { Field, Shell }
+import ./change_notice { ChangeNotice }
 
 view NewDeal() at "/deals/new" in Shell {
   var draft = Draft<Details>.blank().preset((edit details) => details.currency.set(:usd))
 
   <title>"New deal"</title>
   <h1>"New deal"</h1>
+  <ChangeNotice/>
   <form
     class="card short-form"
     edits={edit @draft}
@@ -22,8 +25,48 @@ view NewDeal() at "/deals/new" in Shell {
   >
     <DetailsFields details={edit @draft}/>
     <footer>
-      <button type="button" on.click={router.push("/")}>"Cancel"</button>
+      <button
+        type="button"
+        on.click={
+          form.reset()
+          router.push("/")
+        }
+      >
+        "Cancel"
+      </button>
       <button class="primary">"Open the deal"</button>
+    </footer>
+  </form>
+}
+
+view EditDeal(id: Text) at "/deals/{id}/edit" in Shell {
+  live deal = await Server.overview.of_deal(id, none, none)
+  var draft = Draft.of(@deal.details)
+
+  <title>"Edit the deal"</title>
+  <h1>"Edit the deal"</h1>
+  <ChangeNotice stage={@deal.stage} cost="If you alter these, it has to be approved again."/>
+  <form
+    class="card short-form"
+    edits={edit @draft}
+    key={id}
+    on.submit={
+      await Server.deals.set_details(id, form)
+      router.replace("/deals/{id}")
+    }
+  >
+    <DetailsFields details={edit @draft}/>
+    <footer>
+      <button
+        type="button"
+        on.click={
+          form.reset()
+          router.push("/deals/{id}")
+        }
+      >
+        "Cancel"
+      </button>
+      <button class="primary">"Save"</button>
     </footer>
   </form>
 }

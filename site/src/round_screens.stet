@@ -1,13 +1,14 @@
-// The screen on which an account manager records a round.
+// The screens on which an account manager records a round, or corrects one.
 import calls
 import drafts
 import editing { Draft }
 import locale
 import router
 import ../../share/terms { Offer }
-import ../../src/overview { Overview }
+import ../../src/overview { Overview, ShownRound }
 import ../../src/rounds
 import ./layout { Shell }
+import ./change_notice { ChangeNotice }
 import ./offer_fields { OfferFields }
 import ./preview { Preview }
 
@@ -26,6 +27,7 @@ view RecordRound(id: Text) at "/deals/{id}/record" in Shell {
   })
 
   <Heading deal={@deal} title="Record round {@number}"/>
+  <ChangeNotice stage={@deal.stage} cost="A new round needs an approval of its own."/>
   <form
     class="editor"
     edits={edit @draft}
@@ -47,6 +49,54 @@ view RecordRound(id: Text) at "/deals/{id}/record" in Shell {
           on.click={
             form.reset()
             router.push("/deals/{id}")
+          }
+        >
+          "Cancel"
+        </button>
+      </div>
+    </aside>
+  </form>
+}
+
+view CorrectRound(id: Text, number: Int) at "/deals/{id}/correct/{number}" in Shell {
+  live deal = await Server.overview.of_deal(id, number, none)
+
+  <Heading deal={@deal} title="Correct round {number}"/>
+  if number < @deal.rounds.size {
+    <p class="alert danger">
+      "Round {@deal.rounds.size} has replaced this one, so it can't be corrected."
+    </p>
+  } else {
+    <ChangeNotice stage={@deal.stage} cost="If you alter it, it has to be approved again."/>
+  }
+  if @deal.shown is some(round) { <CorrectionForm deal={@deal} round={round}/> }
+}
+
+view CorrectionForm(deal: Overview, round: ShownRound) {
+  live id = deal.version.deal_id
+  live before = round.baseline?.lines
+  var draft = Draft.of(round.offer)
+
+  <form
+    class="editor"
+    edits={edit @draft}
+    key={round.number}
+    on.submit={
+      await Server.rounds.correct(@id, round.number, form)
+      router.replace("/deals/{@id}")
+    }
+  >
+    <OfferFields offer={edit @draft} before={@before} currency={deal.details.currency}/>
+    <aside class="card stack">
+      <Preview offer={@draft} before={@before} currency={deal.details.currency}/>
+      <drafts.Autosave name="correction"/>
+      <div class="row">
+        <button class="primary">"Save the correction"</button>
+        <button
+          type="button"
+          on.click={
+            form.reset()
+            router.push("/deals/{@id}")
           }
         >
           "Cancel"

@@ -1,0 +1,16 @@
+// Tells someone, before they fill in a form, if it will be refused or will cost an approval.
+import ../../src/account
+import ../../src/overview { Stage }
+
+// `cost` is what saving does to a round that's approved.
+pub view ChangeNotice(stage: Stage = :no_rounds, cost: Str = "") {
+  live me = Server.account.me()
+
+  if @me is some(me) and not me.allowed.has(:negotiate) {
+    <p class="alert danger">"Only an account manager can save this."</p>
+  } else if stage is :agreed {
+    <p class="alert danger">"This deal has been agreed, so it can't change."</p>
+  } else if stage is :approved {
+    <p class="alert warning">"The latest round is approved. {cost}"</p>
+  }
+}

@@ -1,0 +1,126 @@
+// An approval covers one unaltered round.
+import calls { Edit }
+import test_tabs { css }
+import server/scenarios { TestClient, becomes_true }
+import ../share/details { Details }
+import ../share/terms { Offer }
+import ./account { signed_in }
+import ./approval_panel { badge }
+import ./decisions { two_rounds }
+import ./fixtures {
+  agree, approve, counteroffer, day, details_for, look_at, opening_offer, record, seen, third_offer,
+}
+import ./main { play }
+import ./overview { figures }
+import ./people { invited }
+import ./rounds
+import ./deals
+
+with scenarios, test_tabs
+
+fn correct(manager: TestClient, id: Str, number: Int, was: Offer, now: Offer) {
+  _ = manager.send(Server.rounds.correct(id, number, Edit.of(was, now)))
+}
+
+fn set_details(manager: TestClient, id: Str, now: Details) {
+  _ = manager.send(Server.deals.set_details(id, Edit.of(look_at(manager, id).details, now)))
+}
+
+test "a correction changes the figures, and takes away the approval" {
+  play(() => {
+    (ann, di, id) = two_rounds()
+    approve(di, id)
+    tab = ann.open_tab("/deals/{id}")
+    tab.click("More")
+    tab.click("Correct round 2")
+    expect tab.has_text(css(".alert"), "it has to be approved again")
+    tab.type("Rate 2", "0.09")
+    tab.click("Save the correction")
+    expect figures(tab) == ["$4,000.00", "−$3,000.00", "$10,000.00", "$13,000.00"]
+    expect badge(tab) == "Negotiating" and look_at(ann, id).rounds.size == 2
+    expect agree(ann, id) fails e and e.message.contains("has to approve this round first")
+  })
+}
+
+test "editing the deal's details takes away the approval too" {
+  play(() => {
+    (ann, di, id) = two_rounds()
+    approve(di, id)
+    tab = ann.open_tab("/deals/{id}/edit")
+    tab.type("Currency", "eur")
+    tab.click("Save")
+    expect tab.is_visible("The earlier rounds are in USD, so that can't change.")
+    tab.type("Currency", "usd")
+    tab.type("Traffic ends", "2027-12-31")
+    tab.click("Save")
+    expect tab.has_text(css("hgroup", showing: "Q2 swap"), "Apr 1, 2027 to Dec 31, 2027")
+    expect badge(tab) == "Negotiating"
+  })
+}
+
+test "saving a form as it was keeps the approval" {
+  play(() => {
+    (ann, di, id) = two_rounds()
+    approve(di, id)
+    tab = ann.open_tab("/deals/{id}/correct/2")
+    tab.click("Save the correction")
+    expect badge(tab) == "Approved"
+    set_details(ann, id, details_for("Savanna Telecom"))
+    agree(ann, id)
+  })
+}
+
+test "putting a round back as it was doesn't bring its approval back, or an old screen's" {
+  play(() => {
+    (ann, di, id) = two_rounds()
+    old_screen = seen(di, id)
+    approve(di, id)
+    correct(ann, id, 2, counteroffer(), third_offer())
+    correct(ann, id, 2, third_offer(), counteroffer())
+    expect look_at(ann, id).stage is :negotiating
+    expect di.send(Server.decisions.approve(old_screen, "")) fails e
+      and e.code == "changed_elsewhere"
+    approve(di, id)
+    expect ann.send(Server.decisions.agree(old_screen)) fails e and e.code == "changed_elsewhere"
+  })
+}
+
+test "whoever corrected a round can't approve it" {
+  play(() => {
+    (_, _, id) = two_rounds()
+    (bo, bo_id) = invited("bo")
+    correct(bo, id, 2, counteroffer(), third_offer())
+    signed_in("admin").send(Server.people.set_role(bo_id, :director))
+    expect approve(bo, id) fails e and e.kind is :forbidden
+  })
+}
+
+test "a round can't be corrected by a director, over a colleague's correction, or once it's agreed" {
+  play(() => {
+    (ann, di, id) = two_rounds()
+    expect di.open_tab("/deals/{id}/correct/2").is_visible("Only an account manager can save this.")
+    expect correct(di, id, 2, counteroffer(), third_offer()) fails e and e.kind is :forbidden
+    correct(invited("bo").0, id, 2, counteroffer(), third_offer())
+    expect correct(ann, id, 2, counteroffer(), opening_offer()) fails e
+      and e.code == "changed_elsewhere"
+
+    approve(di, id)
+    agree(ann, id)
+    expect correct(ann, id, 2, third_offer(), opening_offer()) fails e
+      and e.message.contains("agreed")
+    expect set_details(ann, id, details_for("Andes")) fails e and e.message.contains("agreed")
+  })
+}
+
+test "a correction doesn't land on a round that was recorded meanwhile" {
+  play(() => {
+    (ann, _, id) = two_rounds()
+    tab = ann.open_tab("/deals/{id}/correct/2")
+    tab.type("Rate 2", "0.09")
+    record(invited("bo").0, id, counteroffer())
+    expect becomes_true(15s, () => tab.has_text(css("main"), "Round 3 has replaced this one"))
+    tab.click("Save the correction")
+    expect tab.has_text(css("form"), "Only the latest round can be corrected")
+    expect look_at(ann, id).rounds.map(round => round.net) == [7_000, -1_000, -1_000]
+  })
+}
