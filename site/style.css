@@ -64,6 +64,12 @@
 .track .zero { inset-block: -1rem; border-left: 1px dashed var(--muted-foreground); opacity: .6 }
 .track .bar { inset-block: 0; min-width: 2px; border-radius: 3px; background: var(--tone, var(--muted-foreground)); print-color-adjust: exact }
 
+form.comment { gap: .5rem; justify-items: end }
+.comment > div { width: 100% }
+.comment textarea { min-height: 2.25rem }
+.history { display: grid; gap: .875rem; margin: 0; padding: 0; list-style: none; font-size: .9rem }
+.history > li { display: grid; gap: .125rem; margin: 0; overflow-wrap: anywhere }
+
 .rounds { display: grid; margin-inline: -.5rem }
 .rounds > a { display: flex; align-items: center; gap: .625rem; padding: .5rem; border-radius: var(--radius); color: inherit; text-decoration: none; line-height: 1.3 }
 .rounds > a:hover, .rounds > a[aria-current] { background: var(--muted) }

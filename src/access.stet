@@ -2,6 +2,7 @@
 // user themselves.
 import calls { Seen }
 import server/backend { Tx, User }
+import ./events { Entry }
 import ./negotiation { Deal, Round }
 import ./roles { Role }
 import ./state { State }
@@ -9,6 +10,7 @@ import ./versions { Version }
 
 pub table Action | refusal: Str {
   read           | "You can't read this book."
+  comment        | "A viewer can't comment."
   negotiate      | "Only an account manager can do that."
   review         | "Only a commercial director can do that."
   manage_people  | "Only an admin can do that."
@@ -17,6 +19,8 @@ pub table Action | refusal: Str {
 // The first row that matches wins.
 pub table may(role: Role, action: Action) -> Bool {
   _                  | :read          => true
+  :viewer            | _              => false
+  _                  | :comment       => true
   :manager or :admin | :negotiate     => true
   :director          | :review        => true
   :admin             | :manage_people => true
@@ -46,6 +50,12 @@ pub fn deal(db: State, user: User, id: Str) -> Deal {
 pub fn rounds(db: State, user: User, id: Str) -> List<Round> {
   latest = deal(db, user, id).latest else return []
   db.earlier_rounds.all().under(id).values() + [latest]
+}
+
+// A deal's history, from its first entry to its last.
+pub fn history(db: State, user: User, id: Str) -> List<((Text, Text), Entry)> {
+  _ = deal(db, user, id)
+  db.history.all().under(id).to_list()
 }
 
 // This goes by `tx`, since that's what the rules in state.stet know of the caller.

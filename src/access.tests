@@ -48,7 +48,7 @@ const for_visitors = "/_calls/account/sign_in /_calls/reset/* /_calls/session /_
 // Each role is refused all but what's listed, so that a route that's added later is refused too.
 const for_everyone = """
   {for_visitors} /_calls/account/* /_calls/deals/list /_calls/deals/destinations
-  /_calls/overview/*
+  /_calls/overview/* /_calls/history/of_deal
   """
 
 const for_directors = "/_calls/decisions/approve /_calls/decisions/send_back"
@@ -71,7 +71,7 @@ fn set_up_users(name: Str) -> Customer {
     refused: [
       (leaver, "/_calls/* except {for_visitors}"),
       (viewer, "/_calls/* except {for_everyone}"),
-      (director, "/_calls/* except {for_everyone} {for_directors}"),
+      (director, "/_calls/* except {for_everyone} {for_directors} /_calls/history/comment"),
       (manager, "/_calls/people/* {for_directors}"),
       (copy admin, for_directors),
     ],

@@ -5,6 +5,7 @@ import ../share/details { Details }
 import ../share/terms
 import ./access
 import ./account
+import ./events { Event }
 import ./negotiation { Deal }
 import ./state { State }
 
@@ -35,6 +36,7 @@ export mutation open(edit db: State, edit tx: Tx, details: Details) -> Text {
   access.permit(tx.role, :negotiate)
   id = tx.new_id()
   db.deals.insert(id, Deal { details, manager_id: tx.user_id, updated: tx.now })
+  db.log(edit tx, id, :opened)
   id
 }
 
@@ -48,7 +50,8 @@ export mutation set_details(
   var deal = access.deal_to_change(db, tx, id, :negotiate)
   details = change.over(deal.details)
   if details == deal.details { return details }
+  event = Event.details_changed(deal.details, details, deal.is_approved())
   deal.set_details(details, tx.user_id)
-  db.save(edit tx, id, deal)
+  db.save(edit tx, id, deal, event)
   details
 }

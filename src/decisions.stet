@@ -3,13 +3,14 @@ import calls { Seen }
 import server/backend { Tx }
 import ../share/terms { Note }
 import ./access
+import ./events { latest_value }
 import ./state { State }
 import ./versions { Version }
 
 export mutation ask(edit db: State, edit tx: Tx, seen: Seen<Version>, note: Note) {
   var deal = access.deal_as_seen(db, tx, seen, :negotiate)
   deal.ask_for_approval(state.stamp(tx), note)
-  db.save(edit tx, seen.value.deal_id, deal)
+  db.save(edit tx, seen.value.deal_id, deal, :reviewed(latest_value(deal), :asked, note))
 }
 
 export mutation approve(edit db: State, edit tx: Tx, seen: Seen<Version>, note: Note) {
@@ -17,13 +18,13 @@ export mutation approve(edit db: State, edit tx: Tx, seen: Seen<Version>, note: 
 
   var deal = access.deal_as_seen(db, tx, seen, :review)
   deal.approve(state.stamp(tx), note)
-  db.save(edit tx, seen.value.deal_id, deal)
+  db.save(edit tx, seen.value.deal_id, deal, :reviewed(latest_value(deal), :approved, note))
 }
 
 export mutation send_back(edit db: State, edit tx: Tx, seen: Seen<Version>, note: Note) {
   var deal = access.deal_as_seen(db, tx, seen, :review)
   deal.send_back(state.stamp(tx), note)
-  db.save(edit tx, seen.value.deal_id, deal)
+  db.save(edit tx, seen.value.deal_id, deal, :reviewed(latest_value(deal), :sent_back, note))
 }
 
 export mutation agree(edit db: State, edit tx: Tx, seen: Seen<Version>) {
@@ -31,7 +32,7 @@ export mutation agree(edit db: State, edit tx: Tx, seen: Seen<Version>) {
 
   var deal = access.deal_as_seen(db, tx, seen, :negotiate)
   deal.agree(state.stamp(tx))
-  db.save(edit tx, seen.value.deal_id, deal)
+  db.save(edit tx, seen.value.deal_id, deal, :agreed(latest_value(deal)))
 }
 
 // The round that the person saw is the latest, and the deal is at the revision that they saw.

@@ -38,6 +38,8 @@ pub fn Deal.round_count(self) -> Int { @latest?.number else 0 }
 
 fn Deal.step(self) -> Step? { @latest?.review?.step }
 
+pub fn Deal.is_approved(self) -> Bool { @step() is some(:approved) }
+
 fn Deal.check_open(self) {
   if @status is :agreed(_) {
     fail calls.invalid("This deal has been agreed, so it can't change.")
@@ -83,12 +85,12 @@ fn Deal.mark_altered(edit self, user_id: Str) {
 
 pub fn Deal.ask_for_approval(edit self, stamp: Stamp, note: Note) {
   if @step() is some(:asked) { fail calls.invalid("Approval has already been asked for.") }
-  if @step() is some(:approved) { fail calls.invalid("This round is already approved.") }
+  if @is_approved() { fail calls.invalid("This round is already approved.") }
   @set_review(Review { step: :asked, stamp, note })
 }
 
 pub fn Deal.approve(edit self, stamp: Stamp, note: Note) {
-  if @step() is some(:approved) { fail calls.invalid("This round is already approved.") }
+  if @is_approved() { fail calls.invalid("This round is already approved.") }
   if @latest is some(round) and round.authors.has(stamp.by) {
     fail calls.forbidden(
       "You recorded or altered this round, so another director has to approve it."
@@ -120,7 +122,7 @@ pub fn Deal.agree(edit self, stamp: Stamp) {
   claim if succeeds { self == Deal { ..old self, status: :agreed(stamp) } }
 
   @check_open()
-  if @step() is not some(:approved) {
+  if not @is_approved() {
     fail calls.invalid("A commercial director has to approve this round first.")
   }
 

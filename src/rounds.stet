@@ -4,6 +4,7 @@ import time
 import server/backend { Tx }
 import ../share/terms { Offer }
 import ./access
+import ./events { latest_value }
 import ./state { State }
 import ./versions { Version }
 
@@ -16,7 +17,7 @@ export mutation record(edit db: State, edit tx: Tx, seen: Seen<Version>, offer: 
     db.earlier_rounds.insert((id, replaced.number), replaced)
   }
 
-  db.save(edit tx, id, deal)
+  db.save(edit tx, id, deal, :recorded(latest_value(deal)))
 }
 
 // Returns the offer as it's saved. Saving it as it was keeps its approval.
@@ -38,8 +39,9 @@ export mutation correct(
   offer = change.over(round.offer)
   if offer == round.offer { return offer }
   check_date(offer, tx.now)
+  (was, was_approved) = (latest_value(deal), deal.is_approved())
   deal.correct(offer, tx.user_id)
-  db.save(edit tx, id, deal)
+  db.save(edit tx, id, deal, :corrected(was, latest_value(deal), was_approved))
   offer
 }
 

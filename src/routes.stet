@@ -5,6 +5,7 @@ import ./account
 import ./account_mail
 import ./deals
 import ./decisions
+import ./history
 import ./overview
 import ./people
 import ./reset
@@ -22,6 +23,7 @@ pub fn add(edit router: backend.Router) {
   account.add_routes(edit router)
   deals.add_routes(edit router)
   decisions.add_routes(edit router)
+  history.add_routes(edit router)
   overview.add_routes(edit router)
   people.add_routes(edit router)
   reset.add_routes(edit router)

@@ -3,6 +3,7 @@
 import server/members
 import server/saved_state
 import server/store
+import ./events { Entry, Event }
 import ./negotiation { Deal, Round, Stamp }
 import ./roles { Role }
 import ./rules
@@ -18,6 +19,9 @@ pub type State {
 
   // The rounds that later ones have replaced, by deal and number.
   pub earlier_rounds: store.Table<(Text, Int), Round> = store.Table(),
+
+  // By deal, and then by an id that sorts after the earlier ones.
+  pub history: store.Table<(Text, Text), Entry> = store.Table(),
 }
 
 pub State is store.Tables
@@ -42,7 +46,7 @@ pub State is saved_state.Stored {
   // This runs after every change, whichever mutation made it. If a rule is broken, nothing is
   // saved.
   fn rules(before: State, after: State, edit tx: saved_state.Tx) {
-    State { names, deals, earlier_rounds } = after
+    State { names, deals, earlier_rounds, history } = after
 
     only_own_name = names.all_changes(before.names, (member_id, _, _) => member_id == tx.user_id)
     tx.guard_rule(
@@ -107,6 +111,18 @@ pub State is saved_state.Stored {
     past_is_fixed = earlier_rounds.all_old_rows(before.earlier_rounds, _ => false)
     kept_past_is_fixed = tx.keeps_rule("an earlier round never changes", past_is_fixed)
     proved require kept_past_is_fixed
+
+    logged = deals.all_changes(before.deals, (id, _, _) => {
+      history.count_under(id) > before.history.count_under(id)
+    })
+
+    kept_logged = tx.keeps_rule("every change to a deal is in its history", logged)
+    proved require kept_logged
+
+    truthful = history.all_old_rows(before.history, _ => false)
+      and history.all_new_values(before.history, entry => entry.stamp.by, id => id == tx.user_id)
+    kept_truthful = tx.keeps_rule("the history names who acted, and isn't rewritten", truthful)
+    proved require kept_truthful
   }
 }
 
@@ -121,7 +137,12 @@ fn all_edits(before: State, after: State, rule: fn(Text, Deal, Deal) -> Bool) ->
 pub fn stamp(tx: saved_state.Tx) -> Stamp { Stamp { by: tx.user_id, at: tx.now } }
 
 // Every change to a deal ends here.
-pub fn State.save(edit self, edit tx: saved_state.Tx, id: Str, take deal: Deal) {
+pub fn State.save(edit self, edit tx: saved_state.Tx, id: Str, take deal: Deal, take event: Event) {
   deal.updated = tx.now
   @deals.put(id, deal)
+  @log(edit tx, id, event)
+}
+
+pub fn State.log(edit self, edit tx: saved_state.Tx, id: Str, take event: Event) {
+  @history.insert((id, tx.new_id()), Entry { stamp: stamp(tx), event })
 }

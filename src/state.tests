@@ -46,10 +46,10 @@ fn broken_by(user_id: Str, role: Role, before: State, make_edit: fn(edit State))
 // Saves an edit of the deal as a mutation would, but with none of a mutation's checks.
 fn force(edit db: State, user_id: Str, make_edit: fn(edit Deal)) {
   var deal = db.deals.get("d") else panic("the sample has it")
-  var tx = saved_state.fake_tx(user_id, Moment.epoch())
   make_edit(edit deal)
   deal.revision += 1
-  db.save(edit tx, "d", deal)
+  db.history.insert(("d", "{deal.revision}"), Entry { stamp: by(user_id), event: :opened })
+  db.deals.put("d", deal)
 }
 
 fn broken_by_edit(user_id: Str, role: Role, before: State, make_edit: fn(edit Deal)) -> Text {
@@ -147,4 +147,20 @@ test "an earlier round never changes" {
   expect broken_by("ann", :admin, sample(), db => {
     _ = db.earlier_rounds.update(("d", 1), round => { round.offer = third_offer() })
   }).contains("never changes")
+}
+
+test "every change to a deal is in its history" {
+  broken = broken_by("ann", :manager, sample(), db => {
+    _ = db.deals.update("d", deal => { deal.manager_id = "bo" })
+  })
+
+  expect broken.contains("is in its history")
+}
+
+test "the history names who acted, and isn't rewritten" {
+  key = approved().history.all().keys()[0]
+  expect broken_by("di", :admin, approved(), db => db.history.remove(key)).contains("rewritten")
+  forged = Entry { stamp: by("di"), event: :commented("Go ahead") }
+  expect broken_by("ann", :admin, sample(), db => db.history.put(("d", "z"), forged))
+    .contains("names who acted")
 }

@@ -81,6 +81,7 @@ pub view ApprovalPanel(deal: Overview, round: ShownRound, allowed: List<Action>)
   </section>
   if @asking is some(chosen) {
     <AlertDialog aria-label={chosen.button} class="decision" on.close={@asking = none}>
+      // allow(unchecked-edit): The note starts blank, and replaces nothing.
       <form on.submit={await decide(chosen, form)}>
         <Question decision={chosen} deal={deal} round={round}/>
         <footer>

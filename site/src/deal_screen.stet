@@ -2,16 +2,19 @@
 import locale
 import ../../share/details { Currency }
 import ../../src/account
+import ../../src/history
 import ../../src/overview { Overview, Summary }
 import ./approval_panel { ApprovalPanel }
 import ./deal_actions { DealActions }
 import ./figures { Effect }
+import ./history_panel { HistoryPanel }
 import ./layout { Shell }
 import ./round_view { RoundView }
 import ./wording
 
 view DealScreen(id: Text, round: Int? = none) at "/deals/{id}" in Shell {
   live deal = await Server.overview.of_deal(id, round, none)
+  live entries = await Server.history.of_deal(id)
   live me = await Server.account.me()
   live details = @deal.details
 
@@ -37,6 +40,7 @@ view DealScreen(id: Text, round: Int? = none) at "/deals/{id}" in Shell {
         <ApprovalPanel deal={@deal} round={shown} allowed={@me.allowed}/>
       }
       if not @deal.rounds.is_empty() { <RoundList deal={@deal}/> }
+      <HistoryPanel id={id} entries={@entries} may_comment={@me.allowed.has(:comment)}/>
     </aside>
   </div>
 }
