@@ -1,5 +1,5 @@
 // The book of deals.
-import calls { Edit }
+import calls { Edit, Seen }
 import server/backend { Tx, User }
 import ../share/details { Details }
 import ../share/terms
@@ -8,6 +8,7 @@ import ./account
 import ./events { Event }
 import ./negotiation { Deal }
 import ./state { State }
+import ./versions { Version }
 
 pub data ListedDeal { key id: Text, details: Details, manager: Text, updated: Moment }
 
@@ -54,4 +55,23 @@ export mutation set_details(
   deal.set_details(details, tx.user_id)
   db.save(edit tx, id, deal, event)
   details
+}
+
+export mutation close(edit db: State, edit tx: Tx, seen: Seen<Version>) {
+  var deal = access.deal_as_seen(db, tx, seen, :negotiate)
+  deal.close()
+  db.save(edit tx, seen.value.deal_id, deal, :closed)
+}
+
+export mutation reopen(edit db: State, edit tx: Tx, seen: Seen<Version>) {
+  var deal = access.deal_as_seen(db, tx, seen, :negotiate)
+  deal.reopen()
+  db.save(edit tx, seen.value.deal_id, deal, :reopened)
+}
+
+export mutation take_over(edit db: State, edit tx: Tx, id: Text) {
+  var deal = access.deal_to_change(db, tx, id, :negotiate)
+  if deal.manager_id == tx.user_id { return }
+  deal.hand_to(tx.user_id)
+  db.save(edit tx, id, deal, :took_over)
 }

@@ -1,6 +1,7 @@
 import test_tabs { css }
 import server/scenarios { anonymous, kill, start }
-import ./fixtures { details_for }
+import ./decisions { two_rounds }
+import ./fixtures { agree, approve, details_for, look_at, record, seen, third_offer }
 import ./main { play }
 import ./people { invited }
 import ./roles { Role }
@@ -44,5 +45,48 @@ test "a deal is opened once, even if it's sent again after the server is killed"
     start([])
     expect same_call.send(Server.deals.open(details_for("Savanna"))) == id
     expect ann.send(Server.deals.list()).size == 1
+  })
+}
+
+test "a closed deal takes no rounds, and has to be approved afresh once it's reopened"
+    with scenarios, test_tabs {
+  play(() => {
+    (ann, di, id) = two_rounds()
+    approve(di, id)
+    tab = ann.open_tab("/deals/{id}?round=1")
+    tab.click("More")
+    tab.click("Close the deal")
+    tab.click("Close it")
+    expect look_at(ann, id).stage is :closed and not tab.is_visible("Record round 3")
+
+    is_closed = "This deal is closed. Reopen it first."
+    expect record(ann, id, third_offer()) fails e and e.message == is_closed
+    expect approve(di, id) fails e and e.message == is_closed
+    expect agree(ann, id) fails e and e.message == is_closed
+    tab.click("Reopen the deal")
+    expect look_at(ann, id).stage is :negotiating
+  })
+}
+
+test "an agreed deal can't be closed or reopened, even from an old screen" with scenarios {
+  play(() => {
+    (ann, di, id) = two_rounds()
+    approve(di, id)
+    old_screen = seen(ann, id)
+    agree(ann, id)
+    expect ann.send(Server.deals.close(old_screen)) fails e and e.message.contains("been agreed")
+    expect ann.send(Server.deals.reopen(old_screen)) fails e and e.kind is :invalid
+  })
+}
+
+test "a colleague takes a deal over, which leaves its approval" with scenarios, test_tabs {
+  play(() => {
+    (ann, di, id) = two_rounds()
+    approve(di, id)
+    expect di.send(Server.deals.take_over(id)) fails e and e.kind is :forbidden
+    tab = invited("bo").0.open_tab("/deals/{id}")
+    tab.click("More")
+    tab.click("Take the deal over")
+    expect tab.has_text(css("main"), "Looked after by bo") and look_at(ann, id).stage is :approved
   })
 }

@@ -13,6 +13,9 @@ pub type Event =
   | details_changed(was: Details, now: Details, lost_approval: Bool)
   | reviewed(round: Valued, step: Step, note: Note)
   | agreed(Valued)
+  | closed
+  | reopened
+  | took_over
   | commented(Note)
 
 pub data Entry { stamp: Stamp, event: Event }

@@ -19,7 +19,7 @@ pub data Round {
   review: Review? = none,
 }
 
-pub type Status = open | agreed(Stamp)
+pub type Status = open | agreed(Stamp) | closed
 
 // A deal holds only its latest round, so no step here can reach an earlier one.
 pub data Deal {
@@ -27,8 +27,9 @@ pub data Deal {
   manager_id: Text,  // Who looks after it. Any account manager may work on it.
   updated: Moment,
 
-  // This tells an old screen from a new one. It goes up whenever the terms change or a director
-  // objects. A request or an approval leaves it, so that whoever was waiting for one can go on.
+  // This tells an old screen from a new one. It goes up when the terms change, a director objects,
+  // or the deal is closed or reopened. A request or an approval leaves it, so that whoever was
+  // waiting for one can go on.
   revision: Int = 0,
   latest: Round? = none,
   status: Status = :open,
@@ -41,8 +42,10 @@ fn Deal.step(self) -> Step? { @latest?.review?.step }
 pub fn Deal.is_approved(self) -> Bool { @step() is some(:approved) }
 
 fn Deal.check_open(self) {
-  if @status is :agreed(_) {
-    fail calls.invalid("This deal has been agreed, so it can't change.")
+  match @status {
+    :open => {}
+    :agreed(_) => fail calls.invalid("This deal has been agreed, so it can't change.")
+    :closed => fail calls.invalid("This deal is closed. Reopen it first.")
   }
 }
 
@@ -127,4 +130,24 @@ pub fn Deal.agree(edit self, stamp: Stamp) {
   }
 
   @status = :agreed(stamp)
+}
+
+// For talks that have ended with no agreement. They may start again months later, at other market
+// rates, so an approval doesn't outlast this.
+pub fn Deal.close(edit self) {
+  @check_open()
+  if edit @latest is some(round) { round.review = none }
+  @status = :closed
+  @revision += 1
+}
+
+pub fn Deal.reopen(edit self) {
+  if @status is not :closed { fail calls.invalid("This deal isn't closed.") }
+  @status = :open
+  @revision += 1
+}
+
+pub fn Deal.hand_to(edit self, manager_id: Str) {
+  @check_open()
+  @manager_id = manager_id
 }

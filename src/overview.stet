@@ -21,10 +21,12 @@ pub table Stage     | label: Str {
   sent_back         | "Sent back"
   approved          | "Approved"
   agreed            | "Agreed"
+  closed            | "Closed"
 }
 
 pub fn stage(deal: Deal) -> Stage {
   if deal.status is :agreed(_) { return :agreed }
+  if deal.status is :closed { return :closed }
   round = deal.latest else return :no_rounds
   match round.review?.step {
     none => :negotiating
@@ -58,6 +60,7 @@ pub data Overview {
   version: Version,
   details: Details,
   manager: Text,
+  is_mine: Bool,
   stage: Stage,
   agreed: Signature?,
   rounds: List<Summary>,
@@ -78,6 +81,7 @@ export query of_deal(user: User, db: State, id: Text, number: Int?, since: Int?)
     version: Version { deal_id: id, round: shown?.number else 0, revision: deal.revision },
     details: deal.details,
     manager: account.name_of(db, deal.manager_id),
+    is_mine: deal.manager_id == user.id,
     stage: stage(deal),
     agreed: if deal.status is :agreed(stamp) { signature(db, stamp) } else { none },
     rounds: rounds.map(round => summary(round, find(rounds, round.number - 1))),

@@ -96,6 +96,8 @@ pub view ApprovalPanel(deal: Overview, round: ShownRound, allowed: List<Action>)
 view Standing(deal: Overview, round: ShownRound, is_latest: Bool) {
   if round.review is some(review) {
     <ReviewLine review={review}/>
+  } else if is_latest and deal.stage is :closed {
+    <p class="muted">"The talks ended with no agreement."</p>
   } else if is_latest {
     <p class="muted">"A commercial director has to approve it before it can be agreed."</p>
   }

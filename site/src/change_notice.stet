@@ -10,6 +10,8 @@ pub view ChangeNotice(stage: Stage = :no_rounds, cost: Str = "") {
     <p class="alert danger">"Only an account manager can save this."</p>
   } else if stage is :agreed {
     <p class="alert danger">"This deal has been agreed, so it can't change."</p>
+  } else if stage is :closed {
+    <p class="alert danger">"This deal is closed. Reopen it first."</p>
   } else if stage is :approved {
     <p class="alert warning">"The latest round is approved. {cost}"</p>
   }

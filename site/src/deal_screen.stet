@@ -32,7 +32,13 @@ view DealScreen(id: Text, round: Int? = none) at "/deals/{id}" in Shell {
     } else {
       <div class="empty">
         <h2>"No rounds yet"</h2>
-        <p>"The opening offer comes first, whichever side made it."</p>
+        <p>
+          if @deal.stage is :closed {
+            "The deal was closed before any offer was made."
+          } else {
+            "The opening offer comes first, whichever side made it."
+          }
+        </p>
       </div>
     }
     <aside>

@@ -57,6 +57,9 @@ fn describe(event: Event) -> Text {
     :reviewed(round, :approved, _) => "approved {worth(round)}."
     :reviewed(round, :sent_back, _) => "sent back {worth(round)}."
     :agreed(round) => "marked {worth(round)}, as agreed."
+    :closed => "closed the deal, with no agreement."
+    :reopened => "reopened the deal."
+    :took_over => "took the deal over."
     :commented(_) => "commented:"
   }
 }
