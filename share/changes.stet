@@ -168,3 +168,8 @@ pub fn Ground.verdict(self, made_by: Side) -> Verdict {
 
   if won == 0 { :conceded } else if won < given { :partly_canceled } else { :canceled }
 }
+
+// Whether an offer of the partner's has a concession that's worth less than it looks.
+pub fn Ground.is_misleading(self, made_by: Side) -> Bool {
+  made_by is :partner and @verdict(made_by) is :canceled | :partly_canceled
+}

@@ -42,6 +42,14 @@
 .verdict svg { flex: none; width: 1.5rem; height: 1.5rem; color: var(--tone) }
 .verdict strong { font-size: 1.125rem; color: var(--tone) }
 
+/* The book */
+.waiting { display: grid; grid-template-columns: repeat(auto-fill, minmax(19rem, 1fr)); gap: 1rem; padding: 0; list-style: none }
+.waiting > li { display: grid; margin: 0 }
+.waiting .card { display: grid; gap: .25rem; color: inherit; text-decoration: none }
+.waiting .card:hover { border-color: var(--primary) }
+.waiting .row { justify-content: space-between }
+.flag { color: var(--loss); font-weight: 500 }
+
 /* A deal */
 .deal { display: grid; grid-template-columns: minmax(0, 1fr) 21rem; gap: 2rem; align-items: start }
 .deal > aside, .round { display: grid; grid-template-columns: minmax(0, 1fr); gap: 1rem }

@@ -52,6 +52,11 @@ pub fn rounds(db: State, user: User, id: Str) -> List<Round> {
   db.earlier_rounds.all().under(id).values() + [latest]
 }
 
+pub fn earlier_round(db: State, user: User, id: Str, number: Int) -> Round? {
+  permit(user.role, :read)
+  db.earlier_rounds.get((id, number))
+}
+
 // A deal's history, from its first entry to its last.
 pub fn history(db: State, user: User, id: Str) -> List<((Text, Text), Entry)> {
   _ = deal(db, user, id)

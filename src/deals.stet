@@ -7,10 +7,19 @@ import ./access
 import ./account
 import ./events { Event }
 import ./negotiation { Deal }
+import ./overview { Stage, Summary }
 import ./state { State }
 import ./versions { Version }
 
-pub data ListedDeal { key id: Text, details: Details, manager: Text, updated: Moment }
+pub data ListedDeal {
+  key id: Text,
+  details: Details,
+  manager: Text,
+  updated: Moment,
+  stage: Stage,
+  latest: Summary?,
+  needs_me: Bool,
+}
 
 export query list(user: User, db: State) -> List<ListedDeal> {
   access.deals(db, user).map(((id, deal)) => ListedDeal {
@@ -18,7 +27,23 @@ export query list(user: User, db: State) -> List<ListedDeal> {
     details: deal.details,
     manager: account.name_of(db, deal.manager_id),
     updated: deal.updated,
+    stage: overview.stage(deal),
+    latest: deal.latest.map(round => {
+      overview.summary(round, access.earlier_round(db, user, id, round.number - 1))
+    }),
+    needs_me: needs(user, deal),
   })
+}
+
+// Whether the next step in the deal is this person's.
+fn needs(user: User, deal: Deal) -> Bool {
+  round = deal.latest else return false
+  allowed = access.allowed(user)
+  match overview.stage(deal) {
+    :awaiting_approval => allowed.has(:review) and not round.authors.has(user.id)
+    :approved | :sent_back => allowed.has(:negotiate) and deal.manager_id == user.id
+    else => false
+  }
 }
 
 // The destinations in each deal's latest round, to suggest as someone types.

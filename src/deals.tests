@@ -1,7 +1,10 @@
-import test_tabs { css }
-import server/scenarios { anonymous, kill, start }
+import test_tabs { BrowserTab, css }
+import server/scenarios { anonymous, becomes_true, kill, start, wait }
 import ./decisions { two_rounds }
-import ./fixtures { agree, approve, details_for, look_at, record, seen, third_offer }
+import ./fixtures {
+  agree, approve, counteroffer, deal_with, details_for, look_at, opening_offer, record, seen,
+  third_offer,
+}
 import ./main { play }
 import ./people { invited }
 import ./roles { Role }
@@ -22,6 +25,49 @@ test "an account manager opens a deal, once its period makes sense" with scenari
     tab.visit("/")
     expect tab.texts(css("td a")) == ["Savanna Telecom"]
   })
+}
+
+test "the book shows each deal's latest round, and can be searched" with scenarios, test_tabs {
+  play(() => {
+    (ann, di, id) = two_rounds()
+    _ = deal_with(ann, [opening_offer(), counteroffer(), third_offer()], partner: "Andes Movil")
+    _ = deal_with(invited("bo").0, [], partner: "Baltic Voice")
+    approve(di, id)
+    tab = di.open_tab("/")
+    column = [1, 2, 3, 4, 5, 6].map(n => tab.texts(css("td:nth-child({n})")))
+    expect tab.texts(css("td a")) == ["Savanna Telecom", "Baltic Voice", "Andes Movil"]
+    expect column[1] == ["Approved", "No rounds yet", "Negotiating"]
+    expect column[2]
+      == ["Their concession is canceled Round 2", "", "Our concession is canceled Round 3"]
+    expect column[3] == ["−$8,000.00", "", "+$3,900.00"]
+    expect column[4] == ["−$1,000.00", "", "$2,900.00"]
+    expect column[5] == ["ann", "bo", "ann"]
+
+    tab.type(css("input[type=search]"), "andes")
+    expect becomes_true(2s, () => tab.texts(css("td a")) == ["Andes Movil"])
+  })
+}
+
+test "a deal waits for the directors, and then for its own manager" with scenarios, test_tabs {
+  play(() => {
+    (ann, di, id) = two_rounds()
+    tabs = [copy ann, copy di, invited("bo").0].map(person => person.open_tab("/"))
+    expect waiting_counts(tabs) == [0, 0, 0]
+    ann.send(Server.decisions.ask(seen(ann, id), ""))
+    expect waiting_counts(tabs) == [0, 1, 0]
+    expect tabs[1].has_text(css(".waiting"), "Round 2 is worth −$1,000.00")
+    di.send(Server.decisions.send_back(seen(di, id), "No"))
+    expect waiting_counts(tabs) == [1, 0, 0]
+    approve(di, id)
+    expect waiting_counts(tabs) == [1, 0, 0]
+    agree(ann, id)
+    expect waiting_counts(tabs) == [0, 0, 0]
+  })
+}
+
+fn waiting_counts(tabs: [BrowserTab]) -> List<Int> {
+  wait(15s)
+  tabs.map(tab => tab.count(css(".waiting li")))
 }
 
 test "a viewer or a director sees the book, but can't open a deal" with scenarios, test_tabs {

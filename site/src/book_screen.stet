@@ -1,15 +1,24 @@
 // The first screen, which lists every deal.
-import fields
 import icons { Icon }
-import extra/data_table { DataTable }
-import widgets/relative_time { RelativeTime }
+import extra/data_table { Query }
 import ../../src/account
 import ../../src/deals { ListedDeal }
+import ../../src/overview { Stage }
+import ./deal_table { DealTable }
+import ./figures { StageBadge }
 import ./layout { Shell }
+import ./wording
 
-view Book() at "/" in Shell {
+view Book(
+  edit search: Text = "",
+  edit filter: Text = "",
+  edit sort: Text = "",
+  edit page: Int = 1,
+  edit page_size: Int = 25,
+) at "/" in Shell {
   live me = await Server.account.me()
   live listed = await Server.deals.list()
+  live waiting = @listed.filter(deal => deal.needs_me)
 
   <title>"Deals"</title>
   <header>
@@ -24,44 +33,45 @@ view Book() at "/" in Shell {
       <p>"An account manager opens one for each negotiation, and records every offer in it."</p>
     </div>
   } else {
-    <DealTable listed={@listed}/>
+    if not @waiting.is_empty() { <Waiting listed={@waiting}/> }
+    <DealTable
+      listed={@listed}
+      query={Query {
+        search: @search,
+        filter: @filter,
+        sort: @sort,
+        page: @page,
+        page_size: @page_size,
+      }}
+      on.query={(@search, @filter, @sort, @page, @page_size) = value.parts()}
+    />
   }
 }
 
-// The table sorts and searches by these fields.
-data BookRow { id: Text, partner: Text, title: Text, manager: Text, updated: Moment }
-
-BookRow is fields.Fields
-
-fn BookRow.new(deal: ListedDeal) -> BookRow {
-  BookRow {
-    id: deal.id,
-    partner: deal.details.partner,
-    title: deal.details.title,
-    manager: deal.manager,
-    updated: deal.updated,
-  }
-}
-
-view DealTable(listed: List<ListedDeal>) {
-  live columns = [
-    data_table.column("partner", "Partner", also_shows: ["title"]),
-    data_table.column("manager", "Manager", filter: true),
-    data_table.column("updated", "Updated"),
-  ]
-  live rows = listed.map(deal => BookRow(deal))
-  live table = data_table.table(@rows, row => row.id, @columns, default_sort: "-updated")
-
-  <DataTable table={@table} label="Deals">
-    view cell(row, field) {
-      match field {
-        "partner" => {
-          <a class="row-link" href="/deals/{row.id}">{row.partner}</a>
-          <small class="under">{row.title}</small>
-        }
-        "updated" => <RelativeTime at={row.updated} is_past={true}/>
-        else => "{@table.cell_text(row, field)}"
-      }
+// The longest wait comes first.
+view Waiting(listed: List<ListedDeal>) {
+  <h2>"Waiting for you"</h2>
+  <ul class="waiting">
+    for deal in listed.sorted_by(deal => deal.updated) {
+      latest = deal.latest else continue
+      <li>
+        <a class="card" href="/deals/{deal.id}">
+          <span class="row">
+            <strong>{deal.details.partner}</strong> <StageBadge stage={deal.stage}/>
+          </span>
+          <span>
+            "Round {latest.number} is worth {wording.money(latest.net, deal.details.currency)}"
+          </span>
+          <small class="muted">{next_step(deal.stage)}</small>
+        </a>
+      </li>
     }
-  </DataTable>
+  </ul>
+  <h2>"All deals"</h2>
+}
+
+table next_step(stage: Stage) -> Str {
+  :awaiting_approval => "Approve it, or send it back."
+  :approved          => "Mark it as agreed once the partner accepts."
+  else               => "Correct it, or record a new round."
 }

@@ -15,7 +15,7 @@ pub view Effect(amount: Money, currency: Currency) {
 
 pub view VerdictBanner(ground: Ground, made_by: Side, currency: Currency) {
   live verdict = ground.verdict(made_by)
-  live is_misleading = made_by is :partner and @verdict is :canceled | :partly_canceled
+  live is_misleading = ground.is_misleading(made_by)
 
   <div
     class="verdict"
