@@ -57,6 +57,7 @@
 .round > header { display: flex; flex-wrap: wrap; justify-content: space-between; align-items: center; gap: .75rem }
 .round > * { margin-block: 0 }
 .round > header h2 { font-size: 1.25rem }
+.round > header select { width: auto }
 .round > section { margin-top: 1rem }
 .round h3 { font-size: 1rem; margin-bottom: .25rem }
 .round .stats dd { font-size: 1.3rem }
@@ -77,6 +78,15 @@ form.comment { gap: .5rem; justify-items: end }
 .comment textarea { min-height: 2.25rem }
 .history { display: grid; gap: .875rem; margin: 0; padding: 0; list-style: none; font-size: .9rem }
 .history > li { display: grid; gap: .125rem; margin: 0; overflow-wrap: anywhere }
+
+.chart { width: 100%; max-width: 26rem; font-size: 10px; fill: var(--muted-foreground) }
+.chart .rule { stroke: var(--border) }
+.chart line, .chart circle { stroke: var(--primary); stroke-width: 1.5 }
+.chart line.partner { stroke-dasharray: 3 3 }
+.chart g text { text-anchor: middle; dominant-baseline: central; font-weight: 600; fill: var(--foreground) }
+.chart circle { fill: var(--card) }
+.chart .us circle { fill: var(--primary) }
+.chart .us text { fill: var(--primary-foreground) }
 
 .rounds { display: grid; margin-inline: -.5rem }
 .rounds > a { display: flex; align-items: center; gap: .625rem; padding: .5rem; border-radius: var(--radius); color: inherit; text-decoration: none; line-height: 1.3 }

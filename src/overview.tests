@@ -78,3 +78,35 @@ test "a round that repeats the one before says that nothing changed" {
     expect figures(tab) == ["$7,000.00", "$0.00", "$0.00", "$0.00"]
   })
 }
+
+test "a round can be compared with any earlier one" {
+  play(() => {
+    (ann, _) = invited("ann")
+    id = deal_with(ann, [opening_offer(), counteroffer(), third_offer()])
+    tab = ann.open_tab("/deals/{id}")
+    tab.type("Compare with", "1")
+
+    // Uganda came and went in between, so it isn't listed.
+    expect tab.texts(css(".moves td .effect"))
+      == ["−$10,000.00", "−$2,100.00", "+$5,000.00", "+$3,000.00"]
+    expect figures(tab) == ["$2,900.00", "−$4,100.00", "$8,000.00", "$12,100.00"]
+
+    tab.visit("/deals/{id}?round=2&since={each(0, 2, 3)}")
+    expect tab.is_visible("What changed since round 1")
+  })
+}
+
+test "the chart has each round's net value, and a line through each side's offers" {
+  play(() => {
+    (ann, _) = invited("ann")
+    tab = ann.open_tab("/deals/{deal_with(ann, [opening_offer(), counteroffer(), third_offer()])}")
+    expect tab.texts(css(".chart > text")) == ["$7,000.00", "−$1,000.00"]
+
+    // 7,000 is at 26 and -1,000 at 114, so 2,900 is at 114 - 88 × 3,900 / 8,000.
+    heights =
+      [1, 2, 3].map(n => tab.attribute(css(".chart g:nth-of-type({n}) circle"), "cy") else "")
+    expect heights == ["26", "114", "71.1"]
+    expect tab.attribute(css(".chart line.us"), "y2") == "71.1"
+    expect tab.count(css(".chart line.partner")) == 0
+  })
+}

@@ -1,19 +1,18 @@
 // One deal, at its latest round or at an earlier one.
-import locale
-import ../../share/details { Currency }
 import ../../src/account
 import ../../src/history
-import ../../src/overview { Overview, Summary }
+import ../../src/overview
 import ./approval_panel { ApprovalPanel }
 import ./deal_actions { DealActions }
 import ./figures { Effect }
 import ./history_panel { HistoryPanel }
 import ./layout { Shell }
 import ./round_view { RoundView }
+import ./rounds_panel { RoundsPanel }
 import ./wording
 
-view DealScreen(id: Text, round: Int? = none) at "/deals/{id}" in Shell {
-  live deal = await Server.overview.of_deal(id, round, none)
+view DealScreen(id: Text, round: Int? = none, since: Int? = none) at "/deals/{id}" in Shell {
+  live deal = await Server.overview.of_deal(id, round, since)
   live entries = await Server.history.of_deal(id)
   live me = await Server.account.me()
   live details = @deal.details
@@ -28,7 +27,7 @@ view DealScreen(id: Text, round: Int? = none) at "/deals/{id}" in Shell {
   </header>
   <div class="deal">
     if @deal.shown is some(shown) {
-      <RoundView round={shown} currency={@details.currency}/>
+      <RoundView deal={@deal} round={shown}/>
     } else {
       <div class="empty">
         <h2>"No rounds yet"</h2>
@@ -45,39 +44,8 @@ view DealScreen(id: Text, round: Int? = none) at "/deals/{id}" in Shell {
       if @deal.shown is some(shown) {
         <ApprovalPanel deal={@deal} round={shown} allowed={@me.allowed}/>
       }
-      if not @deal.rounds.is_empty() { <RoundList deal={@deal}/> }
+      if not @deal.rounds.is_empty() { <RoundsPanel deal={@deal}/> }
       <HistoryPanel id={id} entries={@entries} may_comment={@me.allowed.has(:comment)}/>
     </aside>
   </div>
-}
-
-view RoundList(deal: Overview) {
-  <section class="card stack">
-    <h2>"Rounds"</h2>
-    <nav class="rounds" aria-label="Rounds">
-      for summary in deal.rounds.reversed() {
-        <a
-          href="/deals/{deal.version.deal_id}?round={summary.number}"
-          aria-label="Round {summary.number}"
-          aria-current={if summary.number == deal.version.round { "page" }}
-        >
-          <RoundLabel summary={summary} currency={deal.details.currency}/>
-        </a>
-      }
-    </nav>
-  </section>
-}
-
-view RoundLabel(summary: Summary, currency: Currency) {
-  <span class="marker {summary.made_by.name}">"{summary.number}"</span>
-  <span>
-    {wording.whose_offer(summary.made_by)}
-    <small class="under">{locale.date(summary.made_on)}</small>
-  </span>
-  <span class="amounts">
-    {wording.money(summary.net, currency)}
-    if summary.ground is some(ground) {
-      <small><Effect amount={ground.shift()} currency={currency}/></small>
-    }
-  </span>
 }

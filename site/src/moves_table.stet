@@ -6,6 +6,7 @@ import ../../share/details { Currency }
 import ../../share/terms
 import ../../share/terms { Money }
 import ./figures { Effect }
+import ./scale { Scale }
 import ./wording
 
 // `from` is the sum of the effects above it.
@@ -40,26 +41,13 @@ fn rows_of(moves: [Move]) -> List<MoveRow> {
   rows
 }
 
-// The amounts at the two edges of the drawing.
-data Span { low: Money, high: Money }
-
-fn span_of(rows: [MoveRow]) -> Span {
-  ends = rows.map(row => row.from + row.effect)
-  Span { low: min(0, ends.min() else 0), high: max(0, ends.max() else 0) }
-}
-
-fn Span.percent(self, amount: Money) -> F64 {
-  if @high == @low { return 50.0 }
-  100.0 * F64((amount - @low).units) / F64((@high - @low).units)
-}
-
 // The order is the waterfall's, and a reader has to be able to add the rows up. So they can't be
 // sorted, and they're all on one page.
 const every_row = Query { page_size: 2 * terms.max_lines }
 
 pub view MovesTable(moves: List<Move>, currency: Currency) {
   live rows = rows_of(moves)
-  live span = span_of(@rows)
+  live scale = Scale.around(@rows.flat_map(row => [row.from, row.from + row.effect]))
   live total = moves.sum(move => move.effect)
   live columns = [
     data_table.column("destination", "Destination", sortable: false, cell_class: "wrap"),
@@ -77,7 +65,7 @@ pub view MovesTable(moves: List<Move>, currency: Currency) {
             {row.destination}
             <small class="under">{row.direction}</small>
           }
-          "bar" => <Bar from={row.from} effect={row.effect} span={@span}/>
+          "bar" => <Bar from={row.from} effect={row.effect} scale={@scale}/>
           "effect" => <Effect amount={row.effect} currency={currency}/>
           else => "{row.what}"
         }
@@ -90,18 +78,20 @@ pub view MovesTable(moves: List<Move>, currency: Currency) {
   </div>
 }
 
-view Bar(from: Money, effect: Money, span: Span) {
-  live left = span.percent(min(from, from + effect))
-  live right = span.percent(max(from, from + effect))
+view Bar(from: Money, effect: Money, scale: Scale) {
+  live left = scale.share(min(from, from + effect))
+  live right = scale.share(max(from, from + effect))
 
   <div class="track" aria-hidden="true">
-    <span class="zero" style.left="{span.percent(0).round_to(1)}%"></span>
+    <span class="zero" style.left="{percent(scale.share(0))}%"></span>
     <span
       class="bar"
       class.gain={effect > 0}
       class.loss={effect < 0}
-      style.left="{@left.round_to(1)}%"
-      style.width="{(@right - @left).round_to(1)}%"
+      style.left="{percent(@left)}%"
+      style.width="{percent(@right - @left)}%"
     ></span>
   </div>
 }
+
+fn percent(share: F64) -> F64 { (100.0 * share).round_to(1) }

@@ -1,15 +1,17 @@
 // One round: what it's worth, who gave ground in it, and its terms.
 import locale
+import router
 import ../../share/changes
 import ../../share/details { Currency }
 import ../../share/terms
-import ../../src/overview { Baseline, ShownRound }
+import ../../src/overview { Baseline, Overview, ShownRound }
 import ./figures { Effect, Figure, VerdictBanner }
 import ./moves_table { MovesTable }
 import ./terms_table { TermsTable }
 import ./wording { money }
 
-pub view RoundView(round: ShownRound, currency: Currency) {
+pub view RoundView(deal: Overview, round: ShownRound) {
+  live currency = deal.details.currency
   live offer = round.offer
 
   <article class="round">
@@ -18,19 +20,38 @@ pub view RoundView(round: ShownRound, currency: Currency) {
         <h2>"Round {round.number}: {wording.whose_offer(@offer.made_by)}"</h2>
         <p>"Made on {locale.date(@offer.made_on)}, and recorded by {round.recorded_by}"</p>
       </hgroup>
+      if round.number > 2 and round.baseline is some(baseline) {
+        <BaselinePicker deal={deal} number={round.number} since={baseline.number}/>
+      }
     </header>
     if not @offer.note.is_blank() { <blockquote class="note">{@offer.note}</blockquote> }
     if round.baseline is some(baseline) {
-      <Comparison round={round} baseline={baseline} currency={currency}/>
+      <Comparison round={round} baseline={baseline} currency={@currency}/>
     } else {
       <dl class="stats">
-        <Figure label="Net value to us">{money(terms.net_value(@offer.lines), currency)}</Figure>
-        <Figure label="They pay us">{money(terms.total(@offer.lines, :inbound), currency)}</Figure>
-        <Figure label="We pay them">{money(terms.total(@offer.lines, :outbound), currency)}</Figure>
+        <Figure label="Net value to us">{money(terms.net_value(@offer.lines), @currency)}</Figure>
+        <Figure label="They pay us">{money(terms.total(@offer.lines, :inbound), @currency)}</Figure>
+        <Figure label="We pay them">
+          {money(terms.total(@offer.lines, :outbound), @currency)}
+        </Figure>
       </dl>
     }
-    <TermsTable lines={@offer.lines} currency={currency}/>
+    <TermsTable lines={@offer.lines} currency={@currency}/>
   </article>
+}
+
+view BaselinePicker(deal: Overview, number: Int, since: Int) {
+  <select
+    aria-label="Compare with"
+    value={since}
+    on.change={router.replace("/deals/{deal.version.deal_id}?round={number}&since={value}")}
+  >
+    for earlier in deal.rounds.reversed() if earlier.number < number {
+      <option value={earlier.number}>
+        "Since round {earlier.number} ({wording.whose_offer(earlier.made_by).lower_ascii()})"
+      </option>
+    }
+  </select>
 }
 
 view Comparison(round: ShownRound, baseline: Baseline, currency: Currency) {
