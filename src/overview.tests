@@ -1,4 +1,5 @@
 // These read the deal's screen back, and compare it with the sums in fixtures.tests.
+import csv
 import test_tabs { BrowserTab, css }
 import server/scenarios { becomes_true }
 import ./fixtures { counteroffer, deal_with, opening_offer, record, third_offer }
@@ -110,3 +111,26 @@ test "the chart has each round's net value, and a line through each side's offer
     expect tab.count(css(".chart line.partner")) == 0
   })
 }
+
+test "a round downloads as a spreadsheet, with its changes if it has any" {
+  play(() => {
+    id = deal_with(invited("ann").0, [opening_offer(), counteroffer()])
+    tab = invited("vi", :viewer).0.open_tab("/deals/{id}")
+    tab.click("Download")
+    tab.click("Round 1")
+    tab.click("Download")
+    [second, first] = tab.downloads() else panic("two were downloaded")
+    expect second.name == "Savanna Telecom - Q2 swap - round 2.csv"
+    expect rows_of(second.text())[1..] == [
+      "Poland Mobile,They send,3000000,0.020000,60000.00,3000000,0.020000,60000.00,0.00,0.00,0.00",
+      "Kenya Mobile,We send,500000,0.100000,-50000.00,500000,0.110000,-55000.00,5000.00,0.00,5000.00",
+      "Ghana Mobile,We send,40000,0.200000,-8000.00,40000,0.200000,-8000.00,0.00,0.00,0.00",
+      "Uganda Mobile,We send,10000,0.300000,-3000.00,,,,0.00,-3000.00,-3000.00",
+      "Spain Fixed,They send,,,,1000000,0.010000,10000.00,0.00,-10000.00,-10000.00",
+    ]
+    expect rows_of(first.text())[3] == "Kenya Mobile,We send,500000,0.110000,-55000.00"
+  })
+}
+
+// The writer may quote any cell, so this reads them back.
+fn rows_of(sheet: Str) -> List<Text> { csv.rows(sheet, ',').map(cells => cells.join(",")) }

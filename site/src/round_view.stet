@@ -1,4 +1,5 @@
 // One round: what it's worth, who gave ground in it, and its terms.
+import icons { Icon }
 import locale
 import router
 import ../../share/changes
@@ -7,6 +8,7 @@ import ../../share/terms
 import ../../src/overview { Baseline, Overview, ShownRound }
 import ./figures { Effect, Figure, VerdictBanner }
 import ./moves_table { MovesTable }
+import ./sheet
 import ./terms_table { TermsTable }
 import ./wording { money }
 
@@ -20,9 +22,15 @@ pub view RoundView(deal: Overview, round: ShownRound) {
         <h2>"Round {round.number}: {wording.whose_offer(@offer.made_by)}"</h2>
         <p>"Made on {locale.date(@offer.made_on)}, and recorded by {round.recorded_by}"</p>
       </hgroup>
-      if round.number > 2 and round.baseline is some(baseline) {
-        <BaselinePicker deal={deal} number={round.number} since={baseline.number}/>
-      }
+      <div class="row tools">
+        if round.number > 2 and round.baseline is some(baseline) {
+          <BaselinePicker deal={deal} number={round.number} since={baseline.number}/>
+        }
+        <button class="ghost" on.click={sheet.download(deal.details, round)}>
+          <Icon name={icons.download}/>
+          "Download"
+        </button>
+      </div>
     </header>
     if not @offer.note.is_blank() { <blockquote class="note">{@offer.note}</blockquote> }
     if round.baseline is some(baseline) {
