@@ -11,9 +11,12 @@
 .short-form { max-width: 38rem }
 .field-row { display: grid; grid-template-columns: repeat(auto-fit, minmax(9rem, 1fr)); gap: 1rem; align-items: start }
 
+.people > li { align-items: center; gap: .5rem .75rem }
+
 /* Signing in */
 .welcome { display: grid; gap: 2rem; margin-top: 8vh }
 .pitch { display: grid; gap: .5rem; justify-items: center; text-align: center; max-width: 26rem; margin-inline: auto }
+.pitch > * { margin-block: 0 }
 .pitch svg { width: 3rem; height: 3rem; color: var(--primary-text) }
 .pitch p { color: var(--muted-foreground) }
 .sign-in { width: 100%; max-width: 24rem; margin-inline: auto }
@@ -53,30 +56,34 @@
 /* A deal */
 .deal { display: grid; grid-template-columns: minmax(0, 1fr) 21rem; gap: 2rem; align-items: start }
 .deal > aside, .round { display: grid; grid-template-columns: minmax(0, 1fr); gap: 1rem }
+.deal > aside .card { gap: .875rem }
+.deal > aside .card > * { margin-block: 0 }
 .deal > aside h2 { font-size: 1rem }
 .round > header { display: flex; flex-wrap: wrap; justify-content: space-between; align-items: center; gap: .75rem }
 .round > * { margin-block: 0 }
 .round > header h2 { font-size: 1.25rem }
 .round > header select { width: auto }
-.round > section { margin-top: 1rem }
+.round > section { margin-top: .75rem; padding-top: 0; border-top: 0 }
+.round > .stats { margin-top: .5rem }
 .round h3 { font-size: 1rem; margin-bottom: .25rem }
 .round .stats dd { font-size: 1.3rem }
 .note { padding: .125rem .875rem; border-inline-start: 3px solid var(--border); white-space: pre-wrap; overflow-wrap: anywhere }
-.sum { display: flex; justify-content: space-between; gap: 1rem; max-width: none; padding-block: .6rem; font-weight: 600; font-variant-numeric: tabular-nums }
+.sum { display: flex; margin: 0; justify-content: space-between; gap: 1rem; max-width: none; padding-block: .6rem; font-weight: 600; font-variant-numeric: tabular-nums }
 
 .approval > header { display: flex; justify-content: space-between; align-items: center }
-.approval time { color: var(--muted-foreground) }
+.approval time { display: block; color: var(--muted-foreground); font-size: .875rem }
 .decision { width: 30rem }
+.decision form > :is(h2, p) { margin-block: 0 }
 
 .track { position: relative; height: 1.25rem; min-width: 11rem }
 .track > span { position: absolute }
 .track .zero { inset-block: -1rem; border-left: 1px dashed var(--muted-foreground); opacity: .6 }
 .track .bar { inset-block: 0; min-width: 2px; border-radius: 3px; background: var(--tone, var(--muted-foreground)); print-color-adjust: exact }
 
-form.comment { gap: .5rem; justify-items: end }
-.comment > div { width: 100% }
+form.comment { gap: .5rem }
 .comment textarea { min-height: 2.25rem }
 .history { display: grid; gap: .875rem; margin: 0; padding: 0; list-style: none; font-size: .9rem }
+.history > li > * { margin-block: 0 }
 .history > li { display: grid; gap: .125rem; margin: 0; overflow-wrap: anywhere }
 
 .chart { width: 100%; max-width: 26rem; font-size: 10px; fill: var(--muted-foreground) }
@@ -105,6 +112,9 @@ form.editor { display: grid; grid-template-columns: minmax(0, 1fr) 19rem; gap: 1
 .editor .verdict strong { font-size: 1rem }
 .lines { display: grid; gap: .375rem }
 .line { display: grid; grid-template-columns: minmax(0, 1fr) 8rem 7.5rem 6.5rem 8rem 2.25rem; gap: .375rem; align-items: start }
+/* A field's message goes under its whole line, since the field's own column is too narrow. */
+.line > .field { display: contents }
+.line .field-error { order: 1; grid-column: 1 / -1; margin: 0 }
 .line input, .line select { width: 100%; min-width: 0 }
 .line input[inputmode], .line.headings > :nth-child(n + 3) { text-align: end; font-variant-numeric: tabular-nums }
 .line.headings { color: var(--muted-foreground); font-size: .85rem }
@@ -118,13 +128,20 @@ form.editor { display: grid; grid-template-columns: minmax(0, 1fr) 19rem; gap: 1
 
 @media (max-width: 64rem) {
   .deal, form.editor { grid-template-columns: minmax(0, 1fr) }
+  .deal { gap: 1.25rem }
+  .deal > aside { display: contents }
+  .approval { order: -1 }
 }
 
 @media (max-width: 44rem) {
-  .line { grid-template-columns: 8rem 1fr 1fr 2.25rem; padding-block: .5rem; border-top: 1px solid var(--border) }
+  .line { grid-template-columns: 8rem 1fr 4rem 2.25rem; padding-block: .5rem; border-top: 1px solid var(--border) }
   .line.headings { display: none }
-  .line > :first-child { grid-column: 1 / 4 }
+  .line [role=combobox] { grid-column: 1 / 4 }
   .line > button { grid-area: 1 / 4 }
-  .line > :nth-child(4) { grid-column: 3 / 5 }
+  .line [inputmode=decimal] { grid-column: 3 / 5 }
   .worth { grid-column: 1 / -1; display: flex; justify-content: end; align-items: baseline; gap: .5rem; min-height: 0 }
+}
+
+@media print {
+  .tools, .comment, .approval button, main > header .row { display: none }
 }

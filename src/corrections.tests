@@ -124,3 +124,21 @@ test "a correction doesn't land on a round that was recorded meanwhile" {
     expect look_at(ann, id).rounds.map(round => round.net) == [7_000, -1_000, -1_000]
   })
 }
+
+test "two people who correct different lines at once keep both corrections" {
+  play(() => {
+    (ann, _, id) = two_rounds()
+    (anns, bos) =
+      (ann.open_tab("/deals/{id}/correct/2"), invited("bo").0.open_tab("/deals/{id}/correct/2"))
+    anns.type("Rate 2", "0.09")
+    bos.type("Minutes 1", "3,500,000")
+    bos.click("Save the correction")
+    expect becomes_true(15s, () => anns.value("Minutes 1").replace(",", "") == "3500000")
+
+    // Her first press is stopped, to show her what he changed.
+    anns.click("Save the correction")
+    expect look_at(ann, id).rounds[1].net == 9_000
+    anns.click("Save the correction")
+    expect look_at(ann, id).rounds[1].net == 14_000
+  })
+}

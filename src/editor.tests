@@ -80,6 +80,14 @@ test "a mistake in a line is explained, and no figure is shown for it" {
   })
 }
 
+test "Enter in a line doesn't save the round" {
+  play(() => {
+    (ann, id, tab) = answering()
+    tab.press_in(each("Destination 1", "Rate 1"), "enter")
+    expect look_at(ann, id).rounds.size == 1
+  })
+}
+
 test "a destination that's in the book is suggested" {
   play(() => {
     (_, _, tab) = answering()
@@ -126,7 +134,7 @@ test "what's typed outlasts a reload, but not Cancel" {
     expect tab.value("Minutes 1") == "123"
     tab.click("Cancel")
     tab.click("Record round 2")
-    expect tab.value("Minutes 1") == "3000000"
+    expect tab.value("Minutes 1") == "3,000,000"
   })
 }
 

@@ -84,8 +84,9 @@ view Cell(row: BookRow, field: Str) {
     }
     "stage" => <StageBadge stage={row.stage}/>
     "verdict" => {
+      number = row.round else return
       <span class.flag={row.is_misleading}>{row.verdict}</span>
-      if row.round is some(number) { <small class="under">"Round {number}"</small> }
+      <small class="under">"Round {number}"</small>
     }
     "shift" => if row.shift is some(shift) { <Effect amount={shift} currency={row.currency}/> }
     "net" => if row.net is some(net) { "{wording.money(net, row.currency)}" }

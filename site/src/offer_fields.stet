@@ -38,7 +38,8 @@ pub view OfferFields(edit offer: Draft<Offer>, before: List<Line>?, currency: Cu
       </div>
       <Field label="Made on" type="date" value={edit @offer.made_on} required/>
     </div>
-    <div class="lines">
+    // People press Enter after a cell, as in a spreadsheet, and that mustn't save half a round.
+    <div class="lines" on.keydown.enter={if event.in_text_field { event.prevent_default() }}>
       <div class="line headings" aria-hidden="true">
         for heading in ["Destination", "Direction", "Minutes", "Rate", "Value to us"] {
           <span>{heading}</span>
@@ -74,7 +75,13 @@ pub view OfferFields(edit offer: Draft<Offer>, before: List<Line>?, currency: Cu
         "Paste from a spreadsheet"
       </button>
       if @is_pasting {
-        <PasteDialog on.lines={@offer.lines.set(value)} on.close={@is_pasting = false}/>
+        <PasteDialog
+          on.lines={
+            @offer.lines.set(value)
+            format_figures(edit @offer)
+          }
+          on.close={@is_pasting = false}
+        />
       }
     </div>
     <div>
@@ -89,6 +96,15 @@ pub view OfferFields(edit offer: Draft<Offer>, before: List<Line>?, currency: Cu
 // A row's id must never have been another's, even on a colleague's screen.
 pub fn new_id() -> Int { Random.below(1 << 50) }
 
+// Has each line's figures read as they do elsewhere, since 9000000 is easily taken for 900000.
+pub fn format_figures(edit offer: Draft<Offer>) {
+  for edit line in offer.lines {
+    Line { minutes, rate, .. } = line.value() else continue
+    editing.enter(edit line.minutes, "{minutes}", shown: minutes.with_commas())
+    editing.enter(edit line.rate, rate.text(), shown: wording.rate(rate))
+  }
+}
+
 view LineFields(
   edit line: Draft<Line>,
   number: Str,
@@ -96,7 +112,7 @@ view LineFields(
   old_values: Map<terms.Route, Money>?,
   currency: Currency,
 ) {
-  <div>
+  <div class="field">
     <DestinationField
       destination={edit @line.destination}
       known={known}
@@ -104,14 +120,14 @@ view LineFields(
       aria-label="Destination {number}"
     />
   </div>
-  <div>
+  <div class="field">
     <select aria-label="Direction {number}" value={edit @line.direction}>
       for direction in Direction.all {
         <option value={direction.name}>{direction.label}</option>
       }
     </select>
   </div>
-  <div>
+  <div class="field">
     <input
       aria-label="Minutes {number}"
       placeholder="Minutes"
@@ -120,7 +136,7 @@ view LineFields(
       required
     />
   </div>
-  <div>
+  <div class="field">
     <input
       aria-label="Rate {number}"
       placeholder="Rate"

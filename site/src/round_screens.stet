@@ -9,7 +9,7 @@ import ../../src/overview { Overview, ShownRound }
 import ../../src/rounds
 import ./layout { Shell }
 import ./change_notice { ChangeNotice }
-import ./offer_fields { OfferFields }
+import ./offer_fields { OfferFields, format_figures }
 import ./preview { Preview }
 
 view RecordRound(id: Text) at "/deals/{id}/record" in Shell {
@@ -24,6 +24,7 @@ view RecordRound(id: Text) at "/deals/{id}/record" in Shell {
     if @today is some(day) { offer.made_on.set(day) }
     offer.made_by.set(if @previous?.made_by == :us { :partner } else { :us })
     offer.lines.set(@previous?.lines else [])
+    format_figures(edit offer)
   })
 
   <Heading deal={@deal} title="Record round {@number}"/>
@@ -75,7 +76,7 @@ view CorrectRound(id: Text, number: Int) at "/deals/{id}/correct/{number}" in Sh
 view CorrectionForm(deal: Overview, round: ShownRound) {
   live id = deal.version.deal_id
   live before = round.baseline?.lines
-  var draft = Draft.of(round.offer)
+  var draft = Draft.of(round.offer).preset((edit offer) => format_figures(edit offer))
 
   <form
     class="editor"
