@@ -1,11 +1,15 @@
 // A round is approved and agreed through the page, by several people at once.
 import test_tabs { BrowserTab, css }
 import server/scenarios { becomes_true, wait }
+import ../share/details { Details }
 import ./account { signed_in }
 import ./decisions { two_rounds }
-import ./fixtures { approve, deal_with, look_at, opening_offer, record, third_offer }
+import ./fixtures {
+  approve, day, deal_with, details_for, look_at, opening_offer, record, third_offer,
+}
 import ./main { play }
 import ./people { invited }
+import ./deals
 
 with scenarios, test_tabs
 
@@ -126,5 +130,24 @@ test "an agreement whose reply is lost still shows as made" {
     tab.click("It's agreed")
     wait(45s)
     expect badge(tab) == "Agreed" and tab.count(css("dialog")) == 0
+  })
+}
+
+test "a deal whose period has passed can be approved, after a warning" {
+  play(() => {
+    (ann, di) = (invited("ann").0, invited("di", :director).0)
+    (ends, is_past) = each((day("2027-02-28"), true), (day("2027-03-01"), false))
+    id = ann.send(Server.deals.open(Details {
+      ..details_for("Andes"),
+      starts: day("2027-01-01"),
+      ends,
+    }))
+
+    record(ann, id, opening_offer())
+    tab = di.open_tab("/deals/{id}")
+    tab.click("Approve")
+    expect tab.has_text(css("dialog"), "The deal's period ended on") == is_past
+    tab.click("Give my approval")
+    expect badge(tab) == "Approved"
   })
 }

@@ -97,6 +97,18 @@ test "a round can be compared with any earlier one" {
   })
 }
 
+test "an offer is also set against its maker's own last one" {
+  play(() => {
+    (ann, _) = invited("ann")
+    tab = ann.open_tab("/deals/{deal_with(ann, [opening_offer(), counteroffer(), third_offer()])}")
+    expect tab.is_visible("Against our own last offer, in round 1, it's −$4,100.00 for us.")
+    tab.click("our own last offer")
+    expect tab.is_visible("What changed since round 1") and tab.count(css(".own-last")) == 0
+    tab.click("Round 2")
+    expect tab.count(css(".own-last")) == 0
+  })
+}
+
 test "the chart has each round's net value, and a line through each side's offers" {
   play(() => {
     (ann, _) = invited("ann")

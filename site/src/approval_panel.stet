@@ -1,5 +1,6 @@
 // Where a round stands with the commercial director, and the decisions that can be taken on it.
 import calls
+import locale
 import widgets/dialog { AlertDialog }
 import widgets/relative_time { RelativeTime }
 import ../../share/terms
@@ -122,11 +123,17 @@ view ReviewLine(review: ShownReview) {
 }
 
 view Question(decision: Decision, deal: Overview, round: ShownRound) {
+  var today = locale.local_date(Clock.now())
   live net = wording.money(terms.net_value(round.offer.lines), deal.details.currency)
 
   <h2>{decision.button}</h2>
   <p><strong>"Round {round.number} with {deal.details.partner} is worth {@net} to us."</strong></p>
   <p class="muted">{consequence(decision)}</p>
+
+  // Carriers do settle terms for traffic that has already flowed, so this only warns.
+  if @today is some(day) and deal.details.ends < day {
+    <p class="alert warning">"The deal's period ended on {locale.date(deal.details.ends)}."</p>
+  }
   if decision.prompt is some(prompt) {
     <div><label>{prompt} <textarea name="note" autofocus></textarea></label></div>
   }

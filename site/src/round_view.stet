@@ -3,7 +3,6 @@ import icons { Icon }
 import locale
 import router
 import ../../share/changes
-import ../../share/details { Currency }
 import ../../share/terms
 import ../../src/overview { Baseline, Overview, ShownRound }
 import ./figures { Effect, Figure, VerdictBanner }
@@ -34,7 +33,7 @@ pub view RoundView(deal: Overview, round: ShownRound) {
     </header>
     if not @offer.note.is_blank() { <blockquote class="note">{@offer.note}</blockquote> }
     if round.baseline is some(baseline) {
-      <Comparison round={round} baseline={baseline} currency={@currency}/>
+      <Comparison deal={deal} round={round} baseline={baseline}/>
     } else {
       <dl class="stats">
         <Figure label="Net value to us">{money(terms.net_value(@offer.lines), @currency)}</Figure>
@@ -62,23 +61,45 @@ view BaselinePicker(deal: Overview, number: Int, since: Int) {
   </select>
 }
 
-view Comparison(round: ShownRound, baseline: Baseline, currency: Currency) {
+view Comparison(deal: Overview, round: ShownRound, baseline: Baseline) {
+  live currency = deal.details.currency
   live moves = changes.moves(baseline.lines, round.offer.lines, round.offer.made_by)
   live ground = changes.ground(@moves)
   live net = terms.net_value(round.offer.lines)
   live shift = @net - terms.net_value(baseline.lines)
 
-  <VerdictBanner ground={@ground} made_by={round.offer.made_by} currency={currency}/>
+  <VerdictBanner ground={@ground} made_by={round.offer.made_by} currency={@currency}/>
   <dl class="stats">
-    <Figure label="Net value to us">{money(@net, currency)}</Figure>
+    <Figure label="Net value to us">{money(@net, @currency)}</Figure>
     <Figure label="Since round {baseline.number}">
-      <Effect amount={@shift} currency={currency}/>
+      <Effect amount={@shift} currency={@currency}/>
     </Figure>
-    <Figure label="They gave">{money(@ground.partner_gave, currency)}</Figure>
-    <Figure label="We gave">{money(@ground.we_gave, currency)}</Figure>
+    <Figure label="They gave">{money(@ground.partner_gave, @currency)}</Figure>
+    <Figure label="We gave">{money(@ground.we_gave, @currency)}</Figure>
   </dl>
+  <OwnLastOffer deal={deal} round={round} since={baseline.number}/>
   <section>
     <h3>"What changed since round {baseline.number}"</h3>
-    <MovesTable moves={@moves} currency={currency}/>
+    <MovesTable moves={@moves} currency={@currency}/>
   </section>
+}
+
+// A counteroffer usually looks worse than the offer it answers, even when its maker has come
+// closer.
+view OwnLastOffer(deal: Overview, round: ShownRound, since: Int) {
+  live made_by = round.offer.made_by
+  live last = deal.rounds.last_where(it => it.number < round.number and it.made_by == @made_by)
+
+  if @last is some(last) and last.number != since {
+    shift = terms.net_value(round.offer.lines) - last.net
+    <p class="own-last muted">
+      "Against "
+      <a href="/deals/{deal.version.deal_id}?round={round.number}&since={last.number}">
+        "{if @made_by is :us { "our" } else { "their" }} own last offer"
+      </a>
+      ", in round {last.number}, it's "
+      <Effect amount={shift} currency={deal.details.currency}/>
+      " for us."
+    </p>
+  }
 }
