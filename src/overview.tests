@@ -2,7 +2,8 @@
 import csv
 import test_tabs { BrowserTab, css }
 import server/scenarios { becomes_true }
-import ./fixtures { counteroffer, deal_with, opening_offer, record, third_offer }
+import ../share/terms { they_send, we_send }
+import ./fixtures { counteroffer, deal_with, offer, opening_offer, record, third_offer }
 import ./main { play }
 import ./people { invited }
 
@@ -146,3 +147,18 @@ test "a round downloads as a spreadsheet, with its changes if it has any" {
 
 // The writer may quote any cell, so this reads them back.
 fn rows_of(sheet: Str) -> List<Text> { csv.rows(sheet, ',').map(cells => cells.join(",")) }
+
+test "the largest change lists every line, and its total is exact" {
+  set_time_limit(120s)
+  play(() => {
+    (ann, _) = invited("ann")
+    before = List.filled_by(500, i => we_send("Old {i}", 10_000_000_000, 100))
+    after = List.filled_by(500, i => they_send("New {i}", 9_999_999_999, 99.999999))
+    tab = ann.open_tab("/deals/{deal_with(ann, [offer(:us, before), offer(:partner, after)])}")
+    expect tab.count(css(".moves td .effect")) == 1_000
+      and tab.count(css(".inbound tbody tr")) == 500
+
+    // Each old line cost 1,000,000,000,000.00, and each new one brings 999,999,989,900.00.
+    expect tab.texts(css(".moves .sum .effect")) == ["+$999,999,994,950,000.00"]
+  })
+}
