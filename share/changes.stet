@@ -29,6 +29,11 @@ pub fn Change.effect(self) -> Money {
 
 // The part that's due to the rate, on the minutes as they were. A route that came or went has none.
 pub fn Change.rate_effect(self) -> Money {
+  // Paying more, or being paid less, is never shown as ground that the partner gave.
+  claim if self is :kept(before, after) and result > 0 {
+    if before.direction is :outbound { after.rate < before.rate } else { after.rate > before.rate }
+  }
+
   :kept(was, now) = self else return 0
   Line { ..was, rate: now.rate }.value() - was.value()
 }
