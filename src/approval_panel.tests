@@ -151,3 +151,28 @@ test "a deal whose period has passed can be approved, after a warning" {
     expect badge(tab) == "Approved"
   })
 }
+
+test "reading through the earlier rounds isn't taken for a change" {
+  play(() => {
+    (_, di, id) = two_rounds()
+    tab = di.open_tab("/deals/{id}")
+    tab.click("Round 1")
+    tab.click("Go to round 2")
+    tab.click("Approve")
+    tab.click("Give my approval")
+    expect badge(tab) == "Approved"
+  })
+}
+
+test "a screen that stays on one round never approves the next, however often it's pressed" {
+  play(() => {
+    (ann, di, id) = two_rounds()
+    tab = di.open_tab("/deals/{id}?round=2")
+    tab.click("Approve")
+    record(ann, id, third_offer())
+    wait(15s)
+    for _ in 0..3 { tab.click("Give my approval") }
+    expect tab.has_text(css("body"), "Round 3 has been recorded since")
+    expect look_at(ann, id).stage is :negotiating
+  })
+}
