@@ -35,6 +35,7 @@
 .gain { --tone: var(--gain) }
 .loss { --tone: var(--loss) }
 .misleading.gain { --tone: var(--caution) }
+.amount, .worth, .tally dd, .rounds .amounts, .round .stats dd { white-space: nowrap }
 .effect { color: var(--tone, inherit); font-variant-numeric: tabular-nums; white-space: nowrap }
 
 .verdict {
@@ -65,10 +66,11 @@
 .round > header select { width: auto }
 .round > section { margin-top: .75rem; padding-top: 0; border-top: 0 }
 .round > .stats { margin-top: .5rem }
+.terms > div { margin-bottom: 0 }
 .round h3 { font-size: 1rem; margin-bottom: .25rem }
 .round .stats dd { font-size: 1.3rem }
 .note { padding: .125rem .875rem; border-inline-start: 3px solid var(--border); white-space: pre-wrap; overflow-wrap: anywhere }
-.sum { display: flex; margin: 0; justify-content: space-between; gap: 1rem; max-width: none; padding-block: .6rem; font-weight: 600; font-variant-numeric: tabular-nums }
+.round .sum { display: flex; margin: 0; justify-content: space-between; gap: 1rem; max-width: none; padding-block: .6rem; font-weight: 600; font-variant-numeric: tabular-nums }
 
 .approval > header { display: flex; justify-content: space-between; align-items: center }
 .approval time { display: block; color: var(--muted-foreground); font-size: .875rem }
@@ -115,7 +117,7 @@ form.editor { display: grid; grid-template-columns: minmax(0, 1fr) 19rem; gap: 1
 /* A field's message goes under its whole line, since the field's own column is too narrow. */
 .line > .field { display: contents }
 .line .field-error { order: 1; grid-column: 1 / -1; margin: 0 }
-.line input, .line select { width: 100%; min-width: 0 }
+.line input, .line select { width: 100%; min-width: 0; scroll-margin-top: 5rem }
 .line input[inputmode], .line.headings > :nth-child(n + 3) { text-align: end; font-variant-numeric: tabular-nums }
 .line.headings { color: var(--muted-foreground); font-size: .85rem }
 .worth { display: grid; align-content: center; min-height: 2.25rem; text-align: end; line-height: 1.2; font-variant-numeric: tabular-nums }
@@ -136,7 +138,7 @@ form.editor { display: grid; grid-template-columns: minmax(0, 1fr) 19rem; gap: 1
 @media (max-width: 44rem) {
   .line { grid-template-columns: 8rem 1fr 4rem 2.25rem; padding-block: .5rem; border-top: 1px solid var(--border) }
   .line.headings { display: none }
-  .line [role=combobox] { grid-column: 1 / 4 }
+  .line > .destination { grid-column: 1 / 4 }
   .line > button { grid-area: 1 / 4 }
   .line [inputmode=decimal] { grid-column: 3 / 5 }
   .worth { grid-column: 1 / -1; display: flex; justify-content: end; align-items: baseline; gap: .5rem; min-height: 0 }

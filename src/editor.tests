@@ -150,3 +150,18 @@ test "if a colleague records a round meanwhile, saving is stopped once and the t
     expect look_at(ann, id).rounds.map(round => round.net) == [7_000, -1_000, 37_000]
   })
 }
+
+test "a line's fields and its button stay in one row, with a mistake explained below them" {
+  play(() => {
+    (_, _, tab) = answering()
+    tab.resize(1280, 800)
+    tab.type("Rate 1", "x")
+    tab.click("Save the round")
+    first = tab.bounding_box("Destination 1")
+    for target in ["Direction 1", "Minutes 1", "Rate 1", "Remove line 1"] {
+      expect (tab.bounding_box(target).y - first.y).abs() < 4.0
+    }
+
+    expect tab.bounding_box(css(".field-error")).y >= first.y + first.height
+  })
+}

@@ -8,7 +8,7 @@ import ../../share/terms { Note }
 import ../../src/access { Action }
 import ../../src/decisions
 import ../../src/overview { Overview, ShownReview, ShownRound, Stage }
-import ./figures { StageBadge }
+import ./figures { Sentence, StageBadge }
 import ./wording
 
 table Decision | action: Action | button: Str         | accept: Str        | prompt: Str? {
@@ -127,7 +127,11 @@ view Question(decision: Decision, deal: Overview, round: ShownRound) {
   live net = wording.money(terms.net_value(round.offer.lines), deal.details.currency)
 
   <h2>{decision.button}</h2>
-  <p><strong>"Round {round.number} with {deal.details.partner} is worth {@net} to us."</strong></p>
+  <p>
+    <strong>
+      <Sentence text="Round {round.number} with {deal.details.partner} is worth {@net} to us."/>
+    </strong>
+  </p>
   <p class="muted">{consequence(decision)}</p>
 
   // Carriers do settle terms for traffic that has already flowed, so this only warns.

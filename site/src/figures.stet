@@ -42,3 +42,11 @@ table tone(stage: Stage) -> Literal {
 }
 
 pub view StageBadge(stage: Stage) { <span class="badge {tone(stage)}">{stage.label}</span> }
+
+// A browser may end a line between a minus and a currency's sign, and a loss then reads as a gain.
+pub view Sentence(text: Str) {
+  for i, word in text.words().list() key i {
+    if i > 0 { " " }
+    if word.starts_with("−") { <span class="amount">{word}</span> } else { "{word}" }
+  }
+}

@@ -3,6 +3,7 @@ import widgets/relative_time { RelativeTime }
 import ../../share/details { Details }
 import ../../src/events { Event, Valued }
 import ../../src/history { ShownEntry }
+import ./figures { Sentence }
 import ./wording
 
 // How many entries are shown until the person asks for the rest.
@@ -31,7 +32,7 @@ pub view HistoryPanel(id: Text, entries: List<ShownEntry>, may_comment: Bool) {
     <ol class="history">
       for i, entry in entries if @shows_all or i < first_entries {
         <li>
-          <p><strong>{entry.by.name}</strong> " {describe(entry.event)}"</p>
+          <p><strong>{entry.by.name}</strong> " " <Sentence text={describe(entry.event)}/></p>
           if note_of(entry.event) is some(note) and not note.is_blank() {
             <blockquote class="note">{note}</blockquote>
           }

@@ -112,7 +112,7 @@ view LineFields(
   old_values: Map<terms.Route, Money>?,
   currency: Currency,
 ) {
-  <div class="field">
+  <div class="destination">
     <DestinationField
       destination={edit @line.destination}
       known={known}
