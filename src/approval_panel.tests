@@ -5,7 +5,7 @@ import ../share/details { Details }
 import ./account { signed_in }
 import ./decisions { two_rounds }
 import ./fixtures {
-  approve, day, deal_with, details_for, look_at, opening_offer, record, third_offer,
+  approve, day, deal_with, details_for, look_at, opening_offer, record, seen, third_offer,
 }
 import ./main { play }
 import ./people { invited }
@@ -70,7 +70,9 @@ test "a director isn't offered their own round to approve" {
   play(() => {
     (bo, bo_id) = invited("bo")
     id = deal_with(bo, [opening_offer()])
+    bo.send(Server.decisions.ask(seen(bo, id), ""))
     signed_in("admin").send(Server.people.set_role(bo_id, :director))
+    expect not bo.send(Server.deals.list())[0].needs_me
     expect buttons(bo.open_tab("/deals/{id}")) == ["Send back"]
   })
 }

@@ -8,7 +8,8 @@ import ./account { signed_in }
 import ./approval_panel { badge }
 import ./decisions { two_rounds }
 import ./fixtures {
-  agree, approve, counteroffer, day, details_for, look_at, opening_offer, record, seen, third_offer,
+  agree, approve, counteroffer, day, deal_with, details_for, look_at, opening_offer, record, seen,
+  third_offer,
 }
 import ./main { play }
 import ./overview { figures }
@@ -55,6 +56,23 @@ test "editing the deal's details takes away the approval too" {
     tab.click("Save")
     expect tab.has_text(css("hgroup", showing: "Q2 swap"), "Apr 1, 2027 to Dec 31, 2027")
     expect badge(tab) == "Negotiating"
+  })
+}
+
+test "a wrong currency can be put right until there's a second round" {
+  play(() => {
+    (ann, _) = invited("ann")
+    id = deal_with(ann, [opening_offer()])
+    set_details(ann, id, Details { ..details_for("Savanna Telecom"), currency: :eur })
+    expect figures(ann.open_tab("/deals/{id}"))[0] == "€7,000.00"
+  })
+}
+
+test "a correction can't be dated in the future" {
+  play(() => {
+    (ann, _, id) = two_rounds()
+    early = Offer { ..counteroffer(), made_on: day("9999-12-31") }
+    expect correct(ann, id, 2, counteroffer(), early) fails e and e.field == "made_on"
   })
 }
 

@@ -39,6 +39,7 @@ test "the book shows each deal's latest round, and can be searched" with scenari
     expect column[1] == ["Approved", "No rounds yet", "Negotiating"]
     expect column[2]
       == ["Their concession is canceled Round 2", "", "Our concession is canceled Round 3"]
+    expect tab.texts(css(".flag")) == ["Their concession is canceled"]
     expect column[3] == ["−$8,000.00", "", "+$3,900.00"]
     expect column[4] == ["−$1,000.00", "", "$2,900.00"]
     expect column[5] == ["ann", "bo", "ann"]

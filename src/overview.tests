@@ -134,7 +134,9 @@ test "a round downloads as a spreadsheet, with its changes if it has any" {
     tab.click("Download")
     [second, first] = tab.downloads() else panic("two were downloaded")
     expect second.name == "Savanna Telecom - Q2 swap - round 2.csv"
-    expect rows_of(second.text())[1..] == [
+    expect rows_of(second.text()) == [
+      "Destination,Direction,Minutes,Rate,Value to us (USD),Minutes in round 1,Rate in round 1,"
+        + "Value in round 1,Effect of the rate,Effect of the minutes,Change",
       "Poland Mobile,They send,3000000,0.020000,60000.00,3000000,0.020000,60000.00,0.00,0.00,0.00",
       "Kenya Mobile,We send,500000,0.100000,-50000.00,500000,0.110000,-55000.00,5000.00,0.00,5000.00",
       "Ghana Mobile,We send,40000,0.200000,-8000.00,40000,0.200000,-8000.00,0.00,0.00,0.00",
