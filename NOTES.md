@@ -29,3 +29,18 @@ Who may do what:
 - A deal's history says who did what, and is never rewritten.
 
 ## Other rules
+- Every amount is from our side. One above zero is ground that the partner gave.
+- Each line's amount is rounded to the cent, with a half going up, and totals are sums of those.
+- Lines are matched by destination and direction, ignoring capitals and spacing. Any other respelling shows as one line dropped and another added.
+- A change of rate is valued on the minutes as they were, and a change of minutes at the new rate. The two count separately in what each side gave.
+- A concession is "canceled" if the same offer takes back as much or more, and "partly canceled" if it takes back less.
+- A round has 1 to 500 lines, and each destination at most once in each direction. Minutes are whole, from 1 to 10 billion, and cover the deal's whole period. A rate is from 0 to 100, with up to six decimals.
+- An offer can't be dated on a day that hasn't begun anywhere. Rounds are ordered as they were recorded, whatever their dates, and one side may make several in a row.
+- The latest round can be corrected until the deal is agreed. Any correction, even of its note, takes away its approval or a request for one. Saving it as it was doesn't.
+- A deal is in USD, EUR or GBP, and that can't change once it has a second round. The book sorts amounts by their number, and converts nothing.
+- A director can approve without being asked. Sending a round back needs a reason, and withdraws an approval.
+- A deal whose period has ended can still be approved and agreed, after a warning.
+- Closing a deal takes away its approval. It then takes only comments, until it's reopened.
+- Comments, and taking a deal over, leave an approval alone. An agreed deal still takes comments.
+- "Waiting for you" shows a director the rounds that await approval, and shows a deal's manager those that were approved or sent back. No mail is sent about them.
+- A pasted sheet replaces all of a round's lines, and is refused whole if one row can't be read.
