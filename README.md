@@ -11,7 +11,7 @@ Sign in as that admin, and invite your account managers and a commercial directo
 About the sums, for any rounds:
 - A line's amount is its minutes times its rate, to the nearest cent, and the net value is what they pay less what we pay.
 - The listed changes add up exactly to the change in net value, including destinations added or dropped. So does what they gave, less what we gave.
-- A rate that's worse for us is never counted as ground that the partner gave. An offer is said to give ground, fully or partly, just when its maker is worse off for it.
+- A rate that's worse for us is never counted as ground that the partner gave. An offer counts as a concession, whole or partly canceled, just when its maker is worse off for it.
 
 About every mutation, including any that's added later:
 - Only a commercial director approves a round, in their own name, and never one that they recorded or altered.

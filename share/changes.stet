@@ -82,11 +82,16 @@ pub type Cause = rate | minutes | added | dropped
 // One thing that was changed on one line.
 pub data Move { change: Change, cause: Cause, effect: Money }
 
+spec fn Move.is_rate_valued(self) -> Bool {
+  if @cause is :rate { @effect == @change.rate_effect() }
+}
+
 // A line's rate and its minutes are separate moves, so a rate cut still shows when more minutes on
 // the same line cancel it.
 fn Change.moves(self) -> List<Move> {
   proved require @keeps_direction()
   claim result.sum(move => move.effect) == @effect()
+  claim every move in result { move.is_rate_valued() }
 
   match self {
     :added(_) => [Move { change: self, cause: :added, effect: @effect() }]
@@ -110,11 +115,13 @@ fn Change.moves(self) -> List<Move> {
 // first, and then what they took, each with the largest first.
 pub fn moves(before: [Line], after: [Line], made_by: Side) -> List<Move> {
   claim result.sum(move => move.effect) == terms.net_value(after) - terms.net_value(before)
+  claim every move in result { move.is_rate_valued() }
 
   changes = between(before, after)
   var found = List<Move>()
   for done, change in changes {
     invariant found.sum(move => move.effect) == changes[..done].sum(it => it.effect())
+    invariant every move in found { move.is_rate_valued() }
 
     found.append(change.moves())
   }
