@@ -2,8 +2,8 @@
 
 A call carrier's negotiation book. Account managers record each offer and counteroffer in a two-way deal, by typing or by pasting a spreadsheet. The app values it as a whole, shows line by line who gave how much, and says when a partner's concession is canceled by another change. A commercial director approves a round before it can be marked as agreed. NOTES.md has the rules, and the open questions.
 
-    ADMIN_EMAIL=you@example.com ADMIN_PASSWORD=… stet run --watch    # serves it at http://127.0.0.1:8081
-    stet test                                                        # needs Node 22.15 or later
+    ADMIN_EMAIL=you@example.com ADMIN_PASSWORD=… stet run    # serves it at http://127.0.0.1:8080
+    stet test                                                # needs Node 22.15 or later
 
 Sign in as that admin, and invite your account managers and a commercial director under People. `stet run` prints each invitation's link in place of mailing it. With no settings the server starts, but nobody can sign in. An admin gives out roles, so could make themselves a second account as a director. Admins can also demote or disable each other.
 
