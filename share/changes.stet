@@ -134,6 +134,10 @@ pub fn moves(before: [Line], after: [Line], made_by: Side) -> List<Move> {
 pub data Ground { partner_gave: Money, we_gave: Money }
 
 pub fn ground(made: [Move]) -> Ground {
+  // Each side's figure has all of its own moves and none of the other's, so nothing is netted.
+  claim result.partner_gave == made.filter(move => move.effect > 0).sum(move => move.effect)
+  claim result.we_gave == -made.filter(move => move.effect < 0).sum(move => move.effect)
+  claim every move in made { -result.we_gave <= move.effect <= result.partner_gave }
   claim result.shift() == made.sum(move => move.effect)
   claim result.partner_gave >= 0 and result.we_gave >= 0
 
@@ -173,6 +177,17 @@ pub fn Ground.verdict(self, made_by: Side) -> Verdict {
   claim (result is :conceded | :partly_canceled)
     == if made_by is :partner { @shift() > 0 } else { @shift() < 0 }
 
+  // These don't use `given_by` or `won_by`, so they'd catch the sides being swapped there.
+  spec gave = if made_by is :partner { @partner_gave } else { @we_gave }
+  spec took = if made_by is :partner { @we_gave } else { @partner_gave }
+  claim match result {
+    :stood_still => gave == 0 and took == 0
+    :conceded => gave > 0 and took == 0
+    :partly_canceled => gave > took > 0
+    :canceled => took >= gave > 0
+    :hardened => gave == 0 and took > 0
+  }
+
   (given, won) = (@given_by(made_by), @won_by(made_by))
   if given == 0 {
     return if won == 0 { :stood_still } else { :hardened }
@@ -183,5 +198,7 @@ pub fn Ground.verdict(self, made_by: Side) -> Verdict {
 
 // Whether an offer of the partner's has a concession that's worth less than it looks.
 pub fn Ground.is_misleading(self, made_by: Side) -> Bool {
+  claim result == (made_by is :partner and @partner_gave > 0 and @we_gave > 0)
+
   made_by is :partner and @verdict(made_by) is :canceled | :partly_canceled
 }
