@@ -1,7 +1,7 @@
 // Who gave how much between two rounds. Every amount is from our side, so one above zero is ground
 // that the partner gave, and one below zero is ground that we gave.
 import ./terms
-import ./terms { Line, Money, Route, Side }
+import ./terms { cents_for, Line, Money, Route, Side }
 
 // What became of one route.
 pub type Change = added(Line) | dropped(Line) | kept(was: Line, now: Line)
@@ -20,6 +20,13 @@ spec fn Change.keeps_direction(self) -> Bool {
 
 // How much more the route is worth to us than it was.
 pub fn Change.effect(self) -> Money {
+  claim result.units == match self {
+    :added(line) => cents_for(line.direction, line.minutes, line.rate)
+    :dropped(line) => -cents_for(line.direction, line.minutes, line.rate)
+    :kept(was, now) => cents_for(now.direction, now.minutes, now.rate)
+      - cents_for(was.direction, was.minutes, was.rate)
+  }
+
   match self {
     :added(line) => line.value()
     :dropped(line) => -line.value()
@@ -29,6 +36,12 @@ pub fn Change.effect(self) -> Money {
 
 // The part that's due to the rate, on the minutes as they were. A route that came or went has none.
 pub fn Change.rate_effect(self) -> Money {
+  claim result.units == match self {
+    :kept(before, after) => cents_for(before.direction, before.minutes, after.rate)
+      - cents_for(before.direction, before.minutes, before.rate)
+    else => 0
+  }
+
   // Paying more, or being paid less, is never shown as ground that the partner gave.
   claim if self is :kept(before, after) and result > 0 {
     if before.direction is :outbound { after.rate < before.rate } else { after.rate > before.rate }
@@ -41,6 +54,15 @@ pub fn Change.rate_effect(self) -> Money {
 // The part that's due to the minutes, at the new rate.
 pub fn Change.minutes_effect(self) -> Money {
   claim result + @rate_effect() == @effect()
+
+  // Selling fewer minutes, or buying more, is never shown as ground that the partner gave.
+  claim if self is :kept(before, after) and @keeps_direction() and result > 0 {
+    if before.direction is :outbound {
+      after.minutes < before.minutes
+    } else {
+      after.minutes > before.minutes
+    }
+  }
 
   :kept(was, now) = self else return @effect()
   now.value() - Line { ..was, rate: now.rate }.value()

@@ -78,8 +78,20 @@ pub fn charge(minutes: Minutes, rate: Rate) -> Money {
 
 pub fn Line.charge(self) -> Money { charge(@minutes, @rate) }
 
+// What some traffic is worth to us, in cents. This is for claims, and calls none of the code that
+// they judge.
+pub spec fn cents_for(direction: Direction, minutes: Minutes, rate: Rate) -> Int {
+  paid = (2 * minutes * rate.units + 10_000) / 20_000
+  match direction {
+    :inbound => paid
+    :outbound => -paid
+  }
+}
+
 // What a line is worth to us.
 pub fn Line.value(self) -> Money {
+  claim result.units == cents_for(@direction, @minutes, @rate)
+
   if @direction is :inbound { @charge() } else { -@charge() }
 }
 
