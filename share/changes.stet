@@ -1,7 +1,7 @@
 // Who gave how much between two rounds. Every amount is from our side, so one above zero is ground
 // that the partner gave, and one below zero is ground that we gave.
 import ./terms
-import ./terms { cents_for, Line, Money, Route, Side }
+import ./terms { cents_for, has_no_repeats, Line, Money, Route, Side }
 
 // What became of one route.
 pub type Change = added(Line) | dropped(Line) | kept(was: Line, now: Line)
@@ -68,10 +68,38 @@ pub fn Change.minutes_effect(self) -> Money {
   now.value() - Line { ..was, rate: now.rate }.value()
 }
 
+spec fn has_route(lines: [Line], route: Route) -> Bool {
+  any line in lines { line.route() == route }
+}
+
+// Whether this is what really became of a route between two rounds.
+spec fn Change.happened(self, before: [Line], after: [Line]) -> Bool {
+  match self {
+    :added(line) => after.has(line) and not has_route(before, line.route())
+    :dropped(line) => before.has(line) and not has_route(after, line.route())
+    :kept(was, now) => before.has(was) and after.has(now) and was.route() == now.route()
+  }
+}
+
+// There's a change for each of these lines, in their order.
+spec fn follow(changes: [Change], lines: [Line]) -> Bool {
+  changes.size >= lines.size and every i in 0..lines.size {
+    changes[i].line() == lines[i] and changes[i] is not :dropped(_)
+  }
+}
+
 // Pairs each line with the one that had its route before. The lines that were dropped come last.
 pub fn between(before: [Line], after: [Line]) -> List<Change> {
   claim result.sum(change => change.effect()) == terms.net_value(after) - terms.net_value(before)
   claim every change in result { change.keeps_direction() }
+
+  // Each route of either round is listed once, with what really became of it.
+  spec are_rounds = has_no_repeats(before) and has_no_repeats(after)
+  claim if are_rounds {
+    every change: Change { result.has(change) == change.happened(before, after) }
+  }
+
+  claim if are_rounds { result.all_distinct(change => change.line().route()) }
 
   var unmatched: List<(Route, Line)> = before.map(line => (line.route(), line))
   var changes = List<Change>()
@@ -79,7 +107,17 @@ pub fn between(before: [Line], after: [Line]) -> List<Change> {
     invariant changes.sum(change => change.effect()) - unmatched.sum(earlier => earlier.1.value())
       == after[..done].sum(it => it.value()) - terms.net_value(before)
     invariant every change in changes { change.keeps_direction() }
-    invariant every earlier in unmatched { earlier.0.1 == earlier.1.direction }
+    invariant changes.size == done and follow(changes, after[..done])
+    invariant not are_rounds or changes.all(change => change.happened(before, after))
+
+    // `unmatched` has just the earlier lines whose routes haven't come up yet.
+    invariant every it in unmatched { it.0 == it.1.route() and before.has(it.1) }
+    invariant every was in before {
+      unmatched.has((was.route(), was)) or has_route(after[..done], was.route())
+    }
+
+    invariant not are_rounds or unmatched.all(it => not has_route(after[..done], it.0))
+    invariant not are_rounds or unmatched.all_distinct(it => it.0)
 
     route = line.route()
     match unmatched.find_where(earlier => earlier.0 == route) {
@@ -92,6 +130,10 @@ pub fn between(before: [Line], after: [Line]) -> List<Change> {
     invariant changes.sum(change => change.effect()) - unmatched[done..].sum(it => it.1.value())
       == terms.net_value(after) - terms.net_value(before)
     invariant every change in changes { change.keeps_direction() }
+    invariant changes.size == after.size + done and follow(changes, after)
+    invariant every i in 0..done { changes[after.size + i] == :dropped(unmatched[i].1) }
+    invariant not are_rounds or changes.all(change => change.happened(before, after))
+    invariant not are_rounds or changes.all_distinct(change => change.line().route())
 
     changes.push(:dropped(earlier.1))
   }

@@ -54,8 +54,12 @@ pub fn Line.route(self) -> Route { route(@destination, @direction) }
 // Leaves one plain space between words. Spreadsheets often have the kind that doesn't break.
 pub fn tidy(name: Str) -> Text { name.replace("\u{a0}", " ").words().list().join(" ") }
 
+pub spec fn has_no_repeats(lines: [Line]) -> Bool { lines.all_distinct(line => line.route()) }
+
 // Returns the first line that has the same route as an earlier one.
 pub fn first_repeat(lines: [Line]) -> Line? {
+  claim (result is none) == has_no_repeats(lines)
+
   var routes = Set<Route>()
   for line in lines {
     if not routes.add(line.route()) { return line }
@@ -65,6 +69,8 @@ pub fn first_repeat(lines: [Line]) -> Line? {
 }
 
 fn are_distinct(lines: [Line]) -> Bool {
+  claim if result { has_no_repeats(lines) }
+
   first_repeat(lines) is none and Set.of(lines.map(line => line.id)).size == lines.size
 }
 
