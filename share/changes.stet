@@ -150,12 +150,43 @@ spec fn Move.is_rate_valued(self) -> Bool {
   if @cause is :rate { @effect == @change.rate_effect() }
 }
 
+// Whether its change really has this cause, and this is what that's worth.
+spec fn Move.is_part_of_change(self) -> Bool {
+  match (@cause, @change) {
+    (:added, :added(line)) => @effect.units == cents_for(line.direction, line.minutes, line.rate)
+    (:dropped, :dropped(line)) =>
+      @effect.units == -cents_for(line.direction, line.minutes, line.rate)
+    (:rate, :kept(was, now)) => now.rate != was.rate
+      and @effect.units
+        == cents_for(was.direction, was.minutes, now.rate)
+          - cents_for(was.direction, was.minutes, was.rate)
+    (:minutes, :kept(was, now)) => now.minutes != was.minutes
+      and @effect.units
+        == cents_for(now.direction, now.minutes, now.rate)
+          - cents_for(now.direction, was.minutes, now.rate)
+    else => false
+  }
+}
+
+// Whether this was really changed between two rounds, and is worth what it says.
+pub spec fn Move.was_made(self, before: [Line], after: [Line]) -> Bool {
+  @change.happened(before, after) and @is_part_of_change()
+}
+
+// What a row is about.
+spec fn Move.subject(self) -> (Route, Cause) { (@change.line().route(), @cause) }
+
 // A line's rate and its minutes are separate moves, so a rate cut still shows when more minutes on
 // the same line cancel it.
 fn Change.moves(self) -> List<Move> {
   proved require @keeps_direction()
   claim result.sum(move => move.effect) == @effect()
   claim every move in result { move.is_rate_valued() }
+  claim every move: Move {
+    result.has(move) == (move.change == self and move.is_part_of_change())
+  }
+
+  claim result.all_distinct(move => move.cause)
 
   match self {
     :added(_) => [Move { change: self, cause: :added, effect: @effect() }]
@@ -181,11 +212,24 @@ pub fn moves(before: [Line], after: [Line], made_by: Side) -> List<Move> {
   claim result.sum(move => move.effect) == terms.net_value(after) - terms.net_value(before)
   claim every move in result { move.is_rate_valued() }
 
+  // Every move that was made is listed once, and nothing else is.
+  spec are_rounds = has_no_repeats(before) and has_no_repeats(after)
+  claim if are_rounds {
+    every move: Move { result.has(move) == move.was_made(before, after) }
+  }
+
+  claim if are_rounds { result.all_distinct(move => move.subject()) }
+
   changes = between(before, after)
   var found = List<Move>()
   for done, change in changes {
     invariant found.sum(move => move.effect) == changes[..done].sum(it => it.effect())
     invariant every move in found { move.is_rate_valued() }
+    invariant every move: Move {
+      found.has(move) == (changes[..done].has(move.change) and move.is_part_of_change())
+    }
+
+    invariant not are_rounds or found.all_distinct(move => move.subject())
 
     found.append(change.moves())
   }
