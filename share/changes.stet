@@ -1,7 +1,7 @@
 // Who gave how much between two rounds. Every amount is from our side, so one above zero is ground
 // that the partner gave, and one below zero is ground that we gave.
 import ./terms
-import ./terms { cents_for, has_no_repeats, Line, Money, Route, Side }
+import ./terms { cents_for, has_no_repeats, Line, Money, Offer, Route, Side }
 
 // What became of one route.
 pub type Change = added(Line) | dropped(Line) | kept(was: Line, now: Line)
@@ -309,4 +309,30 @@ pub fn Ground.is_misleading(self, made_by: Side) -> Bool {
   claim result == (made_by is :partner and @partner_gave > 0 and @we_gave > 0)
 
   made_by is :partner and @verdict(made_by) is :canceled | :partly_canceled
+}
+
+// What the book is for, from the two offers to the verdict. Whatever the partner gives on one line,
+// we're warned if the round as a whole gains us less than that, and told if it gains us nothing.
+pub proof fn canceled_concession_is_revealed(before: Offer, after: Offer, concession: Move) {
+  require concession.was_made(before.lines, after.lines) and concession.effect > 0
+  claim if ground(moves(before.lines, after.lines, :partner)) returns given {
+    gained = terms.net_value(after.lines) - terms.net_value(before.lines)
+    given.is_misleading(:partner) or gained >= concession.effect
+  }
+
+  claim if ground(moves(before.lines, after.lines, :partner)) returns given {
+    gained = terms.net_value(after.lines) - terms.net_value(before.lines)
+    (given.verdict(:partner) is :canceled) == (gained <= 0)
+  }
+}
+
+// The partner is never said to have taken something back unless they did.
+pub proof fn warning_has_a_cause(before: Offer, after: Offer) {
+  require every move: Move {
+    if move.was_made(before.lines, after.lines) { move.effect >= 0 }
+  }
+
+  claim if ground(moves(before.lines, after.lines, :partner)) returns given {
+    not given.is_misleading(:partner)
+  }
 }
