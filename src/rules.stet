@@ -18,11 +18,17 @@ pub fn is_revised(was: Deal, now: Deal) -> Bool {
 // `kept` is the round that's now filed under the number of the one that was latest. An earlier
 // round's rates are in the deal's currency, so to change that would be to change them.
 pub fn keeps_rounds(was: Deal, now: Deal, kept: Round?) -> Bool {
-  old_round = was.latest else return true
+  old_round = was.latest else return (now.latest?.number else 1) == 1
   new_round = now.latest else return false
-  if old_round.number > 1 and now.details.currency != was.details.currency { return false }
+  if new_round.number > 1 and now.details.currency != was.details.currency { return false }
   new_round.number == old_round.number
     or (new_round.number - 1 == old_round.number and kept == old_round)
+}
+
+// Whether `filed` was the deal's latest round, under this number, and the next has now replaced it.
+pub fn is_replaced(was: Deal?, now: Deal?, number: Int, filed: Round) -> Bool {
+  new_round = now?.latest else return false
+  was?.latest == filed and filed.number == number and new_round.number > number
 }
 
 // A round lists whoever has touched its terms, and forgets none of them.

@@ -112,6 +112,14 @@ pub State is saved_state.Stored {
     kept_past_is_fixed = tx.keeps_rule("an earlier round never changes", past_is_fixed)
     proved require kept_past_is_fixed
 
+    past_is_real = earlier_rounds.all_changes(before.earlier_rounds, (key, _, now) => {
+      filed = now else return true
+      rules.is_replaced(before.deals.get(key.0), deals.get(key.0), key.1, filed)
+    })
+
+    kept_past_is_real = tx.keeps_rule("a round is only filed as it's replaced", past_is_real)
+    proved require kept_past_is_real
+
     logged = deals.all_changes(before.deals, (id, _, _) => {
       history.count_under(id) > before.history.count_under(id)
     })

@@ -27,6 +27,13 @@ fn approved() -> State {
   db
 }
 
+// The same, once Ann has marked it as agreed.
+fn agreed() -> State {
+  var db = approved()
+  force(edit db, "ann", force_agreement)
+  db
+}
+
 fn force_approval(edit deal: Deal, user_id: Str) {
   review = Review { step: :approved, stamp: by(user_id), note: "" }
   if edit deal.latest is some(round) { round.review = review }
@@ -120,9 +127,7 @@ test "only an approved round is agreed" {
 }
 
 test "an agreed deal never changes" {
-  var agreed = approved()
-  force(edit agreed, "ann", force_agreement)
-  expect broken_by_edit("ann", :admin, agreed, deal => { deal.status = :open })
+  expect broken_by_edit("ann", :admin, agreed(), deal => { deal.status = :open })
     .contains("never changes")
 }
 
@@ -139,6 +144,58 @@ test "a round that's replaced is kept as it was" {
   expect broken_by_edit("ann", :manager, sample(), deal => {
     _ = deal.record(third_offer(), by("ann"))
   }).contains("is kept")
+}
+
+// Records a round as the mutation does.
+fn force_next_round(edit db: State, make_edit: fn(edit Deal)) {
+  if db.deals.get("d")?.latest is some(round) {
+    db.earlier_rounds.insert(("d", round.number), round)
+  }
+
+  force(edit db, "ann", deal => {
+    _ = deal.record(third_offer(), by("ann"))
+    make_edit(edit deal)
+  })
+}
+
+test "the first round is round 1, and the second settles the currency" {
+  var db = State {}
+  db.deals.insert("d", Deal {
+    details: details_for("Savanna"),
+    manager_id: "ann",
+    updated: Moment.epoch(),
+  })
+
+  expect broken_by("ann", :manager, db, it => force_next_round(edit it, _ => {})) == ""
+  expect broken_by("ann", :manager, db, it => force_next_round(edit it, deal => {
+    if edit deal.latest is some(round) { round.number = each(0, 2) }
+  })).contains("is kept")
+
+  force_next_round(edit db, _ => {})
+  expect broken_by("ann", :manager, db, it => force_next_round(edit it, _ => {})) == ""
+  expect broken_by("ann", :manager, db, it => force_next_round(edit it, deal => {
+    deal.details.currency = :eur
+  })).contains("is kept")
+}
+
+test "a round is only filed as it's replaced" {
+  (id, number) = each(("d", 0), ("d", 2), ("d", 3), ("other", 1))
+  latest = approved().deals.get("d")?.latest else panic("the sample has it")
+  forged = each(copy latest, Round { ..latest, number, offer: third_offer() })
+  for before in [approved(), agreed()] {
+    expect broken_by("ann", :admin, before, db => db.earlier_rounds.insert((id, number), forged))
+      .contains("only filed")
+  }
+}
+
+test "a new round doesn't let another be filed beside the one that it replaces" {
+  latest = sample().deals.get("d")?.latest else panic("the sample has it")
+  number = each(0, 3)
+  forged = each(copy latest, Round { ..latest, number })
+  expect broken_by("ann", :manager, sample(), db => {
+    force_next_round(edit db, _ => {})
+    db.earlier_rounds.insert(("d", number), forged)
+  }).contains("only filed")
 }
 
 test "an earlier round never changes" {
