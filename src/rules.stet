@@ -57,6 +57,14 @@ pub fn is_agreed_as_approved(was: Deal, now: Deal) -> Bool {
   approval(was) is not none and now.latest == was.latest and now.details == was.details
 }
 
+pub fn is_closed_without_approval(deal: Deal) -> Bool {
+  deal.status is not :closed or approval(deal) is none
+}
+
+pub fn is_only_reopened(was: Deal, now: Deal) -> Bool {
+  was.status is not :closed or now == Deal { ..was, status: :open, revision: now.revision, updated: now.updated }
+}
+
 fn approval(deal: Deal) -> Review? {
   review = try deal.latest?.review
   if review.step is :approved { review } else { none }

@@ -101,6 +101,14 @@ pub State is saved_state.Stored {
     kept_finality = tx.keeps_rule("an agreed deal never changes", finality)
     proved require kept_finality
 
+    approval_lost = all_edits(before, after, (_, _, now) => rules.is_closed_without_approval(now))
+    kept_approval_lost = tx.keeps_rule("closing a deal takes away its approval", approval_lost)
+    proved require kept_approval_lost
+
+    stays_shut = all_edits(before, after, (_, was, now) => rules.is_only_reopened(was, now))
+    kept_stays_shut = tx.keeps_rule("a closed deal can only be reopened, as it was", stays_shut)
+    proved require kept_stays_shut
+
     rounds_stay = all_edits(before, after, (id, was, now) => {
       rules.keeps_rounds(was, now, earlier_rounds.get((id, was.latest?.number else 0)))
     })
@@ -131,6 +139,15 @@ pub State is saved_state.Stored {
       and history.all_new_values(before.history, entry => entry.stamp.by, id => id == tx.user_id)
     kept_truthful = tx.keeps_rule("the history names who acted, and isn't rewritten", truthful)
     proved require kept_truthful
+
+    only_comments = history.all_changes(before.history, (key, _, now) => {
+      entry = now else return true
+      entry.event is :commented(_) or before.deals.get(key.0) != deals.get(key.0)
+    })
+
+    kept_only_comments =
+      tx.keeps_rule("a deal that stays as it was takes only comments", only_comments)
+    proved require kept_only_comments
   }
 }
 

@@ -34,6 +34,13 @@ fn agreed() -> State {
   db
 }
 
+// The sample, once Ann has closed it.
+fn closed() -> State {
+  var db = sample()
+  force(edit db, "ann", deal => { deal.status = :closed })
+  db
+}
+
 fn force_approval(edit deal: Deal, user_id: Str) {
   review = Review { step: :approved, stamp: by(user_id), note: "" }
   if edit deal.latest is some(round) { round.review = review }
@@ -129,6 +136,40 @@ test "only an approved round is agreed" {
 test "an agreed deal never changes" {
   expect broken_by_edit("ann", :admin, agreed(), deal => { deal.status = :open })
     .contains("never changes")
+}
+
+test "closing a deal takes away its approval" {
+  expect broken_by_edit("ann", :manager, approved(), deal => deal.close()) == ""
+  expect broken_by_edit("ann", :manager, approved(), deal => { deal.status = :closed })
+    .contains("takes away its approval")
+  expect broken_by_edit("di", :director, closed(), deal => force_approval(edit deal, "di"))
+    .contains("takes away its approval")
+}
+
+test "a closed deal can only be reopened, as it was" {
+  expect broken_by_edit("ann", :manager, closed(), deal => deal.reopen()) == ""
+  (slip, is_reopened) = (each(0..4), each(false, true))
+  expect broken_by_edit("ann", :manager, closed(), deal => {
+    if is_reopened { deal.status = :open }
+    match slip {
+      0 => alter_offer(edit deal)
+      1 => deal.details.title = "Q3 swap"
+      2 => deal.manager_id = "bo"
+      else => if edit deal.latest is some(round) {
+        round.review = Review { step: :asked, stamp: by("ann"), note: "" }
+      }
+    }
+  }).contains("only be reopened")
+}
+
+test "a deal that stays as it was takes only comments, whether it's open, closed or agreed" {
+  (event, is_allowed) =
+    each((Event.commented("Noted"), true), (Event.reopened, false), (Event.took_over, false))
+  entry = Entry { stamp: by("ann"), event }
+  for before in [sample(), closed(), agreed()] {
+    broken = broken_by("ann", :manager, before, db => db.history.insert(("d", "z"), entry))
+    expect if is_allowed { broken == "" } else { broken.contains("only comments") }
+  }
 }
 
 test "new terms make a new revision" {
