@@ -1,7 +1,7 @@
 // What may happen to a deal in one change, which state.stet holds every mutation to. These share no
 // code with the steps in negotiation.stet or the table in access.stet, so one slip can't alter
 // both.
-import ./negotiation { Deal, Review, Round }
+import ./negotiation { Deal, Review, Round, Stamp }
 import ./roles { Role }
 
 pub fn is_negotiator(rank: Int) -> Bool { rank == Role.manager.rank or rank == Role.admin.rank }
@@ -13,6 +13,14 @@ pub fn is_only_reviewed(was: Deal, now: Deal) -> Bool {
 
 pub fn is_revised(was: Deal, now: Deal) -> Bool {
   now.revision > was.revision or (now.revision == was.revision and has_same_terms(was, now))
+}
+
+// Whoever decides on a round has to have seen these, as they have to have seen its terms.
+pub fn outdates_screens(was: Deal, now: Deal) -> Bool {
+  is_objected_to = new_review(was, now)?.step == some(:sent_back)
+  is_withdrawn = approval(was) is not none and approval(now) is none
+  is_closed_or_reopened = (was.status is :closed) != (now.status is :closed)
+  now.revision > was.revision or not (is_objected_to or is_withdrawn or is_closed_or_reopened)
 }
 
 // `kept` is the round that's now filed under the number of the one that was latest. An earlier
@@ -48,6 +56,24 @@ pub fn is_approved_by_director(was: Deal, now: Deal, user_id: Str, rank: Int) ->
     and not round.authors.has(user_id)
 }
 
+// A request is an account manager's, and an answer is a director's. Either stands until the next,
+// unless the terms change or the deal is closed.
+pub fn is_reviewed_in_role(was: Deal, now: Deal, rank: Int) -> Bool {
+  match new_review(was, now)?.step {
+    some(:asked) => is_negotiator(rank) and approval(was) is none
+    some(:approved | :sent_back) => rank == Role.director.rank
+    none => now.latest?.review == was.latest?.review or not has_same_terms(was, now) or now.status is :closed
+  }
+}
+
+// Whether each name and time that a change puts in a deal is its own.
+pub fn is_signed(was: Deal, now: Deal, own: Stamp) -> Bool {
+  if now.status is :agreed(stamp) and stamp != own { return false }
+  if new_review(was, now) is some(review) and review.stamp != own { return false }
+  round = now.latest else return true
+  round.recorded == if was.latest is some(it) and it.number == round.number { it.recorded } else { own }
+}
+
 pub fn approval_is_unaltered(was: Deal, now: Deal) -> Bool {
   approval(now) is none or has_same_terms(was, now)
 }
@@ -68,6 +94,11 @@ pub fn is_only_reopened(was: Deal, now: Deal) -> Bool {
 fn approval(deal: Deal) -> Review? {
   review = try deal.latest?.review
   if review.step is :approved { review } else { none }
+}
+
+fn new_review(was: Deal, now: Deal) -> Review? {
+  review = try now.latest?.review
+  if was.latest?.number == now.latest?.number and was.latest?.review == review { none } else { review }
 }
 
 fn has_same_terms(a: Deal, b: Deal) -> Bool {

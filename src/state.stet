@@ -109,6 +109,15 @@ pub State is saved_state.Stored {
     kept_stays_shut = tx.keeps_rule("a closed deal can only be reopened, as it was", stays_shut)
     proved require kept_stays_shut
 
+    outdated = all_edits(before, after, (_, was, now) => rules.outdates_screens(was, now))
+    kept_outdated = tx.keeps_rule("objecting, closing or reopening makes a new revision", outdated)
+    proved require kept_outdated
+
+    in_role =
+      all_edits(before, after, (_, was, now) => rules.is_reviewed_in_role(was, now, tx.role))
+    kept_in_role = tx.keeps_rule("a manager asks, a director answers, and that stands", in_role)
+    proved require kept_in_role
+
     rounds_stay = all_edits(before, after, (id, was, now) => {
       rules.keeps_rounds(was, now, earlier_rounds.get((id, was.latest?.number else 0)))
     })
@@ -139,6 +148,19 @@ pub State is saved_state.Stored {
       and history.all_new_values(before.history, entry => entry.stamp.by, id => id == tx.user_id)
     kept_truthful = tx.keeps_rule("the history names who acted, and isn't rewritten", truthful)
     proved require kept_truthful
+
+    own = Stamp { by: tx.user_id, at: tx.now }
+    signed = all_edits(before, after, (_, was, now) => rules.is_signed(was, now, own))
+      and history.all_new_values(before.history, entry => entry.stamp, it => it == own)
+    kept_signed = tx.keeps_rule("nobody signs in another's name, or at another time", signed)
+    proved require kept_signed
+
+    // Every change to a deal or its rounds adds to the history, so this rules those out too.
+    takes_part = rules.is_negotiator(tx.role)
+      or tx.role == Role.director.rank
+      or history.all_changes(before.history, (_, _, _) => false)
+    kept_takes_part = tx.keeps_rule("a viewer changes nothing in the book", takes_part)
+    proved require kept_takes_part
 
     only_comments = history.all_changes(before.history, (key, _, now) => {
       entry = now else return true

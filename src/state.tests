@@ -1,6 +1,6 @@
 // These tests break each rule in `State.rules` on purpose. The mutations never do, so nothing else
 // would notice if a rule were weakened or removed.
-import ./negotiation { Review }
+import ./negotiation { Review, Step }
 import ./fixtures { counteroffer, details_for, opening_offer, third_offer }
 
 fn by(user_id: Str) -> Stamp { Stamp { by: user_id, at: Moment.epoch() } }
@@ -41,10 +41,12 @@ fn closed() -> State {
   db
 }
 
-fn force_approval(edit deal: Deal, user_id: Str) {
-  review = Review { step: :approved, stamp: by(user_id), note: "" }
+fn force_review(edit deal: Deal, step: Step, user_id: Str) {
+  review = Review { step, stamp: by(user_id), note: "" }
   if edit deal.latest is some(round) { round.review = review }
 }
+
+fn force_approval(edit deal: Deal, user_id: Str) { force_review(edit deal, :approved, user_id) }
 
 fn force_agreement(edit deal: Deal) { deal.status = :agreed(by("ann")) }
 
@@ -155,9 +157,7 @@ test "a closed deal can only be reopened, as it was" {
       0 => alter_offer(edit deal)
       1 => deal.details.title = "Q3 swap"
       2 => deal.manager_id = "bo"
-      else => if edit deal.latest is some(round) {
-        round.review = Review { step: :asked, stamp: by("ann"), note: "" }
-      }
+      else => force_review(edit deal, :asked, "ann")
     }
   }).contains("only be reopened")
 }
@@ -185,6 +185,80 @@ test "a round that's replaced is kept as it was" {
   expect broken_by_edit("ann", :manager, sample(), deal => {
     _ = deal.record(third_offer(), by("ann"))
   }).contains("is kept")
+}
+
+test "objecting, closing or reopening makes a new revision" {
+  (before, step) = each((sample(), 0), (approved(), 1), (sample(), 2), (closed(), 3))
+  broken = broken_by("bo", if step < 2 { :director } else { :manager }, before, db => {
+    _ = db.deals.update("d", deal => match step {
+      0 => force_review(edit deal, :sent_back, "bo")
+      1 => if edit deal.latest is some(round) { round.review = none }
+      2 => deal.status = :closed
+      else => deal.status = :open
+    })
+  })
+
+  expect broken.contains("reopening makes a new revision")
+}
+
+test "a manager asks, and a director answers" {
+  (role, step, is_allowed) = each(
+    (Role.manager, Step.asked, true),
+    (Role.director, Step.sent_back, true),
+    (Role.director, Step.asked, false),
+    (Role.manager, Step.sent_back, false),
+    (Role.admin, Step.sent_back, false),
+  )
+  broken = broken_by_edit("bo", role, sample(), deal => force_review(edit deal, step, "bo"))
+  expect if is_allowed { broken == "" } else { broken.contains("a director answers") }
+}
+
+test "a director's answer can't be wiped out, nor an approval asked for again" {
+  var before = sample()
+  force(
+    edit before,
+    "di",
+    deal => force_review(edit deal, each(Step.approved, Step.sent_back), "di"),
+  )
+  expect broken_by_edit("ann", :manager, before, deal => {
+    if edit deal.latest is some(round) { round.review = none }
+  }).contains("that stands")
+
+  expect broken_by_edit("ann", :manager, approved(), deal => force_review(edit deal, :asked, "ann"))
+    .contains("that stands")
+}
+
+test "nobody signs in another's name, or at another time" {
+  forged = "nobody signs in another's name, or at another time"
+  expect broken_by_edit("bo", :manager, approved(), force_agreement) == forged
+  expect broken_by_edit(
+    "di",
+    :director,
+    sample(),
+    deal => force_review(edit deal, :sent_back, "ed"),
+  ) == forged
+  expect broken_by_edit("bo", :manager, sample(), deal => {
+    if edit deal.latest is some(round) { round.recorded = by("bo") }
+  }) == forged
+
+  expect broken_by("ann", :manager, sample(), db => force_next_round(edit db, deal => {
+    if edit deal.latest is some(round) { round.recorded = by("bo") }
+  })) == forged
+
+  backdated = Entry {
+    stamp: Stamp { by: "ann", at: Moment.epoch() - 1h },
+    event: :commented("Noted"),
+  }
+
+  expect broken_by("ann", :manager, sample(), db => db.history.insert(("d", "z"), backdated))
+    == forged
+}
+
+test "a viewer changes nothing in the book" {
+  comment = Entry { stamp: by("vi"), event: :commented("Noted") }
+  expect broken_by("vi", :viewer, sample(), db => db.history.insert(("d", "z"), comment))
+    .contains("a viewer")
+  expect broken_by_edit("vi", :viewer, sample(), _ => {}).contains("a viewer")
 }
 
 // Records a round as the mutation does.
