@@ -1,6 +1,8 @@
 // What may happen to a deal in one change, which state.stet holds every mutation to. These share no
 // code with the steps in negotiation.stet or the table in access.stet, so one slip can't alter
 // both.
+import ../share/terms
+import ./events { Entry, Valued }
 import ./negotiation { Deal, Review, Round, Stamp }
 import ./roles { Role }
 
@@ -89,6 +91,40 @@ pub fn is_closed_without_approval(deal: Deal) -> Bool {
 
 pub fn is_only_reopened(was: Deal, now: Deal) -> Bool {
   was.status is not :closed or now == Deal { ..was, status: :open, revision: now.revision, updated: now.updated }
+}
+
+// Whether a new entry in a deal's history tells what this change did, with the right figures.
+pub fn is_true_entry(entry: Entry, before: Deal?, after: Deal?) -> Bool {
+  now = after else return false
+  was = before else return entry.event is :opened
+  has_lost_approval = approval(was) is not none and approval(now) is none
+  match entry.event {
+    :opened => false
+    :recorded(round) => is_value_of(round, now) and was.latest?.number != now.latest?.number
+    :corrected(old_round, new_round, lost_approval) => is_value_of(old_round, was)
+      and is_value_of(new_round, now)
+      and old_round.number == new_round.number
+      and was.latest?.offer != now.latest?.offer
+      and lost_approval == has_lost_approval
+    :details_changed(old_details, new_details, lost_approval) => old_details == was.details
+      and new_details == now.details
+      and old_details != new_details
+      and lost_approval == has_lost_approval
+    :reviewed(round, step, note) => is_value_of(round, now)
+      and now.latest?.review == Review { step, stamp: entry.stamp, note }
+    :agreed(round) => is_value_of(round, now) and was.status is :open and now.status is :agreed(_)
+    :closed => was.status is :open and now.status is :closed
+    :reopened => was.status is :closed and now.status is :open
+    :took_over => was.manager_id != entry.stamp.by and now.manager_id == entry.stamp.by
+    :commented(_) => was == now
+  }
+}
+
+fn is_value_of(valued: Valued, deal: Deal) -> Bool {
+  round = deal.latest else return false
+  valued.number == round.number
+    and valued.net == terms.net_value(round.offer.lines)
+    and valued.currency == deal.details.currency
 }
 
 fn approval(deal: Deal) -> Review? {

@@ -170,6 +170,14 @@ pub State is saved_state.Stored {
     kept_only_comments =
       tx.keeps_rule("a deal that stays as it was takes only comments", only_comments)
     proved require kept_only_comments
+
+    accurate = history.all_changes(before.history, (key, _, now) => {
+      entry = now else return true
+      rules.is_true_entry(entry, before.deals.get(key.0), deals.get(key.0))
+    })
+
+    kept_accurate = tx.keeps_rule("the history says what was done", accurate)
+    proved require kept_accurate
   }
 }
 

@@ -1,5 +1,6 @@
 // These tests break each rule in `State.rules` on purpose. The mutations never do, so nothing else
 // would notice if a rule were weakened or removed.
+import ./events { latest_value, Valued }
 import ./negotiation { Review, Step }
 import ./fixtures { counteroffer, details_for, opening_offer, third_offer }
 
@@ -60,12 +61,25 @@ fn broken_by(user_id: Str, role: Role, before: State, make_edit: fn(edit State))
 }
 
 // Saves an edit of the deal as a mutation would, but with none of a mutation's checks.
-fn force(edit db: State, user_id: Str, make_edit: fn(edit Deal)) {
-  var deal = db.deals.get("d") else panic("the sample has it")
+fn force(edit db: State, user_id: Str, make_edit: fn(edit Deal), logged_as: Event? = none) {
+  was = db.deals.get("d") else panic("the sample has it")
+  var deal = copy was
   make_edit(edit deal)
   deal.revision += 1
-  db.history.insert(("d", "{deal.revision}"), Entry { stamp: by(user_id), event: :opened })
+  event = logged_as else event_for(was, deal)
+  db.history.insert(("d", "{deal.revision}"), Entry { stamp: by(user_id), event })
   db.deals.put("d", deal)
+}
+
+// What a mutation would log for the edits that these tests expect to be allowed.
+fn event_for(was: Deal, now: Deal) -> Event {
+  value = latest_value(now)
+  if now.status is :agreed(_) { return :agreed(value) }
+  if now.status is :closed { return :closed }
+  if was.status is :closed { return :reopened }
+  if now.round_count() != was.round_count() { return :recorded(value) }
+  if now.latest?.review is some(review) { return :reviewed(value, review.step, review.note) }
+  :corrected(latest_value(was), value, was.is_approved())
 }
 
 fn broken_by_edit(user_id: Str, role: Role, before: State, make_edit: fn(edit Deal)) -> Text {
@@ -335,4 +349,42 @@ test "the history names who acted, and isn't rewritten" {
   forged = Entry { stamp: by("di"), event: :commented("Go ahead") }
   expect broken_by("ann", :admin, sample(), db => db.history.put(("d", "z"), forged))
     .contains("names who acted")
+}
+
+test "the history says what was done" {
+  // Ann corrects the approved round 2, from -1,000 to 2,900.
+  was = Valued { number: 2, net: -1_000, currency: :usd }
+  now = Valued { ..was, net: 2_900 }
+  details = details_for("Savanna")
+  expect broken_by_correction(:corrected(was, now, true)) == ""
+
+  lies: List<Event> = [
+    :corrected(was, now, false),
+    :corrected(now, now, true),
+    :corrected(was, was, true),
+    :corrected(was, Valued { ..now, currency: :eur }, true),
+    :corrected(Valued { ..was, number: 1 }, Valued { ..now, number: 1 }, true),
+    :opened,
+    :recorded(now),
+    :details_changed(details, details, true),
+    :reviewed(now, :approved, ""),
+    :agreed(now),
+    :closed,
+    :reopened,
+    :took_over,
+    :commented("Nothing to see"),
+  ]
+  for lie in lies {
+    expect broken_by_correction(lie) == "the history says what was done"
+  }
+
+  stray = Entry { stamp: by("ann"), event: :commented("Noted") }
+  expect broken_by("ann", :manager, sample(), db => db.history.insert(("other", "z"), stray))
+    == "the history says what was done"
+}
+
+fn broken_by_correction(event: Event) -> Text {
+  broken_by("ann", :manager, approved(), db => {
+    force(edit db, "ann", deal => deal.correct(third_offer(), "ann"), logged_as: event)
+  })
 }
