@@ -64,7 +64,9 @@ pub fn is_reviewed_in_role(was: Deal, now: Deal, rank: Int) -> Bool {
   match new_review(was, now)?.step {
     some(:asked) => is_negotiator(rank) and approval(was) is none
     some(:approved | :sent_back) => rank == Role.director.rank
-    none => now.latest?.review == was.latest?.review or not has_same_terms(was, now) or now.status is :closed
+    none => now.latest?.review == was.latest?.review
+      or not has_same_terms(was, now)
+      or now.status is :closed
   }
 }
 
@@ -73,7 +75,8 @@ pub fn is_signed(was: Deal, now: Deal, own: Stamp) -> Bool {
   if now.status is :agreed(stamp) and stamp != own { return false }
   if new_review(was, now) is some(review) and review.stamp != own { return false }
   round = now.latest else return true
-  round.recorded == if was.latest is some(it) and it.number == round.number { it.recorded } else { own }
+  round.recorded
+    == if was.latest is some(it) and it.number == round.number { it.recorded } else { own }
 }
 
 pub fn approval_is_unaltered(was: Deal, now: Deal) -> Bool {
@@ -90,7 +93,8 @@ pub fn is_closed_without_approval(deal: Deal) -> Bool {
 }
 
 pub fn is_only_reopened(was: Deal, now: Deal) -> Bool {
-  was.status is not :closed or now == Deal { ..was, status: :open, revision: now.revision, updated: now.updated }
+  was.status is not :closed
+    or now == Deal { ..was, status: :open, revision: now.revision, updated: now.updated }
 }
 
 // Whether a new entry in a deal's history tells what this change did, with the right figures.
@@ -134,7 +138,11 @@ fn approval(deal: Deal) -> Review? {
 
 fn new_review(was: Deal, now: Deal) -> Review? {
   review = try now.latest?.review
-  if was.latest?.number == now.latest?.number and was.latest?.review == review { none } else { review }
+  if was.latest?.number == now.latest?.number and was.latest?.review == review {
+    none
+  } else {
+    review
+  }
 }
 
 fn has_same_terms(a: Deal, b: Deal) -> Bool {

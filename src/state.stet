@@ -179,7 +179,52 @@ pub State is saved_state.Stored {
     kept_accurate = tx.keeps_rule("the history says what was done", accurate)
     proved require kept_accurate
   }
+
+  // This also runs on the saved rows when a new release starts, so it covers a backup or an
+  // upgrade.
+  fn invariants(before: State, after: State, edit checks: saved_state.Checks) {
+    in_place = after.earlier_rounds.all_changes(before.earlier_rounds, (key, _, now) => {
+      now is some(round) and round.number == key.1 and 1 <= key.1 < after.round_count(key.0)
+    })
+
+    checks.guard_rule("an earlier round is filed under its number, below the latest", in_place)
+
+    no_gaps = after.deals.all_changes(before.deals, (id, was, now) => {
+      deal = now else return false
+      (deal.latest?.number else 1) >= 1
+        and deal.round_count() >= (was?.latest?.number else 0)
+        and after.has_rounds(id, max(1, was?.latest?.number else 0), deal.round_count())
+    })
+
+    checks.guard_rule("a deal has every round before its latest", no_gaps)
+    proved require if before.is_valid() and checks.have_passed() { after.is_valid() }
+  }
 }
+
+fn State.round_count(self, id: Str) -> Int { @deals.get(id)?.latest?.number else 0 }
+
+fn State.has_rounds(self, id: Str, first: Int, end: Int) -> Bool {
+  claim result == every number in first..end { @earlier_rounds.row((id, number)) is not none }
+
+  for number in first..end {
+    if not @earlier_rounds.has((id, number)) { return false }
+  }
+
+  true
+}
+
+// A deal's earlier rounds are just those from 1 up to its latest, each filed under its own number.
+pub spec fn State.is_valid(self) -> Bool {
+  every id: Text {
+    latest = @deals.row(id)?.latest?.number else 1
+    latest >= 1 and every number: Int {
+      @earlier_rounds.row((id, number))?.number
+        == if 1 <= number < latest { some(number) } else { none }
+    }
+  }
+}
+
+pub proof fn new_state_is_valid() { claim State {}.is_valid() }
 
 // Tests each deal that a change has edited, as it was and as it is now.
 fn all_edits(before: State, after: State, rule: fn(Text, Deal, Deal) -> Bool) -> Bool {
