@@ -48,8 +48,23 @@ pub fn deal(db: State, user: User, id: Str) -> Deal {
 
 // All of a deal's rounds, from the first to the latest.
 pub fn rounds(db: State, user: User, id: Str) -> List<Round> {
+  claim if succeeds and db.is_valid() {
+    every round in result { db.round(id, round.number) == round }
+  }
+
+  claim if succeeds and db.is_valid() {
+    every number: Int {
+      if db.round(id, number) is some(round) { result.has(round) }
+    }
+  }
+
   latest = deal(db, user, id).latest else return []
-  db.earlier_rounds.all().under(id).values() + [latest]
+  earlier = db.earlier_rounds.all().under(id).values()
+  prove every round in earlier {
+    any key: (Text, Int) { key.0 == id and db.earlier_rounds.row(key) == round }
+  }
+
+  earlier + [latest]
 }
 
 pub fn earlier_round(db: State, user: User, id: Str, number: Int) -> Round? {

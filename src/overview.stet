@@ -70,11 +70,36 @@ pub data Overview {
 // Shows round `number`, or else the latest. It's compared with round `since`, or else with the one
 // before it.
 export query of_deal(user: User, db: State, id: Text, number: Int?, since: Int?) -> Overview {
+  claim if succeeds and db.is_valid() { result.shows(db, id) }
+  claim if succeeds and db.is_valid() {
+    result.version.round == (number else (db.deals.row(id)?.latest?.number else 0))
+  }
+
+  claim if succeeds and db.is_valid() and result.shown is some(round) {
+    round.is_compared(db, id, since)
+  }
+
   deal = access.deal(db, user, id)
   rounds = access.rounds(db, user, id)
   shown = find(rounds, number else deal.round_count())
   if shown is none and number is some(wanted) {
     fail calls.not_found("This deal has no round {wanted}.")
+  }
+
+  prove if db.is_valid() and shown is some(round) {
+    round.number >= 1
+      and every earlier in 1..round.number { db.round(id, earlier)?.number == earlier }
+  }
+
+  prove if db.is_valid() and shown is some(round) and round.number > 1 {
+    db.round(id, round.number - 1) is some(it) and it.number == round.number - 1 and rounds.has(it)
+  }
+
+  prove if db.is_valid()
+      and shown is some(round)
+      and since is some(asked)
+      and 1 <= asked < round.number {
+    db.round(id, asked) is some(it) and it.number == asked and rounds.has(it)
   }
 
   Overview {
@@ -100,6 +125,25 @@ export query of_deal(user: User, db: State, id: Text, number: Int?, since: Int?)
   }
 }
 
+// The details and terms that are sent are those of the version that's sent with them.
+spec fn Overview.shows(self, db: State, id: Str) -> Bool {
+  db.deals.row(id) is some(deal)
+    and @version.deal_id == id
+    and @version.revision == deal.revision
+    and @details == deal.details
+    and @shown?.number == db.round(id, @version.round)?.number
+    and @shown?.offer == db.round(id, @version.round)?.offer
+}
+
+// It's compared with the earlier round that was asked for, or else with the one before it.
+spec fn ShownRound.is_compared(self, db: State, id: Str, since: Int?) -> Bool {
+  if @number == 1 { return @baseline is none }
+  @baseline is some(earlier)
+    and earlier.number
+      == (if since is some(asked) and 1 <= asked < @number { asked } else { @number - 1 })
+    and db.round(id, earlier.number)?.offer.lines == earlier.lines
+}
+
 pub fn signature(db: State, stamp: Stamp) -> Signature {
   Signature { name: account.name_of(db, stamp.by), at: stamp.at }
 }
@@ -117,5 +161,11 @@ fn baseline(rounds: [Round], number: Int, since: Int?) -> Baseline? {
 }
 
 fn find(rounds: [Round], number: Int) -> read Round? {
+  claim if result is some(found) {
+    found.number == number and rounds.has(found)
+  } else {
+    every round in rounds { round.number != number }
+  }
+
   rounds.first_where(round => round.number == number)
 }

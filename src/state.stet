@@ -224,6 +224,12 @@ pub spec fn State.is_valid(self) -> Bool {
   }
 }
 
+// A deal's round with this number, wherever it's kept.
+pub spec fn State.round(self, id: Str, number: Int) -> Round? {
+  latest = @deals.row(id)?.latest
+  if latest?.number == number { latest } else { @earlier_rounds.row((id, number)) }
+}
+
 pub proof fn new_state_is_valid() { claim State {}.is_valid() }
 
 // Tests each deal that a change has edited, as it was and as it is now.
