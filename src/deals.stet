@@ -83,12 +83,18 @@ export mutation set_details(
 }
 
 export mutation close(edit db: State, edit tx: Tx, seen: Seen<Version>) {
+  claim if succeeds { seen.value.is_current(old db) }
+  claim if succeeds { db.deals.row(seen.value.deal_id)?.status is some(:closed) }
+
   var deal = access.deal_as_seen(db, tx, seen, :negotiate)
   deal.close()
   db.save(edit tx, seen.value.deal_id, deal, :closed)
 }
 
 export mutation reopen(edit db: State, edit tx: Tx, seen: Seen<Version>) {
+  claim if succeeds { seen.value.is_current(old db) }
+  claim if succeeds { db.deals.row(seen.value.deal_id)?.status is some(:open) }
+
   var deal = access.deal_as_seen(db, tx, seen, :negotiate)
   deal.reopen()
   db.save(edit tx, seen.value.deal_id, deal, :reopened)

@@ -10,6 +10,13 @@ import ./versions { Version }
 
 // An offer answers the round before it, so it's refused if the person hasn't seen the latest.
 export mutation record(edit db: State, edit tx: Tx, seen: Seen<Version>, offer: Offer) {
+  claim if succeeds { seen.value.is_current(old db) }
+  claim if succeeds {
+    db.deals.row(seen.value.deal_id)?.latest is some(round)
+      and round.number == seen.value.round + 1
+      and round.offer == offer
+  }
+
   id = seen.value.deal_id
   var deal = access.deal_as_seen(db, tx, seen, :negotiate)
   check_date(offer, tx.now)
@@ -28,6 +35,14 @@ export mutation correct(
   number: Int,
   change: Edit<Offer>,
 ) -> Offer {
+  claim if succeeds {
+    db.deals.row(id)?.latest is some(saved) and saved.number == number and saved.offer == result
+  }
+
+  claim if succeeds {
+    (old db).deals.row(id)?.latest is some(saved) and change.over(saved.offer) == result
+  }
+
   var deal = access.deal_to_change(db, tx, id, :negotiate)
   round = deal.latest else fail calls.not_found("This deal has no round yet.")
   if round.number != number {
