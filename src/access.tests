@@ -1,12 +1,14 @@
 import calls { Edit }
 import server/access_test { Customer }
-import server/scenarios { anonymous }
+import server/scenarios { anonymous, checkpoint, Reply, TestClient }
 import server/two_worlds
-import ./account { signed_in }
-import ./fixtures { approve, counteroffer, deal_with, details_for, opening_offer }
+import ../share/terms { Minutes, Offer, they_send }
+import ./account { mailed_code, signed_in }
+import ./fixtures { approve, counteroffer, deal_with, details_for, offer, opening_offer }
 import ./main { play }
 import ./people { invited }
 import ./deals
+import ./reset
 import ./rounds
 
 // Everyone works on the same book, so this tests the roles. It finds each export by itself.
@@ -33,6 +35,41 @@ test "only an admin can tell what someone's email address is" with scenarios {
     _ = bo.send(Server.rounds.correct(id, 1, Edit.of(opening_offer(), counteroffer())))
   })
 }
+
+// The one above would miss a leak that goes by who looks after a deal, or who recorded a round.
+test "a colleague's work on a deal doesn't give away their address" with scenarios {
+  set_time_limit(5m)
+  two_worlds.run(
+    play,
+    worlds => {
+      (admin, (bo, _)) = (signed_in("admin"), invited("bo"))
+      _ = worlds.secretly_either(
+        owner: admin,
+        outsiders: [bo],
+        () => ann_starts_a_deal(admin, "ann"),
+        () => ann_starts_a_deal(admin, "amy"),
+      )
+
+      id = bo.send(Server.deals.list())[0].id
+      _ = bo.post_call(Server.rounds.correct(id, 1, Edit.of(one_line(1), one_line(2))))
+
+      // The test would sign in with Ann's own password, so Bo makes his guess here instead.
+      _ = bo.post_call(Server.account.sign_in("ann@example.com", "a-wrong-guess"))
+    },
+    except: ["POST /_calls/account/sign_in"],
+  )
+}
+
+fn ann_starts_a_deal(admin: TestClient, mailbox: Str) -> Reply {
+  since = checkpoint()
+  reply = admin.post_call(Server.people.invite("Ann", "{mailbox}@example.com", :manager))
+  anonymous().send(Server.reset.set_password(mailed_code(mailbox, since), "a-password"))
+  _ = deal_with(signed_in(mailbox), [one_line(1)])
+  reply
+}
+
+// The test tries each word and number of its scene in every query, so this has few.
+fn one_line(minutes: Minutes) -> Offer { offer(:us, [they_send("Peru", minutes, 1)]) }
 
 test "a visitor can't tell that there's a deal" with scenarios {
   set_time_limit(5m)
