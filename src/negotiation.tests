@@ -1,0 +1,215 @@
+// Takes generated steps through the real mutations, and through a plain model that's written from
+// NOTES.md. The proofs say what can't happen, and this also shows that every allowed step works.
+import calls { Edit, Seen }
+import server/saved_state
+import ./deals
+import ./decisions
+import ./fixtures { counteroffer, details_for, opening_offer, third_offer }
+import ./history
+import ./overview
+import ./overview { Stage }
+import ./roles { Role }
+import ./rounds
+import ./state { State }
+import ./versions { Version }
+
+type Person = ann | bo | di
+type Terms = first | second | third
+
+type Act =
+  | record(Terms)
+  | correct(Terms)
+  | rename(Terms)
+  | ask
+  | approve
+  | send_back
+  | agree
+  | close
+  | reopen
+  | take_over
+  | comment
+
+// Anyone may hold any role for one turn, since an admin can change roles at any time.
+data Turn { by: Person, role: Role, act: Act, is_from_old_screen: Bool }
+
+data Model {
+  rounds: List<Terms> = [],
+  partner: Terms = :first,
+  manager: Person = :ann,
+  stage: Stage = :no_rounds,
+  authors: List<Person> = [],
+  entries: Int = 1,
+  is_screen_outdated: Bool = false,
+}
+
+table is_in_role(role: Role, act: Act) -> Bool {
+  :viewer   | _                                  => false
+  :director | :approve or :send_back or :comment => true
+  :director | _                                  => false
+  _         | :approve or :send_back             => false
+  _         | _                                  => true
+}
+
+// Returns whether the turn is accepted.
+fn Model.play(edit self, turn: Turn) -> Bool {
+  if not is_in_role(turn.role, turn.act) { return false }
+  needs_screen = turn.act is not :correct(_) | :rename(_) | :take_over | :comment
+  if needs_screen and turn.is_from_old_screen and @is_screen_outdated { return false }
+  if @changes_nothing(turn) { return true }
+  if not @allows(turn) { return false }
+
+  afresh: Stage = if @rounds.is_empty() { :no_rounds } else { :negotiating }
+  match turn.act {
+    :record(next) => {
+      @rounds.push(next)
+      @authors = []
+      @stage = :negotiating
+    }
+    :correct(next) => {
+      @rounds[@rounds.size - 1] = next
+      @stage = afresh
+    }
+    :rename(next) => {
+      @partner = next
+      @stage = afresh
+    }
+    :ask => @stage = :awaiting_approval
+    :approve => @stage = :approved
+    :send_back => @stage = :sent_back
+    :agree => @stage = :agreed
+    :close => @stage = :closed
+    :reopen => @stage = afresh
+    :take_over => @manager = turn.by
+    :comment => {}
+  }
+
+  if turn.act is :record(_) | :correct(_) | :rename(_) { @authors.push(turn.by) }
+  if turn.act is not :ask | :approve | :agree | :take_over | :comment { @is_screen_outdated = true }
+  @entries += 1
+  true
+}
+
+fn Model.changes_nothing(self, turn: Turn) -> Bool {
+  match turn.act {
+    :correct(next) => @rounds.last() == next
+    :rename(next) => @partner == next
+    :take_over => @manager == turn.by
+    else => false
+  }
+}
+
+fn Model.allows(self, turn: Turn) -> Bool {
+  is_open = @stage is not :agreed | :closed
+  match turn.act {
+    :record(_) | :rename(_) | :close | :take_over => is_open
+    :correct(_) | :send_back => is_open and @stage is not :no_rounds
+    :ask => @stage is :negotiating | :sent_back
+    :approve =>
+      (@stage is :negotiating | :awaiting_approval | :sent_back) and not @authors.has(turn.by)
+    :agree => @stage is :approved
+    :reopen => @stage is :closed
+    :comment => true
+  }
+}
+
+fn offer_for(chosen: Terms) -> Offer {
+  match chosen {
+    :first => opening_offer()
+    :second => counteroffer()
+    :third => third_offer()
+  }
+}
+
+// The real book, with one deal, and a screen that was left open on it.
+data Book { db: State, id: Text, now: Moment, old_screen: Version }
+
+fn Book.new() -> Book {
+  now = Moment.epoch() + 24h * 365 * 60
+  var db = State {}, tx = saved_state.fake_tx("ann", now, Role.manager.rank)
+  id = deals.open(edit db, edit tx, details_for("first")) catch _ { panic("a manager may") }
+  Book { db, id, now, old_screen: Version { deal_id: id, round: 0, revision: 0 } }
+}
+
+fn Book.deal(self) -> Deal { @db.deals.get(@id) else panic("it was opened") }
+
+fn Book.version(self) -> Version {
+  Version { deal_id: @id, round: @deal().round_count(), revision: @deal().revision }
+}
+
+// Returns whether the turn is accepted. As in the store, one that's refused saves nothing.
+fn Book.play(edit self, turn: Turn) -> Bool {
+  @now += 1m
+  var db = copy @db, tx = saved_state.fake_tx(turn.by.name, @now, turn.role.rank)
+  seen = Seen.of(if turn.is_from_old_screen { @old_screen } else { @version() })
+  deal = @deal()
+  {
+    match turn.act {
+      :record(next) => rounds.record(edit db, edit tx, seen, offer_for(next))
+      :correct(next) => {
+        change = Edit.of(deal.latest?.offer else opening_offer(), offer_for(next))
+        _ = rounds.correct(edit db, edit tx, @id, deal.round_count(), change)
+      }
+      :rename(next) =>
+        _ = deals.set_details(edit db, edit tx, @id, Edit.of(deal.details, details_for(next.name)))
+      :ask => decisions.ask(edit db, edit tx, seen, "")
+      :approve => decisions.approve(edit db, edit tx, seen, "")
+      :send_back => decisions.send_back(edit db, edit tx, seen, "No")
+      :agree => decisions.agree(edit db, edit tx, seen)
+      :close => deals.close(edit db, edit tx, seen)
+      :reopen => deals.reopen(edit db, edit tx, seen)
+      :take_over => deals.take_over(edit db, edit tx, @id)
+      :comment => history.comment(edit db, edit tx, @id, "Noted")
+    }
+  } catch _ {
+    return false
+  }
+
+  saved_state.run_rules(@db, db, edit tx)
+  expect tx.broken_rule is none
+  @db = db
+  true
+}
+
+fn play_both(edit book: Book, edit model: Model, turn: Turn) {
+  expect book.play(turn) == model.play(turn)
+
+  deal = book.deal()
+  earlier = book.db.earlier_rounds.all().values().map(round => round.offer)
+  expect earlier + (deal.latest.map(round => [round.offer]) else []) == model.rounds.map(offer_for)
+  expect overview.stage(deal) == model.stage
+  expect deal.details.partner == model.partner.name and deal.manager_id == model.manager.name
+  expect book.db.history.size() == model.entries
+}
+
+// The turn of whoever's job it usually is.
+fn usual(act: Act) -> Turn {
+  (by, role): (Person, Role) = if act is :approve | :send_back {
+    (:di, :director)
+  } else {
+    (:ann, :manager)
+  }
+
+  Turn { by, role, act, is_from_old_screen: false }
+}
+
+// Most are usual turns, since any other is likely to be refused, and then the deal gets nowhere.
+type Drawn = usually(Act) | from_old_screen(Act) | anyhow(Turn) | open_a_screen | get_approval
+
+test "a deal goes as a plain model of the rules says" (steps: List<Drawn>) {
+  var book = Book(), model = Model {}
+  for step in steps {
+    turns: List<Turn> = match step {
+      :usually(act) => [usual(act)]
+      :from_old_screen(act) => [Turn { ..usual(act), is_from_old_screen: true }]
+      :anyhow(turn) => [turn]
+      :get_approval => [usual(:record(:second)), usual(:approve)]
+      :open_a_screen => {
+        book.old_screen = book.version()
+        model.is_screen_outdated = false
+        []
+      }
+    }
+
+    for turn in turns { play_both(edit book, edit model, turn) }
+  }
+}
