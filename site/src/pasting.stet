@@ -1,5 +1,6 @@
 // Reads a round's lines from cells that were copied from a spreadsheet. It never guesses: if any
 // row can't be read, none is used, since a row that was skipped would count as a dropped line.
+import unicode
 import extra/data_table/clipboard_text
 import ../../share/terms
 import ../../share/terms { Destination, Direction, Line, Minutes, Rate }
@@ -10,7 +11,8 @@ pub data Unreadable { message: Text }
 pub fn read(text: Str, first_id: Int) -> List<Line> {
   var lines = List<Line>()
   for index, row in clipboard_text.read(text) {
-    cells = row.map(cell => terms.tidy(cell))
+    // A sheet may have narrow or wide spaces, which `terms.route` doesn't take for plain ones.
+    cells = row.map(cell => unicode.words(cell).join(" "))
     if cells.all(cell => cell.is_empty()) or (lines.is_empty() and is_heading(cells)) { continue }
     line = read_line(cells, first_id + index) catch problem {
       fail Unreadable { message: "Row {index + 1}: {problem.message}" }

@@ -38,3 +38,17 @@ test "no text makes it panic" (text: Text, minutes: Text) {
   _ = read(text, 0) catch _ { [] }
   _ = read_minutes(minutes)
 }
+
+test "a sheet's narrow or wide spaces become plain ones, so its lines match ours" {
+  space = each("\u{a0}", "\u{202f}", "\u{2009}", "\u{3000}")
+  lines = read("Kenya{space}Mobile\tWe{space}send\t1{space}200{space}000\t0,1", 0)
+  expect lines == [
+    Line {
+      id: 0,
+      destination: "Kenya Mobile",
+      direction: :outbound,
+      minutes: 1_200_000,
+      rate: 0.1,
+    },
+  ]
+}
