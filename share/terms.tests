@@ -34,6 +34,27 @@ test "a destination is the same whatever its capitals and spaces" {
   expect route(spelling, :outbound) != route("Côte d'Ivoire", :inbound)
 }
 
+// The proofs about pairing go by `route`, so they'd still pass if it took two places for one.
+test "any other difference makes another destination" {
+  names: List<Text> = [
+    "Niger",
+    "Nigeria",
+    "Nigeria Mobile",
+    "Nigeria Fixed",
+    "Mobile Nigeria",
+    "Nigeria Mobile 1",
+    "Nigeria Mobile 2",
+    "Nigeria-Mobile",
+    "NigeriaMobile",
+    "Nigéria",
+    "中国",
+    "日本",
+    "{"x".repeat(79)}a",
+    "{"x".repeat(79)}b",
+  ]
+  expect Set.of(names.map(name => route(name, :inbound))).size == names.size
+}
+
 test "a round can't list a route twice, or give two lines one id" {
   peru = they_send("Peru", 10, 0.1)
   expect are_distinct([peru, Line { ..we_send("Peru", 10, 0.1), id: 1 }])

@@ -2,7 +2,7 @@
 import csv
 import test_tabs { BrowserTab, css }
 import server/scenarios { becomes_true }
-import ../share/terms { they_send, we_send }
+import ../share/terms { Rate, Side, they_send, we_send }
 import ./fixtures { counteroffer, deal_with, offer, opening_offer, record, third_offer }
 import ./main { play }
 import ./people { invited }
@@ -49,6 +49,65 @@ test "a rate cut that's canceled by a dropped and an added destination is shown 
       [1, 2, 3].map(row => tab.attribute(css(".moves tr:nth-child({row}) .bar"), "style") else "")
     expect bars
       == ["left: 61.5%; width: 38.5%;", "left: 23.1%; width: 76.9%;", "left: 0%; width: 23.1%;"]
+  })
+}
+
+test "each verdict is put in its own words, and only the partner's canceled concessions are flagged" {
+  // Both rates begin at 1, on 100 minutes each. Each side gives by paying more.
+  cases: List<(Side, Rate, Rate, Text, Bool)> = [
+    (:partner, 1.5, 1, "They gave ground They gave $50.00, and took nothing back.", false),
+    (
+      :partner,
+      1.5,
+      1.2,
+      "Their concession is partly canceled They gave $50.00 but took back $20.00, so we're $30.00 better off.",
+      true,
+    ),
+    (
+      :partner,
+      1.5,
+      1.5,
+      "Their concession is canceled They gave $50.00 but took back $50.00, so the net value hasn't moved.",
+      true,
+    ),
+    (
+      :partner,
+      1,
+      1.2,
+      "They only asked for more They took $20.00, and gave nothing for it.",
+      false,
+    ),
+    (:us, 1, 1.5, "We gave ground We gave $50.00, and took nothing back.", false),
+    (
+      :us,
+      1.2,
+      1.5,
+      "Our concession is partly canceled We gave $50.00 but took back $20.00, so we're $30.00 worse off.",
+      false,
+    ),
+    (
+      :us,
+      1.7,
+      1.5,
+      "Our concession is canceled We gave $50.00 but took back $70.00, so we're $20.00 better off.",
+      false,
+    ),
+    (:us, 1.2, 1, "We only asked for more We took $20.00, and gave nothing for it.", false),
+  ]
+  play(() => {
+    (ann, _) = invited("ann")
+    tab = ann.open_tab("/")
+    for (made_by, they_pay, we_pay, words, is_flagged) in cases {
+      before = offer(:us, [they_send("Peru", 100, 1), we_send("Chad", 100, 1)])
+      after = offer(made_by, [they_send("Peru", 100, they_pay), we_send("Chad", 100, we_pay)])
+      tab.visit("/deals/{deal_with(ann, [before, after])}")
+      expect tab.texts(css(".verdict")) == [words]
+      expect tab.count(css(".verdict.misleading")) == Int(is_flagged)
+    }
+
+    tab.visit("/")
+    expect tab.texts(css(".flag")).sorted()
+      == ["Their concession is canceled", "Their concession is partly canceled"]
   })
 }
 
