@@ -4,6 +4,7 @@
 - **Should the net value allow for costs?** The brief gives only minutes and rates, so it's what the partner pays us, less what we pay them. More minutes from them therefore count in full as ground that they gave, though delivering those calls costs us something. The effect of minutes is always shown apart from the effect of rates, so that a reader can discount it.
 - **Should account managers see only their own deals?** The brief doesn't say. The book is one carrier's and its people cover for each other, so everyone who has an account sees all of it.
 - **Can an agreement be undone?** The brief gives no way, so it's final. To bargain again, open a new deal.
+- **Should a name that's typed with an unusual space match one with a plain space?** Thin, narrow and wide spaces are made plain in a pasted sheet, but not in a single field, where such a name shows as one line dropped and another added. To match them everywhere takes a migration, since a saved round may list both spellings, and would then have one destination twice.
 
 ## Rules that always hold
 Who may do what:
@@ -18,14 +19,17 @@ Who may do what:
 | Invite people, give roles, disable accounts | | | | yes |
 
 - Nobody sees anything without an account, and nobody gets one without an invitation.
+- Only an admin sees other people's email addresses.
 - A round's net value is what the partner pays for the minutes they send us, less what we pay for the minutes we send them.
 - The changes shown line by line add up exactly to the change in net value, including destinations that were added or dropped.
+- What one side gave is never netted against what the other gave, so a concession that's canceled always shows.
 - Only a commercial director approves a round, and never one that they recorded or altered themselves.
 - An approval covers one unaltered round. It doesn't pass to the next round, and it's lost if the round, or the deal's details, are altered, even if they're then put back.
 - A round can be marked as agreed only while it's approved.
 - Only the latest round can be approved or agreed, and only as the person saw it, whatever an old screen shows.
 - An agreed deal never changes.
-- A round that a later one has replaced never changes, and no round is ever removed.
+- Closing a deal takes away its approval. It then takes only comments, until it's reopened.
+- A round that a later one has replaced never changes. No round is ever removed, or slipped in before the latest.
 - A deal's history says who did what, and is never rewritten.
 
 ## Other rules
@@ -40,7 +44,6 @@ Who may do what:
 - A deal is in USD, EUR or GBP, and that can't change once it has a second round. The book sorts amounts by their number, and converts nothing.
 - A director can approve without being asked. Sending a round back needs a reason, and withdraws an approval.
 - A deal whose period has ended can still be approved and agreed, after a warning.
-- Closing a deal takes away its approval. It then takes only comments, until it's reopened.
 - Comments, and taking a deal over, leave an approval alone. An agreed deal still takes comments.
 - "Waiting for you" shows a director the rounds that await approval, and shows a deal's manager those that were approved or sent back. No mail is sent about them.
 - A pasted sheet replaces all of a round's lines, and is refused whole if one row can't be read.

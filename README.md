@@ -8,25 +8,37 @@ A call carrier's negotiation book. Account managers record each offer and counte
 Sign in as that admin, and invite your account managers and a commercial director under People. `stet run` prints each invitation's link in place of mailing it. With no settings the server starts, but nobody can sign in. An admin gives out roles, so could make themselves a second account as a director. Admins can also demote or disable each other.
 
 ## What's proved
-About the sums, for any rounds:
+About the sums, for any two rounds:
 - A line's amount is its minutes times its rate, to the nearest cent, and the net value is what they pay less what we pay.
-- The listed changes add up exactly to the change in net value, including destinations added or dropped. So does what they gave, less what we gave.
-- A rate that's worse for us is never counted as ground that the partner gave. An offer counts as a concession, whole or partly canceled, just when its maker is worse off for it.
+- Every line that was added or dropped, and every change of a rate or of minutes, is listed once, and nothing else is. A line is compared only with the one for the same destination and direction. Which spellings count as one destination is only tested.
+- Each listed change is valued to the cent, a rate on the minutes as they were and minutes at the new rate. They add up exactly to the change in net value.
+- What each side gave is the sum of its own changes, with none of the other's set against it. Each of the five verdicts is given just when those two figures call for it.
+- If the partner's offer gives something on one line and gains us less than that as a whole, it's flagged. It's called canceled just when it gains us nothing, and it's never flagged unless they took something back.
+- A change of rate or of minutes that's worse for us is never counted as ground that the partner gave.
 
-About every mutation, including any that's added later:
-- Only a commercial director approves a round, in their own name, and never one that they recorded or altered.
+About every mutation, including any that's added later. These are also checked as each change is saved:
+- Only a commercial director approves a round or sends it back, and never approves one that they recorded or altered.
 - An approval doesn't outlast any change to its round or to the deal's details, and doesn't pass to the next round.
-- Only the latest round is agreed, and only while it's approved. An agreed deal's terms and status never change.
-- Only an account manager or an admin changes a deal's terms, its status or who looks after it.
-- A replaced round is kept as it was. Each change to a deal adds to its history, under the name of whoever made it, and no entry is altered or removed.
+- Only the latest round is agreed, and only while it's approved. An agreed deal's terms, status and earlier rounds never change.
+- Closing a deal takes away its approval. It then takes only comments, until it's reopened as it was.
+- Only an account manager or an admin asks for approval, or changes a deal's terms, its status or who looks after it. A viewer changes nothing in the book.
+- New terms, an objection, closing and reopening each make a new revision.
+- A replaced round is kept as it was, and no round joins a deal's past in any other way. The rounds run from 1 to the latest, with no gap.
+- Each change to a deal adds to its history, and no entry is altered or removed. An entry tells of something that its change did, with the right figures. Entries, rounds, reviews and agreements bear the name of whoever made them, and the time.
 
-Approving and agreeing succeed only if the round and the revision that the screen sent are the deal's current ones, and new terms always make a new revision.
+About today's queries and mutations:
+- A deal's screen is sent the terms of the very round and revision that it will decide on, and the lines of the round before, or of the earlier one that it asked for.
+- Recording, asking, approving, sending back, agreeing, closing and reopening succeed only if the round and the revision that the screen sent are the deal's current ones. A later mutation that calls `Deal.approve` or `Deal.agree` has to check a screen's version too, but not one that sets those fields itself.
+- An approval or an agreement that the rules allow is never refused, and changes no other deal. A recorded or corrected round is saved as it was sent.
+
+The proofs take the word of Stet's store and accounts, as for who is calling, and say nothing of a call that panics. They cover this build's changes. Of the rows that were saved before, a new release checks only that each deal's rounds run from 1 to its latest, and won't start if they don't.
 
 ## What's only tested
-- Which line is paired with which, checked against a plain model on generated rounds.
-- All that the page shows and sends: figures, tables, drawings, pasting and downloads. So is the choice of the two rounds to compare, and what a history entry says.
-- That the allowed steps do work, that nothing can be read without an account, and who may comment, send a round back or manage people.
-- Old screens, people acting at once, lost replies, crashes and restarts. test/largest.py puts the largest rounds through the built server.
+- All that the page shows and sends: figures, verdicts in words, tables and their order, drawings, pasting and downloads. That includes passing the right two rounds to the proved sums, which the server also does for the book and the list of rounds.
+- That the other allowed steps do work, and which stage a deal is shown at. src/negotiation.tests plays generated steps against a plain model.
+- That nothing can be read without an account, who may manage people, and that only an admin can learn someone's email address.
+- The limits on a round's date, lines and figures, which are checked on every call. So is the rule that only an admin sets someone else's name.
+- Old screens in the page, people acting at once, lost replies, crashes and restarts. test/largest.py puts the largest rounds through the built server.
 
 ## Finding your way
 - share/ has the sums, which the server and the page both use. Start with terms.stet and changes.stet.

@@ -86,6 +86,7 @@ export query of_deal(user: User, db: State, id: Text, number: Int?, since: Int?)
     fail calls.not_found("This deal has no round {wanted}.")
   }
 
+  // No round is missing, so `baseline` finds the one that it looks for.
   prove if db.is_valid() and shown is some(round) {
     round.number >= 1
       and every earlier in 1..round.number { db.round(id, earlier)?.number == earlier }
