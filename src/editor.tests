@@ -88,6 +88,15 @@ test "Enter in a line doesn't save the round" {
   })
 }
 
+test "nor does Enter after the date, or Shift+Enter after a cell" {
+  play(() => {
+    (ann, id, tab) = answering()
+    (field, key) = each(("Made on", "enter"), ("Rate 1", "shift+enter"))
+    tab.press_in(field, key)
+    expect look_at(ann, id).rounds.size == 1
+  })
+}
+
 test "a destination that's in the book is suggested" {
   play(() => {
     (_, _, tab) = answering()
