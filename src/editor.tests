@@ -97,6 +97,28 @@ test "nor does Enter after the date, or Shift+Enter after a cell" {
   })
 }
 
+// This finds the fields by itself, so it covers one that's added later.
+test "Enter saves nothing in any field of a round, whichever key is held with it" {
+  play(() => {
+    (ann, id, tab) = answering()
+    tab.visit("/deals/{id}/{each("record", "correct/1")}")
+    tab.type("Rate 1", "0.03")
+    tab.focus("Made by")
+    for _ in 0..50 {
+      if tab.is_focused(css(".editor aside button.primary")) { break }
+      if tab.count(css("input:focus")) == 1 {
+        for key in ["enter", "shift+enter", "ctrl+enter", "alt+enter"] { tab.press(key) }
+        expect look_at(ann, id).rounds.map(round => round.net) == [7_000]
+      }
+
+      tab.press("tab")
+    }
+
+    tab.press("enter")
+    expect look_at(ann, id).rounds.last()?.net == 37_000
+  })
+}
+
 test "a destination that's in the book is suggested" {
   play(() => {
     (_, _, tab) = answering()
