@@ -46,4 +46,5 @@ Who may do what:
 - A deal whose period has ended can still be approved and agreed, after a warning.
 - Comments, and taking a deal over, leave an approval alone. An agreed deal still takes comments.
 - "Waiting for you" shows a director the rounds that await approval, and shows a deal's manager those that were approved or sent back. No mail is sent about them.
+- Enter in a field never saves a round.
 - A pasted sheet replaces all of a round's lines, and is refused whole if one row can't be read.

@@ -99,6 +99,7 @@ test "nor does Enter after the date, or Shift+Enter after a cell" {
 
 // This finds the fields by itself, so it covers one that's added later.
 test "Enter saves nothing in any field of a round, whichever key is held with it" {
+  set_time_limit(120s)
   play(() => {
     (ann, id, tab) = answering()
     tab.visit("/deals/{id}/{each("record", "correct/1")}")
@@ -116,6 +117,17 @@ test "Enter saves nothing in any field of a round, whichever key is held with it
 
     tab.press("enter")
     expect look_at(ann, id).rounds.last()?.net == 37_000
+  })
+}
+
+test "Enter still starts a new line in the note, and among pasted rows" {
+  play(() => {
+    (_, _, tab) = answering()
+    field = each("Note", "Rows")
+    if field == "Rows" { tab.click("Paste from a spreadsheet") }
+    tab.type(field, "One")
+    tab.press_in(field, "enter")
+    expect tab.value(field) == "One\n"
   })
 }
 

@@ -26,7 +26,12 @@ pub view OfferFields(edit offer: Draft<Offer>, before: List<Line>?, currency: Cu
     Window.focus("destination-{id}")
   }
 
-  <div class="stack">
+  // People press Enter or Shift+Enter after a cell, as in a spreadsheet, and that mustn't save half
+  // a round. `on.keydown.enter` would miss the second.
+  <div
+    class="stack"
+    on.keydown={if event.key == "Enter" and event.in_text_field { event.prevent_default() }}
+  >
     <div class="field-row">
       <div>
         <label>
@@ -38,8 +43,7 @@ pub view OfferFields(edit offer: Draft<Offer>, before: List<Line>?, currency: Cu
       </div>
       <Field label="Made on" type="date" value={edit @offer.made_on} required/>
     </div>
-    // People press Enter after a cell, as in a spreadsheet, and that mustn't save half a round.
-    <div class="lines" on.keydown.enter={if event.in_text_field { event.prevent_default() }}>
+    <div class="lines">
       <div class="line headings" aria-hidden="true">
         for heading in ["Destination", "Direction", "Minutes", "Rate", "Value to us"] {
           <span>{heading}</span>
@@ -87,7 +91,12 @@ pub view OfferFields(edit offer: Draft<Offer>, before: List<Line>?, currency: Cu
     <div>
       <label>
         "Note"
-        <textarea value={edit @offer.note} placeholder="What was said with the offer"></textarea>
+        // Here Enter starts a new line.
+        <textarea
+          value={edit @offer.note}
+          placeholder="What was said with the offer"
+          on.keydown={if event.key == "Enter" { event.stop_propagation() }}
+        ></textarea>
       </label>
     </div>
   </div>
