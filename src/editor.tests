@@ -1,6 +1,7 @@
 // An account manager records rounds through the page.
-import test_tabs { BrowserTab, css, role }
+import test_tabs { BrowserTab, css, open_blank_tab, role }
 import server/scenarios { TestClient, becomes_true, wait }
+import ../share/terms { Offer }
 import ./fixtures { counteroffer, deal_with, look_at, opening_offer, record }
 import ./main { play }
 import ./overview { figures }
@@ -206,5 +207,27 @@ test "a line's fields and its button stay in one row, with a mistake explained b
     }
 
     expect tab.bounding_box(css(".field-error")).y >= first.y + first.height
+  })
+}
+
+// Returns a tab in which Ann is answering this offer, in a browser that's set to this language.
+fn answering_in(language: Str, previous: Offer) -> BrowserTab {
+  id = deal_with(invited("ann").0, [previous])
+  tab = open_blank_tab()
+  tab.set_language(language)
+  tab.visit("/deals/{id}/record")
+  tab.type("Email", "ann@example.com")
+  tab.type("Password", "a-password")
+  tab.click("Sign in")
+  tab
+}
+
+test "in a German browser, one digit of a line's minutes can be changed" {
+  play(() => {
+    tab = answering_in("de-DE", opening_offer())
+    tab.type("Minutes 1", tab.value("Minutes 1").replace("3", "4"))
+    tab.click("Save the round")
+    expect tab.texts(css(".field-error")) == []
+    expect figures(tab)[0] == "$27,000.00"
   })
 }
