@@ -1,8 +1,8 @@
 // An account manager records rounds through the page.
 import test_tabs { BrowserTab, css, open_blank_tab, role }
 import server/scenarios { TestClient, becomes_true, wait }
-import ../share/terms { Offer }
-import ./fixtures { counteroffer, deal_with, look_at, opening_offer, record }
+import ../share/terms { Offer, they_send }
+import ./fixtures { counteroffer, deal_with, look_at, offer, opening_offer, record }
 import ./main { play }
 import ./overview { figures }
 import ./people { invited }
@@ -229,5 +229,30 @@ test "in a German browser, one digit of a line's minutes can be changed" {
     tab.click("Save the round")
     expect tab.texts(css(".field-error")) == []
     expect figures(tab)[0] == "$27,000.00"
+  })
+}
+
+// Each figure's first digit is a 1, and is changed to a 2. Some could be taken for thousands in one
+// language and for decimals in another.
+test "the form reads every figure as it wrote it, in any language" {
+  language = each("en-US", "en-IN", "en-ZA", "de-DE", "de-CH", "fr-FR", "pt-BR", "ar-EG", "fa-IR")
+  play(() => {
+    tab = answering_in(language, offer(:us, [
+      they_send("Chad", 100, 0.1),
+      they_send("Fiji", 1_500, 1.5),
+      they_send("Mali", 100_000, 1.005),
+      they_send("Peru", 1_000_000_000, 0.000001),
+    ]))
+
+    for number in 1..=4 {
+      for field in ["Minutes {number}", "Rate {number}"] {
+        tab.type(field, tab.value(field).replace("1", "2"))
+      }
+    }
+
+    tab.click("Save the round")
+    expect tab.texts(css(".inbound td:nth-child(2)"))
+      == ["200", "2,500", "200,000", "2,000,000,000"]
+    expect tab.texts(css(".inbound td:nth-child(3)")) == ["0.2000", "2.5000", "2.0050", "0.000002"]
   })
 }
