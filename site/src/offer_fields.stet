@@ -4,7 +4,7 @@ import icons { Icon }
 import text_search
 import widgets/combobox { Combobox }
 import ../../share/details { Currency }
-import ../../share/terms { Destination, Direction, Line, Money, Offer, Side }
+import ../../share/terms { Destination, Direction, Line, Minutes, Money, Offer, Side }
 import ../../src/deals
 import ./figures { Effect }
 import ./layout { Field }
@@ -114,6 +114,13 @@ pub fn format_figures(edit offer: Draft<Offer>) {
   }
 }
 
+// A field follows the browser's language, so where that has a decimal comma, it would refuse
+// minutes that are written as this form writes them.
+fn accept_commas(edit minutes: Draft<Minutes>, typed: Str) {
+  number = typed.replace(",", "").parse_digits(10) else return
+  if number.with_commas() == typed { editing.enter(edit minutes, "{number}", shown: typed) }
+}
+
 view LineFields(
   edit line: Draft<Line>,
   number: Str,
@@ -142,6 +149,7 @@ view LineFields(
       placeholder="Minutes"
       inputmode="numeric"
       value={edit @line.minutes}
+      on.input={accept_commas(edit @line.minutes, value)}
       required
     />
   </div>
