@@ -52,3 +52,8 @@ test "a sheet's narrow or wide spaces become plain ones, so its lines match ours
     },
   ]
 }
+
+test "minutes with three decimals aren't read as a thousand times as many" {
+  row = each("Peru\tIn\t125.500\t0.108", "Peru\tIn\t125,500\t0,108")
+  expect read(row, 0) fails e and e.message.starts_with("Row 1: “125")
+}
