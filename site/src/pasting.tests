@@ -57,3 +57,37 @@ test "minutes with three decimals aren't read as a thousand times as many" {
   row = each("Peru\tIn\t125.500\t0.108", "Peru\tIn\t125,500\t0,108")
   expect read(row, 0) fails e and e.message.starts_with("Row 1: “125")
 }
+
+// ## Sheets as a spreadsheet would write them
+
+table Country | groups: Str | decimals: Str {
+  britain     | ","         | "."
+  germany     | "."         | ","
+  france      | "\u{202f}"  | ","
+  unformatted | ""          | "."
+}
+
+// Writes `units` with this many of its digits after the decimal mark.
+fn Country.write(self, units: Int, places: Int) -> Text {
+  whole = (units / 10.pow(places)).with_commas().replace(",", @groups)
+  if places == 0 {
+    whole
+  } else {
+    "{whole}{@decimals}{(units % 10.pow(places)).zero_pad(places)}"
+  }
+}
+
+type Digits = Int where 1 <= it <= 999_999
+
+test "a sheet's minutes are read as what they are, or else it's refused" (digits: Digits) {
+  (country, minutes_places, rate_places) = (each(Country.all), each(0..5), each(0, 2, 3))
+  row = "Peru\tIn\t{country.write(digits, minutes_places)}\t{country.write(25, rate_places)}"
+  lines = read(row, 0) catch _ {
+    // Only whole rates can leave it unclear what the sheet's marks mean.
+    expect minutes_places > 0 or rate_places == 0
+    return
+  }
+
+  expect lines[0].minutes * 10.pow(minutes_places) == digits
+  expect lines[0].rate * 10.pow(rate_places) == 25
+}
