@@ -47,4 +47,4 @@ Who may do what:
 - Comments, and taking a deal over, leave an approval alone. An agreed deal still takes comments.
 - "Waiting for you" shows a director the rounds that await approval, and shows a deal's manager those that were approved or sent back. No mail is sent about them.
 - Enter in a field never saves a round.
-- A pasted sheet replaces all of a round's lines, and is refused whole if one row can't be read.
+- A pasted sheet replaces all of a round's lines, and is refused whole if one row can't be read. Minutes such as 125,500 or 125.500 are read only if the sheet's rates have the other mark for their decimals. Columns after the fourth are left out.

@@ -9,12 +9,14 @@ pub data Unreadable { message: Text }
 
 // The lines' ids count up from `first_id`.
 pub fn read(text: Str, first_id: Int) -> List<Line> {
+  rows = clipboard_text.read(text)
+  thousands = thousands_mark(rows)
   var lines = List<Line>()
-  for index, row in clipboard_text.read(text) {
+  for index, row in rows {
     // A sheet may have narrow or wide spaces, which `terms.route` doesn't take for plain ones.
     cells = row.map(cell => unicode.words(cell).join(" "))
     if cells.all(cell => cell.is_empty()) or (lines.is_empty() and is_heading(cells)) { continue }
-    line = read_line(cells, first_id + index) catch problem {
+    line = read_line(cells, first_id + index, thousands) catch problem {
       fail Unreadable { message: "Row {index + 1}: {problem.message}" }
     }
 
@@ -32,10 +34,28 @@ fn is_heading(cells: [Text]) -> Bool {
   cells.get(1) is some(cell) and cell.lower_ascii() == "direction"
 }
 
+// Whichever of a comma and a point the rates don't use for decimals. It's none if they use both, or
+// neither.
+fn thousands_mark(rows: [List<Text>]) -> u8? {
+  rates =
+    rows.filter_map(row => row.get(3)).filter(cell => read_rate(unicode.trim(cell)) is not none)
+  match (rates.any(rate => rate.has('.')), rates.any(rate => rate.has(','))) {
+    (true, false) => ','
+    (false, true) => '.'
+    else => none
+  }
+}
+
 // Any further cells, such as a total, are left out.
-fn read_line(cells: [Text], id: Int) -> Line {
+fn read_line(cells: [Text], id: Int, thousands: u8?) -> Line {
   [destination, direction, minutes, rate, ..] = cells
     else fail Unreadable { message: "it needs a destination, a direction, minutes and a rate." }
+  if read_minutes(minutes) is not none and may_have_decimals(minutes, thousands) {
+    fail Unreadable {
+      message: "“{minutes}” could have decimals. Round the minutes, and leave thousands unmarked.",
+    }
+  }
+
   Line {
     id,
     destination: Destination.of(destination)
@@ -63,6 +83,11 @@ fn read_minutes(text: Str) -> Minutes? {
   if groups.size > 1 and (groups[0].size > 3 or groups[0].starts_with("0")) { return none }
   if groups[1..].any(group => group.size != 3) { return none }
   Minutes.of(try groups.join("").parse_digits(10))
+}
+
+// By itself, 125.500 could be either 125,500 or 125½.
+fn may_have_decimals(text: Str, thousands: u8?) -> Bool {
+  ",.".bytes.any(mark => mark != thousands and text.split(mark).list().size == 2)
 }
 
 // No rate is in the thousands, so a comma can only be a decimal one.

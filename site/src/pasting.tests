@@ -91,3 +91,8 @@ test "a sheet's minutes are read as what they are, or else it's refused" (digits
   expect lines[0].minutes * 10.pow(minutes_places) == digits
   expect lines[0].rate * 10.pow(rate_places) == 25
 }
+
+test "any row's rate says what the sheet's marks mean, but a heading doesn't" {
+  text = "Destination\tDirection\tMinutes\tRate, USD\nPeru\tIn\t125,500\t1\nChad\tIn\t5\t0.1"
+  expect read(text, 0).map(line => line.minutes) == [125_500, 5]
+}
