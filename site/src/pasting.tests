@@ -58,6 +58,11 @@ test "minutes with three decimals aren't read as a thousand times as many" {
   expect read(row, 0) fails e and e.message.starts_with("Row 1: “125")
 }
 
+test "a row isn't lost between two ditto marks" {
+  text = "Peru\tIn\t1\t1\t\"\nChad\tOut\t5\t1\t\"\nFiji\tOut\t5\t1"
+  expect read(text, 0) fails e and e.message.starts_with("Row 1: a quotation mark")
+}
+
 // ## Sheets as a spreadsheet would write them
 
 table Country | groups: Str | decimals: Str {
