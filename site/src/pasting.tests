@@ -101,3 +101,29 @@ test "any row's rate says what the sheet's marks mean, but a heading doesn't" {
   text = "Destination\tDirection\tMinutes\tRate, USD\nPeru\tIn\t125,500\t1\nChad\tIn\t5\t0.1"
   expect read(text, 0).map(line => line.minutes) == [125_500, 5]
 }
+
+// A cell beside the four that are read. A spreadsheet puts quotes round one that has several lines,
+// and may copy any other as it is.
+table Remark   | text: Str                         | has_stray_quote: Bool {
+  blank        | ""                                | false
+  plain        | "as before"                       | false
+  two_lines    | "\"as before,\nsaid \"\"Bo\"\"\"" | false
+  ditto        | "\""                              | true
+  quote_begins | "\"final"                         | true
+  quote_ends   | "offer\""                         | true
+}
+
+test "a sheet gives a line for each of its rows, or else it's refused" (
+  in_heading: Remark,
+  remarks: List<Remark>,
+) {
+  var text = "Destination\tDirection\tMinutes\tRate\t{in_heading.text}\n"
+  for i, remark in remarks { text.add("Zone {i}\tIn\t1\t1\t{remark.text}\n") }
+  lines = read(text, 0) catch _ {
+    expect not 1 <= remarks.size <= terms.max_lines
+      or (remarks + [in_heading]).any(remark => remark.has_stray_quote)
+    return
+  }
+
+  expect lines.map(line => Text(line.destination)) == List.filled_by(remarks.size, i => "Zone {i}")
+}
