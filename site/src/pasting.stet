@@ -13,6 +13,13 @@ pub fn read(text: Str, first_id: Int) -> List<Line> {
   thousands = thousands_mark(rows)
   var lines = List<Line>()
   for index, row in rows {
+    // All that's between two stray quotes, such as ditto marks, is read as one cell.
+    if row.any(cell => cell.has('\t')) {
+      fail Unreadable {
+        message: "Row {index + 1}: a quotation mark runs on into other cells. Take it out.",
+      }
+    }
+
     // A sheet may have narrow or wide spaces, which `terms.route` doesn't take for plain ones.
     cells = row.map(cell => unicode.words(cell).join(" "))
     if cells.all(cell => cell.is_empty()) or (lines.is_empty() and is_heading(cells)) { continue }
