@@ -88,6 +88,23 @@ test "saving a form as it was keeps the approval" {
   })
 }
 
+test "pasting the sheet that a round already has keeps the approval" {
+  play(() => {
+    (ann, di, id) = two_rounds()
+    approve(di, id)
+    rows = counteroffer().lines.map(line => {
+      "{line.destination}\t{line.direction.name}\t{line.minutes}\t{line.rate}"
+    })
+
+    tab = ann.open_tab("/deals/{id}/correct/2")
+    tab.click("Paste from a spreadsheet")
+    tab.type("Rows", rows.join("\n"))
+    tab.click("Use these rows")
+    tab.click("Save the correction")
+    expect badge(tab) == "Approved"
+  })
+}
+
 test "putting a round back as it was doesn't bring its approval back, or an old screen's" {
   play(() => {
     (ann, di, id) = two_rounds()
