@@ -18,7 +18,7 @@ type Terms = first | second | third
 
 type Act =
   | record(Terms)
-  | correct(Terms)
+  | correct(Terms, first_id: u8)
   | rename(Terms)
   | ask
   | approve
@@ -53,7 +53,7 @@ table is_in_role(role: Role, act: Act) -> Bool {
 // Returns whether the turn is accepted.
 fn Model.play(edit self, turn: Turn) -> Bool {
   if not is_in_role(turn.role, turn.act) { return false }
-  needs_screen = turn.act is not :correct(_) | :rename(_) | :take_over | :comment
+  needs_screen = turn.act is not :correct(_, _) | :rename(_) | :take_over | :comment
   if needs_screen and turn.is_from_old_screen and @is_screen_outdated { return false }
   if @changes_nothing(turn) { return true }
   if not @allows(turn) { return false }
@@ -65,7 +65,7 @@ fn Model.play(edit self, turn: Turn) -> Bool {
       @authors = []
       @stage = :negotiating
     }
-    :correct(next) => {
+    :correct(next, _) => {
       @rounds[@rounds.size - 1] = next
       @stage = afresh
     }
@@ -83,7 +83,7 @@ fn Model.play(edit self, turn: Turn) -> Bool {
     :comment => {}
   }
 
-  if turn.act is :record(_) | :correct(_) | :rename(_) { @authors.push(turn.by) }
+  if turn.act is :record(_) | :correct(_, _) | :rename(_) { @authors.push(turn.by) }
   if turn.act is not :ask | :approve | :agree | :take_over | :comment { @is_screen_outdated = true }
   @entries += 1
   true
@@ -91,7 +91,7 @@ fn Model.play(edit self, turn: Turn) -> Bool {
 
 fn Model.changes_nothing(self, turn: Turn) -> Bool {
   match turn.act {
-    :correct(next) => @rounds.last() == next
+    :correct(next, _) => @rounds.last() == next
     :rename(next) => @partner == next
     :take_over => @manager == turn.by
     else => false
@@ -102,7 +102,7 @@ fn Model.allows(self, turn: Turn) -> Bool {
   is_open = @stage is not :agreed | :closed
   match turn.act {
     :record(_) | :rename(_) | :close | :take_over => is_open
-    :correct(_) | :send_back => is_open and @stage is not :no_rounds
+    :correct(_, _) | :send_back => is_open and @stage is not :no_rounds
     :ask => @stage is :negotiating | :sent_back
     :approve =>
       (@stage is :negotiating | :awaiting_approval | :sent_back) and not @authors.has(turn.by)
@@ -118,6 +118,13 @@ fn offer_for(chosen: Terms) -> Offer {
     :second => counteroffer()
     :third => third_offer()
   }
+}
+
+// A form gives its rows any ids that it likes, and the model knows nothing of them.
+fn with_ids_from(first_id: Int, take offer: Offer) -> Offer {
+  var lines = copy offer.lines
+  for i in 0..lines.size { lines[i].id = first_id + i }
+  Offer { ..offer, lines }
 }
 
 // The real book, with one deal, and a screen that was left open on it.
@@ -145,8 +152,9 @@ fn Book.play(edit self, turn: Turn) -> Bool {
   {
     match turn.act {
       :record(next) => rounds.record(edit db, edit tx, seen, offer_for(next))
-      :correct(next) => {
-        change = Edit.of(deal.latest?.offer else opening_offer(), offer_for(next))
+      :correct(next, first_id) => {
+        typed = with_ids_from(first_id, offer_for(next))
+        change = Edit.of(deal.latest?.offer else opening_offer(), typed)
         _ = rounds.correct(edit db, edit tx, @id, deal.round_count(), change)
       }
       :rename(next) =>
@@ -174,8 +182,8 @@ fn play_both(edit book: Book, edit model: Model, turn: Turn) {
   expect book.play(turn) == model.play(turn)
 
   deal = book.deal()
-  earlier = book.db.earlier_rounds.all().values().map(round => round.offer)
-  expect earlier + (deal.latest.map(round => [round.offer]) else []) == model.rounds.map(offer_for)
+  saved = book.db.earlier_rounds.all().values() + (deal.latest.map(round => [round]) else [])
+  expect saved.map(round => with_ids_from(0, round.offer)) == model.rounds.map(offer_for)
   expect overview.stage(deal) == model.stage
   expect deal.details.partner == model.partner.name and deal.manager_id == model.manager.name
   expect book.db.history.size() == model.entries
