@@ -40,7 +40,7 @@ Who may do what:
 - A concession is "canceled" if the same offer takes back as much or more, and "partly canceled" if it takes back less.
 - A round has 1 to 500 lines, and each destination at most once in each direction. Minutes are whole, from 1 to 10 billion, and cover the deal's whole period. A rate is from 0 to 100, with up to six decimals.
 - An offer can't be dated on a day that hasn't begun anywhere. Rounds are ordered as they were recorded, whatever their dates, and one side may make several in a row.
-- The latest round can be corrected until the deal is agreed. Any correction, even of its note, takes away its approval or a request for one. Saving it as it was doesn't.
+- The latest round can be corrected until the deal is agreed. Any correction, even of its note, takes away its approval or a request for one. Saving it as it was doesn't, even if its lines were pasted or typed again.
 - A deal is in USD, EUR or GBP, and that can't change once it has a second round. The book sorts amounts by their number, and converts nothing.
 - A director can approve without being asked. Sending a round back needs a reason, and withdraws an approval.
 - A deal whose period has ended can still be approved and agreed, after a warning.

@@ -41,6 +41,20 @@ pub data Offer { made_by: Side, made_on: time.Date, note: Note, lines: List<Line
   where 1 <= lines.size <= max_lines, "A round needs from 1 to 500 lines.",
     are_distinct(lines), "List each destination only once in each direction."
 
+// Whether the two are the same to a reader, who doesn't see the lines' ids.
+pub fn Offer.reads_as(self, other: Offer) -> Bool {
+  claim result
+    == (@made_by == other.made_by
+      and @made_on == other.made_on
+      and @note == other.note
+      and @lines.size == other.lines.size
+      and every i in 0..@lines.size { Line { ..@lines[i], id: other.lines[i].id } == other.lines[i] })
+
+  Offer { made_by, made_on, note, lines } = other  // A new field won't compile until it's here.
+  (@made_by, @made_on, @note) == (made_by, made_on, note)
+    and @lines.map(line => Line { ..line, id: 0 }) == lines.map(line => Line { ..line, id: 0 })
+}
+
 // Two lines are about the same traffic if they have the same route.
 pub type Route = (Text, Direction)
 

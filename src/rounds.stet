@@ -39,8 +39,14 @@ export mutation correct(
     db.deals.row(id)?.latest is some(saved) and saved.number == number and saved.offer == result
   }
 
+  // It's saved as it was sent, unless that reads as it did, and then the deal is left alone.
   claim if succeeds {
-    (old db).deals.row(id)?.latest is some(saved) and change.over(saved.offer) == result
+    (old db).deals.row(id)?.latest is some(saved)
+      and if change.over(saved.offer).reads_as(saved.offer) {
+        db.deals.row(id) == (old db).deals.row(id)
+      } else {
+        change.over(saved.offer) == result
+      }
   }
 
   var deal = access.deal_to_change(db, tx, id, :negotiate)
@@ -52,7 +58,7 @@ export mutation correct(
   }
 
   offer = change.over(round.offer)
-  if offer == round.offer { return offer }
+  if offer.reads_as(round.offer) { return round.offer }
   check_date(offer, tx.now)
   (was, was_approved) = (latest_value(deal), deal.is_approved())
   deal.correct(offer, tx.user_id)
