@@ -159,6 +159,16 @@ test "a pasted sheet replaces the lines, once all of it can be read" {
   })
 }
 
+test "a destination that was copied with an odd space or an unseen mark is the same one" {
+  play(() => {
+    (_, _, tab) = answering()
+    name = each("Kenya\u{2009}Mobile", "\u{202a}Kenya Mobile\u{202c}", "Kenya Mobile\u{200b}")
+    tab.type("Destination 3", name)
+    tab.click("Save the round")
+    expect tab.texts(css(".verdict strong")) == ["Nobody gave ground"]
+  })
+}
+
 test "a round is recorded once, whatever the network does" {
   play(() => {
     (ann, id, tab) = answering()
