@@ -48,7 +48,9 @@ pub fn Offer.reads_as(self, other: Offer) -> Bool {
       and @made_on == other.made_on
       and @note == other.note
       and @lines.size == other.lines.size
-      and every i in 0..@lines.size { Line { ..@lines[i], id: other.lines[i].id } == other.lines[i] })
+      and every i in 0..@lines.size {
+        Line { ..@lines[i], id: other.lines[i].id } == other.lines[i]
+      })
 
   Offer { made_by, made_on, note, lines } = other  // A new field won't compile until it's here.
   (@made_by, @made_on, @note) == (made_by, made_on, note)

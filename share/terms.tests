@@ -34,6 +34,28 @@ test "a destination is the same whatever its capitals and spaces" {
   expect route(spelling, :outbound) != route("Côte d'Ivoire", :inbound)
 }
 
+fn chars_with(property: Str) -> List<Char> {
+  bounds = unicode.property_ranges(property) else panic("Unicode has it")
+  var found = List<Char>()
+  for i in 0..bounds.size by 2 {
+    for code in bounds[i]..=bounds[i + 1] { found.push(Char.of(code) else panic("it's one")) }
+  }
+
+  found
+}
+
+test "no space that Unicode has, and no mark that it leaves unseen, makes another destination" {
+  plain = route("Kenya Mobile", :inbound)
+  for space in chars_with("White_Space") {
+    expect route("{space}Kenya{space}{space}Mobile{space}", :inbound) == plain
+    expect route("Kenya{space}Mobile", :inbound) == plain
+  }
+
+  for mark in chars_with("Default_Ignorable_Code_Point") {
+    expect route("{mark} Ken{mark}ya {mark} Mobile{mark}", :inbound) == plain
+  }
+}
+
 // The proofs about pairing go by `route`, so they'd still pass if it took two places for one.
 test "any other difference makes another destination" {
   names: List<Text> = [
