@@ -4,7 +4,6 @@
 - **Should the net value allow for costs?** The brief gives only minutes and rates, so it's what the partner pays us, less what we pay them. More minutes from them therefore count in full as ground that they gave, though delivering those calls costs us something. The effect of minutes is always shown apart from the effect of rates, so that a reader can discount it.
 - **Should account managers see only their own deals?** The brief doesn't say. The book is one carrier's and its people cover for each other, so everyone who has an account sees all of it.
 - **Can an agreement be undone?** The brief gives no way, so it's final. To bargain again, open a new deal.
-- **Should a name that's typed with an unusual space match one with a plain space?** Thin, narrow and wide spaces are made plain in a pasted sheet, but not in a single field, where such a name shows as one line dropped and another added. To match them everywhere takes a migration, since a saved round may list both spellings, and would then have one destination twice.
 
 ## Rules that always hold
 Who may do what:
@@ -35,7 +34,7 @@ Who may do what:
 ## Other rules
 - Every amount is from our side. One above zero is ground that the partner gave.
 - Each line's amount is rounded to the cent, with a half going up, and totals are sums of those.
-- Lines are matched by destination and direction, ignoring capitals and spacing. Any other respelling shows as one line dropped and another added.
+- Lines are matched by destination and direction, ignoring capitals, spacing of any kind, and marks that can't be seen. Any other respelling shows as one line dropped and another added. If an earlier release saved a round with two spellings that now match, it keeps both lines, which are paired in their order, and a correction or the next round has to merge them.
 - A change of rate is valued on the minutes as they were, and a change of minutes at the new rate. The two count separately in what each side gave.
 - A concession is "canceled" if the same offer takes back as much or more, and "partly canceled" if it takes back less.
 - A round has 1 to 500 lines, and each destination at most once in each direction. Minutes are whole, from 1 to 10 billion, and cover the deal's whole period. A rate is from 0 to 100, with up to six decimals.

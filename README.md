@@ -8,7 +8,7 @@ A call carrier's negotiation book. Account managers record each offer and counte
 Sign in as that admin, and invite your account managers and a commercial director under People. `stet run` prints each invitation's link in place of mailing it. With no settings the server starts, but nobody can sign in. An admin gives out roles, so could make themselves a second account as a director. Admins can also demote or disable each other.
 
 ## What's proved
-About the sums, for any two rounds:
+About the sums, for any two rounds that list each destination once in each direction:
 - A line's amount is its minutes times its rate, to the nearest cent, and the net value is what they pay less what we pay.
 - Every line that was added or dropped, and every change of a rate or of minutes, is listed once, and nothing else is. A line is compared only with the one for the same destination and direction. Which spellings count as one destination is only tested.
 - Each listed change is valued to the cent, a rate on the minutes as they were and minutes at the new rate. They add up exactly to the change in net value.
@@ -22,6 +22,7 @@ About every mutation, including any that's added later. These are also checked a
 - Only the latest round is agreed, and only while it's approved. An agreed deal's terms, status and earlier rounds never change.
 - Closing a deal takes away its approval. It then takes only comments, until it's reopened as it was.
 - Only an account manager or an admin asks for approval, or changes a deal's terms, its status or who looks after it. A viewer changes nothing in the book.
+- A round that's recorded or corrected lists each destination once in each direction.
 - New terms, an objection, closing and reopening each make a new revision.
 - A replaced round is kept as it was, and no round joins a deal's past in any other way. The rounds run from 1 to the latest, with no gap.
 - Each change to a deal adds to its history, and no entry is altered or removed. An entry tells of something that its change did, with the right figures. Entries, rounds, reviews and agreements bear the name of whoever made them, and the time.
@@ -29,7 +30,7 @@ About every mutation, including any that's added later. These are also checked a
 About today's queries and mutations:
 - A deal's screen is sent the terms of the very round and revision that it will decide on, and the lines of the round before, or of the earlier one that it asked for.
 - Recording, asking, approving, sending back, agreeing, closing and reopening succeed only if the round and the revision that the screen sent are the deal's current ones. A later mutation that calls `Deal.approve` or `Deal.agree` has to check a screen's version too, but not one that sets those fields itself.
-- An approval or an agreement that the rules allow is never refused, and changes no other deal. A recorded or corrected round is saved as it was sent.
+- An approval or an agreement that the rules allow is never refused, and changes no other deal. A recorded or corrected round is saved as it was sent, and a correction that changes nothing for a reader leaves the deal alone.
 
 The proofs take the word of Stet's store and accounts, as for who is calling, and say nothing of a call that panics. They cover this build's changes. Of the rows that were saved before, a new release checks only that each deal's rounds run from 1 to its latest, and won't start if they don't.
 

@@ -314,6 +314,7 @@ pub fn Ground.is_misleading(self, made_by: Side) -> Bool {
 // What the book is for, from the two offers to the verdict. Whatever the partner gives on one line,
 // we're warned if the round as a whole gains us less than that, and told if it gains us nothing.
 pub proof fn canceled_concession_is_revealed(before: Offer, after: Offer, concession: Move) {
+  require has_no_repeats(before.lines) and has_no_repeats(after.lines)
   require concession.was_made(before.lines, after.lines) and concession.effect > 0
   claim if ground(moves(before.lines, after.lines, :partner)) returns given {
     gained = terms.net_value(after.lines) - terms.net_value(before.lines)
@@ -328,6 +329,7 @@ pub proof fn canceled_concession_is_revealed(before: Offer, after: Offer, conces
 
 // The partner is never said to have taken something back unless they did.
 pub proof fn warning_has_a_cause(before: Offer, after: Offer) {
+  require has_no_repeats(before.lines) and has_no_repeats(after.lines)
   require every move: Move {
     if move.was_made(before.lines, after.lines) { move.effect >= 0 }
   }

@@ -35,6 +35,13 @@ test "a destination that changes direction is dropped and added" {
   expect effects(made) == [("Peru", :added, 50), ("Peru", :dropped, 50)]
 }
 
+test "a saved round that has two spellings of a route loses neither line" {
+  twice = [they_send("Peru Fixed", 100, 1), they_send("Peru\u{2009}Fixed", 30, 1)]
+  expect moves(twice, twice, :partner).is_empty()
+  expect effects(moves(twice, [they_send("Peru Fixed", 130, 1)], :partner))
+    == [("Peru Fixed", :minutes, 30), ("Peru\u{2009}Fixed", :dropped, -30)]
+}
+
 test "a rate cut is canceled by more minutes on the same line" {
   made = moves([we_send("Kenya", 500_000, 0.11)], [we_send("Kenya", 550_000, 0.10)], :partner)
   expect ground(made) == Ground { partner_gave: 5_000, we_gave: 5_000 }

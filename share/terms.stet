@@ -37,9 +37,11 @@ pub data Line {
   rate: Rate,
 }
 
+// That a round lists each route once is a rule in src/rules.stet. As a `where`, it would leave
+// saved rounds unreadable whenever more spellings came to count as one route.
 pub data Offer { made_by: Side, made_on: time.Date, note: Note, lines: List<Line> }
   where 1 <= lines.size <= max_lines, "A round needs from 1 to 500 lines.",
-    are_distinct(lines), "List each destination only once in each direction."
+    have_own_ids(lines), "Two lines can't have the same id."
 
 // Whether the two are the same to a reader, who doesn't see the lines' ids.
 pub fn Offer.reads_as(self, other: Offer) -> Bool {
@@ -60,15 +62,18 @@ pub fn Offer.reads_as(self, other: Offer) -> Bool {
 // Two lines are about the same traffic if they have the same route.
 pub type Route = (Text, Direction)
 
-// A partner's sheet may have "NIGERIA  mobile" where ours has "Nigeria Mobile".
+// A partner's sheet may have "NIGERIA  mobile" where ours has "Nigeria Mobile", and a name
+// that's copied from a document may have marks that nobody can see.
 pub fn route(destination: Str, direction: Direction) -> Route {
-  (unicode.name_key(tidy(destination)), direction)
+  visible = unicode.split_where(destination, unicode.is_default_ignorable).join("")
+  (unicode.name_key(tidy(visible)), direction)
 }
 
 pub fn Line.route(self) -> Route { route(@destination, @direction) }
 
-// Leaves one plain space between words. Spreadsheets often have the kind that doesn't break.
-pub fn tidy(name: Str) -> Text { name.replace("\u{a0}", " ").words().list().join(" ") }
+// Leaves one plain space between words. Spreadsheets often have narrow ones, or the kind that
+// doesn't break.
+pub fn tidy(name: Str) -> Text { unicode.words(name).join(" ") }
 
 pub spec fn has_no_repeats(lines: [Line]) -> Bool { lines.all_distinct(line => line.route()) }
 
@@ -84,11 +89,7 @@ pub fn first_repeat(lines: [Line]) -> Line? {
   none
 }
 
-fn are_distinct(lines: [Line]) -> Bool {
-  claim if result { has_no_repeats(lines) }
-
-  first_repeat(lines) is none and Set.of(lines.map(line => line.id)).size == lines.size
-}
+fn have_own_ids(lines: [Line]) -> Bool { Set.of(lines.map(line => line.id)).size == lines.size }
 
 // What the sender pays. It's rounded to the cent here and nowhere else, so that every total is an
 // exact sum of figures that a reader can see.

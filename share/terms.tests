@@ -77,9 +77,11 @@ test "any other difference makes another destination" {
   expect Set.of(names.map(name => route(name, :inbound))).size == names.size
 }
 
-test "a round can't list a route twice, or give two lines one id" {
+test "a route that's listed twice is found, and so is an id" {
   peru = they_send("Peru", 10, 0.1)
-  expect are_distinct([peru, Line { ..we_send("Peru", 10, 0.1), id: 1 }])
-  expect not are_distinct([peru, Line { ..they_send("PERU ", 20, 0.2), id: 1 }])
-  expect not are_distinct([peru, they_send("Chile", 10, 0.1)])
+  other_way = Line { ..we_send("Peru", 10, 0.1), id: 1 }
+  again = Line { ..they_send("PERU ", 20, 0.2), id: 1 }
+  expect first_repeat([peru, other_way]) is none and have_own_ids([peru, other_way])
+  expect first_repeat([peru, again]) == again
+  expect not have_own_ids([peru, they_send("Chile", 10, 0.1)])
 }

@@ -76,6 +76,15 @@ test "a correction can't be dated in the future" {
   })
 }
 
+test "a correction can't list a destination twice" {
+  play(() => {
+    (ann, _, id) = two_rounds()
+    var twice = counteroffer()
+    twice.lines[2].destination = "Kenya\u{200b} Mobile"
+    expect correct(ann, id, 2, counteroffer(), twice) fails e and e.message.contains("only once")
+  })
+}
+
 test "saving a form as it was keeps the approval" {
   play(() => {
     (ann, di, id) = two_rounds()

@@ -19,7 +19,7 @@ export mutation record(edit db: State, edit tx: Tx, seen: Seen<Version>, offer: 
 
   id = seen.value.deal_id
   var deal = access.deal_as_seen(db, tx, seen, :negotiate)
-  check_date(offer, tx.now)
+  check_new(offer, tx.now)
   if deal.record(offer, state.stamp(tx)) is some(replaced) {
     db.earlier_rounds.insert((id, replaced.number), replaced)
   }
@@ -59,15 +59,19 @@ export mutation correct(
 
   offer = change.over(round.offer)
   if offer.reads_as(round.offer) { return round.offer }
-  check_date(offer, tx.now)
+  check_new(offer, tx.now)
   (was, was_approved) = (latest_value(deal), deal.is_approved())
   deal.correct(offer, tx.user_id)
   db.save(edit tx, id, deal, :corrected(was, latest_value(deal), was_approved))
   offer
 }
 
-// The server doesn't know the person's time zone, and the furthest ahead is UTC+14.
-fn check_date(offer: Offer, now: Moment) {
+fn check_new(offer: Offer, now: Moment) {
+  if terms.first_repeat(offer.lines) is not none {
+    fail calls.invalid("List each destination only once in each direction.")
+  }
+
+  // The server doesn't know the person's time zone, and the furthest ahead is UTC+14.
   if offer.made_on > time.date(now + 14h) {
     fail calls.invalid("That day hasn't come yet.", field: "made_on")
   }

@@ -41,6 +41,13 @@ pub fn is_replaced(was: Deal?, now: Deal?, number: Int, filed: Round) -> Bool {
   was?.latest == filed and filed.number == number and new_round.number > number
 }
 
+// Rounds are compared route by route, so one that's recorded or corrected has each only once.
+pub fn lists_routes_once(was: Deal, now: Deal) -> Bool {
+  round = now.latest else return true
+  is_untouched = was.latest?.number == round.number and was.latest?.offer == round.offer
+  is_untouched or terms.first_repeat(round.offer.lines) is none
+}
+
 // A round lists whoever has touched its terms, and forgets none of them.
 pub fn names_authors(was: Deal, now: Deal, user_id: Str) -> Bool {
   round = now.latest else return true

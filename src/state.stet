@@ -81,6 +81,10 @@ pub State is saved_state.Stored {
     kept_authors = tx.keeps_rule("a round names its authors", authors)
     proved require kept_authors
 
+    once_each = all_edits(before, after, (_, was, now) => rules.lists_routes_once(was, now))
+    kept_once_each = tx.keeps_rule("a round lists each route once", once_each)
+    proved require kept_once_each
+
     by_director = all_edits(before, after, (_, was, now) => {
       rules.is_approved_by_director(was, now, tx.user_id, tx.role)
     })

@@ -1,8 +1,9 @@
 // These tests break each rule in `State.rules` on purpose. The mutations never do, so nothing else
 // would notice if a rule were weakened or removed.
+import ../share/terms { Line, they_send }
 import ./events { latest_value, Valued }
 import ./negotiation { Review, Step }
-import ./fixtures { counteroffer, details_for, opening_offer, third_offer }
+import ./fixtures { counteroffer, details_for, offer, opening_offer, third_offer }
 
 fn by(user_id: Str) -> Stamp { Stamp { by: user_id, at: Moment.epoch() } }
 
@@ -116,6 +117,22 @@ test "a round names its authors" {
   expect broken_by_edit("bo", :manager, sample(), deal => {
     if edit deal.latest is some(round) { round.authors = ["bo"] }
   }).contains("its authors")
+}
+
+fn list_twice(edit deal: Deal) {
+  lines: List<Line> = [they_send("Peru Fixed", 1, 1), they_send("Peru\u{2009}Fixed", 2, 1)]
+  if edit deal.latest is some(round) { round.offer = offer(:us, lines) }
+}
+
+test "a round lists each route once, but one that's already saved can go on" {
+  expect broken_by_edit("ann", :manager, sample(), list_twice).contains("each route once")
+  expect broken_by("ann", :manager, sample(), db => force_next_round(edit db, list_twice))
+    .contains("each route once")
+
+  var saved = sample()
+  force(edit saved, "ann", list_twice)
+  expect broken_by_edit("di", :director, saved, deal => force_approval(edit deal, "di")) == ""
+  expect broken_by("ann", :manager, saved, db => force_next_round(edit db, _ => {})) == ""
 }
 
 test "only a director approves, and not their own round" {

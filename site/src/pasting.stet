@@ -1,6 +1,5 @@
 // Reads a round's lines from cells that were copied from a spreadsheet. It never guesses: if any
 // row can't be read, none is used, since a row that was skipped would count as a dropped line.
-import unicode
 import extra/data_table/clipboard_text
 import ../../share/terms
 import ../../share/terms { Destination, Direction, Line, Minutes, Rate }
@@ -20,8 +19,7 @@ pub fn read(text: Str, first_id: Int) -> List<Line> {
       }
     }
 
-    // A sheet may have narrow or wide spaces, which `terms.route` doesn't take for plain ones.
-    cells = row.map(cell => unicode.words(cell).join(" "))
+    cells = row.map(cell => terms.tidy(cell))
     if cells.all(cell => cell.is_empty()) or (lines.is_empty() and is_heading(cells)) { continue }
     line = read_line(cells, first_id + index, thousands) catch problem {
       fail Unreadable { message: "Row {index + 1}: {problem.message}" }
@@ -44,8 +42,7 @@ fn is_heading(cells: [Text]) -> Bool {
 // Whichever of a comma and a point the rates don't use for decimals. It's none if they use both, or
 // neither.
 fn thousands_mark(rows: [List<Text>]) -> u8? {
-  rates =
-    rows.filter_map(row => row.get(3)).filter(cell => read_rate(unicode.trim(cell)) is not none)
+  rates = rows.filter_map(row => row.get(3)).filter(cell => read_rate(terms.tidy(cell)) is not none)
   match (rates.any(rate => rate.has('.')), rates.any(rate => rate.has(','))) {
     (true, false) => ','
     (false, true) => '.'
