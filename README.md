@@ -25,7 +25,7 @@ About every mutation, including any that's added later. These are also checked a
 - A round that's recorded or corrected lists each destination once in each direction.
 - New terms, an objection, closing and reopening each make a new revision.
 - A replaced round is kept as it was, and no round joins a deal's past in any other way. The rounds run from 1 to the latest, with no gap.
-- Each change to a deal adds to its history, and no entry is altered or removed. An entry tells of something that its change did, with the right figures. Entries, rounds, reviews and agreements bear the name of whoever made them, and the time.
+- Each change to a deal adds to its history, and no entry is altered or removed. An entry tells what its change did, with the right figures, and leaves no step out. Entries, rounds, reviews and agreements bear the name of whoever made them, and the time.
 
 About today's queries and mutations:
 - A deal's screen is sent the terms of the very round and revision that it will decide on, and the lines of the round before, or of the earlier one that it asked for.

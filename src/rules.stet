@@ -2,7 +2,7 @@
 // code with the steps in negotiation.stet or the table in access.stet, so one slip can't alter
 // both.
 import ../share/terms
-import ./events { Entry, Valued }
+import ./events { Entry, Event, Valued }
 import ./negotiation { Deal, Review, Round, Stamp }
 import ./roles { Role }
 
@@ -129,6 +129,16 @@ pub fn is_true_entry(entry: Entry, before: Deal?, after: Deal?) -> Bool {
     :took_over => was.manager_id != entry.stamp.by and now.manager_id == entry.stamp.by
     :commented(_) => was == now
   }
+}
+
+// Whether an event accounts for all of a change, so that no step is hidden behind another.
+pub fn tells_all(event: Event, was: Deal, now: Deal) -> Bool {
+  (was.status == now.status or event is :agreed(_) | :closed | :reopened)
+    and (was.details == now.details or event is :details_changed(_, _, _))
+    and (was.manager_id == now.manager_id or event is :took_over)
+    and (was.latest?.number == now.latest?.number or event is :recorded(_))
+    and (was.latest?.offer == now.latest?.offer or event is :recorded(_) | :corrected(_, _, _))
+    and (new_review(was, now) is none or event is :reviewed(_, _, _))
 }
 
 fn is_value_of(valued: Valued, deal: Deal) -> Bool {

@@ -182,6 +182,15 @@ pub State is saved_state.Stored {
 
     kept_accurate = tx.keeps_rule("the history says what was done", accurate)
     proved require kept_accurate
+
+    complete = history.all_changes(before.history, (key, _, now) => {
+      (some(entry), some(old_deal), some(new_deal)) =
+        (now, before.deals.get(key.0), deals.get(key.0)) else return true
+      rules.tells_all(entry.event, old_deal, new_deal)
+    })
+
+    kept_complete = tx.keeps_rule("the history leaves no step out", complete)
+    proved require kept_complete
   }
 
   // This also runs on the saved rows when a new release starts, so it covers a backup or an

@@ -405,3 +405,30 @@ fn broken_by_correction(event: Event) -> Text {
     force(edit db, "ann", deal => deal.correct(third_offer(), "ann"), logged_as: event)
   })
 }
+
+test "the history leaves no step out" {
+  step = each(0..5)
+  before = if step == 0 { approved() } else { sample() }
+  broken = broken_by("bo", :manager, before, db => {
+    if step == 4 and db.deals.get("d")?.latest is some(round) {
+      db.earlier_rounds.insert(("d", round.number), round)
+    }
+
+    force(edit db, "bo", deal => {
+      deal.hand_to("bo")
+      match step {
+        0 => deal.agree(by("bo"))
+        1 => deal.set_details(details_for("Andes"), "bo")
+        2 => deal.correct(third_offer(), "bo")
+        3 => deal.ask_for_approval(by("bo"), "")
+        else => _ = deal.record(counteroffer(), by("bo"))
+      }
+    }, logged_as: :took_over)
+  })
+
+  expect broken == "the history leaves no step out"
+  expect broken_by_edit("bo", :manager, sample(), deal => {
+    deal.hand_to("bo")
+    deal.close()
+  }) == "the history leaves no step out"
+}
