@@ -27,9 +27,11 @@ About every mutation, including any that's added later. These are also checked a
 - A replaced round is kept as it was, and no round joins a deal's past in any other way. The rounds run from 1 to the latest, with no gap.
 - Each change to a deal adds to its history, and no entry is altered or removed. An entry tells what its change did, with the right figures, and leaves no step out. Entries, rounds, reviews and agreements bear the name of whoever made them, and the time.
 
+Any mutation, including a later one, has to check a screen's version of that same deal before it records, asks, approves, sends back, agrees, closes or reopens. That's proved, but isn't checked again as the change is saved.
+
 About today's queries and mutations:
 - A deal's screen is sent the terms of the very round and revision that it will decide on, and the lines of the round before, or of the earlier one that it asked for.
-- Recording, asking, approving, sending back, agreeing, closing and reopening succeed only if the round and the revision that the screen sent are the deal's current ones. A later mutation that calls `Deal.approve` or `Deal.agree` has to check a screen's version too, but not one that sets those fields itself.
+- Recording, asking, approving, sending back, agreeing, closing and reopening succeed only if the round and the revision that the screen sent are the deal's current ones.
 - An approval or an agreement that the rules allow is never refused, and changes no other deal. A recorded or corrected round is saved as it was sent, and a correction that changes nothing for a reader leaves the deal alone.
 
 The proofs take the word of Stet's store and accounts, as for who is calling, and say nothing of a call that panics. They cover this build's changes. Of the rows that were saved before, a new release checks only that each deal's rounds run from 1 to its latest, and won't start if they don't.

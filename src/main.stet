@@ -1,6 +1,7 @@
 // Starts the server, which embeds the built page. Its settings are HOST, PORT, HOSTS, DATA,
 // STET_BEHIND_PROXY, ADMIN_EMAIL, ADMIN_PASSWORD and those in mail_settings.stet.
 
+import calls { Seen }
 import cores
 import settings
 import system
@@ -15,9 +16,17 @@ import ./access
 import ./negotiation { Deal }
 import ./people
 import ./routes
-import ./state { database }
+import ./state { database, State }
 
 // `State.rules` can't see a request, so these hold every mutation to checking the screen's version.
+// A step can't be left out of the history, so the first covers it however the deal was changed.
+claim before State.log(_, _, id, event) {
+  if event is :recorded(_) | :reviewed(_, _, _) | :agreed(_) | :closed | :reopened {
+    any access.deal_as_seen(_, _, seen, _) returned _ { seen.value.deal_id == id }
+  }
+}
+
+claim never uses Seen.of  // The server can't make up what a screen showed.
 claim before Deal.approve(_, _, _) { access.deal_as_seen returned _ }
 claim before Deal.agree(_, _) { access.deal_as_seen returned _ }
 

@@ -132,7 +132,7 @@ data Book { db: State, id: Text, now: Moment, old_screen: Version }
 
 fn Book.new() -> Book {
   now = Moment.epoch() + 24h * 365 * 60
-  var db = State {}, tx = saved_state.fake_tx("ann", now, Role.manager.rank)
+  var db = state.empty(), tx = saved_state.fake_tx("ann", now, Role.manager.rank)
   id = deals.open(edit db, edit tx, details_for("first")) catch _ { panic("a manager may") }
   Book { db, id, now, old_screen: Version { deal_id: id, round: 0, revision: 0 } }
 }

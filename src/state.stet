@@ -20,8 +20,8 @@ pub type State {
   // The rounds that later ones have replaced, by deal and number.
   pub earlier_rounds: store.Table<(Text, Int), Round> = store.Table(),
 
-  // By deal, and then by an id that sorts after the earlier ones.
-  pub history: store.Table<(Text, Text), Entry> = store.Table(),
+  // By deal, and then by an id that sorts after the earlier ones. Only `log` adds to it.
+  pub readonly history: store.Table<(Text, Text), Entry> = store.Table(),
 }
 
 pub State is store.Tables

@@ -7,6 +7,9 @@ import ./fixtures { counteroffer, details_for, offer, opening_offer, third_offer
 
 fn by(user_id: Str) -> Stamp { Stamp { by: user_id, at: Moment.epoch() } }
 
+// No other module can build one.
+pub fn empty() -> State { State {} }
+
 // Ann has recorded two rounds of the deal "d".
 fn sample() -> State {
   var db = State {}
