@@ -81,19 +81,10 @@ test "a mistake in a line is explained, and no figure is shown for it" {
   })
 }
 
-test "Enter in a line doesn't save the round" {
+test "Enter after the date or a cell doesn't save the round" {
   play(() => {
     (ann, id, tab) = answering()
-    tab.press_in(each("Destination 1", "Rate 1"), "enter")
-    expect look_at(ann, id).rounds.size == 1
-  })
-}
-
-test "nor does Enter after the date, or Shift+Enter after a cell" {
-  play(() => {
-    (ann, id, tab) = answering()
-    (field, key) = each(("Made on", "enter"), ("Rate 1", "shift+enter"))
-    tab.press_in(field, key)
+    tab.press_in(each("Made on", "Destination 1", "Rate 1"), each("enter", "shift+enter"))
     expect look_at(ann, id).rounds.size == 1
   })
 }
