@@ -1,6 +1,10 @@
 # Notes
 
 ## Open questions
+- **Should one admin be able to get their own round agreed alone?** Today they can: record it, invite a second address of theirs as a director under any name, and approve it from there. The app can't tell that two accounts are one person. It could need a second admin to confirm each new director, or keep admins from recording rounds, though they could still invite themselves as a manager.
+- **Should an approval outlast its director?** It does: a round can still be agreed after the director who approved it is demoted or disabled. That suits someone who retires, but not an account that was stolen, when another director has to withdraw each approval. The alternative is for them to lapse.
+- **Should a correction keep the terms that it replaces?** The history keeps only the net value before and after, so nobody can see which line was altered, or what exactly a director had approved. The alternative is to save both versions.
+- **Should names that differ only in punctuation match?** They don't, so "Côte d'Ivoire" with a straight apostrophe and then a curly one shows as dropped and added, and is flagged as a canceled concession. Matching more loosely could pair two destinations that really differ.
 - **Should the net value allow for costs?** The brief gives only minutes and rates, so it's what the partner pays us, less what we pay them. More minutes from them therefore count in full as ground that they gave, though delivering those calls costs us something. The effect of minutes is always shown apart from the effect of rates, so that a reader can discount it.
 - **Should account managers see only their own deals?** The brief doesn't say. The book is one carrier's and its people cover for each other, so everyone who has an account sees all of it.
 - **Can an agreement be undone?** The brief gives no way, so it's final. To bargain again, open a new deal.
