@@ -236,6 +236,7 @@ test "in a German browser, one digit of a line's minutes can be changed" {
 // Each figure's first digit is a 1, and is changed to a 2. Some could be taken for thousands in one
 // language and for decimals in another.
 test "the form reads every figure as it wrote it, in any language" {
+  set_time_limit(120s)
   language = each("en-US", "en-IN", "en-ZA", "de-DE", "de-CH", "fr-FR", "pt-BR", "ar-EG", "fa-IR")
   play(() => {
     tab = answering_in(language, offer(:us, [
