@@ -1,13 +1,8 @@
 # Notes
 
 ## Open questions
-- **Should one admin be able to get their own round agreed alone?** Today they can: record it, invite a second address of theirs as a director under any name, and approve it from there. The app can't tell that two accounts are one person. It could need a second admin to confirm each new director, or keep admins from recording rounds, though they could still invite themselves as a manager.
-- **Should an approval outlast its director?** It does: a round can still be agreed after the director who approved it is demoted or disabled. That suits someone who retires, but not an account that was stolen, when another director has to withdraw each approval. The alternative is for them to lapse.
 - **Should a correction keep the terms that it replaces?** The history keeps only the net value before and after, so nobody can see which line was altered, or what exactly a director had approved. The alternative is to save both versions.
 - **Should names that differ only in punctuation match?** They don't, so "Côte d'Ivoire" with a straight apostrophe and then a curly one shows as dropped and added, and is flagged as a canceled concession. Matching more loosely could pair two destinations that really differ.
-- **Should the net value allow for costs?** The brief gives only minutes and rates, so it's what the partner pays us, less what we pay them. More minutes from them therefore count in full as ground that they gave, though delivering those calls costs us something. The effect of minutes is always shown apart from the effect of rates, so that a reader can discount it.
-- **Should account managers see only their own deals?** The brief doesn't say. The book is one carrier's and its people cover for each other, so everyone who has an account sees all of it.
-- **Can an agreement be undone?** The brief gives no way, so it's final. To bargain again, open a new deal.
 
 ## Rules that always hold
 Who may do what:
@@ -21,16 +16,18 @@ Who may do what:
 | Approve a round, or send it back | | | yes | |
 | Invite people, give roles, disable accounts | | | | yes |
 
-- Nobody sees anything without an account, and nobody gets one without an invitation.
+- Everyone with an account reads every deal. Nobody sees anything without one, and nobody gets one without an invitation.
+- Admins are trusted with accounts. The app doesn't try to tell that two accounts are one person.
 - Only an admin sees other people's email addresses.
-- A round's net value is what the partner pays for the minutes they send us, less what we pay for the minutes we send them.
+- A round's net value is what the partner pays for the minutes they send us, less what we pay for the minutes we send them. It leaves costs out.
 - The changes shown line by line add up exactly to the change in net value, including destinations that were added or dropped.
 - What one side gave is never netted against what the other gave, so a concession that's canceled always shows.
 - Only a commercial director approves a round, and never one that they recorded or altered themselves.
 - An approval covers one unaltered round. It doesn't pass to the next round, and it's lost if the round, or the deal's details, are altered, even if they're then put back.
+- An approval stands when its director is demoted or disabled. Another director can withdraw it.
 - A round can be marked as agreed only while it's approved.
 - Only the latest round can be approved or agreed, and only as the person saw it, whatever an old screen shows.
-- An agreed deal never changes.
+- An agreement is final, and an agreed deal never changes.
 - Closing a deal takes away its approval. It then takes only comments, until it's reopened.
 - A round that a later one has replaced never changes. No round is ever removed, or slipped in before the latest.
 - A deal's history says who did what, and is never rewritten.

@@ -100,6 +100,24 @@ test "a director can withdraw an approval, with a reason" {
   })
 }
 
+test "an approval stands when its director is demoted or disabled, and another can withdraw it" {
+  play(() => {
+    (ann, admin, (di, di_id)) = (invited("ann").0, signed_in("admin"), invited("di", :director))
+    (kept, withdrawn) = (deal_with(ann, [opening_offer()]), deal_with(ann, [opening_offer()]))
+    for id in [kept, withdrawn] { approve(di, id) }
+    if each(true, false) {
+      admin.send(Server.people.set_role(di_id, :viewer))
+    } else {
+      admin.send(Server.people.set_disabled(di_id, true))
+    }
+
+    agree(ann, kept)
+    (ed, _) = invited("ed", :director)
+    ed.send(Server.decisions.send_back(seen(ed, withdrawn), "Di has left"))
+    expect agree(ann, withdrawn) fails e and e.message == needs_approval
+  })
+}
+
 test "a director can't approve over another's objection without having seen it" {
   play(() => {
     (_, di, id) = two_rounds()
