@@ -1,3 +1,5 @@
+import sim
+
 pub fn they_send(destination: Str, minutes: Minutes, rate: Rate) -> Line {
   Line { id: 0, destination, direction: :inbound, minutes, rate }
 }
@@ -56,6 +58,107 @@ test "no space that Unicode has, and no mark that it leaves unseen, makes anothe
   }
 }
 
+fn are_one(a: Str, b: Str) -> Bool { route(a, :inbound) == route(b, :inbound) }
+
+test "punctuation and accents don't make another destination, but they do keep words apart" {
+  expect are_one("Guinea-Bissau", "Guinea–Bissau") and are_one("Guinea-Bissau", "Guinea Bissau")
+  expect are_one("Türkiye", "TÜRKİYE") and are_one("Kenya (Mobile)", "Kenya Mobile")
+  expect are_one("Łódź", "LODZ") and are_one("Tromsø", "Tromso") and are_one("Kıbrıs", "KIBRIS")
+  expect are_one("Côte d \u{301}Ivoire", "Cote d'Ivoire")
+  expect not are_one("Zone 1-2", "Zone 12") and not are_one("Kenya Mobile+", "Kenya Mobile")
+  expect not are_one("バリ", "パリ")
+}
+
+// Unicode doesn't list these as quotation marks or dashes.
+const other_breaks: List<Text> = [
+  ".,:;/_()[]\u{37e}",  // The last is Greek, and Unicode takes it for a semicolon.
+  "`´\u{2ca}\u{2cb}\u{ff40}\u{1fef}\u{1ffd}",  // graves and acutes
+  "\u{2bb}\u{2bc}\u{2bd}\u{2be}\u{2bf}\u{2ee}\u{55a}\u{7f4}\u{7f5}\u{a78b}\u{a78c}",  // apostrophes
+  "\u{2b9}\u{2ba}\u{374}\u{2032}\u{2033}\u{2035}\u{2036}",  // primes
+  "\u{275b}\u{275c}\u{275d}\u{275e}\u{275f}\u{2760}\u{276e}\u{276f}\u{1f676}\u{1f677}\u{1f678}",
+  "\u{2027}\u{2043}",  // hyphens
+]
+
+test "just the apostrophes, quotation marks, dashes and ten other signs count as a space" {
+  breaks = chars_with("Quotation_Mark") + chars_with("Dash") + other_breaks.join("").chars.list()
+  for sign in breaks {
+    expect are_one("{sign}Kenya{sign}Mobile {sign}{sign}", "Kenya Mobile")
+  }
+
+  for sign in ["P", "S", "N", "Lm", "Latin"].flat_map(chars_with) {
+    if breaks.has(sign) { continue }
+    expect not are_one("Kenya{sign}Mobile", "Kenya Mobile")
+    expect not are_one("Kenya{sign}Mobile", "KenyaMobile")
+  }
+}
+
+test "every accented Latin letter is its plain one, and no other script's is" {
+  for letter in chars_with("L") {
+    parts = unicode.nfd("{letter}").chars.list()
+    if parts.size == 1 { continue }
+    expect are_one("{letter}", "{parts[0]}") == (unicode.script(letter) is :latin)
+  }
+}
+
+test "capitals never matter, and nor does whether an accent is typed apart from its letter" {
+  for letter in chars_with("Cased") + chars_with("M") {
+    name = "a{letter}\u{323}"
+    expect are_one(name, unicode.name_key(name)) and are_one(name, unicode.nfc(name))
+  }
+}
+
+// A row's spellings are all one, and no two rows have the same.
+table Letter | spellings: Str {
+  e          | "e E é É e\u{301} ệ e\u{200b}\u{300}"
+  i          | "i I İ ı î Ï"
+  o          | "o O ô Ø ǿ o\u{ad}"
+  one        | "1"
+  two        | "2"
+  plus       | "+"
+  ampersand  | "&"
+  ha         | "ハ"
+  ba         | "バ ハ\u{3099}"
+  pa         | "パ ハ\u{309a}"
+  cyrillic_i | "и И"
+  short_i    | "й Й и\u{306}"
+}
+
+type Piece = letter(Letter) | gap
+
+const gaps = " |\u{a0}|'|’|`|´|\"|-| – |. |_| (|]/"
+
+fn spelled_somehow(pieces: [Piece]) -> Text {
+  var name = ""
+  for piece in pieces {
+    choices = if piece is :letter(it) {
+      it.spellings.words().list()
+    } else {
+      gaps.split('|').list()
+    }
+
+    name.add(choices[Sim.below(choices.size)])
+  }
+
+  name
+}
+
+fn words_of(pieces: [Piece]) -> Text {
+  plain = pieces.map(piece => if piece is :letter(it) { "<{it.name}>" } else { " " })
+  tidy(plain.join(""))
+}
+
+test "two names are one destination just if they have the same words" (
+  start: List<Piece>,
+  a: Piece?,
+  b: Piece?,
+  end: List<Piece>,
+) {
+  names = [a, b].map(middle => start + (middle.map(it => [it]) else []) + end)
+  expect are_one(spelled_somehow(names[0]), spelled_somehow(names[0]))
+  expect are_one(spelled_somehow(names[0]), spelled_somehow(names[1]))
+    == (words_of(names[0]) == words_of(names[1]))
+}
+
 // The proofs about pairing go by `route`, so they'd still pass if it took two places for one.
 test "any other difference makes another destination" {
   names: List<Text> = [
@@ -66,9 +169,7 @@ test "any other difference makes another destination" {
     "Mobile Nigeria",
     "Nigeria Mobile 1",
     "Nigeria Mobile 2",
-    "Nigeria-Mobile",
     "NigeriaMobile",
-    "Nigéria",
     "中国",
     "日本",
     "{"x".repeat(79)}a",
