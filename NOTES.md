@@ -2,7 +2,6 @@
 
 ## Open questions
 - **Should a correction keep the terms that it replaces?** The history keeps only the net value before and after, so nobody can see which line was altered, or what exactly a director had approved. The alternative is to save both versions.
-- **Should names that differ only in punctuation match?** They don't, so "Côte d'Ivoire" with a straight apostrophe and then a curly one shows as dropped and added, and is flagged as a canceled concession. Matching more loosely could pair two destinations that really differ.
 
 ## Rules that always hold
 Who may do what:
@@ -21,6 +20,7 @@ Who may do what:
 - Only an admin sees other people's email addresses.
 - A round's net value is what the partner pays for the minutes they send us, less what we pay for the minutes we send them. It leaves costs out.
 - The changes shown line by line add up exactly to the change in net value, including destinations that were added or dropped.
+- No saved round's lines, net value or approval change because more spellings match.
 - What one side gave is never netted against what the other gave, so a concession that's canceled always shows.
 - Only a commercial director approves a round, and never one that they recorded or altered themselves.
 - An approval covers one unaltered round. It doesn't pass to the next round, and it's lost if the round, or the deal's details, are altered, even if they're then put back.
@@ -35,7 +35,8 @@ Who may do what:
 ## Other rules
 - Every amount is from our side. One above zero is ground that the partner gave.
 - Each line's amount is rounded to the cent, with a half going up, and totals are sums of those.
-- Lines are matched by destination and direction, ignoring capitals, spacing of any kind, and marks that can't be seen. Any other respelling shows as one line dropped and another added. If an earlier release saved a round with two spellings that now match, it keeps both lines, which are paired in their order, and a correction or the next round has to merge them.
+- Lines are matched by destination and direction, ignoring capitals, spacing of any kind, marks that can't be seen, and accents on Latin letters. The strokes of đ, ħ, ł, ø and ŧ count as accents, and ı is i. An apostrophe, a quotation mark, a hyphen or a dash of any kind counts as a space, as do a lone grave or acute, a prime, and each of `. , : ; / _ ( ) [ ]`. Everything else still counts. Names are saved and shown as they were entered.
+- If an earlier release saved a round with two spellings that now match, it keeps both lines, which are paired in their order, and a correction or the next round has to merge them.
 - A change of rate is valued on the minutes as they were, and a change of minutes at the new rate. The two count separately in what each side gave.
 - A concession is "canceled" if the same offer takes back as much or more, and "partly canceled" if it takes back less.
 - A round has 1 to 500 lines, and each destination at most once in each direction. Minutes are whole, from 1 to 10 billion, and cover the deal's whole period. A rate is from 0 to 100, with up to six decimals.

@@ -7,6 +7,8 @@ A call carrier's negotiation book. Account managers record each offer and counte
 
 Sign in as that admin, and invite your account managers and a commercial director under People. `stet run` prints each invitation's link in place of mailing it. With no settings the server starts, but nobody can sign in. An admin gives out roles, so could make themselves a second account as a director. Admins can also demote or disable each other.
 
+Destinations match whatever their capitals, spacing, common punctuation and Latin accents. Other respellings, such as "Ivory Coast" for "Côte d'Ivoire", show as one line dropped and another added.
+
 ## What's proved
 About the sums, for any two rounds that list each destination once in each direction:
 - A line's amount is its minutes times its rate, to the nearest cent, and the net value is what they pay less what we pay.
@@ -44,7 +46,7 @@ The proofs take the word of Stet's store and accounts, as for who is calling, an
 - Old screens in the page, people acting at once, lost replies, crashes and restarts. test/largest.py puts the largest rounds through the built server.
 
 ## Finding your way
-- share/ has the sums, which the server and the page both use. Start with terms.stet and changes.stet.
+- share/ has the sums, which the server and the page both use. Start with terms.stet and changes.stet. spelling.stet says which names are one destination.
 - src/ is the server. negotiation.stet has a deal's steps, access.stet says who may take them, and state.stet holds every change to rules.stet. Everyone may read every deal, so no table is `Private`.
 - site/ is the page, which starts in site/src/app.stet. Its scenes are in src/, in the .tests files.
 

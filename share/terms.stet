@@ -1,6 +1,7 @@
 // What's on the table in one round, and what it's worth to us.
 import time
 import unicode
+import ./spelling
 
 pub type Money = Decimal(2)
 pub type SixPlaces = Decimal(6)
@@ -62,11 +63,9 @@ pub fn Offer.reads_as(self, other: Offer) -> Bool {
 // Two lines are about the same traffic if they have the same route.
 pub type Route = (Text, Direction)
 
-// A partner's sheet may have "NIGERIA  mobile" where ours has "Nigeria Mobile", and a name
-// that's copied from a document may have marks that nobody can see.
+// A partner's sheet may have "COTE D'IVOIRE - MOBILE" where ours has "Côte d'Ivoire Mobile".
 pub fn route(destination: Str, direction: Direction) -> Route {
-  visible = unicode.split_where(destination, unicode.is_default_ignorable).join("")
-  (unicode.name_key(tidy(visible)), direction)
+  (spelling.key(destination), direction)
 }
 
 pub fn Line.route(self) -> Route { route(@destination, @direction) }

@@ -1,10 +1,19 @@
 // A partner's sheet seldom spells a destination just as ours does.
+import calls { Edit, Seen }
 import test_tabs { css }
+import server/saved_state
 import server/scenarios
-import ../share/terms { we_send }
-import ./fixtures { deal_with, look_at, offer, record }
+import ../share/terms { Offer, we_send }
+import ./decisions
+import ./fixtures { deal_with, details_for, look_at, offer, record }
 import ./main { play }
+import ./negotiation { Deal, Review, Round, Stamp }
+import ./overview
 import ./people { invited }
+import ./roles { Role }
+import ./rounds
+import ./state
+import ./versions { Version }
 
 with scenarios, test_tabs
 
@@ -52,4 +61,39 @@ test "a round can have two spellings of a destination only in opposite direction
     tab.click("Save the round")
     expect look_at(ann, id).rounds.map(round => round.net) == [-200, 0]
   })
+}
+
+test "an approved round that was saved with both spellings keeps them, and can be agreed" {
+  now = Moment.epoch() + 24h * 365 * 60
+  both = offer(:us, [we_send("Réunion", 1_000, 0.1), we_send("Reunion", 1_000, 0.1)])
+  approval = Review { step: :approved, stamp: Stamp { by: "di", at: now }, note: "" }
+  round = Round {
+    number: 1,
+    offer: both,
+    recorded: Stamp { by: "ann", at: now },
+    authors: ["ann"],
+    review: approval,
+  }
+
+  var before = state.empty()
+  before.deals.insert("d", Deal {
+    details: details_for("Savanna"),
+    manager_id: "ann",
+    updated: now,
+    latest: round,
+  })
+
+  expect overview.summary(round, none).net == -200
+
+  var db = copy before, tx = saved_state.fake_tx("ann", now, Role.manager.rank)
+  expect rounds.correct(edit db, edit tx, "d", 1, Edit.of(both, Offer {
+    ..both,
+    note: "Signed",
+  })) fails calls.CallError(e) and e.message.contains("only once")
+
+  expect rounds.correct(edit db, edit tx, "d", 1, Edit.of(both, both)) == both
+  decisions.agree(edit db, edit tx, Seen.of(Version { deal_id: "d", round: 1, revision: 0 }))
+  saved_state.run_rules(before, db, edit tx)
+  expect tx.broken_rule is none
+  expect db.deals.get("d") is some(deal) and deal.status is :agreed(_) and deal.latest == round
 }

@@ -14,7 +14,7 @@ import ./wording
 // `before` has the lines of the round that this one answers.
 pub view OfferFields(edit offer: Draft<Offer>, before: List<Line>?, currency: Currency) {
   live known = Server.deals.destinations()
-  live old_values = before.map(lines => Map.of(lines, line => (line.route(), line.value())))
+  live old_values = before.map(lines => values_by_route(lines))
   var is_pasting = false
 
   fn add_line() {
@@ -100,6 +100,11 @@ pub view OfferFields(edit offer: Draft<Offer>, before: List<Line>?, currency: Cu
       </label>
     </div>
   </div>
+}
+
+// If an older round has a route twice, it's the first that a new line is paired with.
+fn values_by_route(lines: [Line]) -> Map<terms.Route, Money> {
+  Map.of(lines.reversed(), line => (line.route(), line.value()))
 }
 
 // A row's id must never have been another's, even on a colleague's screen.
