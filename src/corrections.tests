@@ -3,13 +3,13 @@ import calls { Edit }
 import test_tabs { css }
 import server/scenarios { TestClient, becomes_true }
 import ../share/details { Details }
-import ../share/terms { Offer }
+import ../share/terms { Offer, they_send, we_send }
 import ./account { signed_in }
 import ./approval_panel { badge }
 import ./decisions { two_rounds }
 import ./fixtures {
-  agree, approve, counteroffer, day, deal_with, details_for, look_at, opening_offer, record, seen,
-  third_offer,
+  agree, approve, counteroffer, day, deal_with, details_for, look_at, offer, opening_offer, record,
+  seen, third_offer,
 }
 import ./main { play }
 import ./overview { figures }
@@ -184,5 +184,39 @@ test "two people who correct different lines at once keep both corrections" {
     expect look_at(ann, id).rounds[1].net == 9_000
     anns.click("Save the correction")
     expect look_at(ann, id).rounds[1].net == 14_000
+  })
+}
+
+// It's worth 60,000 - 50,000.
+fn as_approved() -> Offer {
+  offer(:us, [we_send("Kenya Mobile", 500_000, 0.10), they_send("Poland Mobile", 3_000_000, 0.02)])
+}
+
+// Kenya's rate takes 6,000, and Poland's minutes give as much.
+fn as_corrected() -> Offer {
+  offer(:us, [we_send("Kenya Mobile", 500_000, 0.112), they_send("Poland Mobile", 3_300_000, 0.02)])
+}
+
+test "a director can see what a correction moved, and the lines that they had approved" {
+  play(() => {
+    (ann, di) = (invited("ann").0, invited("di", :director).0)
+    id = deal_with(ann, [as_approved()])
+    approve(di, id)
+    correct(ann, id, 1, as_approved(), as_corrected())
+
+    tab = di.open_tab("/deals/{id}")
+    expect tab.is_visible(
+      "ann corrected round 1, from $10,000.00 to $10,000.00. That took away its approval."
+    )
+    tab.click("See what changed")
+    expect tab.texts(css(".moves td:not(.wide-only)")) == [
+      "Kenya Mobile We send", "Rate 0.1000 → 0.1120", "−$6,000.00",
+      "Poland Mobile They send", "Minutes 3,000,000 → 3,300,000", "+$6,000.00",
+    ]
+    expect tab.texts(css(".moves .sum .effect")) == ["$0.00"]
+    expect tab.texts(css(".terms td")) == [
+      "Poland Mobile", "3,000,000", "0.0200", "$60,000.00",
+      "Kenya Mobile", "500,000", "0.1000", "$50,000.00",
+    ]
   })
 }
