@@ -1,7 +1,7 @@
 // What a deal's history records. Each event keeps its own figures, since a round may be corrected.
 import ../share/details { Currency, Details }
-import ../share/terms { Money, Note }
-import ./negotiation { Deal, Stamp, Step }
+import ../share/terms { Money, Note, Offer }
+import ./negotiation { Deal, Round, Stamp, Step }
 
 // A round, and its net value at the time.
 pub data Valued { number: Int, net: Money, currency: Currency }
@@ -19,6 +19,9 @@ pub type Event =
   | commented(Note)
 
 pub data Entry { stamp: Stamp, event: Event }
+
+// The round as it stood just before a correction, and the offer that was put in its place.
+pub data Correction { replaced: Round, offer: Offer }
 
 pub fn latest_value(deal: Deal) -> Valued {
   net = deal.latest.map(round => terms.net_value(round.offer.lines)) else 0

@@ -1,8 +1,9 @@
 // What may happen to a deal in one change, which state.stet holds every mutation to. These share no
 // code with the steps in negotiation.stet or the table in access.stet, so one slip can't alter
 // both.
+import ../share/changes
 import ../share/terms
-import ./events { Entry, Event, Valued }
+import ./events { Correction, Entry, Event, Valued }
 import ./negotiation { Deal, Review, Round, Stamp }
 import ./roles { Role }
 
@@ -139,6 +140,22 @@ pub fn tells_all(event: Event, was: Deal, now: Deal) -> Bool {
     and (was.latest?.number == now.latest?.number or event is :recorded(_))
     and (was.latest?.offer == now.latest?.offer or event is :recorded(_) | :corrected(_, _, _))
     and (new_review(was, now) is none or event is :reviewed(_, _, _))
+}
+
+// Whether `kept` has all of the round as it was before this change, and its offer as it is now.
+pub fn keeps_terms(kept: Correction?, was: Deal?, now: Deal?) -> Bool {
+  correction = kept else return false
+  was?.latest == correction.replaced and now?.latest?.offer == correction.offer
+}
+
+// The changes between a correction's two offers add up to the change in net value that its entry
+// gives. That holds even if the older one lists a route twice.
+pub proof fn correction_adds_up(entry: Entry, kept: Correction, was: Deal, now: Deal) {
+  require is_true_entry(entry, was, now) and keeps_terms(kept, was, now)
+  claim if entry.event is :corrected(from, to, _)
+      and changes.moves(kept.replaced.offer.lines, kept.offer.lines, kept.offer.made_by) returns made {
+    made.sum(move => move.effect) == to.net - from.net
+  }
 }
 
 fn is_value_of(valued: Valued, deal: Deal) -> Bool {

@@ -3,7 +3,7 @@
 import server/members
 import server/saved_state
 import server/store
-import ./events { Entry, Event }
+import ./events { Correction, Entry, Event }
 import ./negotiation { Deal, Round, Stamp }
 import ./roles { Role }
 import ./rules
@@ -22,6 +22,10 @@ pub type State {
 
   // By deal, and then by an id that sorts after the earlier ones. Only `log` adds to it.
   pub readonly history: store.Table<(Text, Text), Entry> = store.Table(),
+
+  // Under the key of each one's entry in the history. They're kept apart since they're large, and
+  // every deal's screen reads its whole history. Entries from earlier releases have none.
+  pub readonly corrections: store.Table<(Text, Text), Correction> = store.Table(),
 }
 
 pub State is store.Tables
@@ -46,7 +50,7 @@ pub State is saved_state.Stored {
   // This runs after every change, whichever mutation made it. If a rule is broken, nothing is
   // saved.
   fn rules(before: State, after: State, edit tx: saved_state.Tx) {
-    State { names, deals, earlier_rounds, history } = after
+    State { names, deals, earlier_rounds, history, corrections } = after
 
     only_own_name = names.all_changes(before.names, (member_id, _, _) => member_id == tx.user_id)
     tx.guard_rule(
@@ -191,6 +195,26 @@ pub State is saved_state.Stored {
 
     kept_complete = tx.keeps_rule("the history leaves no step out", complete)
     proved require kept_complete
+
+    // The history leaves no step out, so this covers any change to a round's terms.
+    terms_stay = history.all_changes(before.history, (key, _, now) => {
+      if now?.event is not some(:corrected(_, _, _)) { return true }
+      rules.keeps_terms(corrections.get(key), before.deals.get(key.0), deals.get(key.0))
+    })
+
+    kept_terms_stay = tx.keeps_rule("a correction keeps the terms that it replaces", terms_stay)
+    proved require kept_terms_stay
+
+    terms_are_fixed = corrections.all_old_rows(before.corrections, _ => false)
+    kept_terms_are_fixed = tx.keeps_rule("terms that were replaced never change", terms_are_fixed)
+    proved require kept_terms_are_fixed
+
+    terms_are_real = corrections.all_changes(before.corrections, (key, _, _) => {
+      not before.history.has(key) and history.get(key)?.event is some(:corrected(_, _, _))
+    })
+
+    kept_terms_are_real = tx.keeps_rule("terms are only filed as they're corrected", terms_are_real)
+    proved require kept_terms_are_real
   }
 
   // This also runs on the saved rows when a new release starts, so it covers a backup or an

@@ -71,7 +71,12 @@ fn force(edit db: State, user_id: Str, make_edit: fn(edit Deal), logged_as: Even
   make_edit(edit deal)
   deal.revision += 1
   event = logged_as else event_for(was, deal)
-  db.history.insert(("d", "{deal.revision}"), Entry { stamp: by(user_id), event })
+  key: (Text, Text) = ("d", "{deal.revision}")
+  if event is :corrected(_, _, _) and was.latest is some(replaced) and deal.latest is some(round) {
+    db.corrections.insert(key, Correction { replaced, offer: round.offer })
+  }
+
+  db.history.insert(key, Entry { stamp: by(user_id), event })
   db.deals.put("d", deal)
 }
 
@@ -434,4 +439,48 @@ test "the history leaves no step out" {
     deal.hand_to("bo")
     deal.close()
   }) == "the history leaves no step out"
+}
+
+fn force_correction(edit db: State) {
+  force(edit db, "ann", deal => deal.correct(third_offer(), "ann"))
+}
+
+// Spoils the one correction that there is, in one of four ways.
+fn spoil_correction(edit db: State, slip: Int) {
+  key = db.corrections.all().keys()[0]
+  _ = db.corrections.update(key, kept => match slip {
+    0 => kept.replaced.offer = opening_offer()
+    1 => kept.replaced.review = none
+    else => kept.offer = opening_offer()
+  })
+
+  if slip == 3 { db.corrections.remove(key) }
+}
+
+test "a correction keeps the terms that it replaces" {
+  expect broken_by("ann", :manager, approved(), force_correction) == ""
+  expect broken_by("ann", :manager, approved(), db => {
+    force_correction(edit db)
+    spoil_correction(edit db, each(0..4))
+  }) == "a correction keeps the terms that it replaces"
+}
+
+test "terms that were replaced never change" {
+  var before = approved()
+  force_correction(edit before)
+  expect broken_by("ann", :admin, before, db => spoil_correction(edit db, each(0..4)))
+    == "terms that were replaced never change"
+}
+
+test "terms are only filed as they're corrected, and never for an entry that an older release saved" {
+  var before = approved()
+  force_correction(edit before)
+  (key, kept) = before.corrections.all().to_list()[0]
+  spoil_correction(edit before, 3)
+  for forged_key in [key, ("d", "z")] {
+    expect broken_by("ann", :admin, before, db => {
+      db.history.insert(("d", "z"), Entry { stamp: by("ann"), event: :commented("Noted") })
+      db.corrections.insert(forged_key, kept)
+    }) == "terms are only filed as they're corrected"
+  }
 }
