@@ -2,7 +2,7 @@
 // user themselves.
 import calls { Seen }
 import server/backend { Tx, User }
-import ./events { Entry }
+import ./events { Correction, Entry }
 import ./negotiation { Deal, Round }
 import ./roles { Role }
 import ./state { State }
@@ -76,6 +76,17 @@ pub fn earlier_round(db: State, user: User, id: Str, number: Int) -> Round? {
 pub fn history(db: State, user: User, id: Str) -> List<((Text, Text), Entry)> {
   _ = deal(db, user, id)
   db.history.all().under(id).to_list()
+}
+
+// One entry in a deal's history, with the terms that it replaced.
+pub fn correction(db: State, user: User, id: Str, entry_id: Str) -> (Entry, Correction)? {
+  permit(user.role, :read)
+  (try db.history.get((id, entry_id)), try db.corrections.get((id, entry_id)))
+}
+
+pub fn has_correction(db: State, user: User, id: Str, entry_id: Str) -> Bool {
+  permit(user.role, :read)
+  db.corrections.has((id, entry_id))
 }
 
 // This goes by `tx`, since that's what the rules in state.stet know of the caller.

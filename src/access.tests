@@ -85,7 +85,7 @@ const for_visitors = "/_calls/account/sign_in /_calls/reset/* /_calls/session /_
 // Each role is refused all but what's listed, so that a route that's added later is refused too.
 const for_everyone = """
   {for_visitors} /_calls/account/* /_calls/deals/list /_calls/deals/destinations
-  /_calls/overview/* /_calls/history/of_deal
+  /_calls/overview/* /_calls/history/of_deal /_calls/history/correction
   """
 
 const for_directors = "/_calls/decisions/approve /_calls/decisions/send_back"

@@ -1,13 +1,16 @@
 // A deal's history, and the comments that people add to it.
 import calls
 import server/backend { Tx, User }
-import ../share/terms { Note }
+import ../share/details { Currency }
+import ../share/terms { Note, Offer }
 import ./access
+import ./account
 import ./events { Event }
-import ./overview { Signature }
+import ./overview { ShownReview, Signature }
 import ./state { State }
 
-pub data ShownEntry { key id: Text, by: Signature, event: Event }
+// `has_terms` is for a correction that kept the terms that it replaced, as older ones didn't.
+pub data ShownEntry { key id: Text, by: Signature, event: Event, has_terms: Bool }
 
 // The newest comes first.
 export query of_deal(user: User, db: State, id: Text) -> List<ShownEntry> {
@@ -15,7 +18,51 @@ export query of_deal(user: User, db: State, id: Text) -> List<ShownEntry> {
     id: key.1,
     by: overview.signature(db, entry.stamp),
     event: entry.event,
+    has_terms: access.has_correction(db, user, id, key.1),
   })
+}
+
+// This has no Version, so nothing can be decided on it.
+pub data ShownCorrection {
+  partner: Text,
+  title: Text,
+  by: Signature,
+  number: Int,
+  currency: Currency,  // The deal's at the time.
+  was: Offer,
+  now: Offer,
+  recorded_by: Text,
+  review: ShownReview?,
+}
+
+export query correction(user: User, db: State, id: Text, entry_id: Text) -> ShownCorrection {
+  claim if succeeds {
+    db.corrections.row((id, entry_id)) is some(kept)
+      and result.was == kept.replaced.offer
+      and result.now == kept.offer
+  }
+
+  claim if succeeds {
+    db.history.row((id, entry_id))?.event is some(:corrected(round, _, _))
+      and result.number == round.number
+      and result.currency == round.currency
+  }
+
+  deal = access.deal(db, user, id)
+  (entry, kept) = access.correction(db, user, id, entry_id)
+    else fail calls.not_found("This deal has no such correction.")
+  :corrected(round, _, _) = entry.event else panic("terms are only filed as they're corrected")
+  ShownCorrection {
+    partner: deal.details.partner,
+    title: deal.details.title,
+    by: overview.signature(db, entry.stamp),
+    number: round.number,
+    currency: round.currency,
+    was: kept.replaced.offer,
+    now: kept.offer,
+    recorded_by: account.name_of(db, kept.replaced.recorded.by),
+    review: kept.replaced.review.map(it => overview.shown_review(db, it)),
+  }
 }
 
 // A comment changes nothing in the deal, so it can be made on one that's agreed.

@@ -1,6 +1,6 @@
 import calls { Edit }
 import test_tabs { css }
-import server/scenarios
+import server/scenarios { anonymous }
 import ./decisions { two_rounds }
 import ./fixtures {
   agree, approve, counteroffer, deal_with, details_for, look_at, seen, third_offer,
@@ -60,5 +60,25 @@ test "a comment leaves an approval alone, and a viewer can read it but not add o
     expect theirs.is_visible("They'll sign on Friday") and not theirs.is_visible("Comment")
     expect vi.send(Server.history.comment(id, "Hello")) fails e and e.kind is :forbidden
     expect di.send(Server.history.comment("other", "Hello")) fails e and e.kind is :not_found
+  })
+}
+
+test "a correction's terms are sent to anyone with an account, under its own deal and entry" {
+  play(() => {
+    (ann, di, id) = two_rounds()
+    approve(di, id)
+    _ = ann.send(Server.rounds.correct(id, 2, Edit.of(counteroffer(), third_offer())))
+    (vi, _) = invited("vi", :viewer)
+    entries = vi.send(Server.history.of_deal(id))
+    expect entries.map(entry => entry.has_terms) == [true, false, false, false, false]
+    shown = vi.send(Server.history.correction(id, entries[0].id))
+    expect shown.was == counteroffer() and shown.now == third_offer()
+    expect shown.review is some(review) and review.step is :approved and review.by.name == "di"
+
+    expect anonymous().send(Server.history.correction(id, entries[0].id)) fails e
+      and e.kind is :signed_out
+    for (deal_id, entry) in [(id, entries[1]), (deal_with(ann, []), entries[0])] {
+      expect vi.send(Server.history.correction(deal_id, entry.id)) fails e and e.kind is :not_found
+    }
   })
 }

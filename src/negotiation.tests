@@ -39,6 +39,7 @@ data Model {
   stage: Stage = :no_rounds,
   authors: List<Person> = [],
   entries: Int = 1,
+  corrections: List<(Terms, Terms)> = [],  // Each has what it replaced, and with what.
   is_screen_outdated: Bool = false,
 }
 
@@ -66,6 +67,7 @@ fn Model.play(edit self, turn: Turn) -> Bool {
       @stage = :negotiating
     }
     :correct(next, _) => {
+      @corrections.push((@rounds[@rounds.size - 1], next))
       @rounds[@rounds.size - 1] = next
       @stage = afresh
     }
@@ -187,6 +189,10 @@ fn play_both(edit book: Book, edit model: Model, turn: Turn) {
   expect overview.stage(deal) == model.stage
   expect deal.details.partner == model.partner.name and deal.manager_id == model.manager.name
   expect book.db.history.size() == model.entries
+
+  kept = book.db.corrections.all().values()
+  expect kept.map(it => (with_ids_from(0, it.replaced.offer), with_ids_from(0, it.offer)))
+    == model.corrections.map(((was, now)) => (offer_for(was), offer_for(now)))
 }
 
 // The turn of whoever's job it usually is.

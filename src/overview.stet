@@ -9,7 +9,7 @@ import ../share/terms
 import ../share/terms { Line, Money, Offer, Side }
 import ./access
 import ./account
-import ./negotiation { Deal, Round, Stamp, Step }
+import ./negotiation { Deal, Review, Round, Stamp, Step }
 import ./state { State }
 import ./versions { Version }
 
@@ -116,11 +116,7 @@ export query of_deal(user: User, db: State, id: Text, number: Int?, since: Int?)
       offer: round.offer,
       recorded_by: account.name_of(db, round.recorded.by),
       is_own: round.authors.has(user.id),
-      review: round.review.map(it => ShownReview {
-        step: it.step,
-        by: signature(db, it.stamp),
-        note: it.note,
-      }),
+      review: round.review.map(it => shown_review(db, it)),
       baseline: baseline(rounds, round.number, since),
     }),
   }
@@ -147,6 +143,10 @@ spec fn ShownRound.is_compared(self, db: State, id: Str, since: Int?) -> Bool {
 
 pub fn signature(db: State, stamp: Stamp) -> Signature {
   Signature { name: account.name_of(db, stamp.by), at: stamp.at }
+}
+
+pub fn shown_review(db: State, review: Review) -> ShownReview {
+  ShownReview { step: review.step, by: signature(db, review.stamp), note: review.note }
 }
 
 pub fn summary(round: Round, previous: Round?) -> Summary {

@@ -4,7 +4,7 @@ import time
 import server/backend { Tx }
 import ../share/terms { Offer }
 import ./access
-import ./events { latest_value }
+import ./events { Correction, Event, latest_value }
 import ./state { State }
 import ./versions { Version }
 
@@ -62,7 +62,8 @@ export mutation correct(
   check_new(offer, tx.now)
   (was, was_approved) = (latest_value(deal), deal.is_approved())
   deal.correct(offer, tx.user_id)
-  db.save(edit tx, id, deal, :corrected(was, latest_value(deal), was_approved))
+  event = Event.corrected(was, latest_value(deal), was_approved)
+  db.save(edit tx, id, deal, event, correction: Correction { replaced: round, offer })
   offer
 }
 

@@ -153,7 +153,9 @@ pub fn keeps_terms(kept: Correction?, was: Deal?, now: Deal?) -> Bool {
 pub proof fn correction_adds_up(entry: Entry, kept: Correction, was: Deal, now: Deal) {
   require is_true_entry(entry, was, now) and keeps_terms(kept, was, now)
   claim if entry.event is :corrected(from, to, _)
-      and changes.moves(kept.replaced.offer.lines, kept.offer.lines, kept.offer.made_by) returns made {
+      and changes.moves(
+        kept.replaced.offer.lines, kept.offer.lines, kept.offer.made_by,
+      ) returns made {
     made.sum(move => move.effect) == to.net - from.net
   }
 }

@@ -280,12 +280,27 @@ fn all_edits(before: State, after: State, rule: fn(Text, Deal, Deal) -> Bool) ->
 pub fn stamp(tx: saved_state.Tx) -> Stamp { Stamp { by: tx.user_id, at: tx.now } }
 
 // Every change to a deal ends here.
-pub fn State.save(edit self, edit tx: saved_state.Tx, id: Str, take deal: Deal, take event: Event) {
+pub fn State.save(
+  edit self,
+  edit tx: saved_state.Tx,
+  id: Str,
+  take deal: Deal,
+  take event: Event,
+  take correction: Correction? = none,
+) {
   deal.updated = tx.now
   @deals.put(id, deal)
-  @log(edit tx, id, event)
+  @log(edit tx, id, event, correction: correction)
 }
 
-pub fn State.log(edit self, edit tx: saved_state.Tx, id: Str, take event: Event) {
-  @history.insert((id, tx.new_id()), Entry { stamp: stamp(tx), event })
+pub fn State.log(
+  edit self,
+  edit tx: saved_state.Tx,
+  id: Str,
+  take event: Event,
+  take correction: Correction? = none,
+) {
+  entry_id = tx.new_id()
+  @history.insert((id, entry_id), Entry { stamp: stamp(tx), event })
+  if correction is some(kept) { @corrections.insert((id, entry_id), kept) }
 }
