@@ -1,7 +1,7 @@
 # Notes
 
 ## Open questions
-- **Should a correction keep the terms that it replaces?** The history keeps only the net value before and after, so nobody can see which line was altered, or what exactly a director had approved. The alternative is to save both versions.
+None.
 
 ## Rules that always hold
 Who may do what:
@@ -30,6 +30,7 @@ Who may do what:
 - An agreement is final, and an agreed deal never changes.
 - Closing a deal takes away its approval. It then takes only comments, until it's reopened.
 - A round that a later one has replaced never changes. No round is ever removed, or slipped in before the latest.
+- The terms that a correction replaces are kept as they were, and are never altered or lost. The changes shown for it add up exactly to its change in net value.
 - A deal's history says who did what, and is never rewritten.
 
 ## Other rules
@@ -42,6 +43,7 @@ Who may do what:
 - A round has 1 to 500 lines, and each destination at most once in each direction. Minutes are whole, from 1 to 10 billion, and cover the deal's whole period. A rate is from 0 to 100, with up to six decimals.
 - An offer can't be dated on a day that hasn't begun anywhere. Rounds are ordered as they were recorded, whatever their dates, and one side may make several in a row.
 - The latest round can be corrected until the deal is agreed. Any correction, even of its note, takes away its approval or a request for one. Saving it as it was doesn't, even if its lines were pasted or typed again.
+- A correction's entry in the history links to its changes, line by line and with no verdict, in the deal's currency at the time. That screen also has any change of maker, date or note, and the whole round as it stood just before, with its review. Nothing can be decided from it. A correction that an earlier release saved has only its two net values.
 - A deal is in USD, EUR or GBP, and that can't change once it has a second round. The book sorts amounts by their number, and converts nothing.
 - A director can approve without being asked. Sending a round back needs a reason, and withdraws an approval.
 - A deal whose period has ended can still be approved and agreed, after a warning.

@@ -1,6 +1,6 @@
 # Who Gave Ground
 
-A call carrier's negotiation book. Account managers record each offer and counteroffer in a two-way deal, by typing or by pasting a spreadsheet. The app values it as a whole, shows line by line who gave how much, and says when a partner's concession is canceled by another change. A commercial director approves a round before it can be marked as agreed. NOTES.md has the rules, and the open questions.
+A call carrier's negotiation book. Account managers record each offer and counteroffer in a two-way deal, by typing or by pasting a spreadsheet. The app values it as a whole, shows line by line who gave how much, and says when a partner's concession is canceled by another change. A commercial director approves a round before it can be marked as agreed. If a round is corrected, the history shows what changed and what it replaced. NOTES.md has the rules.
 
     ADMIN_EMAIL=you@example.com ADMIN_PASSWORD=… stet run    # serves it at http://127.0.0.1:8080
     stet test                                                # needs Node 22.15 or later
@@ -27,19 +27,21 @@ About every mutation, including any that's added later. These are also checked a
 - A round that's recorded or corrected lists each destination once in each direction.
 - New terms, an objection, closing and reopening each make a new revision.
 - A replaced round is kept as it was, and no round joins a deal's past in any other way. The rounds run from 1 to the latest, with no gap.
+- A correction keeps the whole round as it stood just before, and the offer that took its place. Neither is ever altered or removed. The changes between the two add up exactly to the change in net value that the history gives.
 - Each change to a deal adds to its history, and no entry is altered or removed. An entry tells what its change did, with the right figures, and leaves no step out. Entries, rounds, reviews and agreements bear the name of whoever made them, and the time.
 
 Any mutation, including a later one, has to check a screen's version of that same deal before it records, asks, approves, sends back, agrees, closes or reopens. That's proved, but isn't checked again as the change is saved.
 
 About today's queries and mutations:
 - A deal's screen is sent the terms of the very round and revision that it will decide on, and the lines of the round before, or of the earlier one that it asked for.
+- A correction's screen is sent the two offers that were kept for that entry, with the round's number and the currency of the time.
 - Recording, asking, approving, sending back, agreeing, closing and reopening succeed only if the round and the revision that the screen sent are the deal's current ones.
 - An approval or an agreement that the rules allow is never refused, and changes no other deal. A recorded or corrected round is saved as it was sent, and a correction that changes nothing for a reader leaves the deal alone.
 
 The proofs take the word of Stet's store and accounts, as for who is calling, and say nothing of a call that panics. They cover this build's changes, so an older round may have two spellings of one destination. Its changes are then still proved to add up, but not to be paired rightly. Of the rows that were saved before, a new release checks only that each deal's rounds run from 1 to its latest, and won't start if they don't.
 
 ## What's only tested
-- All that the page shows and sends: figures, verdicts in words, tables and their order, drawings, pasting and downloads. That includes passing the right two rounds to the proved sums, which the server also does for the book and the list of rounds.
+- All that the page shows and sends: figures, verdicts in words, tables and their order, drawings, pasting and downloads. That includes passing the right two rounds, or a correction's two offers, to the proved sums, which the server also does for the book and the list of rounds.
 - That the other allowed steps do work, and which stage a deal is shown at. src/negotiation.tests plays generated steps against a plain model.
 - That nothing can be read without an account, who may manage people, and that only an admin can learn someone's email address.
 - The limits on a round's date, lines and figures, which are checked on every call. So is the rule that only an admin sets someone else's name.
@@ -54,7 +56,7 @@ The page uses Stet's look, data_table, dialog, menus, combobox and toasts. It le
 - data_table's grid, for editing a round. It hands over a cell at a time and refuses one that doesn't fit, while a round is saved whole. A form's draft can hold half-typed lines, outlasts a reload and merges a colleague's correction.
 - diff_view, for comparing rounds. It marks changed text, and what matters here is what each change is worth.
 
-After a change to the saved types, run `stet accept`. `stet release` writes the server, with the page in it, to out/.
+After a change to the saved types, run `stet accept`. `stet release` writes the server, with the page in it, to out/. Once a round has been corrected, a release that doesn't keep corrections refuses to start on that data (`stet doc STORE-MIGRATIONS.back`).
 
 ## Putting it online
 Stet's pages are experimental.

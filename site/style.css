@@ -77,6 +77,10 @@
 .decision { width: 30rem }
 .decision form > :is(h2, p) { margin-block: 0 }
 
+.corrected h2 { font-size: 1.25rem; margin-bottom: .25rem }
+.as-written { white-space: pre-wrap; overflow-wrap: anywhere }
+.replaced { margin-top: 2rem; border-style: dashed }
+
 .track { position: relative; height: 1.25rem; min-width: 11rem }
 .track > span { position: absolute }
 .track .zero { inset-block: -1rem; border-left: 1px dashed var(--muted-foreground); opacity: .6 }
@@ -86,6 +90,7 @@ form.comment { gap: .5rem }
 .comment textarea { min-height: 2.25rem }
 .history { display: grid; gap: .875rem; margin: 0; padding: 0; list-style: none; font-size: .9rem }
 .history > li > * { margin-block: 0 }
+.history a { justify-self: start }
 .history > li { display: grid; gap: .125rem; margin: 0; overflow-wrap: anywhere }
 
 .chart { width: 100%; max-width: 26rem; font-size: 10px; fill: var(--muted-foreground) }

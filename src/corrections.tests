@@ -1,7 +1,7 @@
-// An approval covers one unaltered round.
+// An approval covers one unaltered round, and a correction shows what it changed.
 import calls { Edit }
-import test_tabs { css }
-import server/scenarios { TestClient, becomes_true }
+import test_tabs { BrowserTab, css }
+import server/scenarios { TestClient, becomes_true, kill, start }
 import ../share/details { Details }
 import ../share/terms { Offer, they_send, we_send }
 import ./account { signed_in }
@@ -16,6 +16,7 @@ import ./overview { figures }
 import ./people { invited }
 import ./rounds
 import ./deals
+import ./history
 
 with scenarios, test_tabs
 
@@ -209,6 +210,7 @@ test "a director can see what a correction moved, and the lines that they had ap
       "ann corrected round 1, from $10,000.00 to $10,000.00. That took away its approval."
     )
     tab.click("See what changed")
+    expect tab.is_visible("This correction took away the round's approval.")
     expect tab.texts(css(".moves td:not(.wide-only)")) == [
       "Kenya Mobile We send", "Rate 0.1000 → 0.1120", "−$6,000.00",
       "Poland Mobile They send", "Minutes 3,000,000 → 3,300,000", "+$6,000.00",
@@ -218,5 +220,97 @@ test "a director can see what a correction moved, and the lines that they had ap
       "Poland Mobile", "3,000,000", "0.0200", "$60,000.00",
       "Kenya Mobile", "500,000", "0.1000", "$50,000.00",
     ]
+    expect tab.texts(css(".replaced .badge")) == ["Replaced by a correction"]
+    expect tab.has_text(css(".replaced"), "Approved by di")
+    expect tab.count(css(".verdict, .other-changes, main button:not(th button)")) == 0
+    tab.click("Back to the deal")
+    expect badge(tab) == "Negotiating"
+  })
+}
+
+// Opens a correction from the deal's history, where the oldest is number 0.
+fn open_correction(person: TestClient, id: Str, number: Int) -> BrowserTab {
+  entries = person.send(Server.history.of_deal(id)).filter(entry => entry.has_terms).reversed()
+  tab = person.open_tab("/deals/{id}")
+  if tab.count(css("button"), showing: "Show all") > 0 {
+    tab.click(css("button", showing: "Show all"))
+  }
+
+  tab.click(css(".history a[href$='{entries[number].id}']"))
+  tab
+}
+
+fn effects(tab: BrowserTab) -> List<Text> { tab.texts(css(".moves .effect")) }
+
+test "corrections read as they did, in the currency that they had, whatever comes after" {
+  play(() => {
+    (ann, di) = (invited("ann").0, invited("di", :director).0)
+    id = deal_with(ann, [as_approved()])
+    approve(di, id)
+    correct(ann, id, 1, as_approved(), as_corrected())
+    kenya_alone = Offer {
+      ..as_corrected(),
+      lines: [as_corrected().lines[0]],
+      note: "Poland withdrawn",
+    }
+
+    correct(ann, id, 1, as_corrected(), kenya_alone)
+    set_details(ann, id, Details { ..details_for("Savanna Telecom"), currency: :eur })
+    record(ann, id, counteroffer())
+    approve(di, id)
+    if each("agreed", "closed") == "agreed" {
+      agree(ann, id)
+    } else {
+      ann.send(Server.deals.close(seen(ann, id)))
+    }
+
+    kill()
+    start([])
+
+    (vi, _) = invited("vi", :viewer)
+    first = open_correction(vi, id, 0)
+    expect effects(first) == ["−$6,000.00", "+$6,000.00", "$0.00"]
+    expect first.texts(css(".terms td:nth-child(3)")) == ["0.0200", "0.1000"]
+
+    second = open_correction(vi, id, 1)
+    expect second.texts(css("h1")) == ["Correction of round 1"]
+    expect second.texts(css(".moves td:nth-child(2)")) == ["Dropped: 3,300,000 min at 0.0200"]
+    expect effects(second) == ["−$66,000.00", "−$66,000.00"]
+    expect second.texts(css(".corrected .stats dd")) == ["$10,000.00", "−$56,000.00"]
+    expect second.texts(css(".other-changes td")) == ["Note", "Blank", "Poland withdrawn"]
+    expect second.texts(css(".replaced .stats dd")) == ["$10,000.00", "$66,000.00", "$56,000.00"]
+    expect second.texts(css(".terms td")) == [
+      "Poland Mobile", "3,300,000", "0.0200", "$66,000.00",
+      "Kenya Mobile", "500,000", "0.1120", "$56,000.00",
+    ]
+    expect not second.has_text(css("main"), "approval") and not second.has_text(css("main"), "€")
+  })
+}
+
+test "a correction that moves no figure still shows what it did" {
+  play(() => {
+    (ann, bo) = (invited("ann").0, invited("bo").0)
+    first = Offer { ..as_approved(), note: "By phone" }
+    second = Offer { ..first, made_by: :partner, made_on: day("2027-02-25"), note: "By mail" }
+    var third = copy second
+    third.lines[0].destination = "KENYA - MOBILE"
+    id = deal_with(ann, [first])
+    correct(bo, id, 1, first, second)
+    correct(bo, id, 1, second, third)
+
+    tab = open_correction(ann, id, 0)
+    expect tab.texts(css(".other-changes td")) == [
+      "Made by", "Us", "The partner",
+      "Made on", "Feb 26, 2027", "Feb 25, 2027",
+      "Note", "By phone", "By mail",
+    ]
+    expect effects(tab) == ["$0.00"] and tab.has_text(css("hgroup"), "Corrected by bo")
+    expect tab.is_visible("Round 1 as it stood before: Our offer")
+    expect tab.is_visible("Made on Feb 26, 2027, and recorded by ann")
+    expect tab.texts(css(".replaced .note")) == ["By phone"]
+
+    only_spelling = "The lines were only respelled, or put in another order."
+    expect not tab.is_visible(only_spelling)
+      and open_correction(ann, id, 1).is_visible(only_spelling)
   })
 }

@@ -4,6 +4,7 @@ import site
 import ./layout { Layout }
 import ./account_screen
 import ./book_screen
+import ./correction_screen
 import ./deal_screen
 import ./details_screens
 import ./people_screen

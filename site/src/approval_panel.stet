@@ -110,7 +110,7 @@ view Standing(deal: Overview, round: ShownRound, is_latest: Bool) {
   }
 }
 
-view ReviewLine(review: ShownReview) {
+pub view ReviewLine(review: ShownReview) {
   <p>
     match review.step {
       :asked => "{review.by.name} asked for approval "

@@ -36,6 +36,9 @@ pub view HistoryPanel(id: Text, entries: List<ShownEntry>, may_comment: Bool) {
           if note_of(entry.event) is some(note) and not note.is_blank() {
             <blockquote class="note">{note}</blockquote>
           }
+          if entry.has_terms {
+            <a href="/deals/{id}/corrections/{entry.id}">"See what changed"</a>
+          }
           <small class="muted"><RelativeTime at={entry.by.at} is_past={true}/></small>
         </li>
       }

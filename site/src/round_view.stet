@@ -3,7 +3,9 @@ import icons { Icon }
 import locale
 import router
 import ../../share/changes
+import ../../share/details { Currency }
 import ../../share/terms
+import ../../share/terms { Line }
 import ../../src/overview { Baseline, Overview, ShownRound }
 import ./figures { Effect, Figure, VerdictBanner }
 import ./moves_table { MovesTable }
@@ -35,16 +37,18 @@ pub view RoundView(deal: Overview, round: ShownRound) {
     if round.baseline is some(baseline) {
       <Comparison deal={deal} round={round} baseline={baseline}/>
     } else {
-      <dl class="stats">
-        <Figure label="Net value to us">{money(terms.net_value(@offer.lines), @currency)}</Figure>
-        <Figure label="They pay us">{money(terms.total(@offer.lines, :inbound), @currency)}</Figure>
-        <Figure label="We pay them">
-          {money(terms.total(@offer.lines, :outbound), @currency)}
-        </Figure>
-      </dl>
+      <Totals lines={@offer.lines} currency={@currency}/>
     }
     <TermsTable lines={@offer.lines} currency={@currency}/>
   </article>
+}
+
+pub view Totals(lines: List<Line>, currency: Currency) {
+  <dl class="stats">
+    <Figure label="Net value to us">{money(terms.net_value(lines), currency)}</Figure>
+    <Figure label="They pay us">{money(terms.total(lines, :inbound), currency)}</Figure>
+    <Figure label="We pay them">{money(terms.total(lines, :outbound), currency)}</Figure>
+  </dl>
 }
 
 view BaselinePicker(deal: Overview, number: Int, since: Int) {
