@@ -3,7 +3,7 @@ import calls { Edit }
 import test_tabs { BrowserTab, css }
 import server/scenarios { TestClient, becomes_true, kill, start }
 import ../share/details { Details }
-import ../share/terms { Offer, they_send, we_send }
+import ../share/terms { Offer, Rate, they_send, we_send }
 import ./account { signed_in }
 import ./approval_panel { badge }
 import ./decisions { two_rounds }
@@ -312,5 +312,19 @@ test "a correction that moves no figure still shows what it did" {
     only_spelling = "The lines were only respelled, or put in another order."
     expect not tab.is_visible(only_spelling)
       and open_correction(ann, id, 1).is_visible(only_spelling)
+  })
+}
+
+// test/largest.py makes a hundred of these.
+test "all 500 changes of a correction can be read, after later ones" {
+  set_time_limit(120s)
+  play(() => {
+    (ann, _) = invited("ann")
+    rates: List<Rate> = [0.1, 0.11, 0.13]
+    offers =
+      rates.map(rate => offer(:us, List.filled_by(500, i => they_send("Zone {i}", 100, rate))))
+    id = deal_with(ann, [offers[0]])
+    for i in 1..offers.size { correct(ann, id, 1, offers[i - 1], offers[i]) }
+    expect effects(open_correction(ann, id, 0)) == List.filled(500, Text("+$1.00")) + ["+$500.00"]
   })
 }

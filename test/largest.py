@@ -11,6 +11,7 @@ from decimal import ROUND_HALF_UP, Decimal
 PORT = int(os.environ["PORT"])
 ADMIN = {"email": "admin@example.com", "password": "a-long-test-password"}
 ROUNDS = 10
+CORRECTIONS = 100
 cookie = ""
 
 
@@ -65,10 +66,13 @@ def net_value(lines):
     return total
 
 
-def check():
-    sign_in()
+def open_deal():
     details = {"partner": "P", "title": "T", "currency": "usd", "starts": "2020-01-01", "ends": "2020-12-31"}
-    deal = call("deals/open", details=details)
+    return call("deals/open", details=details)
+
+
+def check_rounds():
+    deal = open_deal()
     for number in range(1, ROUNDS + 1):
         version = call("overview/of_deal", id=deal, number=None, since=None)["version"]
         call("rounds/record", seen=version, offer=offer(number))
@@ -85,10 +89,38 @@ def check():
         assert summary["ground"]["partner_gave"] - summary["ground"]["we_gave"] == after - before
 
 
+def with_rates_cut(times):
+    first = offer(1)
+    return {**first, "lines": [{**line, "rate": round(line["rate"] - times / 1000, 6)} for line in first["lines"]]}
+
+
+def check_corrections():
+    deal = open_deal()
+    version = call("overview/of_deal", id=deal, number=None, since=None)["version"]
+    call("rounds/record", seen=version, offer=with_rates_cut(0))
+    for done in range(CORRECTIONS):
+        call("rounds/correct", id=deal, number=1, change={"was": with_rates_cut(done), "now": with_rates_cut(done + 1)})
+
+    start = time.monotonic()
+    call("overview/of_deal", id=deal, number=None, since=None)
+    entries = call("history/of_deal", id=deal)
+    print(f"A deal with {CORRECTIONS} corrections of 500 lines was read in {time.monotonic() - start:.2f} s")
+
+    # The deal's screen would be slow if the history came with any of their lines.
+    assert len(json.dumps(entries, default=str)) < 500 * len(entries)
+    corrections = [entry for entry in reversed(entries) if entry["has_terms"]]
+    assert len(corrections) == CORRECTIONS
+    for done in [0, CORRECTIONS - 1]:
+        shown = json.loads(json.dumps(call("history/correction", id=deal, entry_id=corrections[done]["id"]), default=float))
+        assert shown["was"] == with_rates_cut(done) and shown["now"] == with_rates_cut(done + 1)
+
+
 settings = {**os.environ, "ADMIN_EMAIL": ADMIN["email"], "ADMIN_PASSWORD": ADMIN["password"]}
 server = subprocess.Popen([os.environ["PROGRAM"]], env=settings)
 try:
-    check()
+    sign_in()
+    check_rounds()
+    check_corrections()
 finally:
     server.terminate()
     server.wait()
