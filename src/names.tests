@@ -1,9 +1,20 @@
 // A name may run from right to left, or ask for that, but the app's own words stay in order.
+import calls { Edit }
 import test_tabs { BrowserTab, css }
-import server/scenarios
-import ./fixtures { counteroffer, deal_with, opening_offer }
+import server/scenarios { TestClient, anonymous, checkpoint }
+import ../share/details { Details }
+import ../share/terms { they_send, we_send }
+import ./account { mailed_code, signed_in }
+import ./deals
+import ./decisions
+import ./fixtures {
+  agree, approve, counteroffer, day, deal_with, details_for, offer, opening_offer, record, seen,
+}
 import ./main { play }
 import ./people { invited }
+import ./reset
+import ./roles { Role }
+import ./rounds
 
 with scenarios, test_tabs
 
@@ -34,4 +45,116 @@ test "the figure that's being approved keeps its place, whatever the partner is 
 
     for room in rooms { expect (room - rooms[0]).abs() < 1.0 }
   })
+}
+
+// ## Any name, on every screen
+
+// What can turn the text around it, or end or outlast something that's meant to contain that.
+table Part         | char: Char {
+  override         | '\u{202e}'
+  left_override    | '\u{202d}'
+  embedding        | '\u{202b}'
+  left_embedding   | '\u{202a}'
+  end_of_embedding | '\u{202c}'
+  isolate          | '\u{2067}'
+  left_isolate     | '\u{2066}'
+  either_isolate   | '\u{2068}'
+  end_of_isolate   | '\u{2069}'
+  mark             | '\u{200f}'
+  arabic_mark      | '\u{61c}'
+  hebrew_letter    | '\u{5d0}'
+  arabic_letter    | '\u{627}'
+  arabic_digit     | '\u{661}'
+  next_line        | '\u{85}'
+  file_separator   | '\u{1c}'
+}
+
+// By Unicode's algorithm (UAX 9), nothing inside an isolate affects the order of what's outside it.
+// So all that could turn text has to be in one, and none of the app's own words may be.
+fn is_in_order(text: Str) -> Bool {
+  var depth = 0
+  for c in text.chars {
+    is_part = Part.all.any(part => part.char == c)
+    match c {
+      '\u{2066}'..='\u{2068}' => depth += 1
+      '\u{2069}' => depth = max(0, depth - 1)
+      '\u{85}' | '\u{1c}' => depth = 0  // These end a paragraph.
+      else => {
+        if depth == 0 and is_part { return false }
+        if depth > 0 and not is_part and c is not 'Q' | 'X' | 'Z' | ' ' { return false }
+      }
+    }
+  }
+
+  true
+}
+
+fn check_order(tab: BrowserTab) {
+  // The bar has a person's name, and an initial that's in a box of its own.
+  for text in tab.texts(css("main, dialog, .me .wide-only")) + [tab.title()] {
+    expect is_in_order(text)
+  }
+}
+
+fn joined_as(name: Str, mailbox: Str, role: Role) -> TestClient {
+  (admin, since) = (signed_in("admin"), checkpoint())
+  admin.send(Server.people.invite(name, "{mailbox}@example.com", role))
+  anonymous().send(Server.reset.set_password(mailed_code(mailbox, since), "a-password"))
+  signed_in(mailbox)
+}
+
+// Gives every person, partner, deal and destination such a name, and goes through the app.
+fn check_every_screen(parts: [Part]) {
+  name = "Q{parts.map(part => "{part.char}").join("")} Z"
+  other = "{name} X"
+  (ann, di) = (joined_as(name, "ann", :manager), joined_as(name, "di", :director))
+  details = Details { ..details_for(name), title: name }
+  id = ann.send(Server.deals.open(details))
+  first = offer(:us, [we_send(name, 100, 1), they_send(other, 100, 1)])
+  second = offer(:partner, [we_send(name, 100, 2)])
+  record(ann, id, first)
+  ann.send(Server.decisions.ask(seen(ann, id), ""))
+
+  tab = di.open_tab("/")
+  check_order(tab)
+  tab.visit("/deals/{id}")
+  tab.click("Approve")
+  check_order(tab)
+  di.send(Server.decisions.send_back(seen(di, id), "No"))
+  renamed = Details { ..details, partner: other, title: other, ends: day("2027-12-31") }
+  _ = ann.send(Server.rounds.correct(id, 1, Edit.of(first, second)))
+  _ = ann.send(Server.deals.set_details(id, Edit.of(details, renamed)))
+
+  editor = ann.open_tab("/deals/{id}/record")
+  for row in ["{name}\t{name}\t1\t1", "{name}\tIn\t{name}\t1", "{name}\tIn\t1\t{name}"] {
+    editor.click("Paste from a spreadsheet")
+    editor.paste("Rows", row)
+    editor.click("Use these rows")
+    expect editor.has_text(css("dialog"), "Row 1:")
+      and is_in_order(editor.texts(css("dialog .alert"))[0])
+    editor.click("Close")
+  }
+
+  for rows in ["{other}\tIn\t1\t1", "{name}\tIn\t1\t1\n{name}\tIn\t1\t1"] {
+    editor.click("Paste from a spreadsheet")
+    editor.paste("Rows", rows)
+    editor.click("Use these rows")
+    check_order(editor)
+  }
+
+  record(ann, id, first)
+  approve(di, id)
+  agree(ann, id)
+  tab.reload()
+  tab.click("Show all 9")
+  check_order(tab)
+  tab.click("See what changed")
+  check_order(tab)
+  check_order(ann.open_tab("/account"))
+  check_order(signed_in("admin").open_tab("/people"))
+}
+
+test "no name can reorder the app's own words, on any screen" (a: Part, b: Part, c: Part?) {
+  set_time_limit(120s)
+  play(() => check_every_screen([a, b] + (c.map(it => [it]) else [])))
 }
