@@ -31,6 +31,7 @@ Who may do what:
 - Closing a deal takes away its approval. It then takes only comments, until it's reopened.
 - A round that a later one has replaced never changes. No round is ever removed, or slipped in before the latest.
 - The terms that a correction replaces are kept as they were, and are never altered or lost. The changes shown for it add up exactly to its change in net value.
+- No name of a partner, a deal, a destination or a person reorders the app's own words and figures around it, in any dialog or in the history.
 - A deal's history says who did what, and is never rewritten.
 
 ## Other rules
@@ -49,5 +50,6 @@ Who may do what:
 - A deal whose period has ended can still be approved and agreed, after a warning.
 - Comments, and taking a deal over, leave an approval alone. An agreed deal still takes comments.
 - "Waiting for you" shows a director the rounds that await approval, and shows a deal's manager those that were approved or sent back. No mail is sent about them.
+- A name may be in any script. One that has a direction override is accepted, and the override turns only that name.
 - Enter in a field never saves a round.
 - A pasted sheet replaces all of a round's lines, and is refused whole if one row can't be read. Minutes such as 125,500 or 125.500 are read only if the sheet's rates have the other mark for their decimals. Columns after the fourth are left out.

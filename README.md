@@ -42,6 +42,7 @@ The proofs take the word of Stet's store and accounts, as for who is calling, an
 
 ## What's only tested
 - All that the page shows and sends: figures, verdicts in words, tables and their order, drawings, pasting and downloads. That includes passing the right two rounds, or a correction's two offers, to the proved sums, which the server also does for the book and the list of rounds.
+- That no name reorders the words around it. One message is Stet's own, and a direction override in a name still scrambles it: the one under a field that a colleague changed while you were editing it.
 - That the other allowed steps do work, and which stage a deal is shown at. src/negotiation.tests plays generated steps against a plain model.
 - That nothing can be read without an account, who may manage people, and that only an admin can learn someone's email address.
 - The limits on a round's date, lines and figures, which are checked on every call. So is the rule that only an admin sets someone else's name.

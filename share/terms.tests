@@ -36,7 +36,7 @@ test "a destination is the same whatever its capitals and spaces" {
   expect route(spelling, :outbound) != route("Côte d'Ivoire", :inbound)
 }
 
-fn chars_with(property: Str) -> List<Char> {
+pub fn chars_with(property: Str) -> List<Char> {
   bounds = unicode.property_ranges(property) else panic("Unicode has it")
   var found = List<Char>()
   for i in 0..bounds.size by 2 {

@@ -47,6 +47,21 @@ test "the figure that's being approved keeps its place, whatever the partner is 
   })
 }
 
+test "a partner's old and new names are each set apart in the history" {
+  play(() => {
+    (ann, _) = invited("ann")
+    (was, now) = (details_for("Savanna\u{202e} Telecom"), details_for("اتصالات"))
+    id = ann.send(Server.deals.open(was))
+    _ = ann.send(Server.deals.set_details(id, Edit.of(was, Details {
+      ..now,
+      ends: day("2027-12-31"),
+    })))
+
+    expect ann.open_tab("/deals/{id}").texts(css(".history p"))[0]
+      == "ann changed the partner from “\u{2068}{was.partner}\u{2069}” to “\u{2068}{now.partner}\u{2069}”, and the period from “Apr 1, 2027 to Jun 30, 2027” to “Apr 1, 2027 to Dec 31, 2027”."
+  })
+}
+
 // ## Any name, on every screen
 
 // What can turn the text around it, or end or outlast something that's meant to contain that.

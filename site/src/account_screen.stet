@@ -1,5 +1,6 @@
 // A user's own account.
 import ../../src/account
+import ./bidi { isolate }
 import ./layout { Field, Shell }
 
 view AccountScreen() at "/account" in Shell {
@@ -7,7 +8,7 @@ view AccountScreen() at "/account" in Shell {
   var is_changed = false
 
   <title>"Your account"</title>
-  <hgroup><h1>{@me.name}</h1><p>{@me.role.title}</p></hgroup>
+  <hgroup><h1>{isolate(@me.name)}</h1><p>{@me.role.title}</p></hgroup>
   <form
     class="card short-form"
     on.submit={

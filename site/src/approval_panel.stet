@@ -8,6 +8,7 @@ import ../../share/terms { Note }
 import ../../src/access { Action }
 import ../../src/decisions
 import ../../src/overview { Overview, ShownReview, ShownRound, Stage }
+import ./bidi { isolate }
 import ./figures { Sentence, StageBadge }
 import ./wording
 
@@ -106,16 +107,16 @@ view Standing(deal: Overview, round: ShownRound, is_latest: Bool) {
     <p>"Only the latest round can be approved or agreed."</p>
     <a href="/deals/{deal.version.deal_id}">"Go to round {deal.rounds.size}"</a>
   } else if deal.agreed is some(agreed) {
-    <p>"Marked as agreed by {agreed.name} " <RelativeTime at={agreed.at} is_past={true}/></p>
+    <p>"Marked as agreed by {isolate(agreed.name)} " <RelativeTime at={agreed.at} is_past={true}/></p>
   }
 }
 
 pub view ReviewLine(review: ShownReview) {
   <p>
     match review.step {
-      :asked => "{review.by.name} asked for approval "
-      :approved => "Approved by {review.by.name} "
-      :sent_back => "Sent back by {review.by.name} "
+      :asked => "{isolate(review.by.name)} asked for approval "
+      :approved => "Approved by {isolate(review.by.name)} "
+      :sent_back => "Sent back by {isolate(review.by.name)} "
     }
     <RelativeTime at={review.by.at} is_past={true}/>
   </p>
@@ -129,7 +130,7 @@ view Question(decision: Decision, deal: Overview, round: ShownRound) {
   <h2>{decision.button}</h2>
   <p>
     <strong>
-      <Sentence text="Round {round.number} with {deal.details.partner} is worth {@net} to us."/>
+      <Sentence text="Round {round.number} with {isolate(deal.details.partner)} is worth {@net} to us."/>
     </strong>
   </p>
   <p class="muted">{consequence(decision)}</p>

@@ -4,6 +4,7 @@ import extra/data_table { Query }
 import ../../src/account
 import ../../src/deals { ListedDeal }
 import ../../src/overview { Stage }
+import ./bidi { isolate }
 import ./deal_table { DealTable }
 import ./figures { StageBadge }
 import ./layout { Shell }
@@ -57,7 +58,7 @@ view Waiting(listed: List<ListedDeal>) {
       <li>
         <a class="card" href="/deals/{deal.id}">
           <span class="row">
-            <strong>{deal.details.partner}</strong> <StageBadge stage={deal.stage}/>
+            <strong>{isolate(deal.details.partner)}</strong> <StageBadge stage={deal.stage}/>
           </span>
           <span>
             "Round {latest.number} is worth {wording.money(latest.net, deal.details.currency)}"

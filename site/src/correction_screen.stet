@@ -8,6 +8,7 @@ import ../../share/terms
 import ../../share/terms { Offer }
 import ../../src/history { ShownCorrection }
 import ./approval_panel { ReviewLine }
+import ./bidi { isolate }
 import ./figures { Figure }
 import ./layout { Shell }
 import ./moves_table { MovesTable }
@@ -19,12 +20,12 @@ view CorrectionScreen(id: Text, entry: Text) at "/deals/{id}/corrections/{entry}
   live correction = await Server.history.correction(id, entry)
   live heading = "Correction of round {@correction.number}"
 
-  <title>"{@heading}: {@correction.partner}"</title>
+  <title>"{@heading}: {isolate(@correction.partner)}"</title>
   <header>
     <hgroup>
       <h1>{@heading}</h1>
       <p>
-        "{@correction.partner} · {@correction.title} · Corrected by {@correction.by.name} "
+        "{isolate(@correction.partner)} · {isolate(@correction.title)} · Corrected by {isolate(@correction.by.name)} "
         <RelativeTime at={@correction.by.at} is_past={true}/>
       </p>
     </hgroup>
@@ -112,7 +113,7 @@ view ReplacedRound(correction: ShownCorrection) {
     <header>
       <hgroup>
         <h2>"Round {correction.number} as it stood before: {wording.whose_offer(@offer.made_by)}"</h2>
-        <p>"Made on {locale.date(@offer.made_on)}, and recorded by {correction.recorded_by}"</p>
+        <p>"Made on {locale.date(@offer.made_on)}, and recorded by {isolate(correction.recorded_by)}"</p>
       </hgroup>
       <span class="badge warning">"Replaced by a correction"</span>
     </header>

@@ -3,6 +3,7 @@ import ../../src/account
 import ../../src/history
 import ../../src/overview
 import ./approval_panel { ApprovalPanel }
+import ./bidi { isolate }
 import ./deal_actions { DealActions }
 import ./figures { Effect }
 import ./history_panel { HistoryPanel }
@@ -17,11 +18,11 @@ view DealScreen(id: Text, round: Int? = none, since: Int? = none) at "/deals/{id
   live me = await Server.account.me()
   live details = @deal.details
 
-  <title>"{@details.partner}: {@details.title}"</title>
+  <title>"{isolate(@details.partner)}: {isolate(@details.title)}"</title>
   <header>
     <hgroup>
-      <h1>{@details.partner}</h1>
-      <p>"{@details.title} · {wording.period(@details)} · Looked after by {@deal.manager}"</p>
+      <h1>{isolate(@details.partner)}</h1>
+      <p>"{isolate(@details.title)} · {wording.period(@details)} · Looked after by {isolate(@deal.manager)}"</p>
     </hgroup>
     if @me.allowed.has(:negotiate) and @deal.stage is not :agreed { <DealActions deal={@deal}/> }
   </header>

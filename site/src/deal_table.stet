@@ -6,6 +6,7 @@ import ../../share/details { Currency }
 import ../../share/terms { Money }
 import ../../src/deals { ListedDeal }
 import ../../src/overview { Stage, Summary }
+import ./bidi { isolate }
 import ./figures { Effect, StageBadge }
 import ./wording
 
@@ -40,7 +41,7 @@ fn BookRow.new(deal: ListedDeal) -> BookRow {
     shift: deal.latest?.ground.map(ground => ground.shift()),
     net: deal.latest?.net,
     currency: deal.details.currency,
-    manager: deal.manager,
+    manager: isolate(deal.manager),
     updated: deal.updated,
   }
 }
@@ -79,8 +80,8 @@ pub view DealTable(listed: List<ListedDeal>, query: Query, on.query: Query) {
 view Cell(row: BookRow, field: Str) {
   match field {
     "partner" => {
-      <a class="row-link" href="/deals/{row.id}">{row.partner}</a>
-      <small class="under">{row.title}</small>
+      <a class="row-link" href="/deals/{row.id}">{isolate(row.partner)}</a>
+      <small class="under">{isolate(row.title)}</small>
     }
     "stage" => <StageBadge stage={row.stage}/>
     "verdict" => {

@@ -6,6 +6,7 @@ import router
 import widgets/dialog
 import widgets/toasts
 import ../../src/account
+import ./bidi { isolate }
 import ./sign_in { SignInAgain }
 
 // Goes around every screen.
@@ -49,7 +50,7 @@ pub view Shell(children: view()) in Layout {
       <div class="row">
         <a class="me" href="/account" aria-label="Your account">
           <Avatar name={@me.name}/>
-          <span class="wide-only">{@me.name} <small class="muted">{@me.role.title}</small></span>
+          <span class="wide-only">{isolate(@me.name)} <small class="muted">{@me.role.title}</small></span>
         </a>
         <button class="ghost small" on.click={Server.sign_out("/")}>"Sign out"</button>
       </div>

@@ -5,6 +5,7 @@ import ../../share/changes { Move }
 import ../../share/details { Currency }
 import ../../share/terms
 import ../../share/terms { Money }
+import ./bidi { isolate }
 import ./figures { Effect }
 import ./scale { Scale }
 import ./wording
@@ -62,7 +63,7 @@ pub view MovesTable(moves: List<Move>, currency: Currency) {
       view cell(row, field) {
         match field {
           "destination" => {
-            {row.destination}
+            {isolate(row.destination)}
             <small class="under">{row.direction}</small>
           }
           "bar" => <Bar from={row.from} effect={row.effect} scale={@scale}/>

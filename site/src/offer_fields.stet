@@ -6,6 +6,7 @@ import widgets/combobox { Combobox }
 import ../../share/details { Currency }
 import ../../share/terms { Destination, Direction, Line, Minutes, Money, Offer, Side }
 import ../../src/deals
+import ./bidi { isolate }
 import ./figures { Effect }
 import ./layout { Field }
 import ./paste_dialog { PasteDialog }
@@ -203,6 +204,6 @@ view DestinationField(edit destination: Draft<Destination>, known: List<Text>, .
     on.pick={editing.enter(edit @destination, value)}
     ...
   >
-    view row(name) { "{name}" }
+    view row(name) { {isolate(name)} }
   </Combobox>
 }

@@ -3,6 +3,7 @@
 import extra/data_table/clipboard_text
 import ../../share/terms
 import ../../share/terms { Destination, Direction, Line, Minutes, Rate }
+import ./bidi { isolate }
 
 pub data Unreadable { message: Text }
 
@@ -56,7 +57,7 @@ fn read_line(cells: [Text], id: Int, thousands: u8?) -> Line {
     else fail Unreadable { message: "it needs a destination, a direction, minutes and a rate." }
   if read_minutes(minutes) is not none and may_have_decimals(minutes, thousands) {
     fail Unreadable {
-      message: "“{minutes}” could have decimals. Round the minutes, and leave thousands unmarked.",
+      message: "“{isolate(minutes)}” could have decimals. Round the minutes, and leave thousands unmarked.",
     }
   }
 
@@ -65,11 +66,11 @@ fn read_line(cells: [Text], id: Int, thousands: u8?) -> Line {
     destination: Destination.of(destination)
       else fail Unreadable { message: "it needs a destination of up to 80 characters." },
     direction: read_direction(direction.lower_ascii())
-      else fail Unreadable { message: "“{direction}” isn't a direction. Write In or Out." },
+      else fail Unreadable { message: "“{isolate(direction)}” isn't a direction. Write In or Out." },
     minutes: read_minutes(minutes)
-      else fail Unreadable { message: "“{minutes}” isn't from 1 to 10 billion whole minutes." },
+      else fail Unreadable { message: "“{isolate(minutes)}” isn't from 1 to 10 billion whole minutes." },
     rate: read_rate(rate) else fail Unreadable {
-      message: "“{rate}” isn't a rate from 0 to 100, with up to 6 decimals.",
+      message: "“{isolate(rate)}” isn't a rate from 0 to 100, with up to 6 decimals.",
     },
   }
 }

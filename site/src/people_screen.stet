@@ -5,6 +5,7 @@ import widgets/menus { Menu, MenuItem }
 import widgets/toasts
 import ../../src/people { Person }
 import ../../src/roles { Role }
+import ./bidi { isolate }
 import ./layout { Field, Shell }
 
 view PeopleScreen() at "/people" in Shell {
@@ -48,7 +49,7 @@ view InvitationForm() {
 view PersonRow(person: Person) {
   <li tabindex="-1">
     <Avatar name={person.name}/>
-    <div>{person.name} <small>{person.email}</small></div>
+    <div>{isolate(person.name)} <small>{person.email}</small></div>
     if person.is_invited { <span class="badge warning">"Invited"</span> }
     if person.is_disabled { <span class="badge danger">"Disabled"</span> }
     <span class="badge">{person.role.title}</span>

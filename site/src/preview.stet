@@ -4,6 +4,7 @@ import ../../share/changes
 import ../../share/details { Currency }
 import ../../share/terms
 import ../../share/terms { Line, Offer, Side }
+import ./bidi { isolate }
 import ./figures { Effect, VerdictBanner }
 import ./wording { money }
 
@@ -16,7 +17,7 @@ pub view Preview(offer: Draft<Offer>, before: List<Line>?, currency: Currency) {
   if @lines.size < offer.lines.size or @lines.is_empty() {
     <p class="muted">"The round is valued once every line is filled in."</p>
   } else if terms.first_repeat(@lines) is some(line) {
-    <p class="alert warning">"{line.destination} is listed twice in the same direction."</p>
+    <p class="alert warning">"{isolate(line.destination)} is listed twice in the same direction."</p>
   } else {
     <dl class="tally">
       <dt>"They pay us"</dt>
@@ -40,7 +41,7 @@ view Outcome(before: List<Line>, after: List<Line>, made_by: Side, currency: Cur
   if not @dropped.is_empty() {
     <dl class="tally dropped">
       for i, move in @dropped key i {
-        <dt>"{move.change.line().destination} is dropped"</dt>
+        <dt>"{isolate(move.change.line().destination)} is dropped"</dt>
         <dd><Effect amount={move.effect} currency={currency}/></dd>
       }
     </dl>

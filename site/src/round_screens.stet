@@ -7,6 +7,7 @@ import router
 import ../../share/terms { Offer }
 import ../../src/overview { Overview, ShownRound }
 import ../../src/rounds
+import ./bidi { isolate }
 import ./layout { Shell }
 import ./change_notice { ChangeNotice }
 import ./offer_fields { OfferFields, format_figures }
@@ -108,11 +109,11 @@ view CorrectionForm(deal: Overview, round: ShownRound) {
 }
 
 view Heading(deal: Overview, title: Str) {
-  <title>"{title}: {deal.details.partner}"</title>
+  <title>"{title}: {isolate(deal.details.partner)}"</title>
   <hgroup>
     <h1>{title}</h1>
     <p>
-      "{deal.details.partner} · {deal.details.title} · Rates in {deal.details.currency.code} a minute"
+      "{isolate(deal.details.partner)} · {isolate(deal.details.title)} · Rates in {deal.details.currency.code} a minute"
     </p>
   </hgroup>
 }

@@ -7,6 +7,7 @@ import ../../share/details { Currency }
 import ../../share/terms
 import ../../share/terms { Line }
 import ../../src/overview { Baseline, Overview, ShownRound }
+import ./bidi { isolate }
 import ./figures { Effect, Figure, VerdictBanner }
 import ./moves_table { MovesTable }
 import ./sheet
@@ -21,7 +22,7 @@ pub view RoundView(deal: Overview, round: ShownRound) {
     <header>
       <hgroup>
         <h2>"Round {round.number}: {wording.whose_offer(@offer.made_by)}"</h2>
-        <p>"Made on {locale.date(@offer.made_on)}, and recorded by {round.recorded_by}"</p>
+        <p>"Made on {locale.date(@offer.made_on)}, and recorded by {isolate(round.recorded_by)}"</p>
       </hgroup>
       <div class="row tools">
         if round.number > 2 and round.baseline is some(baseline) {

@@ -4,6 +4,7 @@ import extra/data_table { Query }
 import ../../share/details { Currency }
 import ../../share/terms
 import ../../share/terms { Direction, Line, Money, Rate }
+import ./bidi { isolate }
 import ./wording { money }
 
 data TermRow { id: Int, destination: Text, minutes: Int, rate: Rate, charge: Money }
@@ -43,7 +44,7 @@ view OneWay(lines: List<Line>, direction: Direction, currency: Currency) {
           "minutes" => "{row.minutes.with_commas()}"
           "rate" => "{wording.rate(row.rate)}"
           "charge" => "{money(row.charge, currency)}"
-          else => "{row.destination}"
+          else => "{isolate(row.destination)}"
         }
       }
     </data_table.Table>
