@@ -107,6 +107,7 @@ pub fn between(before: [Line], after: [Line]) -> List<Change> {
     invariant changes.sum(change => change.effect()) - unmatched.sum(earlier => earlier.1.value())
       == after[..done].sum(it => it.value()) - terms.net_value(before)
     invariant every change in changes { change.keeps_direction() }
+    invariant every it in unmatched { it.0.1 == it.1.direction }
     invariant changes.size == done and follow(changes, after[..done])
     invariant not are_rounds or changes.all(change => change.happened(before, after))
 
