@@ -8,7 +8,7 @@ pub fn key(name: Str) -> Text {
   var found = ""
   var base = ' '  // What an accent would sit on.
   for c in unicode.fold_full(unicode.nfd(visible)).chars {
-    if is_accent(c) and unicode.script(base) is :latin { continue }
+    if is_accent(c) and is_in(latin_letters, base) { continue }
     is_lone_accent = base == ' ' and c is '\u{300}' | '\u{301}'
     if is_gap(c) or is_lone_accent {
       base = ' '
@@ -41,28 +41,34 @@ table without_stroke(c: Char) -> Char {
 }
 
 fn is_gap(c: Char) -> Bool {
-  if c is 'a'..='z' { return false }  // This is only for speed.
+  if c is 'a'..='z' | '0'..='9' { return false }  // This is only for speed.
   c.is_space()
     or c is '.' | ',' | ':' | ';' | '/' | '_' | '(' | ')' | '[' | ']'
-    or is_apostrophe(c)
-    or is_quotation_mark(c)
-    or is_dash(c)
+    or is_in(quotation_marks, c)
+    or is_in(dashes, c)
+    or is_lookalike(c)
 }
 
-// These include the accents, primes and letters that are typed for one.
-fn is_apostrophe(c: Char) -> Bool {
-  c is '\'' | '`' | '\u{b4}' | '\u{2b9}'..='\u{2bf}' | '\u{2ca}' | '\u{2cb}' | '\u{2ee}' | '\u{55a}'
-    | '\u{7f4}' | '\u{7f5}' | '\u{2032}' | '\u{2033}' | '\u{2035}' | '\u{2036}' | '\u{a78c}'
-    | '\u{ff07}' | '\u{ff40}'
+// The apostrophes, quotation marks and hyphens that Unicode's lists leave out, with the accents and
+// primes that are typed for them.
+fn is_lookalike(c: Char) -> Bool {
+  c is '`' | '\u{b4}' | '\u{2b9}'..='\u{2bf}' | '\u{2ca}' | '\u{2cb}' | '\u{2ee}' | '\u{55a}'
+    | '\u{7f4}' | '\u{7f5}' | '\u{2027}' | '\u{2032}' | '\u{2033}' | '\u{2035}' | '\u{2036}'
+    | '\u{2043}' | '\u{275b}'..='\u{2760}' | '\u{276e}' | '\u{276f}' | '\u{a78c}' | '\u{ff40}'
+    | '\u{1f676}'..='\u{1f678}'
 }
 
-fn is_quotation_mark(c: Char) -> Bool {
-  c is '"' | '«' | '»' | '\u{2018}'..='\u{201f}' | '\u{2039}' | '\u{203a}' | '\u{275b}'..='\u{2760}'
-    | '\u{276e}' | '\u{276f}' | '\u{2e42}' | '\u{300c}'..='\u{300f}' | '\u{301d}'..='\u{301f}'
-    | '\u{fe41}'..='\u{fe44}' | '\u{ff02}' | '\u{ff62}' | '\u{ff63}' | '\u{1f676}'..='\u{1f678}'
+// These are worked out as the app is built, so that the page needn't download Unicode's tables.
+const latin_letters = ranges_of("Latin")
+const quotation_marks = ranges_of("Quotation_Mark")
+const dashes = ranges_of("Dash")
+
+fn ranges_of(property: Str) -> List<Int> {
+  unicode.property_ranges(property) else panic("Unicode has it")
 }
 
-fn is_dash(c: Char) -> Bool {
-  unicode.category(c) is :dash_punctuation
-    or c is '\u{2027}' | '\u{2043}' | '\u{2053}' | '\u{207b}' | '\u{208b}' | '\u{2212}'
+// `bounds` has the first and the last code point of each range, in order.
+fn is_in(bounds: [Int], c: Char) -> Bool {
+  at = bounds.partition_point(bound => bound < Int(c))
+  at % 2 == 1 or bounds.get(at) == Int(c)
 }
