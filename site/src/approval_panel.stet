@@ -107,7 +107,9 @@ view Standing(deal: Overview, round: ShownRound, is_latest: Bool) {
     <p>"Only the latest round can be approved or agreed."</p>
     <a href="/deals/{deal.version.deal_id}">"Go to round {deal.rounds.size}"</a>
   } else if deal.agreed is some(agreed) {
-    <p>"Marked as agreed by {isolate(agreed.name)} " <RelativeTime at={agreed.at} is_past={true}/></p>
+    <p>
+      "Marked as agreed by {isolate(agreed.name)} " <RelativeTime at={agreed.at} is_past={true}/>
+    </p>
   }
 }
 

@@ -77,7 +77,10 @@ fn other_changes(was: Offer, now: Offer) -> List<OtherChange> {
     rows.push(OtherChange { what: "Made on", was: from, now: to })
   }
 
-  if was.note != now.note { rows.push(OtherChange { what: "Note", was: was.note, now: now.note }) }
+  if was.note != now.note {
+    rows.push(OtherChange { what: "Note", was: was.note, now: now.note })
+  }
+
   rows
 }
 
@@ -103,7 +106,11 @@ view OtherChanges(rows: List<OtherChange>) {
 }
 
 view AsWritten(text: Str) {
-  if text.is_blank() { <em class="muted">"Blank"</em> } else { <span class="as-written">{text}</span> }
+  if text.is_blank() {
+    <em class="muted">"Blank"</em>
+  } else {
+    <span class="as-written">{text}</span>
+  }
 }
 
 view ReplacedRound(correction: ShownCorrection) {
@@ -112,8 +119,12 @@ view ReplacedRound(correction: ShownCorrection) {
   <article class="round replaced card">
     <header>
       <hgroup>
-        <h2>"Round {correction.number} as it stood before: {wording.whose_offer(@offer.made_by)}"</h2>
-        <p>"Made on {locale.date(@offer.made_on)}, and recorded by {isolate(correction.recorded_by)}"</p>
+        <h2>
+          "Round {correction.number} as it stood before: {wording.whose_offer(@offer.made_by)}"
+        </h2>
+        <p>
+          "Made on {locale.date(@offer.made_on)}, and recorded by {isolate(correction.recorded_by)}"
+        </p>
       </hgroup>
       <span class="badge warning">"Replaced by a correction"</span>
     </header>

@@ -22,7 +22,9 @@ view DealScreen(id: Text, round: Int? = none, since: Int? = none) at "/deals/{id
   <header>
     <hgroup>
       <h1>{isolate(@details.partner)}</h1>
-      <p>"{isolate(@details.title)} · {wording.period(@details)} · Looked after by {isolate(@deal.manager)}"</p>
+      <p>
+        "{isolate(@details.title)} · {wording.period(@details)} · Looked after by {isolate(@deal.manager)}"
+      </p>
     </hgroup>
     if @me.allowed.has(:negotiate) and @deal.stage is not :agreed { <DealActions deal={@deal}/> }
   </header>

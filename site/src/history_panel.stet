@@ -33,7 +33,9 @@ pub view HistoryPanel(id: Text, entries: List<ShownEntry>, may_comment: Bool) {
     <ol class="history">
       for i, entry in entries if @shows_all or i < first_entries {
         <li>
-          <p><strong>{isolate(entry.by.name)}</strong> " " <Sentence text={describe(entry.event)}/></p>
+          <p>
+            <strong>{isolate(entry.by.name)}</strong> " " <Sentence text={describe(entry.event)}/>
+          </p>
           if note_of(entry.event) is some(note) and not note.is_blank() {
             <blockquote class="note">{note}</blockquote>
           }
@@ -90,5 +92,7 @@ fn differences(was: Details, now: Details) -> List<Text> {
     ("the currency", was.currency.code, now.currency.code),
     ("the period", wording.period(was), wording.period(now)),
   ]
-  parts.filter(part => part.1 != part.2).map(((name, from, to)) => "{name} from “{isolate(from)}” to “{isolate(to)}”")
+  parts
+    .filter(part => part.1 != part.2)
+    .map(((name, from, to)) => "{name} from “{isolate(from)}” to “{isolate(to)}”")
 }

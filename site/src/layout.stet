@@ -50,7 +50,9 @@ pub view Shell(children: view()) in Layout {
       <div class="row">
         <a class="me" href="/account" aria-label="Your account">
           <Avatar name={@me.name}/>
-          <span class="wide-only">{isolate(@me.name)} <small class="muted">{@me.role.title}</small></span>
+          <span class="wide-only">
+            {isolate(@me.name)} <small class="muted">{@me.role.title}</small>
+          </span>
         </a>
         <button class="ghost small" on.click={Server.sign_out("/")}>"Sign out"</button>
       </div>

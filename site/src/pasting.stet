@@ -65,10 +65,12 @@ fn read_line(cells: [Text], id: Int, thousands: u8?) -> Line {
     id,
     destination: Destination.of(destination)
       else fail Unreadable { message: "it needs a destination of up to 80 characters." },
-    direction: read_direction(direction.lower_ascii())
-      else fail Unreadable { message: "“{isolate(direction)}” isn't a direction. Write In or Out." },
-    minutes: read_minutes(minutes)
-      else fail Unreadable { message: "“{isolate(minutes)}” isn't from 1 to 10 billion whole minutes." },
+    direction: read_direction(direction.lower_ascii()) else fail Unreadable {
+      message: "“{isolate(direction)}” isn't a direction. Write In or Out.",
+    },
+    minutes: read_minutes(minutes) else fail Unreadable {
+      message: "“{isolate(minutes)}” isn't from 1 to 10 billion whole minutes.",
+    },
     rate: read_rate(rate) else fail Unreadable {
       message: "“{isolate(rate)}” isn't a rate from 0 to 100, with up to 6 decimals.",
     },

@@ -17,7 +17,9 @@ pub view Preview(offer: Draft<Offer>, before: List<Line>?, currency: Currency) {
   if @lines.size < offer.lines.size or @lines.is_empty() {
     <p class="muted">"The round is valued once every line is filled in."</p>
   } else if terms.first_repeat(@lines) is some(line) {
-    <p class="alert warning">"{isolate(line.destination)} is listed twice in the same direction."</p>
+    <p class="alert warning">
+      "{isolate(line.destination)} is listed twice in the same direction."
+    </p>
   } else {
     <dl class="tally">
       <dt>"They pay us"</dt>
