@@ -6,6 +6,7 @@ import unicode
 pub fn key(name: Str) -> Text {
   visible = unicode.split_where(name, unicode.is_default_ignorable).join("")
   var found = ""
+  found.reserve(visible.size)
   var base = ' '  // What an accent would sit on.
   for c in unicode.fold_full(unicode.nfd(visible)).chars {
     if is_accent(c) and is_in(latin_letters, base) { continue }
