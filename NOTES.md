@@ -1,7 +1,7 @@
 # Notes
 
 ## Open questions
-None.
+- **Is the stroke in "Łódź" or "Tromsø" an accent?** Unicode doesn't treat it as one, but a sheet with no accents has "Lodz" and "Tromso", so đ, ħ, ł, ø and ŧ match their plain letters here, and ı matches i. Letters such as æ, ð and þ still count.
 
 ## Rules that always hold
 Who may do what:
@@ -37,7 +37,7 @@ Who may do what:
 ## Other rules
 - Every amount is from our side. One above zero is ground that the partner gave.
 - Each line's amount is rounded to the cent, with a half going up, and totals are sums of those.
-- Lines are matched by destination and direction, ignoring capitals, spacing of any kind, marks that can't be seen, and accents on Latin letters. The strokes of đ, ħ, ł, ø and ŧ count as accents, and ı is i. An apostrophe, a quotation mark, a hyphen or a dash of any kind counts as a space, as do a lone grave or acute, a prime, and each of `. , : ; / _ ( ) [ ]`. Everything else still counts. Names are saved and shown as they were entered.
+- Lines are matched by destination and direction, ignoring capitals, spacing of any kind, marks that can't be seen, and accents on Latin letters. An apostrophe, a quotation mark, a hyphen or a dash of any kind counts as a space, as do a lone grave or acute, a prime, and each of `. , : ; / _ ( ) [ ]`. Everything else still counts. Names are saved and shown as they were entered.
 - If an earlier release saved a round with two spellings that now match, it keeps both lines, which are paired in their order, and a correction or the next round has to merge them.
 - A change of rate is valued on the minutes as they were, and a change of minutes at the new rate. The two count separately in what each side gave.
 - A concession is "canceled" if the same offer takes back as much or more, and "partly canceled" if it takes back less.

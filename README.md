@@ -38,7 +38,7 @@ About today's queries and mutations:
 - Recording, asking, approving, sending back, agreeing, closing and reopening succeed only if the round and the revision that the screen sent are the deal's current ones.
 - An approval or an agreement that the rules allow is never refused, and changes no other deal. A recorded or corrected round is saved as it was sent, and a correction that changes nothing for a reader leaves the deal alone.
 
-The proofs take the word of Stet's store and accounts, as for who is calling, and say nothing of a call that panics. They cover this build's changes, so an older round may have two spellings of one destination. Its changes are then still proved to add up, but not to be paired rightly. Of the rows that were saved before, a new release checks only that each deal's rounds run from 1 to its latest, and won't start if they don't.
+The proofs take the word of Stet's store and accounts, as for who is calling, and say nothing of a call that panics. They cover this build's changes, so an older correction has no terms kept, and an older round may have two spellings of one destination. That round's changes are still proved to add up, but not to be paired rightly. Of the rows that were saved before, a new release checks only that each deal's rounds run from 1 to its latest, and won't start if they don't.
 
 ## What's only tested
 - All that the page shows and sends: figures, verdicts in words, tables and their order, drawings, pasting and downloads. That includes passing the right two rounds, or a correction's two offers, to the proved sums, which the server also does for the book and the list of rounds.
@@ -46,7 +46,7 @@ The proofs take the word of Stet's store and accounts, as for who is calling, an
 - That the other allowed steps do work, and which stage a deal is shown at. src/negotiation.tests plays generated steps against a plain model.
 - That nothing can be read without an account, who may manage people, and that only an admin can learn someone's email address.
 - The limits on a round's date, lines and figures, which are checked on every call. So is the rule that only an admin sets someone else's name.
-- Old screens in the page, people acting at once, lost replies, crashes and restarts. test/largest.py puts the largest rounds through the built server.
+- Old screens in the page, people acting at once, lost replies, crashes and restarts. test/largest.py puts the largest rounds, and a hundred corrections, through the built server.
 
 ## Finding your way
 - share/ has the sums, which the server and the page both use. Start with terms.stet and changes.stet. spelling.stet says which names are one destination.
