@@ -185,6 +185,10 @@ test "two people who correct different lines at once keep both corrections" {
     expect look_at(ann, id).rounds[1].net == 9_000
     anns.click("Save the correction")
     expect look_at(ann, id).rounds[1].net == 14_000
+
+    // Each one's entry has their own change, and none of the other's.
+    expect effects(open_correction(ann, id, 0)) == ["+$10,000.00", "+$10,000.00"]
+    expect effects(open_correction(ann, id, 1)) == ["+$5,000.00", "+$5,000.00"]
   })
 }
 
