@@ -1,0 +1,80 @@
+// What a round is worth to us once our costs are counted.
+import ./changes
+import ./changes { Move }
+import ./costs { Costs }
+import ./terms { cents_for, Line, Money, Rate, Side }
+
+// A line's margin in cents, if it has a cost. This is for claims, and calls none of the code that
+// they judge.
+spec fn margin_cents(line: Line, costs: Costs) -> Int {
+  cost = costs.rate(line.route()) else return 0
+  amount = cents_for(:inbound, line.minutes, line.rate)
+  cost_amount = cents_for(:inbound, line.minutes, cost)
+  if line.direction is :inbound { amount - cost_amount } else { cost_amount - amount }
+}
+
+spec fn have_costs(lines: [Line], costs: Costs) -> Bool {
+  every line in lines { costs.rate(line.route()) is not none }
+}
+
+// How much more the line is worth to us than the same traffic would be at cost.
+pub fn of_line(line: Line, costs: Costs) -> Money? {
+  claim (result is not none) == (costs.rate(line.route()) is not none)
+  claim if result is some(margin) { margin.units == margin_cents(line, costs) }
+
+  // Selling below cost, or buying above it, is never shown as a gain.
+  claim if result is some(margin) and margin > 0 and costs.rate(line.route()) is some(cost) {
+    if line.direction is :inbound { line.rate > cost } else { line.rate < cost }
+  }
+
+  line.value() - Line { ..line, rate: try costs.rate(line.route()) }.value()
+}
+
+pub fn of_round(lines: [Line], costs: Costs) -> Money? {
+  claim (result is not none) == have_costs(lines, costs)
+  claim if result is some(margin) { margin.units == lines.sum(line => margin_cents(line, costs)) }
+
+  var total: Money = 0
+  for line in lines { total += try of_line(line, costs) }
+  total
+}
+
+// The lines that keep a round from having a margin.
+pub fn without_cost(lines: [Line], costs: Costs) -> List<Line> {
+  claim result.is_empty() == have_costs(lines, costs)
+
+  lines.filter(line => costs.rate(line.route()) is none)
+}
+
+// The same move, valued by margin. A change of rate leaves the cost amount as it was.
+pub fn revalue(move: Move, costs: Costs) -> Move? {
+  effect = match move.change {
+    :added(line) => try of_line(line, costs)
+    :dropped(line) => -(try of_line(line, costs))
+    :kept(_, _) if move.cause is :rate => move.effect
+    :kept(was, now) =>
+      (try of_line(now, costs)) - (try of_line(Line { ..was, rate: now.rate }, costs))
+  }
+
+  Move { ..move, effect }
+}
+
+// All that changed between two rounds. The two lists have the same moves, in the same order.
+pub data Comparison { by_net: List<Move>, by_margin: List<Move>? }
+
+// Both rounds are valued at the same costs, so a change of cost is never a move.
+pub fn compare(before: [Line], after: [Line], made_by: Side, costs: Costs) -> Comparison {
+  claim result.by_net == changes.moves(before, after, made_by)
+  claim (result.by_margin is not none) == (have_costs(before, costs) and have_costs(after, costs))
+  claim if result.by_margin is some(made) {
+    made.sum(move => move.effect.units)
+      == after.sum(line => margin_cents(line, costs))
+        - before.sum(line => margin_cents(line, costs))
+  }
+
+  by_net = changes.moves(before, after, made_by)
+  have_margins = of_round(before, costs) is not none and of_round(after, costs) is not none
+  if not have_margins { return Comparison { by_net, by_margin: none } }
+  by_margin = by_net.map(move => revalue(move, costs) else panic("every line has a cost"))
+  Comparison { by_net, by_margin }
+}
