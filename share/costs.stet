@@ -26,3 +26,68 @@ pub fn Costs.new(listed: [Cost]) -> Costs {
 }
 
 pub fn Costs.rate(self, route: Route) -> Rate? { @by_route.get(route)?.rate }
+
+// The costs as they're saved.
+pub fn Costs.list(self) -> List<Cost> {
+  claim result.all_distinct(cost => cost.route())
+  claim every route: Route { Costs(result).rate(route) == @rate(route) }
+
+  @by_route.values()
+}
+
+// A cost that's set, changed or removed. A rate is none where there's no cost.
+pub data CostChange { destination: Destination, direction: Direction, was: Rate?, now: Rate? }
+
+pub fn CostChange.route(self) -> Route { terms.route(@destination, @direction) }
+
+// Whether the change would undo one that its maker hasn't seen.
+pub fn CostChange.clashes_with(self, saved: Costs) -> Bool {
+  present = saved.rate(@route())
+  present != @was and present != @now
+}
+
+// A cost that stays as it was keeps its spelling too.
+pub fn Costs.apply(edit self, change: CostChange) {
+  claim every route: Route {
+    @rate(route) == if route == change.route() { change.now } else { (old self).rate(route) }
+  }
+
+  CostChange { destination, direction, now, .. } = change
+  route = change.route()
+  match now {
+    some(rate) if @rate(route) != rate => @by_route[route] = Cost { destination, direction, rate }
+    some(_) => {}
+    none => _ = @by_route.swap_remove(route)
+  }
+}
+
+// Each cost that differs, with its old and new rates.
+pub fn differences(before: Costs, after: Costs) -> List<CostChange> {
+  claim every change in result {
+    change.was == before.rate(change.route())
+      and change.now == after.rate(change.route())
+      and change.was != change.now
+  }
+
+  claim every route: Route {
+    before.rate(route) == after.rate(route) or any change in result { change.route() == route }
+  }
+
+  var found = List<CostChange>()
+  for route, cost in after.by_route {
+    Cost { destination, direction, rate } = cost
+    was = before.rate(route)
+    if was != rate {
+      found.push(CostChange { destination, direction, was, now: rate })
+    }
+  }
+
+  for route, cost in before.by_route {
+    Cost { destination, direction, rate } = cost
+    if after.rate(route) is none {
+      found.push(CostChange { destination, direction, was: rate, now: none })
+    }
+  }
+
+  found
+}

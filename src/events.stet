@@ -1,10 +1,12 @@
 // What a deal's history records. Each event keeps its own figures, since a round may be corrected.
+import ../share/costs { CostChange, Costs }
+import ../share/margins
 import ../share/details { Currency, Details }
 import ../share/terms { Money, Note, Offer }
 import ./negotiation { Deal, Round, Stamp, Step }
 
-// A round, and its net value at the time.
-pub data Valued { number: Int, net: Money, currency: Currency }
+// A round, with its net value and any margin at the time.
+pub data Valued { number: Int, net: Money, currency: Currency, margin: Money? = none }
 
 pub type Event =
   | opened
@@ -18,12 +20,28 @@ pub type Event =
   | took_over
   | commented(Note)
 
+  // These value the latest round, whose number is 0 if there was none.
+  | costs_changed(was: Valued, now: Valued, lost_approval: Bool)
+
 pub data Entry { stamp: Stamp, event: Event }
 
 // The round as it stood just before a correction, and the offer that was put in its place.
 pub data Correction { replaced: Round, offer: Offer }
 
+// Each old and new cost of one change.
+pub data ChangedCosts { changes: List<CostChange> }
+
 pub fn latest_value(deal: Deal) -> Valued {
   net = deal.latest.map(round => terms.net_value(round.offer.lines)) else 0
-  Valued { number: deal.round_count(), net, currency: deal.details.currency }
+  Valued {
+    number: deal.round_count(),
+    net,
+    currency: deal.details.currency,
+    margin: latest_margin(deal),
+  }
+}
+
+fn latest_margin(deal: Deal) -> Money? {
+  round = try deal.latest
+  margins.of_round(round.offer.lines, Costs(deal.costs))
 }

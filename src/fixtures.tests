@@ -2,7 +2,10 @@
 import calls { Seen }
 import time
 import server/scenarios { TestClient }
-import ../share/details { Details }
+import ../share/costs { Cost, CostChange }
+import ../share/details { Currency, Details }
+import ../share/margins { usual_costs, with_ghana, without_ghana }
+import ./costing
 import ../share/terms { Line, Offer, Side, they_send, we_send }
 import ./overview { Overview }
 import ./rounds
@@ -81,5 +84,25 @@ pub fn agree(manager: TestClient, id: Str) {
 pub fn deal_with(manager: TestClient, offers: [Offer], partner: Str = "Savanna Telecom") -> Text {
   id = manager.send(Server.deals.open(details_for(partner)))
   for next in offers { record(manager, id, next) }
+  id
+}
+
+pub fn save_costs(manager: TestClient, id: Str, changes: [CostChange]) {
+  manager.send(Server.costing.save(id, Seen.of(Currency.usd), changes))
+}
+
+pub fn add_costs(manager: TestClient, id: Str, costs: [Cost]) {
+  save_costs(manager, id, costs.map(it => CostChange {
+    destination: it.destination,
+    direction: it.direction,
+    was: none,
+    now: it.rate,
+  }))
+}
+
+// The partner has cut Kenya's rate and dropped Ghana. share/margins.tests has the sums.
+pub fn costed_deal(manager: TestClient) -> Text {
+  id = deal_with(manager, [offer(:us, with_ghana()), offer(:partner, without_ghana())])
+  add_costs(manager, id, usual_costs())
   id
 }

@@ -20,7 +20,7 @@ import ./state { database, State }
 
 // `State.rules` can't see a request, so these hold every mutation to checking the screen's version.
 // A step can't be left out of the history, so the first covers it however the deal was changed.
-claim before State.log(_, _, id, event, _) {
+claim before State.log(_, _, id, event, _, _) {
   if event is :recorded(_) | :reviewed(_, _, _) | :agreed(_) | :closed | :reopened {
     any access.deal_as_seen(_, _, seen, _) returned _ { seen.value.deal_id == id }
   }

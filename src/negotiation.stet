@@ -1,5 +1,6 @@
 // A deal as it's saved, and the steps that it can take. access.stet says who may take each.
 import calls
+import ../share/costs { Cost, Costs, max_costs }
 import ../share/details { Details }
 import ../share/terms { Note, Offer }
 
@@ -27,12 +28,13 @@ pub data Deal {
   manager_id: Text,  // Who looks after it. Any account manager may work on it.
   updated: Moment,
 
-  // This tells an old screen from a new one. It goes up when the terms change, a director objects,
-  // or the deal is closed or reopened. A request or an approval leaves it, so that whoever was
-  // waiting for one can go on.
+  // This tells an old screen from a new one. It goes up when the terms or the costs of the latest
+  // round change, a director objects, or the deal is closed or reopened. A request or an approval
+  // leaves it, so that whoever was waiting for one can go on.
   revision: Int = 0,
   latest: Round? = none,
   status: Status = :open,
+  costs: List<Cost> = [],  // Every round is valued at these.
 }
 
 pub fn Deal.round_count(self) -> Int { @latest?.number else 0 }
@@ -73,8 +75,26 @@ pub fn Deal.set_details(edit self, take details: Details, user_id: Str) {
     )
   }
 
+  if details.currency != @details.currency and not @costs.is_empty() {
+    fail calls.invalid(
+      "The costs are in {@details.currency.code}, so that can't change until they're removed.",
+      field: "currency",
+    )
+  }
+
   @details = details
   @mark_altered(user_id)
+}
+
+// Only the costs of its own lines are part of the latest round.
+pub fn Deal.set_costs(edit self, take listed: List<Cost>, user_id: Str) {
+  @check_open()
+  if listed.size > max_costs { fail calls.invalid("A deal can have up to 2,000 costs.") }
+  (was, now) = (Costs(@costs), Costs(listed))
+  is_altered = @latest is some(round)
+    and round.offer.lines.any(line => was.rate(line.route()) != now.rate(line.route()))
+  @costs = listed
+  if is_altered { @mark_altered(user_id) }
 }
 
 // Whatever was said of the round was said of other terms, so its review starts over.

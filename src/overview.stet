@@ -4,6 +4,7 @@ import time
 import server/backend { User }
 import ../share/changes
 import ../share/changes { Ground }
+import ../share/costs { Cost }
 import ../share/details { Details }
 import ../share/terms
 import ../share/terms { Line, Money, Offer, Side }
@@ -59,6 +60,7 @@ pub data ShownRound {
 pub data Overview {
   version: Version,
   details: Details,
+  costs: List<Cost>,
   manager: Text,
   is_mine: Bool,
   stage: Stage,
@@ -106,6 +108,7 @@ export query of_deal(user: User, db: State, id: Text, number: Int?, since: Int?)
   Overview {
     version: Version { deal_id: id, round: shown?.number else 0, revision: deal.revision },
     details: deal.details,
+    costs: deal.costs,
     manager: account.name_of(db, deal.manager_id),
     is_mine: deal.manager_id == user.id,
     stage: stage(deal),
@@ -122,12 +125,13 @@ export query of_deal(user: User, db: State, id: Text, number: Int?, since: Int?)
   }
 }
 
-// The details and terms that are sent are those of the version that's sent with them.
+// The details, costs and terms that are sent are those of the version that's sent with them.
 spec fn Overview.shows(self, db: State, id: Str) -> Bool {
   db.deals.row(id) is some(deal)
     and @version.deal_id == id
     and @version.revision == deal.revision
     and @details == deal.details
+    and @costs == deal.costs
     and @shown?.number == db.round(id, @version.round)?.number
     and @shown?.offer == db.round(id, @version.round)?.offer
 }

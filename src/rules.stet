@@ -2,8 +2,11 @@
 // code with the steps in negotiation.stet or the table in access.stet, so one slip can't alter
 // both.
 import ../share/changes
+import ../share/costs
+import ../share/costs { Cost, Costs }
+import ../share/margins
 import ../share/terms
-import ./events { Correction, Entry, Event, Valued }
+import ./events { ChangedCosts, Correction, Entry, Event, Valued }
 import ./negotiation { Deal, Review, Round, Stamp }
 import ./roles { Role }
 
@@ -11,7 +14,10 @@ pub fn is_negotiator(rank: Int) -> Bool { rank == Role.manager.rank or rank == R
 
 // Whether a change is one that a director may make.
 pub fn is_only_reviewed(was: Deal, now: Deal) -> Bool {
-  has_same_terms(was, now) and was.manager_id == now.manager_id and was.status == now.status
+  has_same_terms(was, now)
+    and was.costs == now.costs
+    and was.manager_id == now.manager_id
+    and was.status == now.status
 }
 
 pub fn is_revised(was: Deal, now: Deal) -> Bool {
@@ -47,6 +53,25 @@ pub fn lists_routes_once(was: Deal, now: Deal) -> Bool {
   round = now.latest else return true
   is_untouched = was.latest?.number == round.number and was.latest?.offer == round.offer
   is_untouched or terms.first_repeat(round.offer.lines) is none
+}
+
+pub fn lists_costs_once(was: Deal, now: Deal) -> Bool {
+  was.costs == now.costs or (now.costs.size <= 2_000 and are_for_different_routes(now.costs))
+}
+
+fn are_for_different_routes(listed: [Cost]) -> Bool {
+  claim result == listed.all_distinct(cost => cost.route())
+
+  var routes = Set<terms.Route>()
+  for cost in listed {
+    if not routes.add(cost.route()) { return false }
+  }
+
+  true
+}
+
+pub fn keeps_currency_of_costs(was: Deal, now: Deal) -> Bool {
+  was.details.currency == now.details.currency or (was.costs.is_empty() and now.costs.is_empty())
 }
 
 // A round lists whoever has touched its terms, and forgets none of them.
@@ -93,7 +118,10 @@ pub fn approval_is_unaltered(was: Deal, now: Deal) -> Bool {
 
 pub fn is_agreed_as_approved(was: Deal, now: Deal) -> Bool {
   if now.status is not :agreed(_) { return true }
-  approval(was) is not none and now.latest == was.latest and now.details == was.details
+  approval(was) is not none
+    and now.latest == was.latest
+    and now.details == was.details
+    and now.costs == was.costs
 }
 
 pub fn is_closed_without_approval(deal: Deal) -> Bool {
@@ -129,6 +157,10 @@ pub fn is_true_entry(entry: Entry, before: Deal?, after: Deal?) -> Bool {
     :reopened => was.status is :closed and now.status is :open
     :took_over => was.manager_id != entry.stamp.by and now.manager_id == entry.stamp.by
     :commented(_) => was == now
+    :costs_changed(old_round, new_round, lost_approval) => is_value_or_no_round(old_round, was)
+      and is_value_or_no_round(new_round, now)
+      and was.costs != now.costs
+      and lost_approval == has_lost_approval
   }
 }
 
@@ -136,6 +168,7 @@ pub fn is_true_entry(entry: Entry, before: Deal?, after: Deal?) -> Bool {
 pub fn tells_all(event: Event, was: Deal, now: Deal) -> Bool {
   (was.status == now.status or event is :agreed(_) | :closed | :reopened)
     and (was.details == now.details or event is :details_changed(_, _, _))
+    and (was.costs == now.costs or event is :costs_changed(_, _, _))
     and (was.manager_id == now.manager_id or event is :took_over)
     and (was.latest?.number == now.latest?.number or event is :recorded(_))
     and (was.latest?.offer == now.latest?.offer or event is :recorded(_) | :corrected(_, _, _))
@@ -146,6 +179,12 @@ pub fn tells_all(event: Event, was: Deal, now: Deal) -> Bool {
 pub fn keeps_terms(kept: Correction?, was: Deal?, now: Deal?) -> Bool {
   correction = kept else return false
   was?.latest == correction.replaced and now?.latest?.offer == correction.offer
+}
+
+// Whether `kept` has each cost that this change set, altered or removed, and there's at least one.
+pub fn keeps_costs(kept: ChangedCosts?, before: Deal?, after: Deal?) -> Bool {
+  (some(made), some(was), some(now)) = (kept?.changes, before, after) else return false
+  not made.is_empty() and made == costs.differences(Costs(was.costs), Costs(now.costs))
 }
 
 // The changes between a correction's two offers add up to the change in net value that its entry
@@ -165,6 +204,12 @@ fn is_value_of(valued: Valued, deal: Deal) -> Bool {
   valued.number == round.number
     and valued.net == terms.net_value(round.offer.lines)
     and valued.currency == deal.details.currency
+    and valued.margin == margins.of_round(round.offer.lines, Costs(deal.costs))
+}
+
+fn is_value_or_no_round(valued: Valued, deal: Deal) -> Bool {
+  if deal.latest is not none { return is_value_of(valued, deal) }
+  valued == Valued { number: 0, net: 0, currency: deal.details.currency, margin: none }
 }
 
 fn approval(deal: Deal) -> Review? {
@@ -181,8 +226,16 @@ fn new_review(was: Deal, now: Deal) -> Review? {
   }
 }
 
+// The costs of the latest round's lines count among its terms.
 fn has_same_terms(a: Deal, b: Deal) -> Bool {
   a.details == b.details
     and a.latest?.number == b.latest?.number
     and a.latest?.offer == b.latest?.offer
+    and (a.costs == b.costs or has_same_line_costs(a, b))
+}
+
+fn has_same_line_costs(a: Deal, b: Deal) -> Bool {
+  round = a.latest else return true
+  (first, second) = (Costs(a.costs), Costs(b.costs))
+  round.offer.lines.all(line => first.rate(line.route()) == second.rate(line.route()))
 }

@@ -3,7 +3,7 @@
 import server/members
 import server/saved_state
 import server/store
-import ./events { Correction, Entry, Event }
+import ./events { ChangedCosts, Correction, Entry, Event }
 import ./negotiation { Deal, Round, Stamp }
 import ./roles { Role }
 import ./rules
@@ -26,6 +26,9 @@ pub type State {
   // Under the key of each one's entry in the history. They're kept apart since they're large, and
   // every deal's screen reads its whole history. Entries from earlier releases have none.
   pub readonly corrections: store.Table<(Text, Text), Correction> = store.Table(),
+
+  // These are filed in the same way, and kept apart for the same reason.
+  pub readonly cost_changes: store.Table<(Text, Text), ChangedCosts> = store.Table(),
 }
 
 pub State is store.Tables
@@ -50,7 +53,7 @@ pub State is saved_state.Stored {
   // This runs after every change, whichever mutation made it. If a rule is broken, nothing is
   // saved.
   fn rules(before: State, after: State, edit tx: saved_state.Tx) {
-    State { names, deals, earlier_rounds, history, corrections } = after
+    State { names, deals, earlier_rounds, history, corrections, cost_changes } = after
 
     only_own_name = names.all_changes(before.names, (member_id, _, _) => member_id == tx.user_id)
     tx.guard_rule(
@@ -59,11 +62,14 @@ pub State is saved_state.Stored {
     )
 
     starts_empty = deals.all_changes(before.deals, (_, was, now) => {
-      now is some(deal) and (was is not none or (deal.latest is none and deal.status is :open))
+      deal = now else return false
+      was is not none or (deal.latest is none and deal.costs.is_empty() and deal.status is :open)
     })
 
-    kept_starts_empty =
-      tx.keeps_rule("a deal starts open with no rounds, and is never removed", starts_empty)
+    kept_starts_empty = tx.keeps_rule(
+      "a deal starts open with no rounds or costs, and is never removed",
+      starts_empty,
+    )
     proved require kept_starts_empty
 
     by_negotiator = rules.is_negotiator(tx.role)
@@ -88,6 +94,14 @@ pub State is saved_state.Stored {
     once_each = all_edits(before, after, (_, was, now) => rules.lists_routes_once(was, now))
     kept_once_each = tx.keeps_rule("a round lists each route once", once_each)
     proved require kept_once_each
+
+    one_each = all_edits(before, after, (_, was, now) => rules.lists_costs_once(was, now))
+    kept_one_each = tx.keeps_rule("a deal has up to 2,000 costs, one for each route", one_each)
+    proved require kept_one_each
+
+    in_currency = all_edits(before, after, (_, was, now) => rules.keeps_currency_of_costs(was, now))
+    kept_in_currency = tx.keeps_rule("costs keep their currency", in_currency)
+    proved require kept_in_currency
 
     by_director = all_edits(before, after, (_, was, now) => {
       rules.is_approved_by_director(was, now, tx.user_id, tx.role)
@@ -215,6 +229,22 @@ pub State is saved_state.Stored {
 
     kept_terms_are_real = tx.keeps_rule("terms are only filed as they're corrected", terms_are_real)
     proved require kept_terms_are_real
+
+    // The history leaves no step out, so this covers any change of costs.
+    costs_stay = history.all_changes(before.history, (key, _, now) => {
+      if now?.event is not some(:costs_changed(_, _, _)) { return true }
+      rules.keeps_costs(cost_changes.get(key), before.deals.get(key.0), deals.get(key.0))
+    })
+
+    kept_costs_stay = tx.keeps_rule("a change of costs keeps each old and new one", costs_stay)
+    proved require kept_costs_stay
+
+    filed_once = cost_changes.all_changes(before.cost_changes, (key, _, _) => {
+      not before.history.has(key) and history.get(key)?.event is some(:costs_changed(_, _, _))
+    })
+
+    kept_filed_once = tx.keeps_rule("old costs are only filed with their entry", filed_once)
+    proved require kept_filed_once
   }
 
   // This also runs on the saved rows when a new release starts, so it covers a backup or an
@@ -287,10 +317,11 @@ pub fn State.save(
   take deal: Deal,
   take event: Event,
   take correction: Correction? = none,
+  take changed_costs: ChangedCosts? = none,
 ) {
   deal.updated = tx.now
   @deals.put(id, deal)
-  @log(edit tx, id, event, correction: correction)
+  @log(edit tx, id, event, correction: correction, changed_costs: changed_costs)
 }
 
 pub fn State.log(
@@ -299,8 +330,10 @@ pub fn State.log(
   id: Str,
   take event: Event,
   take correction: Correction? = none,
+  take changed_costs: ChangedCosts? = none,
 ) {
   entry_id = tx.new_id()
   @history.insert((id, entry_id), Entry { stamp: stamp(tx), event })
   if correction is some(kept) { @corrections.insert((id, entry_id), kept) }
+  if changed_costs is some(made) { @cost_changes.insert((id, entry_id), made) }
 }

@@ -61,13 +61,15 @@ fn describe(event: Event) -> Text {
     :details_changed(was, now, lost_approval) =>
       "changed {differences(was, now).join(", and ")}.{lapse(lost_approval)}"
     :reviewed(round, :asked, _) => "asked for approval of {worth(round)}."
-    :reviewed(round, :approved, _) => "approved {worth(round)}."
+    :reviewed(round, :approved, _) => "approved {worth(round)}{with_margin(round)}."
     :reviewed(round, :sent_back, _) => "sent back {worth(round)}."
-    :agreed(round) => "marked {worth(round)}, as agreed."
+    :agreed(round) => "marked {worth(round)}{with_margin(round)}, as agreed."
     :closed => "closed the deal, with no agreement."
     :reopened => "reopened the deal."
     :took_over => "took the deal over."
     :commented(_) => "commented:"
+    :costs_changed(was, now, lost_approval) =>
+      "changed the costs.{margin_change(was, now)}{lapse(lost_approval)}"
   }
 }
 
@@ -80,6 +82,25 @@ fn note_of(event: Event) -> Text? {
 
 fn net(round: Valued) -> Text { wording.money(round.net, round.currency) }
 fn worth(round: Valued) -> Text { "round {round.number}, worth {net(round)}" }
+
+fn margin(round: Valued) -> Text {
+  round.margin.map(amount => wording.money(amount, round.currency)) else "none"
+}
+
+fn with_margin(round: Valued) -> Text {
+  if round.margin is none { "" } else { " by net value and {margin(round)} by margin" }
+}
+
+fn margin_change(was: Valued, now: Valued) -> Text {
+  if now.number == 0 { return "" }
+  (from, to) = (margin(was), margin(now))
+  if was.margin != now.margin {
+    return " Round {now.number}'s margin went from {from} to {to}."
+  }
+
+  if now.margin is none { return " Round {now.number} still had no margin." }
+  " Round {now.number}'s margin stayed at {to}."
+}
 
 fn lapse(lost_approval: Bool) -> Str {
   if lost_approval { " That took away its approval." } else { "" }

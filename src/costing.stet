@@ -1,0 +1,85 @@
+// Setting and removing a deal's costs.
+import calls { Seen }
+import server/backend { Tx }
+import ../share/costs
+import ../share/costs { CostChange, Costs }
+import ../share/details { Currency }
+import ../share/terms { Rate, Route }
+import ./access
+import ./events { ChangedCosts, Event, latest_value }
+import ./state { State }
+
+// Each change comes with the rate that its maker saw, so that two people can work on one list. The
+// costs that aren't listed stay as they are.
+export mutation save(
+  edit db: State,
+  edit tx: Tx,
+  id: Text,
+  currency: Seen<Currency>,
+  changes: List<CostChange>,
+) {
+  claim if succeeds {
+    every change in changes { rate_in(db, id, change.route()) == change.now }
+  }
+
+  // A cost is only ever replaced by someone who saw it, so no colleague's change is undone unseen.
+  claim if succeeds {
+    every route: Route {
+      rate_in(db, id, route) == rate_in(old db, id, route) or any change in changes {
+        change.route() == route and change.was == rate_in(old db, id, route)
+      }
+    }
+  }
+
+  // Saving costs as they were does nothing.
+  claim if succeeds and changes.all(it => it.now == rate_in(old db, id, it.route())) {
+    identical(db, old db)
+  }
+
+  // Unless a line of the latest round has a new cost, its review, authors and revision all stay.
+  claim if succeeds
+      and (old db).deals.row(id) is some(was)
+      and was.latest is some(round)
+      and round.offer.lines.all(
+        it => rate_in(db, id, it.route()) == rate_in(old db, id, it.route())
+      ) {
+    db.deals.row(id) is some(now) and now.latest == was.latest and now.revision == was.revision
+  }
+
+  var deal = access.deal_to_change(db, tx, id, :negotiate)
+  currency.check_unchanged(
+    deal.details.currency,
+    message: "The deal's currency has changed, so nothing was saved. Check your costs.",
+  )
+
+  before = Costs(deal.costs)
+  listed = with_changes(before, changes).list()
+  made = costs.differences(before, Costs(listed))
+  if made.is_empty() { return }
+  (was, was_approved) = (latest_value(deal), deal.is_approved())
+  deal.set_costs(listed, tx.user_id)
+  event = Event.costs_changed(was, latest_value(deal), was_approved and not deal.is_approved())
+  db.save(edit tx, id, deal, event, changed_costs: ChangedCosts { changes: made })
+}
+
+fn with_changes(saved: Costs, changes: [CostChange]) -> Costs {
+  var costs = copy saved, routes = Set<Route>()
+  for change in changes {
+    if not routes.add(change.route()) {
+      fail calls.invalid("List each destination only once in each direction.")
+    }
+
+    if change.clashes_with(saved) {
+      fail calls.invalid("A colleague has changed one of these costs, so nothing was saved.")
+    }
+
+    costs.apply(change)
+  }
+
+  costs
+}
+
+spec fn rate_in(db: State, id: Str, route: Route) -> Rate? {
+  deal = try db.deals.row(id)
+  Costs(deal.costs).rate(route)
+}
