@@ -2,6 +2,10 @@
 // NOTES.md. The proofs say what can't happen, and this also shows that every allowed step works.
 import calls { Edit, Seen }
 import server/saved_state
+import ../share/costs { outbound }
+import ../share/details { Currency }
+import ../share/terms { Rate }
+import ./costing
 import ./deals
 import ./decisions
 import ./fixtures { counteroffer, details_for, opening_offer, third_offer }
@@ -16,10 +20,15 @@ import ./versions { Version }
 type Person = ann | bo | di
 type Terms = first | second | third
 
+// Kenya is in all three offers, Uganda only in the second, and Togo in none.
+type Place = kenya | uganda | togo
+type Price = free | dear
+
 type Act =
   | record(Terms)
   | correct(Terms, first_id: u8)
   | rename(Terms)
+  | set_cost(Place, Price?)
   | ask
   | approve
   | send_back
@@ -40,6 +49,7 @@ data Model {
   authors: List<Person> = [],
   entries: Int = 1,
   corrections: List<(Terms, Terms)> = [],  // Each has what it replaced, and with what.
+  costs: Map<Place, Price> = Map(),
   is_screen_outdated: Bool = false,
 }
 
@@ -54,7 +64,8 @@ table is_in_role(role: Role, act: Act) -> Bool {
 // Returns whether the turn is accepted.
 fn Model.play(edit self, turn: Turn) -> Bool {
   if not is_in_role(turn.role, turn.act) { return false }
-  needs_screen = turn.act is not :correct(_, _) | :rename(_) | :take_over | :comment
+  needs_screen =
+    turn.act is not :correct(_, _) | :rename(_) | :set_cost(_, _) | :take_over | :comment
   if needs_screen and turn.is_from_old_screen and @is_screen_outdated { return false }
   if @changes_nothing(turn) { return true }
   if not @allows(turn) { return false }
@@ -75,6 +86,14 @@ fn Model.play(edit self, turn: Turn) -> Bool {
       @partner = next
       @stage = afresh
     }
+    :set_cost(place, price) => {
+      if price is some(it) { @costs[place] = it } else { _ = @costs.swap_remove(place) }
+      if @rounds.last() is some(latest) and has_place(latest, place) {
+        @stage = afresh
+        @authors.push(turn.by)
+        @is_screen_outdated = true
+      }
+    }
     :ask => @stage = :awaiting_approval
     :approve => @stage = :approved
     :send_back => @stage = :sent_back
@@ -86,7 +105,10 @@ fn Model.play(edit self, turn: Turn) -> Bool {
   }
 
   if turn.act is :record(_) | :correct(_, _) | :rename(_) { @authors.push(turn.by) }
-  if turn.act is not :ask | :approve | :agree | :take_over | :comment { @is_screen_outdated = true }
+  if turn.act is not :ask | :approve | :agree | :take_over | :comment | :set_cost(_, _) {
+    @is_screen_outdated = true
+  }
+
   @entries += 1
   true
 }
@@ -95,6 +117,7 @@ fn Model.changes_nothing(self, turn: Turn) -> Bool {
   match turn.act {
     :correct(next, _) => @rounds.last() == next
     :rename(next) => @partner == next
+    :set_cost(place, price) => @costs.get(place) == price
     :take_over => @manager == turn.by
     else => false
   }
@@ -103,7 +126,7 @@ fn Model.changes_nothing(self, turn: Turn) -> Bool {
 fn Model.allows(self, turn: Turn) -> Bool {
   is_open = @stage is not :agreed | :closed
   match turn.act {
-    :record(_) | :rename(_) | :close | :take_over => is_open
+    :record(_) | :rename(_) | :set_cost(_, _) | :close | :take_over => is_open
     :correct(_, _) | :send_back => is_open and @stage is not :no_rounds
     :ask => @stage is :negotiating | :sent_back
     :approve =>
@@ -112,6 +135,17 @@ fn Model.allows(self, turn: Turn) -> Bool {
     :reopen => @stage is :closed
     :comment => true
   }
+}
+
+table has_place(chosen: Terms, place: Place) -> Bool {
+  _       | :kenya  => true
+  :second | :uganda => true
+  _       | _       => false
+}
+
+table rate_of(price: Price) -> Rate {
+  :free => 0
+  :dear => 0.5
 }
 
 fn offer_for(chosen: Terms) -> Offer {
@@ -161,6 +195,12 @@ fn Book.play(edit self, turn: Turn) -> Bool {
       }
       :rename(next) =>
         _ = deals.set_details(edit db, edit tx, @id, Edit.of(deal.details, details_for(next.name)))
+      :set_cost(place, price) => {
+        name = "{place.name} mobile"
+        was = deal.costs.first_where(cost => cost.destination == name)?.rate
+        change = outbound(name, was, price.map(rate_of))
+        costing.save(edit db, edit tx, @id, Seen.of(Currency.usd), [change])
+      }
       :ask => decisions.ask(edit db, edit tx, seen, "")
       :approve => decisions.approve(edit db, edit tx, seen, "")
       :send_back => decisions.send_back(edit db, edit tx, seen, "No")
@@ -189,6 +229,8 @@ fn play_both(edit book: Book, edit model: Model, turn: Turn) {
   expect overview.stage(deal) == model.stage
   expect deal.details.partner == model.partner.name and deal.manager_id == model.manager.name
   expect book.db.history.size() == model.entries
+  expect Map.of(deal.costs, cost => (Text(cost.destination), cost.rate))
+    == Map.of(model.costs.keys(), place => ("{place.name} mobile", rate_of(model.costs[place])))
 
   kept = book.db.corrections.all().values()
   expect kept.map(it => (with_ids_from(0, it.replaced.offer), with_ids_from(0, it.offer)))

@@ -1,5 +1,7 @@
 // These tests break each rule in `State.rules` on purpose. The mutations never do, so nothing else
 // would notice if a rule were weakened or removed.
+import ../share/costs
+import ../share/costs { Cost, Costs, elsewhere, to_deliver }
 import ../share/terms { Line, they_send }
 import ./events { latest_value, Valued }
 import ./negotiation { Review, Step }
@@ -76,6 +78,12 @@ fn force(edit db: State, user_id: Str, make_edit: fn(edit Deal), logged_as: Even
     db.corrections.insert(key, Correction { replaced, offer: round.offer })
   }
 
+  if event is :costs_changed(_, _, _) {
+    db.cost_changes.insert(key, ChangedCosts {
+      changes: costs.differences(Costs(was.costs), Costs(deal.costs)),
+    })
+  }
+
   db.history.insert(key, Entry { stamp: by(user_id), event })
   db.deals.put("d", deal)
 }
@@ -87,6 +95,10 @@ fn event_for(was: Deal, now: Deal) -> Event {
   if now.status is :closed { return :closed }
   if was.status is :closed { return :reopened }
   if now.round_count() != was.round_count() { return :recorded(value) }
+  if now.costs != was.costs {
+    return :costs_changed(latest_value(was), value, was.is_approved() and not now.is_approved())
+  }
+
   if now.latest?.review is some(review) { return :reviewed(value, review.step, review.note) }
   :corrected(latest_value(was), value, was.is_approved())
 }
@@ -398,6 +410,8 @@ test "the history says what was done" {
     :reopened,
     :took_over,
     :commented("Nothing to see"),
+    :costs_changed(was, now, true),
+    :corrected(was, Valued { ..now, margin: 0 }, true),
   ]
   for lie in lies {
     expect broken_by_correction(lie) == "the history says what was done"
@@ -483,4 +497,109 @@ test "terms are only filed as they're corrected, and never for an entry that an 
       db.corrections.insert(forged_key, kept)
     }) == "terms are only filed as they're corrected"
   }
+}
+
+// ## Costs
+
+// Kenya is in the sample's latest round, and Togo is in none.
+fn cost_kenya(edit deal: Deal) { deal.costs.push(elsewhere("Kenya Mobile", 0.12)) }
+fn cost_togo(edit deal: Deal) { deal.costs.push(elsewhere("Togo", 0.12)) }
+
+test "a line's cost is part of its round, and any other cost isn't" {
+  expect broken_by_edit("bo", :manager, approved(), cost_togo) == ""
+  expect broken_by_edit("ann", :manager, approved(), cost_kenya).contains("unaltered")
+  expect broken_by_edit("bo", :manager, sample(), cost_kenya).contains("its authors")
+  expect broken_by("ann", :manager, sample(), db => { _ = db.deals.update("d", cost_kenya) })
+    .contains("new revision")
+  expect broken_by_edit("ann", :manager, approved(), deal => {
+    cost_togo(edit deal)
+    if edit deal.latest is some(round) { round.review = none }
+  }).contains("that stands")
+}
+
+test "costs change only in an open deal, by an account manager, and in a step of their own" {
+  expect broken_by_edit("di", :director, sample(), cost_togo).contains("only an account manager")
+  expect broken_by_edit("ann", :manager, closed(), cost_togo).contains("only be reopened")
+  expect broken_by_edit("ann", :admin, agreed(), cost_togo).contains("only an approved")
+  expect broken_by_edit("ann", :manager, approved(), deal => {
+    cost_togo(edit deal)
+    force_agreement(edit deal)
+  }).contains("only an approved")
+
+  expect broken_by("ann", :manager, sample(), db => force_next_round(edit db, cost_togo))
+    == "the history leaves no step out"
+  ready = Deal {
+    details: details_for("Andes"),
+    manager_id: "ann",
+    updated: Moment.epoch(),
+    costs: [elsewhere("Togo", 1)],
+  }
+
+  expect broken_by("ann", :admin, sample(), db => db.deals.put("e", ready)).contains("starts open")
+}
+
+test "a deal has up to 2,000 costs, one for each route" {
+  cases: List<(List<Cost>, Bool)> = [
+    (List.filled_by(2_000, i => elsewhere("Zone {i}", 1)), true),
+    (List.filled_by(2_001, i => elsewhere("Zone {i}", 1)), false),
+    ([elsewhere("Togo", 1), to_deliver("Togo", 1)], true),
+    ([elsewhere("Togo", 1), elsewhere("TOGO", 1)], false),
+  ]
+  for (listed, is_allowed) in cases {
+    broken = broken_by_edit("ann", :manager, sample(), deal => { deal.costs = listed })
+    expect if is_allowed { broken == "" } else { broken.contains("one for each route") }
+  }
+}
+
+test "costs keep their currency" {
+  var before = sample()
+  force(edit before, "ann", cost_togo)
+  expect broken_by_edit("ann", :manager, before, deal => { deal.details.currency = :eur })
+    == "costs keep their currency"
+}
+
+test "an entry for costs has the true margins, and says whether an approval was lost" {
+  // At a cost of 0, the margin is the net value.
+  free = counteroffer().lines
+    .map(it => Cost { destination: it.destination, direction: it.direction, rate: 0 })
+  was = Valued { number: 2, net: -1_000, currency: :usd }
+  now = Valued { ..was, margin: -1_000 }
+  (event, is_true) = each(
+    (Event.costs_changed(was, now, true), true),
+    (Event.costs_changed(was, now, false), false),
+    (Event.costs_changed(was, was, true), false),
+    (Event.costs_changed(now, now, true), false),
+  )
+  broken = broken_by("ann", :manager, approved(), db => {
+    force(edit db, "ann", deal => deal.set_costs(free, "ann"), logged_as: event)
+  })
+
+  expect broken == if is_true { "" } else { "the history says what was done" }
+}
+
+// Spoils the one change of costs that there is, in one of three ways.
+fn spoil_costs(edit db: State, slip: Int) {
+  key = db.cost_changes.all().keys()[0]
+  _ = db.cost_changes.update(key, kept => match slip {
+    0 => kept.changes[0].was = 0
+    else => kept.changes.clear()
+  })
+
+  if slip == 2 { db.cost_changes.remove(key) }
+}
+
+test "a change of costs keeps each old and new one, for good" {
+  slip = each(0..3)
+  expect broken_by("ann", :manager, sample(), db => {
+    force(edit db, "ann", cost_togo)
+    spoil_costs(edit db, slip)
+  }) == "a change of costs keeps each old and new one"
+
+  var before = sample()
+  force(edit before, "ann", cost_togo)
+  filed_once = "old costs are only filed with their entry"
+  expect broken_by("ann", :admin, before, db => spoil_costs(edit db, slip)) == filed_once
+  expect broken_by("ann", :admin, before, db => {
+    db.cost_changes.insert(("d", "z"), ChangedCosts { changes: [] })
+  }) == filed_once
 }
