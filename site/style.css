@@ -38,6 +38,7 @@
 .amount, .worth, .tally dd, .rounds .amounts, .round .stats dd { white-space: nowrap }
 .effect { color: var(--tone, inherit); font-variant-numeric: tabular-nums; white-space: nowrap }
 
+.verdicts { display: grid; grid-template-columns: repeat(auto-fit, minmax(min(19rem, 100%), 1fr)); gap: .75rem }
 .verdict {
   display: flex; gap: .875rem; padding: 1rem 1.125rem; border-radius: var(--radius);
   background: color-mix(in srgb, var(--tone, var(--muted-foreground)) 10%, var(--background));
@@ -66,6 +67,10 @@
 .round > header select { width: auto }
 .round > section { margin-top: .75rem; padding-top: 0; border-top: 0 }
 .round > .stats { margin-top: .5rem }
+.no-margin { gap: .25rem; padding: .75rem 1.125rem; border: 1px dashed var(--border); border-radius: var(--radius) }
+.no-margin > *, .no-margin li { margin-block: 0 }
+.no-margin ul { display: flex; flex-wrap: wrap; gap: 0 2rem; max-height: 4.5rem; overflow-y: auto; overflow-wrap: anywhere }
+.round .sum + .sum { padding-top: 0 }
 .terms > div { margin-bottom: 0 }
 .round h3 { font-size: 1rem; margin-bottom: .25rem }
 .round .stats dd { font-size: 1.3rem }

@@ -1,6 +1,7 @@
 // The book of deals.
 import calls { Edit, Seen }
 import server/backend { Tx, User }
+import ../share/costs { Costs }
 import ../share/details { Details }
 import ../share/terms
 import ./access
@@ -29,7 +30,11 @@ export query list(user: User, db: State) -> List<ListedDeal> {
     updated: deal.updated,
     stage: overview.stage(deal),
     latest: deal.latest.map(round => {
-      overview.summary(round, access.earlier_round(db, user, id, round.number - 1))
+      overview.summary(
+        round,
+        access.earlier_round(db, user, id, round.number - 1),
+        Costs(deal.costs),
+      )
     }),
     needs_me: needs(user, deal),
   })

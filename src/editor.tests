@@ -57,7 +57,7 @@ test "a counteroffer starts from the last round, and its verdict shows before it
     add_line(tab, "Uganda Mobile", "outbound", "10000", "0.3")
     expect tab.texts(css(".worth"))
       == ["$60,000.00", "−$50,000.00 +$5,000.00", "−$8,000.00", "−$3,000.00 New line"]
-    expect tab.texts(css(".dropped > *")) == ["Spain Fixed is dropped", "−$10,000.00"]
+    expect tab.texts(css(".dropped > *")) == ["Spain Fixed is dropped", "−$10,000.00 by net value"]
     expect tab.is_visible("Their concession is canceled")
     tab.click("Save the round")
     expect figures(tab) == ["−$1,000.00", "−$8,000.00", "$5,000.00", "$13,000.00"]

@@ -4,8 +4,9 @@ import time
 import server/backend { User }
 import ../share/changes
 import ../share/changes { Ground }
-import ../share/costs { Cost }
+import ../share/costs { Cost, Costs }
 import ../share/details { Details }
+import ../share/margins
 import ../share/terms
 import ../share/terms { Line, Money, Offer, Side }
 import ./access
@@ -37,8 +38,16 @@ pub fn stage(deal: Deal) -> Stage {
   }
 }
 
-// `ground` is since the round before, so the first has none.
-pub data Summary { key number: Int, made_by: Side, made_on: time.Date, net: Money, ground: Ground? }
+// Ground is given since the round before, so the first has none.
+pub data Summary {
+  key number: Int,
+  made_by: Side,
+  made_on: time.Date,
+  net: Money,
+  ground: Ground?,
+  margin: Money?,
+  ground_by_margin: Ground?,
+}
 
 // The earlier round that another is compared with.
 pub data Baseline { number: Int, lines: List<Line> }
@@ -105,6 +114,7 @@ export query of_deal(user: User, db: State, id: Text, number: Int?, since: Int?)
     db.round(id, asked) is some(it) and it.number == asked and rounds.has(it)
   }
 
+  costs = Costs(deal.costs)
   Overview {
     version: Version { deal_id: id, round: shown?.number else 0, revision: deal.revision },
     details: deal.details,
@@ -113,7 +123,7 @@ export query of_deal(user: User, db: State, id: Text, number: Int?, since: Int?)
     is_mine: deal.manager_id == user.id,
     stage: stage(deal),
     agreed: if deal.status is :agreed(stamp) { signature(db, stamp) } else { none },
-    rounds: rounds.map(round => summary(round, find(rounds, round.number - 1))),
+    rounds: rounds.map(round => summary(round, find(rounds, round.number - 1), costs)),
     shown: shown.map(round => ShownRound {
       number: round.number,
       offer: round.offer,
@@ -153,10 +163,18 @@ pub fn shown_review(db: State, review: Review) -> ShownReview {
   ShownReview { step: review.step, by: signature(db, review.stamp), note: review.note }
 }
 
-pub fn summary(round: Round, previous: Round?) -> Summary {
+pub fn summary(round: Round, previous: Round?, costs: Costs) -> Summary {
   Offer { made_by, made_on, lines, .. } = round.offer
-  ground = previous.map(before => changes.ground(changes.moves(before.offer.lines, lines, made_by)))
-  Summary { number: round.number, made_by, made_on, net: terms.net_value(lines), ground }
+  comparison = previous.map(before => margins.compare(before.offer.lines, lines, made_by, costs))
+  Summary {
+    number: round.number,
+    made_by,
+    made_on,
+    net: terms.net_value(lines),
+    ground: comparison.map(it => changes.ground(it.by_net)),
+    margin: margins.of_round(lines, costs),
+    ground_by_margin: comparison?.by_margin.map(moves => changes.ground(moves)),
+  }
 }
 
 fn baseline(rounds: [Round], number: Int, since: Int?) -> Baseline? {

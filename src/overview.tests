@@ -17,12 +17,12 @@ test "an opening offer shows its terms, what each side pays, and the net value" 
     tab = invited("vi", :viewer).0.open_tab("/deals/{id}")
     expect figures(tab) == ["$7,000.00", "$70,000.00", "$63,000.00"]
     expect tab.texts(css(".inbound td")) == [
-      "Poland Mobile", "3,000,000", "0.0200", "$60,000.00",
-      "Spain Fixed", "1,000,000", "0.0100", "$10,000.00",
+      "Poland Mobile", "3,000,000", "0.0200", "$60,000.00", "No cost", "No margin",
+      "Spain Fixed", "1,000,000", "0.0100", "$10,000.00", "No cost", "No margin",
     ]
     expect tab.texts(css(".outbound td")) == [
-      "Kenya Mobile", "500,000", "0.1100", "$55,000.00",
-      "Ghana Mobile", "40,000", "0.2000", "$8,000.00",
+      "Kenya Mobile", "500,000", "0.1100", "$55,000.00", "No cost", "No margin",
+      "Ghana Mobile", "40,000", "0.2000", "$8,000.00", "No cost", "No margin",
     ]
     expect tab.texts(css(".terms .sum span"))
       == ["They pay us", "$70,000.00", "We pay them", "$63,000.00"]
@@ -101,7 +101,7 @@ test "each verdict is put in its own words, and only the partner's canceled conc
       before = offer(:us, [they_send("Peru", 100, 1), we_send("Chad", 100, 1)])
       after = offer(made_by, [they_send("Peru", 100, they_pay), we_send("Chad", 100, we_pay)])
       tab.visit("/deals/{deal_with(ann, [before, after])}")
-      expect tab.texts(css(".verdict")) == [words]
+      expect tab.texts(css(".verdict")) == ["By net value {words}"]
       expect tab.count(css(".verdict.misleading")) == Int(is_flagged)
     }
 
@@ -161,7 +161,9 @@ test "an offer is also set against its maker's own last one" {
   play(() => {
     (ann, _) = invited("ann")
     tab = ann.open_tab("/deals/{deal_with(ann, [opening_offer(), counteroffer(), third_offer()])}")
-    expect tab.is_visible("Against our own last offer, in round 1, it's −$4,100.00 for us.")
+    expect tab.is_visible(
+      "Against our own last offer, in round 1, it's −$4,100.00 for us by net value."
+    )
     tab.click("our own last offer")
     expect tab.is_visible("What changed since round 1") and tab.count(css(".own-last")) == 0
     tab.click("Round 2")

@@ -3,6 +3,7 @@ import calls { Edit, Seen }
 import test_tabs { css }
 import server/saved_state
 import server/scenarios
+import ../share/costs { Costs }
 import ../share/terms { Offer, we_send }
 import ./decisions
 import ./fixtures { deal_with, details_for, look_at, offer, record }
@@ -33,7 +34,7 @@ test "another apostrophe, a dash or a missing accent isn't a concession that's c
     record(ann, id, offer(:partner, [we_send("COTE D'IVOIRE - MOBILE", 200_000, 0.24)]))
     tab.reload()
     expect tab.texts(css(".verdict"))
-      == ["They gave ground They gave $2,000.00, and took nothing back."]
+      == ["By net value They gave ground They gave $2,000.00, and took nothing back."]
     expect tab.texts(css(".moves td:nth-child(2)")) == ["Rate 0.2500 → 0.2400"]
     expect tab.texts(css(".moves td .effect")) == ["+$2,000.00"]
     expect tab.is_visible("COTE D'IVOIRE - MOBILE")
@@ -83,7 +84,7 @@ test "an approved round that was saved with both spellings keeps them, and can b
     latest: round,
   })
 
-  expect overview.summary(round, none).net == -200
+  expect overview.summary(round, none, Costs([])).net == -200
 
   var db = copy before, tx = saved_state.fake_tx("ann", now, Role.manager.rank)
   expect rounds.correct(edit db, edit tx, "d", 1, Edit.of(both, Offer {

@@ -1,10 +1,12 @@
 // The figures and the verdict that both a saved round and one that's being typed show.
 import icons { Icon }
+import ../../share/changes
 import ../../share/changes { Ground }
 import ../../share/details { Currency }
+import ../../share/margins { Comparison }
 import ../../share/terms { Money, Side }
 import ../../src/overview { Stage }
-import ./wording
+import ./wording { Measure }
 
 // A change in value, colored by whether it's good for us.
 pub view Effect(amount: Money, currency: Currency) {
@@ -13,7 +15,26 @@ pub view Effect(amount: Money, currency: Currency) {
   </span>
 }
 
-pub view VerdictBanner(ground: Ground, made_by: Side, currency: Currency) {
+pub view Verdicts(comparison: Comparison, made_by: Side, currency: Currency) {
+  <div class="verdicts">
+    if comparison.by_margin is some(moves) {
+      <VerdictBanner
+        ground={changes.ground(moves)}
+        made_by={made_by}
+        measure={:margin}
+        currency={currency}
+      />
+    }
+    <VerdictBanner
+      ground={changes.ground(comparison.by_net)}
+      made_by={made_by}
+      measure={:net_value}
+      currency={currency}
+    />
+  </div>
+}
+
+view VerdictBanner(ground: Ground, made_by: Side, measure: Measure, currency: Currency) {
   live verdict = ground.verdict(made_by)
   live is_misleading = ground.is_misleading(made_by)
 
@@ -25,8 +46,9 @@ pub view VerdictBanner(ground: Ground, made_by: Side, currency: Currency) {
   >
     <Icon name={if @is_misleading { icons.triangle_alert } else { icons.scale }}/>
     <div>
+      <small class="under">"By {measure.noun}"</small>
       <strong>{wording.headline(@verdict, made_by)}</strong>
-      <p>{wording.explanation(ground, made_by, currency)}</p>
+      <p>{wording.explanation(ground, made_by, measure, currency)}</p>
     </div>
   </div>
 }

@@ -18,11 +18,12 @@ data MoveRow {
   what: Text,
   from: Money,
   effect: Money,
+  on_margin: Money?,
 }
 
 MoveRow is fields.Fields
 
-fn rows_of(moves: [Move]) -> List<MoveRow> {
+fn rows_of(moves: [Move], by_margin: List<Move>?) -> List<MoveRow> {
   var rows = List<MoveRow>()
   var from: Money = 0
   for position, move in moves {
@@ -34,6 +35,7 @@ fn rows_of(moves: [Move]) -> List<MoveRow> {
       what: wording.what_changed(move),
       from,
       effect: move.effect,
+      on_margin: by_margin.map(same => same[position].effect),
     })
 
     from += move.effect
@@ -46,15 +48,28 @@ fn rows_of(moves: [Move]) -> List<MoveRow> {
 // sorted, and they're all on one page.
 const every_row = Query { page_size: 2 * terms.max_lines }
 
-pub view MovesTable(moves: List<Move>, currency: Currency) {
-  live rows = rows_of(moves)
+// `by_margin` has the same moves, in the same order.
+pub view MovesTable(
+  moves: List<Move>,
+  currency: Currency,
+  by_margin: List<Move>? = none,
+  bar_heading: Str = "Running total",
+  effect_heading: Str = "Effect on us",
+) {
+  live rows = rows_of(moves, by_margin)
   live scale = Scale.around(@rows.flat_map(row => [row.from, row.from + row.effect]))
   live total = moves.sum(move => move.effect)
   live columns = [
     data_table.column("destination", "Destination", sortable: false, cell_class: "wrap"),
     data_table.column("what", "Change", sortable: false, cell_class: "wrap"),
-    data_table.column("bar", "Running total", cell_class: "wide-only", has_data: false),
-    data_table.column("effect", "Effect on us", sortable: false, cell_class: "card-top"),
+    data_table.column("on_margin", "Effect on margin", sortable: false, hidden: by_margin is none),
+    data_table.column("bar", bar_heading, cell_class: "wide-only", has_data: false),
+    data_table.column(
+      "effect",
+      effect_heading,
+      sortable: false,
+      cell_class: if by_margin is none { "card-top" } else { none },
+    ),
   ]
   live table = data_table.table(@rows, row => "{row.position}", @columns, every_row)
 
@@ -68,10 +83,19 @@ pub view MovesTable(moves: List<Move>, currency: Currency) {
           }
           "bar" => <Bar from={row.from} effect={row.effect} scale={@scale}/>
           "effect" => <Effect amount={row.effect} currency={currency}/>
+          "on_margin" => if row.on_margin is some(effect) {
+            <Effect amount={effect} currency={currency}/>
+          }
           else => "{row.what}"
         }
       }
     </data_table.Table>
+    if by_margin is some(same) {
+      <p class="sum">
+        <span>"Change in margin"</span>
+        <Effect amount={same.sum(move => move.effect)} currency={currency}/>
+      </p>
+    }
     <p class="sum">
       <span>"Change in net value"</span>
       <Effect amount={@total} currency={currency}/>

@@ -46,7 +46,7 @@ pub view OfferFields(edit offer: Draft<Offer>, before: List<Line>?, currency: Cu
     </div>
     <div class="lines">
       <div class="line headings" aria-hidden="true">
-        for heading in ["Destination", "Direction", "Minutes", "Rate", "Value to us"] {
+        for heading in ["Destination", "Direction", "Minutes", "Rate", "Net value to us"] {
           <span>{heading}</span>
         }
       </div>

@@ -1,14 +1,15 @@
 // What the round that's being typed would come to.
 import editing { Draft }
-import ../../share/changes
+import ../../share/costs { Costs }
 import ../../share/details { Currency }
+import ../../share/margins
 import ../../share/terms
 import ../../share/terms { Line, Offer, Side }
 import ./bidi { isolate }
-import ./figures { Effect, VerdictBanner }
+import ./figures { Effect, Verdicts }
 import ./wording { money }
 
-pub view Preview(offer: Draft<Offer>, before: List<Line>?, currency: Currency) {
+pub view Preview(offer: Draft<Offer>, before: List<Line>?, costs: Costs, currency: Currency) {
   live lines = offer.lines.filter_map(line => line.value())
 
   <h2>"As it stands"</h2>
@@ -29,22 +30,57 @@ pub view Preview(offer: Draft<Offer>, before: List<Line>?, currency: Currency) {
       <dt class="net">"Net value to us"</dt>
       <dd class="net">{money(terms.net_value(@lines), currency)}</dd>
     </dl>
+    <Margin lines={@lines} costs={costs} currency={currency}/>
     if before is some(old_lines) and offer.made_by.value() is some(made_by) {
-      <Outcome before={old_lines} after={@lines} made_by={made_by} currency={currency}/>
+      <Outcome
+        before={old_lines}
+        after={@lines}
+        made_by={made_by}
+        costs={costs}
+        currency={currency}
+      />
     }
   }
 }
 
-view Outcome(before: List<Line>, after: List<Line>, made_by: Side, currency: Currency) {
-  live moves = changes.moves(before, after, made_by)
-  live dropped = @moves.filter(move => move.cause is :dropped)
+view Margin(lines: List<Line>, costs: Costs, currency: Currency) {
+  live margin = margins.of_round(lines, costs)
 
-  <VerdictBanner ground={changes.ground(@moves)} made_by={made_by} currency={currency}/>
-  if not @dropped.is_empty() {
+  if @margin is some(amount) {
+    <dl class="tally">
+      <dt class="net">"Margin"</dt>
+      <dd class="net">{money(amount, currency)}</dd>
+    </dl>
+  } else {
+    lacking = margins.without_cost(lines, costs)
+    first = lacking.first() else return
+    others = if lacking.size > 1 { " and {lacking.size - 1} more" } else { "" }
+    <p class="muted">
+      "No margin, as there's no cost for {wording.route(first.destination, first.direction)}{others}."
+    </p>
+  }
+}
+
+view Outcome(
+  before: List<Line>,
+  after: List<Line>,
+  made_by: Side,
+  costs: Costs,
+  currency: Currency,
+) {
+  live comparison = margins.compare(before, after, made_by, costs)
+
+  <Verdicts comparison={@comparison} made_by={made_by} currency={currency}/>
+  if @comparison.by_net.any(move => move.cause is :dropped) {
     <dl class="tally dropped">
-      for i, move in @dropped key i {
+      for i, move in @comparison.by_net if move.cause is :dropped key i {
         <dt>"{isolate(move.change.line().destination)} is dropped"</dt>
-        <dd><Effect amount={move.effect} currency={currency}/></dd>
+        <dd>
+          if @comparison.by_margin is some(same) {
+            <div><Effect amount={same[i].effect} currency={currency}/> " by margin"</div>
+          }
+          <div><Effect amount={move.effect} currency={currency}/> " by net value"</div>
+        </dd>
       }
     </dl>
   }

@@ -4,6 +4,7 @@ import drafts
 import editing { Draft }
 import locale
 import router
+import ../../share/costs { Costs }
 import ../../share/terms { Offer }
 import ../../src/overview { Overview, ShownRound }
 import ../../src/rounds
@@ -18,6 +19,7 @@ view RecordRound(id: Text) at "/deals/{id}/record" in Shell {
   live decision = calls.deciding_on(@deal.version)
   live number = @deal.version.round + 1
   live previous = @deal.shown?.offer
+  live costs = Costs(@deal.costs)
   var today = locale.local_date(Clock.now())
 
   // A counteroffer starts as the round that it answers, since most of its lines are the same.
@@ -42,7 +44,12 @@ view RecordRound(id: Text) at "/deals/{id}/record" in Shell {
   >
     <OfferFields offer={edit @draft} before={@previous?.lines} currency={@deal.details.currency}/>
     <aside class="card stack">
-      <Preview offer={@draft} before={@previous?.lines} currency={@deal.details.currency}/>
+      <Preview
+        offer={@draft}
+        before={@previous?.lines}
+        costs={@costs}
+        currency={@deal.details.currency}
+      />
       <drafts.Autosave name="new round"/>
       <div class="row">
         <button class="primary">"Save the round"</button>
@@ -77,6 +84,7 @@ view CorrectRound(id: Text, number: Int) at "/deals/{id}/correct/{number}" in Sh
 view CorrectionForm(deal: Overview, round: ShownRound) {
   live id = deal.version.deal_id
   live before = round.baseline?.lines
+  live costs = Costs(deal.costs)
   var draft = Draft.of(round.offer).preset((edit offer) => format_figures(edit offer))
 
   <form
@@ -90,7 +98,7 @@ view CorrectionForm(deal: Overview, round: ShownRound) {
   >
     <OfferFields offer={edit @draft} before={@before} currency={deal.details.currency}/>
     <aside class="card stack">
-      <Preview offer={@draft} before={@before} currency={deal.details.currency}/>
+      <Preview offer={@draft} before={@before} costs={@costs} currency={deal.details.currency}/>
       <drafts.Autosave name="correction"/>
       <div class="row">
         <button class="primary">"Save the correction"</button>

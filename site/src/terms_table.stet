@@ -1,35 +1,58 @@
 // A round's lines, with a table and a total for each direction.
 import fields
 import extra/data_table { Query }
+import ../../share/costs { Costs }
 import ../../share/details { Currency }
+import ../../share/margins
 import ../../share/terms
 import ../../share/terms { Direction, Line, Money, Rate }
 import ./bidi { isolate }
 import ./wording { money }
 
-data TermRow { id: Int, destination: Text, minutes: Int, rate: Rate, charge: Money }
+data TermRow {
+  id: Int,
+  destination: Text,
+  minutes: Int,
+  rate: Rate,
+  charge: Money,
+  cost: Rate?,
+  margin: Money?,
+}
 
 TermRow is fields.Fields
 
-fn TermRow.new(line: Line) -> TermRow {
+fn TermRow.new(line: Line, costs: Costs?) -> TermRow {
   Line { id, destination, minutes, rate, .. } = line
-  TermRow { id, destination, minutes, rate, charge: line.charge() }
+  (cost, margin): (Rate?, Money?) = match costs {
+    some(known) => (known.rate(line.route()), margins.of_line(line, known))
+    none => (none, none)
+  }
+
+  TermRow { id, destination, minutes, rate, charge: line.charge(), cost, margin }
 }
 
-pub view TermsTable(lines: List<Line>, currency: Currency) {
+// With no `costs`, it leaves out the columns for cost and margin.
+pub view TermsTable(lines: List<Line>, currency: Currency, costs: Costs? = none) {
   for direction in Direction.all {
-    <OneWay lines={lines} direction={direction} currency={currency}/>
+    <OneWay lines={lines} direction={direction} currency={currency} costs={costs}/>
   }
 }
 
-view OneWay(lines: List<Line>, direction: Direction, currency: Currency) {
+view OneWay(lines: List<Line>, direction: Direction, currency: Currency, costs: Costs?) {
   var query = Query { page_size: terms.max_lines }
-  live rows = lines.filter(line => line.direction == direction).map(line => TermRow(line))
+  live rows = lines.filter(line => line.direction == direction).map(line => TermRow(line, costs))
   live columns = [
     data_table.column("destination", "Destination", cell_class: "wrap"),
-    data_table.column("minutes", "Minutes", width: 150),
-    data_table.column("rate", "Rate", width: 120),
-    data_table.column("charge", "Amount", width: 190, cell_class: "card-top"),
+    data_table.column("minutes", "Minutes", width: if costs is none { 150 } else { 120 }),
+    data_table.column("rate", "Rate", width: if costs is none { 120 } else { 90 }),
+    data_table.column(
+      "charge",
+      "Amount",
+      width: if costs is none { 190 } else { 140 },
+      cell_class: "card-top",
+    ),
+    data_table.column("cost", "Cost", hidden: costs is none, width: 90),
+    data_table.column("margin", "Margin", hidden: costs is none, width: 140),
   ]
   live table =
     data_table.table(@rows, row => "{row.id}", @columns, @query, on.query: @query = value)
@@ -44,6 +67,8 @@ view OneWay(lines: List<Line>, direction: Direction, currency: Currency) {
           "minutes" => "{row.minutes.with_commas()}"
           "rate" => "{wording.rate(row.rate)}"
           "charge" => "{money(row.charge, currency)}"
+          "cost" => "{wording.cost(row.cost)}"
+          "margin" => "{wording.margin(row.margin, currency)}"
           else => "{isolate(row.destination)}"
         }
       }

@@ -2,7 +2,13 @@
 import locale
 import ../../share/changes { Ground, Move, Verdict }
 import ../../share/details { Currency, Details }
-import ../../share/terms { Money, Rate, Side }
+import ../../share/terms { Direction, Money, Rate, Side }
+import ./bidi { isolate }
+
+pub table Measure | noun: Str {
+  margin          | "margin"
+  net_value       | "net value"
+}
 
 pub fn money(amount: Money, currency: Currency) -> Text {
   sign = if amount < 0 { "−" } else { "" }
@@ -13,10 +19,20 @@ pub fn signed(amount: Money, currency: Currency) -> Text {
   if amount > 0 { "+{money(amount, currency)}" } else { money(amount, currency) }
 }
 
+pub fn margin(amount: Money?, currency: Currency) -> Text {
+  amount.map(it => money(it, currency)) else "No margin"
+}
+
+pub fn cost(value: Rate?) -> Text { value.map(rate) else "No cost" }
+
 // Carriers quote four places, and more only if they're needed.
 pub fn rate(value: Rate) -> Text {
   text = value.text()
   text.strip_suffix("00") else text.strip_suffix("0") else text
+}
+
+pub fn route(destination: Str, direction: Direction) -> Text {
+  "{isolate(destination)} ({direction.label.lower_ascii()})"
 }
 
 pub fn period(details: Details) -> Text {
@@ -49,21 +65,22 @@ pub table headline(verdict: Verdict, made_by: Side) -> Str {
   :hardened        | :us      => "We only asked for more"
 }
 
-pub fn explanation(ground: Ground, made_by: Side, currency: Currency) -> Text {
+pub fn explanation(ground: Ground, made_by: Side, measure: Measure, currency: Currency) -> Text {
   who = if made_by is :partner { "They" } else { "We" }
   given = money(ground.given_by(made_by), currency)
   won = money(ground.won_by(made_by), currency)
   match ground.verdict(made_by) {
+    :stood_still if measure is :margin => "Every line's margin is what it was."
     :stood_still => "Every line is worth what it was."
     :conceded => "{who} gave {given}, and took nothing back."
     :hardened => "{who} took {won}, and gave nothing for it."
     :partly_canceled | :canceled =>
-      "{who} gave {given} but took back {won}, so {outcome(ground.shift(), currency)}."
+      "{who} gave {given} but took back {won}, so {outcome(ground.shift(), measure, currency)}."
   }
 }
 
-fn outcome(shift: Money, currency: Currency) -> Text {
-  if shift == 0 { return "the net value hasn't moved" }
+fn outcome(shift: Money, measure: Measure, currency: Currency) -> Text {
+  if shift == 0 { return "the {measure.noun} hasn't moved" }
   "we're {money(shift.abs(), currency)} {if shift > 0 { "better" } else { "worse" }} off"
 }
 

@@ -1,0 +1,127 @@
+// These read margins back from the page, and compare them with the sums in share/margins.tests.
+import test_tabs { BrowserTab, css }
+import server/scenarios { becomes_true }
+import ../share/costs { elsewhere, outbound, to_deliver }
+import ../share/margins { more_to_kenya, with_uganda, without_ghana }
+import ./costing { with_costs }
+import ./fixtures { add_costs, offer, record, save_costs }
+import ./main { play }
+import ./overview { figures }
+import ./people { invited }
+
+with scenarios, test_tabs
+
+fn verdicts(tab: BrowserTab) -> List<Text> { tab.texts(css(".verdict")) }
+
+// Each change's effect on margin and then on net value, followed by the two totals.
+fn effects(tab: BrowserTab) -> List<Text> { tab.texts(css(".moves .effect")) }
+
+test "a plain concession by net value is canceled by margin, and that comes first" {
+  play(() => {
+    (_, _, id) = with_costs()
+    tab = invited("vi", :viewer).0.open_tab("/deals/{id}")
+    expect verdicts(tab) == [
+      "By margin Their concession is canceled They gave $5,000.00 but took back $6,000.00, so we're $1,000.00 worse off.",
+      "By net value They gave ground They gave $22,200.00, and took nothing back.",
+    ]
+    expect tab.texts(css(".stats > div")) == [
+      "Margin $25,000.00",
+      "Since round 1, by margin −$1,000.00",
+      "They gave, by margin $5,000.00",
+      "We gave, by margin $6,000.00",
+      "Net value to us $10,000.00",
+      "Since round 1, by net value +$22,200.00",
+      "They gave, by net value $22,200.00",
+      "We gave, by net value $0.00",
+    ]
+    expect tab.texts(css(".moves th"))[2..]
+      == ["Effect on margin", "Running net value", "Effect on net value"]
+    expect effects(tab)[..4] == ["−$6,000.00", "+$17,200.00", "+$5,000.00", "+$5,000.00"]
+    expect tab.texts(css(".moves .sum"))
+      == ["Change in margin −$1,000.00", "Change in net value +$22,200.00"]
+
+    tab.click("Round 1")
+    expect figures(tab)[..2] == ["$26,000.00", "−$12,200.00"]
+    expect tab.texts(css(".terms td:nth-child(n + 5)"))
+      == ["0.0150", "$15,000.00", "0.1200", "$5,000.00", "0.2900", "$6,000.00"]
+  })
+}
+
+test "more minutes below our cost are ground given by margin, and taken back by net value" {
+  play(() => {
+    (ann, _, id) = with_costs()
+    record(ann, id, offer(:partner, more_to_kenya()))
+    tab = ann.open_tab("/deals/{id}")
+    expect tab.texts(css(".verdict strong")) == ["They gave ground", "Their concession is canceled"]
+    expect figures(tab)[0] == "$33,000.00"
+    expect effects(tab)
+      == ["+$5,000.00", "+$5,000.00", "+$3,000.00", "−$9,000.00", "+$8,000.00", "−$4,000.00"]
+
+    tab.type("Compare with", "1")
+    expect tab.texts(css(".moves td:nth-child(3)")) == ["−$6,000.00", "+$10,000.00", "+$3,000.00"]
+    expect tab.texts(css(".moves .sum .effect"))[0] == "+$7,000.00"
+    expect tab.is_visible(
+      "Against their own last offer, in round 2, it's +$8,000.00 by margin, and −$4,000.00 for us by net value."
+    )
+  })
+}
+
+test "a round with a line that has no cost names it, and has no margin to compare" {
+  play(() => {
+    (ann, _, id) = with_costs()
+    record(ann, id, offer(:partner, with_uganda()))
+    add_costs(ann, id, [to_deliver("Uganda Mobile", 0.32)])
+    tab = ann.open_tab("/deals/{id}")
+    expect tab.texts(css(".no-margin li")) == ["Uganda Mobile (we send)"]
+    expect tab.texts(css(".verdict small")) == ["By net value"] and figures(tab)[0] == "$7,000.00"
+    expect effects(tab) == ["−$3,000.00", "−$3,000.00"]
+
+    record(ann, id, offer(:us, without_ghana()))
+    tab.reload()
+    expect figures(tab)[..2] == ["$25,000.00", "$10,000.00"] and verdicts(tab).size == 1
+    expect tab.is_visible("Round 3 has no margin, so there's no comparison by margin.")
+
+    add_costs(ann, id, [elsewhere("UGANDA - MOBILE", 0.32)])
+    tab.visit("/deals/{id}?round=3")
+    expect figures(tab)[0] == "$25,200.00" and tab.count(css(".no-margin")) == 0
+  })
+}
+
+test "a new cost revalues every round, and isn't ground that anyone gave" {
+  play(() => {
+    (ann, _, id) = with_costs()
+    tab = ann.open_tab("/deals/{id}")
+    save_costs(ann, id, [outbound("Ghana Mobile", 0.29, 0.25)])
+    expect becomes_true(
+      15s,
+      () => verdicts(tab)[0]
+        == "By margin Their concession is partly canceled They gave $5,000.00 but took back $2,800.00, so we're $2,200.00 better off.",
+    )
+    tab.click("Round 1")
+    expect figures(tab)[0] == "$22,800.00"
+
+    record(ann, id, offer(:us, without_ghana()))
+    save_costs(ann, id, [outbound("Kenya Mobile", 0.12, 0.105)])
+    tab.visit("/deals/{id}")
+    expect verdicts(tab)[0] == "By margin Nobody gave ground Every line's margin is what it was."
+  })
+}
+
+test "the editor gives the margin and its verdict before the round is saved" {
+  play(() => {
+    (ann, _, id) = with_costs()
+    tab = ann.open_tab("/deals/{id}/record")
+    tab.type("Made by", "partner")
+    tab.type("Minutes 2", "600000")
+    tab.type("Rate 2", "0.09")
+    expect tab.texts(css(".tally .net")) == ["Net value to us", "$6,000.00", "Margin", "$33,000.00"]
+    expect tab.texts(css(".verdict strong")) == ["They gave ground", "Their concession is canceled"]
+    tab.type("Destination 2", "Uganda Mobile")
+    expect tab.is_visible("No margin, as there's no cost for Uganda Mobile (we send).")
+    expect tab.texts(css(".verdict small")) == ["By net value"]
+
+    tab.visit("/deals/{id}/correct/2")
+    expect tab.texts(css(".verdict strong")) == ["Their concession is canceled", "They gave ground"]
+    expect tab.texts(css(".dropped dd div")) == ["−$6,000.00 by margin", "+$17,200.00 by net value"]
+  })
+}
