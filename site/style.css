@@ -53,6 +53,7 @@
 .waiting .card { display: grid; gap: .25rem; color: inherit; text-decoration: none }
 .waiting .card:hover { border-color: var(--primary) }
 .waiting .row { justify-content: space-between }
+.measure { color: var(--muted-foreground) }
 .flag { color: var(--loss); font-weight: 500 }
 
 /* A deal */
@@ -108,10 +109,11 @@ form.comment { gap: .5rem }
 .chart .us text { fill: var(--primary-foreground) }
 
 .rounds { display: grid; margin-inline: -.5rem }
-.rounds > a { display: flex; align-items: center; gap: .625rem; padding: .5rem; border-radius: var(--radius); color: inherit; text-decoration: none; line-height: 1.3 }
+.rounds > a { display: grid; grid-template-columns: auto 1fr auto; align-items: center; gap: .125rem .625rem; padding: .5rem; border-radius: var(--radius); color: inherit; text-decoration: none; line-height: 1.3 }
 .rounds > a:hover, .rounds > a[aria-current] { background: var(--muted) }
 .rounds .amounts { display: grid; margin-inline-start: auto; text-align: end; font-variant-numeric: tabular-nums }
-.marker { flex: none; display: grid; place-items: center; width: 1.75rem; height: 1.75rem; border: 2px solid var(--primary); border-radius: 50%; font-size: .8rem; font-weight: 600 }
+.round-margin { grid-column: 2 / -1; text-align: end; font-variant-numeric: tabular-nums }
+.marker { grid-row: span 2; display: grid; place-items: center; width: 1.75rem; height: 1.75rem; border: 2px solid var(--primary); border-radius: 50%; font-size: .8rem; font-weight: 600 }
 .marker.us { background: var(--primary); color: var(--primary-foreground) }
 
 /* The editor of a round */

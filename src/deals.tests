@@ -34,15 +34,19 @@ test "the book shows each deal's latest round, and can be searched" with scenari
     _ = deal_with(invited("bo").0, [], partner: "Baltic Voice")
     approve(di, id)
     tab = di.open_tab("/")
-    column = [1, 2, 3, 4, 5, 6].map(n => tab.texts(css("td:nth-child({n})")))
+    column = [1, 2, 3, 4, 5, 6, 7].map(n => tab.texts(css("td:nth-child({n})")))
     expect tab.texts(css("td a")) == ["Savanna Telecom", "Baltic Voice", "Andes Movil"]
     expect column[1] == ["Approved", "No rounds yet", "Negotiating"]
-    expect column[2]
-      == ["Their concession is canceled Round 2", "", "Our concession is canceled Round 3"]
+    expect column[2] == [
+      "Their concession is canceled by net value Round 2",
+      "",
+      "Our concession is canceled by net value Round 3",
+    ]
     expect tab.texts(css(".flag")) == ["Their concession is canceled"]
-    expect column[3] == ["−$8,000.00", "", "+$3,900.00"]
-    expect column[4] == ["−$1,000.00", "", "$2,900.00"]
-    expect column[5] == ["ann", "bo", "ann"]
+    expect column[3] == ["No margin", "", "No margin"]
+    expect column[4] == ["−$8,000.00", "", "+$3,900.00"]
+    expect column[5] == ["−$1,000.00", "", "$2,900.00"]
+    expect column[6] == ["ann", "bo", "ann"]
 
     tab.type(css("input[type=search]"), "andes")
     expect becomes_true(2s, () => tab.texts(css("td a")) == ["Andes Movil"])

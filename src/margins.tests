@@ -1,10 +1,12 @@
 // These read margins back from the page, and compare them with the sums in share/margins.tests.
 import test_tabs { BrowserTab, css }
-import server/scenarios { becomes_true }
-import ../share/costs { elsewhere, outbound, to_deliver }
+import server/scenarios { becomes_true, wait }
+import ../share/costs { CostChange, elsewhere, outbound, to_deliver }
 import ../share/margins { more_to_kenya, with_uganda, without_ghana }
+import ../share/terms { Rate, they_send, we_send }
+import ./approval_panel { badge }
 import ./costing { with_costs }
-import ./fixtures { add_costs, offer, record, save_costs }
+import ./fixtures { add_costs, approve, deal_with, look_at, offer, record, save_costs }
 import ./main { play }
 import ./overview { figures }
 import ./people { invited }
@@ -123,5 +125,86 @@ test "the editor gives the margin and its verdict before the round is saved" {
     tab.visit("/deals/{id}/correct/2")
     expect tab.texts(css(".verdict strong")) == ["Their concession is canceled", "They gave ground"]
     expect tab.texts(css(".dropped dd div")) == ["−$6,000.00 by margin", "+$17,200.00 by net value"]
+  })
+}
+
+test "the list of rounds gives each margin, or says that there's none" {
+  play(() => {
+    (ann, _, id) = with_costs()
+    record(ann, id, offer(:partner, with_uganda()))
+    expect ann.open_tab("/deals/{id}").texts(css(".round-margin"))
+      == ["No margin", "Margin $25,000.00", "Margin $26,000.00"]
+  })
+}
+
+test "the book gives the latest margin and both verdicts, and sorts by margin" {
+  play(() => {
+    (ann, _, _) = with_costs()
+    for (partner, cost) in [("Andes", Rate(0.5)), ("Baltic", Rate(4))] {
+      id = deal_with(ann, [offer(:us, [they_send("Peru", 10_000, 1)])], partner: partner)
+      add_costs(ann, id, [to_deliver("Peru", cost)])
+    }
+
+    _ = deal_with(ann, [offer(:us, without_ghana())], partner: "Costless")
+    tab = ann.open_tab("/")
+    tab.click(css("th button", showing: "Margin"))
+    expect tab.texts(css("td:nth-child(4)"))
+      == ["−$30,000.00", "$5,000.00", "$25,000.00", "No margin"]
+    tab.click(css("th button", showing: "Margin"))
+    expect tab.texts(css("td:nth-child(4)"))
+      == ["$25,000.00", "$5,000.00", "−$30,000.00", "No margin"]
+    expect tab.texts(css("td:nth-child(3)"))[..2] == [
+      "Their concession is canceled by margin They gave ground by net value Round 2",
+      "Our offer Round 1",
+    ]
+    expect tab.texts(css(".flag")) == ["Their concession is canceled"]
+  })
+}
+
+test "the dialogs for approving and agreeing give the margin, and warn if it's below zero" {
+  play(() => {
+    (ann, di) = (invited("ann").0, invited("di", :director).0)
+    id = deal_with(ann, [offer(:us, [they_send("Peru", 3, 0.005), we_send("Chad", 1_000, 0.1)])])
+    (cost, margin, warnings) = each((Rate(0), "−$99.99", 1), (Rate(0.09999), "$0.00", 0))
+    add_costs(ann, id, [to_deliver("Peru", 0.004), elsewhere("Chad", cost)])
+    for (person, button, accept) in [
+      (di, "Approve", "Give my approval"),
+      (ann, "Mark as agreed", "It's agreed"),
+    ] {
+      tab = person.open_tab("/deals/{id}")
+      tab.click(button)
+      expect tab.is_visible("Its margin is {margin}.")
+      expect tab.count(css("dialog .alert", showing: "below zero")) == warnings
+      tab.click(accept)
+    }
+
+    expect look_at(ann, id).stage is :agreed
+  })
+}
+
+test "a dialog that gave a margin can't approve once a cost is gone, but a fresh one can" {
+  play(() => {
+    (ann, di, id) = with_costs()
+    tab = di.open_tab("/deals/{id}")
+    tab.click("Approve")
+    expect tab.is_visible("Its margin is $25,000.00.")
+    save_costs(ann, id, [
+      CostChange { destination: "Poland Mobile", direction: :inbound, was: 0.015, now: none },
+    ])
+    wait(each(0s, 15s))
+    tab.click("Give my approval")
+    expect tab.has_text(css("body"), "has changed since") and look_at(ann, id).stage is :negotiating
+
+    for (person, button, accept) in [
+      (di, "Approve", "Give my approval"),
+      (ann, "Mark as agreed", "It's agreed"),
+    ] {
+      fresh = person.open_tab("/deals/{id}")
+      fresh.click(button)
+      expect fresh.has_text(css("dialog"), "It has no margin")
+      fresh.click(accept)
+    }
+
+    expect look_at(ann, id).stage is :agreed
   })
 }

@@ -3,8 +3,11 @@ import calls
 import locale
 import widgets/dialog { AlertDialog }
 import widgets/relative_time { RelativeTime }
+import ../../share/costs { Costs }
+import ../../share/details { Currency }
+import ../../share/margins
 import ../../share/terms
-import ../../share/terms { Note }
+import ../../share/terms { Money, Note }
 import ../../src/access { Action }
 import ../../src/decisions
 import ../../src/overview { Overview, ShownReview, ShownRound, Stage }
@@ -30,7 +33,7 @@ table is_offered(decision: Decision, stage: Stage) -> Bool {
 
 table consequence(decision: Decision) -> Str {
   :ask                    => "It goes to the top of every commercial director's list."
-  :approve                => "Your approval covers this round only, and is lost if anyone alters it."
+  :approve                => "Your approval covers this round only, and is lost if anyone alters it or its costs."
   :send_back or :withdraw => "It can't be agreed until a director approves it."
   :agree                  => "Do this once the partner has accepted these terms. It can't be undone."
 }
@@ -135,6 +138,9 @@ view Question(decision: Decision, deal: Overview, round: ShownRound) {
       <Sentence text="Round {round.number} with {isolate(deal.details.partner)} is worth {@net} to us."/>
     </strong>
   </p>
+  if decision is :approve | :agree {
+    <MarginAtStake margin={margins.of_round(round.offer.lines, Costs(deal.costs))} currency={deal.details.currency}/>
+  }
   <p class="muted">{consequence(decision)}</p>
 
   // Carriers do settle terms for traffic that has already flowed, so this only warns.
@@ -143,5 +149,20 @@ view Question(decision: Decision, deal: Overview, round: ShownRound) {
   }
   if decision.prompt is some(prompt) {
     <div><label>{prompt} <textarea name="note" autofocus></textarea></label></div>
+  }
+}
+
+view MarginAtStake(margin: Money?, currency: Currency) {
+  match margin {
+    none => <p>"That's its net value. It has no margin, since not every line has a cost."</p>
+    some(amount) => {
+      <p>
+        "That's its net value. "
+        <strong><Sentence text="Its margin is {wording.money(amount, currency)}."/></strong>
+      </p>
+      if amount < 0 {
+        <p class="alert warning">"The margin is below zero, so at our costs this round loses money."</p>
+      }
+    }
   }
 }

@@ -61,7 +61,7 @@ view Waiting(listed: List<ListedDeal>) {
             <strong>{isolate(deal.details.partner)}</strong> <StageBadge stage={deal.stage}/>
           </span>
           <span>
-            "Round {latest.number} is worth {wording.money(latest.net, deal.details.currency)}"
+            "Round {latest.number} is worth {wording.money(latest.net, deal.details.currency)} by net value"
           </span>
           <small class="muted">{next_step(deal.stage)}</small>
         </a>

@@ -9,8 +9,9 @@ import ./wording
 
 pub view RoundsPanel(deal: Overview) {
   <section class="card stack">
-    <h2>"Net value by round"</h2>
+    <h2>"Net value and margin by round"</h2>
     if deal.rounds.size > 1 {
+      <small class="muted">"Net value"</small>
       <Chart rounds={deal.rounds} currency={deal.details.currency}/>
     }
     <nav class="rounds" aria-label="Rounds">
@@ -39,6 +40,13 @@ view RoundLabel(summary: Summary, currency: Currency) {
       <small><Effect amount={ground.shift()} currency={currency}/></small>
     }
   </span>
+  <small class="round-margin">
+    if summary.margin is some(margin) {
+      "Margin {wording.money(margin, currency)}"
+    } else {
+      "No margin"
+    }
+  </small>
 }
 
 // The chart is 300 by 140, and its points keep this far from the edges.
@@ -62,7 +70,7 @@ view Chart(rounds: List<Summary>, currency: Currency) {
   live scale = Scale.around(rounds.map(round => round.net))
   live points = points_of(rounds, @scale)
 
-  <svg class="chart" viewBox="0 0 300 140" role="img" aria-label="A chart of the values below">
+  <svg class="chart" viewBox="0 0 300 140" role="img" aria-label="A chart of the net values below">
     <path class="rule" d="M0 {margin_y}H300M0 {140.0 - margin_y}H300"/>
     <text x="0" y="11">{wording.money(@scale.high, currency)}</text>
     <text x="0" y="137">{wording.money(@scale.low, currency)}</text>
