@@ -1,6 +1,6 @@
 // What a round is worth to us once our costs are counted.
 import ./changes
-import ./changes { Move }
+import ./changes { Change, Move }
 import ./costs { Costs }
 import ./terms { cents_for, Line, Money, Rate, Side }
 
@@ -46,17 +46,21 @@ pub fn without_cost(lines: [Line], costs: Costs) -> List<Line> {
   lines.filter(line => costs.rate(line.route()) is none)
 }
 
-// The same move, valued by margin. A change of rate leaves the cost amount as it was.
-pub fn revalue(move: Move, costs: Costs) -> Move? {
-  effect = match move.change {
-    :added(line) => try of_line(line, costs)
+// The part of a change in margin that's due to the minutes, at the new rate. The rest is due to the
+// rate, and is the same as by net value, since a rate doesn't alter the cost amount.
+pub fn minutes_effect(change: Change, costs: Costs) -> Money? {
+  match change {
+    :added(line) => of_line(line, costs)
     :dropped(line) => -(try of_line(line, costs))
-    :kept(_, _) if move.cause is :rate => move.effect
     :kept(was, now) =>
       (try of_line(now, costs)) - (try of_line(Line { ..was, rate: now.rate }, costs))
   }
+}
 
-  Move { ..move, effect }
+// The same move, valued by margin.
+fn revalue(move: Move, costs: Costs) -> Move? {
+  if move.cause is :rate { return move }
+  Move { ..move, effect: try minutes_effect(move.change, costs) }
 }
 
 // All that changed between two rounds. The two lists have the same moves, in the same order.

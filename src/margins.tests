@@ -8,7 +8,7 @@ import ./approval_panel { badge }
 import ./costing { with_costs }
 import ./fixtures { add_costs, approve, deal_with, look_at, offer, record, save_costs }
 import ./main { play }
-import ./overview { figures }
+import ./overview { figures, rows_of }
 import ./people { invited }
 
 with scenarios, test_tabs
@@ -206,5 +206,41 @@ test "a dialog that gave a margin can't approve once a cost is gone, but a fresh
     }
 
     expect look_at(ann, id).stage is :agreed
+  })
+}
+
+test "a download gives each line's cost and margin, and the comparison by both measures" {
+  play(() => {
+    (ann, _, id) = with_costs()
+    record(ann, id, offer(:partner, more_to_kenya() + [we_send("Togo", 100, 1)]))
+    add_costs(ann, id, [elsewhere("Togo", 3)])
+    tab = ann.open_tab("/deals/{id}?since=1")
+    tab.click("Download")
+    tab.click("Round 1")
+    tab.click("Download")
+    [third, first] =
+      tab.downloads().map(file => rows_of(file.text())) else panic("two were downloaded")
+    expect first[3] == "Ghana Mobile,We send,80000,0.215000,-17200.00,0.290000,6000.00"
+
+    cells = third.map(row => row.split(',').list().map(cell => Text(cell)))
+    expect cells[..5].map(row => row[11..].join(",")) == [
+      "Cost,Margin (USD),Margin in round 1,Effect of the rate on margin,Effect of the minutes on margin,Change in margin",
+      "0.015000,15000.00,15000.00,0.00,0.00,0.00",
+      "0.120000,18000.00,5000.00,10000.00,3000.00,13000.00",
+      "3.000000,200.00,,0.00,200.00,200.00",
+      "0.290000,,6000.00,0.00,-6000.00,-6000.00",
+    ]
+    expect third[5..].map(row => Text(row.replace(",", " ").trim())) == [
+      "",
+      "Verdict by margin Their concession is partly canceled",
+      "Total change in margin 7200.00",
+      "They gave by margin 13200.00",
+      "We gave by margin 6000.00",
+      "",
+      "Verdict by net value Their concession is partly canceled",
+      "Total change in net value 18100.00",
+      "They gave by net value 27200.00",
+      "We gave by net value 9100.00",
+    ]
   })
 }

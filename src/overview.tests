@@ -197,19 +197,21 @@ test "a round downloads as a spreadsheet, with its changes if it has any" {
     expect second.name == "Savanna Telecom - Q2 swap - round 2.csv"
     expect rows_of(second.text()) == [
       "Destination,Direction,Minutes,Rate,Value to us (USD),Minutes in round 1,Rate in round 1,"
-        + "Value in round 1,Effect of the rate,Effect of the minutes,Change",
-      "Poland Mobile,They send,3000000,0.020000,60000.00,3000000,0.020000,60000.00,0.00,0.00,0.00",
-      "Kenya Mobile,We send,500000,0.100000,-50000.00,500000,0.110000,-55000.00,5000.00,0.00,5000.00",
-      "Ghana Mobile,We send,40000,0.200000,-8000.00,40000,0.200000,-8000.00,0.00,0.00,0.00",
-      "Uganda Mobile,We send,10000,0.300000,-3000.00,,,,0.00,-3000.00,-3000.00",
-      "Spain Fixed,They send,,,,1000000,0.010000,10000.00,0.00,-10000.00,-10000.00",
+        + "Value in round 1,Effect of the rate on net value,Effect of the minutes on net value,"
+        + "Change in net value,Cost,Margin (USD)",
+      "Poland Mobile,They send,3000000,0.020000,60000.00,3000000,0.020000,60000.00,0.00,0.00,0.00,No cost,No margin",
+      "Kenya Mobile,We send,500000,0.100000,-50000.00,500000,0.110000,-55000.00,5000.00,0.00,5000.00,No cost,No margin",
+      "Ghana Mobile,We send,40000,0.200000,-8000.00,40000,0.200000,-8000.00,0.00,0.00,0.00,No cost,No margin",
+      "Uganda Mobile,We send,10000,0.300000,-3000.00,,,,0.00,-3000.00,-3000.00,No cost,No margin",
+      "Spain Fixed,They send,,,,1000000,0.010000,10000.00,0.00,-10000.00,-10000.00,No cost,",
     ]
-    expect rows_of(first.text())[3] == "Kenya Mobile,We send,500000,0.110000,-55000.00"
+    expect rows_of(first.text())[3]
+      == "Kenya Mobile,We send,500000,0.110000,-55000.00,No cost,No margin"
   })
 }
 
 // The writer may quote any cell, so this reads them back.
-fn rows_of(sheet: Str) -> List<Text> { csv.rows(sheet, ',').map(cells => cells.join(",")) }
+pub fn rows_of(sheet: Str) -> List<Text> { csv.rows(sheet, ',').map(cells => cells.join(",")) }
 
 test "the largest change lists every line, and its total is exact" {
   set_time_limit(120s)

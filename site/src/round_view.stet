@@ -33,7 +33,7 @@ pub view RoundView(deal: Overview, round: ShownRound) {
         if round.number > 2 and round.baseline is some(baseline) {
           <BaselinePicker deal={deal} number={round.number} since={baseline.number}/>
         }
-        <button class="ghost" on.click={sheet.download(deal.details, round)}>
+        <button class="ghost" on.click={sheet.download(deal.details, round, @costs)}>
           <Icon name={icons.download}/>
           "Download"
         </button>
