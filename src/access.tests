@@ -86,6 +86,7 @@ const for_visitors = "/_calls/account/sign_in /_calls/reset/* /_calls/session /_
 const for_everyone = """
   {for_visitors} /_calls/account/* /_calls/deals/list /_calls/deals/destinations
   /_calls/overview/* /_calls/history/of_deal /_calls/history/correction
+  /_calls/costing/of_deal
   """
 
 const for_directors = "/_calls/decisions/approve /_calls/decisions/send_back"

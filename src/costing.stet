@@ -1,13 +1,33 @@
-// Setting and removing a deal's costs.
+// Reading, setting and removing a deal's costs.
 import calls { Seen }
-import server/backend { Tx }
+import server/backend { Tx, User }
 import ../share/costs
-import ../share/costs { CostChange, Costs }
-import ../share/details { Currency }
-import ../share/terms { Rate, Route }
+import ../share/costs { Cost, CostChange, Costs }
+import ../share/details { Currency, Details }
+import ../share/terms { Destination, Direction, Rate, Route }
 import ./access
 import ./events { ChangedCosts, Event, latest_value }
+import ./overview { Stage }
 import ./state { State }
+
+pub data Lacking { destination: Destination, direction: Direction }
+
+// `lacking` has each route of the deal's rounds that has no cost, the latest round's first.
+pub data CostList { details: Details, stage: Stage, costs: List<Cost>, lacking: List<Lacking> }
+
+export query of_deal(user: User, db: State, id: Text) -> CostList {
+  deal = access.deal(db, user, id)
+  var listed = Set.of(deal.costs.map(cost => cost.route())), lacking = List<Lacking>()
+  for round in access.rounds(db, user, id).reversed() {
+    for line in round.offer.lines {
+      if listed.add(line.route()) {
+        lacking.push(Lacking { destination: line.destination, direction: line.direction })
+      }
+    }
+  }
+
+  CostList { details: deal.details, stage: overview.stage(deal), costs: deal.costs, lacking }
+}
 
 // Each change comes with the rate that its maker saw, so that two people can work on one list. The
 // costs that aren't listed stay as they are.

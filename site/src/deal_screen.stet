@@ -26,7 +26,10 @@ view DealScreen(id: Text, round: Int? = none, since: Int? = none) at "/deals/{id
         "{isolate(@details.title)} · {wording.period(@details)} · Looked after by {isolate(@deal.manager)}"
       </p>
     </hgroup>
-    if @me.allowed.has(:negotiate) and @deal.stage is not :agreed { <DealActions deal={@deal}/> }
+    <div class="row">
+      <a class="button" href="/deals/{id}/costs">"Costs"</a>
+      if @me.allowed.has(:negotiate) and @deal.stage is not :agreed { <DealActions deal={@deal}/> }
+    </div>
   </header>
   <div class="deal">
     if @deal.shown is some(shown) {
