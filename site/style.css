@@ -117,8 +117,8 @@ form.comment { gap: .5rem }
 .marker.us { background: var(--primary); color: var(--primary-foreground) }
 
 /* The editor of a round */
-form.editor { display: grid; grid-template-columns: minmax(0, 1fr) 19rem; gap: 1.5rem 2rem; align-items: start; max-width: none }
-.editor > aside { position: sticky; top: 4.5rem }
+form.editor, form.cost-form { display: grid; grid-template-columns: minmax(0, 1fr) 19rem; gap: 1.5rem 2rem; align-items: start; max-width: none }
+.editor > aside, .cost-form > aside { position: sticky; top: 4.5rem }
 .editor > aside h2 { font-size: 1rem }
 .editor .field-row { max-width: 26rem }
 .editor .verdict { padding: .75rem; font-size: .9rem }
@@ -140,8 +140,14 @@ form.editor { display: grid; grid-template-columns: minmax(0, 1fr) 19rem; gap: 1
 .tally .net { color: var(--foreground); font-weight: 600; font-size: 1.05rem }
 .tally.dropped { max-height: 10rem; overflow-y: auto; font-size: .875rem }
 
+/* Costs */
+.cost-field { display: flex; justify-content: end; gap: .25rem }
+.cost-field input { width: 7.5rem; text-align: end; font-variant-numeric: tabular-nums; scroll-margin-top: 5rem }
+.clashes { gap: .5rem; padding: .75rem; border: 1px solid var(--caution); border-radius: var(--radius); font-size: .9rem }
+.clashes ul { max-height: 12rem; margin: 0; padding: 0; list-style: none; overflow-y: auto; overflow-wrap: anywhere }
+
 @media (max-width: 64rem) {
-  .deal, form.editor { grid-template-columns: minmax(0, 1fr) }
+  .deal, form.editor, form.cost-form { grid-template-columns: minmax(0, 1fr) }
   .deal { gap: 1.25rem }
   .deal > aside { display: contents }
   .approval { order: -1 }

@@ -1,11 +1,14 @@
 // Costs are read and set through the page.
 import test_tabs { BrowserTab, css }
-import server/scenarios
+import server/scenarios { becomes_true, wait }
 import ../share/costs { elsewhere, outbound }
 import ../share/margins { with_uganda }
-import ./costing { with_costs }
-import ./fixtures { add_costs, deal_with, offer, record, save_costs }
+import ../share/terms { Rate }
+import ./costing { rates, with_costs }
+import ./fixtures { add_costs, agree, approve, deal_with, look_at, offer, record, save_costs }
 import ./main { play }
+import ./history
+import ./overview { figures }
 import ./people { invited }
 
 with scenarios, test_tabs
@@ -28,7 +31,107 @@ test "anyone can read the costs, after each line of any round that lacks one" {
       "Kenya Mobile We send 0.1200",
     ]
 
+    expect not tab.is_visible("Edit the costs")
     tab.visit("/deals/{deal_with(ann, [])}/costs")
     expect tab.is_visible("No costs yet.")
+  })
+}
+
+const kenya = "Cost of Kenya Mobile (we send)"
+const ghana = "Cost of Ghana Mobile (we send)"
+
+test "costs are set, changed, removed and added in one save, which outlasts a reload" {
+  play(() => {
+    (ann, _, id) = with_costs()
+    record(ann, id, offer(:partner, with_uganda()))
+    entries = ann.send(Server.history.of_deal(id)).size
+    tab = ann.open_tab("/deals/{id}/costs")
+    tab.click("Edit the costs")
+    tab.type("Cost of Uganda Mobile (we send)", "0,32")
+    tab.type(kenya, "0.13")
+    tab.press_in(kenya, "enter")
+    tab.click("Remove the cost of Ghana Mobile (we send)")
+    tab.click("Add a destination")
+    tab.type(css("dialog [name=destination]"), "Togo")
+    tab.type(css("dialog [name=cost]"), "0")
+    tab.click("Add to the list")
+    wait(5s)
+    tab.reload()
+    expect tab.value("Cost of Togo (they send)") == "0.0000"
+      and tab.has_text(css("aside"), "4 changes to save.")
+    tab.click("Save the costs")
+    expect figures(tab)[0] == "$30,200.00" and rates(ann, id) == [0, 0.015, 0.13, 0.32]
+    expect ann.send(Server.history.of_deal(id)).size == entries + 1
+
+    tab.visit("/deals/{id}/costs/edit")
+    tab.type(kenya, "0.130")
+    expect tab.has_text(css("aside"), "No cost has been changed.")
+    tab.click("Save the costs")
+    expect ann.send(Server.history.of_deal(id)).size == entries + 1
+  })
+}
+
+test "a cost that's outside a rate's limits is named, and nothing is saved" {
+  play(() => {
+    (ann, _, id) = with_costs()
+    tab = ann.open_tab("/deals/{id}/costs/edit")
+    tab.type(ghana, "0.25")
+    for typed in ["-0.01", "−0.01", "100.000001", "0.0000001", "cheap"] {
+      tab.type(kenya, typed)
+      tab.click("Save the costs")
+      expect tab.has_text(css("form"), "Check Kenya Mobile (we send). Enter a cost from 0 to 100")
+      expect rates(ann, id) == [0.015, 0.12, 0.29]
+    }
+  })
+}
+
+test "a colleague's change to another cost is kept" {
+  play(() => {
+    (ann, _, id) = with_costs()
+    tab = ann.open_tab("/deals/{id}/costs/edit")
+    tab.type(kenya, "0.13")
+    save_costs(invited("bo").0, id, [
+      outbound("Ghana Mobile", 0.29, none), outbound("Togo", none, 1),
+    ])
+    wait(each(0s, 15s))
+    tab.click("Save the costs")
+    expect rates(ann, id) == [0.015, 0.13, 1]
+  })
+}
+
+test "a colleague's change to the same cost stops the save until one is chosen" {
+  play(() => {
+    (ann, _, id) = with_costs()
+    tab = ann.open_tab("/deals/{id}/costs/edit")
+    tab.type(ghana, "0.25")
+    is_typed_first = each(true, false)
+    if is_typed_first { tab.type(kenya, "0.105") }
+    save_costs(invited("bo").0, id, [outbound("Kenya Mobile", 0.12, 0.14)])
+    wait(15s)
+    if not is_typed_first { tab.type(kenya, "0.105") }
+    for _ in 0..2 { tab.click("Save the costs") }
+    expect tab.has_text(css("form"), "nothing was saved") and rates(ann, id) == [0.015, 0.14, 0.29]
+    expect tab.texts(css(".clashes li"))
+      == ["Kenya Mobile (we send) Theirs: 0.1400 · Yours: 0.1050"]
+
+    (choice, kept) = each(("Keep mine", Rate(0.105)), ("Use theirs", Rate(0.14)))
+    tab.click(choice)
+    tab.click("Save the costs")
+    expect rates(ann, id) == [0.015, kept, 0.25]
+  })
+}
+
+test "a form that was already open can't change the costs of an agreed deal" {
+  play(() => {
+    (ann, di, id) = with_costs()
+    approve(di, id)
+    tab = ann.open_tab("/deals/{id}/costs/edit")
+    expect tab.has_text(css(".alert"), "it has to be approved again")
+    tab.type(ghana, "0.25")
+    agree(ann, id)
+    tab.click("Save the costs")
+    expect tab.has_text(css("form"), "This deal has been agreed") and rates(ann, id).has(0.29)
+    tab.visit("/deals/{id}/costs")
+    expect not tab.is_visible("Edit the costs")
   })
 }

@@ -139,7 +139,10 @@ view Question(decision: Decision, deal: Overview, round: ShownRound) {
     </strong>
   </p>
   if decision is :approve | :agree {
-    <MarginAtStake margin={margins.of_round(round.offer.lines, Costs(deal.costs))} currency={deal.details.currency}/>
+    <MarginAtStake
+      margin={margins.of_round(round.offer.lines, Costs(deal.costs))}
+      currency={deal.details.currency}
+    />
   }
   <p class="muted">{consequence(decision)}</p>
 
@@ -161,7 +164,9 @@ view MarginAtStake(margin: Money?, currency: Currency) {
         <strong><Sentence text="Its margin is {wording.money(amount, currency)}."/></strong>
       </p>
       if amount < 0 {
-        <p class="alert warning">"The margin is below zero, so at our costs this round loses money."</p>
+        <p class="alert warning">
+          "The margin is below zero, so at our costs this round loses money."
+        </p>
       }
     }
   }

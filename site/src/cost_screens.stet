@@ -1,18 +1,36 @@
 // The screens on which a deal's costs are read and set.
+import ../../src/account
 import ../../src/costing { CostList }
 import ./bidi { isolate }
+import ./change_notice { ChangeNotice }
+import ./cost_form { CostForm }
 import ./cost_table { CostTable }
 import ./layout { Shell }
 
 view CostsScreen(id: Text) at "/deals/{id}/costs" in Shell {
   live list = await Server.costing.of_deal(id)
+  live me = await Server.account.me()
 
   <Heading list={@list} title="Costs">
     <div class="row">
       <a class="button" href="/deals/{id}">"Back to the deal"</a>
+      if @me.allowed.has(:negotiate) and @list.stage is not :agreed | :closed {
+        <a class="button primary" href="/deals/{id}/costs/edit">"Edit the costs"</a>
+      }
     </div>
   </Heading>
   <CostTable rows={cost_table.rows_of(@list)}/>
+}
+
+view EditCosts(id: Text) at "/deals/{id}/costs/edit" in Shell {
+  live list = await Server.costing.of_deal(id)
+
+  <Heading list={@list} title="Edit the costs"/>
+  <ChangeNotice
+    stage={@list.stage}
+    cost="If you alter the cost of one of its lines, it has to be approved again."
+  />
+  <CostForm id={id} list={@list}/>
 }
 
 view Heading(list: CostList, title: Str, children: view()) {

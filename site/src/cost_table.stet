@@ -24,14 +24,25 @@ pub fn rows_of(list: CostList) -> List<CostRow> {
 }
 
 // In a form, `field` draws each row's field.
-pub view CostTable(rows: List<CostRow>, is_form: Bool = false, field: view(CostRow), buttons: view()) {
+pub view CostTable(
+  rows: List<CostRow>,
+  is_form: Bool = false,
+  field: view(CostRow),
+  buttons: view(),
+) {
   var query = Query { page_size: 100 }
   live directions = Direction.all.map(it => FilterOption { value: it.name, label: it.label })
   live columns = [
     data_table.column("destination", "Destination", cell_class: "wrap"),
     data_table.column("direction", "Direction", options: @directions),
     data_table.column("rate", if is_form { "Saved cost" } else { "Cost" }),
-  ][..] + if is_form { [data_table.column("field", "Cost", numeric: true, has_data: false)] } else { [] }
+  ][..]
+    + if is_form {
+      [data_table.column("field", "Cost", numeric: true, has_data: false)]
+    } else {
+      []
+    }
+
   live table = data_table.table(rows, row => row.id, @columns, @query, on.query: @query = value)
 
   <div class="costs">

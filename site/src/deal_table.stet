@@ -44,7 +44,11 @@ fn BookRow.new(deal: ListedDeal) -> BookRow {
       and latest.ground is some(ground)
       and ground.is_misleading(latest.made_by),
     is_compared: deal.latest?.ground is not none,
-    margin_verdict: if deal.latest is some(latest) { latest.ground_by_margin.map(it => headline(it, latest.made_by)) } else { none },
+    margin_verdict: if deal.latest is some(latest) {
+      latest.ground_by_margin.map(it => headline(it, latest.made_by))
+    } else {
+      none
+    },
     is_margin_misleading: deal.latest is some(latest)
       and latest.ground_by_margin is some(ground)
       and ground.is_misleading(latest.made_by),
@@ -62,14 +66,18 @@ fn verdict_on(round: Summary) -> Text {
   headline(ground, round.made_by)
 }
 
-fn headline(ground: Ground, made_by: Side) -> Text { wording.headline(ground.verdict(made_by), made_by) }
+fn headline(ground: Ground, made_by: Side) -> Text {
+  wording.headline(ground.verdict(made_by), made_by)
+}
 
 pub view DealTable(listed: List<ListedDeal>, query: Query, on.query: Query) {
   live stages = Stage.all.map(stage => FilterOption { value: stage.name, label: stage.label })
   live columns = [
     data_table.column("partner", "Partner", cell_class: "wrap", also_shows: ["title"]),
     data_table.column("stage", "Stage", options: @stages, cell_class: "card-top"),
-    data_table.column("verdict", "Latest round", cell_class: "wrap", also_shows: ["margin_verdict"]),
+    data_table.column("verdict", "Latest round", cell_class: "wrap", also_shows: [
+      "margin_verdict",
+    ]),
     data_table.column("margin", "Margin"),
     data_table.column("shift", "Net change"),
     data_table.column("net", "Net value"),

@@ -98,4 +98,4 @@ fn may_have_decimals(text: Str, thousands: u8?) -> Bool {
 }
 
 // No rate is in the thousands, so a comma can only be a decimal one.
-fn read_rate(text: Str) -> Rate? { Rate.of(try terms.SixPlaces.read(text.replace(",", "."))) }
+pub fn read_rate(text: Str) -> Rate? { Rate.of(try terms.SixPlaces.read(text.replace(",", "."))) }

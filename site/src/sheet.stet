@@ -26,7 +26,9 @@ fn text(round: ShownRound, costs: Costs, currency: Str) -> Text {
   baseline = round.baseline else {
     sheet.write_row(headings + cost_headings)
     for line in lines {
-      sheet.write_row(route_cells(line) + figure_cells(line) + [cost_cell(line, costs), margin_cell(line, costs)])
+      sheet.write_row(
+        route_cells(line) + figure_cells(line) + [cost_cell(line, costs), margin_cell(line, costs)]
+      )
     }
 
     return sheet.take_text()
