@@ -135,3 +135,53 @@ test "a form that was already open can't change the costs of an agreed deal" {
     expect not tab.is_visible("Edit the costs")
   })
 }
+
+fn paste(tab: BrowserTab, rows: Str) {
+  tab.click("Paste from a spreadsheet")
+  tab.paste("Rows", rows)
+  tab.click("Use these rows")
+}
+
+test "a pasted sheet sets the costs that it lists, and leaves the rest" {
+  play(() => {
+    (ann, _, id) = with_costs()
+    record(ann, id, offer(:partner, with_uganda()))
+    tab = ann.open_tab("/deals/{id}/costs/edit")
+    paste(tab, "Kenya Mobile\tOut\t1\nUganda Mobile\tOut\t0.3\nUGANDA - MOBILE\tOut\t0.32")
+    expect tab.has_text(css("dialog"), "Row 3: “UGANDA - MOBILE” matches row 2")
+    tab.click("Close")
+    paste(tab, "UGANDA - MOBILE\tOut\t0.32")
+    expect tab.value("Cost of Uganda Mobile (we send)") == "0.3200" and listed(tab).size == 4
+    tab.click("Save the costs")
+    expect figures(tab)[0] == "$25,200.00" and rates(ann, id) == [0.015, 0.12, 0.29, 0.32]
+  })
+}
+
+test "an old sheet doesn't silently put back a cost that a colleague has changed or removed" {
+  play(() => {
+    (ann, _, id) = with_costs()
+    tab = ann.open_tab("/deals/{id}/costs/edit")
+    save_costs(invited("bo").0, id, [outbound("Kenya Mobile", 0.12, each(some(Rate(0.14)), none))])
+    wait(each(0s, 15s))
+    paste(tab, "Kenya Mobile\tOut\t0.12")
+    tab.click("Save the costs")
+    expect tab.has_text(css("form"), "nothing was saved") and not rates(ann, id).has(0.12)
+    expect becomes_true(15s, () => tab.count(css(".clashes li")) == 1)
+  })
+}
+
+test "2,000 costs can be pasted and saved, but not one more" {
+  set_time_limit(120s)
+  play(() => {
+    (ann, _) = invited("ann")
+    id = deal_with(ann, [])
+    tab = ann.open_tab("/deals/{id}/costs/edit")
+    paste(tab, List.filled_by(2_000, i => "Zone {i}\tIn\t1").join("\n"))
+    tab.click("Save the costs")
+    tab.visit("/deals/{id}/costs/edit")
+    paste(tab, "Togo\tIn\t1")
+    tab.click("Save the costs")
+    expect tab.has_text(css("form"), "A deal can have up to 2,000 costs.")
+    expect rates(ann, id).size == 2_000
+  })
+}

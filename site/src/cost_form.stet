@@ -12,12 +12,14 @@ import ../../src/costing { CostList }
 import ./cost_entries { Entry, rate_limits }
 import ./cost_table { CostRow, CostTable }
 import ./layout { Field }
+import ./paste_dialog { PasteCostsDialog }
 import ./pasting
 import ./wording
 
 pub view CostForm(id: Text, list: CostList) {
   var draft = Draft<List<Entry>>.blank()
   var is_adding = false
+  var is_pasting = false
 
   // Nobody can be taken to have seen a change that came later, which may be on another page of
   // rows.
@@ -83,6 +85,9 @@ pub view CostForm(id: Text, list: CostList) {
         <button type="button" on.click={@is_adding = true}>
           <Icon name={icons.plus}/>"Add a destination"
         </button>
+        <button type="button" on.click={@is_pasting = true}>
+          <Icon name={icons.clipboard_paste}/>"Paste from a spreadsheet"
+        </button>
       }
     </CostTable>
     <aside class="card stack">
@@ -117,6 +122,14 @@ pub view CostForm(id: Text, list: CostList) {
       </div>
     </aside>
   </form>
+  if @is_pasting {
+    <PasteCostsDialog
+      on.costs={enter(
+        value.map(it => (CostRow(it.destination, it.direction, none), wording.rate(it.rate)))
+      )}
+      on.close={@is_pasting = false}
+    />
+  }
   if @is_adding {
     <AddDialog on.add={enter([value])} on.close={@is_adding = false}/>
   }

@@ -1,16 +1,15 @@
-// Takes a whole sheet in place of a round's lines.
+// Takes a whole sheet, of a round's lines or of costs.
 import widgets/dialog { Dialog }
+import ../../share/costs { Cost }
 import ../../share/terms { Line }
 import ./offer_fields
 import ./pasting
 
-// This is drawn inside the round's form, so it has no form of its own.
 pub view PasteDialog(on.lines: List<Line>, on.close) {
-  var text = ""
   var problem = ""
 
-  fn use_rows() {
-    lines = pasting.read(@text, offer_fields.new_id()) catch unreadable {
+  fn use_rows(text: Str) {
+    lines = pasting.read(text, offer_fields.new_id()) catch unreadable {
       @problem = unreadable.message
       return
     }
@@ -19,23 +18,58 @@ pub view PasteDialog(on.lines: List<Line>, on.close) {
     on.close()
   }
 
+  <SheetDialog
+    example="Kenya Mobile\tOut\t1,200,000\t0.108"
+    problem={@problem}
+    on.text={use_rows(value)}
+    on.close={on.close()}
+  >
+    "Copy four columns: destination, direction, minutes and rate. The direction is In for calls they send us, and Out for calls we send them. These rows replace all the lines, so anything that's left out counts as dropped."
+  </SheetDialog>
+}
+
+pub view PasteCostsDialog(on.costs: List<Cost>, on.close) {
+  var problem = ""
+
+  fn use_rows(text: Str) {
+    costs = pasting.read_costs(text) catch unreadable {
+      @problem = unreadable.message
+      return
+    }
+
+    on.costs(costs)
+    on.close()
+  }
+
+  <SheetDialog
+    example="Kenya Mobile\tOut\t0.12"
+    problem={@problem}
+    on.text={use_rows(value)}
+    on.close={on.close()}
+  >
+    "Copy three columns: destination, direction and cost. The direction is In for calls they send us, and Out for calls we send them. These rows fill in the costs that they list, and leave the rest."
+  </SheetDialog>
+}
+
+// This may be drawn inside a form, so it has none of its own.
+view SheetDialog(example: Str, problem: Str, children: view(), on.text: Text, on.close) {
+  var text = ""
+
   <Dialog aria-label="Paste from a spreadsheet" class="paste" on.close={on.close()}>
     <div class="stack">
       <h2>"Paste from a spreadsheet"</h2>
-      <p class="muted">
-        "Copy four columns: destination, direction, minutes and rate. The direction is In for calls they send us, and Out for calls we send them. These rows replace all the lines, so anything that's left out counts as dropped."
-      </p>
+      <p class="muted">children()</p>
       <textarea
         aria-label="Rows"
         data-never-store=""
-        placeholder="Kenya Mobile\tOut\t1,200,000\t0.108"
+        placeholder={example}
         value={edit @text}
         autofocus
       ></textarea>
-      if not @problem.is_empty() { <p class="alert danger" role="alert">{@problem}</p> }
+      if not problem.is_empty() { <p class="alert danger" role="alert">{problem}</p> }
       <div class="row">
         <button type="button" class="end" on.click={on.close()}>"Close"</button>
-        <button type="button" class="primary" on.click={use_rows()}>"Use these rows"</button>
+        <button type="button" class="primary" on.click={on.text(@text)}>"Use these rows"</button>
       </div>
     </div>
   </Dialog>

@@ -1,8 +1,10 @@
-// Reads a round's lines from cells that were copied from a spreadsheet. It never guesses: if any
-// row can't be read, none is used, since a row that was skipped would count as a dropped line.
+// Reads a round's lines, or costs, from cells that were copied from a spreadsheet. It never
+// guesses: if any row can't be read, none is used, since a row that was skipped would count as a
+// dropped line.
 import extra/data_table/clipboard_text
+import ../../share/costs { Cost, max_costs }
 import ../../share/terms
-import ../../share/terms { Destination, Direction, Line, Minutes, Rate }
+import ../../share/terms { Destination, Direction, Line, Minutes, Rate, Route }
 import ./bidi { isolate }
 
 pub data Unreadable { message: Text }
@@ -11,7 +13,39 @@ pub data Unreadable { message: Text }
 pub fn read(text: Str, first_id: Int) -> List<Line> {
   rows = clipboard_text.read(text)
   thousands = thousands_mark(rows)
-  var lines = List<Line>()
+  lines = read_rows(rows, (index, cells) => read_line(cells, first_id + index, thousands))
+  if not 1 <= lines.size <= terms.max_lines {
+    fail Unreadable { message: "Paste from 1 to {terms.max_lines} rows." }
+  }
+
+  lines
+}
+
+pub fn read_costs(text: Str) -> List<Cost> {
+  numbered = read_rows(clipboard_text.read(text), (index, cells) => (index + 1, read_cost(cells)))
+  if not 1 <= numbered.size <= max_costs {
+    fail Unreadable { message: "Paste from 1 to {max_costs.with_commas()} rows." }
+  }
+
+  var rows_by_route = Map<Route, Int>()
+  for (number, cost) in numbered {
+    first = rows_by_route.get_or_insert(cost.route(), number)
+    if first != number {
+      fail Unreadable {
+        message: "Row {number}: “{isolate(cost.destination)}” matches row {first}, in the same direction.",
+      }
+    }
+  }
+
+  numbered.map(((_, cost)) => cost)
+}
+
+// Leaves out a heading and any blank rows.
+fn read_rows<T: Owned>(
+  rows: [List<Text>],
+  read_row: fn(Int, [Text]) -> T fails Unreadable,
+) -> List<T> {
+  var found = List<T>()
   for index, row in rows {
     // All that's between two stray quotes, such as ditto marks, is read as one cell.
     if row.any(cell => cell.has('\t')) {
@@ -21,19 +55,15 @@ pub fn read(text: Str, first_id: Int) -> List<Line> {
     }
 
     cells = row.map(cell => terms.tidy(cell))
-    if cells.all(cell => cell.is_empty()) or (lines.is_empty() and is_heading(cells)) { continue }
-    line = read_line(cells, first_id + index, thousands) catch problem {
+    if cells.all(cell => cell.is_empty()) or (found.is_empty() and is_heading(cells)) { continue }
+    item = read_row(index, cells) catch problem {
       fail Unreadable { message: "Row {index + 1}: {problem.message}" }
     }
 
-    lines.push(line)
+    found.push(item)
   }
 
-  if not 1 <= lines.size <= terms.max_lines {
-    fail Unreadable { message: "Paste from 1 to {terms.max_lines} rows." }
-  }
-
-  lines
+  found
 }
 
 fn is_heading(cells: [Text]) -> Bool {
@@ -63,11 +93,8 @@ fn read_line(cells: [Text], id: Int, thousands: u8?) -> Line {
 
   Line {
     id,
-    destination: Destination.of(destination)
-      else fail Unreadable { message: "it needs a destination of up to 80 characters." },
-    direction: read_direction(direction.lower_ascii()) else fail Unreadable {
-      message: "“{isolate(direction)}” isn't a direction. Write In or Out.",
-    },
+    destination: destination_in(destination),
+    direction: direction_in(direction),
     minutes: read_minutes(minutes) else fail Unreadable {
       message: "“{isolate(minutes)}” isn't from 1 to 10 billion whole minutes.",
     },
@@ -75,6 +102,37 @@ fn read_line(cells: [Text], id: Int, thousands: u8?) -> Line {
       message: "“{isolate(rate)}” isn't a rate from 0 to 100, with up to 6 decimals.",
     },
   }
+}
+
+// Any further cells, such as a supplier, are left out.
+fn read_cost(cells: [Text]) -> Cost {
+  [destination, direction, cost, ..] = cells
+    else fail Unreadable { message: "it needs a destination, a direction and a cost." }
+
+  // In a round's sheet the third cell has minutes, and 80,000 would be read as a cost of 80.
+  if cells.get(3) is some(next) and read_rate(next) is not none {
+    fail Unreadable {
+      message: "it has two figures. Copy only the destination, direction and cost.",
+    }
+  }
+
+  Cost {
+    destination: destination_in(destination),
+    direction: direction_in(direction),
+    rate: read_rate(cost) else fail Unreadable {
+      message: "“{isolate(cost)}” isn't a cost from 0 to 100, with up to 6 decimals.",
+    },
+  }
+}
+
+fn destination_in(cell: Str) -> Destination {
+  Destination.of(cell)
+    else fail Unreadable { message: "it needs a destination of up to 80 characters." }
+}
+
+fn direction_in(cell: Str) -> Direction {
+  read_direction(cell.lower_ascii())
+    else fail Unreadable { message: "“{isolate(cell)}” isn't a direction. Write In or Out." }
 }
 
 table read_direction(word: Str) -> Direction? {

@@ -127,3 +127,39 @@ test "a sheet gives a line for each of its rows, or else it's refused" (
 
   expect lines.map(line => Text(line.destination)) == List.filled_by(remarks.size, i => "Zone {i}")
 }
+
+// ## Costs
+
+test "a sheet of costs may have a heading, blank rows and a column of words" {
+  text = "Destination\tDirection\tCost\r\nKenya  Mobile\tOUT\t0.12\tSafari\r\n\r\nKenya Mobile\tIn\t0,5\r\n"
+  expect read_costs(text) == [
+    Cost { destination: "Kenya Mobile", direction: :outbound, rate: 0.12 },
+    Cost { destination: "Kenya Mobile", direction: :inbound, rate: 0.5 },
+  ]
+}
+
+test "a sheet of costs is refused whole for one bad row, or two that match" {
+  (row, start) = each(
+    ("Chad\tIn", "Row 2: it needs a destination, a direction and a cost"),
+    ("Chad\tIn\t", "Row 2: “” isn't a cost"),
+    ("\tIn\t1", "Row 2: it needs a destination of"),
+    ("Chad\tBoth\t1", "Row 2: “Both” isn't a direction"),
+    ("Chad\tIn\t-0.01", "Row 2: “-0.01” isn't a cost"),
+    ("Chad\tIn\t100.000001", "Row 2: “100.000001” isn't a cost"),
+    ("Chad\tIn\t0.0000001", "Row 2: “0.0000001” isn't a cost"),
+    ("Chad\tOut\t80,000\t0.215", "Row 2: it has two figures"),
+    ("UGANDA - MOBILE\tOut\t0.32", "Row 2: “UGANDA - MOBILE” matches row 1"),
+  )
+  expect read_costs("Uganda Mobile\tOut\t0.32\n{row}") fails e and e.message.starts_with(start)
+}
+
+test "a sheet has from 1 to 2,000 costs" {
+  rows = List.filled_by(2_001, i => "Zone {i}\tIn\t1")
+  expect read_costs(rows[..2_000].join("\n")).size == 2_000
+  expect read_costs(rows[..each(0, 2_001)].join("\n")) fails e
+    and e.message == "Paste from 1 to 2,000 rows."
+}
+
+test "no text makes the reader of costs panic" (text: Text) {
+  _ = read_costs(text) catch _ { [] }
+}
