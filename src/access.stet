@@ -2,7 +2,8 @@
 // user themselves.
 import calls { Seen }
 import server/backend { Tx, User }
-import ./events { Correction, Entry }
+import ../share/costs { CostChange }
+import ./events { ChangedCosts, Correction, Entry }
 import ./negotiation { Deal, Round }
 import ./roles { Role }
 import ./state { State }
@@ -87,6 +88,20 @@ pub fn correction(db: State, user: User, id: Str, entry_id: Str) -> (Entry, Corr
 pub fn has_correction(db: State, user: User, id: Str, entry_id: Str) -> Bool {
   permit(user.role, :read)
   db.corrections.has((id, entry_id))
+}
+
+// One entry in a deal's history, with the costs that it changed.
+pub fn cost_change(db: State, user: User, id: Str, entry_id: Str) -> (Entry, ChangedCosts)? {
+  permit(user.role, :read)
+  (try db.history.get((id, entry_id)), try db.cost_changes.get((id, entry_id)))
+}
+
+// The costs that an entry changed, unless there are more than `limit`.
+pub fn few_costs(db: State, user: User, id: Str, entry_id: Str, limit: Int) -> List<CostChange> {
+  permit(user.role, :read)
+  db.cost_changes.read((id, entry_id), kept => {
+    if kept.changes.size <= limit { copy kept.changes } else { List<CostChange>() }
+  }) else []
 }
 
 // This goes by `tx`, since that's what the rules in state.stet know of the caller.

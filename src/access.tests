@@ -4,7 +4,9 @@ import server/scenarios { anonymous, checkpoint, Reply, TestClient }
 import server/two_worlds
 import ../share/terms { Minutes, Offer, they_send }
 import ./account { mailed_code, signed_in }
-import ./fixtures { approve, counteroffer, deal_with, details_for, offer, opening_offer }
+import ./fixtures {
+  approve, costed_deal, counteroffer, deal_with, details_for, offer, opening_offer,
+}
 import ./main { play }
 import ./people { invited }
 import ./deals
@@ -86,7 +88,7 @@ const for_visitors = "/_calls/account/sign_in /_calls/reset/* /_calls/session /_
 const for_everyone = """
   {for_visitors} /_calls/account/* /_calls/deals/list /_calls/deals/destinations
   /_calls/overview/* /_calls/history/of_deal /_calls/history/correction
-  /_calls/costing/of_deal
+  /_calls/history/cost_change /_calls/costing/of_deal
   """
 
 const for_directors = "/_calls/decisions/approve /_calls/decisions/send_back"
@@ -101,6 +103,7 @@ fn set_up_users(name: Str) -> Customer {
   admin.send(Server.people.set_disabled(leaver_id, true))
   slip = Edit.of(opening_offer(), counteroffer())
   _ = manager.send(Server.rounds.correct(deal_with(manager, [opening_offer()]), 1, slip))
+  _ = costed_deal(manager)
   approve(director, deal_with(manager, [opening_offer()]))
   Customer {
     people: [copy manager, copy director, copy viewer],

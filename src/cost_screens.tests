@@ -1,12 +1,17 @@
 // Costs are read and set through the page.
+import calls { Edit }
 import test_tabs { BrowserTab, css }
 import server/scenarios { becomes_true, wait }
 import ../share/costs { elsewhere, outbound }
+import ../share/details { Details }
 import ../share/margins { with_uganda }
 import ../share/terms { Rate }
 import ./costing { rates, with_costs }
-import ./fixtures { add_costs, agree, approve, deal_with, look_at, offer, record, save_costs }
+import ./fixtures {
+  add_costs, agree, approve, deal_with, details_for, look_at, offer, record, save_costs,
+}
 import ./main { play }
+import ./deals
 import ./history
 import ./overview { figures }
 import ./people { invited }
@@ -183,5 +188,60 @@ test "2,000 costs can be pasted and saved, but not one more" {
     tab.click("Save the costs")
     expect tab.has_text(css("form"), "A deal can have up to 2,000 costs.")
     expect rates(ann, id).size == 2_000
+  })
+}
+
+test "anyone can read each old and new cost from the history, with what it did to the round" {
+  play(() => {
+    (ann, di, id) = with_costs()
+    approve(di, id)
+    save_costs(invited("bo").0, id, [outbound("Kenya Mobile", 0.12, 0.105)])
+    save_costs(ann, id, [
+      outbound("Kenya Mobile", 0.105, none), outbound("Ghana Mobile", 0.29, 0.25),
+      outbound("Chad", none, 1), outbound("Togo", none, 0),
+    ])
+    tab = invited("vi", :viewer).0.open_tab("/deals/{id}")
+    expect tab.texts(css(".history li:nth-child(-n + 2) .changed-cost"))
+      == ["Kenya Mobile (we send): 0.1200 → 0.1050"]
+    tab.click(css(".history li:nth-child(2) a"))
+    expect tab.has_text(css("hgroup"), "Changed by bo")
+      and figures(tab) == ["$25,000.00", "$17,500.00"]
+    expect tab.is_visible("This change took away round 2's approval.")
+    expect tab.texts(css("tbody tr")) == ["Kenya Mobile We send 0.1200 0.1050"]
+
+    tab.click("Back to the deal")
+    tab.click(css(".history li:nth-child(1) a"))
+    expect figures(tab) == ["$17,500.00", "No margin"] and tab.is_visible("No approval was lost.")
+    expect tab.texts(css("tbody tr")) == [
+      "Chad We send No cost 1.0000",
+      "Ghana Mobile We send 0.2900 0.2500",
+      "Kenya Mobile We send 0.1050 No cost",
+      "Togo We send No cost 0.0000",
+    ]
+  })
+}
+
+test "a change of costs before any round keeps its currency, and is only sent under its own deal" {
+  play(() => {
+    (ann, _) = invited("ann")
+    id = deal_with(ann, [])
+    add_costs(ann, id, [elsewhere("Togo", 1)])
+    save_costs(ann, id, [outbound("Togo", 1, none)])
+    in_dollars = details_for("Savanna Telecom")
+    _ = ann.send(Server.deals.set_details(id, Edit.of(in_dollars, Details {
+      ..in_dollars,
+      currency: :eur,
+    })))
+
+    tab = ann.open_tab("/deals/{id}")
+    expect tab.texts(css(".history p"))[1] == "ann changed the costs."
+    tab.click(css(".history li:nth-child(2) a"))
+    expect tab.has_text(css("hgroup"), "Costs in USD") and figures(tab).is_empty()
+
+    entries = ann.send(Server.history.of_deal(id))
+    for (deal_id, entry) in [(id, entries[0]), (deal_with(ann, []), entries[1])] {
+      expect ann.send(Server.history.cost_change(deal_id, entry.id)) fails e
+        and e.kind is :not_found
+    }
   })
 }

@@ -1,16 +1,26 @@
 // A deal's history, and the comments that people add to it.
 import calls
 import server/backend { Tx, User }
+import ../share/costs { CostChange }
 import ../share/details { Currency }
 import ../share/terms { Note, Offer }
 import ./access
 import ./account
-import ./events { Event }
+import ./events { Event, Valued }
 import ./overview { ShownReview, Signature }
 import ./state { State }
 
+// An entry for more costs than this only links to them, since a deal's screen reads every entry.
+const max_listed_costs = 3
+
 // `has_terms` is for a correction that kept the terms that it replaced, as older ones didn't.
-pub data ShownEntry { key id: Text, by: Signature, event: Event, has_terms: Bool }
+pub data ShownEntry {
+  key id: Text,
+  by: Signature,
+  event: Event,
+  has_terms: Bool,
+  costs: List<CostChange>,
+}
 
 // The newest comes first.
 export query of_deal(user: User, db: State, id: Text) -> List<ShownEntry> {
@@ -19,6 +29,7 @@ export query of_deal(user: User, db: State, id: Text) -> List<ShownEntry> {
     by: overview.signature(db, entry.stamp),
     event: entry.event,
     has_terms: access.has_correction(db, user, id, key.1),
+    costs: access.few_costs(db, user, id, key.1, max_listed_costs),
   })
 }
 
@@ -62,6 +73,39 @@ export query correction(user: User, db: State, id: Text, entry_id: Text) -> Show
     now: kept.offer,
     recorded_by: account.name_of(db, kept.replaced.recorded.by),
     review: kept.replaced.review.map(it => overview.shown_review(db, it)),
+  }
+}
+
+pub data ShownCostChange {
+  partner: Text,
+  title: Text,
+  by: Signature,
+  was: Valued,
+  now: Valued,
+  lost_approval: Bool,
+  costs: List<CostChange>,
+}
+
+export query cost_change(user: User, db: State, id: Text, entry_id: Text) -> ShownCostChange {
+  claim if succeeds {
+    db.cost_changes.row((id, entry_id))?.changes == result.costs
+      and db.history.row((id, entry_id))?.event
+        == Event.costs_changed(result.was, result.now, result.lost_approval)
+  }
+
+  deal = access.deal(db, user, id)
+  (entry, kept) = access.cost_change(db, user, id, entry_id)
+    else fail calls.not_found("This deal has no such change of costs.")
+  :costs_changed(was, now, lost_approval) =
+    entry.event else panic("old costs are only filed with their entry")
+  ShownCostChange {
+    partner: deal.details.partner,
+    title: deal.details.title,
+    by: overview.signature(db, entry.stamp),
+    was,
+    now,
+    lost_approval,
+    costs: kept.changes,
   }
 }
 

@@ -1,14 +1,16 @@
 // A name may run from right to left, or ask for that, but the app's own words stay in order.
 import calls { Edit }
 import test_tabs { BrowserTab, css }
-import server/scenarios { TestClient, anonymous, checkpoint }
+import server/scenarios { TestClient, anonymous, becomes_true, checkpoint }
+import ../share/costs { elsewhere, outbound, to_deliver }
 import ../share/details { Details }
 import ../share/terms { they_send, we_send }
 import ./account { mailed_code, signed_in }
 import ./deals
 import ./decisions
 import ./fixtures {
-  agree, approve, counteroffer, day, deal_with, details_for, offer, opening_offer, record, seen,
+  add_costs, agree, approve, save_costs, counteroffer, day, deal_with, details_for, offer,
+  opening_offer, record, seen,
 }
 import ./main { play }
 import ./people { invited }
@@ -158,12 +160,33 @@ fn check_every_screen(parts: [Part]) {
   }
 
   record(ann, id, first)
+  editor.visit("/deals/{id}/costs/edit")
+  for rows in ["{name}\tOut\t{name}", "{name}\tOut\t1\n{name}\tOut\t1"] {
+    editor.click("Paste from a spreadsheet")
+    editor.paste("Rows", rows)
+    editor.click("Use these rows")
+    expect is_in_order(editor.texts(css("dialog .alert"))[0])
+    editor.click("Close")
+  }
+
+  // One field has a mistake, and the other clashes with a colleague's cost.
+  editor.type(css("tr:nth-child(1) input"), "2")
+  editor.type(css("tr:nth-child(2) input"), "x")
+  editor.click("Save the costs")
+  add_costs(ann, id, [elsewhere(name, 1), to_deliver(other, 1)])
+  expect becomes_true(15s, () => editor.count(css(".clashes")) == 1)
+  check_order(editor)
   approve(di, id)
   agree(ann, id)
   tab.reload()
-  tab.click("Show all 9")
+  tab.click("Show all 10")
   check_order(tab)
   tab.click("See what changed")
+  check_order(tab)
+  tab.back()
+  tab.click("See the old and new costs")
+  check_order(tab)
+  tab.visit("/deals/{id}/costs")
   check_order(tab)
   check_order(ann.open_tab("/account"))
   check_order(signed_in("admin").open_tab("/people"))

@@ -5,6 +5,7 @@ import ./layout { Layout }
 import ./account_screen
 import ./book_screen
 import ./correction_screen
+import ./cost_change_screen
 import ./cost_screens
 import ./deal_screen
 import ./details_screens

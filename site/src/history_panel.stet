@@ -39,6 +39,14 @@ pub view HistoryPanel(id: Text, entries: List<ShownEntry>, may_comment: Bool) {
           if note_of(entry.event) is some(note) and not note.is_blank() {
             <blockquote class="note">{note}</blockquote>
           }
+          for n, cost in entry.costs key n {
+            <div class="changed-cost muted">
+              "{wording.route(cost.destination, cost.direction)}: {wording.cost(cost.was)} → {wording.cost(cost.now)}"
+            </div>
+          }
+          if entry.event is :costs_changed(_, _, _) {
+            <a href="/deals/{id}/cost-changes/{entry.id}">"See the old and new costs"</a>
+          }
           if entry.has_terms {
             <a href="/deals/{id}/corrections/{entry.id}">"See what changed"</a>
           }
