@@ -7,6 +7,7 @@ import ../../share/terms
 import ../../share/terms { Money }
 import ./bidi { isolate }
 import ./figures { Effect }
+import ./long_table
 import ./scale { Scale }
 import ./wording
 
@@ -46,7 +47,7 @@ fn rows_of(moves: [Move], by_margin: List<Move>?) -> List<MoveRow> {
 
 // The order is the waterfall's, and a reader has to be able to add the rows up. So they can't be
 // sorted, and they're all on one page.
-const every_row = Query { page_size: 2 * terms.max_lines }
+const max_rows = 2 * terms.max_lines
 
 // `by_margin` has the same moves, in the same order.
 pub view MovesTable(
@@ -71,7 +72,10 @@ pub view MovesTable(
       cell_class: if by_margin is none { "card-top" } else { none },
     ),
   ]
-  live table = data_table.table(@rows, row => "{row.position}", @columns, every_row)
+  live page_size = long_table.page_size(max_rows)
+  live table = data_table.table(@rows, row => "{row.position}", @columns, Query {
+    page_size: @page_size.value,
+  })
 
   <div class="moves">
     <data_table.Table table={@table} label="What changed" empty="No line has changed.">

@@ -7,6 +7,7 @@ import ../../share/margins
 import ../../share/terms
 import ../../share/terms { Direction, Line, Money, Rate }
 import ./bidi { isolate }
+import ./long_table
 import ./wording { money }
 
 data TermRow {
@@ -39,7 +40,8 @@ pub view TermsTable(lines: List<Line>, currency: Currency, costs: Costs? = none)
 }
 
 view OneWay(lines: List<Line>, direction: Direction, currency: Currency, costs: Costs?) {
-  var query = Query { page_size: terms.max_lines }
+  var query = Query {}
+  live page_size = long_table.page_size(terms.max_lines)
   live rows = lines.filter(line => line.direction == direction).map(line => TermRow(line, costs))
   live columns = [
     data_table.column("destination", "Destination", cell_class: "wrap"),
@@ -54,8 +56,13 @@ view OneWay(lines: List<Line>, direction: Direction, currency: Currency, costs: 
     data_table.column("cost", "Cost", hidden: costs is none, width: 90),
     data_table.column("margin", "Margin", hidden: costs is none, width: 140),
   ]
-  live table =
-    data_table.table(@rows, row => "{row.id}", @columns, @query, on.query: @query = value)
+  live table = data_table.table(
+    @rows,
+    row => "{row.id}",
+    @columns,
+    Query { ..@query, page_size: @page_size.value },
+    on.query: @query = value,
+  )
 
   <section class="terms {direction.name}">
     <h3>
