@@ -1,5 +1,5 @@
 #!/usr/bin/env python3
-"""Puts the largest rounds that the app allows through the built server, and checks its sums."""
+"""Puts the largest rounds and costs that the app allows through the built server, and checks its sums."""
 import http.client
 import json
 import os
@@ -12,6 +12,8 @@ PORT = int(os.environ["PORT"])
 ADMIN = {"email": "admin@example.com", "password": "a-long-test-password"}
 ROUNDS = 10
 CORRECTIONS = 100
+COST_CHANGES = 100
+DEALS = 150
 cookie = ""
 
 
@@ -41,13 +43,25 @@ def sign_in():
     raise SystemExit("the server didn't start")
 
 
-def offer(number):
+def longest_name(i):
+    return f"{'𝔸' * 76}{i:04}"
+
+
+def usual_name(i):
+    return f"Côte d'Ivoire - Mobile {i}"
+
+
+def direction(i):
+    return "inbound" if i % 5 else "outbound"
+
+
+def offer(number, name=longest_name):
     """Each round shifts the destinations along and turns their order round, to be hard to match."""
     lines = [
         {
             "id": i,
-            "destination": f"{'𝔸' * 76}{i:04}",
-            "direction": "inbound" if i % 5 else "outbound",
+            "destination": name(i),
+            "direction": direction(i),
             "minutes": 10_000_000_000 - 7 * i * number,
             "rate": (100_000_000 - 13 * i - number) / 1_000_000,
         }
@@ -115,12 +129,69 @@ def check_corrections():
         assert shown["was"] == with_rates_cut(done) and shown["now"] == with_rates_cut(done + 1)
 
 
+def cost(i, times):
+    return (50_000_000 + 7 * i + times) / 1_000_000 if times else None
+
+
+def change_costs(deal, times, name):
+    changes = [{"destination": name(i), "direction": direction(i), "was": cost(i, times - 1), "now": cost(i, times)} for i in range(2000)]
+    call("costing/save", id=deal, currency="usd", changes=changes)
+
+
+def costed_deal(rounds, name):
+    deal = open_deal()
+    for number in range(1, rounds + 1):
+        version = {"deal_id": deal, "round": number - 1, "revision": number - 1}
+        call("rounds/record", seen=version, offer=offer(number, name))
+    change_costs(deal, 1, name)
+    return deal
+
+
+def margin(number, times):
+    lines = offer(number)["lines"]
+    return net_value(lines) - net_value([{**line, "rate": cost(line["id"], times)} for line in lines])
+
+
+def check_costs():
+    deal = costed_deal(20, longest_name)
+    for times in range(2, COST_CHANGES + 2):
+        change_costs(deal, times, longest_name)
+
+    start = time.monotonic()
+    rounds = call("overview/of_deal", id=deal, number=None, since=None)["rounds"]
+    entries = call("history/of_deal", id=deal)
+    print(f"A deal with 20 rounds and {COST_CHANGES} changes of 2,000 costs was read in {time.monotonic() - start:.2f} s")
+    margins = [margin(number, COST_CHANGES + 1) for number in range(1, 21)]
+    assert [summary["margin"] for summary in rounds] == margins
+    for summary, before, after in zip(rounds[1:], margins, margins[1:]):
+        assert summary["ground_by_margin"]["partner_gave"] - summary["ground_by_margin"]["we_gave"] == after - before
+
+    # The deal's screen would be slow if the history came with the costs.
+    assert len(json.dumps(entries, default=str)) < 500 * len(entries)
+    shown = call("history/cost_change", id=deal, entry_id=entries[COST_CHANGES - 1]["id"])
+    assert (shown["was"]["margin"], shown["now"]["margin"]) == (margin(20, 1), margin(20, 2))
+    assert sorted((it["destination"], float(it["was"]), float(it["now"])) for it in shown["costs"]) == [
+        (longest_name(i), cost(i, 1), cost(i, 2)) for i in range(2000)
+    ]
+    assert len(call("costing/of_deal", id=deal)["costs"]) == 2000
+
+
+def check_book():
+    deals = {costed_deal(2, usual_name) for _ in range(DEALS)}
+    start = time.monotonic()
+    listed = call("deals/list")
+    print(f"A book of {DEALS} deals with 2,000 costs each was read in {time.monotonic() - start:.2f} s")
+    assert [deal["latest"]["margin"] for deal in listed if deal["id"] in deals] == [margin(2, 1)] * DEALS
+
+
 settings = {**os.environ, "ADMIN_EMAIL": ADMIN["email"], "ADMIN_PASSWORD": ADMIN["password"]}
 server = subprocess.Popen([os.environ["PROGRAM"]], env=settings)
 try:
     sign_in()
     check_rounds()
     check_corrections()
+    check_costs()
+    check_book()
 finally:
     server.terminate()
     server.wait()
