@@ -1,5 +1,6 @@
 // Who gave how much between two rounds. Every amount is from our side, so one above zero is ground
 // that the partner gave, and one below zero is ground that we gave.
+import ./costs { Costs, margin_cents }
 import ./terms
 import ./terms { cents_for, has_no_repeats, Line, Money, Offer, Route, Side }
 
@@ -68,6 +69,21 @@ pub fn Change.minutes_effect(self) -> Money {
   now.value() - Line { ..was, rate: now.rate }.value()
 }
 
+spec fn Change.keeps_route(self) -> Bool {
+  if self is :kept(was, now) { was.route() == now.route() }
+}
+
+// How much more margin the route makes than it did, in cents.
+spec fn Change.margin_effect(self, costs: Costs) -> Int {
+  match self {
+    :added(line) => margin_cents(line, costs)
+    :dropped(line) => -margin_cents(line, costs)
+    :kept(was, now) => margin_cents(now, costs) - margin_cents(was, costs)
+  }
+}
+
+spec fn margin(lines: [Line], costs: Costs) -> Int { lines.sum(line => margin_cents(line, costs)) }
+
 spec fn has_route(lines: [Line], route: Route) -> Bool {
   any line in lines { line.route() == route }
 }
@@ -91,7 +107,11 @@ spec fn follow(changes: [Change], lines: [Line]) -> Bool {
 // Pairs each line with the one that had its route before. The lines that were dropped come last.
 pub fn between(before: [Line], after: [Line]) -> List<Change> {
   claim result.sum(change => change.effect()) == terms.net_value(after) - terms.net_value(before)
-  claim every change in result { change.keeps_direction() }
+  claim every change in result { change.keeps_direction() and change.keeps_route() }
+  claim every costs: Costs {
+    result.sum(change => change.margin_effect(costs))
+      == margin(after, costs) - margin(before, costs)
+  }
 
   // Each route of either round is listed once, with what really became of it.
   spec are_rounds = has_no_repeats(before) and has_no_repeats(after)
@@ -106,7 +126,13 @@ pub fn between(before: [Line], after: [Line]) -> List<Change> {
   for done, line in after {
     invariant changes.sum(change => change.effect()) - unmatched.sum(earlier => earlier.1.value())
       == after[..done].sum(it => it.value()) - terms.net_value(before)
-    invariant every change in changes { change.keeps_direction() }
+    invariant every costs: Costs {
+      changes.sum(change => change.margin_effect(costs))
+          - unmatched.sum(it => margin_cents(it.1, costs))
+        == margin(after[..done], costs) - margin(before, costs)
+    }
+
+    invariant every change in changes { change.keeps_direction() and change.keeps_route() }
     invariant every it in unmatched { it.0.1 == it.1.direction }
     invariant changes.size == done and follow(changes, after[..done])
     invariant not are_rounds or changes.all(change => change.happened(before, after))
@@ -130,7 +156,13 @@ pub fn between(before: [Line], after: [Line]) -> List<Change> {
   for done, earlier in unmatched {
     invariant changes.sum(change => change.effect()) - unmatched[done..].sum(it => it.1.value())
       == terms.net_value(after) - terms.net_value(before)
-    invariant every change in changes { change.keeps_direction() }
+    invariant every costs: Costs {
+      changes.sum(change => change.margin_effect(costs))
+          - unmatched[done..].sum(it => margin_cents(it.1, costs))
+        == margin(after, costs) - margin(before, costs)
+    }
+
+    invariant every change in changes { change.keeps_direction() and change.keeps_route() }
     invariant changes.size == after.size + done and follow(changes, after)
     invariant every i in 0..done { changes[after.size + i] == :dropped(unmatched[i].1) }
     invariant not are_rounds or changes.all(change => change.happened(before, after))
@@ -147,7 +179,20 @@ pub type Cause = rate | minutes | added | dropped
 // One thing that was changed on one line.
 pub data Move { change: Change, cause: Cause, effect: Money }
 
-spec fn Move.is_rate_valued(self) -> Bool {
+// What it does to the margin, in cents: a rate on the minutes as they were, and minutes at the new
+// rate.
+pub spec fn Move.margin_effect(self, costs: Costs) -> Int {
+  :kept(was, now) = @change
+    else return if @cause is :rate { 0 } else { @change.margin_effect(costs) }
+  at_new_rate = margin_cents(Line { ..was, rate: now.rate }, costs)
+  if @cause is :rate {
+    at_new_rate - margin_cents(was, costs)
+  } else {
+    margin_cents(now, costs) - at_new_rate
+  }
+}
+
+pub spec fn Move.is_rate_valued(self) -> Bool {
   if @cause is :rate { @effect == @change.rate_effect() }
 }
 
@@ -180,7 +225,11 @@ spec fn Move.subject(self) -> (Route, Cause) { (@change.line().route(), @cause) 
 // A line's rate and its minutes are separate moves, so a rate cut still shows when more minutes on
 // the same line cancel it.
 fn Change.moves(self) -> List<Move> {
-  proved require @keeps_direction()
+  proved require @keeps_direction() and @keeps_route()
+  claim every costs: Costs {
+    result.sum(move => move.margin_effect(costs)) == @margin_effect(costs)
+  }
+
   claim result.sum(move => move.effect) == @effect()
   claim every move in result { move.is_rate_valued() }
   claim every move: Move {
@@ -212,6 +261,9 @@ fn Change.moves(self) -> List<Move> {
 pub fn moves(before: [Line], after: [Line], made_by: Side) -> List<Move> {
   claim result.sum(move => move.effect) == terms.net_value(after) - terms.net_value(before)
   claim every move in result { move.is_rate_valued() }
+  claim every costs: Costs {
+    result.sum(move => move.margin_effect(costs)) == margin(after, costs) - margin(before, costs)
+  }
 
   // Every move that was made is listed once, and nothing else is.
   spec are_rounds = has_no_repeats(before) and has_no_repeats(after)
@@ -225,6 +277,11 @@ pub fn moves(before: [Line], after: [Line], made_by: Side) -> List<Move> {
   var found = List<Move>()
   for done, change in changes {
     invariant found.sum(move => move.effect) == changes[..done].sum(it => it.effect())
+    invariant every costs: Costs {
+      found.sum(move => move.margin_effect(costs))
+        == changes[..done].sum(it => it.margin_effect(costs))
+    }
+
     invariant every move in found { move.is_rate_valued() }
     invariant every move: Move {
       found.has(move) == (changes[..done].has(move.change) and move.is_part_of_change())

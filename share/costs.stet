@@ -1,7 +1,7 @@
 // What a deal's traffic costs us. For calls they send, that's what a minute costs us to deliver,
 // and for calls we send, it's what we'd pay elsewhere.
 import ./terms
-import ./terms { Destination, Direction, Rate, Route }
+import ./terms { cents_for, Destination, Direction, Line, Rate, Route }
 
 pub const max_costs = 2_000
 
@@ -26,6 +26,15 @@ pub fn Costs.new(listed: [Cost]) -> Costs {
 }
 
 pub fn Costs.rate(self, route: Route) -> Rate? { @by_route.get(route)?.rate }
+
+// A line's margin in cents, if it has a cost. This is for claims, and calls none of the code that
+// they judge.
+pub spec fn margin_cents(line: Line, costs: Costs) -> Int {
+  cost = costs.rate(line.route()) else return 0
+  amount = cents_for(:inbound, line.minutes, line.rate)
+  cost_amount = cents_for(:inbound, line.minutes, cost)
+  if line.direction is :inbound { amount - cost_amount } else { cost_amount - amount }
+}
 
 // The costs as they're saved.
 pub fn Costs.list(self) -> List<Cost> {
@@ -61,32 +70,46 @@ pub fn Costs.apply(edit self, change: CostChange) {
   }
 }
 
+spec fn CostChange.is_between(self, route: Route, before: Costs, after: Costs) -> Bool {
+  @route() == route and @was == before.rate(route) and @now == after.rate(route)
+}
+
 // Each cost that differs, with its old and new rates.
-pub fn differences(before: Costs, after: Costs) -> List<CostChange> {
-  claim every change in result {
-    change.was == before.rate(change.route())
-      and change.now == after.rate(change.route())
-      and change.was != change.now
-  }
-
+pub fn differences(before: Costs, after: Costs) -> Map<Route, CostChange> {
   claim every route: Route {
-    before.rate(route) == after.rate(route) or any change in result { change.route() == route }
+    result.has(route) == (before.rate(route) != after.rate(route))
   }
 
-  var found = List<CostChange>()
+  claim every route, change in result { change.is_between(route, before, after) }
+
+  var found = Map<Route, CostChange>()
   for route, cost in after.by_route {
-    Cost { destination, direction, rate } = cost
-    was = before.rate(route)
-    if was != rate {
-      found.push(CostChange { destination, direction, was, now: rate })
+    invariant every done, change in found { change.is_between(done, before, after) }
+    invariant every done: Route {
+      found.has(done)
+        == (after.by_route.has(done)
+          and not _rest.has(done)
+          and before.rate(done) != after.rate(done))
     }
+
+    Cost { destination, direction, rate } = cost
+    change = CostChange { destination, direction, was: before.rate(route), now: rate }
+    prove change.route() == route
+    if change.was != rate { found[route] = change }
   }
 
   for route, cost in before.by_route {
-    Cost { destination, direction, rate } = cost
-    if after.rate(route) is none {
-      found.push(CostChange { destination, direction, was: rate, now: none })
+    invariant every done, change in found { change.is_between(done, before, after) }
+    invariant every done: Route {
+      found.has(done)
+        == ((after.by_route.has(done) or not _rest.has(done))
+          and before.rate(done) != after.rate(done))
     }
+
+    Cost { destination, direction, rate } = cost
+    change = CostChange { destination, direction, was: rate, now: none }
+    prove change.route() == route
+    if after.rate(route) is none { found[route] = change }
   }
 
   found

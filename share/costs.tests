@@ -26,5 +26,6 @@ test "costs are set, changed and removed, and only real changes are listed" {
 
   expect after.list().sorted_by(cost => cost.rate)
     == [elsewhere("Mali", 0), elsewhere("Peru", 3), elsewhere("Fiji", 5)]
-  expect differences(before, after).sorted_by(change => change.destination[..]) == made.reversed()
+  expect differences(before, after).values().sorted_by(change => change.destination[..])
+    == made.reversed()
 }

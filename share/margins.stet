@@ -1,17 +1,8 @@
 // What a round is worth to us once our costs are counted.
 import ./changes
 import ./changes { Change, Move }
-import ./costs { Costs }
-import ./terms { cents_for, Line, Money, Rate, Side }
-
-// A line's margin in cents, if it has a cost. This is for claims, and calls none of the code that
-// they judge.
-spec fn margin_cents(line: Line, costs: Costs) -> Int {
-  cost = costs.rate(line.route()) else return 0
-  amount = cents_for(:inbound, line.minutes, line.rate)
-  cost_amount = cents_for(:inbound, line.minutes, cost)
-  if line.direction is :inbound { amount - cost_amount } else { cost_amount - amount }
-}
+import ./costs { Costs, margin_cents }
+import ./terms { Line, Money, Side }
 
 spec fn have_costs(lines: [Line], costs: Costs) -> Bool {
   every line in lines { costs.rate(line.route()) is not none }
@@ -57,10 +48,16 @@ pub fn minutes_effect(change: Change, costs: Costs) -> Money? {
   }
 }
 
-// The same move, valued by margin.
+// The same move, valued by margin. It's none if its line has no cost.
 fn revalue(move: Move, costs: Costs) -> Move? {
-  if move.cause is :rate { return move }
-  Move { ..move, effect: try minutes_effect(move.change, costs) }
+  claim if result is some(it) and move.is_rate_valued() {
+    it.change == move.change
+      and it.cause == move.cause
+      and it.effect.units == move.margin_effect(costs)
+  }
+
+  of_minutes = try minutes_effect(move.change, costs)
+  if move.cause is :rate { move } else { Move { ..move, effect: of_minutes } }
 }
 
 // All that changed between two rounds. The two lists have the same moves, in the same order.
@@ -74,6 +71,15 @@ pub fn compare(before: [Line], after: [Line], made_by: Side, costs: Costs) -> Co
     made.sum(move => move.effect.units)
       == after.sum(line => margin_cents(line, costs))
         - before.sum(line => margin_cents(line, costs))
+  }
+
+  // Each move keeps its place, and is valued to the cent.
+  claim if result.by_margin is some(made) {
+    made.size == result.by_net.size and every i, move in result.by_net {
+      made[i].change == move.change
+        and made[i].cause == move.cause
+        and made[i].effect.units == move.margin_effect(costs)
+    }
   }
 
   by_net = changes.moves(before, after, made_by)

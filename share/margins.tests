@@ -1,6 +1,6 @@
 import ./changes { Ground }
 import ./costs { Cost, elsewhere, to_deliver }
-import ./terms { Direction, Minutes, they_send, we_send }
+import ./terms { Direction, Minutes, Rate, they_send, we_send }
 
 pub fn usual_costs() -> List<Cost> {
   [

@@ -44,10 +44,15 @@ export mutation save(
 
   // A cost is only ever replaced by someone who saw it, so no colleague's change is undone unseen.
   claim if succeeds {
+    every change in changes {
+      saved = rate_in(old db, id, change.route())
+      saved == change.was or saved == change.now
+    }
+  }
+
+  claim if succeeds {
     every route: Route {
-      rate_in(db, id, route) == rate_in(old db, id, route) or any change in changes {
-        change.route() == route and change.was == rate_in(old db, id, route)
-      }
+      if leave_out(changes, route) { rate_in(db, id, route) == rate_in(old db, id, route) }
     }
   }
 
@@ -74,17 +79,34 @@ export mutation save(
 
   before = Costs(deal.costs)
   listed = with_changes(before, changes).list()
-  made = costs.differences(before, Costs(listed))
+  after = Costs(listed)
+  made = costs.differences(before, after)
+  prove have_been_made(changes, before, after)
+  prove every route: Route {
+    if leave_out(changes, route) { after.rate(route) == before.rate(route) }
+  }
+
   if made.is_empty() { return }
+  prove made.has(made.keys()[0])
+  prove any route: Route { before.rate(route) != after.rate(route) }
+  prove any change in changes { change.now != before.rate(change.route()) }
   (was, was_approved) = (latest_value(deal), deal.is_approved())
   deal.set_costs(listed, tx.user_id)
   event = Event.costs_changed(was, latest_value(deal), was_approved and not deal.is_approved())
-  db.save(edit tx, id, deal, event, changed_costs: ChangedCosts { changes: made })
+  db.save(edit tx, id, deal, event, changed_costs: ChangedCosts { changes: made.values() })
+  prove every route: Route {
+    rate_in(db, id, route) == after.rate(route) and rate_in(old db, id, route) == before.rate(route)
+  }
 }
 
 fn with_changes(saved: Costs, changes: [CostChange]) -> Costs {
+  claim if succeeds { have_been_made(changes, saved, result) }
+
   var costs = copy saved, routes = Set<Route>()
-  for change in changes {
+  for done, change in changes {
+    invariant have_been_made(changes[..done], saved, costs)
+    invariant changes[..done].all(it => routes.has(it.route()))
+
     if not routes.add(change.route()) {
       fail calls.invalid("List each destination only once in each direction.")
     }
@@ -97,6 +119,21 @@ fn with_changes(saved: Costs, changes: [CostChange]) -> Costs {
   }
 
   costs
+}
+
+spec fn leave_out(changes: [CostChange], route: Route) -> Bool {
+  every change in changes { change.route() != route }
+}
+
+spec fn have_been_made(changes: [CostChange], before: Costs, after: Costs) -> Bool {
+  are_made = every change in changes {
+    saved = before.rate(change.route())
+    (saved == change.was or saved == change.now) and after.rate(change.route()) == change.now
+  }
+
+  are_made and every route: Route {
+    if leave_out(changes, route) { after.rate(route) == before.rate(route) }
+  }
 }
 
 spec fn rate_in(db: State, id: Str, route: Route) -> Rate? {

@@ -63,7 +63,12 @@ fn are_for_different_routes(listed: [Cost]) -> Bool {
   claim result == listed.all_distinct(cost => cost.route())
 
   var routes = Set<terms.Route>()
-  for cost in listed {
+  for done, cost in listed {
+    invariant listed[..done].all_distinct(it => it.route())
+    invariant every route: terms.Route {
+      routes.has(route) == any i in 0..done { listed[i].route() == route }
+    }
+
     if not routes.add(cost.route()) { return false }
   }
 
@@ -184,7 +189,7 @@ pub fn keeps_terms(kept: Correction?, was: Deal?, now: Deal?) -> Bool {
 // Whether `kept` has each cost that this change set, altered or removed, and there's at least one.
 pub fn keeps_costs(kept: ChangedCosts?, before: Deal?, after: Deal?) -> Bool {
   (some(made), some(was), some(now)) = (kept?.changes, before, after) else return false
-  not made.is_empty() and made == costs.differences(Costs(was.costs), Costs(now.costs))
+  not made.is_empty() and made == costs.differences(Costs(was.costs), Costs(now.costs)).values()
 }
 
 // The changes between a correction's two offers add up to the change in net value that its entry

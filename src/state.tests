@@ -80,7 +80,7 @@ fn force(edit db: State, user_id: Str, make_edit: fn(edit Deal), logged_as: Even
 
   if event is :costs_changed(_, _, _) {
     db.cost_changes.insert(key, ChangedCosts {
-      changes: costs.differences(Costs(was.costs), Costs(deal.costs)),
+      changes: costs.differences(Costs(was.costs), Costs(deal.costs)).values(),
     })
   }
 
