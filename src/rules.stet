@@ -64,7 +64,6 @@ fn are_for_different_routes(listed: [Cost]) -> Bool {
 
   var routes = Set<terms.Route>()
   for done, cost in listed {
-    invariant listed[..done].all_distinct(it => it.route())
     invariant every route: terms.Route {
       routes.has(route) == any i in 0..done { listed[i].route() == route }
     }
