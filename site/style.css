@@ -67,7 +67,9 @@
 .round > header h2 { font-size: 1.25rem }
 .round > header select { width: auto }
 .round > section { margin-top: .75rem; padding-top: 0; border-top: 0 }
-.round > .stats { margin-top: .5rem }
+.round > .stats { display: flex; flex-wrap: wrap; column-gap: 1.5rem; margin-top: .5rem }
+.round > .stats > div { flex: 1 1 9rem; min-width: min-content }
+.deal .terms th + th { width: 7.5rem }
 .no-margin { gap: .25rem; padding: .75rem 1.125rem; border: 1px dashed var(--border); border-radius: var(--radius) }
 .no-margin > *, .no-margin li { margin-block: 0 }
 .no-margin ul { display: flex; flex-wrap: wrap; gap: 0 2rem; max-height: 4.5rem; overflow-y: auto; overflow-wrap: anywhere }
@@ -112,13 +114,13 @@ form.comment { gap: .5rem }
 .rounds > a { display: grid; grid-template-columns: auto 1fr auto; align-items: center; gap: .125rem .625rem; padding: .5rem; border-radius: var(--radius); color: inherit; text-decoration: none; line-height: 1.3 }
 .rounds > a:hover, .rounds > a[aria-current] { background: var(--muted) }
 .rounds .amounts { display: grid; margin-inline-start: auto; text-align: end; font-variant-numeric: tabular-nums }
-.round-margin { grid-column: 2 / -1; text-align: end; font-variant-numeric: tabular-nums }
+.round-margin { grid-column: 2 / -1; white-space: nowrap; text-align: end; font-variant-numeric: tabular-nums }
 .marker { grid-row: span 2; display: grid; place-items: center; width: 1.75rem; height: 1.75rem; border: 2px solid var(--primary); border-radius: 50%; font-size: .8rem; font-weight: 600 }
 .marker.us { background: var(--primary); color: var(--primary-foreground) }
 
 /* The editor of a round */
 form.editor, form.cost-form { display: grid; grid-template-columns: minmax(0, 1fr) 19rem; gap: 1.5rem 2rem; align-items: start; max-width: none }
-.editor > aside, .cost-form > aside { position: sticky; top: 4.5rem }
+.editor > aside, .cost-form > aside { position: sticky; top: 4.5rem; max-height: calc(100dvh - 5.5rem); overflow-y: auto }
 .editor > aside h2 { font-size: 1rem }
 .editor .field-row { max-width: 26rem }
 .editor .verdict { padding: .75rem; font-size: .9rem }

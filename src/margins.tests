@@ -27,11 +27,11 @@ test "a plain concession by net value is canceled by margin, and that comes firs
     ]
     expect tab.texts(css(".stats > div")) == [
       "Margin $25,000.00",
-      "Since round 1, by margin −$1,000.00",
+      "Margin since round 1 −$1,000.00",
       "They gave, by margin $5,000.00",
       "We gave, by margin $6,000.00",
       "Net value to us $10,000.00",
-      "Since round 1, by net value +$22,200.00",
+      "Net value since round 1 +$22,200.00",
       "They gave, by net value $22,200.00",
       "We gave, by net value $0.00",
     ]
@@ -43,7 +43,7 @@ test "a plain concession by net value is canceled by margin, and that comes firs
 
     tab.click("Round 1")
     expect figures(tab)[..2] == ["$26,000.00", "−$12,200.00"]
-    expect tab.texts(css(".terms td:nth-child(n + 5)"))
+    expect tab.texts(css(".terms td:nth-child(4), .terms td:nth-child(5)"))
       == ["0.0150", "$15,000.00", "0.1200", "$5,000.00", "0.2900", "$6,000.00"]
   })
 }
@@ -241,5 +241,19 @@ test "a download gives each line's cost and margin, and the comparison by both m
       "They gave by net value 27200.00",
       "We gave by net value 9100.00",
     ]
+  })
+}
+
+test "the largest loss is shown whole, and runs into no other figure" {
+  set_time_limit(120s)
+  play(() => {
+    (ann, _) = invited("ann")
+    lines = List.filled_by(500, i => they_send("Zone {i}", 10_000_000_000, 0))
+    id = deal_with(ann, [offer(:partner, lines)])
+    add_costs(ann, id, lines.map(line => to_deliver(line.destination, 100)))
+    tab = ann.open_tab("/deals/{id}")
+    tab.resize(1280, 800)
+    expect figures(tab)[0] == "−$500,000,000,000,000.00"
+    expect tab.bounding_box(css(".stats > :first-child dd")).width > 220.0
   })
 }

@@ -17,12 +17,12 @@ test "an opening offer shows its terms, what each side pays, and the net value" 
     tab = invited("vi", :viewer).0.open_tab("/deals/{id}")
     expect figures(tab) == ["$7,000.00", "$70,000.00", "$63,000.00"]
     expect tab.texts(css(".inbound td")) == [
-      "Poland Mobile", "3,000,000", "0.0200", "$60,000.00", "No cost", "No margin",
-      "Spain Fixed", "1,000,000", "0.0100", "$10,000.00", "No cost", "No margin",
+      "Poland Mobile", "3,000,000", "0.0200", "No cost", "No margin", "$60,000.00",
+      "Spain Fixed", "1,000,000", "0.0100", "No cost", "No margin", "$10,000.00",
     ]
     expect tab.texts(css(".outbound td")) == [
-      "Kenya Mobile", "500,000", "0.1100", "$55,000.00", "No cost", "No margin",
-      "Ghana Mobile", "40,000", "0.2000", "$8,000.00", "No cost", "No margin",
+      "Kenya Mobile", "500,000", "0.1100", "No cost", "No margin", "$55,000.00",
+      "Ghana Mobile", "40,000", "0.2000", "No cost", "No margin", "$8,000.00",
     ]
     expect tab.texts(css(".terms .sum span"))
       == ["They pay us", "$70,000.00", "We pay them", "$63,000.00"]

@@ -138,7 +138,7 @@ view Comparison(
 view GroundGiven(moves: List<Move>, measure: Measure, since: Int, currency: Currency) {
   live ground = changes.ground(moves)
 
-  <Figure label="Since round {since}, by {measure.noun}">
+  <Figure label="{measure.title} since round {since}">
     <Effect amount={@ground.shift()} currency={currency}/>
   </Figure>
   <Figure label="They gave, by {measure.noun}">{money(@ground.partner_gave, currency)}</Figure>

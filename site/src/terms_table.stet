@@ -43,18 +43,21 @@ view OneWay(lines: List<Line>, direction: Direction, currency: Currency, costs: 
   var query = Query {}
   live page_size = long_table.page_size(terms.max_lines)
   live rows = lines.filter(line => line.direction == direction).map(line => TermRow(line, costs))
+
+  // Six fixed widths would cut the largest figures off.
+  live is_fixed = costs is none
   live columns = [
     data_table.column("destination", "Destination", cell_class: "wrap"),
-    data_table.column("minutes", "Minutes", width: if costs is none { 150 } else { 120 }),
-    data_table.column("rate", "Rate", width: if costs is none { 120 } else { 90 }),
+    data_table.column("minutes", "Minutes", width: if @is_fixed { 150 } else { none }),
+    data_table.column("rate", "Rate", width: if @is_fixed { 120 } else { none }),
+    data_table.column("cost", "Cost", hidden: costs is none),
+    data_table.column("margin", "Margin", hidden: costs is none),
     data_table.column(
       "charge",
       "Amount",
-      width: if costs is none { 190 } else { 140 },
+      width: if @is_fixed { 190 } else { none },
       cell_class: "card-top",
     ),
-    data_table.column("cost", "Cost", hidden: costs is none, width: 90),
-    data_table.column("margin", "Margin", hidden: costs is none, width: 140),
   ]
   live table = data_table.table(
     @rows,

@@ -5,9 +5,9 @@ import ../../share/details { Currency, Details }
 import ../../share/terms { Direction, Money, Rate, Side }
 import ./bidi { isolate }
 
-pub table Measure | noun: Str {
-  margin          | "margin"
-  net_value       | "net value"
+pub table Measure | noun: Str   | title: Str {
+  margin          | "margin"    | "Margin"
+  net_value       | "net value" | "Net value"
 }
 
 pub fn money(amount: Money, currency: Currency) -> Text {
