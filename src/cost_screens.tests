@@ -55,6 +55,9 @@ test "costs are set, changed, removed and added in one save, which outlasts a re
     tab.type("Cost of Uganda Mobile (we send)", "0,32")
     tab.type(kenya, "0.13")
     tab.press_in(kenya, "enter")
+    tab.click(css("th button", showing: "Destination"))
+    tab.click(css("button", showing: "Columns"))
+    tab.press("escape")
     tab.click("Remove the cost of Ghana Mobile (we send)")
     tab.click("Add a destination")
     tab.type(css("dialog [name=destination]"), "Togo")
@@ -243,5 +246,23 @@ test "a change of costs before any round keeps its currency, and is only sent un
       expect ann.send(Server.history.cost_change(deal_id, entry.id)) fails e
         and e.kind is :not_found
     }
+  })
+}
+
+test "costs that were typed in one currency aren't saved unawares in another" {
+  play(() => {
+    (ann, _) = invited("ann")
+    id = deal_with(ann, [offer(:us, with_uganda())])
+    tab = ann.open_tab("/deals/{id}/costs/edit")
+    tab.type(kenya, "0.12")
+    in_dollars = details_for("Savanna Telecom")
+    in_euros = Details { ..in_dollars, currency: :eur }
+    _ = invited("bo").0.send(Server.deals.set_details(id, Edit.of(in_dollars, in_euros)))
+    wait(each(0s, 15s))
+    tab.click("Save the costs")
+    expect tab.has_text(css("body"), "has changed") and rates(ann, id).is_empty()
+    expect becomes_true(15s, () => tab.has_text(css("hgroup"), "Costs in EUR"))
+    tab.click("Save the costs")
+    expect rates(ann, id) == [0.12]
   })
 }
