@@ -64,10 +64,10 @@ Who may do what:
 - A pasted sheet replaces all of a round's lines, and is refused whole if one row can't be read. Minutes such as 125,500 or 125.500 are read only if the sheet's rates have the other mark for their decimals. Columns after the fourth are left out.
 - A deal has up to 2,000 costs, one for each destination and direction, matched as lines are. For calls they send, it's what a minute costs us to deliver, and for calls we send, what we'd pay elsewhere. A cost has a rate's limits, and no round need have its destination.
 - The form for costs offers every line of the deal's rounds that lacks one, and a field that's left blank means no cost. Saving costs as they were does nothing, however they're spelled.
-- If a colleague has changed a cost since the form was opened, and you enter another for it, nothing is saved until you choose between the two. Their changes to other costs are kept. A change of currency meanwhile stops the save once.
+- If a colleague has changed a cost since the form was opened, and you enter another for it, nothing is saved until you choose between the two. Their changes to other costs are kept. A change of currency while the form is open stops the save once.
 - A pasted sheet of costs fills in those that it lists, to be saved with the form. It's refused whole if a row can't be read, has a blank cost, or matches another. Further columns are left out, but a rate in the fourth refuses the sheet, since a round's minutes would be read as costs.
 - A change of cost that alters the latest round also clears a director's objection, as a correction does.
 - Two rounds are compared by margin only if both have one. The margin's verdict comes first, and the changes are listed once, in their order by net value, with both effects.
 - A round with no margin names the lines that lack a cost, and can still be approved and agreed. The dialogs for those two give the margin or say that there's none, and warn if it's below zero.
 - An entry for an approval or an agreement gives the margin of that moment, if there was one. An entry for up to three costs lists them, and every entry for costs links to its whole list, in the currency of the time.
-- A download has "No cost" for a line that lacks one. Where there's a comparison by margin, it ends with each measure's verdict and totals.
+- A download has "No cost" and "No margin" for a line that lacks a cost. Where there's a comparison by margin, it ends with each measure's verdict and totals, in its first two columns.

@@ -1,6 +1,6 @@
 # Who Gave Ground
 
-A call carrier's negotiation book. Account managers record each offer and counteroffer in a two-way deal, by typing or by pasting a spreadsheet. The app values it as a whole, shows line by line who gave how much, and says when a partner's concession is canceled by another change. A commercial director approves a round before it can be marked as agreed. If a round is corrected, the history shows what changed and what it replaced. NOTES.md has the rules.
+A call carrier's negotiation book. Account managers record each offer and counteroffer in a two-way deal, by typing or by pasting a spreadsheet. The app values it as a whole, shows line by line who gave how much, and says when a partner's concession is canceled by another change. It does that by net value, which is only cash, and by margin, once a deal's costs have been typed or pasted under Costs. A commercial director approves a round before it can be marked as agreed. If a round is corrected or a cost is changed, the history shows what changed and what it replaced. NOTES.md has the rules.
 
     ADMIN_EMAIL=you@example.com ADMIN_PASSWORD=… stet run    # serves it at http://127.0.0.1:8080
     stet test                                                # needs Node 22.15 or later
@@ -18,46 +18,57 @@ About the sums, for any two rounds that list each destination once in each direc
 - If the partner's offer gives something on one line and gains us less than that as a whole, it's flagged. It's called canceled just when it gains us nothing, and it's never flagged unless they took something back.
 - A change of rate or of minutes that's worse for us is never counted as ground that the partner gave.
 
+About margins, for any rounds and any costs:
+- A line's margin is its amount less its cost amount if they send, and the reverse if we send, each to the nearest cent. Selling below cost, or buying above it, is never a gain. A line has the cost that's listed for its destination and direction, and no other.
+- A round has a margin just when every line has a cost, and it's the sum of all their margins.
+- Two rounds are compared by margin just when both have one. It's the same changes as by net value, each valued to the cent at one set of costs, and they add up exactly to the change in margin. The same proved sums then give what each side gave, and the verdict.
+
 About every mutation, including any that's added later. These are also checked as each change is saved:
 - Only a commercial director approves a round or sends it back, and never approves one that they recorded or altered.
-- An approval doesn't outlast any change to its round or to the deal's details, and doesn't pass to the next round.
-- Only the latest round is agreed, and only while it's approved. An agreed deal's terms, status and earlier rounds never change.
+- An approval doesn't outlast any change to its round, to the cost of one of its lines or to the deal's details, and doesn't pass to the next round. Whoever changes such a cost has altered the round. No other change of costs takes away an approval or a request.
+- Only the latest round is agreed, and only while it's approved. An agreed deal's terms, costs, status and earlier rounds never change.
 - Closing a deal takes away its approval. It then takes only comments, until it's reopened as it was.
-- Only an account manager or an admin asks for approval, or changes a deal's terms, its status or who looks after it. A viewer changes nothing in the book.
+- Only an account manager or an admin asks for approval, or changes a deal's terms, its costs, its status or who looks after it. A viewer changes nothing in the book.
 - A round that's recorded or corrected lists each destination once in each direction.
-- New terms, an objection, closing and reopening each make a new revision.
+- A deal has up to 2,000 costs, one for each destination and direction, and its currency doesn't change while it has any.
+- A change of costs keeps each old and new cost with its entry, and those are never altered or removed.
+- New terms, a new cost for a line of the latest round, an objection, closing and reopening each make a new revision.
 - A replaced round is kept as it was, and no round joins a deal's past in any other way. The rounds run from 1 to the latest, with no gap.
 - A correction keeps the whole round as it stood just before, and the offer that took its place. Neither is ever altered or removed. The changes between the two add up exactly to the change in net value that the history gives.
-- Each change to a deal adds to its history, and no entry is altered or removed. An entry tells what its change did, with the right figures, and leaves no step out. Entries, rounds, reviews and agreements bear the name of whoever made them, and the time.
+- Each change to a deal adds to its history, and no entry is altered or removed. An entry tells what its change did, with the right net values and margins, and leaves no step out. Entries, rounds, reviews and agreements bear the name of whoever made them, and the time.
 
 Any mutation, including a later one, has to check a screen's version of that same deal before it records, asks, approves, sends back, agrees, closes or reopens. That's proved, but isn't checked again as the change is saved.
 
 About today's queries and mutations:
-- A deal's screen is sent the terms of the very round and revision that it will decide on, and the lines of the round before, or of the earlier one that it asked for.
+- A deal's screen is sent the terms and costs of the very round and revision that it will decide on, and the lines of the round before, or of the earlier one that it asked for.
 - A correction's screen is sent the two offers that were kept for that entry, with the round's number and the currency of the time.
+- The screen for a change of costs is sent the costs and the margins that were kept for that entry.
+- A save of costs that succeeds sets those that it lists, and no others, and only replaces a cost with the old figure that it was sent. One that changes no cost changes nothing. One that changes no cost of the latest round leaves that round and the revision alone.
 - Recording, asking, approving, sending back, agreeing, closing and reopening succeed only if the round and the revision that the screen sent are the deal's current ones.
 - An approval or an agreement that the rules allow is never refused, and changes no other deal. A recorded or corrected round is saved as it was sent, and a correction that changes nothing for a reader leaves the deal alone.
 
 The proofs take the word of Stet's store and accounts, as for who is calling, and say nothing of a call that panics. They cover this build's changes, so an older correction has no terms kept, and an older round may have two spellings of one destination. That round's changes are still proved to add up, but not to be paired rightly. Of the rows that were saved before, a new release checks only that each deal's rounds run from 1 to its latest, and won't start if they don't.
 
 ## What's only tested
-- All that the page shows and sends: figures, verdicts in words, tables and their order, drawings, pasting and downloads. That includes passing the right two rounds, or a correction's two offers, to the proved sums, which the server also does for the book and the list of rounds.
+- All that the page shows and sends: figures, verdicts in words, tables and their order, drawings, pasting and downloads. That includes passing the right costs and the right two rounds, or a correction's two offers, to the proved sums, which the server also does for the book and the list of rounds.
+- That the form for costs offers every line that lacks one, and sends each cost with the figure that its user saw.
 - That no name reorders the words around it. One message is Stet's own, and a direction override in a name still scrambles it: the one under a field that a colleague changed while you were editing it.
 - That the other allowed steps do work, and which stage a deal is shown at. src/negotiation.tests plays generated steps against a plain model.
 - That nothing can be read without an account, who may manage people, and that only an admin can learn someone's email address.
-- The limits on a round's date, lines and figures, which are checked on every call. So is the rule that only an admin sets someone else's name.
-- Old screens in the page, people acting at once, lost replies, crashes and restarts. test/largest.py puts the largest rounds, and a hundred corrections, through the built server.
+- The limits on a round's date, lines and figures, and on a cost's figure, which are checked on every call. So is the rule that only an admin sets someone else's name.
+- Old screens in the page, people acting at once, lost replies, crashes and restarts. test/largest.py puts the largest rounds, a hundred corrections, a hundred changes of 2,000 costs and a book of 150 deals through the built server. It prints how long they take to read, but doesn't fail on that.
 
 ## Finding your way
-- share/ has the sums, which the server and the page both use. Start with terms.stet and changes.stet. spelling.stet says which names are one destination.
+- share/ has the sums, which the server and the page both use. Start with terms.stet and changes.stet, and then costs.stet and margins.stet. spelling.stet says which names are one destination.
 - src/ is the server. negotiation.stet has a deal's steps, access.stet says who may take them, and state.stet holds every change to rules.stet. Everyone may read every deal, so no table is `Private`.
 - site/ is the page, which starts in site/src/app.stet. Its scenes are in src/, in the .tests files.
 
-The page uses Stet's look, data_table, dialog, menus, combobox and toasts. It leaves two parts that might have fit:
-- data_table's grid, for editing a round. It hands over a cell at a time and refuses one that doesn't fit, while a round is saved whole. A form's draft can hold half-typed lines, outlasts a reload and merges a colleague's correction.
+The page uses Stet's look, data_table, dialog, menus, combobox and toasts. It leaves three parts that might have fit:
+- data_table's grid, for editing a round or costs. It hands over a cell at a time and refuses one that doesn't fit, while those are saved whole. A form's draft can hold half-typed lines, outlasts a reload and merges a colleague's correction.
+- A form's own merge (`calls.Edit`), for costs. It sends the whole list twice, and the form may offer 500 lines for each round beside 2,000 costs. So the form sends only what was entered, each with the cost that it replaces, and asks about clashes itself.
 - diff_view, for comparing rounds. It marks changed text, and what matters here is what each change is worth.
 
-After a change to the saved types, run `stet accept`. `stet release` writes the server, with the page in it, to out/. Once a round has been corrected, a release that doesn't keep corrections refuses to start on that data (`stet doc STORE-MIGRATIONS.back`).
+After a change to the saved types, run `stet accept`. `stet release` writes the server, with the page in it, to out/. Once a round has been corrected or a cost has been saved, a release that doesn't keep those refuses to start on that data (`stet doc STORE-MIGRATIONS.back`).
 
 ## Putting it online
 Stet's pages are experimental.
