@@ -1,7 +1,7 @@
 # Notes
 
 ## Open questions
-None.
+- Should "Use in other deals" reach a closed deal? The ticket says "the book's other deals", but an agreed deal never changes and a closed one takes only comments. Those rules are kept, so the dialog leaves both out, and says so. A deal that's reopened therefore still has its old cost.
 
 ## Rules that always hold
 Who may do what:
@@ -12,7 +12,7 @@ Who may do what:
 | Comment on a deal | | yes | yes | yes |
 | Open, edit, take over, close or reopen a deal | | yes | | yes |
 | Record or correct a round, ask for approval, mark a round as agreed | | yes | | yes |
-| Set or remove a deal's costs | | yes | | yes |
+| Set or remove a deal's costs, or use one in other deals | | yes | | yes |
 | Approve a round, or send it back | | | yes | |
 | Invite people, give roles, disable accounts | | | | yes |
 
@@ -25,7 +25,9 @@ Who may do what:
 - The effects on margin shown line by line add up exactly to the change in margin, including destinations that were added or dropped.
 - A missing cost is never taken as zero, and no round's margin leaves a line out. A round with such a line has no margin.
 - Every round is valued at the deal's present costs, so a change of cost is never ground that either side gave.
-- Saving costs never silently undoes a colleague's change.
+- Saving costs, or using one in other deals, never silently undoes a colleague's change.
+- Using a cost in other deals changes only that one cost. No deal gains or loses a cost, and no deal in another currency is touched, nor the deal that it came from.
+- Using a cost in other deals changes no deal unless the dialog listed it.
 - No saved round's lines, net value or approval change because more spellings match.
 - What one side gave is never netted against what the other gave, so a concession that's canceled always shows.
 - Only a commercial director approves a round, and never one that they recorded or altered themselves.
@@ -67,7 +69,10 @@ Who may do what:
 - If a colleague has changed a cost since the form was opened, and you enter another for it, nothing is saved until you choose between the two. Their changes to other costs are kept. A change of currency while the form is open stops the save once.
 - A pasted sheet of costs fills in those that it lists, to be saved with the form. It's refused whole if a row can't be read, has a blank cost, or matches another. Further columns are left out, but a rate in the fourth refuses the sheet, since a round's minutes would be read as costs.
 - A change of cost that alters the latest round also clears a director's objection, as a correction does.
-- Two rounds are compared by margin only if both have one. The margin's verdict comes first, and the changes are listed once, in their order by net value, with both effects.
+- "Use in other deals" is offered for each saved cost, even an agreed or closed deal's. It lists every other deal in that currency that has a different cost for the destination and direction, unless it's agreed or closed. Confirming changes them all or none. Each keeps its own spelling, and gets the usual entry.
+- That's a change of costs like any other, so it can alter a deal's latest round. The dialog marks each deal that would lose an approval, a request for one or an objection.
+- If anything that the dialog shows has changed since it opened, including which deals it lists, confirming is refused once, and the dialog then shows how things stand.
+- Two rounds are compared by margin only if both have one. The margin's verdict comes first, and the changes are listed once, in their order by net value, with both effects. Each total is under its own column, wherever the table has columns.
 - A round with no margin names the lines that lack a cost, and can still be approved and agreed. The dialogs for those two give the margin or say that there's none, and warn if it's below zero.
 - An entry for an approval or an agreement gives the margin of that moment, if there was one. An entry for up to three costs lists them, and every entry for costs links to its whole list, in the currency of the time.
 - A download has "No cost" and "No margin" for a line that lacks a cost. Where there's a comparison by margin, it ends with each measure's verdict and totals, in its first two columns.
