@@ -25,6 +25,8 @@ pub fn Costs.new(listed: [Cost]) -> Costs {
   Costs { by_route: Map.of(listed, cost => (cost.route(), cost)) }
 }
 
+pub fn Costs.get(self, route: Route) -> Cost? { @by_route.get(route) }
+
 pub fn Costs.rate(self, route: Route) -> Rate? { @by_route.get(route)?.rate }
 
 // A line's margin in cents, if it has a cost. This is for claims, and calls none of the code that
@@ -68,6 +70,12 @@ pub fn Costs.apply(edit self, change: CostChange) {
     some(_) => {}
     none => _ = @by_route.swap_remove(route)
   }
+}
+
+// Gives a cost another rate, and keeps its spelling. A route that has no cost doesn't get one.
+pub fn Costs.reprice(edit self, route: Route, rate: Rate) {
+  cost = @get(route) else return
+  @by_route[route] = Cost { ..cost, rate }
 }
 
 spec fn CostChange.is_between(self, route: Route, before: Costs, after: Costs) -> Bool {

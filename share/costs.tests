@@ -29,3 +29,9 @@ test "costs are set, changed and removed, and only real changes are listed" {
   expect differences(before, after).values().sorted_by(change => change.destination[..])
     == made.reversed()
 }
+
+test "a cost that's repriced keeps its spelling and its place, and none is added" {
+  var costs = Costs([elsewhere("CHAD", 1), to_deliver("Chad", 2)])
+  for name in ["Chad", "Togo"] { costs.reprice(terms.route(name, :outbound), 0) }
+  expect costs.list() == [elsewhere("CHAD", 0), to_deliver("Chad", 2)]
+}

@@ -42,6 +42,12 @@ pub fn deals(db: State, user: User) -> List<(Text, Deal)> {
   db.deals.all().to_list()
 }
 
+// For going through the book without a copy of all of it.
+pub fn deal_ids(db: State, user: User) -> List<Text> {
+  permit(user.role, :read)
+  db.deals.all().keys()
+}
+
 pub fn deal(db: State, user: User, id: Str) -> Deal {
   permit(user.role, :read)
   find_deal(db, id)

@@ -9,6 +9,7 @@ import ./decisions
 import ./history
 import ./overview
 import ./people
+import ./repricing
 import ./reset
 import ./rounds
 import ./state { database }
@@ -28,6 +29,7 @@ pub fn add(edit router: backend.Router) {
   history.add_routes(edit router)
   overview.add_routes(edit router)
   people.add_routes(edit router)
+  repricing.add_routes(edit router)
   reset.add_routes(edit router)
   rounds.add_routes(edit router)
   backend.add_sign_out(edit router, database)
