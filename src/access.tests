@@ -2,14 +2,16 @@ import calls { Edit }
 import server/access_test { Customer }
 import server/scenarios { anonymous, checkpoint, Reply, TestClient }
 import server/two_worlds
+import ../share/costs { to_deliver }
 import ../share/terms { Minutes, Offer, they_send }
 import ./account { mailed_code, signed_in }
 import ./fixtures {
-  approve, costed_deal, counteroffer, deal_with, details_for, offer, opening_offer,
+  add_costs, approve, costed_deal, counteroffer, deal_with, details_for, offer, opening_offer,
 }
 import ./main { play }
 import ./people { invited }
 import ./deals
+import ./repricing
 import ./reset
 import ./rounds
 
@@ -54,6 +56,10 @@ test "a colleague's work on a deal doesn't give away their address" with scenari
 
       id = bo.send(Server.deals.list())[0].id
       _ = bo.post_call(Server.rounds.correct(id, 1, Edit.of(one_line(1), one_line(2))))
+      own = deal_with(bo, [])
+      add_costs(bo, id, [to_deliver("Peru", 1)])
+      add_costs(bo, own, [to_deliver("Peru", 2)])
+      _ = bo.post_call(Server.repricing.preview(own, "Peru", :inbound))
 
       // The test would sign in with Ann's own password, so Bo makes his guess here instead.
       _ = bo.post_call(Server.account.sign_in("ann@example.com", "a-wrong-guess"))
@@ -103,7 +109,7 @@ fn set_up_users(name: Str) -> Customer {
   admin.send(Server.people.set_disabled(leaver_id, true))
   slip = Edit.of(opening_offer(), counteroffer())
   _ = manager.send(Server.rounds.correct(deal_with(manager, [opening_offer()]), 1, slip))
-  _ = costed_deal(manager)
+  _ = manager.send(Server.repricing.preview(costed_deal(manager), "Kenya Mobile", :outbound))
   approve(director, deal_with(manager, [opening_offer()]))
   Customer {
     people: [copy manager, copy director, copy viewer],

@@ -7,6 +7,7 @@ import ../share/details { Currency, Details }
 import ../share/terms { Destination, Direction, Rate, Route }
 import ./access
 import ./events { ChangedCosts, Event, latest_value }
+import ./negotiation { Deal }
 import ./overview { Stage }
 import ./state { State }
 
@@ -71,7 +72,7 @@ export mutation save(
     db.deals.row(id) is some(now) and now.latest == was.latest and now.revision == was.revision
   }
 
-  var deal = access.deal_to_change(db, tx, id, :negotiate)
+  deal = access.deal_to_change(db, tx, id, :negotiate)
   currency.check_unchanged(
     deal.details.currency,
     message: "The deal's currency has changed, so nothing was saved. Check your costs.",
@@ -90,13 +91,25 @@ export mutation save(
   prove made.has(made.keys()[0])
   prove any route: Route { before.rate(route) != after.rate(route) }
   prove any change in changes { change.now != before.rate(change.route()) }
-  (was, was_approved) = (latest_value(deal), deal.is_approved())
-  deal.set_costs(listed, tx.user_id)
-  event = Event.costs_changed(was, latest_value(deal), was_approved and not deal.is_approved())
-  db.save(edit tx, id, deal, event, changed_costs: ChangedCosts { changes: made.values() })
+  replace_costs(edit db, edit tx, id, deal, listed, made.values())
   prove every route: Route {
     rate_in(db, id, route) == after.rate(route) and rate_in(old db, id, route) == before.rate(route)
   }
+}
+
+// Saves the deal with these costs, and with an entry for the changes that were `made`.
+pub fn replace_costs(
+  edit db: State,
+  edit tx: Tx,
+  id: Str,
+  take deal: Deal,
+  take listed: List<Cost>,
+  take made: List<CostChange>,
+) {
+  (was, was_approved) = (latest_value(deal), deal.is_approved())
+  deal.set_costs(listed, tx.user_id)
+  event = Event.costs_changed(was, latest_value(deal), was_approved and not deal.is_approved())
+  db.save(edit tx, id, deal, event, changed_costs: ChangedCosts { changes: made })
 }
 
 fn with_changes(saved: Costs, changes: [CostChange]) -> Costs {

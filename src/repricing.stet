@@ -1,12 +1,14 @@
 // Using one deal's cost in the other deals.
-import calls
-import server/backend { User }
+import calls { Seen }
+import server/backend { Tx, User }
+import ../share/costs
 import ../share/costs { Cost, Costs }
 import ../share/details { Currency }
 import ../share/margins
 import ../share/terms
 import ../share/terms { Destination, Direction, Money, Rate }
 import ./access
+import ./costing
 import ./negotiation { Deal, Step }
 import ./state { State }
 
@@ -46,6 +48,30 @@ export query preview(
   }
 
   Repricing { source_id: id, currency, cost, deals }
+}
+
+// Changes all of the deals that the person saw, or none, and returns how many. It's refused if
+// they'd now be shown anything else, so no deal is missed and no colleague's cost is replaced
+// unseen.
+export mutation confirm(user: User, edit db: State, edit tx: Tx, seen: Seen<Repricing>) -> Int {
+  Repricing { source_id, cost, .. } = seen.value
+  current = preview(user, db, source_id, cost.destination, cost.direction)
+  seen.check_unchanged(
+    current,
+    message: "This list has changed since you saw it, so nothing was saved. Look at it again.",
+  )
+
+  for other in current.deals { use_cost(edit db, edit tx, other.id, cost) }
+  current.deals.size
+}
+
+fn use_cost(edit db: State, edit tx: Tx, id: Str, cost: Cost) {
+  deal = access.deal_to_change(db, tx, id, :negotiate)
+  before = Costs(deal.costs)
+  var after = copy before
+  after.reprice(cost.route(), cost.rate)
+  made = costs.differences(before, after)
+  costing.replace_costs(edit db, edit tx, id, deal, after.list(), made.values())
 }
 
 // It's none if the deal would be left alone.

@@ -1,13 +1,19 @@
 // Using one deal's cost in the others. These call the server directly, as anyone could.
-import calls { Seen }
-import server/scenarios { TestClient }
+import calls { Edit, Seen }
+import tasks
+import server/scenarios { TestClient, kill, start }
 import ../share/costs { elsewhere, outbound, to_deliver }
 import ../share/details { Details }
 import ../share/terms { Line, they_send, we_send }
-import ./costing
+import ./account { signed_in }
+import ./costing { rates }
 import ./deals
 import ./decisions
-import ./fixtures { add_costs, agree, approve, deal_with, details_for, offer, save_costs, seen }
+import ./fixtures {
+  add_costs, agree, approve, deal_with, details_for, look_at, offer, record, save_costs, seen,
+}
+import ./history { ShownEntry }
+import ./overview { Overview }
 import ./main { play }
 import ./people { invited }
 
@@ -83,5 +89,146 @@ test "a review is only said to be lost if the cost is for one of the round's lin
     for id in [book.b, unused] { approve(di, id) }
     book.ann.send(Server.decisions.ask(seen(book.ann, book.c), ""))
     expect book.shown().deals.map(it => it.lost_review) == [some(:approved), some(:asked), none]
+  })
+}
+
+fn send_confirm(person: TestClient, shown: Repricing) -> Int {
+  person.send(Server.repricing.confirm(Seen.of(shown)))
+}
+
+// All that can be read of a deal.
+fn Book.read(self, id: Str) -> (Overview, List<ShownEntry>) {
+  (look_at(@ann, id), @ann.send(Server.history.of_deal(id)))
+}
+
+test "confirming sets that one cost in the listed deals, and leaves every other deal as it was" {
+  play(() => {
+    book = Book()
+    others = book.add_bystanders() + [book.a]
+    before = others.map(id => book.read(id))
+    expect send_confirm(each(copy book.ann, signed_in("admin")), book.shown()) == 2
+    kill()
+    start([])
+
+    expect look_at(book.ann, book.b).costs == [elsewhere(kenya, 0.13)]
+    expect look_at(book.ann, book.c).costs
+      == [elsewhere("KENYA - MOBILE", 0.13), to_deliver("Poland Mobile", 0.015)]
+    expect others.map(id => book.read(id)) == before and book.shown().deals.is_empty()
+  })
+}
+
+test "it alters a round as any change of costs does, and only if the round has that line" {
+  play(() => {
+    (book, di, (cy, cy_id)) = (Book(), invited("di", :director).0, invited("cy"))
+    unused = deal_at(book.bo, "Delta", [we_send("Togo", 100, 1)], [elsewhere(kenya, 0.12)])
+    for id in [book.b, unused] { approve(di, id) }
+    old_screen = seen(di, book.c)
+    expect send_confirm(cy, book.shown()) == 3
+
+    expect look_at(di, book.b).stage is :negotiating and look_at(di, unused).stage is :approved
+    expect book.read(book.b).1[0].event is :costs_changed(_, _, true)
+    expect di.send(Server.decisions.approve(old_screen, "")) fails e
+      and e.code == "changed_elsewhere"
+    signed_in("admin").send(Server.people.set_role(cy_id, :director))
+    expect approve(cy, book.b) fails e and e.kind is :forbidden
+  })
+}
+
+test "a director or a viewer is refused, even if there's nothing to change" {
+  play(() => {
+    book = Book()
+    if each(true, false) { _ = send_confirm(book.ann, book.shown()) }
+    before = book.read(book.b)
+    for person in [invited("di", :director).0, invited("vi", :viewer).0] {
+      expect person.send(Server.repricing.preview(book.a, kenya, :outbound)) fails e
+        and e.kind is :forbidden
+      expect send_confirm(person, book.shown()) fails e and e.kind is :forbidden
+    }
+
+    expect book.read(book.b) == before
+  })
+}
+
+type Meanwhile =
+  | source_changed
+  | source_removed
+  | changed
+  | removed
+  | in_euros
+  | new_round
+  | approved
+  | agreed
+  | closed
+  | new_deal
+
+fn Book.upset(self, what: Meanwhile) {
+  match what {
+    :source_changed => save_costs(@bo, @a, [outbound(kenya, 0.13, 0.15)])
+    :source_removed => save_costs(@bo, @a, [outbound(kenya, 0.13, none)])
+    :changed => save_costs(@bo, @c, [outbound(kenya, 0.14, 0.15)])
+    :removed => save_costs(@bo, @c, [outbound(kenya, 0.14, none)])
+    :in_euros => {
+      save_costs(@bo, @b, [outbound(kenya, 0.12, none)])
+      was = details_for("Baltic")
+      _ = @bo.send(Server.deals.set_details(@b, Edit.of(was, Details { ..was, currency: :eur })))
+      @bo.send(Server.costing.save(@b, Seen.of(Currency.eur), [outbound(kenya, none, 0.12)]))
+    }
+    :new_round => record(@bo, @c, offer(:partner, [we_send(kenya, 1, 0.1)]))
+    :approved | :agreed => {
+      approve(invited("di", :director).0, @c)
+      if what is :agreed { agree(@bo, @c) }
+    }
+    :closed => @bo.send(Server.deals.close(seen(@bo, @c)))
+    :new_deal => _ = kenya_deal(@bo, "Delta")
+  }
+}
+
+test "nothing is saved from a list that's out of date" {
+  play(() => {
+    book = Book()
+    shown = book.shown()
+    what = Meanwhile.all[each(0..Meanwhile.all.size)]
+    book.upset(what)
+    ids = book.ann.send(Server.deals.list()).map(deal => deal.id)
+    before = ids.map(id => book.read(id))
+    expect send_confirm(book.ann, shown) fails e
+      and if what is :source_removed { e.kind is :not_found } else { e.code == "changed_elsewhere" }
+    expect ids.map(id => book.read(id)) == before
+  })
+}
+
+test "a made-up list can't reach another deal, or one deal twice" {
+  play(() => {
+    book = Book()
+    for id in book.add_bystanders() + [book.a, book.b] {
+      var forged = book.shown()
+      forged.deals.push(OtherDeal { ..forged.deals[0], id })
+      expect send_confirm(book.ann, forged) fails e and e.code == "changed_elsewhere"
+    }
+  })
+}
+
+test "of two confirmations and a colleague's own cost at once, only one is saved" {
+  play(() => {
+    simulate(only: [], () => {
+      (book, cy) = (Book(), invited("cy").0)
+      (shown, entries) = (Seen.of(book.shown()), book.read(book.c).1.size)
+      own = outbound(kenya, 0.14, 0.15)
+      replies = tasks.map_index(3, i => match i {
+        0 => book.ann.post_call(Server.repricing.confirm(shown))
+        1 => cy.post_call(Server.repricing.confirm(shown))
+        else => book.bo.post_call(Server.costing.save(book.c, Seen.of(Currency.usd), [own]))
+      })
+
+      expect replies.count(reply => reply.status() == 200) == 1
+      (in_b, in_c): (Rate, Rate) = if replies[2].status() == 200 {
+        (0.12, 0.15)
+      } else {
+        (0.13, 0.13)
+      }
+
+      expect rates(cy, book.b) == [in_b] and rates(cy, book.c) == [0.015, in_c]
+      expect book.read(book.c).1.size == entries + 1
+    })
   })
 }
