@@ -147,6 +147,11 @@ form.editor, form.cost-form { display: grid; grid-template-columns: minmax(0, 1f
 .cost-field input { width: 7.5rem; text-align: end; font-variant-numeric: tabular-nums; scroll-margin-top: 5rem }
 .clashes { gap: .5rem; padding: .75rem; border: 1px solid var(--caution); border-radius: var(--radius); font-size: .9rem }
 .clashes ul { max-height: 12rem; margin: 0; padding: 0; list-style: none; overflow-y: auto; overflow-wrap: anywhere }
+.repricing { width: 50rem }
+.repricing form { max-width: none; grid-template-columns: minmax(0, 1fr) }
+.repricing form > * { margin-block: 0 }
+.repricing p, .other-deals .wrap { overflow-wrap: anywhere }
+@media screen { .other-deals { max-height: 45vh; overflow-y: auto } }
 
 @media (max-width: 64rem) {
   .deal, form.editor, form.cost-form { grid-template-columns: minmax(0, 1fr) }

@@ -188,6 +188,11 @@ fn check_every_screen(parts: [Part]) {
   check_order(tab)
   tab.visit("/deals/{id}/costs")
   check_order(tab)
+  add_costs(ann, ann.send(Server.deals.open(details)), [to_deliver(other, 2)])
+  costs = ann.open_tab("/deals/{id}/costs")
+  costs.click(css("tr:nth-child(1) td button"))
+  expect costs.count(css("dialog tbody tr")) == 1
+  check_order(costs)
   check_order(ann.open_tab("/account"))
   check_order(signed_in("admin").open_tab("/people"))
 }

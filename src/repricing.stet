@@ -1,5 +1,6 @@
 // Using one deal's cost in the other deals.
 import calls { Seen }
+import fields
 import server/backend { Tx, User }
 import ../share/costs
 import ../share/costs { Cost, Costs }
@@ -22,6 +23,8 @@ pub data OtherDeal {
   new_margin: Money?,
   lost_review: Step?,
 }
+
+pub OtherDeal is fields.Fields
 
 // One deal's cost, and the deals that it would change.
 pub data Repricing { source_id: Text, currency: Currency, cost: Cost, deals: List<OtherDeal> }

@@ -4,12 +4,15 @@ import ../../src/costing { CostList }
 import ./bidi { isolate }
 import ./change_notice { ChangeNotice }
 import ./cost_form { CostForm }
-import ./cost_table { CostTable }
+import ./cost_table { CostRow, CostTable }
 import ./layout { Shell }
+import ./repricing_dialog { RepricingDialog }
+import ./wording
 
 view CostsScreen(id: Text) at "/deals/{id}/costs" in Shell {
   live list = await Server.costing.of_deal(id)
   live me = await Server.account.me()
+  var chosen: CostRow? = none
 
   <Heading list={@list} title="Costs">
     <div class="row">
@@ -19,7 +22,26 @@ view CostsScreen(id: Text) at "/deals/{id}/costs" in Shell {
       }
     </div>
   </Heading>
-  <CostTable rows={cost_table.rows_of(@list)}/>
+  <CostTable rows={cost_table.rows_of(@list)} has_actions={@me.allowed.has(:negotiate)}>
+    view actions(row) {
+      if row.rate is none { return }
+      <button
+        class="small"
+        aria-label="Use in other deals: {wording.route(row.destination, row.direction)}"
+        on.click={@chosen = row}
+      >
+        "Use in other deals"
+      </button>
+    }
+  </CostTable>
+  if @chosen is some(row) {
+    <RepricingDialog
+      id={id}
+      destination={row.destination}
+      direction={row.direction}
+      on.close={@chosen = none}
+    />
+  }
 }
 
 view EditCosts(id: Text) at "/deals/{id}/costs/edit" in Shell {

@@ -23,11 +23,13 @@ pub fn rows_of(list: CostList) -> List<CostRow> {
     + saved.sorted_by(row => (row.direction is :outbound, row.id[..]))
 }
 
-// In a form, `field` draws each row's field.
+// In a form, `field` draws each row's field. With `has_actions`, `actions` draws each row's buttons.
 pub view CostTable(
   rows: List<CostRow>,
   is_form: Bool = false,
+  has_actions: Bool = false,
   field: view(CostRow),
+  actions: view(CostRow),
   buttons: view(),
 ) {
   var query = Query { page_size: 100 }
@@ -39,6 +41,8 @@ pub view CostTable(
   ][..]
     + if is_form {
       [data_table.column("field", "Cost", numeric: true, has_data: false)]
+    } else if has_actions {
+      [data_table.actions_column("Actions", width: 180)]
     } else {
       []
     }
@@ -52,6 +56,7 @@ pub view CostTable(
           "destination" => "{isolate(row.destination)}"
           "direction" => "{row.direction.label}"
           "rate" => <span class.muted={row.rate is none}>{wording.cost(row.rate)}</span>
+          "actions" => actions(row)
           else => field(row)
         }
       }
