@@ -23,7 +23,8 @@ pub fn rows_of(list: CostList) -> List<CostRow> {
     + saved.sorted_by(row => (row.direction is :outbound, row.id[..]))
 }
 
-// In a form, `field` draws each row's field. With `has_actions`, `actions` draws each row's buttons.
+// In a form, `field` draws each row's field. With `has_actions`, `actions` draws each row's
+// buttons.
 pub view CostTable(
   rows: List<CostRow>,
   is_form: Bool = false,

@@ -1,6 +1,5 @@
 // Shows what one deal's cost would do to the other deals, and then sets it in them.
 import calls
-import fields
 import extra/data_table { Query }
 import widgets/dialog { AlertDialog }
 import widgets/toasts
@@ -78,9 +77,8 @@ view OtherDeals(shown: Repricing) {
     data_table.column("margin", "Margin now", sortable: false),
     data_table.column("new_margin", "At the new cost", sortable: false),
   ]
-  live table = data_table.table(shown.deals, deal => deal.id, @columns, Query {
-    page_size: shown.deals.size,
-  })
+  live table =
+    data_table.table(shown.deals, deal => deal.id, @columns, Query { page_size: shown.deals.size })
 
   <data_table.Table table={@table} label="Deals that will change" class="other-deals">
     view cell(deal, field) {
