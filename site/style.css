@@ -73,12 +73,13 @@
 .no-margin { gap: .25rem; padding: .75rem 1.125rem; border: 1px dashed var(--border); border-radius: var(--radius) }
 .no-margin > *, .no-margin li { margin-block: 0 }
 .no-margin ul { display: flex; flex-wrap: wrap; gap: 0 2rem; max-height: 4.5rem; overflow-y: auto; overflow-wrap: anywhere }
-.round .sum + .sum { padding-top: 0 }
 .terms > div { margin-bottom: 0 }
 .round h3 { font-size: 1rem; margin-bottom: .25rem }
 .round .stats dd { font-size: 1.3rem }
 .note { padding: .125rem .875rem; border-inline-start: 3px solid var(--border); white-space: pre-wrap; overflow-wrap: anywhere }
-.round .sum { display: flex; margin: 0; justify-content: space-between; gap: 1rem; max-width: none; padding-block: .6rem; font-weight: 600; font-variant-numeric: tabular-nums }
+.terms .sum { display: flex; margin: 0; justify-content: space-between; gap: 1rem; max-width: none; padding-block: .6rem; font-weight: 600; font-variant-numeric: tabular-nums }
+.moves .sum > td { border-bottom: 0; font-weight: 600 }
+.moves .sum > td + td { text-align: end }
 
 .approval > header { display: flex; justify-content: space-between; align-items: center }
 .approval time { display: block; color: var(--muted-foreground); font-size: .875rem }
@@ -160,6 +161,13 @@ form.editor, form.cost-form { display: grid; grid-template-columns: minmax(0, 1f
   .approval { order: -1 }
 }
 
+/* This is where data_table turns its rows into cards, which have no columns to go under. */
+@media screen and (max-width: 48rem) {
+  .moves .sum { display: flex; justify-content: space-between; gap: 0 1rem; padding-block: .6rem 0; border: 0 }
+  .moves .sum > td { flex: none; width: auto; margin: 0 }
+  .moves .sum > td:empty, .moves .sum > td::before, .moves .sum::before, .moves .sum::after { display: none }
+}
+
 @media (max-width: 44rem) {
   .line { grid-template-columns: 8rem 1fr 4rem 2.25rem; padding-block: .5rem; border-top: 1px solid var(--border) }
   .line.headings { display: none }
@@ -170,5 +178,6 @@ form.editor, form.cost-form { display: grid; grid-template-columns: minmax(0, 1f
 }
 
 @media print {
-  .tools, .comment, .approval button, main > header .row { display: none }
+  .tools, .comment, .approval button, .costs td button, main > header .row { display: none }
+  .track { min-width: 5rem }  /* so that the last column and its total fit on the sheet */
 }

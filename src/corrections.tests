@@ -215,7 +215,7 @@ test "a director can see what a correction moved, and the lines that they had ap
     )
     tab.click("See what changed")
     expect tab.is_visible("This correction took away the round's approval.")
-    expect tab.texts(css(".moves td:not(.wide-only)")) == [
+    expect tab.texts(css(".moves tr:not(.sum) td:not(.wide-only)")) == [
       "Kenya Mobile We send", "Rate 0.1000 → 0.1120", "−$6,000.00",
       "Poland Mobile They send", "Minutes 3,000,000 → 3,300,000", "+$6,000.00",
     ]
@@ -278,7 +278,8 @@ test "corrections read as they did, in the currency that they had, whatever come
 
     second = open_correction(vi, id, 1)
     expect second.texts(css("h1")) == ["Correction of round 1"]
-    expect second.texts(css(".moves td:nth-child(2)")) == ["Dropped: 3,300,000 min at 0.0200"]
+    expect second.texts(css(".moves tr:not(.sum) td:nth-child(2)"))
+      == ["Dropped: 3,300,000 min at 0.0200"]
     expect effects(second) == ["−$66,000.00", "−$66,000.00"]
     expect second.texts(css(".corrected .stats dd")) == ["$10,000.00", "−$56,000.00"]
     expect second.texts(css(".other-changes td")) == ["Note", "Blank", "Poland withdrawn"]

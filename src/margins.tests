@@ -48,6 +48,32 @@ test "a plain concession by net value is canceled by margin, and that comes firs
   })
 }
 
+test "each total is under its own column, and on a phone it's beside its name" {
+  set_time_limit(120s)
+  play(() => {
+    (ann, _, id) = with_costs()
+    tab = ann.open_tab("/deals/{id}")
+    for width in [1280, 1025, 769] {
+      tab.resize(width, 800)
+      expect effects(tab)[4..] == ["−$1,000.00", "+$22,200.00"]
+      boxes = tab.bounding_boxes(css(".moves .effect"))
+      for i, box in boxes[..4] {
+        total = boxes[4 + i % 2]
+        expect ((box.x + box.width) - (total.x + total.width)).abs() < 1.0 and total.y > box.y
+      }
+    }
+
+    for width in [768, 390] {
+      tab.resize(width, 800)
+      totals = tab.bounding_boxes(css(".moves .sum .effect"))
+      names = tab.bounding_boxes(css(".moves .sum td:first-child"))
+      for i, total in totals {
+        expect total.x > names[i].x + names[i].width and (total.y - names[i].y).abs() < 5.0
+      }
+    }
+  })
+}
+
 test "more minutes below our cost are ground given by margin, and taken back by net value" {
   play(() => {
     (ann, _, id) = with_costs()
@@ -59,7 +85,8 @@ test "more minutes below our cost are ground given by margin, and taken back by 
       == ["+$5,000.00", "+$5,000.00", "+$3,000.00", "−$9,000.00", "+$8,000.00", "−$4,000.00"]
 
     tab.type("Compare with", "1")
-    expect tab.texts(css(".moves td:nth-child(3)")) == ["−$6,000.00", "+$10,000.00", "+$3,000.00"]
+    expect tab.texts(css(".moves tr:not(.sum) td:nth-child(3)"))
+      == ["−$6,000.00", "+$10,000.00", "+$3,000.00"]
     expect tab.texts(css(".moves .sum .effect"))[0] == "+$7,000.00"
     expect tab.is_visible(
       "Against their own last offer, in round 2, it's +$8,000.00 by margin, and −$4,000.00 for us by net value."

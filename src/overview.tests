@@ -39,9 +39,10 @@ test "a rate cut that's canceled by a dropped and an added destination is shown 
       "They gave $5,000.00 but took back $13,000.00, so we're $8,000.00 worse off."
     )
     expect figures(tab) == ["−$1,000.00", "−$8,000.00", "$5,000.00", "$13,000.00"]
-    expect tab.texts(css(".moves td:nth-child(2)"))
+    expect tab.texts(css(".moves tr:not(.sum) td:nth-child(2)"))
       == ["Rate 0.1100 → 0.1000", "Dropped: 1,000,000 min at 0.0100", "Added: 10,000 min at 0.3000"]
-    expect tab.texts(css(".moves td .effect")) == ["+$5,000.00", "−$10,000.00", "−$3,000.00"]
+    expect tab.texts(css(".moves tr:not(.sum) td .effect"))
+      == ["+$5,000.00", "−$10,000.00", "−$3,000.00"]
     expect tab.texts(css(".moves .sum .effect")) == ["−$8,000.00"]
 
     // The running total goes from 0 to 5,000, -5,000 and -8,000, in a drawing that spans 13,000.
@@ -122,7 +123,8 @@ test "a colleague's new round appears, and the earlier ones can still be read" {
       "We gave $2,100.00 but took back $6,000.00, so we're $3,900.00 better off."
     )
     expect figures(tab) == ["$2,900.00", "+$3,900.00", "$6,000.00", "$2,100.00"]
-    expect tab.texts(css(".moves td .effect")) == ["−$2,100.00", "+$3,000.00", "+$3,000.00"]
+    expect tab.texts(css(".moves tr:not(.sum) td .effect"))
+      == ["−$2,100.00", "+$3,000.00", "+$3,000.00"]
     expect tab.texts(css(".rounds .amounts"))
       == ["$2,900.00 +$3,900.00", "−$1,000.00 −$8,000.00", "$7,000.00"]
 
@@ -148,7 +150,7 @@ test "a round can be compared with any earlier one" {
     tab.type("Compare with", "1")
 
     // Uganda came and went in between, so it isn't listed.
-    expect tab.texts(css(".moves td .effect"))
+    expect tab.texts(css(".moves tr:not(.sum) td .effect"))
       == ["−$10,000.00", "−$2,100.00", "+$5,000.00", "+$3,000.00"]
     expect figures(tab) == ["$2,900.00", "−$4,100.00", "$8,000.00", "$12,100.00"]
 
@@ -220,7 +222,7 @@ test "the largest change lists every line, and its total is exact" {
     before = List.filled_by(500, i => we_send("Old {i}", 10_000_000_000, 100))
     after = List.filled_by(500, i => they_send("New {i}", 9_999_999_999, 99.999999))
     tab = ann.open_tab("/deals/{deal_with(ann, [offer(:us, before), offer(:partner, after)])}")
-    expect tab.count(css(".moves td .effect")) == 1_000
+    expect tab.count(css(".moves tr:not(.sum) td .effect")) == 1_000
       and tab.count(css(".inbound tbody tr")) == 500
 
     // Each old line cost 1,000,000,000,000.00, and each new one brings 999,999,989,900.00.

@@ -35,8 +35,8 @@ test "another apostrophe, a dash or a missing accent isn't a concession that's c
     tab.reload()
     expect tab.texts(css(".verdict"))
       == ["By net value They gave ground They gave $2,000.00, and took nothing back."]
-    expect tab.texts(css(".moves td:nth-child(2)")) == ["Rate 0.2500 → 0.2400"]
-    expect tab.texts(css(".moves td .effect")) == ["+$2,000.00"]
+    expect tab.texts(css(".moves tr:not(.sum) td:nth-child(2)")) == ["Rate 0.2500 → 0.2400"]
+    expect tab.texts(css(".moves tr:not(.sum) td .effect")) == ["+$2,000.00"]
     expect tab.is_visible("COTE D'IVOIRE - MOBILE")
     expect look_at(ann, id).rounds.map(round => round.net) == [-50_000, -50_000, -48_000]
   })

@@ -1,6 +1,6 @@
 // What changed between two rounds, as a waterfall: each bar starts where the one above it ended.
 import fields
-import extra/data_table { Query }
+import extra/data_table { Column, Query }
 import ../../share/changes { Move }
 import ../../share/details { Currency }
 import ../../share/terms
@@ -79,32 +79,54 @@ pub view MovesTable(
 
   <div class="moves">
     <data_table.Table table={@table} label="What changed" empty="No line has changed.">
-      view cell(row, field) {
-        match field {
-          "destination" => {
-            {isolate(row.destination)}
-            <small class="under">{row.direction}</small>
+      view body() {
+        <data_table.Rows table={@table}>
+          view row(index, row) {
+            <data_table.TableRow table={@table} index={index} row={row}>
+              view cell(record, field) {
+                <Cell row={record} field={field} scale={@scale} currency={currency}/>
+              }
+            </data_table.TableRow>
           }
-          "bar" => <Bar from={row.from} effect={row.effect} scale={@scale}/>
-          "effect" => <Effect amount={row.effect} currency={currency}/>
-          "on_margin" => if row.on_margin is some(effect) {
-            <Effect amount={effect} currency={currency}/>
-          }
-          else => "{row.what}"
+        </data_table.Rows>
+        if by_margin is some(same) {
+          <Total label="Change in margin" under="on_margin" columns={@table.visible_columns}>
+            <Effect amount={same.sum(move => move.effect)} currency={currency}/>
+          </Total>
         }
+        <Total label="Change in net value" under="effect" columns={@table.visible_columns}>
+          <Effect amount={@total} currency={currency}/>
+        </Total>
       }
     </data_table.Table>
-    if by_margin is some(same) {
-      <p class="sum">
-        <span>"Change in margin"</span>
-        <Effect amount={same.sum(move => move.effect)} currency={currency}/>
-      </p>
-    }
-    <p class="sum">
-      <span>"Change in net value"</span>
-      <Effect amount={@total} currency={currency}/>
-    </p>
   </div>
+}
+
+view Cell(row: MoveRow, field: Str, scale: Scale, currency: Currency) {
+  match field {
+    "destination" => {
+      {isolate(row.destination)}
+      <small class="under">{row.direction}</small>
+    }
+    "bar" => <Bar from={row.from} effect={row.effect} scale={scale}/>
+    "effect" => <Effect amount={row.effect} currency={currency}/>
+    "on_margin" => if row.on_margin is some(effect) {
+      <Effect amount={effect} currency={currency}/>
+    }
+    else => "{row.what}"
+  }
+}
+
+// This is a row of the table, so that it stays under its column at any width.
+view Total(label: Str, under: Str, columns: List<Column>, children: view()) {
+  <tr class="sum">
+    <td role="rowheader" colspan="2">{label}</td>
+    for column in columns[2..] key column.field {
+      <td>
+        if column.field == under { children() }
+      </td>
+    }
+  </tr>
 }
 
 view Bar(from: Money, effect: Money, scale: Scale) {
