@@ -161,3 +161,18 @@ test "a cost that's removed while its dialog is open leaves nothing to confirm" 
     expect not tab.is_visible("Change 2 deals") and rates(book.ann, book.b) == [0.12]
   })
 }
+
+test "a margin with too many digits for a float is shown and confirmed exactly" {
+  set_time_limit(120s)
+  play(() => {
+    book = Book()
+    zones = List.filled_by(499, i => we_send("Zone {i}", 10_000_000_000, 100))
+    costs = zones.map(line => elsewhere(line.destination, 0)) + [elsewhere(kenya, 0.12)]
+    _ = deal_at(book.bo, "Delta", zones + [we_send(kenya, 1, 0.15)], costs)
+    tab = open_dialog(book)
+    expect listed(tab)[2]
+      == "Delta Q2 swap 0.1200 −$499,000,000,000,000.03 −$499,000,000,000,000.02"
+    tab.click("Change 3 deals")
+    expect tab.is_visible("3 deals were changed.")
+  })
+}

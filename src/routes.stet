@@ -20,6 +20,9 @@ pub fn config() -> http.Config {
   }
 }
 
+// 150 of the largest deals would come close to a request's usual limits.
+const for_the_whole_book = http.Options { cpu: 60s, memory: 1 << 30 }
+
 // A file's add_routes serves its queries and mutations.
 pub fn add(edit router: backend.Router) {
   account.add_routes(edit router)
@@ -29,9 +32,9 @@ pub fn add(edit router: backend.Router) {
   history.add_routes(edit router)
   overview.add_routes(edit router)
   people.add_routes(edit router)
-  repricing.add_routes(edit router)
   reset.add_routes(edit router)
   rounds.add_routes(edit router)
+  router.with(for_the_whole_book, group => repricing.add_routes(edit group))
   backend.add_sign_out(edit router, database)
   router.background(() => account_mail.send_links(database))
 }

@@ -83,7 +83,7 @@ pub fn names_authors(was: Deal, now: Deal, user_id: Str) -> Bool {
   round = now.latest else return true
   earlier = if was.latest is some(it) and it.number == round.number { it.authors } else { [] }
   earlier.all(author => round.authors.has(author))
-    and (has_same_terms(was, now) or round.authors.has(user_id))
+    and (round.authors.has(user_id) or has_same_terms(was, now))
 }
 
 pub fn is_approved_by_director(was: Deal, now: Deal, user_id: Str, rank: Int) -> Bool {

@@ -1,5 +1,6 @@
 // What the server saves, and the rules that it follows. Rows are held in memory, and each change is
 // synced to a log on disk before the reply is sent.
+import system
 import server/members
 import server/saved_state
 import server/store
@@ -43,6 +44,9 @@ pub const store_options: saved_state.Options = saved_state.Options {
     // So that an admin who leaves can be removed by another.
     top_role: Role.admin.rank,
   },
+
+  // Using a cost in other deals rewrites them all in one change, and each can take nearly 1 MB.
+  max_change_bytes: system.no_limit,
 }
 
 pub State is saved_state.Stored {

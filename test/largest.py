@@ -3,6 +3,7 @@
 import http.client
 import json
 import os
+import re
 import subprocess
 import time
 import uuid
@@ -17,6 +18,12 @@ DEALS = 150
 cookie = ""
 
 
+def encode(arguments):
+    """A Decimal keeps every digit, since a float would lose the largest margins' cents."""
+    text = json.dumps(arguments, ensure_ascii=False, default=lambda number: f"<{number:f}>")
+    return re.sub(r'"<([-.0-9]+)>"', r"\1", text).encode()
+
+
 def call(name, **arguments):
     global cookie
     connection = http.client.HTTPConnection("127.0.0.1", PORT, timeout=60)
@@ -26,7 +33,7 @@ def call(name, **arguments):
         "Origin": f"http://127.0.0.1:{PORT}",
         "Cookie": cookie,
     }
-    connection.request("POST", f"/_calls/{name}", json.dumps(arguments, ensure_ascii=False).encode(), headers)
+    connection.request("POST", f"/_calls/{name}", encode(arguments), headers)
     reply = connection.getresponse()
     body = reply.read()
     assert reply.status == 200, (name, reply.status, body[:300])
@@ -80,8 +87,8 @@ def net_value(lines):
     return total
 
 
-def open_deal():
-    details = {"partner": "P", "title": "T", "currency": "usd", "starts": "2020-01-01", "ends": "2020-12-31"}
+def open_deal(currency="usd"):
+    details = {"partner": "P", "title": "T", "currency": currency, "starts": "2020-01-01", "ends": "2020-12-31"}
     return call("deals/open", details=details)
 
 
@@ -133,17 +140,17 @@ def cost(i, times):
     return (50_000_000 + 7 * i + times) / 1_000_000 if times else None
 
 
-def change_costs(deal, times, name):
+def change_costs(deal, times, name, currency="usd"):
     changes = [{"destination": name(i), "direction": direction(i), "was": cost(i, times - 1), "now": cost(i, times)} for i in range(2000)]
-    call("costing/save", id=deal, currency="usd", changes=changes)
+    call("costing/save", id=deal, currency=currency, changes=changes)
 
 
-def costed_deal(rounds, name):
-    deal = open_deal()
+def costed_deal(rounds, name, currency="usd"):
+    deal = open_deal(currency)
     for number in range(1, rounds + 1):
         version = {"deal_id": deal, "round": number - 1, "revision": number - 1}
         call("rounds/record", seen=version, offer=offer(number, name))
-    change_costs(deal, 1, name)
+    change_costs(deal, 1, name, currency)
     return deal
 
 
@@ -184,6 +191,26 @@ def check_book():
     assert [deal["latest"]["margin"] for deal in listed if deal["id"] in deals] == [margin(2, 1)] * DEALS
 
 
+def check_repricing(name, currency):
+    """Each deal's last line has the cost, so that every search for it goes the whole way."""
+    deals = {costed_deal(1, name, currency) for _ in range(DEALS)}
+    line = offer(1, name)["lines"][-1]
+    route = {"destination": line["destination"], "direction": line["direction"]}
+    source = open_deal(currency)
+    call("costing/save", id=source, currency=currency, changes=[{**route, "was": None, "now": cost(line["id"], 2)}])
+
+    start = time.monotonic()
+    shown = call("repricing/preview", id=source, **route)
+    listed = time.monotonic()
+    assert call("repricing/confirm", seen=shown) == DEALS
+    print(f"With {name.__name__}, {DEALS} deals were listed in {listed - start:.2f} s, and repriced in {time.monotonic() - listed:.2f} s")
+
+    new_margin = margin(1, 1) + net_value([{**line, "rate": cost(line["id"], 1)}]) - net_value([{**line, "rate": cost(line["id"], 2)}])
+    assert {deal["id"]: (deal["margin"], deal["new_margin"]) for deal in shown["deals"]} == dict.fromkeys(deals, (margin(1, 1), new_margin))
+    for deal in deals:
+        assert call("overview/of_deal", id=deal, number=None, since=None)["rounds"][0]["margin"] == new_margin
+
+
 settings = {**os.environ, "ADMIN_EMAIL": ADMIN["email"], "ADMIN_PASSWORD": ADMIN["password"]}
 server = subprocess.Popen([os.environ["PROGRAM"]], env=settings)
 try:
@@ -192,6 +219,8 @@ try:
     check_corrections()
     check_costs()
     check_book()
+    check_repricing(usual_name, "eur")
+    check_repricing(longest_name, "gbp")
 finally:
     server.terminate()
     server.wait()
