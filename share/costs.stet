@@ -42,6 +42,7 @@ pub spec fn margin_cents(line: Line, costs: Costs) -> Int {
 pub fn Costs.list(self) -> List<Cost> {
   claim result.all_distinct(cost => cost.route())
   claim every route: Route { Costs(result).rate(route) == @rate(route) }
+  claim every route: Route { Costs(result).get(route) == @get(route) }
 
   @by_route.values()
 }
@@ -74,8 +75,18 @@ pub fn Costs.apply(edit self, change: CostChange) {
 
 // Gives a cost another rate, and keeps its spelling. A route that has no cost doesn't get one.
 pub fn Costs.reprice(edit self, route: Route, rate: Rate) {
+  claim @is_repriced(old self, route, rate)
+
   cost = @get(route) else return
   @by_route[route] = Cost { ..cost, rate }
+}
+
+// The same costs as `before`, with the same spellings, and with the same rates but for one route's.
+pub spec fn Costs.is_repriced(self, before: Costs, repriced: Route, rate: Rate) -> Bool {
+  every route: Route {
+    @get(route)
+      == before.get(route).map(cost => if route == repriced { Cost { ..cost, rate } } else { cost })
+  }
 }
 
 spec fn CostChange.is_between(self, route: Route, before: Costs, after: Costs) -> Bool {

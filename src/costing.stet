@@ -149,7 +149,7 @@ spec fn have_been_made(changes: [CostChange], before: Costs, after: Costs) -> Bo
   }
 }
 
-spec fn rate_in(db: State, id: Str, route: Route) -> Rate? {
+pub spec fn rate_in(db: State, id: Str, route: Route) -> Rate? {
   deal = try db.deals.row(id)
   Costs(deal.costs).rate(route)
 }

@@ -9,8 +9,9 @@ import ../share/margins
 import ../share/terms
 import ../share/terms { Destination, Direction, Money, Rate }
 import ./access
-import ./costing
+import ./costing { rate_in }
 import ./negotiation { Deal, Step }
+import ./rules
 import ./state { State }
 
 // The margins and the review are those of its latest round.
@@ -29,6 +30,31 @@ pub OtherDeal is fields.Fields
 // One deal's cost, and the deals that it would change.
 pub data Repricing { source_id: Text, currency: Currency, cost: Cost, deals: List<OtherDeal> }
 
+// The deal is open and in this currency, and has another rate for the cost's route.
+spec fn differs(db: State, id: Str, currency: Currency, cost: Cost) -> Bool {
+  db.deals.row(id) is some(deal)
+    and deal.status is :open
+    and deal.details.currency == currency
+    and rate_in(db, id, cost.route()) is some(rate)
+    and rate != cost.rate
+}
+
+spec fn lists(deals: [OtherDeal], id: Str) -> Bool {
+  any other in deals { other.id == id }
+}
+
+// It has the source's own cost, and lists each deal that it reaches once, with its present rate.
+spec fn Repricing.is_current(self, db: State) -> Bool {
+  is_from_source = db.deals.row(@source_id) is some(source)
+    and source.details.currency == @currency
+    and Costs(source.costs).get(@cost.route()) == @cost
+  are_present_rates = every other in @deals { rate_in(db, other.id, @cost.route()) == other.rate }
+  is_from_source
+    and are_present_rates
+    and @deals.all_distinct(other => other.id)
+    and every id: Text { lists(@deals, id) == differs(db, id, @currency, @cost) }
+}
+
 export query preview(
   user: User,
   db: State,
@@ -36,6 +62,11 @@ export query preview(
   destination: Destination,
   direction: Direction,
 ) -> Repricing {
+  claim if succeeds { result.is_current(db) }
+  claim if succeeds {
+    result.source_id == id and result.cost.route() == terms.route(destination, direction)
+  }
+
   access.permit(user.role, :negotiate)
   source = access.deal(db, user, id)
   currency = source.details.currency
@@ -43,20 +74,68 @@ export query preview(
     else fail calls.not_found("This deal no longer has that cost.")
 
   // The source is never among them, since its cost isn't different.
+  Repricing { source_id: id, currency, cost, deals: differing_deals(db, user, currency, cost) }
+}
+
+fn differing_deals(db: State, user: User, currency: Currency, cost: Cost) -> List<OtherDeal> {
+  claim if succeeds { result.all_distinct(other => other.id) }
+  claim if succeeds {
+    every other in result { rate_in(db, other.id, cost.route()) == other.rate }
+  }
+
+  claim if succeeds {
+    every id: Text { lists(result, id) == differs(db, id, currency, cost) }
+  }
+
+  ids = access.deal_ids(db, user)
   var deals = List<OtherDeal>()
-  for other_id in access.deal_ids(db, user) {
-    if effect_on(other_id, access.deal(db, user, other_id), currency, cost) is some(other) {
-      deals.push(other)
+  for done, id in ids {
+    invariant deals.all_distinct(other => other.id)
+    invariant every other in deals { rate_in(db, other.id, cost.route()) == other.rate }
+    invariant every other in deals {
+      ids[..done].has(other.id) and differs(db, other.id, currency, cost)
+    }
+
+    invariant every i in 0..done {
+      lists(deals, ids[i]) or not differs(db, ids[i], currency, cost)
+    }
+
+    if effect_on(id, access.deal(db, user, id), currency, cost) is some(other) { deals.push(other) }
+  }
+
+  deals
+}
+
+// Changes all of the deals that the person saw, and returns how many. It's refused if they'd now be
+// shown anything else, so no deal is missed, and no colleague's cost is replaced unseen.
+export mutation confirm(user: User, edit db: State, edit tx: Tx, seen: Seen<Repricing>) -> Int {
+  spec shown = seen.value
+  claim if succeeds { shown.is_current(old db) and result == shown.deals.size }
+
+  // Only that one cost changes, and it keeps its spelling.
+  claim if succeeds {
+    every other in shown.deals { has_used(old db, db, other.id, shown.cost) }
+  }
+
+  // No deal changes unless it was listed, and never the source or one in another currency.
+  claim if succeeds {
+    every id: Text {
+      was = (old db).deals.row(id)
+      if not lists(shown.deals, id)
+          or id == shown.source_id
+          or was?.details.currency != shown.currency {
+        db.deals.row(id) == was
+      }
     }
   }
 
-  Repricing { source_id: id, currency, cost, deals }
-}
+  // Each listed deal gets one entry in its history, and no other deal gets any.
+  claim if succeeds {
+    every id: Text {
+      new_entries(old db, db, id) == if lists(shown.deals, id) { 1 } else { 0 }
+    }
+  }
 
-// Changes all of the deals that the person saw, or none, and returns how many. It's refused if
-// they'd now be shown anything else, so no deal is missed and no colleague's cost is replaced
-// unseen.
-export mutation confirm(user: User, edit db: State, edit tx: Tx, seen: Seen<Repricing>) -> Int {
   Repricing { source_id, cost, .. } = seen.value
   current = preview(user, db, source_id, cost.destination, cost.direction)
   seen.check_unchanged(
@@ -64,21 +143,97 @@ export mutation confirm(user: User, edit db: State, edit tx: Tx, seen: Seen<Repr
     message: "This list has changed since you saw it, so nothing was saved. Look at it again.",
   )
 
-  for other in current.deals { use_cost(edit db, edit tx, other.id, cost) }
+  for done, other in current.deals {
+    invariant every id: Text {
+      lists(current.deals[..done], id) or identical(db.deals.row(id), (old db).deals.row(id))
+    }
+
+    invariant every i in 0..done { has_used(old db, db, current.deals[i].id, cost) }
+    invariant every id: Text {
+      identical(db.deals.row(id), (old db).deals.row(id))
+        or is_fair_edit(old db, db, id, tx.user_id)
+    }
+
+    invariant every id: Text {
+      lists(current.deals[..done], id) or new_entries(old db, db, id) == 0
+    }
+
+    invariant every i in 0..done { new_entries(old db, db, current.deals[i].id) == 1 }
+
+    invariant every id: Text {
+      identical(db.deals.row(id), (old db).deals.row(id)) or has_costs_once(db, id)
+    }
+
+    invariant are_true_entries(old db, db)
+    invariant every key: (Text, Text) {
+      lists(current.deals[..done], key.0)
+        or identical(db.history.row(key), (old db).history.row(key))
+    }
+
+    prove not lists(current.deals[..done], other.id)
+    prove identical(db.deals.row(other.id), (old db).deals.row(other.id))
+    prove differs(db, other.id, current.currency, cost)
+    use_cost(edit db, edit tx, other.id, cost)
+  }
+
   current.deals.size
 }
 
+spec fn has_used(before: State, after: State, id: Str, cost: Cost) -> Bool {
+  before.deals.row(id) is some(was)
+    and after.deals.row(id) is some(now)
+    and Costs(now.costs).is_repriced(Costs(was.costs), cost.route(), cost.rate)
+}
+
+spec fn new_entries(before: State, after: State, id: Str) -> Int {
+  after.history.count_in(:under(id)) - before.history.count_in(:under(id))
+}
+
 fn use_cost(edit db: State, edit tx: Tx, id: Str, cost: Cost) {
+  proved require rate_in(db, id, cost.route()) is some(rate) and rate != cost.rate
+  claim if succeeds {
+    has_used(old db, db, id, cost) and db.deals.differs_only_at((old db).deals, id)
+  }
+
+  claim if succeeds { is_fair_edit(old db, db, id, tx.user_id) }
+  claim if succeeds {
+    every any_id: Text {
+      new_entries(old db, db, any_id) == if any_id == id { 1 } else { 0 }
+    }
+  }
+
+  claim if succeeds { has_costs_once(db, id) }
+  claim if succeeds { are_true_entries(old db, db) }
+
   deal = access.deal_to_change(db, tx, id, :negotiate)
   before = Costs(deal.costs)
   var after = copy before
   after.reprice(cost.route(), cost.rate)
-  made = costs.differences(before, after)
-  costing.replace_costs(edit db, edit tx, id, deal, after.list(), made.values())
+  listed = after.list()
+  made = costs.differences(before, Costs(listed))
+  prove made.has(cost.route())
+  prove listed != deal.costs
+  spec was = deal
+  spec saved = listed
+  costing.replace_costs(edit db, edit tx, id, deal, listed, made.values())
+  prove db.deals.row(id) is some(now) and now.costs == saved and now != was
+  prove db.deals.row(id) is some(now) and rules.is_revised(was, now)
+  prove db.deals.row(id) is some(now) and rules.names_authors(was, now, tx.user_id)
+  prove db.deals.row(id) is some(now)
+    and (now.latest?.review is none or now.revision == was.revision)
+  prove db.history.count_in(:under(id)) == (old db).history.count_in(:under(id)) + 1
 }
 
 // It's none if the deal would be left alone.
 fn effect_on(id: Str, deal: Deal, currency: Currency, cost: Cost) -> OtherDeal? {
+  spec saved = Costs(deal.costs).rate(cost.route())
+  claim (result is not none)
+    == (deal.status is :open
+      and deal.details.currency == currency
+      and saved is not none
+      and saved != cost.rate)
+  claim if result is some(other) { other.id == id and other.rate == saved }
+
   if deal.status is not :open or deal.details.currency != currency { return none }
   route = cost.route()
   var costs = Costs(deal.costs)
@@ -108,4 +263,37 @@ fn review_covering(deal: Deal, route: terms.Route) -> Step? {
   round = try deal.latest
   review = try round.review
   if round.offer.lines.any(line => line.route() == route) { review.step } else { none }
+}
+
+// ## For the proof of `State.rules`
+// These carry the rules that the prover can't follow by itself through the loop in `confirm`.
+
+spec fn is_fair_edit(before: State, after: State, id: Str, user_id: Str) -> Bool {
+  before.deals.row(id) is some(was)
+    and after.deals.row(id) is some(now)
+    and (now.latest?.review is none or now.revision == was.revision)
+    and rules.is_revised(was, now)
+    and rules.names_authors(was, now, user_id)
+}
+
+spec fn are_true_entries(before: State, after: State) -> Bool {
+  every key: (Text, Text) {
+    if before.history.row(key) is not none {
+      after.history.row(key) == before.history.row(key)
+        and after.cost_changes.row(key) == before.cost_changes.row(key)
+    } else if after.history.row(key) is some(entry) {
+      before.deals.row(key.0) is some(was)
+        and after.deals.row(key.0) is some(now)
+        and was != now
+        and rules.is_true_entry(entry, was, now)
+        and rules.tells_all(entry.event, was, now)
+        and rules.keeps_costs(after.cost_changes.row(key), was, now)
+    }
+  }
+}
+
+spec fn has_costs_once(db: State, id: Str) -> Bool {
+  db.deals.row(id) is some(deal)
+    and deal.costs.size <= costs.max_costs
+    and deal.costs.all_distinct(cost => cost.route())
 }
