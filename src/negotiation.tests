@@ -1,6 +1,7 @@
 // Takes generated steps through the real mutations, and through a plain model that's written from
 // NOTES.md. The proofs say what can't happen, and this also shows that every allowed step works.
 import calls { Edit, Seen }
+import server/backend
 import server/saved_state
 import ../share/costs { outbound }
 import ../share/details { Currency }
@@ -12,6 +13,7 @@ import ./fixtures { counteroffer, details_for, opening_offer, third_offer }
 import ./history
 import ./overview
 import ./overview { Stage }
+import ./repricing
 import ./roles { Role }
 import ./rounds
 import ./state { State }
@@ -29,6 +31,7 @@ type Act =
   | correct(Terms, first_id: u8)
   | rename(Terms)
   | set_cost(Place, Price?)
+  | use_cost(Place, Price)  // from another deal
   | ask
   | approve
   | send_back
@@ -64,6 +67,11 @@ table is_in_role(role: Role, act: Act) -> Bool {
 // Returns whether the turn is accepted.
 fn Model.play(edit self, turn: Turn) -> Bool {
   if not is_in_role(turn.role, turn.act) { return false }
+  if turn.act is :use_cost(place, price) {
+    is_listed = @costs.has(place) and @stage is not :agreed | :closed
+    return not is_listed or @play(Turn { ..turn, act: :set_cost(place, price) })
+  }
+
   needs_screen =
     turn.act is not :correct(_, _) | :rename(_) | :set_cost(_, _) | :take_over | :comment
   if needs_screen and turn.is_from_old_screen and @is_screen_outdated { return false }
@@ -101,7 +109,7 @@ fn Model.play(edit self, turn: Turn) -> Bool {
     :close => @stage = :closed
     :reopen => @stage = afresh
     :take_over => @manager = turn.by
-    :comment => {}
+    :comment | :use_cost(_, _) => {}
   }
 
   if turn.act is :record(_) | :correct(_, _) | :rename(_) { @authors.push(turn.by) }
@@ -133,7 +141,7 @@ fn Model.allows(self, turn: Turn) -> Bool {
       (@stage is :negotiating | :awaiting_approval | :sent_back) and not @authors.has(turn.by)
     :agree => @stage is :approved
     :reopen => @stage is :closed
-    :comment => true
+    :comment | :use_cost(_, _) => true
   }
 }
 
@@ -163,14 +171,15 @@ fn with_ids_from(first_id: Int, take offer: Offer) -> Offer {
   Offer { ..offer, lines }
 }
 
-// The real book, with one deal, and a screen that was left open on it.
-data Book { db: State, id: Text, now: Moment, old_screen: Version }
+// The real book, with one deal, a screen that was left open on it, and a deal to take costs from.
+data Book { db: State, id: Text, source_id: Text, now: Moment, old_screen: Version }
 
 fn Book.new() -> Book {
   now = Moment.epoch() + 24h * 365 * 60
   var db = state.empty(), tx = saved_state.fake_tx("ann", now, Role.manager.rank)
   id = deals.open(edit db, edit tx, details_for("first")) catch _ { panic("a manager may") }
-  Book { db, id, now, old_screen: Version { deal_id: id, round: 0, revision: 0 } }
+  source_id = deals.open(edit db, edit tx, details_for("source")) catch _ { panic("a manager may") }
+  Book { db, id, source_id, now, old_screen: Version { deal_id: id, round: 0, revision: 0 } }
 }
 
 fn Book.deal(self) -> Deal { @db.deals.get(@id) else panic("it was opened") }
@@ -179,8 +188,21 @@ fn Book.version(self) -> Version {
   Version { deal_id: @id, round: @deal().round_count(), revision: @deal().revision }
 }
 
+fn Book.set_source_cost(edit self, name: Str, rate: Rate) {
+  var tx = saved_state.fake_tx("ann", @now + 30s, Role.manager.rank)
+  source = @db.deals.get(@source_id) else panic("it was opened")
+  change = outbound(name, source.costs.first_where(cost => cost.destination == name)?.rate, rate)
+  costing.save(edit @db, edit tx, @source_id, Seen.of(Currency.usd), [change]) catch _ {
+    panic("a manager may")
+  }
+}
+
+// The source has its own spellings.
+fn source_name(place: Place) -> Text { "{place.name.upper_ascii()} - MOBILE" }
+
 // Returns whether the turn is accepted. As in the store, one that's refused saves nothing.
 fn Book.play(edit self, turn: Turn) -> Bool {
+  if turn.act is :use_cost(place, price) { @set_source_cost(source_name(place), rate_of(price)) }
   @now += 1m
   var db = copy @db, tx = saved_state.fake_tx(turn.by.name, @now, turn.role.rank)
   seen = Seen.of(if turn.is_from_old_screen { @old_screen } else { @version() })
@@ -200,6 +222,11 @@ fn Book.play(edit self, turn: Turn) -> Bool {
         was = deal.costs.first_where(cost => cost.destination == name)?.rate
         change = outbound(name, was, price.map(rate_of))
         costing.save(edit db, edit tx, @id, Seen.of(Currency.usd), [change])
+      }
+      :use_cost(place, _) => {
+        user = backend.fake_user(turn.by.name)
+        shown = repricing.plan(db, user, @source_id, terms.route(source_name(place), :outbound))
+        _ = repricing.confirm(user, edit db, edit tx, Seen.of(shown))
       }
       :ask => decisions.ask(edit db, edit tx, seen, "")
       :approve => decisions.approve(edit db, edit tx, seen, "")
@@ -228,7 +255,7 @@ fn play_both(edit book: Book, edit model: Model, turn: Turn) {
   expect saved.map(round => with_ids_from(0, round.offer)) == model.rounds.map(offer_for)
   expect overview.stage(deal) == model.stage
   expect deal.details.partner == model.partner.name and deal.manager_id == model.manager.name
-  expect book.db.history.size() == model.entries
+  expect book.db.history.count_under(book.id) == model.entries
   expect Map.of(deal.costs, cost => (Text(cost.destination), cost.rate))
     == Map.of(model.costs.keys(), place => ("{place.name} mobile", rate_of(model.costs[place])))
 

@@ -68,10 +68,17 @@ export query preview(
   }
 
   access.permit(user.role, :negotiate)
+  plan(db, user, id, terms.route(destination, direction))
+}
+
+pub fn plan(db: State, user: User, id: Str, route: terms.Route) -> Repricing {
+  claim if succeeds { result.is_current(db) }
+  claim if succeeds { result.source_id == id and result.cost.route() == route }
+
   source = access.deal(db, user, id)
   currency = source.details.currency
-  cost = Costs(source.costs).get(terms.route(destination, direction))
-    else fail calls.not_found("This deal no longer has that cost.")
+  cost =
+    Costs(source.costs).get(route) else fail calls.not_found("This deal no longer has that cost.")
 
   // The source is never among them, since its cost isn't different.
   Repricing { source_id: id, currency, cost, deals: differing_deals(db, user, currency, cost) }
@@ -136,8 +143,9 @@ export mutation confirm(user: User, edit db: State, edit tx: Tx, seen: Seen<Repr
     }
   }
 
+  access.permit(tx.role, :negotiate)
   Repricing { source_id, cost, .. } = seen.value
-  current = preview(user, db, source_id, cost.destination, cost.direction)
+  current = plan(db, user, source_id, cost.route())
   seen.check_unchanged(
     current,
     message: "This list has changed since you saw it, so nothing was saved. Look at it again.",
