@@ -1,6 +1,6 @@
 # Who Gave Ground
 
-A call carrier's negotiation book. Account managers record each offer and counteroffer in a two-way deal, by typing or by pasting a spreadsheet. The app values it as a whole, shows line by line who gave how much, and says when a partner's concession is canceled by another change. It does that by net value, which is only cash, and by margin, once a deal's costs have been typed or pasted under Costs. A commercial director approves a round before it can be marked as agreed. If a round is corrected or a cost is changed, the history shows what changed and what it replaced. NOTES.md has the rules.
+A call carrier's negotiation book. Account managers record each offer and counteroffer in a two-way deal, by typing or by pasting a spreadsheet. The app values it as a whole, shows line by line who gave how much, and says when a partner's concession is canceled by another change. It does that by net value, which is only cash, and by margin, once a deal's costs have been typed or pasted under Costs. When a supplier reprices, "Use in other deals" there sets one cost in every open deal that has a different one. A commercial director approves a round before it can be marked as agreed. If a round is corrected or a cost is changed, the history shows what changed and what it replaced. NOTES.md has the rules.
 
     ADMIN_EMAIL=you@example.com ADMIN_PASSWORD=… stet run    # serves it at http://127.0.0.1:8080
     stet test                                                # needs Node 22.15 or later
@@ -44,6 +44,8 @@ About today's queries and mutations:
 - A correction's screen is sent the two offers that were kept for that entry, with the round's number and the currency of the time.
 - The screen for a change of costs is sent the costs and the margins that were kept for that entry.
 - A save of costs that succeeds sets those that it lists, and no others, and only replaces a cost with the old figure that it was sent. One that changes no cost changes nothing. One that changes no cost of the latest round leaves that round and the revision alone.
+- The dialog for using a cost in other deals is sent that deal's own cost, and just the open deals in its currency that have a different one for the destination and direction, each once and with its present cost.
+- Confirming it succeeds only if all of that is still so. Each listed deal then has the new cost under its own spelling, with no other cost changed, gained or lost, and gets one entry in its history. No other deal changes or gets an entry, including the one that the cost came from and any in another currency.
 - Recording, asking, approving, sending back, agreeing, closing and reopening succeed only if the round and the revision that the screen sent are the deal's current ones.
 - An approval or an agreement that the rules allow is never refused, and changes no other deal. A recorded or corrected round is saved as it was sent, and a correction that changes nothing for a reader leaves the deal alone.
 
@@ -52,11 +54,12 @@ The proofs take the word of Stet's store and accounts, as for who is calling, an
 ## What's only tested
 - All that the page shows and sends: figures, verdicts in words, tables and their order, drawings, pasting and downloads. That includes passing the right costs and the right two rounds, or a correction's two offers, to the proved sums, which the server also does for the book and the list of rounds.
 - That the form for costs offers every line that lacks one, and sends each cost with the figure that its user saw.
+- The names, margins and warnings in the dialog for using a cost in other deals, and that it confirms the very list that it shows.
 - That no name reorders the words around it. One message is Stet's own, and a direction override in a name still scrambles it: the one under a field that a colleague changed while you were editing it.
 - That the other allowed steps do work, and which stage a deal is shown at. src/negotiation.tests plays generated steps against a plain model.
 - That nothing can be read without an account, who may manage people, and that only an admin can learn someone's email address.
 - The limits on a round's date, lines and figures, and on a cost's figure, which are checked on every call. So is the rule that only an admin sets someone else's name.
-- Old screens in the page, people acting at once, lost replies, crashes and restarts. test/largest.py puts the largest rounds, a hundred corrections, a hundred changes of 2,000 costs and a book of 150 deals through the built server. It prints how long they take to read, but doesn't fail on that.
+- Old screens in the page, people acting at once, lost replies, crashes and restarts. test/largest.py puts the largest rounds, a hundred corrections, a hundred changes of 2,000 costs and a book of 150 deals through the built server, and uses one cost in 150 others. It prints how long they take, but doesn't fail on that.
 
 ## Finding your way
 - share/ has the sums, which the server and the page both use. Start with terms.stet and changes.stet, and then costs.stet and margins.stet. spelling.stet says which names are one destination.
@@ -67,6 +70,8 @@ The page uses Stet's look, data_table, dialog, menus, combobox and toasts. It le
 - data_table's grid, for editing a round or costs. It hands over a cell at a time and refuses one that doesn't fit, while those are saved whole. A form's draft can hold half-typed lines, outlasts a reload and merges a colleague's correction.
 - A form's own merge (`calls.Edit`), for costs. It sends the whole list twice, and the form may offer 500 lines for each round beside 2,000 costs. So the form sends only what was entered, each with the cost that it replaces, and asks about clashes itself.
 - diff_view, for comparing rounds. It marks changed text, and what matters here is what each change is worth.
+
+Using a cost in other deals rewrites them all in one change, so other saves wait for it, and the store's limit on a change's size is turned off. With 150 deals of 2,000 costs each it takes about a second, or about ten if every destination is 80 four-byte characters.
 
 After a change to the saved types, run `stet accept`. `stet release` writes the server, with the page in it, to out/. Once a round has been corrected or a cost has been saved, a release that doesn't keep those refuses to start on that data (`stet doc STORE-MIGRATIONS.back`).
 
