@@ -10,20 +10,20 @@ Sign in as that admin, and invite your account managers and a commercial directo
 Destinations match whatever their capitals, spacing, common punctuation and Latin accents. Other respellings, such as "Ivory Coast" for "Côte d'Ivoire", show as one line dropped and another added.
 
 ## What's proved
-About the sums, for any two rounds that list each destination once in each direction:
+About net value, for any two rounds that list each destination once in each direction:
 - A line's amount is its minutes times its rate, to the nearest cent, and the net value is what they pay less what we pay.
-- Every line that was added or dropped, and every change of a rate or of minutes, is listed once, and nothing else is. A line is compared only with the one for the same destination and direction. Which spellings count as one destination is only tested.
+- Every line that was added or dropped, and every change of a rate or of minutes, is listed once, and nothing else is. A line is compared only with the one for the same destination and direction.
 - Each listed change is valued to the cent, a rate on the minutes as they were and minutes at the new rate. They add up exactly to the change in net value.
 - What each side gave is the sum of its own changes, with none of the other's set against it. Each of the five verdicts is given just when those two figures call for it.
 - If the partner's offer gives something on one line and gains us less than that as a whole, it's flagged. It's called canceled just when it gains us nothing, and it's never flagged unless they took something back.
-- A change of rate or of minutes that's worse for us is never counted as ground that the partner gave.
+- A worse rate for us, selling fewer minutes or buying more is never counted as ground that the partner gave by net value.
 
 About margins, for any rounds and any costs:
 - A line's margin is its amount less its cost amount if they send, and the reverse if we send, each to the nearest cent. Selling below cost, or buying above it, is never a gain. A line has the cost that's listed for its destination and direction, and no other.
 - A round has a margin just when every line has a cost, and it's the sum of all their margins.
 - Two rounds are compared by margin just when both have one. It's the same changes as by net value, each valued to the cent at one set of costs, and they add up exactly to the change in margin. The same proved sums then give what each side gave, and the verdict.
 
-About every mutation, including any that's added later. These are also checked as each change is saved:
+About every change that the server saves, including any kind that's added later. These are also checked as it's saved:
 - Only a commercial director approves a round or sends it back, and never approves one that they recorded or altered.
 - An approval doesn't outlast any change to its round, to the cost of one of its lines or to the deal's details, and doesn't pass to the next round. Whoever changes such a cost has altered the round. No other change of costs takes away an approval or a request.
 - Only the latest round is agreed, and only while it's approved. An agreed deal's terms, costs, status and earlier rounds never change.
@@ -32,28 +32,32 @@ About every mutation, including any that's added later. These are also checked a
 - A round that's recorded or corrected lists each destination once in each direction.
 - A deal has up to 2,000 costs, one for each destination and direction, and its currency doesn't change while it has any.
 - A change of costs keeps each old and new cost with its entry, and those are never altered or removed.
-- New terms, a new cost for a line of the latest round, an objection, closing and reopening each make a new revision.
+- New terms, a new cost for a line of the latest round, an objection, closing and reopening each raise the deal's revision. That's the number by which an old screen is told from a new one.
 - A replaced round is kept as it was, and no round joins a deal's past in any other way. The rounds run from 1 to the latest, with no gap.
 - A correction keeps the whole round as it stood just before, and the offer that took its place. Neither is ever altered or removed. The changes between the two add up exactly to the change in net value that the history gives.
-- Each change to a deal adds to its history, and no entry is altered or removed. An entry tells what its change did, with the right net values and margins, and leaves no step out. Entries, rounds, reviews and agreements bear the name of whoever made them, and the time.
+- Each change to a deal adds to its history, and no entry is altered or removed. Entries, rounds, reviews and agreements bear the name of whoever made them, and the time.
+- An entry names the step that was taken, with the right net values and margins. One for a correction, or for a change of costs or details, says whether an approval was lost. No entry says that its change also cleared a request for approval or an objection.
 
-Any mutation, including a later one, has to check a screen's version of that same deal before it records, asks, approves, sends back, agrees, closes or reopens. That's proved, but isn't checked again as the change is saved.
-
-About today's queries and mutations:
+About today's screens and actions, on the server:
 - A deal's screen is sent the terms and costs of the very round and revision that it will decide on, and the lines of the round before, or of the earlier one that it asked for.
 - A correction's screen is sent the two offers that were kept for that entry, with the round's number and the currency of the time.
 - The screen for a change of costs is sent the costs and the margins that were kept for that entry.
-- A save of costs that succeeds sets those that it lists, and no others, and only replaces a cost with the old figure that it was sent. One that changes no cost changes nothing. One that changes no cost of the latest round leaves that round and the revision alone.
+- Saving costs sets those that were sent, and no others. Each is sent with the figure that it's meant to replace, and never replaces a different one.
+- A save that changes no cost changes nothing. One that changes no cost of the latest round leaves that round and the revision alone.
 - The dialog for using a cost in other deals is sent that deal's own cost, and just the open deals in its currency that have a different one for the destination and direction, each once and with its present cost.
-- Confirming it succeeds only if all of that is still so. Each listed deal then has the new cost under its own spelling, with no other cost changed, gained or lost, and gets one entry in its history. No other deal changes or gets an entry, including the one that the cost came from and any in another currency.
-- Recording, asking, approving, sending back, agreeing, closing and reopening succeed only if the round and the revision that the screen sent are the deal's current ones.
-- An approval or an agreement that the rules allow is never refused, and changes no other deal. A recorded or corrected round is saved as it was sent, and a correction that changes nothing for a reader leaves the deal alone.
+- Confirming succeeds only if that cost and that list of deals, with their costs, are still right. Each listed deal then has the new cost under its own spelling, with no other cost changed, gained or lost, and gets one entry in its history. No other deal changes or gets an entry, including the one that the cost came from and any in another currency.
+- Recording, asking, approving, sending back, agreeing, closing and reopening succeed only if the round and the revision that the screen sent are the deal's current ones. Code that's added later has to make that check too.
+- An approval or an agreement that the rules allow is never refused, and changes no other deal.
+- A recorded or corrected round is saved as it was sent. A correction that changes nothing for a reader leaves the deal alone.
 
-The proofs take the word of Stet's store and accounts, as for who is calling, and say nothing of a call that panics. They cover this build's changes, so an older correction has no terms kept, and an older round may have two spellings of one destination. That round's changes are still proved to add up, but not to be paired rightly. Of the rows that were saved before, a new release checks only that each deal's rounds run from 1 to its latest, and won't start if they don't.
+These gaps apply to all of the above:
+- Which spellings count as one destination is only tested. That decides which lines are compared, which cost a line has, and which deals "Use in other deals" finds.
+- The proofs trust Stet's store and accounts, such as for who is calling. They say nothing of a call that panics or runs out of time.
+- They don't cover what an earlier release saved. An older correction has no terms kept. An older round may have two spellings of one destination, and its changes are then proved to add up, but not to be paired rightly. A new release checks only that each deal's rounds run from 1 to its latest, and won't start if they don't.
 
 ## What's only tested
 - All that the page shows and sends: figures, verdicts in words, tables and their order, drawings, pasting and downloads. That includes passing the right costs and the right two rounds, or a correction's two offers, to the proved sums, which the server also does for the book and the list of rounds.
-- That the form for costs offers every line that lacks one, and sends each cost with the figure that its user saw.
+- That the form for costs offers every line that lacks one, and sends each cost with the figure that its user saw. That a change of currency while it's open stops the save.
 - The names, margins and warnings in the dialog for using a cost in other deals, and that it confirms the very list that it shows.
 - That no name reorders the words around it. One message is Stet's own, and a direction override in a name still scrambles it: the one under a field that a colleague changed while you were editing it.
 - That the other allowed steps do work, and which stage a deal is shown at. src/negotiation.tests plays generated steps against a plain model.
