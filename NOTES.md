@@ -36,7 +36,7 @@ Who may do what:
 - A round is agreed only at the costs that its director approved for its lines, and an agreed deal's margins never change.
 - An approval stands when its director is demoted or disabled. Another director can withdraw it.
 - A round can be marked as agreed only while it's approved.
-- Only the latest round can be approved or agreed, and only as the person saw it, whatever an old screen shows.
+- Only the latest round can be approved or agreed, and only as the person saw it, whatever an old screen shows, and even if they had to sign in again.
 - An agreement is final, and an agreed deal never changes.
 - Closing a deal takes away its approval. It then takes only comments, until it's reopened.
 - A round that a later one has replaced never changes. No round is ever removed, or slipped in before the latest.
@@ -58,6 +58,7 @@ Who may do what:
 - A correction's entry in the history links to its changes, line by line and with no verdict, in the deal's currency at the time. That screen also has any change of maker, date or note, and the whole round as it stood just before, with its review. Nothing can be decided from it. A correction that an earlier release saved has only its two net values.
 - A deal is in USD, EUR or GBP, and that can't change once it has a second round, or while it has costs. The book sorts amounts by their number, and converts nothing.
 - A director can approve without being asked. Sending a round back needs a reason, and withdraws an approval.
+- Every stop for a colleague's change outlasts signing in again, and what was typed is kept. If nothing has changed, one press is enough.
 - A deal whose period has ended can still be approved and agreed, after a warning.
 - Comments, and taking a deal over, leave an approval alone. An agreed deal still takes comments.
 - "Waiting for you" shows a director the rounds that await approval, and shows a deal's manager those that were approved or sent back. No mail is sent about them.

@@ -63,7 +63,7 @@ These gaps apply to all of the above:
 - That the other allowed steps do work, and which stage a deal is shown at. src/negotiation.tests plays generated steps against a plain model.
 - That nothing can be read without an account, who may manage people, and that only an admin can learn someone's email address.
 - The limits on a round's date, lines and figures, and on a cost's figure, which are checked on every call. So is the rule that only an admin sets someone else's name.
-- Old screens in the page, people acting at once, lost replies, crashes and restarts. test/largest.py puts the largest rounds, a hundred corrections, a hundred changes of 2,000 costs and a book of 150 deals through the built server, and uses one cost in 150 others. It prints how long they take, but doesn't fail on that.
+- Old screens in the page, signing in again under one, people acting at once, lost replies, crashes and restarts. test/largest.py puts the largest rounds, a hundred corrections, a hundred changes of 2,000 costs and a book of 150 deals through the built server, and uses one cost in 150 others. It prints how long they take, but doesn't fail on that.
 
 ## Finding your way
 - share/ has the sums, which the server and the page both use. Start with terms.stet and changes.stet, and then costs.stet and margins.stet. spelling.stet says which names are one destination.

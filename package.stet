@@ -13,6 +13,8 @@ limits src/main.stet
 // The sites that the page may load from or send to. It checks each address against this as it runs (stet doc NEEDS, Pages).
 limits site
   may connect to self
+  // By itself, this stop for a change that came meanwhile doesn't outlast signing in again.
+  only site/src/deciding may use calls.deciding_on
 
 ui site/
 shared share/  // Both the server and the page may import these files, so anyone can read them.

@@ -1,5 +1,4 @@
 // Where a round stands with the commercial director, and the decisions that can be taken on it.
-import calls
 import locale
 import widgets/dialog { AlertDialog }
 import widgets/relative_time { RelativeTime }
@@ -12,6 +11,7 @@ import ../../src/access { Action }
 import ../../src/decisions
 import ../../src/overview { Overview, ShownReview, ShownRound, Stage }
 import ./bidi { isolate }
+import ./deciding
 import ./figures { Sentence, StageBadge }
 import ./wording
 
@@ -39,7 +39,7 @@ table consequence(decision: Decision) -> Str {
 }
 
 pub view ApprovalPanel(deal: Overview, round: ShownRound, allowed: List<Action>) {
-  live decision = calls.deciding_on(deal.version)
+  live decision = deciding.decision_on(deal.version)
   live is_latest = round.number == deal.rounds.size
   live offered = Decision.all.filter(it => {
     @is_latest
@@ -56,6 +56,8 @@ pub view ApprovalPanel(deal: Overview, round: ShownRound, allowed: List<Action>)
       :approve => await Server.decisions.approve(@decision.seen, note)
       :send_back | :withdraw => await Server.decisions.send_back(@decision.seen, note)
       :agree => await Server.decisions.agree(@decision.seen)
+    } catch e {
+      @decision.fail_with(e)
     }
 
     @asking = none

@@ -11,6 +11,7 @@ import ../../share/terms { Destination, Direction, Rate }
 import ../../src/costing { CostList }
 import ./cost_entries { Entry, rate_limits }
 import ./cost_table { CostRow, CostTable }
+import ./deciding
 import ./layout { Field }
 import ./paste_dialog { PasteCostsDialog }
 import ./pasting
@@ -25,7 +26,7 @@ pub view CostForm(id: Text, list: CostList) {
   // rows.
   var opened = Costs(list.costs)
 
-  live currency = calls.deciding_on(list.details.currency)
+  live currency = deciding.decision_on(list.details.currency)
   live saved = Costs(list.costs)
   live entries = @draft.value() else []
   live texts = Map.of(@entries, entry => (entry.id, entry.text))
@@ -63,7 +64,7 @@ pub view CostForm(id: Text, list: CostList) {
         "Check {wording.route(entry.destination, entry.direction)}. {rate_limits}"
       )
     )
-    await Server.costing.save(id, @currency.seen, changes)
+    await Server.costing.save(id, @currency.seen, changes) catch e { @currency.fail_with(e) }
   }
 
   <form

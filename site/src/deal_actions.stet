@@ -1,28 +1,30 @@
 // What an account manager can do to a deal, apart from the decisions on its latest round.
-import calls
 import icons { Icon }
 import widgets/dialog
 import widgets/menus { Menu, MenuItem, MenuLink }
 import ../../src/deals
 import ../../src/overview { Overview }
 import ../../src/versions { Version }
+import ./deciding
 
 pub view DealActions(deal: Overview) {
   live id = deal.version.deal_id
   live latest = deal.rounds.size
 
   // These are about the whole deal, whichever round is on the screen.
-  live decision = calls.deciding_on(Version { ..deal.version, round: @latest })
+  live decision = deciding.decision_on(Version { ..deal.version, round: @latest })
 
   fn close() {
     detail = "Its rounds are kept, and it can be reopened. Any approval is lost."
     if await dialog.confirm("Close it with no agreement?", detail, accept: "Close it") {
-      await Server.deals.close(@decision.seen)
+      await Server.deals.close(@decision.seen) catch e { @decision.fail_with(e) }
     }
   }
 
   if deal.stage is :closed {
-    <button on.click={await Server.deals.reopen(@decision.seen)}>"Reopen the deal"</button>
+    <button on.click={await Server.deals.reopen(@decision.seen) catch e { @decision.fail_with(e) }}>
+      "Reopen the deal"
+    </button>
   } else {
     <div class="row">
       <a class="button" class.primary={deal.stage is not :approved} href="/deals/{@id}/record">

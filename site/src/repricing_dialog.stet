@@ -1,5 +1,4 @@
 // Shows what one deal's cost would do to the other deals, and then sets it in them.
-import calls
 import extra/data_table { Query }
 import widgets/dialog { AlertDialog }
 import widgets/toasts
@@ -7,6 +6,7 @@ import ../../share/terms { Destination, Direction }
 import ../../src/negotiation { Step }
 import ../../src/repricing { Repricing }
 import ./bidi { isolate }
+import ./deciding
 import ./wording
 
 pub view RepricingDialog(id: Text, destination: Destination, direction: Direction, on.close) {
@@ -30,12 +30,12 @@ pub view RepricingDialog(id: Text, destination: Destination, direction: Directio
 }
 
 view Question(shown: Repricing, on.close) {
-  live decision = calls.deciding_on(shown)
+  live decision = deciding.decision_on(shown)
   live cost = shown.cost
   live is_empty = shown.deals.is_empty()
 
   fn confirm() {
-    count = await Server.repricing.confirm(@decision.seen)
+    count = await Server.repricing.confirm(@decision.seen) catch e { @decision.fail_with(e) }
     toasts.show("{count.with_noun("deal was", "deals were")} changed.", kind: :success)
     await on.close()
   }

@@ -1,5 +1,4 @@
 // The screens on which an account manager records a round, or corrects one.
-import calls
 import drafts
 import editing { Draft }
 import locale
@@ -11,12 +10,13 @@ import ../../src/rounds
 import ./bidi { isolate }
 import ./layout { Shell }
 import ./change_notice { ChangeNotice }
+import ./deciding
 import ./offer_fields { OfferFields, format_figures }
 import ./preview { Preview }
 
 view RecordRound(id: Text) at "/deals/{id}/record" in Shell {
   live deal = await Server.overview.of_deal(id, none, none)
-  live decision = calls.deciding_on(@deal.version)
+  live decision = deciding.decision_on(@deal.version)
   live number = @deal.version.round + 1
   live previous = @deal.shown?.offer
   live costs = Costs(@deal.costs)
@@ -37,7 +37,7 @@ view RecordRound(id: Text) at "/deals/{id}/record" in Shell {
     edits={edit @draft}
     key={id}
     on.submit={
-      await Server.rounds.record(@decision.seen, form)
+      await Server.rounds.record(@decision.seen, form) catch e { @decision.fail_with(e) }
       form.reset()
       router.replace("/deals/{id}")
     }

@@ -1,4 +1,5 @@
 // Signing in, which loads the page afresh at the same address.
+import calls { PasswordText }
 import icons { Icon }
 import ../../src/account
 import ./layout { Field }
@@ -16,8 +17,17 @@ pub view Welcome() {
   </div>
 }
 
+// This stays true until the open screen has been brought up to date.
+pub var is_under_way = false
+
+fn sign_in(email: Text, password: PasswordText) {
+  @is_under_way = true
+  on_exit(() => { @is_under_way = false })
+  await Server.account.sign_in(email, password)
+}
+
 view SignInForm() {
-  <form class="card sign-in" on.submit={await Server.account.sign_in(form)}>
+  <form class="card sign-in" on.submit={await sign_in(form)}>
     <Field label="Email" name="email" type="email" required autocomplete="username"/>
     <Field
       label="Password"
