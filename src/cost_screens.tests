@@ -1,11 +1,11 @@
 // Costs are read and set through the page.
 import calls { Edit }
 import test_tabs { BrowserTab, css }
-import server/scenarios { becomes_true, wait }
+import server/scenarios { TestClient, becomes_true, wait }
 import ../share/costs { elsewhere, outbound }
 import ../share/details { Details }
 import ../share/margins { with_uganda }
-import ../share/terms { Rate }
+import ../share/terms { Rate, we_send }
 import ./costing { rates, with_costs }
 import ./fixtures {
   add_costs, agree, approve, deal_with, details_for, look_at, offer, record, save_costs,
@@ -264,5 +264,51 @@ test "costs that were typed in one currency aren't saved unawares in another" {
     expect becomes_true(15s, () => tab.has_text(css("hgroup"), "Costs in EUR"))
     tab.click("Save the costs")
     expect rates(ann, id) == [0.12]
+  })
+}
+
+// Its margin is 1,000 + 6,000.
+fn kenya_and_ghana(manager: TestClient) -> Text {
+  lines = [we_send("Kenya Mobile", 50_000, 0.10), we_send("Ghana Mobile", 80_000, 0.215)]
+  id = deal_with(manager, [offer(:us, lines)])
+  add_costs(manager, id, [elsewhere("Kenya Mobile", 0.12), elsewhere("Ghana Mobile", 0.29)])
+  id
+}
+
+test "a round's sheet isn't taken as costs, however its rates are written" {
+  play(() => {
+    (ann, _) = invited("ann")
+    tab = ann.open_tab("/deals/{kenya_and_ghana(ann)}/costs/edit")
+    for rate in ["$0.10", "0.10 USD", "€0,10", "0.1033333"] {
+      paste(
+        tab,
+        [
+          "Destination\tDirection\tMinutes\tRate",
+          "Kenya Mobile\tOut\t50,000\t{rate}",
+          "Ghana Mobile\tOut\t80,000\t$0.215",
+        ].join("\n"),
+      )
+
+      expect tab.value(kenya) == "0.1200" and tab.value(ghana) == "0.2900"
+      expect tab.has_text(css("dialog"), "Row 2: it has two figures")
+      tab.click("Close")
+    }
+
+    tab.click("Save the costs")
+    expect figures(tab)[0] == "$7,000.00"
+  })
+}
+
+test "a supplier's name may follow a cost, unless it has a digit" {
+  play(() => {
+    (ann, _) = invited("ann")
+    tab = ann.open_tab("/deals/{kenya_and_ghana(ann)}/costs/edit")
+    paste(tab, "Kenya Mobile\tOut\t0.13\tTele2")
+    expect tab.value(kenya) == "0.1200" and tab.has_text(css("dialog"), "Row 1: ")
+    tab.click("Close")
+    paste(tab, "Kenya Mobile\tOut\t0.13\tSafari")
+    expect tab.value(kenya) == "0.1300"
+    tab.click("Save the costs")
+    expect figures(tab)[0] == "$7,500.00"
   })
 }
