@@ -1,3 +1,5 @@
+import unicode
+
 test "a heading, a blank row and a further column are left out" {
   text = "Destination\tDirection\tMinutes\tRate\r\nKenya  Mobile\tOUT\t1,200,000\t0.108\t129600\r\n\r\nPeru\tThey send\t40\t0,5\r\n"
   expect read(text, 10) == [
@@ -162,4 +164,49 @@ test "a sheet has from 1 to 2,000 costs" {
 
 test "no text makes the reader of costs panic" (text: Text) {
   _ = read_costs(text) catch _ { [] }
+}
+
+// What a spreadsheet may put around a rate.
+table Format | before: Str | after: Str {
+  bare       | ""          | ""
+  sign       | "$"         | ""
+  code       | ""          | " USD"
+  sign_after | ""          | "\u{a0}€"
+  bracketed  | "("         | ")"
+  percent    | ""          | "%"
+  exponent   | ""          | "E-02"
+}
+
+// Writes a figure in the digits that begin with this zero.
+fn in_digits(figure: Str, zero: Char) -> Text {
+  var written = ""
+  for c in figure.chars {
+    digit = c.to_digit(10).map(it => Char.of(Int(zero) + Int(it)) else panic("it has ten"))
+    written.push_char(digit else c)
+  }
+
+  written
+}
+
+test "a round's four columns never fill in a cost" (
+  minutes: Digits,
+  rate: Digits,
+  country: Country,
+  format: Format,
+) {
+  figure = in_digits(country.write(rate, each(0, 2, 7)), each('0', '٠', '０', '𝟎'))
+  row = "Peru\tIn\t{country.write(minutes % 100_000, 0)}\t{format.before}{figure}{format.after}"
+  expect read_costs("{each("", "Chad\tIn\t0.1\n")}{row}") fails Unreadable { .. }
+}
+
+test "only a digit in a row's fourth cell refuses a sheet of costs" (words: Text) {
+  remark = words.replace("\t", "").replace("\n", "").replace("\r", "").replace("\"", "")
+  digits = unicode.property_ranges("Nd") else panic("Unicode has it")
+  var has_digit = false
+  for c in remark.chars {
+    if digits.chunks(2).any(range => range[0] <= Int(c) <= range[1]) { has_digit = true }
+  }
+
+  sheet = "Destination\tDirection\tCost\tQ2\nChad\tIn\t0.1\t{remark}\t2027"
+  expect (read_costs(sheet) catch _ { [] }).size == if has_digit { 0 } else { 1 }
 }
