@@ -25,6 +25,7 @@ Who may do what:
 - The effects on margin shown line by line add up exactly to the change in margin, including destinations that were added or dropped.
 - A missing cost is never taken as zero, and no round's margin leaves a line out. A round with such a line has no margin.
 - Every round is valued at the deal's present costs, so a change of cost is never ground that either side gave.
+- A round's four columns never fill in a cost.
 - Saving costs, or using one in other deals, never silently undoes a colleague's change.
 - Using a cost in other deals changes only that one cost. No deal gains or loses a cost, and no deal in another currency is touched, nor the deal that it came from.
 - Using a cost in other deals changes no deal unless the dialog listed it.
@@ -68,7 +69,7 @@ Who may do what:
 - A deal has up to 2,000 costs, one for each destination and direction, matched as lines are. For calls they send, it's what a minute costs us to deliver, and for calls we send, what we'd pay elsewhere. A cost has a rate's limits, and no round need have its destination.
 - The form for costs offers every line of the deal's rounds that lacks one, and a field that's left blank means no cost. Saving costs as they were does nothing, however they're spelled.
 - If a colleague has changed a cost since the form was opened, and you enter another for it, nothing is saved until you choose between the two. Their changes to other costs are kept. A change of currency while the form is open stops the save once.
-- A pasted sheet of costs fills in those that it lists, to be saved with the form. It's refused whole if a row can't be read, has a blank cost, or matches another. Further columns are left out, but a rate in the fourth refuses the sheet, since a round's minutes would be read as costs.
+- A pasted sheet of costs fills in those that it lists, to be saved with the form. It's refused whole if a row can't be read, has a blank cost, or matches another. It's also refused whole if any row but its heading has a digit, of any script, in its fourth cell. Further columns are otherwise left out.
 - A change of cost that alters the latest round also clears a director's objection, as a correction does.
 - "Use in other deals" is offered for each saved cost, even an agreed or closed deal's. It lists every other deal in that currency that has a different cost for the destination and direction, unless it's agreed or closed. Confirming changes them all or none. Each keeps its own spelling, and gets the usual entry.
 - That's a change of costs like any other, so it can alter a deal's latest round. The dialog marks each deal that would lose an approval, a request for one or an objection.

@@ -9,6 +9,8 @@ Sign in as that admin, and invite your account managers and a commercial directo
 
 Destinations match whatever their capitals, spacing, common punctuation and Latin accents. Other respellings, such as "Ivory Coast" for "Côte d'Ivoire", show as one line dropped and another added.
 
+So that a round's minutes aren't taken for costs, a pasted sheet of costs is refused whole if any row but its heading has a digit in its fourth cell. That rule has two limits. A supplier such as "Tele2" there is refused too, and minutes with nothing after them may be read as costs.
+
 ## What's proved
 About net value, for any two rounds that list each destination once in each direction:
 - A line's amount is its minutes times its rate, to the nearest cent, and the net value is what they pay less what we pay.

@@ -64,12 +64,12 @@ const latin_letters = ranges_of("Latin")
 const quotation_marks = ranges_of("Quotation_Mark")
 const dashes = ranges_of("Dash")
 
-fn ranges_of(property: Str) -> List<Int> {
+pub fn ranges_of(property: Str) -> List<Int> {
   unicode.property_ranges(property) else panic("Unicode has it")
 }
 
 // `bounds` has the first and the last code point of each range, in order.
-fn is_in(bounds: [Int], c: Char) -> Bool {
+pub fn is_in(bounds: [Int], c: Char) -> Bool {
   at = bounds.partition_point(bound => bound < Int(c))
   at % 2 == 1 or bounds.get(at) == Int(c)
 }

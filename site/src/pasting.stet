@@ -3,6 +3,7 @@
 // dropped line.
 import extra/data_table/clipboard_text
 import ../../share/costs { Cost, max_costs }
+import ../../share/spelling
 import ../../share/terms
 import ../../share/terms { Destination, Direction, Line, Minutes, Rate, Route }
 import ./bidi { isolate }
@@ -110,9 +111,9 @@ fn read_cost(cells: [Text]) -> Cost {
     else fail Unreadable { message: "it needs a destination, a direction and a cost." }
 
   // In a round's sheet the third cell has minutes, and 80,000 would be read as a cost of 80.
-  if cells.get(3) is some(next) and read_rate(next) is not none {
+  if cells.get(3) is some(next) and has_digit(next) {
     fail Unreadable {
-      message: "it has two figures. Copy only the destination, direction and cost.",
+      message: "it has two figures, or a digit in its fourth cell. Copy only the destination, direction and cost.",
     }
   }
 
@@ -123,6 +124,16 @@ fn read_cost(cells: [Text]) -> Cost {
       message: "“{isolate(cost)}” isn't a cost from 0 to 100, with up to 6 decimals.",
     },
   }
+}
+
+const digits = spelling.ranges_of("Decimal_Number")  // in every script
+
+fn has_digit(cell: Str) -> Bool {
+  for c in cell.chars {
+    if spelling.is_in(digits, c) { return true }
+  }
+
+  false
 }
 
 fn destination_in(cell: Str) -> Destination {

@@ -201,12 +201,12 @@ test "a round's four columns never fill in a cost" (
 
 test "only a digit in a row's fourth cell refuses a sheet of costs" (words: Text) {
   remark = words.replace("\t", "").replace("\n", "").replace("\r", "").replace("\"", "")
-  digits = unicode.property_ranges("Nd") else panic("Unicode has it")
-  var has_digit = false
+  ranges = unicode.property_ranges("Nd") else panic("Unicode has it")
+  var is_refused = false
   for c in remark.chars {
-    if digits.chunks(2).any(range => range[0] <= Int(c) <= range[1]) { has_digit = true }
+    if ranges.chunks(2).any(range => range[0] <= Int(c) <= range[1]) { is_refused = true }
   }
 
   sheet = "Destination\tDirection\tCost\tQ2\nChad\tIn\t0.1\t{remark}\t2027"
-  expect (read_costs(sheet) catch _ { [] }).size == if has_digit { 0 } else { 1 }
+  expect (read_costs(sheet) catch _ { [] }).size == if is_refused { 0 } else { 1 }
 }
