@@ -36,6 +36,7 @@ Who may do what:
 - Setting, changing or removing the cost of a line in the latest round alters that round. No other change of costs does.
 - A round is agreed only at the costs that its director approved for its lines, and an agreed deal's margins never change.
 - An approval stands when its director is demoted or disabled. Another director can withdraw it.
+- Pressing Enter in a field never takes away an approval.
 - A round can be marked as agreed only while it's approved.
 - Only the latest round can be approved or agreed, and only as the person saw it, whatever an old screen shows, and even if they had to sign in again.
 - An agreement is final, and an agreed deal never changes.
@@ -64,7 +65,7 @@ Who may do what:
 - Comments, and taking a deal over, leave an approval alone. An agreed deal still takes comments.
 - "Waiting for you" shows a director the rounds that await approval, and shows a deal's manager those that were approved or sent back. No mail is sent about them.
 - A name may be in any script. One that has a direction override is accepted, and the override turns only that name.
-- Enter in a field never saves a round, or the list of costs.
+- From the keyboard, only the save button itself saves a round, the list of costs or an edit of a deal's details. Enter in a field still opens a new deal.
 - A pasted sheet replaces all of a round's lines, and is refused whole if one row can't be read. Minutes such as 125,500 or 125.500 are read only if the sheet's rates have the other mark for their decimals. Columns after the fourth are left out.
 - A deal has up to 2,000 costs, one for each destination and direction, matched as lines are. For calls they send, it's what a minute costs us to deliver, and for calls we send, what we'd pay elsewhere. A cost has a rate's limits, and no round need have its destination.
 - The form for costs offers every line of the deal's rounds that lacks one, and a field that's left blank means no cost. Saving costs as they were does nothing, however they're spelled.

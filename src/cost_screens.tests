@@ -322,8 +322,10 @@ test "Enter on one of the table's checkboxes doesn't save the costs, and on the 
     tab.type(kenya, "0.1")
     (menu, box) = each(("Columns", "Saved cost"), ("Direction", "We send"))
     tab.click(css(".costs button:not(th *)", showing: menu))
+    tab.focus(css("label", showing: box))
     for key in ["enter", "shift+enter", "ctrl+enter", "alt+enter"] {
-      tab.press_in(css("label", showing: box), key)
+      expect tab.count(css("[type=checkbox]:focus")) == 1
+      tab.press(key)
       expect rates(ann, id) == [0.12, 0.29] and look_at(ann, id).stage is :approved
       expect tab.value(kenya) == "0.1"
     }

@@ -12,7 +12,7 @@ import ../../src/costing { CostList }
 import ./cost_entries { Entry, rate_limits }
 import ./cost_table { CostRow, CostTable }
 import ./deciding
-import ./layout { Field }
+import ./layout { Field, IgnoreEnter }
 import ./paste_dialog { PasteCostsDialog }
 import ./pasting
 import ./wording
@@ -71,13 +71,13 @@ pub view CostForm(id: Text, list: CostList) {
     class="cost-form"
     edits={edit @draft}
     key={id}
-    on.keydown={if event.key == "Enter" and event.in_text_field { event.prevent_default() }}
     on.submit={
       await save(form)
       form.reset()
       router.replace("/deals/{id}")
     }
   >
+    <IgnoreEnter/>
     <CostTable rows={@rows} is_form={true}>
       view field(row) {
         <CostField row={row} entered={@texts.get(row.id)} on.text={enter([(row, value)])}/>

@@ -4,7 +4,7 @@ import router
 import ../../share/details { Currency, Details }
 import ../../src/deals
 import ../../src/overview
-import ./layout { Field, Shell }
+import ./layout { Field, IgnoreEnter, Shell }
 import ./change_notice { ChangeNotice }
 
 view NewDeal() at "/deals/new" in Shell {
@@ -55,6 +55,7 @@ view EditDeal(id: Text) at "/deals/{id}/edit" in Shell {
       router.replace("/deals/{id}")
     }
   >
+    <IgnoreEnter/>
     <DetailsFields details={edit @draft}/>
     <footer>
       <button

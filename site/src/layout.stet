@@ -66,3 +66,7 @@ pub view Shell(children: view()) in Layout {
 // An input and its label. If what's typed is refused, Stet puts the reason after the label, inside
 // the div.
 pub view Field(label: Str, ...input) {<div><label>{label} <input .../></label></div>}
+
+// Goes first in a form that only its own button may save. Enter in a field of any kind presses a
+// form's first button, and this one does nothing. Chromium would skip one that's disabled.
+pub view IgnoreEnter() { <button hidden on.click.prevent={}></button> }

@@ -27,12 +27,7 @@ pub view OfferFields(edit offer: Draft<Offer>, before: List<Line>?, currency: Cu
     Window.focus("destination-{id}")
   }
 
-  // People press Enter or Shift+Enter after a cell, as in a spreadsheet, and that mustn't save half
-  // a round. `on.keydown.enter` would miss the second.
-  <div
-    class="stack"
-    on.keydown={if event.key == "Enter" and event.in_text_field { event.prevent_default() }}
-  >
+  <div class="stack">
     <div class="field-row">
       <div>
         <label>
@@ -92,12 +87,7 @@ pub view OfferFields(edit offer: Draft<Offer>, before: List<Line>?, currency: Cu
     <div>
       <label>
         "Note"
-        // Here Enter starts a new line.
-        <textarea
-          value={edit @offer.note}
-          placeholder="What was said with the offer"
-          on.keydown={if event.key == "Enter" { event.stop_propagation() }}
-        ></textarea>
+        <textarea value={edit @offer.note} placeholder="What was said with the offer"></textarea>
       </label>
     </div>
   </div>

@@ -8,7 +8,7 @@ import ../../share/terms { Offer }
 import ../../src/overview { Overview, ShownRound }
 import ../../src/rounds
 import ./bidi { isolate }
-import ./layout { Shell }
+import ./layout { IgnoreEnter, Shell }
 import ./change_notice { ChangeNotice }
 import ./deciding
 import ./offer_fields { OfferFields, format_figures }
@@ -42,6 +42,7 @@ view RecordRound(id: Text) at "/deals/{id}/record" in Shell {
       router.replace("/deals/{id}")
     }
   >
+    <IgnoreEnter/>
     <OfferFields offer={edit @draft} before={@previous?.lines} currency={@deal.details.currency}/>
     <aside class="card stack">
       <Preview
@@ -96,6 +97,7 @@ view CorrectionForm(deal: Overview, round: ShownRound) {
       router.replace("/deals/{@id}")
     }
   >
+    <IgnoreEnter/>
     <OfferFields offer={edit @draft} before={@before} currency={deal.details.currency}/>
     <aside class="card stack">
       <Preview offer={@draft} before={@before} costs={@costs} currency={deal.details.currency}/>
