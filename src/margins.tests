@@ -74,6 +74,22 @@ test "each total is under its own column, and on a phone it's beside its name" {
   })
 }
 
+test "on a tablet, the figures of what changed and the names in a round's form are whole" {
+  set_time_limit(120s)
+  play(() => {
+    (ann, _, id) = with_costs()
+    (tab, editor) = (ann.open_tab("/deals/{id}"), ann.open_tab("/deals/{id}/record"))
+    for width in [390, 780, 820, 1_030, 1_180, 1_280] {
+      tab.resize(width, 800)
+      expect effects(tab)
+        == ["−$6,000.00", "+$17,200.00", "+$5,000.00", "+$5,000.00", "−$1,000.00", "+$22,200.00"]
+      expect not tab.overflows_horizontally(css("html, .moves :has(> table)"))
+      editor.resize(width, 800)
+      expect not editor.overflows_horizontally(css(".destination input"))
+    }
+  })
+}
+
 test "more minutes below our cost are ground given by margin, and taken back by net value" {
   play(() => {
     (ann, _, id) = with_costs()
