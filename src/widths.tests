@@ -1,0 +1,86 @@
+// Figures and names are whole in a window of any width.
+import calls { Edit }
+import test_tabs { BoundingBox, BrowserTab, css, open_blank_tab }
+import server/scenarios
+import ../share/costs { to_deliver }
+import ../share/terms { Offer, they_send }
+import ./account { sign_in_by_form }
+import ./fixtures { add_costs, deal_with, offer }
+import ./main { play }
+import ./people { invited }
+import ./rounds
+
+with scenarios, test_tabs
+
+// Room is tightest just past a change of layout, and the style sheets make those at whole rems.
+fn widths() -> List<Int> {
+  List.filled_by(1_531, i => 390 + i).filter(width => width == 390 or width % 16 <= 1)
+}
+
+fn right(box: BoundingBox) -> F64 { box.x + box.width }
+
+// Between the two, each effect and each total is $9,999,999.99 one way or the other.
+fn wide_offers() -> (Offer, Offer) {
+  (unbroken, amount) = ("W".repeat(80), 9_999_999_990)
+  (
+    offer(:us, [they_send("Poland Mobile", amount, 0.002), they_send(unbroken, amount, 0.001)]),
+    offer(:us, [they_send("Poland Mobile", amount, 0.001), they_send("Togo", amount, 0.001)]),
+  )
+}
+
+type Screen = with_margins | without_margins | correction
+
+fn open_changes(screen: Screen) -> BrowserTab {
+  ((ann, _), (was, now)) = (invited("ann"), wide_offers())
+  if screen is :correction {
+    id = deal_with(ann, [was])
+    _ = ann.send(Server.rounds.correct(id, 1, Edit.of(was, now)))
+    tab = ann.open_tab("/deals/{id}")
+    tab.click(css(".history a"))
+    return tab
+  }
+
+  id = deal_with(ann, [was, now])
+  if screen is :with_margins {
+    add_costs(ann, id, (was.lines + now.lines[1..]).map(line => to_deliver(line.destination, 0)))
+  }
+
+  ann.open_tab("/deals/{id}")
+}
+
+test "what changed has whole figures, no scrolling, and each total under its column" {
+  set_time_limit(240s)
+  screen = each(Screen.all)
+  play(() => {
+    tab = open_changes(screen)
+    columns = if screen is :with_margins { 2 } else { 1 }
+    shown = tab.texts(css(".moves .effect"))
+    expect shown.size == 4 * columns and shown.all(text => text.ends_with("$9,999,999.99"))
+    for width in widths() {
+      tab.resize(width, 800)
+      expect not tab.overflows_horizontally(css("html, .moves :has(> table), .moves :is(td, th)"))
+      boxes = tab.bounding_boxes(css(".moves .effect"))
+      expect boxes.all(box => box.x >= 0.0 and right(box) <= F64(width))
+      if width <= 768 { continue }  // Its rows are cards.
+      for i, box in boxes {
+        expect (right(box) - right(boxes[3 * columns + i % columns])).abs() < 1.0
+      }
+    }
+  })
+}
+
+test "a round's form shows a name as long as Poland Mobile whole" {
+  set_time_limit(240s)
+  play(() => {
+    id = deal_with(invited("ann").0, [wide_offers().1])
+    (path, is_touched) = each(("record", true), ("correct/1", false))
+    tab = open_blank_tab()
+    if is_touched { tab.add_touch_screen() }  // Fields then have larger text.
+    tab.visit("/deals/{id}/{path}")
+    sign_in_by_form(tab, "ann", "a-password")
+    for width in widths() {
+      tab.resize(width, 800)
+      expect not tab.overflows_horizontally(css("html, .line, .destination input, .worth"))
+    }
+  })
+}
