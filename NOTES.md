@@ -76,6 +76,7 @@ Who may do what:
 - That's a change of costs like any other, so it can alter a deal's latest round. The dialog marks each deal that would lose an approval, a request for one or an objection.
 - If anything that the dialog shows has changed since it opened, including which deals it lists, confirming is refused once, and the dialog then shows how things stand.
 - Two rounds are compared by margin only if both have one. The margin's verdict comes first, and the changes are listed once, in their order by net value, with both effects. Each total is under its own column, wherever the table has columns.
+- In a window from 390 to 1,920 pixels wide, "What changed" shows figures up to $9,999,999.99 whole with no sideways scrolling, and a round's form shows a name as long as "Poland Mobile" whole.
 - A round with no margin names the lines that lack a cost, and can still be approved and agreed. The dialogs for those two give the margin or say that there's none, and warn if it's below zero.
 - An entry for an approval or an agreement gives the margin of that moment, if there was one. An entry for up to three costs lists them, and every entry for costs links to its whole list, in the currency of the time.
 - A download has "No cost" and "No margin" for a line that lacks a cost. Where there's a comparison by margin, it ends with each measure's verdict and totals, in its first two columns.

@@ -78,6 +78,12 @@
 .round .stats dd { font-size: 1.3rem }
 .note { padding: .125rem .875rem; border-inline-start: 3px solid var(--border); white-space: pre-wrap; overflow-wrap: anywhere }
 .terms .sum { display: flex; margin: 0; justify-content: space-between; gap: 1rem; max-width: none; padding-block: .6rem; font-weight: 600; font-variant-numeric: tabular-nums }
+/* The headings, the names and the bars give way, so that the figures always fit. */
+.moves { container-type: inline-size }
+.moves th, .moves th * { white-space: normal }
+.moves tr > :nth-last-child(2) { padding-inline-start: .75rem }
+.moves .wrap { min-width: 7rem }
+:is(.moves, .terms) td:first-child { overflow-wrap: anywhere }
 .moves .sum > td { border-bottom: 0; font-weight: 600 }
 .moves .sum > td + td { text-align: end }
 
@@ -90,7 +96,7 @@
 .as-written { white-space: pre-wrap; overflow-wrap: anywhere }
 .replaced { margin-top: 2rem; border-style: dashed }
 
-.track { position: relative; height: 1.25rem; min-width: 11rem }
+.track { position: relative; height: 1.25rem; min-width: clamp(2rem, 100cqi - 36rem, 11rem) }
 .track > span { position: absolute }
 .track .zero { inset-block: -1rem; border-left: 1px dashed var(--muted-foreground); opacity: .6 }
 .track .bar { inset-block: 0; min-width: 2px; border-radius: 3px; background: var(--tone, var(--muted-foreground)); print-color-adjust: exact }
@@ -154,7 +160,8 @@ form.editor, form.cost-form { display: grid; grid-template-columns: minmax(0, 1f
 .repricing p, .other-deals .wrap { overflow-wrap: anywhere }
 @media screen { .other-deals { max-height: 45vh; overflow-y: auto } }
 
-@media (max-width: 64rem) {
+/* Beside the aside, a narrower window would cut off a table's figures or a line's destination. */
+@media (max-width: 70rem) {
   .deal, form.editor, form.cost-form { grid-template-columns: minmax(0, 1fr) }
   .deal { gap: 1.25rem }
   .deal > aside { display: contents }
@@ -168,7 +175,7 @@ form.editor, form.cost-form { display: grid; grid-template-columns: minmax(0, 1f
   .moves .sum > td:empty, .moves .sum > td::before, .moves .sum::before, .moves .sum::after { display: none }
 }
 
-@media (max-width: 44rem) {
+@media (max-width: 46rem) {
   .line { grid-template-columns: 8rem 1fr 4rem 2.25rem; padding-block: .5rem; border-top: 1px solid var(--border) }
   .line.headings { display: none }
   .line > .destination { grid-column: 1 / 4 }

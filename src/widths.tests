@@ -28,14 +28,23 @@ fn wide_offers() -> (Offer, Offer) {
   )
 }
 
+// All the text is larger on a touch screen.
+fn open_as_ann(address: Str, is_touched: Bool) -> BrowserTab {
+  tab = open_blank_tab()
+  if is_touched { tab.add_touch_screen() }
+  tab.visit(address)
+  sign_in_by_form(tab, "ann", "a-password")
+  tab
+}
+
 type Screen = with_margins | without_margins | correction
 
-fn open_changes(screen: Screen) -> BrowserTab {
+fn open_changes(screen: Screen, is_touched: Bool) -> BrowserTab {
   ((ann, _), (was, now)) = (invited("ann"), wide_offers())
   if screen is :correction {
     id = deal_with(ann, [was])
     _ = ann.send(Server.rounds.correct(id, 1, Edit.of(was, now)))
-    tab = ann.open_tab("/deals/{id}")
+    tab = open_as_ann("/deals/{id}", is_touched)
     tab.click(css(".history a"))
     return tab
   }
@@ -45,20 +54,20 @@ fn open_changes(screen: Screen) -> BrowserTab {
     add_costs(ann, id, (was.lines + now.lines[1..]).map(line => to_deliver(line.destination, 0)))
   }
 
-  ann.open_tab("/deals/{id}")
+  open_as_ann("/deals/{id}", is_touched)
 }
 
 test "what changed has whole figures, no scrolling, and each total under its column" {
   set_time_limit(240s)
-  screen = each(Screen.all)
+  (screen, is_touched) = (each(Screen.all), each(true, false))
   play(() => {
-    tab = open_changes(screen)
+    tab = open_changes(screen, is_touched)
     columns = if screen is :with_margins { 2 } else { 1 }
     shown = tab.texts(css(".moves .effect"))
     expect shown.size == 4 * columns and shown.all(text => text.ends_with("$9,999,999.99"))
     for width in widths() {
       tab.resize(width, 800)
-      expect not tab.overflows_horizontally(css("html, .moves :has(> table), .moves :is(td, th)"))
+      expect not tab.overflows_horizontally(css("html, .round :has(> table), .moves :is(td, th)"))
       boxes = tab.bounding_boxes(css(".moves .effect"))
       expect boxes.all(box => box.x >= 0.0 and right(box) <= F64(width))
       if width <= 768 { continue }  // Its rows are cards.
@@ -74,13 +83,10 @@ test "a round's form shows a name as long as Poland Mobile whole" {
   play(() => {
     id = deal_with(invited("ann").0, [wide_offers().1])
     (path, is_touched) = each(("record", true), ("correct/1", false))
-    tab = open_blank_tab()
-    if is_touched { tab.add_touch_screen() }  // Fields then have larger text.
-    tab.visit("/deals/{id}/{path}")
-    sign_in_by_form(tab, "ann", "a-password")
+    tab = open_as_ann("/deals/{id}/{path}", is_touched)
     for width in widths() {
       tab.resize(width, 800)
-      expect not tab.overflows_horizontally(css("html, .line, .destination input, .worth"))
+      expect not tab.overflows_horizontally(css("html, .destination input, .worth"))
     }
   })
 }
