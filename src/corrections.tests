@@ -115,6 +115,37 @@ test "pasting the sheet that a round already has keeps the approval" {
   })
 }
 
+// Returns a tab that has saved these cells as the correction of an approved round of one line.
+fn pasted_over(typed: Str, destination: Str, rate: Str) -> BrowserTab {
+  (ann, di) = (invited("ann").0, invited("di", :director).0)
+  id = deal_with(ann, [offer(:us, [they_send(typed, 1_000, 0.10)])])
+  approve(di, id)
+  tab = ann.open_tab("/deals/{id}/correct/1")
+  tab.click("Paste from a spreadsheet")
+  tab.paste("Rows", "{destination}\tIn\t1000\t{rate}")
+  tab.click("Use these rows")
+  tab.click("Save the correction")
+  tab
+}
+
+test "pasting a line that was typed with a stray space keeps the approval, and adds no entry" {
+  play(() => {
+    typed = each("Kenya Mobile ", "Kenya  Mobile", "Kenya\u{a0}Mobile")
+    tab = pasted_over(typed, typed, "0.10")
+    expect badge(tab) == "Approved" and tab.count(css(".history li")) == 3
+  })
+}
+
+test "pasting it with another rate, or any other spelling, is still a correction" {
+  play(() => {
+    (destination, rate, worth) =
+      each(("Kenya Mobile ", "0.11", "$110.00"), ("KENYA - MOBILE", "0.10", "$100.00"))
+    tab = pasted_over("Kenya Mobile ", destination, rate)
+    expect badge(tab) == "Negotiating"
+    expect tab.has_text(css(".history"), "corrected round 1, from $100.00 to {worth}")
+  })
+}
+
 test "putting a round back as it was doesn't bring its approval back, or an old screen's" {
   play(() => {
     (ann, di, id) = two_rounds()
