@@ -44,7 +44,8 @@ pub data Offer { made_by: Side, made_on: time.Date, note: Note, lines: List<Line
   where 1 <= lines.size <= max_lines, "A round needs from 1 to 500 lines.",
     have_own_ids(lines), "Two lines can't have the same id."
 
-// Whether the two are the same to a reader, who doesn't see the lines' ids.
+// Whether the two are the same to a reader, who sees neither the lines' ids nor a destination's
+// spacing.
 pub fn Offer.reads_as(self, other: Offer) -> Bool {
   claim result
     == (@made_by == other.made_by
@@ -52,7 +53,9 @@ pub fn Offer.reads_as(self, other: Offer) -> Bool {
       and @note == other.note
       and @lines.size == other.lines.size
       and every i in 0..@lines.size {
-        Line { ..@lines[i], id: other.lines[i].id } == other.lines[i]
+        (mine, theirs) = (@lines[i], other.lines[i])
+        tidy(mine.destination) == tidy(theirs.destination)
+          and Line { ..mine, id: theirs.id, destination: theirs.destination } == theirs
       })
 
   Offer { made_by, made_on, note, lines } = other  // A new field won't compile until it's here.

@@ -159,6 +159,29 @@ test "two names are one destination just if they have the same words" (
     == (words_of(names[0]) == words_of(names[1]))
 }
 
+// `words` has no spaces of its own, and gets some of any kind between them, and maybe at its ends.
+fn offer_spaced_somehow(words: [Str]) -> Offer {
+  spaces: [Str] = [" ", "  ", "\u{a0}", "\u{202f}", "\u{2009} ", "\u{3000}", "\t"]
+  var name = ""
+  for i in 0..=words.size {
+    if 0 < i < words.size or Sim.below(2) == 1 { name.add(spaces[Sim.below(spaces.size)]) }
+    name.add(words.get(i) else "")
+  }
+
+  made_on = time.Date.parse("2027-02-26") else panic("it's a date")
+  Offer { made_by: :us, made_on, note: "", lines: [they_send(name, 1_000, 0.1)] }
+}
+
+test "a destination's spacing makes no correction, and any other respelling does" (_run: Int) {
+  names: [Str] = [
+    "Kenya Mobile", "KenyaMobile", "KENYA MOBILE", "Kenya - Mobile", "Kénya Mobile",
+    "Ken ya Mobile",
+  ]
+  (was, now) = (each(names), each(names))
+  expect offer_spaced_somehow(now.words().list()).reads_as(offer_spaced_somehow(was.words().list()))
+    == (was == now)
+}
+
 // The proofs about pairing go by `route`, so they'd still pass if it took two places for one.
 test "any other difference makes another destination" {
   names: List<Text> = [

@@ -1,3 +1,4 @@
+import time
 import unicode
 
 test "a heading, a blank row and a further column are left out" {
@@ -128,6 +129,20 @@ test "a sheet gives a line for each of its rows, or else it's refused" (
   }
 
   expect lines.map(line => Text(line.destination)) == List.filled_by(remarks.size, i => "Zone {i}")
+}
+
+test "pasting a round's own cells gives a round that reads as it did" (
+  destination: Destination,
+  minutes: Minutes,
+  rate: Rate,
+) {
+  // Pasting refuses a cell that has a tab, or nothing but spaces.
+  if destination.has('\t') or unicode.trim(destination).is_empty() { return }
+  made_on = time.Date.parse("2027-02-26") else panic("it's a date")
+  line = Line { id: 0, destination, direction: :inbound, minutes, rate }
+  typed = terms.Offer { made_by: :us, made_on, note: "", lines: [line] }
+  cells = clipboard_text.write([[destination, "In", "{minutes}", "{rate}"]])
+  expect terms.Offer { ..typed, lines: read(cells, 1) }.reads_as(typed)
 }
 
 // ## Costs
