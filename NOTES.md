@@ -36,7 +36,7 @@ Who may do what:
 - Setting, changing or removing the cost of a line in the latest round alters that round. No other change of costs does.
 - A round is agreed only at the costs that its director approved for its lines, and an agreed deal's margins never change.
 - An approval stands when its director is demoted or disabled. Another director can withdraw it.
-- Pressing Enter in a field never takes away an approval.
+- Pressing Enter in a field never takes away an approval. Nor does saving a round as it was, even if its lines were pasted or typed again.
 - A round can be marked as agreed only while it's approved.
 - Only the latest round can be approved or agreed, and only as the person saw it, whatever an old screen shows, and even if they had to sign in again.
 - An agreement is final, and an agreed deal never changes.
@@ -56,7 +56,7 @@ Who may do what:
 - A concession is "canceled" if the same offer takes back as much or more, and "partly canceled" if it takes back less.
 - A round has 1 to 500 lines, and each destination at most once in each direction. Minutes are whole, from 1 to 10 billion, and cover the deal's whole period. A rate is from 0 to 100, with up to six decimals.
 - An offer can't be dated on a day that hasn't begun anywhere. Rounds are ordered as they were recorded, whatever their dates, and one side may make several in a row.
-- The latest round can be corrected until the deal is agreed. Any correction, even of its note, takes away its approval or a request for one. Saving it as it was doesn't, even if its lines were pasted or typed again.
+- The latest round can be corrected until the deal is agreed. Any correction, even of its note, takes away its approval or a request for one. Spaces in a destination that are at its ends, doubled or of another kind make no correction by themselves, and the saved spelling then stays. Any other respelling is one.
 - A correction's entry in the history links to its changes, line by line and with no verdict, in the deal's currency at the time. That screen also has any change of maker, date or note, and the whole round as it stood just before, with its review. Nothing can be decided from it. A correction that an earlier release saved has only its two net values.
 - A deal is in USD, EUR or GBP, and that can't change once it has a second round, or while it has costs. The book sorts amounts by their number, and converts nothing.
 - A director can approve without being asked. Sending a round back needs a reason, and withdraws an approval.

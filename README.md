@@ -50,7 +50,7 @@ About today's screens and actions, on the server:
 - Confirming succeeds only if that cost and that list of deals, with their costs, are still right. Each listed deal then has the new cost under its own spelling, with no other cost changed, gained or lost, and gets one entry in its history. No other deal changes or gets an entry, including the one that the cost came from and any in another currency.
 - Recording, asking, approving, sending back, agreeing, closing and reopening succeed only if the round and the revision that the screen sent are the deal's current ones. Code that's added later has to make that check too.
 - An approval or an agreement that the rules allow is never refused, and changes no other deal.
-- A recorded or corrected round is saved as it was sent. A correction that changes nothing for a reader leaves the deal alone.
+- A recorded or corrected round is saved as it was sent. A correction that changes nothing but its destinations' spacing leaves the deal alone. What counts as spacing is only tested.
 
 These gaps apply to all of the above:
 - Which spellings count as one destination is only tested. That decides which lines are compared, which cost a line has, and which deals "Use in other deals" finds.

@@ -60,7 +60,13 @@ pub fn Offer.reads_as(self, other: Offer) -> Bool {
 
   Offer { made_by, made_on, note, lines } = other  // A new field won't compile until it's here.
   (@made_by, @made_on, @note) == (made_by, made_on, note)
-    and @lines.map(line => Line { ..line, id: 0 }) == lines.map(line => Line { ..line, id: 0 })
+    and @lines.size == lines.size
+    and every i in 0..lines.size { @lines[i].reads_as(lines[i]) }
+}
+
+fn Line.reads_as(self, other: Line) -> Bool {
+  tidy(@destination) == tidy(other.destination)
+    and Line { ..self, id: other.id, destination: other.destination } == other
 }
 
 // Two lines are about the same traffic if they have the same route.

@@ -28,7 +28,7 @@ type Price = free | dear
 
 type Act =
   | record(Terms)
-  | correct(Terms, first_id: u8)
+  | correct(Terms, first_id: u8, is_respaced: Bool)
   | rename(Terms)
   | set_cost(Place, Price?)
   | use_cost(Place, Price)  // from another deal
@@ -73,7 +73,7 @@ fn Model.play(edit self, turn: Turn) -> Bool {
   }
 
   needs_screen =
-    turn.act is not :correct(_, _) | :rename(_) | :set_cost(_, _) | :take_over | :comment
+    turn.act is not :correct(_, _, _) | :rename(_) | :set_cost(_, _) | :take_over | :comment
   if needs_screen and turn.is_from_old_screen and @is_screen_outdated { return false }
   if @changes_nothing(turn) { return true }
   if not @allows(turn) { return false }
@@ -85,7 +85,7 @@ fn Model.play(edit self, turn: Turn) -> Bool {
       @authors = []
       @stage = :negotiating
     }
-    :correct(next, _) => {
+    :correct(next, _, _) => {
       @corrections.push((@rounds[@rounds.size - 1], next))
       @rounds[@rounds.size - 1] = next
       @stage = afresh
@@ -112,7 +112,7 @@ fn Model.play(edit self, turn: Turn) -> Bool {
     :comment | :use_cost(_, _) => {}
   }
 
-  if turn.act is :record(_) | :correct(_, _) | :rename(_) { @authors.push(turn.by) }
+  if turn.act is :record(_) | :correct(_, _, _) | :rename(_) { @authors.push(turn.by) }
   if turn.act is not :ask | :approve | :agree | :take_over | :comment | :set_cost(_, _) {
     @is_screen_outdated = true
   }
@@ -123,7 +123,7 @@ fn Model.play(edit self, turn: Turn) -> Bool {
 
 fn Model.changes_nothing(self, turn: Turn) -> Bool {
   match turn.act {
-    :correct(next, _) => @rounds.last() == next
+    :correct(next, _, _) => @rounds.last() == next
     :rename(next) => @partner == next
     :set_cost(place, price) => @costs.get(place) == price
     :take_over => @manager == turn.by
@@ -135,7 +135,7 @@ fn Model.allows(self, turn: Turn) -> Bool {
   is_open = @stage is not :agreed | :closed
   match turn.act {
     :record(_) | :rename(_) | :set_cost(_, _) | :close | :take_over => is_open
-    :correct(_, _) | :send_back => is_open and @stage is not :no_rounds
+    :correct(_, _, _) | :send_back => is_open and @stage is not :no_rounds
     :ask => @stage is :negotiating | :sent_back
     :approve =>
       (@stage is :negotiating | :awaiting_approval | :sent_back) and not @authors.has(turn.by)
@@ -210,9 +210,16 @@ fn Book.play(edit self, turn: Turn) -> Bool {
   {
     match turn.act {
       :record(next) => rounds.record(edit db, edit tx, seen, offer_for(next))
-      :correct(next, first_id) => {
-        typed = with_ids_from(first_id, offer_for(next))
-        change = Edit.of(deal.latest?.offer else opening_offer(), typed)
+      :correct(next, first_id, is_respaced) => {
+        saved = deal.latest?.offer else opening_offer()
+        var typed = with_ids_from(first_id, offer_for(next))
+
+        // By themselves, stray spaces have to change nothing.
+        if is_respaced and with_ids_from(0, saved) == offer_for(next) {
+          typed.lines[0].destination = " {typed.lines[0].destination.replace(" ", "\u{a0} ")}"
+        }
+
+        change = Edit.of(saved, typed)
         _ = rounds.correct(edit db, edit tx, @id, deal.round_count(), change)
       }
       :rename(next) =>
