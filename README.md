@@ -65,7 +65,7 @@ These gaps apply to all of the above:
 - That the other allowed steps do work, and which stage a deal is shown at. src/negotiation.tests plays generated steps against a plain model.
 - That nothing can be read without an account, who may manage people, and that only an admin can learn someone's email address.
 - The limits on a round's date, lines and figures, and on a cost's figure, which are checked on every call. So is the rule that only an admin sets someone else's name.
-- Old screens in the page, signing in again under one, people acting at once, lost replies, crashes and restarts. test/largest.py puts the largest rounds, a hundred corrections, a hundred changes of 2,000 costs and a book of 150 deals through the built server, and uses one cost in 150 others. It prints how long they take, but doesn't fail on that.
+- Old screens in the page, signing in again under one, people acting at once, lost replies, crashes and restarts. test/largest.py puts the largest rounds, a hundred corrections, a hundred changes of 2,000 costs and a book of 150 deals through the built server, and uses one cost in 150 others, and then in too many. It prints how long they take, but doesn't fail on that.
 
 ## Finding your way
 - share/ has the sums, which the server and the page both use. Start with terms.stet and changes.stet, and then costs.stet and margins.stet. spelling.stet says which names are one destination.
@@ -77,7 +77,7 @@ The page uses Stet's look, data_table, dialog, menus, combobox and toasts. It le
 - A form's own merge (`calls.Edit`), for costs. It sends the whole list twice, and the form may offer 500 lines for each round beside 2,000 costs. So the form sends only what was entered, each with the cost that it replaces, and asks about clashes itself.
 - diff_view, for comparing rounds. It marks changed text, and what matters here is what each change is worth.
 
-Using a cost in other deals rewrites them all in one change, so other saves wait for it, and the store's limit on a change's size is turned off. With 150 deals of 2,000 costs each it takes about a second, or about ten if every destination is 80 four-byte characters.
+Using a cost in other deals rewrites them all in one change, so other saves wait for it. With 150 deals of 2,000 costs each it takes about a second, or about ten if every destination is 80 four-byte characters. One saved change may write at most 160 MiB, which is room for about 190 of those largest deals. A use that's over the limit changes no deal, and the dialog says that it's too large.
 
 After a change to the saved types, run `stet accept`. `stet release` writes the server, with the page in it, to out/. Once a round has been corrected or a cost has been saved, a release that doesn't keep those refuses to start on that data (`stet doc STORE-MIGRATIONS.back`).
 

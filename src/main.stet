@@ -30,13 +30,15 @@ claim never uses Seen.of  // The server can't make up what a screen showed.
 claim before Deal.approve(_, _, _) { access.deal_as_seen returned _ }
 claim before Deal.agree(_, _) { access.deal_as_seen returned _ }
 
-fn main() {
+fn main() { serve(state.store_options) }
+
+fn serve(options: saved_state.Options) {
   system.private_file_modes()  // so that this machine's other users can't read what it saves
   host = settings.host("HOST") else "127.0.0.1"
   port = settings.port("PORT") else 8080
   routes.config().validate(host)  // so that a bad setting stops it before it upgrades the data
   var page = built_page.load()
-  with saved_state.Store = database.open(state.store_options) {
+  with saved_state.Store = database.open(options) {
     // After a deploy, a returning visitor then downloads only what has changed in the scripts.
     earlier_pages.remember(edit page, database.upload_folder().path)
     people.add_first_admin()

@@ -1,5 +1,6 @@
 // Using one deal's cost in the other deals.
 import calls { Seen }
+import error
 import fields
 import server/backend { Tx, User }
 import ../share/costs
@@ -151,6 +152,7 @@ export mutation confirm(user: User, edit db: State, edit tx: Tx, seen: Seen<Repr
     message: "This list has changed since you saw it, so nothing was saved. Look at it again.",
   )
 
+  check_size(db, user, current.deals)
   for done, other in current.deals {
     invariant every id: Text {
       lists(current.deals[..done], id) or identical(db.deals.row(id), (old db).deals.row(id))
@@ -185,6 +187,19 @@ export mutation confirm(user: User, edit db: State, edit tx: Tx, seen: Seen<Repr
   }
 
   current.deals.size
+}
+
+// The store only finds that a change is too large once all of it has been made. In a large book
+// that would hold up every other save for longer than a page waits, so this gives its 413 sooner
+// if the destinations alone are too much.
+fn check_size(db: State, user: User, deals: [OtherDeal]) {
+  var room: Int = state.store_options.max_change_bytes
+  for other in deals {
+    deal = access.deal(db, user, other.id)
+    room -= deal.costs.sum(cost => cost.destination.size)
+    if deal.latest is some(round) { room -= round.offer.lines.sum(line => line.destination.size) }
+    if room < 0 { fail error.new(413, "these deals are too large to change at once") }
+  }
 }
 
 spec fn has_used(before: State, after: State, id: Str, cost: Cost) -> Bool {

@@ -8,7 +8,7 @@ import ./costing { rates }
 import ./decisions
 import ./fixtures { agree, approve, look_at, save_costs, seen }
 import ./history
-import ./main { play }
+import ./main { play, play_with_small_changes }
 import ./people { invited }
 import ./repricing { Book, deal_at, kenya, kenya_deal }
 import ./deals
@@ -174,5 +174,18 @@ test "a margin with too many digits for a float is shown and confirmed exactly" 
       == "Delta Q2 swap 0.1200 −$499,000,000,000,000.03 −$499,000,000,000,000.02"
     tab.click("Change 3 deals")
     expect tab.is_visible("3 deals were changed.")
+  })
+}
+
+test "a use that's too large to save changes no deal, and the dialog says so" {
+  play_with_small_changes(() => {
+    book = Book()
+    costs = List.filled_by(50, i => elsewhere("{"𝔸".repeat(78)}{i}", 1)) + [elsewhere(kenya, 0.12)]
+    for _ in 0..4 { _ = deal_at(book.bo, "Delta", [], costs) }
+    before = book.ann.send(Server.deals.list())
+    tab = open_dialog(book)
+    tab.click("Change 6 deals")
+    expect tab.has_text(css(".repricing"), "too large to save at once, so no deal was changed")
+    expect book.ann.send(Server.deals.list()) == before and rates(book.ann, book.b) == [0.12]
   })
 }

@@ -1,6 +1,5 @@
 // What the server saves, and the rules that it follows. Rows are held in memory, and each change is
 // synced to a log on disk before the reply is sent.
-import system
 import server/members
 import server/saved_state
 import server/store
@@ -45,8 +44,9 @@ pub const store_options: saved_state.Options = saved_state.Options {
     top_role: Role.admin.rank,
   },
 
-  // Using a cost in other deals rewrites them all in one change, and each can take nearly 1 MB.
-  max_change_bytes: system.no_limit,
+  // Using a cost in other deals rewrites them all in one change, and 150 of the largest take
+  // about 130 MiB.
+  max_change_bytes: 160 << 20,
 }
 
 pub State is saved_state.Stored {

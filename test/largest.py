@@ -24,7 +24,7 @@ def encode(arguments):
     return re.sub(r'"<([-.0-9]+)>"', r"\1", text).encode()
 
 
-def call(name, **arguments):
+def call(name, status=200, **arguments):
     global cookie
     connection = http.client.HTTPConnection("127.0.0.1", PORT, timeout=60)
     headers = {
@@ -36,7 +36,7 @@ def call(name, **arguments):
     connection.request("POST", f"/_calls/{name}", encode(arguments), headers)
     reply = connection.getresponse()
     body = reply.read()
-    assert reply.status == 200, (name, reply.status, body[:300])
+    assert reply.status == status, (name, reply.status, body[:300])
     cookie = reply.getheader("Set-Cookie", cookie).split(";")[0]
     return json.loads(body, parse_float=Decimal)
 
@@ -51,7 +51,7 @@ def sign_in():
 
 
 def longest_name(i):
-    return f"{'𝔸' * 76}{i:04}"
+    return "𝔸" * 76 + "".join("𝟎𝟏𝟐𝟑𝟒𝟓𝟔𝟕𝟖𝟗"[int(digit)] for digit in f"{i:04}")
 
 
 def usual_name(i):
@@ -209,6 +209,23 @@ def check_repricing(name, currency):
     assert {deal["id"]: (deal["margin"], deal["new_margin"]) for deal in shown["deals"]} == dict.fromkeys(deals, (margin(1, 1), new_margin))
     for deal in deals:
         assert call("overview/of_deal", id=deal, number=None, since=None)["rounds"][0]["margin"] == new_margin
+    return source, route
+
+
+def check_limit(source, route, currency):
+    """The book already has 150 of the largest deals, and 65 more put a use over the limit."""
+    for _ in range(65):
+        costed_deal(1, longest_name, currency)
+    saved = call("costing/of_deal", id=source)["costs"][0]["rate"]
+    call("costing/save", id=source, currency=currency, changes=[{**route, "was": saved, "now": 1}])
+    shown = call("repricing/preview", id=source, **route)
+    assert len(shown["deals"]) == DEALS + 65
+
+    start = time.monotonic()
+    refusal = call("repricing/confirm", status=413, seen=shown)
+    print(f"A use in {DEALS + 65} of the largest deals was refused in {time.monotonic() - start:.2f} s")
+    assert "too large" in refusal["message"]  # The store's own words would mean that it came late.
+    assert call("repricing/preview", id=source, **route) == shown
 
 
 settings = {**os.environ, "ADMIN_EMAIL": ADMIN["email"], "ADMIN_PASSWORD": ADMIN["password"]}
@@ -220,7 +237,7 @@ try:
     check_costs()
     check_book()
     check_repricing(usual_name, "eur")
-    check_repricing(longest_name, "gbp")
+    check_limit(*check_repricing(longest_name, "gbp"), "gbp")
 finally:
     server.terminate()
     server.wait()

@@ -3,7 +3,8 @@ import calls { CallError, Seen }
 import ./sign_in
 
 // These are Stet's words for the same stop.
-const has_changed = "That wasn't saved, because this has changed since you opened it. Please check it and try again."
+const has_changed =
+  "That wasn't saved, because this has changed since you opened it. Please check it and try again."
 
 // `calls.deciding_on` takes whatever comes with the answer to a save for the person's own change,
 // and signing in is a save. So if one brings a change, this goes on sending what was shown before

@@ -1,4 +1,5 @@
 // Shows what one deal's cost would do to the other deals, and then sets it in them.
+import calls
 import extra/data_table { Query }
 import widgets/dialog { AlertDialog }
 import widgets/toasts
@@ -29,13 +30,19 @@ pub view RepricingDialog(id: Text, destination: Destination, direction: Directio
   </AlertDialog>
 }
 
+const too_large = "This change is too large to save at once, so no deal was changed. Set the cost in some of these deals by hand, and then try again."
+
 view Question(shown: Repricing, on.close) {
   live decision = deciding.decision_on(shown)
   live cost = shown.cost
   live is_empty = shown.deals.is_empty()
 
   fn confirm() {
-    count = await Server.repricing.confirm(@decision.seen) catch e { @decision.fail_with(e) }
+    count = await Server.repricing.confirm(@decision.seen) catch e {
+      if e.status == 413 { fail calls.invalid(too_large) }
+      @decision.fail_with(e)
+    }
+
     toasts.show("{count.with_noun("deal was", "deals were")} changed.", kind: :success)
     await on.close()
   }
