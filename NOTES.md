@@ -1,8 +1,5 @@
 # Notes
 
-## Open questions
-- Should "Use in other deals" reach a closed deal? The ticket says "the book's other deals", but an agreed deal never changes and a closed one takes only comments. Those rules are kept, so the dialog leaves both out, and says so. A deal that's reopened therefore still has its old cost.
-
 ## Rules that always hold
 Who may do what:
 
@@ -72,7 +69,7 @@ Who may do what:
 - If a colleague has changed a cost since the form was opened, and you enter another for it, nothing is saved until you choose between the two. Their changes to other costs are kept. A change of currency while the form is open stops the save once.
 - A pasted sheet of costs fills in those that it lists, to be saved with the form. It's refused whole if a row can't be read, has a blank cost, or matches another. It's also refused whole if any row but its heading has a digit, of any script, in its fourth cell. Further columns are otherwise left out.
 - A change of cost that alters the latest round also clears a director's objection, as a correction does.
-- "Use in other deals" is offered for each saved cost, even an agreed or closed deal's. It lists every other deal in that currency that has a different cost for the destination and direction, unless it's agreed or closed. Confirming changes them all or none. Each keeps its own spelling, and gets the usual entry.
+- "Use in other deals" is offered for each saved cost, even an agreed or closed deal's. It lists every other deal in that currency that has a different cost for the destination and direction, unless it's agreed or closed, so a deal that's reopened keeps its old cost. Confirming changes them all or none. Each keeps its own spelling, and gets the usual entry.
 - That's a change of costs like any other, so it can alter a deal's latest round. The dialog marks each deal that would lose an approval, a request for one or an objection.
 - If anything that the dialog shows has changed since it opened, including which deals it lists, confirming is refused once, and the dialog then shows how things stand.
 - Two rounds are compared by margin only if both have one. The margin's verdict comes first, and the changes are listed once, in their order by net value, with both effects. Each total is under its own column, wherever the table has columns.

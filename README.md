@@ -61,6 +61,7 @@ These gaps apply to all of the above:
 - All that the page shows and sends: figures, verdicts in words, tables and their order, drawings, pasting and downloads. That includes passing the right costs and the right two rounds, or a correction's two offers, to the proved sums, which the server also does for the book and the list of rounds.
 - That the form for costs offers every line that lacks one, and sends each cost with the figure that its user saw. That a change of currency while it's open stops the save.
 - The names, margins and warnings in the dialog for using a cost in other deals, and that it confirms the very list that it shows.
+- That Enter in a field saves no round, costs or details, and that figures and names are whole at each width of window. Both are tried only in Chromium and in Stet's simulated browser.
 - That no name reorders the words around it. One message is Stet's own, and a direction override in a name still scrambles it: the one under a field that a colleague changed while you were editing it.
 - That the other allowed steps do work, and which stage a deal is shown at. src/negotiation.tests plays generated steps against a plain model.
 - That nothing can be read without an account, who may manage people, and that only an admin can learn someone's email address.
