@@ -186,6 +186,12 @@ export mutation confirm(user: User, edit db: State, edit tx: Tx, seen: Seen<Repr
     use_cost(edit db, edit tx, other.id, cost)
   }
 
+  prove every id: Text {
+    if (old db).deals.row(id) is some(was) and db.deals.row(id) is some(now) and was != now {
+      rules.names_authors(was, now, tx.user_id)
+    }
+  }
+
   current.deals.size
 }
 
