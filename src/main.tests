@@ -12,7 +12,9 @@ fn scene_settings() -> List<Text> {
 }
 
 // Starts the server and runs a scene.
-pub fn play(scene: fn()) { scenarios.run(main, settings: scene_settings().map(it => it[..]), scene) }
+pub fn play(scene: fn()) {
+  scenarios.run(main, settings: scene_settings().map(it => it[..]), scene)
+}
 
 // The same, with a store that takes no change of over 64 KiB.
 pub fn play_with_small_changes(scene: fn()) {
@@ -20,6 +22,9 @@ pub fn play_with_small_changes(scene: fn()) {
 }
 
 fn serve_small_changes() -> u8 {
-  serve(saved_state.Options { ..state.store_options, max_change_bytes: 64 << 10 }) catch _ { return 1 }
+  serve(saved_state.Options { ..state.store_options, max_change_bytes: 64 << 10 }) catch _ {
+    return 1
+  }
+
   0
 }

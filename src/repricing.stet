@@ -204,7 +204,9 @@ fn check_size(db: State, user: User, deals: [OtherDeal]) {
     deal = access.deal(db, user, other.id)
     room -= deal.costs.sum(cost => cost.destination.size)
     if deal.latest is some(round) { room -= round.offer.lines.sum(line => line.destination.size) }
-    if room < 0 { fail error.new(413, "these deals are too large to change at once") }
+    if room < 0 {
+      fail error.new(413, "these deals are too large to change at once")
+    }
   }
 }
 

@@ -69,4 +69,6 @@ pub view Field(label: Str, ...input) {<div><label>{label} <input .../></label></
 
 // Goes first in a form that only its own button may save. Enter in a field of any kind presses a
 // form's first button, and this one does nothing. Chromium would skip one that's disabled.
-pub view IgnoreEnter() { <button hidden aria-label="Do nothing" on.click.prevent={}></button> }
+pub view IgnoreEnter() {
+  <button hidden aria-label="Do nothing" on.click.prevent={}></button>
+}
