@@ -1,4 +1,3 @@
-import ./changes { Ground }
 import ./costs { Cost, elsewhere, to_deliver }
 import ./terms { Direction, Minutes, Rate, they_send, we_send }
 

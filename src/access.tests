@@ -4,15 +4,15 @@ import server/scenarios { anonymous, checkpoint, Reply, TestClient }
 import server/two_worlds
 import ../share/costs { to_deliver }
 import ../share/terms { Minutes, Offer, they_send }
-import ./account { mailed_code, signed_in }
+import ./account { signed_in }
 import ./fixtures {
-  add_costs, approve, costed_deal, counteroffer, deal_with, details_for, offer, opening_offer,
+  add_costs, approve, correct, costed_deal, counteroffer, deal_with, details_for, offer,
+  opening_offer,
 }
 import ./main { play }
-import ./people { invited }
+import ./people { accept_invitation, invited }
 import ./deals
 import ./repricing
-import ./reset
 import ./rounds
 
 // Everyone works on the same book, so this tests the roles. It finds each export by itself.
@@ -36,7 +36,7 @@ test "only an admin can tell what someone's email address is" with scenarios {
 
     // The test can't make up a valid offer by itself.
     id = deal_with(bo, [opening_offer()])
-    _ = bo.send(Server.rounds.correct(id, 1, Edit.of(opening_offer(), counteroffer())))
+    correct(bo, id, 1, opening_offer(), counteroffer())
   })
 }
 
@@ -71,8 +71,7 @@ test "a colleague's work on a deal doesn't give away their address" with scenari
 fn ann_starts_a_deal(admin: TestClient, mailbox: Str) -> Reply {
   since = checkpoint()
   reply = admin.post_call(Server.people.invite("Ann", "{mailbox}@example.com", :manager))
-  anonymous().send(Server.reset.set_password(mailed_code(mailbox, since), "a-password"))
-  _ = deal_with(signed_in(mailbox), [one_line(1)])
+  _ = deal_with(accept_invitation(mailbox, since), [one_line(1)])
   reply
 }
 
@@ -107,8 +106,7 @@ fn set_up_users(name: Str) -> Customer {
   (viewer, _) = invited("viewer-{name}", :viewer)
   (leaver, leaver_id) = invited("left-{name}")
   admin.send(Server.people.set_disabled(leaver_id, true))
-  slip = Edit.of(opening_offer(), counteroffer())
-  _ = manager.send(Server.rounds.correct(deal_with(manager, [opening_offer()]), 1, slip))
+  correct(manager, deal_with(manager, [opening_offer()]), 1, opening_offer(), counteroffer())
   _ = manager.send(Server.repricing.preview(costed_deal(manager), "Kenya Mobile", :outbound))
   approve(director, deal_with(manager, [opening_offer()]))
   Customer {

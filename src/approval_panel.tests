@@ -3,13 +3,14 @@ import test_tabs { BrowserTab, css }
 import server/scenarios { becomes_true, wait }
 import ../share/details { Details }
 import ./account { signed_in }
-import ./decisions { two_rounds }
 import ./fixtures {
   approve, day, deal_with, details_for, look_at, opening_offer, record, seen, third_offer,
+  two_rounds,
 }
 import ./main { play }
 import ./people { invited }
 import ./deals
+import ./decisions
 
 with scenarios, test_tabs
 

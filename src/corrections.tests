@@ -1,32 +1,21 @@
 // An approval covers one unaltered round, and a correction shows what it changed.
-import calls { Edit }
 import test_tabs { BrowserTab, css }
 import server/scenarios { TestClient, becomes_true, kill, start }
-import ../share/details { Details }
-import ../share/terms { Offer, Rate, they_send, we_send }
+import ../share/terms { Offer, Rate, they_send }
 import ./account { signed_in }
 import ./approval_panel { badge }
-import ./decisions { two_rounds }
 import ./fixtures {
-  agree, approve, counteroffer, day, deal_with, details_for, look_at, offer, opening_offer, record,
-  seen, third_offer,
+  agree, approve, change_to_euros, correct, counteroffer, day, deal_with, details_for, first_terms,
+  look_at, offer, opening_offer, other_terms, record, seen, set_details, third_offer, two_rounds,
 }
 import ./main { play }
 import ./overview { figures }
 import ./people { invited }
-import ./rounds
 import ./deals
 import ./history
+import ./decisions
 
 with scenarios, test_tabs
-
-fn correct(manager: TestClient, id: Str, number: Int, was: Offer, now: Offer) {
-  _ = manager.send(Server.rounds.correct(id, number, Edit.of(was, now)))
-}
-
-fn set_details(manager: TestClient, id: Str, now: Details) {
-  _ = manager.send(Server.deals.set_details(id, Edit.of(look_at(manager, id).details, now)))
-}
 
 test "a correction changes the figures, and takes away the approval" {
   play(() => {
@@ -64,7 +53,7 @@ test "a wrong currency can be put right until there's a second round" {
   play(() => {
     (ann, _) = invited("ann")
     id = deal_with(ann, [opening_offer()])
-    set_details(ann, id, Details { ..details_for("Savanna Telecom"), currency: :eur })
+    change_to_euros(ann, id)
     expect figures(ann.open_tab("/deals/{id}"))[0] == "€7,000.00"
   })
 }
@@ -223,22 +212,12 @@ test "two people who correct different lines at once keep both corrections" {
   })
 }
 
-// It's worth 60,000 - 50,000.
-fn as_approved() -> Offer {
-  offer(:us, [we_send("Kenya Mobile", 500_000, 0.10), they_send("Poland Mobile", 3_000_000, 0.02)])
-}
-
-// Kenya's rate takes 6,000, and Poland's minutes give as much.
-fn as_corrected() -> Offer {
-  offer(:us, [we_send("Kenya Mobile", 500_000, 0.112), they_send("Poland Mobile", 3_300_000, 0.02)])
-}
-
 test "a director can see what a correction moved, and the lines that they had approved" {
   play(() => {
     (ann, di) = (invited("ann").0, invited("di", :director).0)
-    id = deal_with(ann, [as_approved()])
+    id = deal_with(ann, [first_terms()])
     approve(di, id)
-    correct(ann, id, 1, as_approved(), as_corrected())
+    correct(ann, id, 1, first_terms(), other_terms())
 
     tab = di.open_tab("/deals/{id}")
     expect tab.is_visible(
@@ -280,17 +259,17 @@ fn effects(tab: BrowserTab) -> List<Text> { tab.texts(css(".moves .effect")) }
 test "corrections read as they did, in the currency that they had, whatever comes after" {
   play(() => {
     (ann, di) = (invited("ann").0, invited("di", :director).0)
-    id = deal_with(ann, [as_approved()])
+    id = deal_with(ann, [first_terms()])
     approve(di, id)
-    correct(ann, id, 1, as_approved(), as_corrected())
+    correct(ann, id, 1, first_terms(), other_terms())
     kenya_alone = Offer {
-      ..as_corrected(),
-      lines: [as_corrected().lines[0]],
+      ..other_terms(),
+      lines: [other_terms().lines[0]],
       note: "Poland withdrawn",
     }
 
-    correct(ann, id, 1, as_corrected(), kenya_alone)
-    set_details(ann, id, Details { ..details_for("Savanna Telecom"), currency: :eur })
+    correct(ann, id, 1, other_terms(), kenya_alone)
+    change_to_euros(ann, id)
     record(ann, id, counteroffer())
     approve(di, id)
     if each("agreed", "closed") == "agreed" {
@@ -326,7 +305,7 @@ test "corrections read as they did, in the currency that they had, whatever come
 test "a correction that moves no figure still shows what it did" {
   play(() => {
     (ann, bo) = (invited("ann").0, invited("bo").0)
-    first = Offer { ..as_approved(), note: "By phone" }
+    first = Offer { ..first_terms(), note: "By phone" }
     second = Offer { ..first, made_by: :partner, made_on: day("2027-02-25"), note: "By mail" }
     var third = copy second
     third.lines[0].destination = "KENYA - MOBILE"

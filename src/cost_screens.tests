@@ -1,17 +1,15 @@
 // Costs are read and set through the page.
 import calls { Edit }
 import test_tabs { BrowserTab, css }
-import server/scenarios { TestClient, becomes_true, wait }
+import server/scenarios { becomes_true, wait }
 import ../share/costs { elsewhere, outbound }
-import ../share/details { Details }
 import ../share/margins { with_uganda }
-import ../share/terms { Rate, we_send }
-import ./costing { rates, with_costs }
+import ../share/terms { Rate }
 import ./fixtures {
-  add_costs, agree, approve, deal_with, details_for, look_at, offer, record, save_costs,
+  add_costs, agree, approve, change_to_euros, deal_with, kenya_and_ghana, look_at, offer, rates,
+  record, save_costs, with_costs,
 }
 import ./main { play }
-import ./deals
 import ./history
 import ./overview { figures }
 import ./people { invited }
@@ -230,11 +228,7 @@ test "a change of costs before any round keeps its currency, and is only sent un
     id = deal_with(ann, [])
     add_costs(ann, id, [elsewhere("Togo", 1)])
     save_costs(ann, id, [outbound("Togo", 1, none)])
-    in_dollars = details_for("Savanna Telecom")
-    _ = ann.send(Server.deals.set_details(id, Edit.of(in_dollars, Details {
-      ..in_dollars,
-      currency: :eur,
-    })))
+    change_to_euros(ann, id)
 
     tab = ann.open_tab("/deals/{id}")
     expect tab.texts(css(".history p"))[1] == "ann changed the costs."
@@ -255,9 +249,7 @@ test "costs that were typed in one currency aren't saved unawares in another" {
     id = deal_with(ann, [offer(:us, with_uganda())])
     tab = ann.open_tab("/deals/{id}/costs/edit")
     tab.type(kenya, "0.12")
-    in_dollars = details_for("Savanna Telecom")
-    in_euros = Details { ..in_dollars, currency: :eur }
-    _ = invited("bo").0.send(Server.deals.set_details(id, Edit.of(in_dollars, in_euros)))
+    change_to_euros(invited("bo").0, id)
     wait(each(0s, 15s))
     tab.click("Save the costs")
     expect tab.has_text(css("body"), "has changed") and rates(ann, id).is_empty()
@@ -265,14 +257,6 @@ test "costs that were typed in one currency aren't saved unawares in another" {
     tab.click("Save the costs")
     expect rates(ann, id) == [0.12]
   })
-}
-
-// Its margin is 1,000 + 6,000.
-fn kenya_and_ghana(manager: TestClient) -> Text {
-  lines = [we_send("Kenya Mobile", 50_000, 0.10), we_send("Ghana Mobile", 80_000, 0.215)]
-  id = deal_with(manager, [offer(:us, lines)])
-  add_costs(manager, id, [elsewhere("Kenya Mobile", 0.12), elsewhere("Ghana Mobile", 0.29)])
-  id
 }
 
 test "a round's sheet isn't taken as costs, however its rates are written" {

@@ -1,34 +1,20 @@
 // What a change of costs does to a deal. These call the server directly, as anyone could.
-import calls { Edit }
 import tasks
 import test_tabs { css }
-import server/scenarios { TestClient, kill, start }
+import server/scenarios { kill, start }
 import ../share/costs { elsewhere, outbound }
-import ../share/details { Details }
 import ./account { signed_in }
 import ./deals
 import ./decisions
 import ./fixtures {
-  add_costs, agree, approve, costed_deal, deal_with, details_for, look_at, opening_offer,
-  save_costs, seen,
+  add_costs, agree, approve, change_to_euros, deal_with, look_at, opening_offer, rates, save_costs,
+  seen, with_costs,
 }
 import ./history
 import ./main { play }
 import ./people { invited }
 
 with scenarios, test_tabs
-
-// Returns Ann, who is an account manager, Di, who is a director, and a deal that has costs.
-pub fn with_costs() -> (TestClient, TestClient, Text) {
-  (ann, di) = (invited("ann").0, invited("di", :director).0)
-  id = costed_deal(ann)
-  (ann, di, id)
-}
-
-// The deal's rates, from the lowest.
-pub fn rates(person: TestClient, id: Str) -> List<Rate> {
-  look_at(person, id).costs.map(cost => cost.rate).sorted()
-}
 
 test "only the cost of a line in the latest round takes away its approval, and the history says so" {
   play(() => {
@@ -129,12 +115,9 @@ test "the currency can't change while there's a cost, and a cost isn't saved in 
     (ann, _) = invited("ann")
     id = deal_with(ann, [opening_offer()])
     add_costs(ann, id, [elsewhere("Togo", 1)])
-    in_dollars = details_for("Savanna Telecom")
-    to_euros =
-      Server.deals.set_details(id, Edit.of(in_dollars, Details { ..in_dollars, currency: :eur }))
-    expect ann.send(to_euros) fails e and e.field == "currency"
+    expect change_to_euros(ann, id) fails e and e.field == "currency"
     save_costs(ann, id, [outbound("Togo", 1, none)])
-    expect ann.send(to_euros).currency is :eur
+    change_to_euros(ann, id)
     expect add_costs(ann, id, [elsewhere("Togo", 1)]) fails e and e.code == "changed_elsewhere"
   })
 }

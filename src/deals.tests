@@ -1,13 +1,13 @@
 import test_tabs { BrowserTab, css }
 import server/scenarios { anonymous, becomes_true, kill, start, wait }
-import ./decisions { two_rounds }
 import ./fixtures {
   agree, approve, counteroffer, deal_with, details_for, look_at, opening_offer, record, seen,
-  third_offer,
+  third_offer, two_rounds,
 }
 import ./main { play }
 import ./people { invited }
 import ./roles { Role }
+import ./decisions
 
 test "an account manager opens a deal, once its period makes sense" with scenarios, test_tabs {
   play(() => {

@@ -1,9 +1,10 @@
 // These call the server directly, as anyone could.
 import tasks
-import server/scenarios { TestClient, kill, start }
+import server/scenarios { kill, start }
 import ./account { signed_in }
 import ./fixtures {
   agree, approve, counteroffer, deal_with, look_at, opening_offer, record, seen, third_offer,
+  two_rounds,
 }
 import ./main { play }
 import ./people { invited }
@@ -11,13 +12,6 @@ import ./overview
 import ./rounds
 
 with scenarios
-
-// Returns Ann, who is an account manager, Di, who is a director, and a deal with two rounds.
-pub fn two_rounds() -> (TestClient, TestClient, Text) {
-  (ann, di) = (invited("ann").0, invited("di", :director).0)
-  id = deal_with(ann, [opening_offer(), counteroffer()])
-  (ann, di, id)
-}
 
 const needs_approval = "A commercial director has to approve this round first."
 

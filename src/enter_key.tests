@@ -1,8 +1,7 @@
 // On a form that can take away an approval, only its own button saves from the keyboard.
 import test_tabs { BrowserTab, css }
 import server/scenarios { becomes_true }
-import ./costing { with_costs }
-import ./fixtures { approve, look_at }
+import ./fixtures { approve, look_at, with_costs }
 import ./main { play }
 
 with scenarios, test_tabs

@@ -1,17 +1,23 @@
-// The data and the steps that the tests share.
-import calls { Seen }
+// What the tests share: offers, calls to the server, and deals to start from. People come from
+// `invited` in people.tests.
+import calls { Edit, Seen }
 import time
 import server/scenarios { TestClient }
-import ../share/costs { Cost, CostChange }
+import ../share/costs { Cost, CostChange, elsewhere }
 import ../share/details { Currency, Details }
 import ../share/margins { usual_costs, with_ghana, without_ghana }
+import ../share/terms { Line, Offer, Rate, Side, they_send, we_send }
 import ./costing
-import ../share/terms { Line, Offer, Side, they_send, we_send }
-import ./overview { Overview }
-import ./rounds
-import ./versions { Version }
 import ./deals
 import ./decisions
+import ./overview { Overview }
+import ./people { invited }
+import ./rounds
+import ./versions { Version }
+
+// ## Details and offers
+
+pub const kenya = "Kenya Mobile"
 
 pub fn day(text: Str) -> time.Date { time.Date.parse(text) else panic("that isn't a date") }
 
@@ -61,8 +67,25 @@ pub fn third_offer() -> Offer {
   ])
 }
 
+// It's worth 60,000 - 50,000.
+pub fn first_terms() -> Offer {
+  offer(:us, [we_send(kenya, 500_000, 0.10), they_send("Poland Mobile", 3_000_000, 0.02)])
+}
+
+// It's worth the same, since Kenya's rate takes 6,000 and Poland's minutes give as much.
+pub fn other_terms() -> Offer {
+  offer(:us, [we_send(kenya, 500_000, 0.112), they_send("Poland Mobile", 3_300_000, 0.02)])
+}
+
+// ## Calls to the server
+
 pub fn look_at(person: TestClient, id: Str) -> Overview {
   person.send(Server.overview.of_deal(id, none, none))
+}
+
+// The rates of the deal's costs, from the lowest.
+pub fn rates(person: TestClient, id: Str) -> List<Rate> {
+  look_at(person, id).costs.map(cost => cost.rate).sorted()
 }
 
 // What a screen that's opened now would pass.
@@ -72,19 +95,25 @@ pub fn record(manager: TestClient, id: Str, next: Offer) {
   manager.send(Server.rounds.record(seen(manager, id), next))
 }
 
+pub fn correct(manager: TestClient, id: Str, number: Int, was: Offer, now: Offer) {
+  _ = manager.send(Server.rounds.correct(id, number, Edit.of(was, now)))
+}
+
+pub fn set_details(manager: TestClient, id: Str, now: Details) {
+  saved = manager.send(Server.deals.set_details(id, Edit.of(look_at(manager, id).details, now)))
+  expect saved == now
+}
+
+pub fn change_to_euros(manager: TestClient, id: Str) {
+  set_details(manager, id, Details { ..look_at(manager, id).details, currency: :eur })
+}
+
 pub fn approve(director: TestClient, id: Str) {
   director.send(Server.decisions.approve(seen(director, id), ""))
 }
 
 pub fn agree(manager: TestClient, id: Str) {
   manager.send(Server.decisions.agree(seen(manager, id)))
-}
-
-// Returns the id of a new deal that has these rounds.
-pub fn deal_with(manager: TestClient, offers: [Offer], partner: Str = "Savanna Telecom") -> Text {
-  id = manager.send(Server.deals.open(details_for(partner)))
-  for next in offers { record(manager, id, next) }
-  id
 }
 
 pub fn save_costs(manager: TestClient, id: Str, changes: [CostChange]) {
@@ -100,9 +129,54 @@ pub fn add_costs(manager: TestClient, id: Str, costs: [Cost]) {
   }))
 }
 
+// ## Deals to start from
+
+// Returns the id of a new deal that has these rounds.
+pub fn deal_with(manager: TestClient, offers: [Offer], partner: Str = "Savanna Telecom") -> Text {
+  id = manager.send(Server.deals.open(details_for(partner)))
+  for next in offers { record(manager, id, next) }
+  id
+}
+
+// Returns the id of a deal with one round, or with none if there are no lines.
+pub fn deal_at(manager: TestClient, partner: Str, lines: [Line], costs: [Cost]) -> Text {
+  offers: List<Offer> = if lines.is_empty() { [] } else { [offer(:us, lines)] }
+  id = deal_with(manager, offers, partner: partner)
+  add_costs(manager, id, costs)
+  id
+}
+
+// Its margin is 10,000, and would be 15,000 at a cost of 0.13.
+pub fn kenya_deal(manager: TestClient, partner: Str) -> Text {
+  deal_at(manager, partner, [we_send(kenya, 500_000, 0.10)], [elsewhere(kenya, 0.12)])
+}
+
+// Its margin is 1,000 + 6,000.
+pub fn kenya_and_ghana(manager: TestClient) -> Text {
+  lines = [we_send(kenya, 50_000, 0.10), we_send("Ghana Mobile", 80_000, 0.215)]
+  deal_at(manager, "Savanna Telecom", lines, [
+    elsewhere(kenya, 0.12),
+    elsewhere("Ghana Mobile", 0.29),
+  ])
+}
+
 // The partner has cut Kenya's rate and dropped Ghana. share/margins.tests has the sums.
 pub fn costed_deal(manager: TestClient) -> Text {
   id = deal_with(manager, [offer(:us, with_ghana()), offer(:partner, without_ghana())])
   add_costs(manager, id, usual_costs())
   id
+}
+
+// Returns Ann, who is an account manager, Di, who is a director, and a deal with two rounds.
+pub fn two_rounds() -> (TestClient, TestClient, Text) {
+  (ann, di) = (invited("ann").0, invited("di", :director).0)
+  id = deal_with(ann, [opening_offer(), counteroffer()])
+  (ann, di, id)
+}
+
+// The same people, with a `costed_deal`.
+pub fn with_costs() -> (TestClient, TestClient, Text) {
+  (ann, di) = (invited("ann").0, invited("di", :director).0)
+  id = costed_deal(ann)
+  (ann, di, id)
 }

@@ -1,14 +1,12 @@
-import calls { Edit }
 import test_tabs { css }
 import server/scenarios { anonymous }
-import ./decisions { two_rounds }
 import ./fixtures {
-  agree, approve, counteroffer, deal_with, details_for, look_at, seen, third_offer,
+  agree, approve, correct, counteroffer, deal_with, details_for, look_at, seen, set_details,
+  third_offer, two_rounds,
 }
 import ./main { play }
 import ./people { invited }
-import ./rounds
-import ./deals
+import ./decisions
 
 with scenarios, test_tabs
 
@@ -17,9 +15,8 @@ test "the history says who did what, with the figures as they were then" {
     (ann, di, id) = two_rounds()
     _ = deal_with(ann, [], partner: "Another")
     approve(di, id)
-    _ = ann.send(Server.rounds.correct(id, 2, Edit.of(counteroffer(), third_offer())))
-    renaming = Edit.of(details_for("Savanna Telecom"), details_for("Savanna Ltd"))
-    _ = ann.send(Server.deals.set_details(id, renaming))
+    correct(ann, id, 2, counteroffer(), third_offer())
+    set_details(ann, id, details_for("Savanna Ltd"))
     di.send(Server.decisions.send_back(seen(di, id), "Check Kenya"))
     ann.send(Server.decisions.ask(seen(ann, id), ""))
     approve(di, id)
@@ -67,7 +64,7 @@ test "a correction's terms are sent to anyone with an account, under its own dea
   play(() => {
     (ann, di, id) = two_rounds()
     approve(di, id)
-    _ = ann.send(Server.rounds.correct(id, 2, Edit.of(counteroffer(), third_offer())))
+    correct(ann, id, 2, counteroffer(), third_offer())
     (vi, _) = invited("vi", :viewer)
     entries = vi.send(Server.history.of_deal(id))
     expect entries.map(entry => entry.has_terms) == [true, false, false, false, false]

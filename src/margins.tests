@@ -4,8 +4,7 @@ import server/scenarios { becomes_true, wait }
 import ../share/costs { CostChange, elsewhere, outbound, to_deliver }
 import ../share/margins { more_to_kenya, with_uganda, without_ghana }
 import ../share/terms { Rate, they_send, we_send }
-import ./costing { with_costs }
-import ./fixtures { add_costs, approve, deal_with, look_at, offer, record, save_costs }
+import ./fixtures { add_costs, deal_with, look_at, offer, record, save_costs, with_costs }
 import ./main { play }
 import ./overview { figures, rows_of }
 import ./people { invited }

@@ -1,22 +1,18 @@
 // A name may run from right to left, or ask for that, but the app's own words stay in order.
-import calls { Edit }
 import test_tabs { BrowserTab, css }
-import server/scenarios { TestClient, anonymous, becomes_true, checkpoint }
-import ../share/costs { elsewhere, outbound, to_deliver }
+import server/scenarios { becomes_true }
+import ../share/costs { elsewhere, to_deliver }
 import ../share/details { Details }
 import ../share/terms { they_send, we_send }
-import ./account { mailed_code, signed_in }
+import ./account { signed_in }
 import ./deals
 import ./decisions
 import ./fixtures {
-  add_costs, agree, approve, save_costs, counteroffer, day, deal_with, details_for, offer,
-  opening_offer, record, seen,
+  add_costs, agree, approve, correct, counteroffer, day, deal_with, details_for, offer,
+  opening_offer, record, seen, set_details,
 }
 import ./main { play }
 import ./people { invited }
-import ./reset
-import ./roles { Role }
-import ./rounds
 
 with scenarios, test_tabs
 
@@ -54,11 +50,7 @@ test "a partner's old and new names are each set apart in the history" {
     (ann, _) = invited("ann")
     (was, now) = (details_for("Savanna\u{202e} Telecom"), details_for("اتصالات"))
     id = ann.send(Server.deals.open(was))
-    _ = ann.send(Server.deals.set_details(id, Edit.of(was, Details {
-      ..now,
-      ends: day("2027-12-31"),
-    })))
-
+    set_details(ann, id, Details { ..now, ends: day("2027-12-31") })
     expect ann.open_tab("/deals/{id}").texts(css(".history p"))[0]
       == "ann changed the partner from “\u{2068}{was.partner}\u{2069}” to “\u{2068}{now.partner}\u{2069}”, and the period from “Apr 1, 2027 to Jun 30, 2027” to “Apr 1, 2027 to Dec 31, 2027”."
   })
@@ -113,18 +105,11 @@ fn check_order(tab: BrowserTab) {
   }
 }
 
-fn joined_as(name: Str, mailbox: Str, role: Role) -> TestClient {
-  (admin, since) = (signed_in("admin"), checkpoint())
-  admin.send(Server.people.invite(name, "{mailbox}@example.com", role))
-  anonymous().send(Server.reset.set_password(mailed_code(mailbox, since), "a-password"))
-  signed_in(mailbox)
-}
-
 // Gives every person, partner, deal and destination such a name, and goes through the app.
 fn check_every_screen(parts: [Part]) {
   name = "Q{parts.map(part => "{part.char}").join("")} Z"
   other = "{name} X"
-  (ann, di) = (joined_as(name, "ann", :manager), joined_as(name, "di", :director))
+  (ann, di) = (invited("ann", called: name).0, invited("di", :director, called: name).0)
   details = Details { ..details_for(name), title: name }
   id = ann.send(Server.deals.open(details))
   first = offer(:us, [we_send(name, 100, 1), they_send(other, 100, 1)])
@@ -139,8 +124,8 @@ fn check_every_screen(parts: [Part]) {
   check_order(tab)
   di.send(Server.decisions.send_back(seen(di, id), "No"))
   renamed = Details { ..details, partner: other, title: other, ends: day("2027-12-31") }
-  _ = ann.send(Server.rounds.correct(id, 1, Edit.of(first, second)))
-  _ = ann.send(Server.deals.set_details(id, Edit.of(details, renamed)))
+  correct(ann, id, 1, first, second)
+  set_details(ann, id, renamed)
 
   editor = ann.open_tab("/deals/{id}/record")
   for row in ["{name}\t{name}\t1\t1", "{name}\tIn\t{name}\t1", "{name}\tIn\t1\t{name}"] {

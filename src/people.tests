@@ -1,17 +1,23 @@
-import test_tabs { open_tab }
-import server/scenarios { TestClient, anonymous, checkpoint }
+import test_tabs
+import server/scenarios { Checkpoint, TestClient, anonymous, checkpoint }
 import ./account { mailed_code, signed_in }
 import ./main { play }
 import ./people
 import ./reset
 import ./roles { Role }
 
-// Returns someone whom the admin has invited, and their account's id.
-pub fn invited(name: Str, role: Role = :manager) -> (TestClient, Text) {
+// Returns someone whom the admin has invited, and their account's id. The app shows them as `name`,
+// unless they're `called` something that wouldn't do in an address.
+pub fn invited(name: Str, role: Role = :manager, called: Str? = none) -> (TestClient, Text) {
   (admin, since) = (signed_in("admin"), checkpoint())
-  admin.send(Server.people.invite(name, "{name}@example.com", role))
+  admin.send(Server.people.invite(called else name, "{name}@example.com", role))
+  (accept_invitation(name, since), id_of(admin, name))
+}
+
+// Chooses a password by the newest link that they've been mailed, and signs in with it.
+pub fn accept_invitation(name: Str, since: Checkpoint) -> TestClient {
   anonymous().send(Server.reset.set_password(mailed_code(name, since), "a-password"))
-  (signed_in(name), id_of(admin, name))
+  signed_in(name)
 }
 
 fn id_of(staff: TestClient, name: Str) -> Text {
@@ -28,9 +34,8 @@ test "an admin invites a director, changes their role, and disables them"
     office.type("Their email", "ann@example.com")
     office.type("Their role", "director")
     office.click("Invite")
-    anonymous().send(Server.reset.set_password(mailed_code("ann", since), "a-password"))
 
-    ann = signed_in("ann")
+    ann = accept_invitation("ann", since)
     expect ann.send(Server.account.me()).role is :director
     office.click("Change ann@example.com")
     office.click("Make them: Viewer")

@@ -1,16 +1,16 @@
 // Using one deal's cost in the others. These call the server directly, as anyone could.
-import calls { Edit, Seen }
+import calls { Seen }
 import tasks
 import server/scenarios { TestClient, kill, start }
 import ../share/costs { elsewhere, outbound, to_deliver }
 import ../share/details { Details }
-import ../share/terms { Line, they_send, we_send }
+import ../share/terms { they_send, we_send }
 import ./account { signed_in }
-import ./costing { rates }
 import ./deals
 import ./decisions
 import ./fixtures {
-  add_costs, agree, approve, deal_with, details_for, look_at, offer, record, save_costs, seen,
+  agree, approve, change_to_euros, deal_at, details_for, kenya, kenya_deal, look_at, offer, rates,
+  record, save_costs, seen,
 }
 import ./history { ShownEntry }
 import ./overview { Overview }
@@ -18,21 +18,6 @@ import ./main { play }
 import ./people { invited }
 
 with scenarios
-
-pub const kenya = "Kenya Mobile"
-
-// Returns the id of a deal with one round, or with none if there are no lines.
-pub fn deal_at(manager: TestClient, partner: Str, lines: [Line], costs: [Cost]) -> Text {
-  offers: List<terms.Offer> = if lines.is_empty() { [] } else { [offer(:us, lines)] }
-  id = deal_with(manager, offers, partner: partner)
-  add_costs(manager, id, costs)
-  id
-}
-
-// Its margin is 10,000, and would be 15,000 at a cost of 0.13.
-pub fn kenya_deal(manager: TestClient, partner: Str) -> Text {
-  deal_at(manager, partner, [we_send(kenya, 500_000, 0.10)], [elsewhere(kenya, 0.12)])
-}
 
 // Ann looks after deals A and C, and Bo after B.
 pub data Book { ann: TestClient, bo: TestClient, a: Text, b: Text, c: Text }
@@ -169,8 +154,7 @@ fn Book.upset(self, what: Meanwhile) {
     :removed => save_costs(@bo, @c, [outbound(kenya, 0.14, none)])
     :in_euros => {
       save_costs(@bo, @b, [outbound(kenya, 0.12, none)])
-      was = details_for("Baltic")
-      _ = @bo.send(Server.deals.set_details(@b, Edit.of(was, Details { ..was, currency: :eur })))
+      change_to_euros(@bo, @b)
       @bo.send(Server.costing.save(@b, Seen.of(Currency.eur), [outbound(kenya, none, 0.12)]))
     }
     :new_round => record(@bo, @c, offer(:partner, [we_send(kenya, 1, 0.1)]))

@@ -4,13 +4,12 @@ import server/scenarios { becomes_true, wait }
 import ../share/costs { elsewhere, outbound }
 import ../share/terms { we_send }
 import ./account { signed_in }
-import ./costing { rates }
 import ./decisions
-import ./fixtures { agree, approve, look_at, save_costs, seen }
+import ./fixtures { agree, approve, deal_at, kenya, kenya_deal, rates, save_costs, seen }
 import ./history
 import ./main { play, play_with_small_changes }
 import ./people { invited }
-import ./repricing { Book, deal_at, kenya, kenya_deal }
+import ./repricing { Book }
 import ./deals
 
 with scenarios, test_tabs

@@ -1,32 +1,17 @@
 // Someone's session ends under an open screen, and they sign in again in the box that it offers.
-import calls { Edit }
 import test_tabs { BrowserTab, css, open_tab }
 import server/scenarios { TestClient, becomes_true, wait }
 import ../share/costs { elsewhere }
-import ../share/details { Details }
-import ../share/terms { Offer, they_send, we_send }
 import ./account { sign_in_by_form, signed_in }
 import ./deals
-import ./fixtures { add_costs, approve, deal_with, details_for, look_at, offer, record, seen }
+import ./fixtures {
+  add_costs, approve, change_to_euros, correct, deal_with, first_terms, kenya, kenya_deal, look_at,
+  other_terms, record, seen,
+}
 import ./main { play }
 import ./people { invited }
-import ./repricing { kenya, kenya_deal }
-import ./rounds
 
 with scenarios, test_tabs
-
-// Both offers are worth $10,000.00, so a dialog reads the same for either.
-fn first_terms() -> Offer {
-  offer(:us, [we_send("Kenya Mobile", 500_000, 0.10), they_send("Poland Mobile", 3_000_000, 0.02)])
-}
-
-fn other_terms() -> Offer {
-  offer(:us, [we_send("Kenya Mobile", 500_000, 0.112), they_send("Poland Mobile", 3_300_000, 0.02)])
-}
-
-fn correct(manager: TestClient, id: Str) {
-  _ = manager.send(Server.rounds.correct(id, 1, Edit.of(first_terms(), other_terms())))
-}
 
 // Changing a password ends the account's other sessions.
 fn end_session(tab: BrowserTab, name: Str) {
@@ -42,7 +27,12 @@ test "a director who signs in again is stopped once if the round was corrected o
     tab.click("Approve")
     tab.type("A note, if you like", "Fine by me")
     end_session(tab, "di")
-    if each(true, false) { correct(ann, id) } else { record(ann, id, other_terms()) }
+    if each(true, false) {
+      correct(ann, id, 1, first_terms(), other_terms())
+    } else {
+      record(ann, id, other_terms())
+    }
+
     sign_in_by_form(tab, "di", "a-password")
 
     tab.click("Give my approval")
@@ -124,21 +114,19 @@ fn Desk.new(press: Press) -> Desk {
 // A colleague changes what the press is about, but leaves it possible.
 fn Desk.upset(self) {
   match @press {
-    :ask | :approve | :send_back | :close | :correct => correct(@bo, @id)
+    :ask | :approve | :send_back | :close | :correct =>
+      correct(@bo, @id, 1, first_terms(), other_terms())
     :withdraw | :agree => {
-      correct(@bo, @id)
+      correct(@bo, @id, 1, first_terms(), other_terms())
       approve(@di, @id)
     }
     :reopen => {
       @bo.send(Server.deals.reopen(seen(@bo, @id)))
-      correct(@bo, @id)
+      correct(@bo, @id, 1, first_terms(), other_terms())
       @bo.send(Server.deals.close(seen(@bo, @id)))
     }
     :record => record(@bo, @id, other_terms())
-    :edit_details | :save_costs => {
-      was = details_for("Savanna Telecom")
-      _ = @bo.send(Server.deals.set_details(@id, Edit.of(was, Details { ..was, currency: :eur })))
-    }
+    :edit_details | :save_costs => change_to_euros(@bo, @id)
     :use_cost => approve(@di, kenya_deal(@bo, "Coral"))
   }
 

@@ -1,14 +1,12 @@
 // Figures and names are whole in a window of any width.
-import calls { Edit }
 import test_tabs { BoundingBox, BrowserTab, css, open_blank_tab }
 import server/scenarios
 import ../share/costs { to_deliver }
 import ../share/terms { Offer, they_send }
 import ./account { sign_in_by_form }
-import ./fixtures { add_costs, deal_with, offer }
+import ./fixtures { add_costs, correct, deal_with, offer }
 import ./main { play }
 import ./people { invited }
-import ./rounds
 
 with scenarios, test_tabs
 
@@ -43,7 +41,7 @@ fn open_changes(screen: Screen, is_touched: Bool) -> BrowserTab {
   ((ann, _), (was, now)) = (invited("ann"), wide_offers())
   if screen is :correction {
     id = deal_with(ann, [was])
-    _ = ann.send(Server.rounds.correct(id, 1, Edit.of(was, now)))
+    correct(ann, id, 1, was, now)
     tab = open_as_ann("/deals/{id}", is_touched)
     tab.click(css(".history a"))
     return tab
