@@ -8,13 +8,12 @@ import ./fixtures {
   two_rounds,
 }
 import ./main { play }
+import ./page_helpers { badge }
 import ./people { invited }
 import ./deals
 import ./decisions
 
 with scenarios, test_tabs
-
-pub fn badge(tab: BrowserTab) -> Text { tab.texts(css(".approval .badge")).join(" ") }
 
 fn buttons(tab: BrowserTab) -> List<Text> { tab.texts(css(".approval button")) }
 

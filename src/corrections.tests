@@ -3,13 +3,12 @@ import test_tabs { BrowserTab, css }
 import server/scenarios { TestClient, becomes_true, kill, start }
 import ../share/terms { Offer, Rate, they_send }
 import ./account { signed_in }
-import ./approval_panel { badge }
 import ./fixtures {
   agree, approve, change_to_euros, correct, counteroffer, day, deal_with, details_for, first_terms,
   look_at, offer, opening_offer, other_terms, record, seen, set_details, third_offer, two_rounds,
 }
 import ./main { play }
-import ./overview { figures }
+import ./page_helpers { badge, effects, figures, paste }
 import ./people { invited }
 import ./deals
 import ./history
@@ -96,9 +95,7 @@ test "pasting the sheet that a round already has keeps the approval" {
     })
 
     tab = ann.open_tab("/deals/{id}/correct/2")
-    tab.click("Paste from a spreadsheet")
-    tab.type("Rows", rows.join("\n"))
-    tab.click("Use these rows")
+    paste(tab, rows.join("\n"))
     tab.click("Save the correction")
     expect badge(tab) == "Approved"
   })
@@ -110,9 +107,7 @@ fn pasted_over(typed: Str, destination: Str, rate: Str) -> BrowserTab {
   id = deal_with(ann, [offer(:us, [they_send(typed, 1_000, 0.10)])])
   approve(di, id)
   tab = ann.open_tab("/deals/{id}/correct/1")
-  tab.click("Paste from a spreadsheet")
-  tab.paste("Rows", "{destination}\tIn\t1000\t{rate}")
-  tab.click("Use these rows")
+  paste(tab, "{destination}\tIn\t1000\t{rate}")
   tab.click("Save the correction")
   tab
 }
@@ -253,8 +248,6 @@ fn open_correction(person: TestClient, id: Str, number: Int) -> BrowserTab {
   tab.click(css(".history a[href$='{entries[number].id}']"))
   tab
 }
-
-fn effects(tab: BrowserTab) -> List<Text> { tab.texts(css(".moves .effect")) }
 
 test "corrections read as they did, in the currency that they had, whatever comes after" {
   play(() => {

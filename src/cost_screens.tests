@@ -11,7 +11,7 @@ import ./fixtures {
 }
 import ./main { play }
 import ./history
-import ./overview { figures }
+import ./page_helpers { figures, paste }
 import ./people { invited }
 
 with scenarios, test_tabs
@@ -140,12 +140,6 @@ test "a form that was already open can't change the costs of an agreed deal" {
     tab.visit("/deals/{id}/costs")
     expect not tab.is_visible("Edit the costs")
   })
-}
-
-fn paste(tab: BrowserTab, rows: Str) {
-  tab.click("Paste from a spreadsheet")
-  tab.paste("Rows", rows)
-  tab.click("Use these rows")
 }
 
 test "a pasted sheet sets the costs that it lists, and leaves the rest" {

@@ -1,10 +1,11 @@
 // An account manager records rounds through the page.
 import test_tabs { BrowserTab, css, open_blank_tab, role }
-import server/scenarios { TestClient, becomes_true, wait }
+import server/scenarios { becomes_true, wait }
 import ../share/terms { Offer, they_send }
+import ./account { sign_in_by_form }
 import ./fixtures { counteroffer, deal_with, look_at, offer, opening_offer, record }
 import ./main { play }
-import ./overview { figures }
+import ./page_helpers { answering, figures, paste }
 import ./people { invited }
 
 with scenarios, test_tabs
@@ -17,15 +18,6 @@ fn add_line(tab: BrowserTab, destination: Str, direction: Str, minutes: Str, rat
   tab.type("Direction {number}", direction)
   tab.type("Minutes {number}", minutes)
   tab.type("Rate {number}", rate)
-}
-
-// Returns Ann, her deal's id, and her tab, in which she's answering the opening offer.
-fn answering() -> (TestClient, Text, BrowserTab) {
-  (ann, _) = invited("ann")
-  id = deal_with(ann, [opening_offer()])
-  tab = ann.open_tab("/deals/{id}")
-  tab.click("Record round 2")
-  (ann, id, tab)
 }
 
 test "an opening offer is typed in, and valued as it goes" {
@@ -136,9 +128,7 @@ test "a destination that's in the book is suggested" {
 test "a pasted sheet replaces the lines, once all of it can be read" {
   play(() => {
     (_, _, tab) = answering()
-    tab.click("Paste from a spreadsheet")
-    tab.type("Rows", "POLAND MOBILE\tIn\t3,000,000\t0.025\nKenya Mobile\tUp\t500,000\t0.11")
-    tab.click("Use these rows")
+    paste(tab, "POLAND MOBILE\tIn\t3,000,000\t0.025\nKenya Mobile\tUp\t500,000\t0.11")
     expect tab.is_visible("Row 2: “Up” isn't a direction. Write In or Out.")
     tab.type("Rows", "POLAND MOBILE\tIn\t3,000,000\t0.025\nKenya Mobile\tOut\t500,000\t0.11")
     tab.click("Use these rows")
@@ -217,9 +207,7 @@ fn answering_in(language: Str, previous: Offer) -> BrowserTab {
   tab = open_blank_tab()
   tab.set_language(language)
   tab.visit("/deals/{id}/record")
-  tab.type("Email", "ann@example.com")
-  tab.type("Password", "a-password")
-  tab.click("Sign in")
+  sign_in_by_form(tab, "ann", "a-password")
   tab
 }
 

@@ -1,5 +1,5 @@
 // What the tests share: offers, calls to the server, and deals to start from. People come from
-// `invited` in people.tests.
+// `invited` in people.tests, and page_helpers.tests reads the screens.
 import calls { Edit, Seen }
 import time
 import server/scenarios { TestClient }

@@ -6,15 +6,12 @@ import ../share/margins { more_to_kenya, with_uganda, without_ghana }
 import ../share/terms { Rate, they_send, we_send }
 import ./fixtures { add_costs, deal_with, look_at, offer, record, save_costs, with_costs }
 import ./main { play }
-import ./overview { figures, rows_of }
+import ./page_helpers { effects, figures, rows_of }
 import ./people { invited }
 
 with scenarios, test_tabs
 
 fn verdicts(tab: BrowserTab) -> List<Text> { tab.texts(css(".verdict")) }
-
-// Each change's effect on margin and then on net value, followed by the two totals.
-fn effects(tab: BrowserTab) -> List<Text> { tab.texts(css(".moves .effect")) }
 
 test "a plain concession by net value is canceled by margin, and that comes first" {
   play(() => {

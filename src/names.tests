@@ -12,6 +12,7 @@ import ./fixtures {
   opening_offer, record, seen, set_details,
 }
 import ./main { play }
+import ./page_helpers { paste }
 import ./people { invited }
 
 with scenarios, test_tabs
@@ -129,27 +130,21 @@ fn check_every_screen(parts: [Part]) {
 
   editor = ann.open_tab("/deals/{id}/record")
   for row in ["{name}\t{name}\t1\t1", "{name}\tIn\t{name}\t1", "{name}\tIn\t1\t{name}"] {
-    editor.click("Paste from a spreadsheet")
-    editor.paste("Rows", row)
-    editor.click("Use these rows")
+    paste(editor, row)
     expect editor.has_text(css("dialog"), "Row 1:")
       and is_in_order(editor.texts(css("dialog .alert"))[0])
     editor.click("Close")
   }
 
   for rows in ["{other}\tIn\t1\t1", "{name}\tIn\t1\t1\n{name}\tIn\t1\t1"] {
-    editor.click("Paste from a spreadsheet")
-    editor.paste("Rows", rows)
-    editor.click("Use these rows")
+    paste(editor, rows)
     check_order(editor)
   }
 
   record(ann, id, first)
   editor.visit("/deals/{id}/costs/edit")
   for rows in ["{name}\tOut\t{name}", "{name}\tOut\t1\n{name}\tOut\t1"] {
-    editor.click("Paste from a spreadsheet")
-    editor.paste("Rows", rows)
-    editor.click("Use these rows")
+    paste(editor, rows)
     expect is_in_order(editor.texts(css("dialog .alert"))[0])
     editor.click("Close")
   }

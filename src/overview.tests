@@ -1,15 +1,13 @@
 // These read the deal's screen back, and compare it with the sums in fixtures.tests.
-import csv
-import test_tabs { BrowserTab, css }
+import test_tabs { css }
 import server/scenarios { becomes_true }
 import ../share/terms { Rate, Side, they_send, we_send }
 import ./fixtures { counteroffer, deal_with, offer, opening_offer, record, third_offer }
 import ./main { play }
+import ./page_helpers { figures, rows_of }
 import ./people { invited }
 
 with scenarios, test_tabs
-
-pub fn figures(tab: BrowserTab) -> List<Text> { tab.texts(css(".stats dd")) }
 
 test "an opening offer shows its terms, what each side pays, and the net value" {
   play(() => {
@@ -211,9 +209,6 @@ test "a round downloads as a spreadsheet, with its changes if it has any" {
       == "Kenya Mobile,We send,500000,0.110000,-55000.00,No cost,No margin"
   })
 }
-
-// The writer may quote any cell, so this reads them back.
-pub fn rows_of(sheet: Str) -> List<Text> { csv.rows(sheet, ',').map(cells => cells.join(",")) }
 
 test "the largest change lists every line, and its total is exact" {
   set_time_limit(120s)

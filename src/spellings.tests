@@ -10,6 +10,7 @@ import ./fixtures { deal_with, details_for, look_at, offer, record }
 import ./main { play }
 import ./negotiation { Deal, Review, Round, Stamp }
 import ./overview
+import ./page_helpers { paste }
 import ./people { invited }
 import ./roles { Role }
 import ./rounds
@@ -50,9 +51,7 @@ test "a round can have two spellings of a destination only in opposite direction
     if each("typed", "pasted") == "typed" {
       tab.type("Destination 2", "Reunion")
     } else {
-      tab.click("Paste from a spreadsheet")
-      tab.type("Rows", "Réunion\tOut\t1000\t0.10\nReunion\tOut\t1000\t0.10")
-      tab.click("Use these rows")
+      paste(tab, "Réunion\tOut\t1000\t0.10\nReunion\tOut\t1000\t0.10")
     }
 
     tab.click("Save the round")

@@ -6,6 +6,7 @@ import ../share/terms { Offer, they_send }
 import ./account { sign_in_by_form }
 import ./fixtures { add_costs, correct, deal_with, offer }
 import ./main { play }
+import ./page_helpers { effects }
 import ./people { invited }
 
 with scenarios, test_tabs
@@ -61,7 +62,7 @@ test "what changed has whole figures, no scrolling, and each total under its col
   play(() => {
     tab = open_changes(screen, is_touched)
     columns = if screen is :with_margins { 2 } else { 1 }
-    shown = tab.texts(css(".moves .effect"))
+    shown = effects(tab)
     expect shown.size == 4 * columns and shown.all(text => text.ends_with("$9,999,999.99"))
     for width in widths() {
       tab.resize(width, 800)
