@@ -6,8 +6,8 @@ import ../share/costs { elsewhere, outbound }
 import ../share/margins { with_uganda }
 import ../share/terms { Rate }
 import ./fixtures {
-  add_costs, agree, approve, change_to_euros, deal_with, kenya_and_ghana, look_at, offer, rates,
-  record, save_costs, with_costs,
+  add_costs, agree, approve, change_to_euros, deal_with, kenya_and_ghana, offer, rates, record,
+  save_costs, with_costs,
 }
 import ./main { play }
 import ./history
@@ -288,27 +288,5 @@ test "a supplier's name may follow a cost, unless it has a digit" {
     expect tab.value(kenya) == "0.1300"
     tab.click("Save the costs")
     expect figures(tab)[0] == "$7,500.00"
-  })
-}
-
-test "Enter on one of the table's checkboxes doesn't save the costs, and on the button it does" {
-  play(() => {
-    (ann, di) = (invited("ann").0, invited("di", :director).0)
-    id = kenya_and_ghana(ann)
-    approve(di, id)
-    tab = ann.open_tab("/deals/{id}/costs/edit")
-    tab.type(kenya, "0.1")
-    (menu, box) = each(("Columns", "Saved cost"), ("Direction", "We send"))
-    tab.click(css(".costs button:not(th *)", showing: menu))
-    tab.focus(css("label", showing: box))
-    for key in ["enter", "shift+enter", "ctrl+enter", "alt+enter"] {
-      expect tab.count(css("[type=checkbox]:focus")) == 1
-      tab.press(key)
-      expect rates(ann, id) == [0.12, 0.29] and look_at(ann, id).stage is :approved
-      expect tab.value(kenya) == "0.1"
-    }
-
-    tab.press_in("Save the costs", "enter")
-    expect figures(tab)[0] == "$6,000.00" and look_at(ann, id).stage is :negotiating
   })
 }

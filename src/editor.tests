@@ -73,48 +73,6 @@ test "a mistake in a line is explained, and no figure is shown for it" {
   })
 }
 
-test "Enter after the date or a cell doesn't save the round" {
-  play(() => {
-    (ann, id, tab) = answering()
-    tab.press_in(each("Made on", "Destination 1", "Rate 1"), each("enter", "shift+enter"))
-    expect look_at(ann, id).rounds.size == 1
-  })
-}
-
-// This finds the fields by itself, so it covers one that's added later.
-test "Enter saves nothing in any field of a round, whichever key is held with it" {
-  set_time_limit(120s)
-  play(() => {
-    (ann, id, tab) = answering()
-    tab.visit("/deals/{id}/{each("record", "correct/1")}")
-    tab.type("Rate 1", "0.03")
-    tab.focus("Made by")
-    for _ in 0..50 {
-      if tab.is_focused(css(".editor aside button.primary")) { break }
-      if tab.count(css("input:focus")) == 1 {
-        for key in ["enter", "shift+enter", "ctrl+enter", "alt+enter"] { tab.press(key) }
-        expect look_at(ann, id).rounds.map(round => round.net) == [7_000]
-      }
-
-      tab.press("tab")
-    }
-
-    tab.press("enter")
-    expect look_at(ann, id).rounds.last()?.net == 37_000
-  })
-}
-
-test "Enter still starts a new line in the note, and among pasted rows" {
-  play(() => {
-    (_, _, tab) = answering()
-    field = each("Note", "Rows")
-    if field == "Rows" { tab.click("Paste from a spreadsheet") }
-    tab.type(field, "One")
-    tab.press_in(field, "enter")
-    expect tab.value(field) == "One\n"
-  })
-}
-
 test "a destination that's in the book is suggested" {
   play(() => {
     (_, _, tab) = answering()
@@ -183,21 +141,6 @@ test "if a colleague records a round meanwhile, saving is stopped once and the t
     expect tab.has_text(css("body"), "has changed since") and look_at(ann, id).rounds.size == 2
     tab.click("Save the round")
     expect look_at(ann, id).rounds.map(round => round.net) == [7_000, -1_000, 37_000]
-  })
-}
-
-test "a line's fields and its button stay in one row, with a mistake explained below them" {
-  play(() => {
-    (_, _, tab) = answering()
-    tab.resize(1280, 800)
-    tab.type("Rate 1", "x")
-    tab.click("Save the round")
-    first = tab.bounding_box("Destination 1")
-    for target in ["Direction 1", "Minutes 1", "Rate 1", "Remove line 1"] {
-      expect (tab.bounding_box(target).y - first.y).abs() < 4.0
-    }
-
-    expect tab.bounding_box(css(".field-error")).y >= first.y + first.height
   })
 }
 

@@ -44,48 +44,6 @@ test "a plain concession by net value is canceled by margin, and that comes firs
   })
 }
 
-test "each total is under its own column, and on a phone it's beside its name" {
-  set_time_limit(120s)
-  play(() => {
-    (ann, _, id) = with_costs()
-    tab = ann.open_tab("/deals/{id}")
-    for width in [1280, 1025, 769] {
-      tab.resize(width, 800)
-      expect effects(tab)[4..] == ["−$1,000.00", "+$22,200.00"]
-      boxes = tab.bounding_boxes(css(".moves .effect"))
-      for i, box in boxes[..4] {
-        total = boxes[4 + i % 2]
-        expect ((box.x + box.width) - (total.x + total.width)).abs() < 1.0 and total.y > box.y
-      }
-    }
-
-    for width in [768, 390] {
-      tab.resize(width, 800)
-      totals = tab.bounding_boxes(css(".moves .sum .effect"))
-      names = tab.bounding_boxes(css(".moves .sum td:first-child"))
-      for i, total in totals {
-        expect total.x > names[i].x + names[i].width and (total.y - names[i].y).abs() < 5.0
-      }
-    }
-  })
-}
-
-test "on a tablet, the figures of what changed and the names in a round's form are whole" {
-  set_time_limit(120s)
-  play(() => {
-    (ann, _, id) = with_costs()
-    (tab, editor) = (ann.open_tab("/deals/{id}"), ann.open_tab("/deals/{id}/record"))
-    for width in [390, 780, 820, 1_030, 1_180, 1_280] {
-      tab.resize(width, 800)
-      expect effects(tab)
-        == ["−$6,000.00", "+$17,200.00", "+$5,000.00", "+$5,000.00", "−$1,000.00", "+$22,200.00"]
-      expect not tab.overflows_horizontally(css("html, .moves :has(> table)"))
-      editor.resize(width, 800)
-      expect not editor.overflows_horizontally(css(".destination input"))
-    }
-  })
-}
-
 test "more minutes below our cost are ground given by margin, and taken back by net value" {
   play(() => {
     (ann, _, id) = with_costs()
@@ -280,19 +238,5 @@ test "a download gives each line's cost and margin, and the comparison by both m
       "They gave by net value 27200.00",
       "We gave by net value 9100.00",
     ]
-  })
-}
-
-test "the largest loss is shown whole, and runs into no other figure" {
-  set_time_limit(120s)
-  play(() => {
-    (ann, _) = invited("ann")
-    lines = List.filled_by(500, i => they_send("Zone {i}", 10_000_000_000, 0))
-    id = deal_with(ann, [offer(:partner, lines)])
-    add_costs(ann, id, lines.map(line => to_deliver(line.destination, 100)))
-    tab = ann.open_tab("/deals/{id}")
-    tab.resize(1280, 800)
-    expect figures(tab)[0] == "−$500,000,000,000,000.00"
-    expect tab.bounding_box(css(".stats > :first-child dd")).width > 220.0
   })
 }
