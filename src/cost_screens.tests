@@ -7,7 +7,7 @@ import ../share/margins { with_uganda }
 import ../share/terms { Rate }
 import ./fixtures {
   add_costs, agree, approve, change_to_euros, deal_with, kenya_and_ghana, offer, rates, record,
-  save_costs, with_costs,
+  save_costs, usual_deal, with_costs,
 }
 import ./main { play }
 import ./history
@@ -87,6 +87,38 @@ test "a cost that's outside a rate's limits is named, and nothing is saved" {
       tab.click("Save the costs")
       expect tab.has_text(css("form"), "Check Kenya Mobile (we send). Enter a cost from 0 to 100")
       expect rates(ann, id) == [0.015, 0.12, 0.29]
+    }
+  })
+}
+
+test "adding a destination that's already listed fills in its cost, once that can be read" {
+  play(() => {
+    (ann, _) = invited("ann")
+    tab = ann.open_tab("/deals/{usual_deal(ann)}/costs/edit")
+    tab.click("Add a destination")
+    tab.type(css("dialog [name=destination]"), "KENYA - MOBILE")
+    tab.type(css("dialog [name=direction]"), "outbound")
+    tab.type(css("dialog [name=cost]"), each("101", "\u{a0}"))
+    tab.click("Add to the list")
+    expect tab.is_visible("Enter a cost from 0 to 100, with up to 6 decimals.")
+
+    tab.type(css("dialog [name=cost]"), " 0,13 ")
+    tab.click("Add to the list")
+    expect tab.value(kenya) == "0.1300" and listed(tab).size == 1
+    tab.click("Save the costs")
+    expect figures(tab)[0] == "$24,000.00"
+    expect tab.texts(css(".history li:first-child .changed-cost"))
+      == ["Kenya Mobile (we send): 0.1200 → 0.1300"]
+  })
+}
+
+test "a field is marked as wrong just when its cost can't be read" {
+  play(() => {
+    (ann, _) = invited("ann")
+    tab = ann.open_tab("/deals/{usual_deal(ann)}/costs/edit")
+    for (typed, is_wrong) in [("101", true), (" 0,13 ", false), ("cheap", true), (" ", false)] {
+      tab.type(kenya, typed)
+      expect tab.count(css(".cost-field [aria-invalid=true]")) == Int(is_wrong)
     }
   })
 }

@@ -151,6 +151,17 @@ pub fn kenya_deal(manager: TestClient, partner: Str) -> Text {
   deal_at(manager, partner, [we_send(kenya, 500_000, 0.10)], [elsewhere(kenya, 0.12)])
 }
 
+// The partner has cut Kenya's rate, which gives 5,000, and asked for more minutes. Those give 3,000
+// by margin, and take 9,000 by net value. Only Kenya has a cost.
+pub fn usual_deal(manager: TestClient, also_in_round_one: [Line] = []) -> Text {
+  id = deal_with(manager, [
+    offer(:us, [we_send(kenya, 500_000, 0.10)][..] + also_in_round_one),
+    offer(:partner, [we_send(kenya, 600_000, 0.09)]),
+  ])
+  add_costs(manager, id, [elsewhere(kenya, 0.12)])
+  id
+}
+
 // Its margin is 1,000 + 6,000.
 pub fn kenya_and_ghana(manager: TestClient) -> Text {
   lines = [we_send(kenya, 50_000, 0.10), we_send("Ghana Mobile", 80_000, 0.215)]

@@ -4,7 +4,9 @@ import server/scenarios { becomes_true, wait }
 import ../share/costs { CostChange, elsewhere, outbound, to_deliver }
 import ../share/margins { more_to_kenya, with_uganda, without_ghana }
 import ../share/terms { Rate, they_send, we_send }
-import ./fixtures { add_costs, deal_with, look_at, offer, record, save_costs, with_costs }
+import ./fixtures {
+  add_costs, deal_with, kenya, look_at, offer, record, save_costs, usual_deal, with_costs,
+}
 import ./main { play }
 import ./page_helpers { effects, figures, rows_of }
 import ./people { invited }
@@ -85,6 +87,23 @@ test "a round with a line that has no cost names it, and has no margin to compar
   })
 }
 
+test "several lines with no cost are counted, and one new cost doesn't make a margin" {
+  play(() => {
+    (ann, _) = invited("ann")
+    lines = [we_send(kenya, 100, 1), we_send("Togo", 100, 1), they_send("Peru", 100, 1)]
+    id = deal_with(ann, [offer(:us, lines)])
+    tab = ann.open_tab("/deals/{id}")
+    tab.click("Record round 2")
+    expect tab.is_visible("No margin, as there's no cost for Kenya Mobile (we send) and 2 more.")
+
+    add_costs(ann, id, [elsewhere(kenya, 0.12)])
+    tab.visit("/deals/{id}")
+    expect tab.has_text(css(".no-margin"), "There's no cost for these 2 lines")
+    expect tab.texts(css(".no-margin li")) == ["Togo (we send)", "Peru (they send)"]
+    expect tab.texts(css(".history p"))[0] == "ann changed the costs. Round 1 still had no margin."
+  })
+}
+
 test "a new cost revalues every round, and isn't ground that anyone gave" {
   play(() => {
     (ann, _, id) = with_costs()
@@ -154,6 +173,35 @@ test "the book gives the latest margin and both verdicts, and sorts by margin" {
       "Our offer Round 1",
     ]
     expect tab.texts(css(".flag")) == ["Their concession is canceled"]
+  })
+}
+
+test "the book flags only the verdict that misleads, and a search finds the deal by either" {
+  play(() => {
+    (ann, _) = invited("ann")
+    _ = usual_deal(ann)
+    tab = ann.open_tab("/")
+    expect tab.texts(css("td"))[2..6] == [
+      "They gave ground by margin Their concession is canceled by net value Round 2",
+      "$18,000.00",
+      "−$4,000.00",
+      "−$54,000.00",
+    ]
+    expect tab.texts(css(".flag")) == ["Their concession is canceled"]
+    for (words, found) in [("nobody", 0), ("gave ground", 1), ("false", 0), ("canceled", 1)] {
+      tab.type(css("input[type=search]"), words)
+      wait(2s)
+      expect tab.count(css("td a")) == found
+    }
+  })
+}
+
+test "if the round before has no margin, the book gives the latest one's, but only one verdict" {
+  play(() => {
+    (ann, _) = invited("ann")
+    _ = usual_deal(ann, [we_send("Togo", 100, 1)])
+    expect ann.open_tab("/").texts(css("td"))[2..5]
+      == ["Their concession is canceled by net value Round 2", "$18,000.00", "−$3,900.00"]
   })
 }
 
@@ -237,6 +285,20 @@ test "a download gives each line's cost and margin, and the comparison by both m
       "Total change in net value 18100.00",
       "They gave by net value 27200.00",
       "We gave by net value 9100.00",
+    ]
+  })
+}
+
+test "if the round before has no margin, a download compares only by net value, with no verdicts" {
+  play(() => {
+    (ann, _) = invited("ann")
+    tab = ann.open_tab("/deals/{usual_deal(ann, [we_send("Togo", 100, 1)])}")
+    tab.click("Download")
+    rows = rows_of(tab.downloads()[0].text())
+    expect rows.map(row => row.split(',').list().size) == [13, 13, 13]
+    expect rows[1..] == [
+      "Kenya Mobile,We send,600000,0.090000,-54000.00,500000,0.100000,-50000.00,5000.00,-9000.00,-4000.00,0.120000,18000.00",
+      "Togo,We send,,,,100,1.000000,-100.00,0.00,100.00,100.00,No cost,",
     ]
   })
 }

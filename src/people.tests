@@ -1,4 +1,4 @@
-import test_tabs
+import test_tabs { css }
 import server/scenarios { Checkpoint, TestClient, anonymous, checkpoint }
 import ./account { mailed_code, signed_in }
 import ./main { play }
@@ -43,6 +43,23 @@ test "an admin invites a director, changes their role, and disables them"
     office.click("Change ann@example.com")
     office.click("Disable the account")
     expect ann.send(Server.account.me()) fails e and e.kind is :signed_out
+  })
+}
+
+test "an invitation that's withdrawn stops working, and its address can be invited again"
+    with scenarios, test_tabs {
+  play(() => {
+    (admin, since) = (signed_in("admin"), checkpoint())
+    admin.send(Server.people.invite("ann", "ann@example.com", :manager))
+    code = mailed_code("ann", since)
+    office = admin.open_tab("/people")
+    office.click("Change ann@example.com")
+    office.click("Withdraw the invitation")
+    expect office.texts(css(".people > li small")) == ["admin@example.com"]
+    expect anonymous().send(Server.reset.set_password(code, "a-password")) fails e
+      and e.kind is :invalid
+
+    expect invited("ann").0.send(Server.account.me()).role is :manager
   })
 }
 
