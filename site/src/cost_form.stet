@@ -12,7 +12,7 @@ import ../../src/costing { CostList }
 import ./cost_entries { Entry, rate_limits }
 import ./cost_table { CostRow, CostTable }
 import ./deciding
-import ./layout { Field, IgnoreEnter }
+import ./layout { Field, IgnoreEnter, SaveOrCancel }
 import ./paste_dialog { PasteCostsDialog }
 import ./pasting
 import ./wording
@@ -109,18 +109,7 @@ pub view CostForm(id: Text, list: CostList) {
         />
       }
       <drafts.Autosave name="costs"/>
-      <div class="row">
-        <button class="primary">"Save the costs"</button>
-        <button
-          type="button"
-          on.click={
-            form.reset()
-            router.push("/deals/{id}")
-          }
-        >
-          "Cancel"
-        </button>
-      </div>
+      <SaveOrCancel save="Save the costs" back_to="/deals/{id}"/>
     </aside>
   </form>
   if @is_pasting {

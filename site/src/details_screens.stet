@@ -4,7 +4,7 @@ import router
 import ../../share/details { Currency, Details }
 import ../../src/deals
 import ../../src/overview
-import ./layout { Field, IgnoreEnter, Shell }
+import ./layout { CancelButton, Field, IgnoreEnter, Shell }
 import ./change_notice { ChangeNotice }
 
 view NewDeal() at "/deals/new" in Shell {
@@ -25,15 +25,7 @@ view NewDeal() at "/deals/new" in Shell {
   >
     <DetailsFields details={edit @draft}/>
     <footer>
-      <button
-        type="button"
-        on.click={
-          form.reset()
-          router.push("/")
-        }
-      >
-        "Cancel"
-      </button>
+      <CancelButton to="/"/>
       <button class="primary">"Open the deal"</button>
     </footer>
   </form>
@@ -58,15 +50,7 @@ view EditDeal(id: Text) at "/deals/{id}/edit" in Shell {
     <IgnoreEnter/>
     <DetailsFields details={edit @draft}/>
     <footer>
-      <button
-        type="button"
-        on.click={
-          form.reset()
-          router.push("/deals/{id}")
-        }
-      >
-        "Cancel"
-      </button>
+      <CancelButton to="/deals/{id}"/>
       <button class="primary">"Save"</button>
     </footer>
   </form>

@@ -72,3 +72,24 @@ pub view Field(label: Str, ...input) {<div><label>{label} <input .../></label></
 pub view IgnoreEnter() {
   <button hidden aria-label="Do nothing" on.click.prevent={}></button>
 }
+
+// Forgets what was typed in its form, which a link wouldn't, and goes to another screen.
+pub view CancelButton(to: Href) {
+  <button
+    type="button"
+    on.click={
+      form.reset()
+      router.push(to)
+    }
+  >
+    "Cancel"
+  </button>
+}
+
+// The buttons at the foot of a form's side panel.
+pub view SaveOrCancel(save: Str, back_to: Href) {
+  <div class="row">
+    <button class="primary">{save}</button>
+    <CancelButton to={back_to}/>
+  </div>
+}

@@ -5,12 +5,15 @@ import ../../share/details { Currency }
 import ../../share/margins
 import ../../share/terms
 import ../../share/terms { Line, Offer, Side }
+import ../../src/overview { Overview }
 import ./bidi { isolate }
 import ./figures { Effect, Verdicts }
 import ./wording { money }
 
-pub view Preview(offer: Draft<Offer>, before: List<Line>?, costs: Costs, currency: Currency) {
+pub view Preview(offer: Draft<Offer>, before: List<Line>?, deal: Overview) {
   live lines = offer.lines.filter_map(line => line.value())
+  live costs = Costs(deal.costs)
+  live currency = deal.details.currency
 
   <h2>"As it stands"</h2>
 
@@ -24,20 +27,20 @@ pub view Preview(offer: Draft<Offer>, before: List<Line>?, costs: Costs, currenc
   } else {
     <dl class="tally">
       <dt>"They pay us"</dt>
-      <dd>{money(terms.total(@lines, :inbound), currency)}</dd>
+      <dd>{money(terms.total(@lines, :inbound), @currency)}</dd>
       <dt>"We pay them"</dt>
-      <dd>{money(terms.total(@lines, :outbound), currency)}</dd>
+      <dd>{money(terms.total(@lines, :outbound), @currency)}</dd>
       <dt class="net">"Net value to us"</dt>
-      <dd class="net">{money(terms.net_value(@lines), currency)}</dd>
+      <dd class="net">{money(terms.net_value(@lines), @currency)}</dd>
     </dl>
-    <Margin lines={@lines} costs={costs} currency={currency}/>
+    <Margin lines={@lines} costs={@costs} currency={@currency}/>
     if before is some(old_lines) and offer.made_by.value() is some(made_by) {
       <Outcome
         before={old_lines}
         after={@lines}
         made_by={made_by}
-        costs={costs}
-        currency={currency}
+        costs={@costs}
+        currency={@currency}
       />
     }
   }

@@ -1,14 +1,15 @@
-// The screens on which an account manager records a round, or corrects one.
+// The screens on which an account manager records a round, or corrects one. Their two forms are
+// made of the same parts, but can't be one view: a form has to declare its own draft, and have its
+// Autosave in its own markup.
 import drafts
 import editing { Draft }
 import locale
 import router
-import ../../share/costs { Costs }
 import ../../share/terms { Offer }
 import ../../src/overview { Overview, ShownRound }
 import ../../src/rounds
 import ./bidi { isolate }
-import ./layout { IgnoreEnter, Shell }
+import ./layout { IgnoreEnter, SaveOrCancel, Shell }
 import ./change_notice { ChangeNotice }
 import ./deciding
 import ./offer_fields { OfferFields, format_figures }
@@ -19,7 +20,6 @@ view RecordRound(id: Text) at "/deals/{id}/record" in Shell {
   live decision = deciding.decision_on(@deal.version)
   live number = @deal.version.round + 1
   live previous = @deal.shown?.offer
-  live costs = Costs(@deal.costs)
   var today = locale.local_date(Clock.now())
 
   // A counteroffer starts as the round that it answers, since most of its lines are the same.
@@ -45,25 +45,9 @@ view RecordRound(id: Text) at "/deals/{id}/record" in Shell {
     <IgnoreEnter/>
     <OfferFields offer={edit @draft} before={@previous?.lines} currency={@deal.details.currency}/>
     <aside class="card stack">
-      <Preview
-        offer={@draft}
-        before={@previous?.lines}
-        costs={@costs}
-        currency={@deal.details.currency}
-      />
+      <Preview offer={@draft} before={@previous?.lines} deal={@deal}/>
       <drafts.Autosave name="new round"/>
-      <div class="row">
-        <button class="primary">"Save the round"</button>
-        <button
-          type="button"
-          on.click={
-            form.reset()
-            router.push("/deals/{id}")
-          }
-        >
-          "Cancel"
-        </button>
-      </div>
+      <SaveOrCancel save="Save the round" back_to="/deals/{id}"/>
     </aside>
   </form>
 }
@@ -85,7 +69,6 @@ view CorrectRound(id: Text, number: Int) at "/deals/{id}/correct/{number}" in Sh
 view CorrectionForm(deal: Overview, round: ShownRound) {
   live id = deal.version.deal_id
   live before = round.baseline?.lines
-  live costs = Costs(deal.costs)
   var draft = Draft.of(round.offer).preset((edit offer) => format_figures(edit offer))
 
   <form
@@ -100,20 +83,9 @@ view CorrectionForm(deal: Overview, round: ShownRound) {
     <IgnoreEnter/>
     <OfferFields offer={edit @draft} before={@before} currency={deal.details.currency}/>
     <aside class="card stack">
-      <Preview offer={@draft} before={@before} costs={@costs} currency={deal.details.currency}/>
+      <Preview offer={@draft} before={@before} deal={deal}/>
       <drafts.Autosave name="correction"/>
-      <div class="row">
-        <button class="primary">"Save the correction"</button>
-        <button
-          type="button"
-          on.click={
-            form.reset()
-            router.push("/deals/{@id}")
-          }
-        >
-          "Cancel"
-        </button>
-      </div>
+      <SaveOrCancel save="Save the correction" back_to="/deals/{@id}"/>
     </aside>
   </form>
 }
