@@ -8,6 +8,16 @@ import ./pasting
 
 pub const rate_limits = "Enter a cost from 0 to 100, with up to 6 decimals."
 
+pub type Reading = blank | rate(Rate) | unreadable
+
+// Every cost that's typed is read by this.
+pub fn read(typed: Str) -> Reading {
+  text = terms.tidy(typed)
+  if text.is_empty() { return :blank }
+  rate = pasting.read_rate(text) else return :unreadable
+  :rate(rate)
+}
+
 // `id` is its row's, and `was` is the rate that it's meant to replace.
 pub data Entry {
   key id: Text,
@@ -19,8 +29,12 @@ pub data Entry {
 
 // A blank removes the cost. It's none if the text can't be read.
 pub fn Entry.change(self) -> CostChange? {
-  text = terms.tidy(@text)
-  now: Rate? = if text.is_empty() { none } else { try pasting.read_rate(text) }
+  now: Rate? = match read(@text) {
+    :blank => none
+    :rate(rate) => rate
+    :unreadable => return none
+  }
+
   CostChange { destination: @destination, direction: @direction, was: @was, now }
 }
 

@@ -6,15 +6,13 @@ import icons { Icon }
 import router
 import widgets/dialog { Dialog }
 import ../../share/costs { Costs }
-import ../../share/terms
-import ../../share/terms { Destination, Direction, Rate }
+import ../../share/terms { Destination, Direction }
 import ../../src/costing { CostList }
 import ./cost_entries { Entry, rate_limits }
 import ./cost_table { CostRow, CostTable }
 import ./deciding
 import ./layout { Field, IgnoreEnter, SaveOrCancel }
 import ./paste_dialog { PasteCostsDialog }
-import ./pasting
 import ./wording
 
 pub view CostForm(id: Text, list: CostList) {
@@ -128,7 +126,7 @@ pub view CostForm(id: Text, list: CostList) {
 view CostField(row: CostRow, entered: Text?, on.text: Text) {
   live name = wording.route(row.destination, row.direction)
   live text = entered else (row.rate.map(wording.rate) else "")
-  live is_wrong = not terms.tidy(@text).is_empty() and pasting.read_rate(terms.tidy(@text)) is none
+  live is_wrong = cost_entries.read(@text) is :unreadable
 
   <div class="cost-field">
     <input
@@ -174,7 +172,7 @@ view Clashes(entries: List<Entry>, saved: Costs, on.keep, on.give_way) {
 
 view AddDialog(on.add: (CostRow, Text), on.close) {
   fn add(destination: Destination, direction: Direction, cost: Text) {
-    rate = pasting.read_rate(terms.tidy(cost)) else fail calls.invalid(rate_limits, field: "cost")
+    :rate(rate) = cost_entries.read(cost) else fail calls.invalid(rate_limits, field: "cost")
     on.add((CostRow(destination, direction, none), wording.rate(rate)))
     on.close()
   }
