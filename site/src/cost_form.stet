@@ -76,8 +76,8 @@ pub view CostForm(id: Text, list: CostList) {
     }
   >
     <IgnoreEnter/>
-    <CostTable rows={@rows} is_form={true}>
-      view field(row) {
+    <CostTable rows={@rows} mode={:form}>
+      view controls(row) {
         <CostField row={row} entered={@texts.get(row.id)} on.text={enter([(row, value)])}/>
       }
       view buttons() {

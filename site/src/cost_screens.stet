@@ -22,8 +22,8 @@ view CostsScreen(id: Text) at "/deals/{id}/costs" in Shell {
       }
     </div>
   </Heading>
-  <CostTable rows={cost_table.rows_of(@list)} has_actions={@me.allowed.has(:negotiate)}>
-    view actions(row) {
+  <CostTable rows={cost_table.rows_of(@list)} mode={if @me.allowed.has(:negotiate) { :with_actions } else { :read_only }}>
+    view controls(row) {
       if row.rate is none { return }
       <button
         class="small"

@@ -23,29 +23,21 @@ pub fn rows_of(list: CostList) -> List<CostRow> {
     + saved.sorted_by(row => (row.direction is :outbound, row.id[..]))
 }
 
-// In a form, `field` draws each row's field. With `has_actions`, `actions` draws each row's
-// buttons.
-pub view CostTable(
-  rows: List<CostRow>,
-  is_form: Bool = false,
-  has_actions: Bool = false,
-  field: view(CostRow),
-  actions: view(CostRow),
-  buttons: view(),
-) {
+pub type Mode = read_only | with_actions | form
+
+// `controls` draws each row's buttons or its field, and `buttons` go above the table.
+pub view CostTable(rows: List<CostRow>, mode: Mode, controls: view(CostRow), buttons: view()) {
   var query = Query { page_size: 100 }
   live directions = Direction.all.map(it => FilterOption { value: it.name, label: it.label })
   live columns = [
     data_table.column("destination", "Destination", cell_class: "wrap"),
     data_table.column("direction", "Direction", options: @directions),
-    data_table.column("rate", if is_form { "Saved cost" } else { "Cost" }),
+    data_table.column("rate", if mode is :form { "Saved cost" } else { "Cost" }),
   ][..]
-    + if is_form {
-      [data_table.column("field", "Cost", numeric: true, has_data: false)]
-    } else if has_actions {
-      [data_table.actions_column("Actions", width: 180)]
-    } else {
-      []
+    + match mode {
+      :read_only => []
+      :with_actions => [data_table.actions_column("Actions", width: 180)]
+      :form => [data_table.column("field", "Cost", numeric: true, has_data: false)]
     }
 
   live table = data_table.table(rows, row => row.id, @columns, @query, on.query: @query = value)
@@ -57,8 +49,7 @@ pub view CostTable(
           "destination" => "{isolate(row.destination)}"
           "direction" => "{row.direction.label}"
           "rate" => <span class.muted={row.rate is none}>{wording.cost(row.rate)}</span>
-          "actions" => actions(row)
-          else => field(row)
+          else => controls(row)
         }
       }
     </DataTable>
