@@ -4,12 +4,23 @@ import extra/data_table { DataTable, FilterOption, Query }
 import widgets/relative_time { RelativeTime }
 import ../../share/changes { Ground }
 import ../../share/details { Currency }
-import ../../share/terms { Money, Side }
+import ../../share/terms { Money }
 import ../../src/deals { ListedDeal }
-import ../../src/overview { Stage, Summary }
+import ../../src/overview { Stage }
 import ./bidi { isolate }
 import ./figures { Effect, StageBadge }
-import ./wording
+import ./wording { Measure }
+
+// The latest round's verdict, by one measure.
+data ShownVerdict { headline: Text, is_misleading: Bool }
+
+fn verdict_on(given: Ground?, deal: ListedDeal) -> ShownVerdict? {
+  (ground, made_by) = (try given, try deal.latest?.made_by)
+  ShownVerdict {
+    headline: wording.headline(ground.verdict(made_by), made_by),
+    is_misleading: ground.is_misleading(made_by),
+  }
+}
 
 data BookRow {
   id: Text,
@@ -17,11 +28,11 @@ data BookRow {
   title: Text,
   stage: Stage,
   round: Int?,
+  by_margin: ShownVerdict?,
+  by_net: ShownVerdict?,
+
+  // What its column sorts by: the headline by net value, or else whose offer a first round is.
   verdict: Text,
-  is_misleading: Bool,
-  is_compared: Bool,
-  margin_verdict: Text?,
-  is_margin_misleading: Bool,
   margin: Money?,
   shift: Money?,
   net: Money?,
@@ -33,25 +44,18 @@ data BookRow {
 BookRow is fields.Fields
 
 fn BookRow.new(deal: ListedDeal) -> BookRow {
+  by_margin = verdict_on(deal.latest?.ground_by_margin, deal)
+  by_net = verdict_on(deal.latest?.ground, deal)
+  whose_offer = if deal.latest is some(round) { wording.whose_offer(round.made_by) } else { "" }
   BookRow {
     id: deal.id,
     partner: deal.details.partner,
     title: deal.details.title,
     stage: deal.stage,
     round: deal.latest?.number,
-    verdict: deal.latest.map(verdict_on) else "",
-    is_misleading: deal.latest is some(latest)
-      and latest.ground is some(ground)
-      and ground.is_misleading(latest.made_by),
-    is_compared: deal.latest?.ground is not none,
-    margin_verdict: if deal.latest is some(latest) {
-      latest.ground_by_margin.map(it => headline(it, latest.made_by))
-    } else {
-      none
-    },
-    is_margin_misleading: deal.latest is some(latest)
-      and latest.ground_by_margin is some(ground)
-      and ground.is_misleading(latest.made_by),
+    by_margin,
+    by_net,
+    verdict: by_net?.headline else whose_offer,
     margin: deal.latest?.margin,
     shift: deal.latest?.ground.map(ground => ground.shift()),
     net: deal.latest?.net,
@@ -61,22 +65,13 @@ fn BookRow.new(deal: ListedDeal) -> BookRow {
   }
 }
 
-fn verdict_on(round: Summary) -> Text {
-  ground = round.ground else return wording.whose_offer(round.made_by)
-  headline(ground, round.made_by)
-}
-
-fn headline(ground: Ground, made_by: Side) -> Text {
-  wording.headline(ground.verdict(made_by), made_by)
-}
-
 pub view DealTable(listed: List<ListedDeal>, query: Query, on.query: Query) {
   live stages = Stage.all.map(stage => FilterOption { value: stage.name, label: stage.label })
   live columns = [
     data_table.column("partner", "Partner", cell_class: "wrap", also_shows: ["title"]),
     data_table.column("stage", "Stage", options: @stages, cell_class: "card-top"),
     data_table.column("verdict", "Latest round", cell_class: "wrap", also_shows: [
-      "margin_verdict",
+      "by_margin.headline",
     ]),
     data_table.column("margin", "Margin"),
     data_table.column("shift", "Net change"),
@@ -108,14 +103,14 @@ view Cell(row: BookRow, field: Str) {
     "stage" => <StageBadge stage={row.stage}/>
     "verdict" => {
       number = row.round else return
-      if row.margin_verdict is some(verdict) {
-        <div>
-          <span class.flag={row.is_margin_misleading}>{verdict}</span>
-          <small class="measure">" by margin"</small>
-        </div>
+      if row.by_margin is some(verdict) {
+        <div><VerdictLine verdict={verdict} measure={:margin}/></div>
       }
-      <span class.flag={row.is_misleading}>{row.verdict}</span>
-      if row.is_compared { <small class="measure">" by net value"</small> }
+      if row.by_net is some(verdict) {
+        <VerdictLine verdict={verdict} measure={:net_value}/>
+      } else {
+        <span>{row.verdict}</span>
+      }
       <small class="under">"Round {number}"</small>
     }
     "margin" => if row.round is not none { "{wording.margin(row.margin, row.currency)}" }
@@ -124,4 +119,9 @@ view Cell(row: BookRow, field: Str) {
     "updated" => <RelativeTime at={row.updated} is_past={true}/>
     else => "{row.manager}"
   }
+}
+
+view VerdictLine(verdict: ShownVerdict, measure: Measure) {
+  <span class.flag={verdict.is_misleading}>{verdict.headline}</span>
+  <small class="measure">" by {measure.noun}"</small>
 }
