@@ -6,7 +6,7 @@ import ../../share/changes { Change, Move }
 import ../../share/costs { Costs }
 import ../../share/details { Details }
 import ../../share/margins
-import ../../share/terms { Line, Offer, Side }
+import ../../share/terms { Line, Money, Offer, Side }
 import ../../src/overview { ShownRound }
 import ./wording { Measure }
 
@@ -19,74 +19,105 @@ pub fn download(details: Details, round: ShownRound, costs: Costs) {
 
 // There's a row for each route in either round, so each column of amounts adds up to its total.
 fn text(round: ShownRound, costs: Costs, currency: Str) -> Text {
-  var sheet = csv.Writer.for_people(',', [:words])
-  headings: List<Text> = ["Destination", "Direction", "Minutes", "Rate", "Value to us ({currency})"]
-  cost_headings: List<Text> = ["Cost", "Margin ({currency})"]
   Offer { lines, made_by, .. } = round.offer
   baseline = round.baseline else {
-    sheet.write_row(headings + cost_headings)
-    for line in lines {
-      sheet.write_row(
-        route_cells(line) + figure_cells(line) + [cost_cell(line, costs), margin_cell(line, costs)]
-      )
-    }
-
-    return sheet.take_text()
+    rows = lines.map(line => Change.added(line))
+    return write(term_columns(rows, currency) + cost_columns(rows, costs, currency))
   }
 
+  rows = changes.between(baseline.lines, lines)
+  columns = term_columns(rows, currency)
+    + net_change_columns(rows, baseline.number)
+    + cost_columns(rows, costs, currency)
   comparison = margins.compare(baseline.lines, lines, made_by, costs)
-  before = ["Minutes", "Rate", "Value"].map(name => "{name} in round {baseline.number}")
-  var all_headings = headings + before + effect_headings(:net_value) + cost_headings
-  if comparison.by_margin is not none {
-    all_headings += ["Margin in round {baseline.number}"] + effect_headings(:margin)
-  }
+  by_margin = comparison.by_margin else return write(columns)
+  write(
+    columns + margin_change_columns(rows, baseline.number, costs),
+    footer: outcome(by_margin, made_by, :margin) + outcome(comparison.by_net, made_by, :net_value),
+  )
+}
 
-  sheet.write_row(all_headings)
-  for change in changes.between(baseline.lines, lines) {
-    var cells = change_cells(change)
-    cells.push(cost_cell(change.line(), costs))
-    cells.push(if change is :dropped(_) { "" } else { margin_cell(change.line(), costs) })
-    if comparison.by_margin is not none { cells += margin_change_cells(change, costs) }
-    sheet.write_row(cells)
-  }
-
-  // These keep to the first two columns, so that they're in no column's sum.
-  if comparison.by_margin is some(moves) {
-    rows = outcome(moves, made_by, :margin) + outcome(comparison.by_net, made_by, :net_value)
-    for (label, value) in rows {
-      sheet.write_row([label, value] + List.filled(all_headings.size - 2, Text("")))
-    }
+// The footer keeps to the first two columns, so that it's in no column's sum.
+fn write(columns: [Column], footer: [(Text, Text)] = []) -> Text {
+  var sheet = csv.Writer.for_people(',', [:words])
+  sheet.write_row(columns.map(column => column.heading))
+  for row in 0..columns[0].cells.size { sheet.write_row(columns.map(column => column.cells[row])) }
+  for (label, value) in footer {
+    sheet.write_row([label, value] + List.filled(columns.size - 2, Text("")))
   }
 
   sheet.take_text()
 }
 
-fn effect_headings(measure: Measure) -> List<Text> {
+data Column { heading: Text, cells: List<Text> }
+
+// Which of a row's lines a column shows.
+type Version = now | earlier | either
+
+fn line_in(change: Change, version: Version) -> Line? {
+  match (version, change) {
+    (:now, :dropped(_)) | (:earlier, :added(_)) => none
+    (:earlier, :kept(was, _)) => was
+    else => change.line()
+  }
+}
+
+// A row that has no such line gets a blank.
+fn column(heading: Str, rows: [Change], version: Version, cell: fn(Line) -> Text) -> Column {
+  Column { heading, cells: rows.map(change => line_in(change, version).map(cell) else "") }
+}
+
+fn term_columns(rows: [Change], currency: Str) -> List<Column> {
+  [
+    column("Destination", rows, :either, line => line.destination),
+    column("Direction", rows, :either, line => line.direction.label),
+    column("Minutes", rows, :now, line => "{line.minutes}"),
+    column("Rate", rows, :now, line => line.rate.text()),
+    column("Value to us ({currency})", rows, :now, line => line.value().text()),
+  ]
+}
+
+fn cost_columns(rows: [Change], costs: Costs, currency: Str) -> List<Column> {
+  [
+    column("Cost", rows, :either, line => cost_cell(line, costs)),
+    column("Margin ({currency})", rows, :now, line => margin_cell(line, costs)),
+  ]
+}
+
+fn net_change_columns(rows: [Change], since: Int) -> List<Column> {
+  earlier: List<Column> = [
+    column("Minutes in round {since}", rows, :earlier, line => "{line.minutes}"),
+    column("Rate in round {since}", rows, :earlier, line => line.rate.text()),
+    column("Value in round {since}", rows, :earlier, line => line.value().text()),
+  ]
+  earlier + effect_columns(:net_value, rows.map(it => (it.rate_effect(), it.minutes_effect())))
+}
+
+fn margin_change_columns(rows: [Change], since: Int, costs: Costs) -> List<Column> {
+  earlier = column("Margin in round {since}", rows, :earlier, line => margin_cell(line, costs))
+  effects = rows.map(change => {
+    of_minutes = margins.minutes_effect(change, costs) else panic("both rounds have a margin")
+    (change.rate_effect(), of_minutes)
+  })
+
+  [earlier] + effect_columns(:margin, effects)
+}
+
+// Each row has the effect of its rate, and that of its minutes.
+fn effect_columns(measure: Measure, effects: [(Money, Money)]) -> List<Column> {
   noun = measure.noun
-  ["Effect of the rate on {noun}", "Effect of the minutes on {noun}", "Change in {noun}"]
+  [
+    Column { heading: "Effect of the rate on {noun}", cells: effects.map(it => it.0.text()) },
+    Column { heading: "Effect of the minutes on {noun}", cells: effects.map(it => it.1.text()) },
+    Column { heading: "Change in {noun}", cells: effects.map(it => (it.0 + it.1).text()) },
+  ]
 }
 
-fn change_cells(change: Change) -> List<Text> {
-  blanks: List<Text> = ["", "", ""]
-  figures = match change {
-    :added(line) => figure_cells(line) + blanks
-    :dropped(line) => blanks + figure_cells(line)
-    :kept(was, now) => figure_cells(now) + figure_cells(was)
-  }
+// A spreadsheet would take a blank for zero.
+fn cost_cell(line: Line, costs: Costs) -> Text { costs.rate(line.route())?.text() else "No cost" }
 
-  effects = [change.rate_effect(), change.minutes_effect(), change.effect()]
-  route_cells(change.line()) + figures + effects.map(effect => effect.text())
-}
-
-fn margin_change_cells(change: Change, costs: Costs) -> List<Text> {
-  earlier = match change {
-    :added(_) => ""
-    :dropped(was) | :kept(was, _) => margin_cell(was, costs)
-  }
-
-  of_minutes = margins.minutes_effect(change, costs) else panic("both rounds have a margin")
-  effects = [change.rate_effect(), of_minutes, change.rate_effect() + of_minutes]
-  [earlier] + effects.map(effect => effect.text())
+fn margin_cell(line: Line, costs: Costs) -> Text {
+  margins.of_line(line, costs)?.text() else "No margin"
 }
 
 fn outcome(moves: [Move], made_by: Side, measure: Measure) -> List<(Text, Text)> {
@@ -98,17 +129,4 @@ fn outcome(moves: [Move], made_by: Side, measure: Measure) -> List<(Text, Text)>
     ("They gave by {measure.noun}", ground.partner_gave.text()),
     ("We gave by {measure.noun}", ground.we_gave.text()),
   ]
-}
-
-fn route_cells(line: Line) -> List<Text> { [line.destination, line.direction.label] }
-
-fn figure_cells(line: Line) -> List<Text> {
-  ["{line.minutes}", line.rate.text(), line.value().text()]
-}
-
-// A spreadsheet would take a blank for zero.
-fn cost_cell(line: Line, costs: Costs) -> Text { costs.rate(line.route())?.text() else "No cost" }
-
-fn margin_cell(line: Line, costs: Costs) -> Text {
-  margins.of_line(line, costs)?.text() else "No margin"
 }
