@@ -171,7 +171,7 @@ test "nothing is saved from a list that's out of date" {
   play(() => {
     book = Book()
     shown = book.shown()
-    what = Meanwhile.all[each(0..Meanwhile.all.size)]
+    what = each(Meanwhile.all)
     book.upset(what)
     ids = book.ann.send(Server.deals.list()).map(deal => deal.id)
     before = ids.map(id => book.read(id))

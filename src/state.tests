@@ -199,16 +199,18 @@ test "closing a deal takes away its approval" {
     .contains("takes away its approval")
 }
 
+type SlipWhileClosed = corrects | renames | takes_over | asks
+
 test "a closed deal can only be reopened, as it was" {
   expect broken_by_edit("ann", :manager, closed(), deal => deal.reopen()) == ""
-  (slip, is_reopened) = (each(0..4), each(false, true))
+  (slip, is_reopened) = (each(SlipWhileClosed.all), each(false, true))
   expect broken_by_edit("ann", :manager, closed(), deal => {
     if is_reopened { deal.status = :open }
     match slip {
-      0 => alter_offer(edit deal)
-      1 => deal.details.title = "Q3 swap"
-      2 => deal.manager_id = "bo"
-      else => force_review(edit deal, :asked, "ann")
+      :corrects => alter_offer(edit deal)
+      :renames => deal.details.title = "Q3 swap"
+      :takes_over => deal.manager_id = "bo"
+      :asks => force_review(edit deal, :asked, "ann")
     }
   }).contains("only be reopened")
 }
@@ -238,14 +240,21 @@ test "a round that's replaced is kept as it was" {
   }).contains("is kept")
 }
 
+type UnrevisedStep = object | withdraw | close | reopen
+
 test "objecting, closing or reopening makes a new revision" {
-  (before, step) = each((sample(), 0), (approved(), 1), (sample(), 2), (closed(), 3))
-  broken = broken_by("bo", if step < 2 { :director } else { :manager }, before, db => {
+  (step, role, before) = each(
+    (UnrevisedStep.object, Role.director, sample()),
+    (UnrevisedStep.withdraw, Role.director, approved()),
+    (UnrevisedStep.close, Role.manager, sample()),
+    (UnrevisedStep.reopen, Role.manager, closed()),
+  )
+  broken = broken_by("bo", role, before, db => {
     _ = db.deals.update("d", deal => match step {
-      0 => force_review(edit deal, :sent_back, "bo")
-      1 => if edit deal.latest is some(round) { round.review = none }
-      2 => deal.status = :closed
-      else => deal.status = :open
+      :object => force_review(edit deal, :sent_back, "bo")
+      :withdraw => if edit deal.latest is some(round) { round.review = none }
+      :close => deal.status = :closed
+      :reopen => deal.status = :open
     })
   })
 
@@ -428,22 +437,24 @@ fn broken_by_correction(event: Event) -> Text {
   })
 }
 
+type HiddenStep = agree | rename | correct | ask | record
+
 test "the history leaves no step out" {
-  step = each(0..5)
-  before = if step == 0 { approved() } else { sample() }
+  step = each(HiddenStep.all)
+  before = if step is :agree { approved() } else { sample() }
   broken = broken_by("bo", :manager, before, db => {
-    if step == 4 and db.deals.get("d")?.latest is some(round) {
+    if step is :record and db.deals.get("d")?.latest is some(round) {
       db.earlier_rounds.insert(("d", round.number), round)
     }
 
     force(edit db, "bo", deal => {
       deal.hand_to("bo")
       match step {
-        0 => deal.agree(by("bo"))
-        1 => deal.set_details(details_for("Andes"), "bo")
-        2 => deal.correct(third_offer(), "bo")
-        3 => deal.ask_for_approval(by("bo"), "")
-        else => _ = deal.record(counteroffer(), by("bo"))
+        :agree => deal.agree(by("bo"))
+        :rename => deal.set_details(details_for("Andes"), "bo")
+        :correct => deal.correct(third_offer(), "bo")
+        :ask => deal.ask_for_approval(by("bo"), "")
+        :record => _ = deal.record(counteroffer(), by("bo"))
       }
     }, logged_as: :took_over)
   })
@@ -459,30 +470,32 @@ fn force_correction(edit db: State) {
   force(edit db, "ann", deal => deal.correct(third_offer(), "ann"))
 }
 
-// Spoils the one correction that there is, in one of four ways.
-fn spoil_correction(edit db: State, slip: Int) {
-  key = db.corrections.all().keys()[0]
-  _ = db.corrections.update(key, kept => match slip {
-    0 => kept.replaced.offer = opening_offer()
-    1 => kept.replaced.review = none
-    else => kept.offer = opening_offer()
-  })
+type CorrectionSlip = wrong_old_offer | lost_review | wrong_new_offer | not_filed
 
-  if slip == 3 { db.corrections.remove(key) }
+// Spoils the one correction that there is.
+fn spoil_correction(edit db: State, slip: CorrectionSlip) {
+  key = db.corrections.all().keys()[0]
+  match slip {
+    :wrong_old_offer =>
+      _ = db.corrections.update(key, it => { it.replaced.offer = opening_offer() })
+    :lost_review => _ = db.corrections.update(key, it => { it.replaced.review = none })
+    :wrong_new_offer => _ = db.corrections.update(key, it => { it.offer = opening_offer() })
+    :not_filed => db.corrections.remove(key)
+  }
 }
 
 test "a correction keeps the terms that it replaces" {
   expect broken_by("ann", :manager, approved(), force_correction) == ""
   expect broken_by("ann", :manager, approved(), db => {
     force_correction(edit db)
-    spoil_correction(edit db, each(0..4))
+    spoil_correction(edit db, each(CorrectionSlip.all))
   }) == "a correction keeps the terms that it replaces"
 }
 
 test "terms that were replaced never change" {
   var before = approved()
   force_correction(edit before)
-  expect broken_by("ann", :admin, before, db => spoil_correction(edit db, each(0..4)))
+  expect broken_by("ann", :admin, before, db => spoil_correction(edit db, each(CorrectionSlip.all)))
     == "terms that were replaced never change"
 }
 
@@ -490,7 +503,7 @@ test "terms are only filed as they're corrected, and never for an entry that an 
   var before = approved()
   force_correction(edit before)
   (key, kept) = before.corrections.all().to_list()[0]
-  spoil_correction(edit before, 3)
+  spoil_correction(edit before, :not_filed)
   for forged_key in [key, ("d", "z")] {
     expect broken_by("ann", :admin, before, db => {
       db.history.insert(("d", "z"), Entry { stamp: by("ann"), event: :commented("Noted") })
@@ -577,19 +590,20 @@ test "an entry for costs has the true margins, and says whether an approval was 
   expect broken == if is_true { "" } else { "the history says what was done" }
 }
 
-// Spoils the one change of costs that there is, in one of three ways.
-fn spoil_costs(edit db: State, slip: Int) {
-  key = db.cost_changes.all().keys()[0]
-  _ = db.cost_changes.update(key, kept => match slip {
-    0 => kept.changes[0].was = 0
-    else => kept.changes.clear()
-  })
+type CostsSlip = wrong_old_cost | emptied | not_filed
 
-  if slip == 2 { db.cost_changes.remove(key) }
+// Spoils the one change of costs that there is.
+fn spoil_costs(edit db: State, slip: CostsSlip) {
+  key = db.cost_changes.all().keys()[0]
+  match slip {
+    :wrong_old_cost => _ = db.cost_changes.update(key, kept => { kept.changes[0].was = 0 })
+    :emptied => _ = db.cost_changes.update(key, kept => kept.changes.clear())
+    :not_filed => db.cost_changes.remove(key)
+  }
 }
 
 test "a change of costs keeps each old and new one, for good" {
-  slip = each(0..3)
+  slip = each(CostsSlip.all)
   expect broken_by("ann", :manager, sample(), db => {
     force(edit db, "ann", cost_togo)
     spoil_costs(edit db, slip)
