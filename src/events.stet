@@ -1,6 +1,5 @@
 // What a deal's history records. Each event keeps its own figures, since a round may be corrected.
 import ../share/costs { CostChange, Costs }
-import ../share/margins
 import ../share/details { Currency, Details }
 import ../share/terms { Money, Note, Offer }
 import ./negotiation { Deal, Round, Stamp, Step }
@@ -32,16 +31,12 @@ pub data Correction { replaced: Round, offer: Offer }
 pub data ChangedCosts { changes: List<CostChange> }
 
 pub fn latest_value(deal: Deal) -> Valued {
-  net = deal.latest.map(round => terms.net_value(round.offer.lines)) else 0
+  currency = deal.details.currency
+  round = deal.latest else return Valued { number: 0, net: 0, currency }
   Valued {
-    number: deal.round_count(),
-    net,
-    currency: deal.details.currency,
-    margin: latest_margin(deal),
+    number: round.number,
+    net: terms.net_value(round.offer.lines),
+    currency,
+    margin: deal.margin_at(Costs(deal.costs)),
   }
-}
-
-fn latest_margin(deal: Deal) -> Money? {
-  round = try deal.latest
-  margins.of_round(round.offer.lines, Costs(deal.costs))
 }

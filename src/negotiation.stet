@@ -2,7 +2,8 @@
 import calls
 import ../share/costs { Cost, Costs, max_costs }
 import ../share/details { Details }
-import ../share/terms { Note, Offer }
+import ../share/margins
+import ../share/terms { Money, Note, Offer }
 
 // Who did something, by their account's id, and when.
 pub data Stamp { by: Text, at: Moment }
@@ -38,6 +39,12 @@ pub data Deal {
 }
 
 pub fn Deal.round_count(self) -> Int { @latest?.number else 0 }
+
+// The latest round's margin at these costs, which needn't be the deal's own.
+pub fn Deal.margin_at(self, costs: Costs) -> Money? {
+  round = try @latest
+  margins.of_round(round.offer.lines, costs)
+}
 
 fn Deal.step(self) -> Step? { @latest?.review?.step }
 

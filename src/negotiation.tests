@@ -14,6 +14,7 @@ import ./history
 import ./overview
 import ./overview { Stage }
 import ./repricing
+import ./repricing_plan { plan }
 import ./roles { Role }
 import ./rounds
 import ./state { State }
@@ -232,7 +233,7 @@ fn Book.play(edit self, turn: Turn) -> Bool {
       }
       :use_cost(place, _) => {
         user = backend.fake_user(turn.by.name)
-        shown = repricing.plan(db, user, @source_id, terms.route(source_name(place), :outbound))
+        shown = plan(db, user, @source_id, terms.route(source_name(place), :outbound))
         _ = repricing.confirm(user, edit db, edit tx, Seen.of(shown))
       }
       :ask => decisions.ask(edit db, edit tx, seen, "")

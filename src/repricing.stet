@@ -1,60 +1,16 @@
-// Using one deal's cost in the other deals.
+// Using one deal's cost in the other deals. repricing_plan.stet finds which those are.
 import calls { Seen }
 import error
-import fields
 import server/backend { Tx, User }
 import ../share/costs
 import ../share/costs { Cost, Costs }
-import ../share/details { Currency }
-import ../share/margins
 import ../share/terms
-import ../share/terms { Destination, Direction, Money, Rate }
+import ../share/terms { Destination, Direction }
 import ./access
 import ./costing { rate_in }
-import ./negotiation { Deal, Step }
+import ./repricing_plan { differs, lists, OtherDeal, plan, Repricing }
 import ./rules
 import ./state { State }
-
-// The margins and the review are those of its latest round.
-pub data OtherDeal {
-  key id: Text,
-  partner: Text,
-  title: Text,
-  rate: Rate,
-  margin: Money?,
-  new_margin: Money?,
-  lost_review: Step?,
-}
-
-pub OtherDeal is fields.Fields
-
-// One deal's cost, and the deals that it would change.
-pub data Repricing { source_id: Text, currency: Currency, cost: Cost, deals: List<OtherDeal> }
-
-// The deal is open and in this currency, and has another rate for the cost's route.
-spec fn differs(db: State, id: Str, currency: Currency, cost: Cost) -> Bool {
-  db.deals.row(id) is some(deal)
-    and deal.status is :open
-    and deal.details.currency == currency
-    and rate_in(db, id, cost.route()) is some(rate)
-    and rate != cost.rate
-}
-
-spec fn lists(deals: [OtherDeal], id: Str) -> Bool {
-  any other in deals { other.id == id }
-}
-
-// It has the source's own cost, and lists each deal that it reaches once, with its present rate.
-spec fn Repricing.is_current(self, db: State) -> Bool {
-  is_from_source = db.deals.row(@source_id) is some(source)
-    and source.details.currency == @currency
-    and Costs(source.costs).get(@cost.route()) == @cost
-  are_present_rates = every other in @deals { rate_in(db, other.id, @cost.route()) == other.rate }
-  is_from_source
-    and are_present_rates
-    and @deals.all_distinct(other => other.id)
-    and every id: Text { lists(@deals, id) == differs(db, id, @currency, @cost) }
-}
 
 export query preview(
   user: User,
@@ -70,48 +26,6 @@ export query preview(
 
   access.permit(user.role, :negotiate)
   plan(db, user, id, terms.route(destination, direction))
-}
-
-pub fn plan(db: State, user: User, id: Str, route: terms.Route) -> Repricing {
-  claim if succeeds { result.is_current(db) }
-  claim if succeeds { result.source_id == id and result.cost.route() == route }
-
-  source = access.deal(db, user, id)
-  currency = source.details.currency
-  cost =
-    Costs(source.costs).get(route) else fail calls.not_found("This deal no longer has that cost.")
-
-  // The source is never among them, since its cost isn't different.
-  Repricing { source_id: id, currency, cost, deals: differing_deals(db, user, currency, cost) }
-}
-
-fn differing_deals(db: State, user: User, currency: Currency, cost: Cost) -> List<OtherDeal> {
-  claim if succeeds { result.all_distinct(other => other.id) }
-  claim if succeeds {
-    every other in result { rate_in(db, other.id, cost.route()) == other.rate }
-  }
-
-  claim if succeeds {
-    every id: Text { lists(result, id) == differs(db, id, currency, cost) }
-  }
-
-  ids = access.deal_ids(db, user)
-  var deals = List<OtherDeal>()
-  for done, id in ids {
-    invariant deals.all_distinct(other => other.id)
-    invariant every other in deals { rate_in(db, other.id, cost.route()) == other.rate }
-    invariant every other in deals {
-      ids[..done].has(other.id) and differs(db, other.id, currency, cost)
-    }
-
-    invariant every i in 0..done {
-      lists(deals, ids[i]) or not differs(db, ids[i], currency, cost)
-    }
-
-    if effect_on(id, access.deal(db, user, id), currency, cost) is some(other) { deals.push(other) }
-  }
-
-  deals
 }
 
 // Changes all of the deals that the person saw, and returns how many. It's refused if they'd now be
@@ -253,47 +167,6 @@ fn use_cost(edit db: State, edit tx: Tx, id: Str, cost: Cost) {
   prove db.deals.row(id) is some(now)
     and (now.latest?.review is none or now.revision == was.revision)
   prove db.history.count_in(:under(id)) == (old db).history.count_in(:under(id)) + 1
-}
-
-// It's none if the deal would be left alone.
-fn effect_on(id: Str, deal: Deal, currency: Currency, cost: Cost) -> OtherDeal? {
-  spec saved = Costs(deal.costs).rate(cost.route())
-  claim (result is not none)
-    == (deal.status is :open
-      and deal.details.currency == currency
-      and saved is not none
-      and saved != cost.rate)
-  claim if result is some(other) { other.id == id and other.rate == saved }
-
-  if deal.status is not :open or deal.details.currency != currency { return none }
-  route = cost.route()
-  var costs = Costs(deal.costs)
-  rate = try costs.rate(route)
-  if rate == cost.rate { return none }
-
-  margin = margin_at(deal, costs)
-  costs.reprice(route, cost.rate)
-  OtherDeal {
-    id,
-    partner: deal.details.partner,
-    title: deal.details.title,
-    rate,
-    margin,
-    new_margin: margin_at(deal, costs),
-    lost_review: review_covering(deal, route),
-  }
-}
-
-fn margin_at(deal: Deal, costs: Costs) -> Money? {
-  round = try deal.latest
-  margins.of_round(round.offer.lines, costs)
-}
-
-// A review covers only the costs of its round's own lines.
-fn review_covering(deal: Deal, route: terms.Route) -> Step? {
-  round = try deal.latest
-  review = try round.review
-  if round.offer.lines.any(line => line.route() == route) { review.step } else { none }
 }
 
 // ## For the proof of `State.rules`

@@ -3,8 +3,8 @@ import calls { Seen }
 import tasks
 import server/scenarios { TestClient, kill, start }
 import ../share/costs { elsewhere, outbound, to_deliver }
-import ../share/details { Details }
-import ../share/terms { they_send, we_send }
+import ../share/details { Currency, Details }
+import ../share/terms { Rate, they_send, we_send }
 import ./account { signed_in }
 import ./deals
 import ./decisions
@@ -16,6 +16,7 @@ import ./history { ShownEntry }
 import ./overview { Overview }
 import ./main { play }
 import ./people { invited }
+import ./repricing_plan { OtherDeal }
 
 with scenarios
 

@@ -5,7 +5,8 @@ import widgets/dialog { AlertDialog }
 import widgets/toasts
 import ../../share/terms { Destination, Direction }
 import ../../src/negotiation { Step }
-import ../../src/repricing { Repricing }
+import ../../src/repricing
+import ../../src/repricing_plan { Repricing }
 import ./bidi { isolate }
 import ./deciding
 import ./wording
