@@ -1,6 +1,5 @@
 // Using one deal's cost in the other deals. repricing_plan.stet finds which those are.
 import calls { Seen }
-import error
 import server/backend { Tx, User }
 import ../share/costs
 import ../share/costs { Cost, Costs }
@@ -8,9 +7,12 @@ import ../share/terms
 import ../share/terms { Destination, Direction }
 import ./access
 import ./costing { rate_in }
-import ./repricing_plan { differs, lists, OtherDeal, plan, Repricing }
+import ./repricing_plan { differs, lists, plan, Repricing }
+import ./repricing_size { check_size }
 import ./rules
 import ./state { State }
+
+part proofs/repricing
 
 export query preview(
   user: User,
@@ -109,31 +111,6 @@ export mutation confirm(user: User, edit db: State, edit tx: Tx, seen: Seen<Repr
   current.deals.size
 }
 
-// The store only finds that a change is too large once all of it has been made. In a large book
-// that would hold up every other save for longer than a page waits, so this gives its 413 sooner
-// if the destinations alone are too much.
-fn check_size(db: State, user: User, deals: [OtherDeal]) {
-  var room: Int = state.store_options.max_change_bytes
-  for other in deals {
-    deal = access.deal(db, user, other.id)
-    room -= deal.costs.sum(cost => cost.destination.size)
-    if deal.latest is some(round) { room -= round.offer.lines.sum(line => line.destination.size) }
-    if room < 0 {
-      fail error.new(413, "these deals are too large to change at once")
-    }
-  }
-}
-
-spec fn has_used(before: State, after: State, id: Str, cost: Cost) -> Bool {
-  before.deals.row(id) is some(was)
-    and after.deals.row(id) is some(now)
-    and Costs(now.costs).is_repriced(Costs(was.costs), cost.route(), cost.rate)
-}
-
-spec fn new_entries(before: State, after: State, id: Str) -> Int {
-  after.history.count_in(:under(id)) - before.history.count_in(:under(id))
-}
-
 fn use_cost(edit db: State, edit tx: Tx, id: Str, cost: Cost) {
   proved require rate_in(db, id, cost.route()) is some(rate) and rate != cost.rate
   claim if succeeds {
@@ -169,35 +146,14 @@ fn use_cost(edit db: State, edit tx: Tx, id: Str, cost: Cost) {
   prove db.history.count_in(:under(id)) == (old db).history.count_in(:under(id)) + 1
 }
 
-// ## For the proof of `State.rules`
-// These carry the rules that the prover can't follow by itself through the loop in `confirm`.
+// ## For claims
 
-spec fn is_fair_edit(before: State, after: State, id: Str, user_id: Str) -> Bool {
+spec fn has_used(before: State, after: State, id: Str, cost: Cost) -> Bool {
   before.deals.row(id) is some(was)
     and after.deals.row(id) is some(now)
-    and (now.latest?.review is none or now.revision == was.revision)
-    and rules.is_revised(was, now)
-    and rules.names_authors(was, now, user_id)
+    and Costs(now.costs).is_repriced(Costs(was.costs), cost.route(), cost.rate)
 }
 
-spec fn are_true_entries(before: State, after: State) -> Bool {
-  every key: (Text, Text) {
-    if before.history.row(key) is not none {
-      after.history.row(key) == before.history.row(key)
-        and after.cost_changes.row(key) == before.cost_changes.row(key)
-    } else if after.history.row(key) is some(entry) {
-      before.deals.row(key.0) is some(was)
-        and after.deals.row(key.0) is some(now)
-        and was != now
-        and rules.is_true_entry(entry, was, now)
-        and rules.tells_all(entry.event, was, now)
-        and rules.keeps_costs(after.cost_changes.row(key), was, now)
-    }
-  }
-}
-
-spec fn has_costs_once(db: State, id: Str) -> Bool {
-  db.deals.row(id) is some(deal)
-    and deal.costs.size <= costs.max_costs
-    and deal.costs.all_distinct(cost => cost.route())
+spec fn new_entries(before: State, after: State, id: Str) -> Int {
+  after.history.count_in(:under(id)) - before.history.count_in(:under(id))
 }

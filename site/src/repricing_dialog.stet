@@ -4,6 +4,7 @@ import extra/data_table { Query }
 import widgets/dialog { AlertDialog }
 import widgets/toasts
 import ../../share/terms { Destination, Direction }
+import ../../share/too_large
 import ../../src/negotiation { Step }
 import ../../src/repricing
 import ../../src/repricing_plan { Repricing }
@@ -31,8 +32,6 @@ pub view RepricingDialog(id: Text, destination: Destination, direction: Directio
   </AlertDialog>
 }
 
-const too_large = "This change is too large to save at once, so no deal was changed. Set the cost in some of these deals by hand, and then try again."
-
 view Question(shown: Repricing, on.close) {
   live decision = deciding.decision_on(shown)
   live cost = shown.cost
@@ -40,7 +39,7 @@ view Question(shown: Repricing, on.close) {
 
   fn confirm() {
     count = await Server.repricing.confirm(@decision.seen) catch e {
-      if e.status == 413 { fail calls.invalid(too_large) }
+      if e.status == too_large.status { fail calls.invalid(too_large.advice) }
       @decision.fail_with(e)
     }
 
