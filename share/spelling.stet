@@ -1,5 +1,6 @@
 // Which spellings of a destination count as one.
 import unicode
+import ./char_class { CharClass }
 
 // Two names have the same key if they differ only in capitals, spacing, marks that nobody can see,
 // the punctuation in `is_gap`, or the accents on Latin letters.
@@ -9,7 +10,7 @@ pub fn key(name: Str) -> Text {
   found.reserve(visible.size)
   var base = ' '  // What an accent would sit on.
   for c in unicode.fold_full(unicode.nfd(visible)).chars {
-    if is_accent(c) and is_in(latin_letters, base) { continue }
+    if is_accent(c) and latin_letters.has(base) { continue }
     is_lone_accent = base == ' ' and c is '\u{300}' | '\u{301}'
     if is_gap(c) or is_lone_accent {
       base = ' '
@@ -45,8 +46,8 @@ fn is_gap(c: Char) -> Bool {
   if c is 'a'..='z' | '0'..='9' { return false }  // This is only for speed.
   c.is_space()
     or c is '.' | ',' | ':' | ';' | '/' | '_' | '(' | ')' | '[' | ']'
-    or is_in(quotation_marks, c)
-    or is_in(dashes, c)
+    or quotation_marks.has(c)
+    or dashes.has(c)
     or is_lookalike(c)
 }
 
@@ -59,17 +60,6 @@ fn is_lookalike(c: Char) -> Bool {
     | '\u{1f676}'..='\u{1f678}'
 }
 
-// These are worked out as the app is built, so that the page needn't download Unicode's tables.
-const latin_letters = ranges_of("Latin")
-const quotation_marks = ranges_of("Quotation_Mark")
-const dashes = ranges_of("Dash")
-
-pub fn ranges_of(property: Str) -> List<Int> {
-  unicode.property_ranges(property) else panic("Unicode has it")
-}
-
-// `bounds` has the first and the last code point of each range, in order.
-pub fn is_in(bounds: [Int], c: Char) -> Bool {
-  at = bounds.partition_point(bound => bound < Int(c))
-  at % 2 == 1 or bounds.get(at) == Int(c)
-}
+const latin_letters = CharClass("Latin")
+const quotation_marks = CharClass("Quotation_Mark")
+const dashes = CharClass("Dash")

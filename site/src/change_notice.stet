@@ -2,8 +2,8 @@
 import ../../src/account
 import ../../src/overview { Stage }
 
-// `cost` is what saving does to a round that's approved.
-pub view ChangeNotice(stage: Stage = :no_rounds, cost: Str = "") {
+// `if_approved` is a sentence on what saving does to a round that's approved.
+pub view ChangeNotice(stage: Stage = :no_rounds, if_approved: Str = "") {
   live me = Server.account.me()
 
   if @me is some(me) and not me.allowed.has(:negotiate) {
@@ -13,6 +13,6 @@ pub view ChangeNotice(stage: Stage = :no_rounds, cost: Str = "") {
   } else if stage is :closed {
     <p class="alert danger">"This deal is closed. Reopen it first."</p>
   } else if stage is :approved {
-    <p class="alert warning">"The latest round is approved. {cost}"</p>
+    <p class="alert warning">"The latest round is approved. {if_approved}"</p>
   }
 }

@@ -22,7 +22,10 @@ view CostsScreen(id: Text) at "/deals/{id}/costs" in Shell {
       }
     </div>
   </Heading>
-  <CostTable rows={cost_table.rows_of(@list)} mode={if @me.allowed.has(:negotiate) { :with_actions } else { :read_only }}>
+  <CostTable
+    rows={cost_table.rows_of(@list)}
+    mode={if @me.allowed.has(:negotiate) { :with_actions } else { :read_only }}
+  >
     view controls(row) {
       if row.rate is none { return }
       <button
@@ -50,7 +53,7 @@ view EditCosts(id: Text) at "/deals/{id}/costs/edit" in Shell {
   <Heading list={@list} title="Edit the costs"/>
   <ChangeNotice
     stage={@list.stage}
-    cost="If you alter the cost of one of its lines, it has to be approved again."
+    if_approved="If you alter the cost of one of its lines, it has to be approved again."
   />
   <CostForm id={id} list={@list}/>
 }

@@ -5,7 +5,6 @@ import ../../src/overview
 import ./approval_panel { ApprovalPanel }
 import ./bidi { isolate }
 import ./deal_actions { DealActions }
-import ./figures { Effect }
 import ./history_panel { HistoryPanel }
 import ./layout { Shell }
 import ./round_view { RoundView }

@@ -37,7 +37,7 @@ view EditDeal(id: Text) at "/deals/{id}/edit" in Shell {
 
   <title>"Edit the deal"</title>
   <h1>"Edit the deal"</h1>
-  <ChangeNotice stage={@deal.stage} cost="If you alter these, it has to be approved again."/>
+  <ChangeNotice stage={@deal.stage} if_approved="If you alter these, it has to be approved again."/>
   <form
     class="card short-form"
     edits={edit @draft}

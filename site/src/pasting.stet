@@ -2,8 +2,8 @@
 // guesses: if any row can't be read, none is used, since a row that was skipped would count as a
 // dropped line.
 import extra/data_table/clipboard_text
+import ../../share/char_class { CharClass }
 import ../../share/costs { Cost, max_costs }
-import ../../share/spelling
 import ../../share/terms
 import ../../share/terms { Destination, Direction, Line, Minutes, Rate, Route }
 import ./bidi { isolate }
@@ -126,11 +126,11 @@ fn read_cost(cells: [Text]) -> Cost {
   }
 }
 
-const digits = spelling.ranges_of("Decimal_Number")  // in every script
+const digits = CharClass("Decimal_Number")  // in every script
 
 fn has_digit(cell: Str) -> Bool {
   for c in cell.chars {
-    if spelling.is_in(digits, c) { return true }
+    if digits.has(c) { return true }
   }
 
   false

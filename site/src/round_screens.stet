@@ -31,7 +31,7 @@ view RecordRound(id: Text) at "/deals/{id}/record" in Shell {
   })
 
   <Heading deal={@deal} title="Record round {@number}"/>
-  <ChangeNotice stage={@deal.stage} cost="A new round needs an approval of its own."/>
+  <ChangeNotice stage={@deal.stage} if_approved="A new round needs an approval of its own."/>
   <form
     class="editor"
     edits={edit @draft}
@@ -61,7 +61,7 @@ view CorrectRound(id: Text, number: Int) at "/deals/{id}/correct/{number}" in Sh
       "Round {@deal.rounds.size} has replaced this one, so it can't be corrected."
     </p>
   } else {
-    <ChangeNotice stage={@deal.stage} cost="If you alter it, it has to be approved again."/>
+    <ChangeNotice stage={@deal.stage} if_approved="If you alter it, it has to be approved again."/>
   }
   if @deal.shown is some(round) { <CorrectionForm deal={@deal} round={round}/> }
 }

@@ -50,18 +50,18 @@ view RoundLabel(summary: Summary, currency: Currency) {
 }
 
 // The chart is 300 by 140, and its points keep this far from the edges.
-const margin_x = 14.0
-const margin_y = 26.0
+const padding_x = 14.0
+const padding_y = 26.0
 
 data Point { key number: Int, made_by: Side, x: F64, y: F64 }
 
 fn points_of(rounds: [Summary], scale: Scale) -> List<Point> {
-  step = (300.0 - 2.0 * margin_x) / F64(rounds.size - 1)
+  step = (300.0 - 2.0 * padding_x) / F64(rounds.size - 1)
   rounds.map(round => Point {
     number: round.number,
     made_by: round.made_by,
-    x: (margin_x + step * F64(round.number - 1)).round_to(1),
-    y: (140.0 - margin_y - scale.share(round.net) * (140.0 - 2.0 * margin_y)).round_to(1),
+    x: (padding_x + step * F64(round.number - 1)).round_to(1),
+    y: (140.0 - padding_y - scale.share(round.net) * (140.0 - 2.0 * padding_y)).round_to(1),
   })
 }
 
@@ -71,7 +71,7 @@ view Chart(rounds: List<Summary>, currency: Currency) {
   live points = points_of(rounds, @scale)
 
   <svg class="chart" viewBox="0 0 300 140" role="img" aria-label="A chart of the net values below">
-    <path class="rule" d="M0 {margin_y}H300M0 {140.0 - margin_y}H300"/>
+    <path class="rule" d="M0 {padding_y}H300M0 {140.0 - padding_y}H300"/>
     <text x="0" y="11">{wording.money(@scale.high, currency)}</text>
     <text x="0" y="137">{wording.money(@scale.low, currency)}</text>
     for side in Side.all {
