@@ -3,7 +3,7 @@
 import calls { Seen }
 import server/backend { Tx, User }
 import ../share/costs { CostChange }
-import ./events { ChangedCosts, Correction, Entry }
+import ./events { ChangedCosts, Correction, HistoryEntry }
 import ./negotiation { Deal, Round }
 import ./roles { Role }
 import ./state { State }
@@ -80,13 +80,13 @@ pub fn earlier_round(db: State, user: User, id: Str, number: Int) -> Round? {
 }
 
 // A deal's history, from its first entry to its last.
-pub fn history(db: State, user: User, id: Str) -> List<((Text, Text), Entry)> {
+pub fn history(db: State, user: User, id: Str) -> List<((Text, Text), HistoryEntry)> {
   _ = deal(db, user, id)
   db.history.all().under(id).to_list()
 }
 
 // One entry in a deal's history, with the terms that it replaced.
-pub fn correction(db: State, user: User, id: Str, entry_id: Str) -> (Entry, Correction)? {
+pub fn correction(db: State, user: User, id: Str, entry_id: Str) -> (HistoryEntry, Correction)? {
   permit(user.role, :read)
   (try db.history.get((id, entry_id)), try db.corrections.get((id, entry_id)))
 }
@@ -97,7 +97,7 @@ pub fn has_correction(db: State, user: User, id: Str, entry_id: Str) -> Bool {
 }
 
 // One entry in a deal's history, with the costs that it changed.
-pub fn cost_change(db: State, user: User, id: Str, entry_id: Str) -> (Entry, ChangedCosts)? {
+pub fn cost_change(db: State, user: User, id: Str, entry_id: Str) -> (HistoryEntry, ChangedCosts)? {
   permit(user.role, :read)
   (try db.history.get((id, entry_id)), try db.cost_changes.get((id, entry_id)))
 }

@@ -72,3 +72,15 @@ test "a new round and a correction each keep a draft of their own" {
     expect tab.value("Rate 1") == "0.07"
   })
 }
+
+test "a draft of costs is stored under the name that earlier releases gave it" {
+  play(() => {
+    (ann, _) = invited("ann")
+    tab = ann.open_tab("/deals/{usual_deal(ann)}/costs/edit")
+    tab.type(Form.costs.field, "0.05")
+    wait(5s)
+    [key] = tab.stored_keys(:unsent) else panic("there's one draft")
+    expect tab.stored(:unsent, key) is some(draft)
+      and draft.contains("/site/src/cost_entries.Entry\\")
+  })
+}

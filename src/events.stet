@@ -22,7 +22,7 @@ pub type Event =
   // These value the latest round, whose number is 0 if there was none.
   | costs_changed(was: Valued, now: Valued, lost_approval: Bool)
 
-pub data Entry { stamp: Stamp, event: Event }
+pub data HistoryEntry { stamp: Stamp, event: Event }
 
 // The round as it stood just before a correction, and the offer that was put in its place.
 pub data Correction { replaced: Round, offer: Offer }

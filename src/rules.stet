@@ -6,7 +6,7 @@ import ../share/costs
 import ../share/costs { Cost, Costs }
 import ../share/margins
 import ../share/terms
-import ./events { ChangedCosts, Correction, Entry, Event, Valued }
+import ./events { ChangedCosts, Correction, HistoryEntry, Event, Valued }
 import ./negotiation { Deal, Review, Round, Stamp }
 import ./roles { Role }
 
@@ -138,7 +138,7 @@ pub fn is_only_reopened(was: Deal, now: Deal) -> Bool {
 }
 
 // Whether a new entry in a deal's history tells what this change did, with the right figures.
-pub fn is_true_entry(entry: Entry, before: Deal?, after: Deal?) -> Bool {
+pub fn is_true_entry(entry: HistoryEntry, before: Deal?, after: Deal?) -> Bool {
   now = after else return false
   was = before else return entry.event is :opened
   has_lost_approval = approval(was) is not none and approval(now) is none
@@ -193,7 +193,7 @@ pub fn keeps_costs(kept: ChangedCosts?, before: Deal?, after: Deal?) -> Bool {
 
 // The changes between a correction's two offers add up to the change in net value that its entry
 // gives. That holds even if the older one lists a route twice.
-pub proof fn correction_adds_up(entry: Entry, kept: Correction, was: Deal, now: Deal) {
+pub proof fn correction_adds_up(entry: HistoryEntry, kept: Correction, was: Deal, now: Deal) {
   require is_true_entry(entry, was, now) and keeps_terms(kept, was, now)
   claim if entry.event is :corrected(from, to, _)
       and changes.moves(

@@ -3,7 +3,7 @@
 import server/members
 import server/saved_state
 import server/store
-import ./events { ChangedCosts, Correction, Entry, Event }
+import ./events { ChangedCosts, Correction, HistoryEntry, Event }
 import ./negotiation { Deal, Round, Stamp }
 import ./roles { Role }
 import ./rules
@@ -23,7 +23,7 @@ pub type State {
   pub earlier_rounds: store.Table<(Text, Int), Round> = store.Table(),
 
   // By deal, and then by an id that sorts after the earlier ones. Only `log` adds to it.
-  pub readonly history: store.Table<(Text, Text), Entry> = store.Table(),
+  pub readonly history: store.Table<(Text, Text), HistoryEntry> = store.Table(),
 
   // Under the key of each one's entry in the history. They're kept apart since they're large, and
   // every deal's screen reads its whole history. Entries from earlier releases have none.
@@ -162,7 +162,7 @@ pub fn State.log(
   take changed_costs: ChangedCosts? = none,
 ) {
   entry_id = tx.new_id()
-  @history.insert((id, entry_id), Entry { stamp: stamp(tx), event })
+  @history.insert((id, entry_id), HistoryEntry { stamp: stamp(tx), event })
   if correction is some(kept) { @corrections.insert((id, entry_id), kept) }
   if changed_costs is some(made) { @cost_changes.insert((id, entry_id), made) }
 }

@@ -84,7 +84,7 @@ fn force(edit db: State, user_id: Str, make_edit: fn(edit Deal), logged_as: Even
     })
   }
 
-  db.history.insert(key, Entry { stamp: by(user_id), event })
+  db.history.insert(key, HistoryEntry { stamp: by(user_id), event })
   db.deals.put("d", deal)
 }
 
@@ -218,7 +218,7 @@ test "a closed deal can only be reopened, as it was" {
 test "a deal that stays as it was takes only comments, whether it's open, closed or agreed" {
   (event, is_allowed) =
     each((Event.commented("Noted"), true), (Event.reopened, false), (Event.took_over, false))
-  entry = Entry { stamp: by("ann"), event }
+  entry = HistoryEntry { stamp: by("ann"), event }
   for before in [sample(), closed(), agreed()] {
     broken = broken_by("ann", :manager, before, db => db.history.insert(("d", "z"), entry))
     expect if is_allowed { broken == "" } else { broken.contains("only comments") }
@@ -305,7 +305,7 @@ test "nobody signs in another's name, or at another time" {
     if edit deal.latest is some(round) { round.recorded = by("bo") }
   })) == forged
 
-  backdated = Entry {
+  backdated = HistoryEntry {
     stamp: Stamp { by: "ann", at: Moment.epoch() - 1h },
     event: :commented("Noted"),
   }
@@ -315,7 +315,7 @@ test "nobody signs in another's name, or at another time" {
 }
 
 test "a viewer changes nothing in the book" {
-  comment = Entry { stamp: by("vi"), event: :commented("Noted") }
+  comment = HistoryEntry { stamp: by("vi"), event: :commented("Noted") }
   expect broken_by("vi", :viewer, sample(), db => db.history.insert(("d", "z"), comment))
     .contains("a viewer")
   expect broken_by_edit("vi", :viewer, sample(), _ => {}).contains("a viewer")
@@ -392,7 +392,7 @@ test "every change to a deal is in its history" {
 test "the history names who acted, and isn't rewritten" {
   key = approved().history.all().keys()[0]
   expect broken_by("di", :admin, approved(), db => db.history.remove(key)).contains("rewritten")
-  forged = Entry { stamp: by("di"), event: :commented("Go ahead") }
+  forged = HistoryEntry { stamp: by("di"), event: :commented("Go ahead") }
   expect broken_by("ann", :admin, sample(), db => db.history.put(("d", "z"), forged))
     .contains("names who acted")
 }
@@ -426,7 +426,7 @@ test "the history says what was done" {
     expect broken_by_correction(lie) == "the history says what was done"
   }
 
-  stray = Entry { stamp: by("ann"), event: :commented("Noted") }
+  stray = HistoryEntry { stamp: by("ann"), event: :commented("Noted") }
   expect broken_by("ann", :manager, sample(), db => db.history.insert(("other", "z"), stray))
     == "the history says what was done"
 }
@@ -506,7 +506,7 @@ test "terms are only filed as they're corrected, and never for an entry that an 
   spoil_correction(edit before, :not_filed)
   for forged_key in [key, ("d", "z")] {
     expect broken_by("ann", :admin, before, db => {
-      db.history.insert(("d", "z"), Entry { stamp: by("ann"), event: :commented("Noted") })
+      db.history.insert(("d", "z"), HistoryEntry { stamp: by("ann"), event: :commented("Noted") })
       db.corrections.insert(forged_key, kept)
     }) == "terms are only filed as they're corrected"
   }

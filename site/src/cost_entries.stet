@@ -18,7 +18,8 @@ pub fn read(typed: Str) -> Reading {
   :rate(rate)
 }
 
-// `id` is its row's, and `was` is the rate that it's meant to replace.
+// `id` is its row's, and `was` is the rate that it's meant to replace. A browser stores a draft
+// under this type's name and file, so changing either would strand the drafts that people have.
 pub data Entry {
   key id: Text,
   destination: Destination,
